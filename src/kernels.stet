@@ -1,0 +1,76 @@
+// The vector loops over a meter's readings. Their plain versions are in kernels.tests.
+import ./decibels { Level, missing }
+
+// A count in a 16-bit lane can't overflow within this many readings.
+const count_block = 32_768
+
+pub simd fn count_above(levels: [Level], limit: Level) -> Size {
+  claim result == levels.count(level => level > limit)
+
+  var total = 0, at: Size = 0
+  while at < levels.size {
+    invariant total == levels[..at].count(level => level > limit)
+
+    end = min(at + count_block, levels.size)
+    total += count_in_block(levels[at..end], limit)
+    at = end
+  }
+
+  total
+}
+
+inline fn count_in_block(block: [Level], limit: Level) -> u16 {
+  require block.size <= count_block
+  claim result == block.count(level => level > limit)
+
+  var count: u16 = 0
+  for at, level in block {
+    invariant count == block[..at].count(each => each > limit)
+
+    count = count +% if level > limit { 1 } else { 0 }
+  }
+
+  count
+}
+
+// The highest reading, or `missing` if there are none.
+pub simd fn peak(levels: [Level]) -> Level {
+  claim every level in levels { level <= result }
+  claim result == missing or levels.has(result)
+
+  var highest = missing
+  for level in levels { highest = max(highest, level) }
+  highest
+}
+
+// The energy of all the readings that aren't missing, to within a part in 100,000 (0.00005 dB).
+pub simd fn total_energy(levels: [Level]) -> F64 {
+  var sums = [0.0; 16], at: Size = 0
+  while at + 16 <= levels.size {
+    var energies = [F32(0); 16]
+    for k in 0..16 { energies[k] = lane_energy(levels[at + k]) }
+    for k in 0..16 { sums[k] += F64(energies[k]) }
+    at += 16
+  }
+
+  var total = 0.0
+  for sum in sums { total += sum }
+  for level in levels[at..] { total += F64(lane_energy(level)) }
+  total
+}
+
+// log2(10) / 1000, which turns a level into a power of two, with 24 bits after the point. It's
+// 55,732.705…, and the fraction is kept in 65,536ths so that both products fit in 32 bits.
+const doublings_per_level = 55_732
+const doublings_per_level_fraction = 46_215
+
+// Works out 10^(level / 1000) as 2^whole * 2^fraction, with no table and no call. The first factor
+// goes straight into a float's exponent, and the second is a polynomial fitted on 0 to 1.
+inline fn lane_energy(level: Level) -> F32 {
+  doublings = i32(level) * doublings_per_level + ((i32(level) * doublings_per_level_fraction) >> 16)
+  whole = F32.from_bits(u32((doublings >> 24) + 127) << 23)
+  x = F32(doublings & 0xff_ffff) * (1.0 / 16_777_216.0)
+  fraction =
+    1.0 + x * (0.69315308 + x * (0.24015361 + x * (0.05582631 + x * (0.00898934 + x * 0.00187758))))
+  if level == missing { 0.0 } else { whole * fraction }
+}
