@@ -1,0 +1,24 @@
+fn average_text(levels: [Level]) -> Text? {
+  measure(levels, []).average().map(average => average.to_fixed(2))
+}
+
+test "decibels are averaged as energy" {
+  expect average_text([3000, 7000]) == "66.99"  // As plain numbers they'd give 50.
+  expect average_text([4500, 4500, 4500]) == "45.00"
+}
+
+test "missing readings don't lower the average or the background" {
+  expect average_text([missing, 6000, missing]) == "60.00"
+  expect background([missing, 6000, missing]) == 6000
+  expect average_text([missing]) is none
+}
+
+test "each chosen level gets its own count" {
+  expect measure([3000, 4500, missing, 7000], [2999, 4500, 7000]).above == [3, 1, 0]
+}
+
+test "the background is a tenth of the way up the sorted readings" (levels: List<Level>) {
+  sorted = levels.filter(level => level != missing).sorted()
+  expected = if sorted.is_empty() { missing } else { sorted[sorted.size.ceil_div(10) - 1] }
+  expect background(levels) == expected
+}
