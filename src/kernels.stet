@@ -1,5 +1,7 @@
 // The vector loops over a meter's readings. Their plain versions are in kernels.tests.
+import masks
 import ./decibels { Level, missing }
+import ./spans { Span }
 
 // A count in a 16-bit lane can't overflow within this many readings.
 const count_block = 32_768
@@ -73,4 +75,46 @@ inline fn lane_energy(level: Level) -> F32 {
   fraction =
     1.0 + x * (0.69315308 + x * (0.24015361 + x * (0.05582631 + x * (0.00898934 + x * 0.00187758))))
   if level == missing { 0.0 } else { whole * fraction }
+}
+
+// The levels that are above `above` and at most `up_to`. A missing reading is in no band.
+pub data Band { above: Level, up_to: Level }
+
+pub inline fn Band.has(self, level: Level) -> Bool { (level > @above) & (level <= @up_to) }
+
+// The first unbroken run of readings in the band that starts at `from` or later.
+pub fn next_run(levels: [Level], from: Size, band: Band) -> Span? {
+  require from <= levels.size
+  claim if result is some(run) {
+    from <= run.start < run.end <= levels.size
+      and (every at in from..run.start { not band.has(levels[at]) })
+      and (every at in run.start..run.end { band.has(levels[at]) })
+      and (run.end == levels.size or not band.has(levels[run.end]))
+  }
+
+  claim if result is none {
+    every at in from..levels.size { not band.has(levels[at]) }
+  }
+
+  start = skip(levels, from, band, inside: false)
+  if start == levels.size { return none }
+  Span { start, end: skip(levels, start, band, inside: true) }
+}
+
+// Passes over the readings that are inside the band, or else those outside it, 32 at a time.
+simd fn skip(levels: [Level], from: Size, band: Band, inside: Bool) -> Size {
+  require from <= levels.size
+  claim from <= result <= levels.size
+  claim every at in from..result { band.has(levels[at]) == inside }
+  claim result == levels.size or band.has(levels[result]) != inside
+
+  var at = from
+  while at + 32 <= levels.size {
+    stops = masks.bitmask_x32(k => band.has(levels[at + k]) != inside)
+    if stops != 0 { return at + masks.first_set_bit(stops) }
+    at += 32
+  }
+
+  while at < levels.size and band.has(levels[at]) == inside { at += 1 }
+  at
 }
