@@ -1,0 +1,60 @@
+import ./helpers { series }
+
+const rule = DisturbanceRule { quiet_limit: 4000, rise: 600, longest: 50, pause: 2, block: 10 }
+
+fn found_in(runs: [(Int, Int)], scheduled: [Span] = []) -> List<(Int, Int)> {
+  find(series(runs), rule, scheduled).map(found => (found.span.start, found.span.end))
+}
+
+test "a disturbance takes in all the noise around its peak" {
+  levels = series([(33, 100), (41, 2), (60, 3), (41, 2), (33, 100)])
+  expect find(levels, rule, [])
+    == [Disturbance { span: Span { start: 100, end: 107 }, peak: 6000, background: 3300 }]
+}
+
+test "a disturbance has to break the quiet and stand out from the background" {
+  expect found_in([(25, 100), (40, 5), (25, 100)]) == []
+  expect found_in([(39, 100), (45, 5), (39, 100)]) == []
+  expect found_in([(39, 100), (46, 5), (39, 100)]) == [(100, 105)]
+  expect found_in([(50, 100), (56, 5), (57, 1), (50, 100)]) == [(105, 106)]
+}
+
+test "bursts with a short pause or gap between them are one disturbance" {
+  between = each(33, 0)
+  expect found_in([(33, 20), (60, 1), (between, 2), (60, 1), (33, 20)]) == [(20, 24)]
+  expect found_in([(33, 20), (60, 1), (between, 3), (60, 1), (33, 20)]) == [(20, 21), (24, 25)]
+}
+
+test "a fan is background, and a bang while it runs is a disturbance" {
+  expect found_in([(33, 100), (48, 50), (33, 100)]) == [(100, 150)]
+  expect found_in([(33, 100), (48, 51), (33, 100)]) == []
+  expect find(series([(33, 100), (48, 60), (70, 2), (48, 60), (33, 100)]), rule, [])
+    == [Disturbance { span: Span { start: 160, end: 162 }, peak: 7000, background: 4800 }]
+}
+
+test "missing readings don't cut a fan into disturbances" {
+  expect found_in([(33, 100), (48, 60), (0, 1), (48, 9), (70, 1), (48, 9), (0, 1), (48, 60)])
+    == [(170, 171)]
+}
+
+test "a fan that hovers at the quiet limit isn't a disturbance" {
+  expect found_in([(30, 100), (39, 40), (41, 1), (39, 40), (30, 100)]) == []
+}
+
+test "long noise is a disturbance if the diary covers half of it" {
+  polisher = [(33, 100), (60, 80), (33, 100)]
+  expect found_in(polisher, [Span { start: 90, end: 140 }]) == [(100, 180)]
+  expect found_in(polisher, [Span { start: 90, end: 139 }]) == []
+}
+
+test "disturbances are in order, apart, and begin and end with noise" (runs: List<(u8, u8)>) {
+  levels = series(runs.map(((level, size)) => (Int(level) % 201, Int(size) % 70)))
+  var earliest = 0
+  for found in find(levels, rule, []) {
+    expect found.span.start >= earliest
+    expect levels[found.span.start] > 4000 and levels[found.span.end - 1] > 4000
+    expect levels[found.span.start..found.span.end].max() == found.peak
+    expect missing < found.background < found.peak
+    earliest = found.span.end + 3
+  }
+}
