@@ -1,0 +1,93 @@
+// Parses the lines of a readings file: a header that names the meters, and then rows that each have
+// a time and a level for every meter.
+import csv
+import unicode
+import ./calendar { Stamp }
+import ./decibels { Level, max_level, missing }
+
+// A mistake in an input file.
+pub data BadLine { line: Int, message: Text }
+
+pub data Row { stamp: Stamp, line: Int }
+
+// Some whole lines of a file. They're numbered from 1, wherever in the file they came from.
+pub data Batch {
+  rows: List<Row> = [],
+  levels: List<Level> = [],  // the first row's, then the second's, and so on
+  lines: Int = 0,
+}
+
+// Returns the meters' names.
+pub fn parse_header(line: [u8]) -> List<Text> {
+  expected = BadLine { line: 1, message: "expected a header such as time,Bay A,Bay B" }
+  text = line.utf8() else fail expected
+  var reader = csv.reader(text, ',')
+  has_row = reader.next() catch _ { fail expected }
+
+  // Without this, a file with no header would have a meter named after its first reading.
+  if not has_row or reader.row.size < 2 or calendar.parse_stamp(reader.row[0].trim()) is not none {
+    fail expected
+  }
+
+  names: List<Text> = reader.row[1..].map(name => copy unicode.trim(name))
+  if names.any(name => name.is_empty()) { fail BadLine { line: 1, message: "a meter has no name" } }
+  names
+}
+
+pub fn parse(text: [u8], meters: Size) -> Batch {
+  var batch = Batch {}, at: Size = 0
+  while at < text.size {
+    end = at + text[at..].find_or_end('\n')
+    batch.add_line(text[at..end], meters)
+    at = end + 1
+  }
+
+  batch
+}
+
+fn Batch.add_line(edit self, line: [u8], meters: Size) {
+  @lines += 1
+  cells = line.split(',').map(cell => unquoted(cell.trim()))
+  if cells.all(cell => cell.is_empty()) { return }
+  if cells.size != meters + 1 {
+    fail BadLine {
+      line: @lines,
+      message: "expected a time and {meters.with_noun("level", "levels")}",
+    }
+  }
+
+  stamp = calendar.parse_stamp(cells[0].utf8_lossy())
+    else fail BadLine { line: @lines, message: "expected a time such as 2027-01-04 22:00:00" }
+  @rows.push(Row { stamp, line: @lines })
+  for column in 1..cells.size {
+    level = parse_level(cells[column]) else fail BadLine {
+      line: @lines,
+      message: "column {column + 1} isn't a level of up to 200 dB",
+    }
+
+    @levels.push(level)
+  }
+}
+
+fn unquoted(cell: [u8]) -> [u8] { cell.strip_prefix("\"")?.strip_suffix("\"") else cell }
+
+const missing_marks: [Str; 4] = ["", "-", "na", "nan"]
+
+// No ward is at 0 dB or below, and loggers write 0 or -999 when they're off, so those are missing.
+// Digits past the hundredths round up, which keeps a reading on its own side of any chosen level.
+fn parse_level(cell: [u8]) -> Level? {
+  if missing_marks.any(mark => cell.equals_no_case_ascii(mark)) { return missing }
+  (whole, after_point) = (cell.strip_prefix("-") else cell).cut('.')
+  fraction = after_point else "0".bytes
+  decibels = try whole.parse_digits(10)
+  if fraction.is_empty() or not fraction.all(digit => digit.is_digit()) { return none }
+  if cell.starts_with("-") { return missing }
+  if decibels > max_level / 100 { return none }
+
+  var hundredths = decibels * 100 + Int(fraction[0] - '0') * 10
+  if fraction.size > 1 {
+    hundredths += Int(fraction[1] - '0') + Int(fraction[2..].any(digit => digit != '0'))
+  }
+
+  Level.of(hundredths)
+}
