@@ -1,0 +1,130 @@
+// Gathers the readings from every file into one series for each meter and night.
+import time
+import unicode
+import ./calendar { Calendar, Instants, Night }
+import ./decibels { Level, missing }
+import ./rows { BadLine, Batch, Row }
+
+pub type Survey {
+  pub readonly calendar: Calendar,
+  pub readonly meters: List<Text> = [],
+  nights: Map<time.Date, Night> = Map(),
+  series: Map<(time.Date, Size), List<Level>> = Map(),
+}
+
+pub fn Survey.new(take calendar: Calendar) -> Survey { Survey { calendar } }
+
+// The nights in which any file has a row, in order.
+pub fn Survey.sorted_nights(self) -> List<Night> {
+  @nights.values().sorted_by(night => night.start)
+}
+
+// A meter's reading for each slot of the night.
+pub fn Survey.levels(self, night: Night, meter: Size) -> List<Level> {
+  if @series.get((night.date, meter)) is some(levels) { return levels }
+  List.filled(night.slots, missing)
+}
+
+pub fn Survey.find_meter(self, name: Str) -> Size? {
+  key = unicode.name_key(name)
+  @meters.find_where(meter => unicode.name_key(meter) == key)
+}
+
+// Adds one file to a survey, a batch at a time.
+pub type Loader {
+  survey: Survey,
+  columns: List<Size>,          // the meter that each column is for
+  pub readonly lines: Int = 1,  // how many have been read, with the header
+  previous_instant: Int = Int.min_value(),
+}
+
+pub fn Loader.new(take survey: Survey, names: [Text]) -> Loader {
+  var columns = List<Size>()
+  for name in names {
+    meter = survey.find_meter(name) else survey.meters.size
+    if columns.has(meter) {
+      fail BadLine { line: 1, message: "two columns are named {name}" }
+    }
+
+    if meter == survey.meters.size { survey.meters.push(name) }
+    columns.push(meter)
+  }
+
+  Loader { survey, columns }
+}
+
+pub fn Loader.finish(take self) -> Survey { @survey }
+
+pub fn Loader.add(edit self, batch: Batch) {
+  middles = @middles(batch.rows)
+  var first: Size = 0, slots = List<Size>()
+  while first < middles.size {
+    night = @survey.calendar.latest_night(middles[first])
+    morning = night.instant(night.slots)
+    if middles[first] >= morning {
+      first += count_leading(middles[first..], morning, @survey.calendar.night_after(night).start)
+      continue
+    }
+
+    end = first + count_leading(middles[first..], night.start, morning)
+    slots.clear()
+    for middle in middles[first..end] { slots.push((middle - night.start) / night.interval_ms) }
+    @store(batch, first, night, slots)
+    first = end
+  }
+
+  @lines += batch.lines
+}
+
+// How many instants at the front of the list are from `start` up to `end`.
+fn count_leading(instants: [Int], start: Int, end: Int) -> Size {
+  instants.find_where(instant => not (start <= instant < end)) else instants.size
+}
+
+// The instant in the middle of each row's interval. A row goes in the slot that holds its middle,
+// so a logger's clock can be a little early or late.
+fn Loader.middles(edit self, rows: [Row]) -> List<Int> {
+  var middles = List<Int>(), known: (Int, Bool)? = none, shift = Instants { earlier: 0, later: 0 }
+  middles.reserve(rows.size)
+  for row in rows {
+    // Clocks change on a whole minute, so the zone is only asked once in each.
+    ms = row.stamp.ms
+    minute = (ms.floor_div(60_000), row.stamp.has_offset)
+    if known != minute {
+      instants = @survey.calendar.instants(row.stamp) catch e {
+        fail BadLine { line: @lines + row.line, message: e.message }
+      }
+
+      shift = Instants { earlier: instants.earlier - ms, later: instants.later - ms }
+      known = minute
+    }
+
+    // In the hour that's repeated, the second pass begins where the file's times go back.
+    is_second_pass = ms + shift.earlier < @previous_instant
+    @previous_instant = ms + if is_second_pass { shift.later } else { shift.earlier }
+    middles.push(@previous_instant + @survey.calendar.interval_ms / 2)
+  }
+
+  middles
+}
+
+// Puts the rows from `first` on in these slots. Exports often overlap, so a reading may be
+// repeated.
+fn Loader.store(edit self, batch: Batch, first: Size, night: Night, slots: [Size]) {
+  @survey.nights[night.date] = night
+  for column, meter in @columns {
+    edit series =
+      @survey.series.get_or_insert_by((night.date, meter), () => List.filled(night.slots, missing))
+    for i, slot in slots {
+      level = batch.levels[(first + i) * @columns.size + column]
+      if series[slot] == missing {
+        series[slot] = level
+      } else if level != missing and level != series[slot] {
+        fail BadLine {
+          line: @lines + batch.rows[first + i].line,
+          message: "{@survey.meters[meter]} already has another reading for that time (check --interval, and that each meter has its own name)",
+        }
+      }
+    }
+  }
+}

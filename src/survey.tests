@@ -1,0 +1,65 @@
+import ./helpers { date, london }
+
+// Each file is a meter's name and its rows. Every row is a batch, as if the file were very long.
+fn load(files: [(Text, Text)]) -> Survey {
+  var loaded = Survey(london())
+  for (name, text) in files {
+    var loader = Loader(loaded, [name])
+    for line in text.lines() { loader.add(rows.parse(line, 1)) }
+    loaded = loader.finish()
+  }
+
+  loaded
+}
+
+// The first meter's readings on a night, with their slots.
+fn readings(loaded: Survey, night: Str) -> List<(Int, Int)> {
+  var found = List<(Int, Int)>()
+  for slot, level in loaded.levels(london().night(date(night)), 0) {
+    if level != missing { found.push((slot, level)) }
+  }
+
+  found
+}
+
+test "files that name the same meter are merged, in any order" {
+  loaded = load([
+    ("Bay A", "2027-01-06 06:59,31\n2027-01-04 22:00,32"),
+    ("Desk", "2027-01-04 22:00,50"),
+    ("bay a", "2027-01-04 22:02,33"),
+  ])
+  expect loaded.meters == ["Bay A", "Desk"]
+  expect loaded.sorted_nights().map(night => night.date) == [date("2027-01-04"), date("2027-01-05")]
+  expect readings(loaded, "2027-01-04") == [(0, 3200), (2, 3300)]
+  expect readings(loaded, "2027-01-05") == [(539, 3100)]
+  expect loaded.levels(london().night(date("2027-01-05")), 1) == List.filled(540, missing)
+}
+
+test "readings from the daytime are left out" {
+  expect load([("A", "2027-01-04 21:59,31\n2027-01-05 07:00,32")]).sorted_nights() == []
+}
+
+test "a reading goes in the nearest slot" {
+  loaded = load([("A", "2027-01-04 21:59:59,31\n2027-01-04 22:01:01,32")])
+  expect readings(loaded, "2027-01-04") == [(0, 3100), (1, 3200)]
+}
+
+test "a repeated reading counts once, and a contradiction is refused" {
+  repeated = "2027-01-04 22:00,31\n2027-01-04 22:00,\n2027-01-04 22:00,31.0"
+  expect readings(load([("A", repeated)]), "2027-01-04") == [(0, 3100)]
+  expect load([("A", "{repeated}\n2027-01-04 22:00,32")]) fails BadLine { line: 5, .. }
+}
+
+test "a file can't have two columns for one meter" {
+  expect Loader(Survey(london()), ["A", "a"]) fails BadLine { line: 1, .. }
+}
+
+test "both passes through the repeated hour are kept" {
+  text = each(
+    "2027-10-31 01:00,31\n2027-10-31 01:59,32\n2027-10-31 01:00,33\n2027-10-31 01:59,34",
+    "2027-10-31 01:00Z,33\n2027-10-31 01:59Z,34\n2027-10-31 01:00+01:00,31\n2027-10-31 00:59Z,32",
+  )
+
+  expect readings(load([("A", text)]), "2027-10-30")
+    == [(180, 3100), (239, 3200), (240, 3300), (299, 3400)]
+}
