@@ -2,6 +2,7 @@
 // count of milliseconds since 1970 in UTC.
 import time
 import zone
+import ./spans { Span }
 
 // A time as it was written. With no offset, `ms` is the ward's clock, read as if it showed UTC.
 pub data Stamp { ms: Int, has_offset: Bool }
@@ -94,3 +95,10 @@ fn days_after(date: time.Date, days: Int) -> time.Date {
 }
 
 pub fn Night.instant(self, slot: Size) -> Int { @start + slot * @interval_ms }
+
+// The slots that share some time with the instants from `start` up to `end`, if any do.
+pub fn Night.slots_between(self, start: Int, end: Int) -> Span? {
+  first = max((start - @start).floor_div(@interval_ms), 0)
+  after_last = min((end - @start).ceil_div(@interval_ms), @slots)
+  if first < after_last { Span { start: first, end: after_last } } else { none }
+}

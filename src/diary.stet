@@ -1,0 +1,100 @@
+// The diary of cart rounds, cleaning and deliveries.
+import csv
+import unicode
+import ./calendar { Calendar, Night }
+import ./rows { BadLine }
+import ./spans { Span }
+import ./survey { Survey }
+
+pub type Diary {
+  pub readonly activities: List<Text> = [],
+  pub readonly unknown_meters: List<Text> = [],  // Entries at these are left out.
+  entries: List<Entry> = [],
+}
+
+// The instants include the margin. An entry with no meter applies to all of them.
+type Entry { activity: Size, meter: Size?, start: Int, end: Int }
+
+// The part of one meter's night that's around one diary entry.
+pub data Window { activity: Size, span: Span }
+
+data Line { start: Text, end: Text, activity: Text, meter: Text? }
+Line is csv.Csv
+
+pub fn Diary.empty() -> Diary { Diary {} }
+
+pub fn parse(text: Str, ward: Survey, margin_ms: Size) -> Diary {
+  var reader = csv.named_reader(text, ','), diary = Diary {}
+  reader.rename_columns(name => name.trim().lower_ascii())
+  if not ["start", "end", "activity"].all(name => reader.names.has(name)) {
+    fail BadLine { line: 1, message: "expected the columns start, end and activity" }
+  }
+
+  while reader.next() {
+    if reader.row.all(cell => cell.is_blank()) { continue }
+    line = reader.decode<Line>(csv.RecordOptions { allow_missing: ["meter"], trim_cells: true })
+    diary.add(line, ward, margin_ms) catch e {
+      fail BadLine { line: reader.line, message: e.message }
+    }
+  }
+
+  diary
+}
+
+type BadEntry { message: Text }
+
+fn Diary.add(edit self, line: Line, ward: Survey, margin_ms: Size) {
+  start = instant(line.start, ward.calendar)
+  end = instant(line.end, ward.calendar)
+  if end < start {
+    fail BadEntry { message: "the activity ends before it starts" }
+  }
+
+  if line.activity.is_empty() { fail BadEntry { message: "the activity has no name" } }
+
+  var meter: Size? = none
+  if line.meter is some(name) {
+    meter = ward.find_meter(name)
+    if meter is none {
+      _ = @unknown_meters.push_unique(name)
+      return
+    }
+  }
+
+  key = unicode.name_key(line.activity)
+  activity = @activities.find_where(name => unicode.name_key(name) == key) else @activities.size
+  if activity == @activities.size { @activities.push(line.activity) }
+
+  // An entry with no length still covers the moment at which it happened.
+  @entries.push(Entry {
+    activity,
+    meter,
+    start: start - margin_ms,
+    end: max(end, start + 1) + margin_ms,
+  })
+}
+
+fn instant(text: Str, ward_calendar: Calendar) -> Int {
+  stamp = calendar.parse_stamp(text)
+    else fail BadEntry { message: "expected a time such as 2027-01-04 22:00" }
+  instants = ward_calendar.instants(stamp) catch e { fail BadEntry { message: e.message } }
+  if instants.earlier != instants.later {
+    fail BadEntry {
+      message: "the clocks showed that time twice, so give it an offset, such as +01:00",
+    }
+  }
+
+  instants.earlier
+}
+
+pub fn Diary.windows(self, night: Night, meter: Size) -> List<Window> {
+  var windows = List<Window>()
+  for entry in @entries {
+    if entry.meter is some(only) and only != meter { continue }
+    if night.slots_between(entry.start, entry.end) is some(span) {
+      windows.push(Window { activity: entry.activity, span })
+    }
+  }
+
+  windows
+}

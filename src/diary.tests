@@ -1,0 +1,47 @@
+import ./helpers { date, london }
+
+fn two_meters() -> Survey { survey.Loader(Survey(london()), ["Bay", "Desk"]).finish() }
+
+// A meter's windows on the night of 4 January, as (activity, start, end).
+fn windows_at(diary: Diary, meter: Size) -> List<(Int, Int, Int)> {
+  diary.windows(london().night(date("2027-01-04")), meter)
+    .map(each => (each.activity, each.span.start, each.span.end))
+}
+
+test "an entry covers its time and the margin, at its own meter or at all" {
+  text = """
+    Activity,Start,End,Meter,Notes
+    Cart,2027-01-04 21:50,2027-01-04 22:10,,
+    "Mop, wet",2027-01-04 23:55,2027-01-05 00:05,desk,late
+    ,,,,
+    cart ,2027-01-05 06:59,2027-01-05 08:00,Bay,
+    Cart,2027-01-05 12:00,2027-01-05 13:00,,
+    Bins,2027-01-05 02:00,2027-01-05 02:10,Sluice,
+    """
+  diary = parse(text, two_meters(), 120_000)
+  expect diary.activities == ["Cart", "Mop, wet"]
+  expect diary.unknown_meters == ["Sluice"]
+  expect windows_at(diary, 0) == [(0, 0, 12), (0, 537, 540)]
+  expect windows_at(diary, 1) == [(0, 0, 12), (1, 113, 127)]
+}
+
+test "an entry with no length covers one slot" {
+  diary = parse("start,end,activity\n2027-01-04 22:05,2027-01-04 22:05,Door", two_meters(), 0)
+  expect windows_at(diary, 0) == [(0, 5, 6)]
+}
+
+test "a bad entry is refused, with its line" {
+  entry = each(
+    "2027-01-04 23:55,2027-01-04 00:05,Ends before it starts",
+    "2027-01-04 23:55,2027-01-05 00:05, ",
+    "23:55,00:05,No date",
+    "2027-10-31 01:30,2027-10-31 02:30,Repeated hour",
+    "2027-03-28 01:30,2027-03-28 02:30,Skipped hour",
+  )
+
+  expect parse("start,end,activity\n{entry}", two_meters(), 0) fails BadLine { line: 2, .. }
+}
+
+test "a diary needs its header" {
+  expect parse(each("", "start,activity"), two_meters(), 0) fails BadLine { line: 1, .. }
+}
