@@ -5,6 +5,8 @@ pub data Span { start: Size, end: Size } where start <= end
 
 pub fn Span.size(self) -> Size { @end - @start }
 
+pub fn Span.overlaps(self, other: Span) -> Bool { max(@start, other.start) < min(@end, other.end) }
+
 // How many of this span's slots are in at least one of the others.
 pub fn Span.covered_by(self, others: [Span]) -> Int {
   var covered = 0, at = @start

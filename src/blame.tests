@@ -1,0 +1,69 @@
+import ./helpers { series }
+
+const rule = QuietRule { limit: 4000, shortest: 10 }
+
+fn window(activity: Size, start: Size, end: Size) -> Window {
+  Window { activity, span: Span { start, end } }
+}
+
+// A disturbance of one slot at each of these slots.
+fn bangs(slots: [Size], windows: [Window], background: Level = 3000) -> List<Blamed> {
+  slots.map(start => {
+    span = Span { start, end: start + 1 }
+    Blamed {
+      disturbance: Disturbance { span, peak: 7000, background },
+      cause: cause(span, windows),
+    }
+  })
+}
+
+test "a disturbance is shared only by different activities that it overlaps" {
+  span = Span { start: 10, end: 20 }
+  expect cause(span, [window(0, 0, 10), window(1, 20, 30)]) == :unexplained
+  expect cause(span, [window(0, 0, 10), window(1, 19, 30)]) == :activity(1)
+  expect cause(span, [window(1, 0, 11), window(1, 19, 30)]) == :activity(1)
+  expect cause(span, [window(0, 0, 11), window(1, 19, 30)]) == :shared
+}
+
+test "a removal restores the short lulls around a disturbance too" {
+  levels = series([(30, 6), (70, 1), (30, 6)])
+  windows = [window(0, 6, 7)]
+  expect cost(levels, rule, bangs([6], windows), windows, 0)
+    == Cost { own: 1, restored: 13, restored_with_shared: 13 }
+  expect cost(levels, rule, bangs([6], windows), windows, 1) == Cost {}
+}
+
+test "a removal restores nothing over a loud background" {
+  levels = series([(50, 20), (70, 1), (50, 20)])
+  windows = [window(0, 0, 41)]
+  expect cost(levels, rule, bangs([20], windows, 5000), windows, 0) == Cost { own: 1 }
+}
+
+test "a gap inside a disturbance is still a gap once it's removed" {
+  levels = series([(30, 6), (70, 1), (0, 1), (70, 1), (30, 6)])
+  disturbance = Disturbance { span: Span { start: 6, end: 9 }, peak: 7000, background: 3000 }
+  expect totals(levels, rule, [Blamed { disturbance, cause: :unexplained }]).unexplained.restored
+    == 0
+}
+
+test "a shared disturbance is in both activities' costs, and once in the totals" {
+  levels = series([(30, 6), (70, 1), (30, 6)])
+  windows = [window(0, 0, 7), window(1, 6, 13)]
+  blamed = bangs([6], windows)
+  expect cost(levels, rule, blamed, windows, each(0, 1))
+    == Cost { shared: 1, restored_with_shared: 13 }
+  nothing = Tally { disturbances: 0, restored: 0 }
+  expect totals(levels, rule, blamed) == Totals {
+    own: nothing,
+    shared: Tally { disturbances: 1, restored: 13 },
+    unexplained: nothing,
+  }
+}
+
+test "a lull that either of two removals would restore is in the totals once" {
+  levels = series([(30, 10), (70, 1), (30, 5), (70, 1), (30, 10)])
+  windows = [window(0, 10, 11), window(1, 16, 17)]
+  blamed = bangs([10, 16], windows)
+  expect cost(levels, rule, blamed, windows, each(0, 1)).restored == 6
+  expect totals(levels, rule, blamed).own == Tally { disturbances: 2, restored: 7 }
+}
