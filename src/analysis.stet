@@ -1,8 +1,10 @@
 // Works out all that the report says about each meter's night.
 import parallel
+import ./blame { Blamed, Cost, Totals }
 import ./calendar { Night }
 import ./decibels { Level }
-import ./disturbances { Disturbance, DisturbanceRule }
+import ./diary { Diary, Window }
+import ./disturbances { DisturbanceRule }
 import ./loudness { Loudness }
 import ./quiet { QuietRule }
 import ./spans { Span }
@@ -16,28 +18,47 @@ pub data MeterNight {
   loudness: Loudness,
   peak_slot: Size,
   stretches: List<Span>,
-  disturbances: List<Disturbance>,
+  disturbances: List<Blamed>,
+  costs: List<Cost>,  // one for each activity
+  totals: Totals,
+  windows: List<Window>,
 }
 
 // The results are in order of night, and then of meter.
-pub fn analyze(ward: Survey, rules: Rules) -> List<MeterNight> {
+pub fn analyze(ward: Survey, schedule: Diary, rules: Rules) -> List<MeterNight> {
   jobs = ward.sorted_nights()
     .flat_map(night => List.filled_by(ward.meters.size, meter => (night, meter)))
   parallel.map(
     jobs,
-    ((night, meter)) => analyze_night(night, meter, ward.levels(night, meter), rules),
+    ((night, meter)) => analyze_night(night, meter, ward.levels(night, meter), schedule, rules),
   )
 }
 
-fn analyze_night(night: Night, meter: Size, levels: [Level], rules: Rules) -> MeterNight {
+fn analyze_night(
+  night: Night,
+  meter: Size,
+  levels: [Level],
+  schedule: Diary,
+  rules: Rules,
+) -> MeterNight {
   measured = loudness.measure(levels, rules.limits)
+  windows = schedule.windows(night, meter)
+  found = disturbances.find(levels, rules.disturbance, windows.map(window => window.span))
+  blamed =
+    found.map(disturbance => Blamed { disturbance, cause: blame.cause(disturbance.span, windows) })
   MeterNight {
     night,
     meter,
     loudness: measured,
     peak_slot: levels.find(measured.peak) else panic("a surveyed night has at least one slot"),
     stretches: quiet.stretches(levels, rules.quiet),
-    disturbances: disturbances.find(levels, rules.disturbance, []),
+    disturbances: blamed,
+    costs: List.filled_by(
+      schedule.activities.size,
+      activity => blame.cost(levels, rules.quiet, blamed, windows, activity),
+    ),
+    totals: blame.totals(levels, rules.quiet, blamed),
+    windows,
   }
 }
 

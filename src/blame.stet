@@ -114,3 +114,10 @@ pub fn totals(levels: [Level], rule: QuietRule, blamed: [Blamed]) -> Totals {
     },
   }
 }
+
+pub fn Totals.all(self) -> Tally {
+  Tally {
+    disturbances: @own.disturbances + @shared.disturbances + @unexplained.disturbances,
+    restored: @own.restored + @shared.restored + @unexplained.restored,
+  }
+}

@@ -1,10 +1,13 @@
 // quietward READINGS... [options]
 import cli
+import csv
 import io
 import system
 import ./analysis
+import ./diary { Diary }
 import ./inputs
 import ./options { Options }
+import ./ranking
 import ./report { Report }
 import ./rows { BadLine }
 import ./survey { Survey }
@@ -30,16 +33,31 @@ fn read_survey(options: Options) -> Survey {
   ward
 }
 
+fn read_diary(options: Options, ward: Survey) -> Diary {
+  file = options.diary else return Diary.empty()
+  text = io.read_text(file.path()) catch e { fail Failure.read_failed("{e}") }
+  diary.parse(text, ward, options.margin.ms()) catch e {
+    match e {
+      BadLine(bad) => fail bad_line(file, bad)
+      csv.ParseError(_) | csv.RecordError(_) => fail Failure.bad_input("{file.text()}: {e}")
+    }
+  }
+}
+
 fn run(options: Options) {
   ward = read_survey(options)
+  schedule = read_diary(options, ward)
   rules = options.rules()
-  results = analysis.analyze(ward, rules)
+  results = analysis.analyze(ward, schedule, rules)
   if results.is_empty() {
     fail Failure.bad_input("there are no readings between {options.from} and {options.to}")
   }
 
-  report = Report { ward, rules, results }
-  text = report.opening() + report.nightly_levels() + report.nightly_quiet()
+  report = Report { ward, schedule, rules, results }
+  var text = report.opening()
+  if options.diary is not none { text += ranking.activities_section(report) }
+  text += ranking.totals_section(report)
+  text += report.nightly_levels() + report.nightly_quiet()
   io.with_stdout(print => print(text)) catch e {
     fail Failure.write_failed("the report is incomplete: {e.text()}")
   }

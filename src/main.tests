@@ -119,3 +119,45 @@ test "a reader that goes away ends the tool with 141" with scenarios {
     expect process.wait_for_exit(1m) == 141
   })
 }
+
+// The cart makes both nights' first bangs, and shares Monday's second with the cleaning.
+const ward_diary = """
+  start,end,activity,meter
+  2027-01-04 22:42,2027-01-04 22:50,Cleaning,Bay
+  2027-01-04 22:00,2027-01-04 22:04,Cart,
+  2027-01-04 22:35,2027-01-04 22:40,Cart,
+  2027-01-05 22:00,2027-01-05 22:04,Cart,
+  2027-01-04 23:05,2027-01-04 23:15,Bins,Sluice
+  """
+
+test "activities are ranked, and a shared disturbance is in the totals once" with scenarios {
+  with_ward(() => {
+    write_file("diary", ward_diary)
+    expect section("monday tuesday --diary diary", "Activities")[1..] == [
+      "Rank Activity Nights Own Shared Quiet restored With shared",
+      "1 Cart 2 2 1 0:12:00 0:14:00",
+      "2 Cleaning 1 0 1 0:00:00 0:02:00",
+    ]
+    expect section("monday tuesday --diary diary", "Totals")[2..] == [
+      "One activity 2 0:12:00",
+      "Shared 1 0:02:00",
+      "Not in the diary 1 0:01:00",
+      "Total 4 0:15:00",
+    ]
+    expect section("monday tuesday --diary diary --margin 0s", "Totals")[4]
+      == "Not in the diary 4 0:15:00"
+  })
+}
+
+test "a diary's unknown meter is pointed out, and a bad diary is refused" with scenarios {
+  with_ward(() => {
+    write_file("diary", ward_diary)
+    expect section("monday --diary diary", "Quiet ward")[2]
+      == "Note: the diary's meter Sluice is in no file, so its entries are left out."
+    write_file("diary", "{ward_diary}\nsoon,later,Cart,")
+    expect run_command("monday --diary diary")
+      == refusal("diary:7: expected a time such as 2027-01-04 22:00")
+    write_file("diary", "{ward_diary}\n\"")
+    expect run_command("monday --diary diary").exit_code == 1
+  })
+}

@@ -1,12 +1,18 @@
 // Writes the report's opening and its tables of nights.
+import printf
 import time
 import ./analysis { MeterNight, Rules }
 import ./calendar { Night }
+import ./diary { Diary }
 import ./layout { decibels_text, level_text, percent_text, section, unknown }
 import ./survey { Survey }
 
-pub data Report { ward: read Survey, rules: read Rules, results: [MeterNight] }
-  where results.size > 0
+pub data Report {
+  ward: read Survey,
+  schedule: read Diary,
+  rules: read Rules,
+  results: [MeterNight],
+} where results.size > 0
 
 pub fn Report.length(self, slots: Int) -> Text {
   layout.length_text(slots * @ward.calendar.interval_ms)
@@ -34,6 +40,10 @@ pub fn Report.opening(self) -> Text {
   if @results.sum(each => each.loudness.recorded) * 2 <= @results.sum(each => each.night.slots) {
     interval = Duration.from_ms(@ward.calendar.interval_ms)
     text += "Note: at least half of the readings are missing. Is --interval {interval} right?\n"
+  }
+
+  for name in @schedule.unknown_meters {
+    text += "Note: the diary's meter {printf.replace_control_chars(name)} is in no file, so its entries are left out.\n"
   }
 
   text
