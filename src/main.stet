@@ -58,6 +58,7 @@ fn run(options: Options) {
   if options.diary is not none { text += ranking.activities_section(report) }
   text += ranking.totals_section(report)
   text += report.nightly_levels() + report.nightly_quiet()
+  if options.list { text += report.disturbance_list() }
   io.with_stdout(print => print(text)) catch e {
     fail Failure.write_failed("the report is incomplete: {e.text()}")
   }

@@ -161,3 +161,15 @@ test "a diary's unknown meter is pointed out, and a bad diary is refused" with s
     expect run_command("monday --diary diary").exit_code == 1
   })
 }
+
+test "the list marks a shared disturbance, and has it once" with scenarios {
+  with_ward(() => {
+    write_file("diary", ward_diary)
+    expect section("monday --diary diary", "Every disturbance") == []
+    expect section("monday --diary diary --list", "Every disturbance")[2..] == [
+      "2027-01-04 Bay 22:05:00 Cart 0:01:00 70.0 30.0",
+      "2027-01-04 Bay 22:40:00 shared: Cleaning + Cart 0:02:00 60.0 30.0",
+      "2027-01-04 Bay 23:10:00 (not in the diary) 0:01:00 50.0 30.0",
+    ]
+  })
+}

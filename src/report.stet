@@ -2,8 +2,9 @@
 import printf
 import time
 import ./analysis { MeterNight, Rules }
+import ./blame { Blamed }
 import ./calendar { Night }
-import ./diary { Diary }
+import ./diary { Diary, Window }
 import ./layout { decibels_text, level_text, percent_text, section, unknown }
 import ./survey { Survey }
 
@@ -94,4 +95,42 @@ pub fn Report.nightly_quiet(self) -> Text {
 
   rule = "{@length(@rules.quiet.shortest)} or more at or below {level_text(@rules.quiet.limit)} dB"
   section("Quiet each night (unbroken stretches of {rule})", 2, rows)
+}
+
+pub fn Report.disturbance_list(self) -> Text {
+  var rows: List<List<Text>> = [
+    ["Night", "Meter", "Start", "Cause", "Length", "Peak", "Background"],
+  ]
+  for entry in @results {
+    for blamed in entry.disturbances {
+      rows.push([
+        "{entry.night.date}",
+        @ward.meters[entry.meter],
+        @clock(entry.night, blamed.disturbance.span.start),
+        @cause_text(blamed, entry.windows),
+        @length(blamed.disturbance.span.size()),
+        level_text(blamed.disturbance.peak),
+        level_text(blamed.disturbance.background),
+      ])
+    }
+  }
+
+  section("Every disturbance", 4, rows)
+}
+
+fn Report.cause_text(self, blamed: Blamed, windows: [Window]) -> Text {
+  match blamed.cause {
+    :activity(activity) => @schedule.activities[activity]
+    :unexplained => "(not in the diary)"
+    :shared => {
+      var names = Set<Text>()
+      for window in windows {
+        if window.span.overlaps(blamed.disturbance.span) {
+          names.add(@schedule.activities[window.activity])
+        }
+      }
+
+      "shared: {names.keys().join(" + ")}"
+    }
+  }
 }
