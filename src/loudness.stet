@@ -24,6 +24,17 @@ pub fn measure(levels: [Level], limits: [Level]) -> Loudness {
   }
 }
 
+// Pools another series with this one. Their energies are added, and never their averages.
+pub fn Loudness.add(edit self, other: Loudness) {
+  require @above.size == other.above.size
+
+  @recorded += other.recorded
+  @energy += other.energy
+  @background_energy += other.background_energy
+  @peak = max(@peak, other.peak)
+  for at, count in other.above { @above[at] += count }
+}
+
 pub fn Loudness.average(self) -> F64? { decibels.average(@energy, @recorded) }
 
 pub fn Loudness.background(self) -> F64? { decibels.average(@background_energy, @recorded) }

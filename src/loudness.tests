@@ -22,3 +22,14 @@ test "the background is a tenth of the way up the sorted readings" (levels: List
   expected = if sorted.is_empty() { missing } else { sorted[sorted.size.ceil_div(10) - 1] }
   expect background(levels) == expected
 }
+
+test "pooling two series is the same as measuring them end to end" (
+  a: List<Level>,
+  b: List<Level>,
+) {
+  var pooled = measure(a, [4500])
+  pooled.add(measure(b, [4500]))
+  whole = measure(a + b, [4500])
+  expect (pooled.recorded, pooled.peak, pooled.above) == (whole.recorded, whole.peak, whole.above)
+  expect (pooled.energy - whole.energy).abs() <= whole.energy * 1e-12
+}

@@ -4,6 +4,7 @@ import csv
 import io
 import system
 import ./analysis
+import ./comparison
 import ./diary { Diary }
 import ./inputs
 import ./options { Options }
@@ -53,10 +54,15 @@ fn run(options: Options) {
     fail Failure.bad_input("there are no readings between {options.from} and {options.to}")
   }
 
+  if options.change is some(change) and not comparison.has_both_sides(results, change) {
+    fail Failure.bad_input("--change needs a night before {change}, and one on or after it")
+  }
+
   report = Report { ward, schedule, rules, results }
   var text = report.opening()
   if options.diary is not none { text += ranking.activities_section(report) }
   text += ranking.totals_section(report)
+  if options.change is some(change) { text += comparison.sections(report, change) }
   text += report.nightly_levels() + report.nightly_quiet()
   if options.list { text += report.disturbance_list() }
   io.with_stdout(print => print(text)) catch e {

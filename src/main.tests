@@ -173,3 +173,39 @@ test "the list marks a shared disturbance, and has it once" with scenarios {
     ]
   })
 }
+
+test "the nights before a change are compared with those from it on" with scenarios {
+  with_ward(() => {
+    write_file("diary", ward_diary)
+    arguments = "monday tuesday --diary diary --change 2027-01-05 --above 45"
+    expect section(arguments, "The change") == [
+      "The change on 2027-01-05 (1 night before, 1 after; rates are over the recorded time)",
+      "Meter Measure Before After Change",
+      "Bay Recorded (%) 96.7 100.0 +3.3",
+      "Bay Average (dB) 50.2 32.6 -17.6",
+      "Bay Background (dB) 30.0 30.0 0.0",
+      "Bay Quiet (%) 87.1 95.0 +7.9",
+      "Bay Disturbances an hour 1.6 0.5 -1.1",
+      "Bay Above 45.0 dB (%) 3.4 0.8 -2.6",
+    ]
+    expect section(arguments, "Quiet lost")[2..] == ["Cart 5.2 5.0 -0.2", "Cleaning 0.0 0.0 0.0"]
+  })
+}
+
+test "several nights are averaged as energy, weighted by their readings" with scenarios {
+  with_ward(() => {
+    write_file("soft", readings("2027-01-02", [(30, 90)]))
+    write_file("loud", readings("2027-01-03", [(70, 10)]))
+    expect section("soft loud tuesday --change 2027-01-05", "The change")[3..5]
+      == ["Bay Average (dB) 60.0 32.6 -27.4", "Bay Background (dB) 60.0 30.0 -30.0"]
+  })
+}
+
+test "a change needs nights on both sides" with scenarios {
+  with_ward(() => {
+    for change in ["2027-01-04", "2027-01-06"] {
+      expect run_command("monday tuesday --change {change}")
+        == refusal("--change needs a night before {change}, and one on or after it")
+    }
+  })
+}

@@ -13,6 +13,7 @@ pub data Options {
   readings: Files,  // CSV files, with a time and then a column for each meter
   diary: cli.File?,  // a CSV file with the columns start, end, activity and, if you like, meter
   margin: Length = 2m,  // how long before and after a diary entry still counts as around it
+  change: time.Date?,  // compare the nights before this one with the rest
   list: Bool,  // also list every disturbance, with its cause
   interval: Interval = 1s,  // how often the meters take a reading
   // when a night begins
@@ -31,6 +32,7 @@ pub data Options {
 
 pub Options is cli.Cli {
   readings as "READINGS",
+  change as "--change DATE",
   from as "--from HH:MM",
   to as "--to HH:MM",
   above as "--above DB",

@@ -1,0 +1,118 @@
+// Compares the nights before a change with those after it. Every figure is a level or a rate over
+// the recorded time, so a side with fewer nights or more gaps doesn't look calmer.
+import time
+import ./analysis { MeterNight }
+import ./layout { level_text, section, unknown }
+import ./loudness { Loudness }
+import ./ranking
+import ./report { Report }
+
+// The night that begins on the day of the change is the first one after it.
+fn count_before(results: [MeterNight], change: time.Date) -> Size {
+  results.count(entry => entry.night.date < change)
+}
+
+pub fn has_both_sides(results: [MeterNight], change: time.Date) -> Bool {
+  0 < count_before(results, change) < results.size
+}
+
+pub fn sections(report: Report, change: time.Date) -> Text {
+  split = count_before(report.results, change)
+  (before, after) = (report.results[..split], report.results[split..])
+  text = meters_section(report, change, before, after)
+  if report.schedule.activities.is_empty() {
+    text
+  } else {
+    text + activities_section(report, before, after)
+  }
+}
+
+// One meter's nights on one side of the change.
+data Side { loudness: Loudness, slots: Int = 0, quiet: Int = 0, disturbances: Int = 0 }
+
+fn side(report: Report, results: [MeterNight], meter: Size) -> Side {
+  var pooled = Side { loudness: loudness.measure([], report.rules.limits) }
+  for entry in results {
+    if entry.meter != meter { continue }
+    pooled.loudness.add(entry.loudness)
+    pooled.slots += entry.night.slots
+    pooled.quiet += entry.quiet()
+    pooled.disturbances += entry.disturbances.size
+  }
+
+  pooled
+}
+
+fn meters_section(
+  report: Report,
+  change: time.Date,
+  before: [MeterNight],
+  after: [MeterNight],
+) -> Text {
+  slots_per_hour = 3_600_000.0 / F64(report.ward.calendar.interval_ms)
+  var rows: List<List<Text>> = [["Meter", "Measure", "Before", "After", "Change"]]
+  for meter, name in report.ward.meters {
+    sides = (side(report, before, meter), side(report, after, meter))
+    rows.push(row(name, "Recorded (%)", sides, each => rate(each.loudness.recorded, each.slots)))
+    rows.push(row(name, "Average (dB)", sides, each => each.loudness.average()))
+    rows.push(row(name, "Background (dB)", sides, each => each.loudness.background()))
+    rows.push(row(name, "Quiet (%)", sides, each => rate(each.quiet, each.loudness.recorded)))
+    rows.push(row(name, "Disturbances an hour", sides, each => {
+      rate(each.disturbances, each.loudness.recorded, per: slots_per_hour)
+    }))
+
+    for at, limit in report.rules.limits {
+      rows.push(row(name, "Above {level_text(limit)} dB (%)", sides, each => {
+        rate(each.loudness.above[at], each.loudness.recorded)
+      }))
+    }
+  }
+
+  meters = report.ward.meters.size
+  nights =
+    "{(before.size / meters).with_noun("night", "nights")} before, {after.size / meters} after"
+  section("The change on {change} ({nights}; rates are over the recorded time)", 2, rows)
+}
+
+fn row(meter: Str, label: Str, sides: (Side, Side), measure: fn(Side) -> F64?) -> List<Text> {
+  labels: List<Text> = [meter, label]
+  labels + compared(measure(sides.0), measure(sides.1))
+}
+
+fn activities_section(report: Report, before: [MeterNight], after: [MeterNight]) -> Text {
+  var rows: List<List<Text>> = [["Activity", "Before", "After", "Change"]]
+  for standing in ranking.rank(report.results, report.schedule.activities.size) {
+    label: List<Text> = [report.schedule.activities[standing.activity]]
+    rows.push(label + compared(loss(before, standing.activity), loss(after, standing.activity)))
+  }
+
+  section("Quiet lost to each activity's own disturbances (% of the recorded time)", 1, rows)
+}
+
+fn loss(results: [MeterNight], activity: Size) -> F64? {
+  rate(
+    results.sum(each => each.costs[activity].restored),
+    results.sum(each => each.loudness.recorded),
+  )
+}
+
+fn rate(part: Int, whole: Int, per: F64 = 100.0) -> F64? {
+  if whole == 0 { none } else { per * F64(part) / F64(whole) }
+}
+
+// The change is worked out from the two figures as they're printed, so that each row adds up.
+fn compared(before: F64?, after: F64?) -> List<Text> {
+  (was, now) = (before.map(rounded), after.map(rounded))
+  var change: Text = unknown
+  if was is some(first) and now is some(second) {
+    change = "{if second > first { "+" } else { "" }}{(second - first).to_fixed(1)}"
+  }
+
+  [was?.to_fixed(1) else unknown, now?.to_fixed(1) else unknown, change]
+}
+
+fn rounded(figure: F64) -> F64 { (figure * 10.0).round() / 10.0 }
+
+expect compared(1.04, 1.06) == ["1.0", "1.1", "+0.1"]
+expect compared(1.04, 0.96) == ["1.0", "1.0", "0.0"]
+expect compared(none, 2.0) == ["-", "2.0", "-"]
