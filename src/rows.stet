@@ -1,5 +1,7 @@
 // Parses the lines of a readings file: a header that names the meters, and then rows that each have
 // a time and a level for every meter.
+part regular_rows
+
 import csv
 import unicode
 import ./calendar { Stamp }
@@ -37,9 +39,12 @@ pub fn parse_header(line: [u8]) -> List<Text> {
 pub fn parse(text: [u8], meters: Size) -> Batch {
   var batch = Batch {}, at: Size = 0
   while at < text.size {
-    end = at + text[at..].find_or_end('\n')
-    batch.add_line(text[at..end], meters)
-    at = end + 1
+    line = text[at..at + text[at..].find_or_end('\n')]
+    batch.add_line(line, meters)
+    at += line.size + 1
+    if batch.rows.last() is some(row) and Pattern.of(line, row.stamp) is some(pattern) {
+      at = batch.add_lines_like(pattern, text, at, meters)
+    }
   }
 
   batch

@@ -49,3 +49,91 @@ test "a bad row is reported with its line" {
   )
   expect parse("2027-01-04 22:00:00,35\n{bad}\n", 1) fails BadLine { line: 2, .. }
 }
+
+fn plain_parse(text: [u8], meters: Size) -> Batch {
+  var batch = Batch {}, at: Size = 0
+  while at < text.size {
+    end = at + text[at..].find_or_end('\n')
+    batch.add_line(text[at..end], meters)
+    at = end + 1
+  }
+
+  batch
+}
+
+fn expect_same_as_plain(text: [u8], meters: Size) {
+  expected = plain_parse(text, meters) catch plain_failure {
+    _ = parse(text, meters) catch failure {
+      expect failure == plain_failure
+      return
+    }
+
+    panic("only the plain version refused the text")
+  }
+
+  expect parse(text, meters) == expected
+}
+
+table Ending | text: Str {
+  bare       | ""
+  tenths     | ".5"
+  millis     | ".125"
+  micros     | ".123456"
+  utc        | "Z"
+  offset     | "-05:30"
+  both       | ".25+01:00"
+}
+
+fn sample(endings: (Ending, Ending), newline: Str) -> Text {
+  lines: List<Text> = [
+    "2027-01-04 22:58:59{endings.0.text},35.0,40",
+    "2027-01-04 22:59:00{endings.0.text},35.1,199.99",
+    "2027-01-04 22:59:01{endings.1.text},,7.25",
+    "2027-01-04 22:59:59{endings.0.text},200,",
+    "2027-01-04 23:00:00{endings.0.text},00.0,45.001",
+    "2027-01-04 23:00:01{endings.0.text},35.5,NA",
+    "2027-01-04 23:00:02{endings.0.text},35.5,36.5",
+  ]
+
+  lines.join(newline)
+}
+
+test "the fast path matches the plain version on damaged text" (
+  endings: (Ending, Ending),
+  is_windows: Bool,
+  damage: List<(u8, u8)>,
+  cut: u8,
+) {
+  var text = sample(endings, if is_windows { "\r\n" } else { "\n" }).into_bytes()
+  expect_same_as_plain(text.first_items(cut), 2)
+  expect_same_as_plain(text, 2)
+  for (at, byte) in damage {
+    text[Int(at) % text.size] = byte
+    expect_same_as_plain(text, 2)
+  }
+}
+
+test "the fast path matches the plain version with any one character changed" {
+  original = sample(each((:bare, :bare), (:both, :both)), "\n").into_bytes()
+  for at in 0..original.size {
+    for byte in "0369/:.,- \r\nZ".bytes {
+      var text = copy original
+      text[at] = byte
+      expect_same_as_plain(text, 2)
+    }
+  }
+}
+
+test "the fast path takes ordinary rows itself" {
+  ending = each(Ending.all).text
+  line = "2027-01-04T22:00:01{ending},35.5,,100.25"
+  pattern = Pattern.of(line, stamp("2027-01-04T22:00:01{ending}")) else panic("no pattern")
+  var batch = Batch {}
+  _ = batch.add_lines_like(pattern, "{line}\n{line}\r\n{line}", 0, 3)
+  expect batch.levels == [3550, missing, 10_025, 3550, missing, 10_025]
+}
+
+test "the fast path matches the plain version at the ends of a day" {
+  times = ["23:59:59", "23:59:60", "24:00:00", "24:00:01"]
+  expect_same_as_plain("2016-12-31 {each(times)},35.0\n2016-12-31 {each(times)},35.0\n\n\n\n", 1)
+}
