@@ -122,7 +122,7 @@ fn Loader.store(edit self, batch: Batch, first: Size, night: Night, slots: [Size
       } else if level != missing and level != series[slot] {
         fail BadLine {
           line: @lines + batch.rows[first + i].line,
-          message: "{@survey.meters[meter]} already has another reading for that time (check --interval, and that each meter has its own name)",
+          message: "{@survey.meters[meter]} already has another reading for that time (check --interval, --zone, and that each meter has its own name)",
         }
       }
     }
