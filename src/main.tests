@@ -209,3 +209,24 @@ test "a change needs nights on both sides" with scenarios {
     }
   })
 }
+
+test "shared disturbances only break a tie in the ranking" with scenarios {
+  with_ward(() => {
+    write_file(
+      "diary",
+      """
+        start,end,activity
+        2027-01-04 23:30,2027-01-04 23:31,Silent
+        2027-01-04 22:40,2027-01-04 22:41,Cart
+        2027-01-04 22:40,2027-01-04 22:41,Mop
+        2027-01-04 23:10,2027-01-04 23:11,Door
+        """,
+    )
+    expect section("monday --diary diary", "Activities")[2..] == [
+      "1 Door 1 1 0 0:01:00 0:01:00",
+      "2 Cart 1 0 1 0:00:00 0:02:00",
+      "3 Mop 1 0 1 0:00:00 0:02:00",
+      "4 Silent 1 0 0 0:00:00 0:00:00",
+    ]
+  })
+}
