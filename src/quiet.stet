@@ -9,10 +9,15 @@ pub data QuietRule { limit: Level, shortest: Size }
 pub fn stretches(levels: [Level], rule: QuietRule) -> List<Span> {
   claim every stretch in result { is_quiet_stretch(levels, rule, stretch) }
   claim every i in 1..result.size { result[i - 1].end <= result[i].start }
+  claim result.sum(stretch => stretch.size()) <= levels.count(level => level != missing)
 
   band = Band { above: missing, up_to: rule.limit }
   var found = List<Span>(), at: Size = 0
   while kernels.next_run(levels, at, band) is some(run) {
+    invariant every stretch in found { stretch.end <= at }
+    invariant every i in 1..found.size { found[i - 1].end <= found[i].start }
+    invariant found.sum(stretch => stretch.size()) <= levels[..at].count(level => level != missing)
+
     if run.size() >= rule.shortest { found.push(run) }
     at = run.end
   }
@@ -28,5 +33,7 @@ spec fn is_quiet_stretch(levels: [Level], rule: QuietRule, span: Span) -> Bool {
 
 // The number of readings that are in quiet stretches.
 pub fn total(levels: [Level], rule: QuietRule) -> Int {
+  claim result <= levels.count(level => level != missing)
+
   stretches(levels, rule).sum(stretch => stretch.size())
 }
