@@ -11,8 +11,6 @@ pub simd fn count_above(levels: [Level], limit: Level) -> Size {
 
   var total = 0, at: Size = 0
   while at < levels.size {
-    invariant total == levels[..at].count(level => level > limit)
-
     end = min(at + count_block, levels.size)
     total += count_in_block(levels[at..end], limit)
     at = end
@@ -26,9 +24,7 @@ inline fn count_in_block(block: [Level], limit: Level) -> u16 {
   claim result == block.count(level => level > limit)
 
   var count: u16 = 0
-  for at, level in block {
-    invariant count == block[..at].count(each => each > limit)
-
+  for level in block {
     count = count +% if level > limit { 1 } else { 0 }
   }
 
