@@ -1,6 +1,6 @@
 // Works out all that the report says about each meter's night.
 import parallel
-import ./blame { Blamed, Cost, Totals }
+import ./blame { Blamed, Cost, Totals, WhatIf }
 import ./calendar { Night }
 import ./decibels { Level }
 import ./diary { Diary, Window }
@@ -46,18 +46,19 @@ fn analyze_night(
   found = disturbances.find(levels, rules.disturbance, windows.map(window => window.span))
   blamed =
     found.map(disturbance => Blamed { disturbance, cause: blame.cause(disturbance.span, windows) })
+  calm = quiet.measure(levels, rules.quiet)
+  what_if = WhatIf(levels, calm, blamed)
+  costs = List.filled_by(schedule.activities.size, activity => what_if.cost(windows, activity))
+  totals = what_if.totals()
   MeterNight {
     night,
     meter,
     loudness: measured,
     peak_slot: levels.find(measured.peak) else panic("a surveyed night has at least one slot"),
-    stretches: quiet.stretches(levels, rules.quiet),
+    stretches: calm.stretches,
     disturbances: blamed,
-    costs: List.filled_by(
-      schedule.activities.size,
-      activity => blame.cost(levels, rules.quiet, blamed, windows, activity),
-    ),
-    totals: blame.totals(levels, rules.quiet, blamed),
+    costs,
+    totals,
     windows,
   }
 }

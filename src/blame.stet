@@ -1,8 +1,8 @@
 // Matches disturbances to the diary, and works out how much quiet their removal would restore.
-import ./decibels { Level, missing }
+import ./decibels { Level }
 import ./diary { Window }
 import ./disturbances { Disturbance }
-import ./quiet { QuietRule }
+import ./quiet { Quiet }
 import ./spans { Span }
 
 pub type Cause = activity(Size) | shared | unexplained
@@ -37,22 +37,29 @@ pub fn cause(span: Span, windows: [Window]) -> Cause {
   if has_other { :shared } else { :activity(first.activity) }
 }
 
-// The readings as they'd have been if the chosen disturbances had stayed at their background.
-fn without(levels: [Level], blamed: [Blamed], is_removed: fn(Blamed) -> Bool) -> List<Level> {
-  claim result.size == levels.size
-  claim every at in 0..levels.size {
-    if levels[at] == missing { result[at] == missing }
-  }
+// One meter's night, ready to be asked what removing some of its disturbances would do.
+pub type WhatIf { quiet: read Quiet, blamed: [Blamed], reliefs: List<Relief> }
 
-  var calmed = copy levels
-  for each in blamed {
-    if not is_removed(each) { continue }
-    for at in each.disturbance.span.start..each.disturbance.span.end {
-      calmed[at] = min(calmed[at], each.disturbance.background)
+// A lull that there would be if one disturbance had stayed at its background.
+type Relief { removed: Blamed, lull: Span }
+
+// `blamed` is in order.
+pub fn WhatIf.new(levels: [Level], quiet: read Quiet, blamed: [Blamed]) -> WhatIf {
+  var reliefs = List<Relief>()
+  for removed in blamed {
+    if removed.disturbance.background > quiet.rule.limit { continue }
+    for lull in quiet.lulls_without(levels, removed.disturbance.span) {
+      reliefs.push(Relief { removed, lull })
     }
   }
 
-  calmed
+  WhatIf { quiet, blamed, reliefs }
+}
+
+// The quiet that's gained by removing the chosen disturbances.
+fn WhatIf.restored(self, is_removed: fn(Blamed) -> Bool) -> Int {
+  lulls = @reliefs.filter_map(each => if is_removed(each.removed) { each.lull } else { none })
+  @quiet.total_with(lulls) - @quiet.total()
 }
 
 // What one activity costs. Quiet is in slots.
@@ -63,26 +70,26 @@ pub data Cost {
   restored_with_shared: Int = 0,
 }
 
-pub fn cost(
-  levels: [Level],
-  rule: QuietRule,
-  blamed: [Blamed],
-  windows: [Window],
-  activity: Size,
-) -> Cost {
+pub fn WhatIf.cost(self, windows: [Window], activity: Size) -> Cost {
   spans = windows.filter(window => window.activity == activity).map(window => window.span)
-  around = blamed.filter(each => spans.any(span => span.overlaps(each.disturbance.span)))
-  if around.is_empty() { return Cost {} }
+  if spans.is_empty() { return Cost {} }
 
-  actual = quiet.total(levels, rule)
+  around = WhatIf {
+    quiet: @quiet,
+    blamed: @blamed,
+    reliefs: @reliefs.filter(each => each.removed.is_in(spans)),
+  }
+
+  causes = @blamed.filter_map(each => if each.is_in(spans) { each.cause } else { none })
   Cost {
-    own: around.count(each => each.cause is not :shared),
-    shared: around.count(each => each.cause is :shared),
-    restored: quiet.total(without(levels, around, each => each.cause is not :shared), rule)
-      - actual,
-    restored_with_shared: quiet.total(without(levels, around, _ => true), rule) - actual,
+    own: causes.count(each => each is not :shared),
+    shared: causes.count(each => each is :shared),
+    restored: around.restored(each => each.cause is not :shared),
+    restored_with_shared: around.restored(_ => true),
   }
 }
+
+fn Blamed.is_in(self, spans: [Span]) -> Bool { spans.any(span => span.overlaps(@disturbance.span)) }
 
 pub data Tally { disturbances: Int, restored: Int }
 
@@ -90,26 +97,27 @@ pub data Totals { own: Tally, shared: Tally, unexplained: Tally }
 
 // The three kinds are removed one after another, and each is credited with the quiet that it adds.
 // Adding up the activities' costs wouldn't do, since two of them can restore the same minutes.
-pub fn totals(levels: [Level], rule: QuietRule, blamed: [Blamed]) -> Totals {
-  claim result.shared.disturbances == blamed.count(each => each.cause is :shared)
-  claim result.own.disturbances + result.shared.disturbances + result.unexplained.disturbances
-    == blamed.size
+pub fn WhatIf.totals(self) -> Totals {
+  tested claim result.shared.disturbances == @blamed.count(each => each.cause is :shared)
+  tested claim result.own.disturbances
+      + result.shared.disturbances
+      + result.unexplained.disturbances
+    == @blamed.size
 
-  actual = quiet.total(levels, rule)
-  without_own = quiet.total(without(levels, blamed, each => each.cause is :activity(_)), rule)
-  without_diary = quiet.total(without(levels, blamed, each => each.cause is not :unexplained), rule)
-  without_any = quiet.total(without(levels, blamed, _ => true), rule)
+  without_own = @restored(each => each.cause is :activity(_))
+  without_diary = @restored(each => each.cause is not :unexplained)
+  without_any = @restored(_ => true)
   Totals {
     own: Tally {
-      disturbances: blamed.count(each => each.cause is :activity(_)),
-      restored: without_own - actual,
+      disturbances: @blamed.count(each => each.cause is :activity(_)),
+      restored: without_own,
     },
     shared: Tally {
-      disturbances: blamed.count(each => each.cause is :shared),
+      disturbances: @blamed.count(each => each.cause is :shared),
       restored: without_diary - without_own,
     },
     unexplained: Tally {
-      disturbances: blamed.count(each => each.cause is :unexplained),
+      disturbances: @blamed.count(each => each.cause is :unexplained),
       restored: without_any - without_diary,
     },
   }

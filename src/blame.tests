@@ -1,9 +1,24 @@
 import ./helpers { series }
+import ./quiet { QuietRule }
 
 const rule = QuietRule { limit: 4000, shortest: 10 }
 
 fn window(activity: Size, start: Size, end: Size) -> Window {
   Window { activity, span: Span { start, end } }
+}
+
+fn cost(
+  levels: [Level],
+  by: QuietRule,
+  blamed: [Blamed],
+  windows: [Window],
+  activity: Size,
+) -> Cost {
+  WhatIf(levels, quiet.measure(levels, by), blamed).cost(windows, activity)
+}
+
+fn totals(levels: [Level], by: QuietRule, blamed: [Blamed]) -> Totals {
+  WhatIf(levels, quiet.measure(levels, by), blamed).totals()
 }
 
 // A disturbance of one slot at each of these slots.
@@ -66,4 +81,50 @@ test "a lull that either of two removals would restore is in the totals once" {
   blamed = bangs([10, 16], windows)
   expect cost(levels, rule, blamed, windows, each(0, 1)).restored == 6
   expect totals(levels, rule, blamed).own == Tally { disturbances: 2, restored: 7 }
+}
+
+// The plain version: the readings as they'd have been if the chosen disturbances had stayed at
+// their background.
+fn without(levels: [Level], blamed: [Blamed], is_removed: fn(Blamed) -> Bool) -> List<Level> {
+  var calmed = copy levels
+  for each in blamed {
+    if not is_removed(each) { continue }
+    for at in each.disturbance.span.start..each.disturbance.span.end {
+      calmed[at] = min(calmed[at], each.disturbance.background)
+    }
+  }
+
+  calmed
+}
+
+test "the quiet restored matches a search of the calmed readings" (
+  runs: [(u8, u8); 16],
+  cuts: [(u8, u8, Bool, Bool); 8],
+  shortest: u8,
+) {
+  sounds = [30, 70, 30, 0, 40, 41]
+  levels = series(runs.map(((sound, size)) => (sounds[sound % 6], Int(size) % 7 + 1)))
+  var blamed = List<Blamed>(), end: Size = 0
+  for (gap, size, is_shared, is_over_fan) in cuts {
+    span = Span { start: end + gap % 7, end: end + gap % 7 + size % 9 + 1 }
+    if span.end > levels.size { break }
+    blamed.push(Blamed {
+      disturbance: Disturbance {
+        span,
+        peak: 7000,
+        background: if is_over_fan { 4001 } else { 4000 },
+      },
+      cause: if is_shared { :shared } else { :unexplained },
+    })
+
+    end = span.end
+  }
+
+  by = QuietRule { limit: 4000, shortest: shortest % 12 }
+  actual = quiet.measure(levels, by)
+  for only in [Cause.shared, :unexplained] {
+    calmed = without(levels, blamed, each => each.cause == only)
+    expect WhatIf(levels, actual, blamed).restored(each => each.cause == only)
+      == quiet.measure(calmed, by).total() - actual.total()
+  }
 }

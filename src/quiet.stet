@@ -1,28 +1,39 @@
 // Unbroken stretches of quiet.
-import ./decibels { Level, missing }
+import ./decibels { Level, max_level, missing }
 import ./kernels { Band }
 import ./spans { Span }
 
 // A quiet stretch is at least `shortest` readings in a row, all at or below `limit`.
 pub data QuietRule { limit: Level, shortest: Size }
 
-pub fn stretches(levels: [Level], rule: QuietRule) -> List<Span> {
-  claim every stretch in result { is_quiet_stretch(levels, rule, stretch) }
-  claim every i in 1..result.size { result[i - 1].end <= result[i].start }
-  claim result.sum(stretch => stretch.size()) <= levels.count(level => level != missing)
+// The quiet in one meter's night. Both lists are in order.
+pub data Quiet {
+  rule: QuietRule,
+  lulls: List<Span>,      // every run of quiet readings, however short
+  stretches: List<Span>,  // the lulls that are long enough to count
+}
+
+pub fn measure(levels: [Level], rule: QuietRule) -> Quiet {
+  tested claim every stretch in result.stretches { is_quiet_stretch(levels, rule, stretch) }
+  tested claim every i in 1..result.stretches.size {
+    result.stretches[i - 1].end <= result.stretches[i].start
+  }
+
+  tested claim result.total() <= levels.count(level => level != missing)
 
   band = Band { above: missing, up_to: rule.limit }
-  var found = List<Span>(), at: Size = 0
+  var lulls = List<Span>(), found = List<Span>(), at: Size = 0
   while kernels.next_run(levels, at, band) is some(run) {
     invariant every stretch in found { stretch.end <= at }
     invariant every i in 1..found.size { found[i - 1].end <= found[i].start }
     invariant found.sum(stretch => stretch.size()) <= levels[..at].count(level => level != missing)
 
+    lulls.push(run)
     if run.size() >= rule.shortest { found.push(run) }
     at = run.end
   }
 
-  found
+  Quiet { rule, lulls, stretches: found }
 }
 
 spec fn is_quiet_stretch(levels: [Level], rule: QuietRule, span: Span) -> Bool {
@@ -32,8 +43,58 @@ spec fn is_quiet_stretch(levels: [Level], rule: QuietRule, span: Span) -> Bool {
 }
 
 // The number of readings that are in quiet stretches.
-pub fn total(levels: [Level], rule: QuietRule) -> Int {
-  claim result <= levels.count(level => level != missing)
+pub fn Quiet.total(self) -> Int { @stretches.sum(stretch => stretch.size()) }
 
-  stretches(levels, rule).sum(stretch => stretch.size())
+// The lulls that there would be in and around `noise`, if all of its readings had been quiet.
+pub fn Quiet.lulls_without(self, levels: [Level], noise: Span) -> List<Span> {
+  require noise.end <= levels.size
+
+  var start = noise.start, end = noise.end
+  if @lull_at(start - 1) is some(before) { start = before.start }
+  if @lull_at(end) is some(after) { end = after.end }
+
+  recorded = Band { above: missing, up_to: max_level }
+  var found = List<Span>(), at = noise.start
+  while kernels.next_run(levels[..noise.end], at, recorded) is some(run) {
+    found.push(Span {
+      start: if run.start == noise.start { start } else { run.start },
+      end: if run.end == noise.end { end } else { run.end },
+    })
+
+    at = run.end
+  }
+
+  found
+}
+
+fn Quiet.lull_at(self, slot: Int) -> Span? {
+  lull = try @lulls.get(@lulls.partition_point(each => each.end <= slot))
+  if lull.start <= slot { lull } else { none }
+}
+
+// What the total would be with these lulls too. They're in order of their starts, and may overlap.
+pub fn Quiet.total_with(self, more: [Span]) -> Int {
+  var total = 0, joined = Span { start: 0, end: 0 }, stretches = @stretches[..], others = more
+  loop {
+    var next = joined
+    if stretches.first() is some(stretch)
+        and (others.is_empty() or stretch.start < others[0].start) {
+      (next, stretches) = (stretch, stretches[1..])
+    } else if others.first() is some(other) {
+      (next, others) = (other, others[1..])
+    } else {
+      return total + @rule.quiet_in(joined)
+    }
+
+    if next.start <= joined.end {
+      joined = Span { start: joined.start, end: max(joined.end, next.end) }
+    } else {
+      total += @rule.quiet_in(joined)
+      joined = next
+    }
+  }
+}
+
+fn QuietRule.quiet_in(self, lull: Span) -> Size {
+  if lull.size() >= @shortest { lull.size() } else { 0 }
 }

@@ -1,5 +1,9 @@
 const rule = QuietRule { limit: 4000, shortest: 3 }
 
+fn stretches(levels: [Level], by: QuietRule) -> List<Span> { measure(levels, by).stretches }
+
+fn total(levels: [Level], by: QuietRule) -> Int { measure(levels, by).total() }
+
 test "a reading at the limit is quiet, and one above it breaks the stretch" {
   expect stretches([4000, 4000, 4000, 4001, 3000, 3000], rule) == [Span { start: 0, end: 3 }]
 }
