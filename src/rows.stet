@@ -74,6 +74,11 @@ fn Batch.add_line(edit self, line: [u8], meters: Size) {
   }
 }
 
+// The time that a line begins with.
+pub fn stamp_of(line: [u8]) -> Stamp? {
+  calendar.parse_stamp(try unquoted(line.cut(',').0.trim()).utf8())
+}
+
 fn unquoted(cell: [u8]) -> [u8] { cell.strip_prefix("\"")?.strip_suffix("\"") else cell }
 
 const missing_marks: [Str; 4] = ["", "-", "na", "nan"]

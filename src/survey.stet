@@ -1,9 +1,10 @@
 // Gathers the readings from every file into one series for each meter and night.
 import time
 import unicode
-import ./calendar { Calendar, Instants, Night }
+import ./calendar { Calendar, Night }
 import ./decibels { Level, missing }
-import ./rows { BadLine, Batch, Row }
+import ./rows { BadLine, Batch }
+import ./timeline { Timeline }
 
 pub type Survey {
   pub readonly calendar: Calendar,
@@ -33,9 +34,9 @@ pub fn Survey.find_meter(self, name: Str) -> Size? {
 // Adds one file to a survey, a batch at a time.
 pub type Loader {
   survey: Survey,
-  columns: List<Size>,          // the meter that each column is for
-  pub readonly lines: Int = 1,  // how many have been read, with the header
-  previous_instant: Int = Int.min_value(),
+  pub readonly columns: List<Size>,  // the meter that each column is for
+  pub readonly lines: Int = 1,       // how many have been read, with the header
+  timeline: Timeline = Timeline {},
 }
 
 pub fn Loader.new(take survey: Survey, names: [Text]) -> Loader {
@@ -56,7 +57,10 @@ pub fn Loader.new(take survey: Survey, names: [Text]) -> Loader {
 pub fn Loader.finish(take self) -> Survey { @survey }
 
 pub fn Loader.add(edit self, batch: Batch) {
-  middles = @middles(batch.rows)
+  middles = @timeline.middles(@survey.calendar, batch.rows) catch bad {
+    fail BadLine { ..bad, line: @lines + bad.line }
+  }
+
   var first: Size = 0, slots = List<Size>()
   while first < middles.size {
     night = @survey.calendar.latest_night(middles[first])
@@ -79,33 +83,6 @@ pub fn Loader.add(edit self, batch: Batch) {
 // How many instants at the front of the list are from `start` up to `end`.
 fn count_leading(instants: [Int], start: Int, end: Int) -> Size {
   instants.find_where(instant => not (start <= instant < end)) else instants.size
-}
-
-// The instant in the middle of each row's interval. A row goes in the slot that holds its middle,
-// so a logger's clock can be a little early or late.
-fn Loader.middles(edit self, rows: [Row]) -> List<Int> {
-  var middles = List<Int>(), known: (Int, Bool)? = none, shift = Instants { earlier: 0, later: 0 }
-  middles.reserve(rows.size)
-  for row in rows {
-    // Clocks change on a whole minute, so the zone is only asked once in each.
-    ms = row.stamp.ms
-    minute = (ms.floor_div(60_000), row.stamp.has_offset)
-    if known != minute {
-      instants = @survey.calendar.instants(row.stamp) catch e {
-        fail BadLine { line: @lines + row.line, message: e.message }
-      }
-
-      shift = Instants { earlier: instants.earlier - ms, later: instants.later - ms }
-      known = minute
-    }
-
-    // In the hour that's repeated, the second pass begins where the file's times go back.
-    is_second_pass = ms + shift.earlier < @previous_instant
-    @previous_instant = ms + if is_second_pass { shift.later } else { shift.earlier }
-    middles.push(@previous_instant + @survey.calendar.interval_ms / 2)
-  }
-
-  middles
 }
 
 // Puts the rows from `first` on in these slots. Exports often overlap, so a reading may be
