@@ -34,7 +34,7 @@ pub fn analyze(ward: Survey, schedule: Diary, rules: Rules) -> List<MeterNight> 
   )
 }
 
-fn analyze_night(
+pub fn analyze_night(
   night: Night,
   meter: Size,
   levels: [Level],

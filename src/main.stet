@@ -3,15 +3,17 @@ import cli
 import csv
 import io
 import system
-import ./analysis
+import ./analysis { MeterNight, Rules }
 import ./comparison
 import ./diary { Diary }
 import ./inputs
 import ./options { Options }
+import ./plan { Plan }
 import ./ranking
 import ./report { Report }
 import ./rows { BadLine }
 import ./survey { Survey }
+import ./sweep
 
 // The ways that a run can fail. Each one holds the message for the user.
 type Failure = bad_input(Text) | read_failed(Text) | write_failed(Text)
@@ -45,11 +47,34 @@ fn read_diary(options: Options, ward: Survey) -> Diary {
   }
 }
 
+fn plan_for(options: Options) -> Plan? {
+  plan.make(options.readings.map(file => file.path()), options.calendar()) catch _ { none }
+}
+
+// Takes the survey a night at a time if it can. Otherwise it's loaded whole, which takes rows in
+// any order, and says what's wrong with a file.
+fn study(options: Options, rules: Rules) -> (Survey, Diary, List<MeterNight>) {
+  layout = plan_for(options) else {
+    ward = read_survey(options)
+    schedule = read_diary(options, ward)
+    results = analysis.analyze(ward, schedule, rules)
+    return (ward, schedule, results)
+  }
+
+  schedule = read_diary(options, layout.ward) catch failure {
+    // A mistake in the readings is reported ahead of one in the diary.
+    if sweep.analyze(layout, Diary.empty(), rules) is none { _ = read_survey(options) }
+    fail failure
+  }
+
+  results = sweep.analyze(layout, schedule, rules)
+    else analysis.analyze(read_survey(options), schedule, rules)
+  (layout.ward, schedule, results)
+}
+
 fn run(options: Options) {
-  ward = read_survey(options)
-  schedule = read_diary(options, ward)
   rules = options.rules()
-  results = analysis.analyze(ward, schedule, rules)
+  (ward, schedule, results) = study(options, rules)
   if results.is_empty() {
     fail Failure.bad_input("there are no readings between {options.from} and {options.to}")
   }

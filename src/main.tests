@@ -162,6 +162,25 @@ test "a diary's unknown meter is pointed out, and a bad diary is refused" with s
   })
 }
 
+test "a mistake in the readings is reported ahead of one in the diary" with scenarios {
+  with_ward(() => {
+    write_file("diary", "start,end\n")
+    write_file("bad", "time,Bay\n2027-01-04 22:00,loud\n")
+    expect run_command("bad --diary diary")
+      == refusal("bad:2: column 2 isn't a level of up to 200 dB")
+  })
+}
+
+test "nights that are out of order give the same report" with scenarios {
+  with_ward(() => {
+    lines = ["2027-01-04 22:00,31\n", "2027-01-04 22:01,70\n", "2027-01-05 22:00,33\n"]
+    write_file("forward", "time,Bay\n{lines[0]}{lines[1]}{lines[2]}")
+    write_file("mixed", "time,Bay\n{lines[1]}{lines[2]}{lines[0]}")
+    expect section("mixed", "Noise each night").size == 4
+    expect run_command("{two_hours} mixed") == run_command("{two_hours} forward")
+  })
+}
+
 test "the list marks a shared disturbance, and has it once" with scenarios {
   with_ward(() => {
     write_file("diary", ward_diary)

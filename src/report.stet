@@ -25,7 +25,7 @@ pub fn Report.clock(self, night: Night, slot: Size) -> Text {
 }
 
 pub fn Report.opening(self) -> Text {
-  nights = @ward.sorted_nights().size
+  nights = @results.size / @ward.meters.size
   first = @results[0].night.date
   last = @results[@results.size - 1].night.date
   var text = "Quiet ward night report\n"

@@ -1,0 +1,101 @@
+// The fast way through a survey whose files are in order of time. Each core reads one job's night,
+// analyzes it and forgets it, so only a few nights are ever in memory.
+import cores
+import io
+import time
+import ./analysis { MeterNight, Rules }
+import ./calendar { Night }
+import ./decibels { Level, missing }
+import ./diary { Diary }
+import ./plan { Job, Part, Plan, Source }
+import ./sheet { Filler, NotInOrder, Sheet }
+
+// Small enough that the text is still in the core's cache when it's parsed.
+pub const usual_chunk_bytes = 1 << 16
+
+type Waiting { jobs: List<Job> }
+
+fn Waiting.next(edit self) -> Job? { @jobs.pop() }
+
+locked port Jobs = Waiting { next }
+
+// Gives what `analysis.analyze` would for the whole survey, or none if the files have to be loaded
+// whole.
+pub fn analyze(
+  layout: Plan,
+  schedule: Diary,
+  rules: Rules,
+  chunk_bytes: Size = usual_chunk_bytes,
+) -> List<MeterNight>? {
+  require chunk_bytes > 0
+
+  // The longest jobs are taken first, so that the cores finish together.
+  jobs = layout.jobs.reversed().sorted_by(job => job.meters.size)
+  var results = List<MeterNight>()
+  with Jobs = Waiting { jobs } {
+    workers = List.filled(min(cores.count(), layout.jobs.size), chunk_bytes)
+    found = cores.map(workers, size => work(layout, schedule, rules, size)) catch _ { return none }
+    for each in take found { results.append(each) }
+  }
+
+  add_absent_meters(edit results, layout.ward.meters.size, schedule, rules)
+  results.sort_by(each => (each.night.start, each.meter))
+  results
+}
+
+fn work(layout: Plan, schedule: Diary, rules: Rules, chunk_bytes: Size) -> List<MeterNight> {
+  var sheet = Sheet(), buffer = List.filled(chunk_bytes, u8(0)), results = List<MeterNight>()
+  while Jobs.next() is some(job) {
+    night = job.day.night
+    sheet.clear(job.meters.size, night)
+    for part in job.parts {
+      source = layout.files[part.file]
+      columns: List<Size> =
+        source.meters.map(meter => job.meters.partition_point(each => each < meter))
+      var filler = Filler(layout.ward.calendar, job.day, columns)
+      read_part(source, part, edit buffer, text => filler.add(edit sheet, text))
+    }
+
+    if not sheet.has_rows { continue }
+    sheet.finish(job.meters.size, night)
+    for at, meter in job.meters {
+      results.push(analysis.analyze_night(night, meter, sheet.levels(at), schedule, rules))
+    }
+  }
+
+  results
+}
+
+// Passes the part to `add`, some whole lines at a time.
+fn read_part(source: Source, part: Part, edit buffer: List<u8>, add: fn([u8]) fails NotInOrder) {
+  // There may be more files than a program can keep open, so each job opens its own.
+  file = io.open(source.path)
+  if not file.stat().is_same_file(source.stat) { fail NotInOrder {} }
+
+  var at = part.start
+  while at < part.end {
+    size = min(buffer.size, part.end - at)
+    if file.read_at(at, edit buffer[..size]) < size { fail NotInOrder {} }
+    end = if at + size == part.end { size } else { (buffer[..size].find_last('\n') else -1) + 1 }
+    if end == 0 {
+      buffer.grow_by(buffer.size, 0)
+    } else {
+      add(buffer[..end])
+      at += end
+    }
+  }
+}
+
+// A night is reported for every meter, if any file has a row in it.
+fn add_absent_meters(edit results: List<MeterNight>, meters: Size, schedule: Diary, rules: Rules) {
+  nights = Map<time.Date, Night>.of(results, each => (each.night.date, each.night))
+  present = Set.of(results.map(each => (each.night.date, each.meter)))
+  var silence = List<Level>()
+  for date, night in nights {
+    for meter in 0..meters {
+      if present.has((date, meter)) { continue }
+      silence.grow_to(night.slots, missing)
+      results.push(analysis.analyze_night(night, meter, silence[..night.slots], schedule, rules))
+    }
+  }
+}
