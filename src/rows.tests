@@ -137,3 +137,83 @@ test "the fast path matches the plain version at the ends of a day" {
   times = ["23:59:59", "23:59:60", "24:00:00", "24:00:01"]
   expect_same_as_plain("2016-12-31 {each(times)},35.0\n2016-12-31 {each(times)},35.0\n\n\n\n", 1)
 }
+
+// The stencil of the text's first line, and the lines after it.
+fn stencil_for(text: [u8], meters: Size) -> (Stencil, [u8])? {
+  line = text[..text.find_or_end('\n') + 1]
+  (try Stencil.of(line, plain_parse(line, meters).rows[0].stamp), text[line.size..])
+}
+
+// Checks the rows that a stencil takes against the plain version, and returns how many there are.
+fn rows_taken(text: [u8], meters: Size, step: StepMs) -> Size {
+  (stencil, rest) = stencil_for(text, meters) else return 0
+  first = stencil.stamp(text, 0).ms + step
+  fitting = stencil.count_fitting(rest, stencil.rows_within(rest))
+  rows = stencil.count_in_step(rest, fitting, i32(first - stencil.start.ms), step)
+
+  expected = plain_parse(rest[..fitting * stencil.stride], meters)
+  expect expected.rows.map(row => row.stamp)
+    == List.filled_by(fitting, row => stencil.stamp(rest, row))
+  for row in 0..min(rows + 1, fitting) {
+    expect (0 <= expected.rows[row].stamp.ms - (first + row * step) < step) == (row < rows)
+  }
+
+  for column in 0..meters {
+    var levels: List<Level> = [1]
+    stencil.read_column(rest, fitting, column, edit levels)
+    expect levels == [1] + List.filled_by(fitting, row => expected.levels[row * meters + column])
+  }
+
+  rows
+}
+
+// 40 rows a second apart, with a digit that varies in place of each #.
+fn lines_like(ending: Str, cells: Str) -> List<u8> {
+  var text = List<u8>()
+  for second in 45..85 {
+    text.extend("2027-01-04 22:4{second / 60}:{(second % 60).zero_pad(2)}{ending},{cells}\n")
+  }
+
+  for at, edit byte in text {
+    if byte == '#' { byte = '0' + u8(at * at / 7 % 10) }
+  }
+
+  text
+}
+
+test "a stencil takes ordinary rows itself" {
+  cells = each("##.#", "##.#,##.#\r", "#,##,#.#,#.##,##.##", ",NA,-,-999,", " ##.# ,\"##\"")
+  expect rows_taken(lines_like(each(Ending.all).text, cells), cells.count(",") + 1, 1000) == 32
+}
+
+test "a stencil leaves long levels, and rows that are out of step" {
+  expect rows_taken(lines_like("", each("1##.#", "##.###")), 1, 1000) == 0
+  expect rows_taken(lines_like("", "##.#"), 1, 999) == 32
+  expect rows_taken(lines_like("", "##.#"), 1, 900) == 8
+  expect rows_taken(lines_like("", "##.#"), 1, 1001) == 0
+}
+
+test "a stencil matches the plain version with any one character changed" {
+  original = lines_like(each("", ".25+01:00"), "##.#,,-1,#.##")
+  stride = original.size / 40
+  row = each(1, 32)
+  for at in row * stride..(row + 1) * stride {
+    for byte in "059/:.,- \n".bytes {
+      var text = copy original
+      text[at] = byte
+      expect rows_taken(text, 4, 1000) >= row - 1
+    }
+  }
+}
+
+test "a stencil matches the plain version on damaged text" (
+  ending: Ending,
+  damage: List<(u16, u8)>,
+) {
+  var text = lines_like(ending.text, "##.#,##.##,,#")
+  stride = text.size / 40
+  for (at, byte) in damage {
+    text[stride + Int(at) % (text.size - stride)] = byte
+    _ = rows_taken(text, 4, 1000)
+  }
+}

@@ -1,0 +1,223 @@
+// The vector path. A logger's rows are nearly all the same length, with their digits in the same
+// places. So one row that's been parsed in full is a stencil for those after it: every byte is
+// compared with it, and then each column's digits are gathered from 32 rows at once.
+part of rows
+
+import masks
+import cpu/simd
+import cpu/simd512
+
+// The tens of minutes are part of a stencil, so that the rest of a time is in one word: 0:00.000.
+pub const stencil_ms = 600_000
+const clock_at = minutes_at + 1
+
+const block_rows = 32
+const vector_bytes = 64
+
+// A longer row is left to the scalar code, which keeps a block's offsets within 32 bits.
+type Stride = Int where time_size < it <= 1 << 20
+
+// A stencil is no use unless its ten minutes hold several readings.
+pub type StepMs = i32 where 1 <= it <= 60_000
+
+pub type Stencil {
+  pub readonly stride: Stride,  // the size of a row, with its newline
+  pub readonly start: Stamp,    // where its ten minutes begin
+
+  // A byte fits if it's from `lowest` to `lowest + slack`. These cover two rows, which for one
+  // meter nearly fill a vector, and are padded to whole vectors with bytes that anything fits.
+  lowest: List<u8>,
+  slack: List<u8>,
+  fraction_mask: u32,
+  cells: List<Cell>,
+}
+
+// A level is read from the four bytes at `at`, as in 35.5. The mask keeps the values of the digits
+// that this column has, so a missing reading has none.
+data Cell { at: Size, mask: u32, has_hundredths: Bool }
+
+// `line` ends with its newline. It has been parsed in full, and `stamp` is its time.
+pub fn Stencil.of(line: [u8], stamp: Stamp) -> Stencil? {
+  stride = try Stride.of(line.size)
+  _ = try Pattern.of(line, stamp)
+  (ms, time_end) = try read_past_hour(line, 0)
+
+  var lowest = copy line, slack = List.filled(stride, u8(0)), cells = List<Cell>()
+  for at in clock_at..time_end {
+    if line[at].is_digit() {
+      (lowest[at], slack[at]) = ('0', if at == seconds_at { 5 } else { 9 })
+    }
+  }
+
+  var start = line.find_or_end(',') + 1
+  while start < stride {
+    text = line[start..start + line[start..].find_or_end(',')]
+    if text.has('-') or not text.any(byte => byte.is_digit()) {
+      cells.push(Cell { at: 0, mask: 0, has_hundredths: false })
+    } else {
+      cells.push(try Cell.of(text, start))
+      for at, byte in text {
+        if byte.is_digit() { (lowest[start + at], slack[start + at]) = ('0', 9) }
+      }
+    }
+
+    start += text.size + 1
+  }
+
+  padded = (2 * stride).round_up(vector_bytes)
+  (lowest, slack) = (lowest.repeat(2), slack.repeat(2))
+  lowest.grow_to(padded, 0)
+  slack.grow_to(padded, 255)
+  fraction_masks: [u32; 5] = [0, 0, 0x0f00, 0x0f_0f00, 0x0f0f_0f00]
+  Stencil {
+    stride,
+    start: Stamp { ..stamp, ms: stamp.ms - ms % stencil_ms },
+    lowest,
+    slack,
+    fraction_mask: fraction_masks[min(time_end - time_size, 4)],
+    cells,
+  }
+}
+
+// Takes a level with one or two digits before its point, and up to two after it. Any digits in
+// those places make a valid level. `start` is where the text is in its row.
+fn Cell.of(text: [u8], start: Size) -> Cell? {
+  first = try text.find_where(byte => byte.is_digit())
+  point = text.skip(first, digit_set)
+  decimals = text.count(byte => byte.is_digit()) - (point - first)
+  if point - first > 2 or decimals > 2 { return none }
+  Cell {
+    at: start + point - 2,
+    mask: (if point - first == 2 { u32(0x0f0f) } else { 0x0f00 })
+      | (if decimals > 0 { 0x0f00_0000 } else { 0 }),
+    has_hundredths: decimals == 2,
+  }
+}
+
+const digit_set = ascii_set("0123456789")
+
+// How many of the text's rows are far enough from its end for the vector code to read them.
+pub fn Stencil.rows_within(self, text: [u8]) -> Size {
+  max(text.size - vector_bytes, 0) / (block_rows * @stride) * block_rows
+}
+
+// How many of the first `rows` rows fit the stencil, before one that doesn't.
+pub simd fn Stencil.count_fitting(self, text: [u8], rows: Size) -> Size {
+  require rows <= @rows_within(text)
+
+  simd512.enable()
+  lowest = @lowest[..]
+  slack = @slack[..lowest.size]
+  var start: Size = 0
+  end = rows * @stride
+  while start < end {
+    pair = text[start..start + lowest.size]
+    var at: Size = 0
+    while at + vector_bytes <= pair.size {
+      misfits = masks.bitmask_x64(k => pair[at + k] -% lowest[at + k] > slack[at + k])
+      if misfits != 0 {
+        return min((start + at + masks.first_set_bit(misfits)) / @stride, rows)
+      }
+
+      at += vector_bytes
+    }
+
+    start += 2 * @stride
+  }
+
+  rows
+}
+
+// How many of the first `rows` rows, which fit, have a time in each step after `first_ms`. That's
+// counted from the stencil's start.
+pub simd fn Stencil.count_in_step(
+  self,
+  text: [u8],
+  rows: Size,
+  first_ms: i32,
+  step: StepMs,
+) -> Size {
+  require rows <= @rows_within(text), -stencil_ms <= first_ms <= 2 * stencil_ms
+
+  simd512.enable()
+  simd.enable_gathers()
+  var offsets = [i32(0); block_rows], earliest = [u32(0); block_rows]
+  for k in 0..block_rows { offsets[k] = i32(k * @stride) }
+  for k in 0..block_rows { earliest[k] = u32.wrap(first_ms + i32(k) * step) }
+
+  // Times before a step wrap around, so one comparison tests both of its ends.
+  for row in 0..rows by block_rows {
+    block = text[row * @stride + clock_at..]
+    var words = [u64(0); block_rows], late_by = [u32(0); block_rows]
+    for k in 0..block_rows { words[k] = block.load_le64(Int(offsets[k])) }
+    for k in 0..block_rows {
+      late_by[k] = clock_ms(words[k], @fraction_mask) -% earliest[k]
+    }
+
+    strays = masks.bitmask_x32(k => late_by[k] >= u32(step))
+    if strays != 0 { return min(row + masks.first_set_bit(strays), rows) }
+    for k in 0..block_rows { earliest[k] = earliest[k] +% u32(step) * block_rows }
+  }
+
+  rows
+}
+
+// The milliseconds in the bytes 0:00.000.
+inline fn clock_ms(word: u64, fraction_mask: u32) -> u32 {
+  (clock, fraction) = (u32.wrap(word), u32(word >> 32) & fraction_mask)
+  seconds = (clock & 15) * 60 + ((clock >> 16) & 15) * 10 + ((clock >> 24) & 15)
+  seconds * 1000
+    + ((fraction >> 8) & 15) * 100
+    + ((fraction >> 16) & 15) * 10
+    + ((fraction >> 24) & 15)
+}
+
+// The time of a row that fits.
+pub fn Stencil.stamp(self, text: [u8], row: Size) -> Stamp {
+  Stamp {
+    ..@start,
+    ms: @start.ms + clock_ms(text.load_le64(row * @stride + clock_at), @fraction_mask),
+  }
+}
+
+// Appends one column of the first `rows` rows, which fit.
+pub simd fn Stencil.read_column(
+  self,
+  text: [u8],
+  rows: Size,
+  column: Size,
+  edit levels: List<Level>,
+) {
+  require rows <= @rows_within(text)
+
+  simd512.enable()
+  simd.enable_gathers()
+  cell = @cells[column]
+  size = levels.size + rows
+  var offsets = [i32(0); block_rows]
+  for k in 0..block_rows { offsets[k] = i32(k * @stride) }
+  for row in 0..rows by block_rows {
+    block = text[row * @stride + cell.at..]
+    var words = [u32(0); block_rows], found: [Level; block_rows] = [missing; block_rows]
+    for k in 0..block_rows { words[k] = block.load_le32(Int(offsets[k])) & cell.mask }
+    if cell.has_hundredths {
+      // The point's byte is free, so it takes the last digit.
+      for k in 0..block_rows {
+        words[k] |= (block.load_le32(Int(offsets[k]) + 2) & 0x0f_0000)
+      }
+    }
+
+    for k in 0..block_rows { found[k] = level_of(words[k]) }
+    levels.extend(found)
+  }
+
+  levels.truncate(size)
+}
+
+// The word's bytes are the tens, the ones, the hundredths and the tenths.
+inline fn level_of(word: u32) -> Level {
+  (whole, fraction) = (u16.wrap(word), u16(word >> 16))
+  i16(
+    (whole & 15) * 1000 + ((whole >> 8) & 15) * 100 + ((fraction >> 8) & 15) * 10 + (fraction & 15)
+  )
+}
