@@ -55,6 +55,17 @@ pub fn Calendar.instants(self, stamp: Stamp) -> Instants {
   }
 }
 
+// What to add to any time in the `ms` from `start` to get its instant, if that's the same for all.
+// `ms` has to be too short for the clocks to change twice.
+pub fn Calendar.steady_shift(self, start: Stamp, ms: Size) -> Int? {
+  first = @instants(start) catch _ { return none }
+  last = @instants(Stamp { ..start, ms: start.ms + ms - 1 }) catch _ { return none }
+  is_steady = first.earlier == first.later
+    and last.earlier == last.later
+    and last.earlier - first.earlier == ms - 1
+  if is_steady { first.earlier - start.ms } else { none }
+}
+
 fn Calendar.look_up(self, wall: Moment) -> zone.LocalResult {
   ward_zone = @zone else return :unique(wall)
   ward_zone.to_moment(zone.LocalTime { date: time.date(wall), time: time.time_of_day(wall) })

@@ -1,8 +1,8 @@
 // One night's readings at the meters that some files share. A core fills the same sheet again for
 // each night, so its memory is only allocated once.
-import ./calendar { Calendar, Night }
+import ./calendar { Calendar, Night, Stamp }
 import ./decibels { Level, missing }
-import ./rows { Batch }
+import ./rows { Batch, Stencil, StepMs }
 import ./timeline { Timeline }
 
 // The files can't be taken a night at a time, since they're out of order or have a mistake. Loading
@@ -29,7 +29,7 @@ pub fn Sheet.clear(edit self, meters: Size, night: Night) {
   @series.grow_to(meters, [])
   for edit levels in @series[..meters] {
     levels.clear()
-    levels.reserve(night.slots)
+    levels.reserve(night.slots + rows.block_rows)  // A column is appended in whole blocks.
   }
 
   @has_rows = false
@@ -48,16 +48,117 @@ pub type Filler {
   day: Day,
   columns: [Size],  // the series that each column is for
   timeline: Timeline = Timeline {},
+  streak: Streak? = none,
+
+  // How much to parse before making another stencil. It grows while they aren't paying for
+  // themselves.
+  scalar_bytes: Size = 0,
 }
+
+// Rows that fit one stencil, and go in one slot after another.
+type Streak {
+  stencil: Stencil,
+  step: StepMs,
+  shift: Int,  // turns their times into instants
+  slot: Size,  // for the next row
+}
+
+const worthwhile_rows = 16
+const most_scalar_bytes = 1 << 16
+
+// A streak is taken this much at a time, so that its text stays in the nearest cache for each
+// column.
+const streak_bytes = 1 << 14
 
 pub fn Filler.new(ward_calendar: read Calendar, day: Day, columns: [Size]) -> Filler {
   Filler { calendar: ward_calendar, day, columns }
 }
 
-// `text` is whole lines.
-pub fn Filler.add(edit self, edit sheet: Sheet, text: [u8]) {
+// Adds whole lines from the front of the text, and returns their size. It takes at least one, but
+// may leave the last few, so that they can be read with those that follow.
+pub fn Filler.add(edit self, edit sheet: Sheet, text: [u8]) -> Size {
+  var at: Size = 0
+  while at < text.size {
+    if @streak is some(streak) {
+      if at > 0 and streak.stencil.rows_within(text[at..]) == 0 { break }
+      at += @add_streak(edit sheet, text[at..])
+    } else {
+      last = min(at + @scalar_bytes, text.size - 1)
+      end = min(last + text[last..].find_or_end('\n') + 1, text.size)
+      @add_lines(edit sheet, text[at..end])
+      at = end
+    }
+  }
+
+  at
+}
+
+// Adds lines with the scalar parser, and begins a streak at the last one if it can.
+fn Filler.add_lines(edit self, edit sheet: Sheet, text: [u8]) {
   batch = rows.parse(text, @columns.size) catch _ { fail NotInOrder {} }
   @add_batch(edit sheet, batch)
+  @scalar_bytes = min(2 * @scalar_bytes + 64, most_scalar_bytes)
+  if batch.rows.last() is some(row) and row.line == batch.lines and text.ends_with("\n") {
+    line = text[(text[..text.size - 1].find_last('\n') else -1) + 1..]
+    @streak = @streak_after(line, row.stamp)
+  }
+}
+
+fn Filler.streak_after(self, line: [u8], stamp: Stamp) -> Streak? {
+  step = try StepMs.of(@day.night.interval_ms)
+  stencil = try Stencil.of(line, stamp)
+  shift = try @calendar.steady_shift(stencil.start, rows.stencil_ms)
+  middle = stamp.ms + shift + step / 2
+  Streak { stencil, step, shift, slot: (middle - @day.night.start) / step + 1 }
+}
+
+// Adds the rows that continue the streak, and returns their size. Any other row ends it.
+fn Filler.add_streak(edit self, edit sheet: Sheet, text: [u8]) -> Size {
+  edit streak = @streak else return 0
+  (stencil, night, slot) = (streak.stencil, @day.night, streak.slot)
+  available = stencil.rows_within(text.first_items(max(streak_bytes, 128 * stencil.stride)))
+  slots_left = (@day.end - night.start) / night.interval_ms - slot
+  fitting = stencil.count_fitting(text, max(min(available, slots_left), 0))
+  first_ms = night.instant(slot) - streak.step / 2 - streak.shift - stencil.start.ms
+  count = stencil.count_in_step(text, fitting, i32(first_ms), streak.step)
+
+  in_night = min(count, night.slots - slot)
+  if in_night > 0 {
+    for column, meter in @columns {
+      sheet.add_column(meter, slot, stencil, text, in_night, column)
+    }
+  }
+
+  size = count * stencil.stride
+  if count > 0 {
+    @timeline.previous_instant = stencil.stamp(text, count - 1).ms + streak.shift
+  }
+
+  if count >= worthwhile_rows { @scalar_bytes = 0 }
+  streak.slot += count
+  if count == 0 or count < available { @streak = none }
+  size
+}
+
+fn Sheet.add_column(
+  edit self,
+  meter: Size,
+  slot: Size,
+  stencil: Stencil,
+  text: [u8],
+  count: Size,
+  column: Size,
+) {
+  @has_rows = true
+  edit series = @series[meter]
+  if slot >= series.size {
+    if slot > series.size { series.grow_to(slot, missing) }
+    stencil.read_column(text, count, column, edit series)
+  } else {
+    var levels = List<Level>()
+    stencil.read_column(text, count, column, edit levels)
+    for row, level in levels { put(edit series, slot + row, level) }
+  }
 }
 
 fn Filler.add_batch(edit self, edit sheet: Sheet, batch: Batch) {

@@ -1,3 +1,4 @@
+import sim
 import ./helpers { date, london, stamp }
 
 // The readings that these files leave on a sheet for the night of 4 January, with their slots.
@@ -10,7 +11,8 @@ fn readings(files: [Str]) -> List<(Int, Int)> {
   sheet.clear(1, day.night)
   for text in files {
     var filler = Filler(ward_calendar, day, [0])
-    filler.add(edit sheet, text)
+    taken = filler.add(edit sheet, text)
+    expect taken == text.size
   }
 
   sheet.finish(1, day.night)
@@ -46,4 +48,74 @@ test "a sheet gives up at another day's row, a contradiction or a mistake" {
   )
 
   expect readings(["2027-01-04 22:00,31", row]) fails NotInOrder {}
+}
+
+// Fills a sheet from the text, with or without streaks, and returns its two series.
+fn filled(ward_calendar: Calendar, day: Day, text: [u8], has_streaks: Bool) -> List<List<Level>>? {
+  var sheet = Sheet(), filler = Filler(ward_calendar, day, [1, 0]), at: Size = 0
+  sheet.clear(2, day.night)
+  if has_streaks {
+    while at < text.size {
+      at += filler.add(edit sheet, text[at..]) catch _ { return none }
+    }
+  } else {
+    filler.add_batch(edit sheet, rows.parse(text, 2)) catch _ { return none }
+  }
+
+  sheet.finish(2, day.night)
+  if sheet.has_rows { sheet.series } else { [] }
+}
+
+// Rows about an interval apart, which now and then skip, go back, or change their shape or offset.
+fn any_rows(ward_calendar: Calendar, start: Int) -> Text {
+  step = ward_calendar.interval_ms
+  utc = Calendar { ..ward_calendar, zone: none }
+  var text = "", instant = start
+  for _ in 0..4 {
+    offset = sim.one_of(["", "", "Z"])
+    late_by = sim.one_of([0, 0, step - step / 2 - 1, step - step / 2, -(step / 2)])
+    second_cell = sim.one_of(["", "", "NA", "41.25"])
+    for row in 0..Sim.below(90) {
+      written = instant + if row % 20 == 19 { late_by } else { 0 }
+      clock = (if offset == "" { ward_calendar } else { utc }).clock(written)
+      (date, time) = (clock.date, clock.time)
+      text += "{date} {time.hour.zero_pad(2)}:{time.minute.zero_pad(2)}:{time.second.zero_pad(2)}"
+      text += ".{time.ms.zero_pad(3)}{offset},{30 + instant / step % 50}.5,{second_cell}\n"
+      instant += step
+    }
+
+    instant += step * sim.one_of([0, 0, 1, 50, -1, -50])
+  }
+
+  text
+}
+
+// The rows begin a little before the end of a night or of a day, midnight, or a change of the
+// clocks.
+table Edge | start: Str {
+  morning  | "2027-01-05 07:00Z"
+  evening  | "2027-01-05 22:00Z"
+  midnight | "2027-07-04 23:00Z"
+  forward  | "2027-03-28 01:00Z"
+  repeat   | "2027-10-31 00:00Z"
+  back     | "2027-10-31 01:00Z"
+  repeated | "2027-10-31 02:00Z"
+}
+
+test "streaks leave the same readings as one row at a time does" (edge: Edge, lead: u8) {
+  ward_calendar = Calendar { ..london(), interval_ms: sim.one_of([625, 1000, 5000]) }
+  start = stamp(edge.start).ms - (Int(lead) + 1) * ward_calendar.interval_ms
+  day = Day.of(ward_calendar, start)
+  text = any_rows(ward_calendar, start)
+  expect filled(ward_calendar, day, text, true) == filled(ward_calendar, day, text, false)
+}
+
+test "ordinary rows are taken as a streak" {
+  ward_calendar = Calendar { ..london(), interval_ms: 1000 }
+  text = List.filled_by(60, second => "2027-01-04 23:00:{second.zero_pad(2)},35.0\n").join("")
+  var sheet = Sheet()
+  var filler = Filler(ward_calendar, Day.of(ward_calendar, stamp("2027-01-04 23:00").ms), [0])
+  sheet.clear(1, filler.day.night)
+  expect filler.add(edit sheet, text) == (1 + rows.block_rows) * 25
+  expect filler.streak?.slot == 3600 + 1 + rows.block_rows
 }

@@ -11,7 +11,7 @@ import cpu/simd512
 pub const stencil_ms = 600_000
 const clock_at = minutes_at + 1
 
-const block_rows = 32
+pub const block_rows = 32
 const vector_bytes = 64
 
 // A longer row is left to the scalar code, which keeps a block's offsets within 32 bits.

@@ -13,6 +13,9 @@ import ./sheet { Filler, NotInOrder, Sheet }
 // Small enough that the text is still in the core's cache when it's parsed.
 pub const usual_chunk_bytes = 1 << 16
 
+// A file with more columns gets larger chunks, so that each holds a few blocks of rows.
+const columns_per_chunk = 64
+
 type Waiting { jobs: List<Job> }
 
 fn Waiting.next(edit self) -> Job? { @jobs.pop() }
@@ -52,6 +55,7 @@ fn work(layout: Plan, schedule: Diary, rules: Rules, chunk_bytes: Size) -> List<
       source = layout.files[part.file]
       columns: List<Size> =
         source.meters.map(meter => job.meters.partition_point(each => each < meter))
+      buffer.grow_to(chunk_bytes * columns.size / columns_per_chunk, 0)
       var filler = Filler(layout.ward.calendar, job.day, columns)
       read_part(source, part, edit buffer, text => filler.add(edit sheet, text))
     }
@@ -66,8 +70,13 @@ fn work(layout: Plan, schedule: Diary, rules: Rules, chunk_bytes: Size) -> List<
   results
 }
 
-// Passes the part to `add`, some whole lines at a time.
-fn read_part(source: Source, part: Part, edit buffer: List<u8>, add: fn([u8]) fails NotInOrder) {
+// Passes the part to `add`, some whole lines at a time. It returns how many bytes it has taken.
+fn read_part(
+  source: Source,
+  part: Part,
+  edit buffer: List<u8>,
+  add: fn([u8]) -> Size fails NotInOrder,
+) {
   // There may be more files than a program can keep open, so each job opens its own.
   file = io.open(source.path)
   if not file.stat().is_same_file(source.stat) { fail NotInOrder {} }
@@ -77,12 +86,7 @@ fn read_part(source: Source, part: Part, edit buffer: List<u8>, add: fn([u8]) fa
     size = min(buffer.size, part.end - at)
     if file.read_at(at, edit buffer[..size]) < size { fail NotInOrder {} }
     end = if at + size == part.end { size } else { (buffer[..size].find_last('\n') else -1) + 1 }
-    if end == 0 {
-      buffer.grow_by(buffer.size, 0)
-    } else {
-      add(buffer[..end])
-      at += end
-    }
+    if end == 0 { buffer.grow_by(buffer.size, 0) } else { at += add(buffer[..end]) }
   }
 }
 
