@@ -41,12 +41,18 @@ pub fn analyze_night(
   schedule: Diary,
   rules: Rules,
 ) -> MeterNight {
-  measured = loudness.measure(levels, rules.limits)
+  (measured, background) = loudness.measure(levels, rules.limits)
+  calm = quiet.measure(levels, rules.quiet)
   windows = schedule.windows(night, meter)
-  found = disturbances.find(levels, rules.disturbance, windows.map(window => window.span))
+  found = disturbances.find(
+    levels,
+    background,
+    calm.lulls,
+    rules.disturbance,
+    windows.map(window => window.span),
+  )
   blamed =
     found.map(disturbance => Blamed { disturbance, cause: blame.cause(disturbance.span, windows) })
-  calm = quiet.measure(levels, rules.quiet)
   what_if = WhatIf(levels, calm, blamed)
   costs = List.filled_by(schedule.activities.size, activity => what_if.cost(windows, activity))
   totals = what_if.totals()

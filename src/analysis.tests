@@ -3,7 +3,14 @@ import ./helpers { date, london, series }
 const rules = Rules {
   limits: [],
   quiet: QuietRule { limit: 4000, shortest: 10 },
-  disturbance: DisturbanceRule { quiet_limit: 4000, rise: 600, longest: 10, pause: 1, block: 3 },
+  disturbance: DisturbanceRule {
+    quiet_limit: 4000,
+    rise: 600,
+    longest: 10,
+    pause: 1,
+    block: 3,
+    measures_background: true,
+  },
 }
 
 // Counts a slot at a time.
@@ -21,7 +28,8 @@ fn plain_quiet_without(levels: [Level], removed: [Blamed]) -> Int {
   plain_quiet(List.filled_by(levels.size, slot => {
     is_calmed = removed.any(each => {
       each.disturbance.span.start <= slot < each.disturbance.span.end
-        and each.disturbance.background <= 4000
+        and each.disturbance.background is some(background)
+        and background <= 4000
     })
 
     levels[slot] != 0 and (levels[slot] <= 4000 or is_calmed)

@@ -47,7 +47,7 @@ type Relief { removed: Blamed, lull: Span }
 pub fn WhatIf.new(levels: [Level], quiet: read Quiet, blamed: [Blamed]) -> WhatIf {
   var reliefs = List<Relief>()
   for removed in blamed {
-    if removed.disturbance.background > quiet.rule.limit { continue }
+    if not removed.disturbance.has_quiet_background { continue }
     for lull in quiet.lulls_without(levels, removed.disturbance.span) {
       reliefs.push(Relief { removed, lull })
     }

@@ -21,14 +21,15 @@ fn totals(levels: [Level], by: QuietRule, blamed: [Blamed]) -> Totals {
   WhatIf(levels, quiet.measure(levels, by), blamed).totals()
 }
 
+fn bang(span: Span, background: Level) -> Disturbance {
+  Disturbance { span, peak: 7000, has_quiet_background: background <= 4000, background }
+}
+
 // A disturbance of one slot at each of these slots.
 fn bangs(slots: [Size], windows: [Window], background: Level = 3000) -> List<Blamed> {
   slots.map(start => {
     span = Span { start, end: start + 1 }
-    Blamed {
-      disturbance: Disturbance { span, peak: 7000, background },
-      cause: cause(span, windows),
-    }
+    Blamed { disturbance: bang(span, background), cause: cause(span, windows) }
   })
 }
 
@@ -56,7 +57,7 @@ test "a removal restores nothing over a loud background" {
 
 test "a gap inside a disturbance is still a gap once it's removed" {
   levels = series([(30, 6), (70, 1), (0, 1), (70, 1), (30, 6)])
-  disturbance = Disturbance { span: Span { start: 6, end: 9 }, peak: 7000, background: 3000 }
+  disturbance = bang(Span { start: 6, end: 9 }, 3000)
   expect totals(levels, rule, [Blamed { disturbance, cause: :unexplained }]).unexplained.restored
     == 0
 }
@@ -90,7 +91,7 @@ fn without(levels: [Level], blamed: [Blamed], is_removed: fn(Blamed) -> Bool) ->
   for each in blamed {
     if not is_removed(each) { continue }
     for at in each.disturbance.span.start..each.disturbance.span.end {
-      calmed[at] = min(calmed[at], each.disturbance.background)
+      calmed[at] = min(calmed[at], each.disturbance.background else 0)
     }
   }
 
@@ -109,11 +110,7 @@ test "the quiet restored matches a search of the calmed readings" (
     span = Span { start: end + gap % 7, end: end + gap % 7 + size % 9 + 1 }
     if span.end > levels.size { break }
     blamed.push(Blamed {
-      disturbance: Disturbance {
-        span,
-        peak: 7000,
-        background: if is_over_fan { 4001 } else { 4000 },
-      },
+      disturbance: bang(span, if is_over_fan { 4001 } else { 4000 }),
       cause: if is_shared { :shared } else { :unexplained },
     })
 

@@ -1,7 +1,7 @@
 // Separates brief disturbances from the steady background.
 import ./decibels { Level, max_level, missing }
 import ./kernels { Band }
-import ./loudness
+import ./loudness { Bounds }
 import ./spans { Span }
 
 pub type SlotCount = Size where it >= 1
@@ -13,43 +13,81 @@ pub data DisturbanceRule {
   longest: Size,     // Unbroken noise that lasts longer is steady, unless the diary explains it.
   pause: Size,       // Bursts that are no further apart are one disturbance.
   block: SlotCount,  // The background around a burst is measured in blocks of this length.
+
+  // Finding a disturbance only takes comparisons with its background, which cost far less than the
+  // level.
+  measures_background: Bool,
 }
 
-pub data Disturbance { span: Span, peak: Level, background: Level }
+pub data Disturbance {
+  span: Span,
+  peak: Level,
+  has_quiet_background: Bool,
+  background: Level?,  // if the rule asks for it
+}
 
 // One meter's night, as the search sees it.
 type Search {
   levels: [Level],
   rule: DisturbanceRule,
   scheduled: [Span],
-  block_backgrounds: List<Level>,
+  blocks: List<Bounds?>,  // Each is none until a burst is near it.
+  found: List<Disturbance> = [],
 }
 
-// Lists a night's disturbances in order. `scheduled` is when the diary has something going on.
-pub fn find(levels: [Level], rule: DisturbanceRule, scheduled: [Span]) -> List<Disturbance> {
-  block_backgrounds = levels.chunks(rule.block).map(block => loudness.background(block))
-  search = Search { levels, rule, scheduled, block_backgrounds }
-  var found = List<Disturbance>()
-  search.add_bursts(Span { start: 0, end: levels.size }, edit found)
-  found
+// Lists a night's disturbances in order. `scheduled` is when the diary has something going on. The
+// `lulls` are quiet, and in order, so they needn't be searched.
+pub fn find(
+  levels: [Level],
+  background: Level,
+  lulls: [Span],
+  rule: DisturbanceRule,
+  scheduled: [Span],
+) -> List<Disturbance> {
+  var search = Search {
+    levels,
+    rule,
+    scheduled,
+    blocks: List.filled(levels.size.ceil_div(rule.block), none),
+  }
+
+  var start: Size = 0
+  edge = rule.edge(background)
+  for lull in lulls {
+    search.add_bursts(Span { start, end: lull.start }, edge)
+    start = lull.end
+  }
+
+  search.add_bursts(Span { start, end: levels.size }, edge)
+  search.found
 }
 
 // A spell of steady noise, such as a fan, is searched again with itself as the background. Each
 // such spell leaves out the quietest tenth of the one around it, so the recursion is shallow.
-fn Search.add_bursts(self, spell: Span, edit found: List<Disturbance>) {
-  edge = @rule.edge(loudness.background(@levels[spell.start..spell.end]))
+fn Search.add_bursts(edit self, spell: Span, edge: Level) {
+  levels = @levels
   var at = spell.start
-  while kernels.next_run(@levels[..spell.end], at, Band { above: edge, up_to: max_level })
+  while kernels.next_run(levels[..spell.end], at, Band { above: edge, up_to: max_level })
       is some(run) {
     at = run.end
-    background = @background_around(run)
-    peak = kernels.peak(@levels[run.start..run.end])
+    noise = levels[run.start..run.end]
 
-    // The first test finds a piece of a steady spell that missing readings have cut short.
-    if background > edge or @is_too_long(run) {
-      @add_bursts(run, edit found)
-    } else if peak - background > @rule.rise {
-      add_or_join(edit found, Disturbance { span: run, peak, background }, @rule.pause)
+    // The second test finds a piece of a steady spell that missing readings have cut short.
+    if @is_too_long(run) or not @is_background_at_most(run, edge) {
+      @add_bursts(run, @rule.edge(loudness.background(noise, noise.size)))
+      continue
+    }
+
+    peak = kernels.peak(noise)
+    if @is_background_at_most(run, peak - @rule.rise - 1) {
+      burst = Disturbance {
+        span: run,
+        peak,
+        has_quiet_background: @is_background_at_most(run, @rule.quiet_limit),
+        background: if @rule.measures_background { @background_around(run) } else { none },
+      }
+
+      add_or_join(edit @found, burst, @rule.pause)
     }
   }
 }
@@ -67,16 +105,41 @@ fn Search.is_too_long(self, run: Span) -> Bool {
   run.size() > @rule.longest and run.covered_by(@scheduled) * 2 < run.size()
 }
 
-// The lowest background of the blocks that a run touches, and of the block on each side.
-fn Search.background_around(self, run: Span) -> Level {
-  first = max(run.start / @rule.block - 1, 0)
-  end = min(run.end.ceil_div(@rule.block) + 1, @block_backgrounds.size)
-  var lowest: Level = max_level
-  for background in @block_backgrounds[first..end] {
-    if background != missing { lowest = min(lowest, background) }
+// The background around a run is the lowest of the blocks that it touches, and of the block on each
+// side.
+fn Search.blocks_around(self, run: Span) -> Span {
+  Span {
+    start: max(run.start / @rule.block - 1, 0),
+    end: min(run.end.ceil_div(@rule.block) + 1, @blocks.size),
+  }
+}
+
+fn Search.is_background_at_most(edit self, run: Span, limit: Int) -> Bool {
+  around = @blocks_around(run)
+  for number in around.start..around.end {
+    block = @levels.chunk_up_to(number, @rule.block)
+    if @blocks[number] is none {
+      @blocks[number] = Bounds(kernels.count_above(block, missing))
+    }
+
+    if edit @blocks[number] is some(bounds)
+        and bounds.recorded > 0
+        and bounds.is_at_most(block, limit) {
+      return true
+    }
   }
 
-  lowest
+  false
+}
+
+fn Search.background_around(edit self, run: Span) -> Level {
+  var low = missing, high: Level = max_level
+  while low < high {
+    middle = low + (high - low) / 2
+    if @is_background_at_most(run, middle) { high = middle } else { low = middle + 1 }
+  }
+
+  low
 }
 
 fn add_or_join(edit found: List<Disturbance>, burst: Disturbance, pause: Size) {
@@ -84,7 +147,8 @@ fn add_or_join(edit found: List<Disturbance>, burst: Disturbance, pause: Size) {
     found[found.size - 1] = Disturbance {
       span: Span { start: last.span.start, end: burst.span.end },
       peak: max(last.peak, burst.peak),
-      background: max(last.background, burst.background),
+      has_quiet_background: last.has_quiet_background and burst.has_quiet_background,
+      background: last.background.map(level => max(level, burst.background else level)),
     }
   } else {
     found.push(burst)

@@ -1,15 +1,34 @@
 import ./helpers { series }
+import ./quiet
 
-const rule = DisturbanceRule { quiet_limit: 4000, rise: 600, longest: 50, pause: 2, block: 10 }
+const rule = DisturbanceRule {
+  quiet_limit: 4000,
+  rise: 600,
+  longest: 50,
+  pause: 2,
+  block: 10,
+  measures_background: true,
+}
+
+fn search(levels: [Level], by: DisturbanceRule, scheduled: [Span]) -> List<Disturbance> {
+  lulls = quiet.measure(levels, quiet.QuietRule { limit: by.quiet_limit, shortest: 1 }).lulls
+  find(levels, loudness.measure(levels, []).1, lulls, by, scheduled)
+}
 
 fn found_in(runs: [(Int, Int)], scheduled: [Span] = []) -> List<(Int, Int)> {
-  find(series(runs), rule, scheduled).map(found => (found.span.start, found.span.end))
+  search(series(runs), rule, scheduled).map(found => (found.span.start, found.span.end))
 }
 
 test "a disturbance takes in all the noise around its peak" {
   levels = series([(33, 100), (41, 2), (60, 3), (41, 2), (33, 100)])
-  expect find(levels, rule, [])
-    == [Disturbance { span: Span { start: 100, end: 107 }, peak: 6000, background: 3300 }]
+  expect search(levels, rule, []) == [
+    Disturbance {
+      span: Span { start: 100, end: 107 },
+      peak: 6000,
+      has_quiet_background: true,
+      background: 3300,
+    },
+  ]
 }
 
 test "a disturbance has to break the quiet and stand out from the background" {
@@ -28,8 +47,14 @@ test "bursts with a short pause or gap between them are one disturbance" {
 test "a fan is background, and a bang while it runs is a disturbance" {
   expect found_in([(33, 100), (48, 50), (33, 100)]) == [(100, 150)]
   expect found_in([(33, 100), (48, 51), (33, 100)]) == []
-  expect find(series([(33, 100), (48, 60), (70, 2), (48, 60), (33, 100)]), rule, [])
-    == [Disturbance { span: Span { start: 160, end: 162 }, peak: 7000, background: 4800 }]
+  expect search(series([(33, 100), (48, 60), (70, 2), (48, 60), (33, 100)]), rule, []) == [
+    Disturbance {
+      span: Span { start: 160, end: 162 },
+      peak: 7000,
+      has_quiet_background: false,
+      background: 4800,
+    },
+  ]
 }
 
 test "missing readings don't cut a fan into disturbances" {
@@ -50,11 +75,61 @@ test "long noise is a disturbance if the diary covers half of it" {
 test "disturbances are in order, apart, and begin and end with noise" (runs: List<(u8, u8)>) {
   levels = series(runs.map(((level, size)) => (Int(level) % 201, Int(size) % 70)))
   var earliest = 0
-  for found in find(levels, rule, []) {
+  for found in search(levels, rule, []) {
     expect found.span.start >= earliest
     expect levels[found.span.start] > 4000 and levels[found.span.end - 1] > 4000
     expect levels[found.span.start..found.span.end].max() == found.peak
-    expect missing < found.background < found.peak
+    expect found.background is some(background) and missing < background < found.peak
     earliest = found.span.end + 3
   }
+}
+
+// The plain version sorts for every background, and walks a reading at a time.
+fn plain_background(levels: [Level]) -> Level? {
+  sorted = levels.filter(level => level != missing).sorted()
+  try sorted.get(sorted.size.ceil_div(10) - 1)
+}
+
+fn plain_bursts(levels: [Level], by: DisturbanceRule, spell: Span, edit found: List<Disturbance>) {
+  edge = by.edge(plain_background(levels[spell.start..spell.end]) else missing)
+  var start = spell.start
+  for end in spell.start..=spell.end {
+    if end < spell.end and levels[end] > edge { continue }
+    if start < end {
+      span = Span { start, end }
+      first = max(start / by.block - 1, 0) * by.block
+      around = levels[first..min((end.ceil_div(by.block) + 1) * by.block, levels.size)]
+      background = around.chunks(by.block).filter_map(plain_background).min() else max_level
+      peak = levels[start..end].max() else missing
+      if background > edge or span.size() > by.longest {
+        plain_bursts(levels, by, span, edit found)
+      } else if peak - background > by.rise {
+        has_quiet_background = background <= by.quiet_limit
+        add_or_join(
+          edit found,
+          Disturbance { span, peak, has_quiet_background, background },
+          by.pause,
+        )
+      }
+    }
+
+    start = end + 1
+  }
+}
+
+test "disturbances match the plain version's" (runs: [(u8, u8); 30], rise: u8, block: u8) {
+  sounds = [0, 1, 30, 34, 35, 40, 41, 46, 47, 48, 54, 55, 70, 200]
+  levels = series(runs.map(((sound, size)) => (sounds[sound % 14], Int(size) % 20)))
+  by = DisturbanceRule {
+    ..rule,
+    rise: i16([600, 0, 599, 20_000][rise % 4]),
+    block: block % 40 + 1,
+    longest: 25,
+  }
+
+  var expected = List<Disturbance>()
+  plain_bursts(levels, by, Span { start: 0, end: levels.size }, edit expected)
+  expect search(levels, by, []) == expected
+  expect search(levels, DisturbanceRule { ..by, measures_background: false }, [])
+    == expected.map(each => Disturbance { ..each, background: none })
 }

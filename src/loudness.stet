@@ -11,17 +11,23 @@ pub data Loudness {
   above: List<Int>,  // a count for each of the chosen levels
 }
 
-pub fn measure(levels: [Level], limits: [Level]) -> Loudness {
-  claim result.above == limits.map(limit => levels.count(level => level > limit))
+// Also returns the background.
+pub fn measure(levels: [Level], limits: [Level]) -> (Loudness, Level) {
+  tested claim result.0.above == limits.map(limit => levels.count(level => level > limit))
 
+  // This comes first, since it's slow enough to hide the wait for the readings to reach the cache.
+  energy = kernels.total_energy(levels)
   recorded = kernels.count_above(levels, missing)
-  Loudness {
+  steady = background(levels, recorded)
+  loudness = Loudness {
     recorded,
-    energy: kernels.total_energy(levels),
-    background_energy: decibels.energy(background(levels)) * F64(recorded),
+    energy,
+    background_energy: decibels.energy(steady) * F64(recorded),
     peak: kernels.peak(levels),
     above: limits.map(limit => kernels.count_above(levels, limit)),
   }
+
+  (loudness, steady)
 }
 
 // Pools another series with this one. Their energies are added, and never their averages.
@@ -40,18 +46,51 @@ pub fn Loudness.average(self) -> F64? { decibels.average(@energy, @recorded) }
 pub fn Loudness.background(self) -> F64? { decibels.average(@background_energy, @recorded) }
 
 // The L90 of acoustics: the lowest level that at most nine readings in ten are above. Brief noises
-// don't move it. Fifteen vector counts find it, with no sort.
-pub fn background(levels: [Level]) -> Level {
-  recorded = kernels.count_above(levels, missing)
-  var low = missing, high: Level = max_level
-  while low < high {
-    middle = low + (high - low) / 2
-    if kernels.count_above(levels, middle) * 10 <= recorded * 9 {
-      high = middle
-    } else {
-      low = middle + 1
+// don't move it. A few vector counts find it, with no sort.
+pub fn background(levels: [Level], recorded: Size) -> Level {
+  var bounds = Bounds(recorded)
+  if levels.size >= 8 * sample_spacing {
+    var sample = List<Level>()
+    for at in 0..=levels.size - sample_size by sample_spacing {
+      sample.extend(levels[at..at + sample_size])
+    }
+
+    // Most meters give tenths of a decibel, so a sample's background is usually right or one off.
+    var guess: Int = background(sample, kernels.count_above(sample, missing))
+    for step in [10, 10, 20, 40, 80] {
+      if not bounds.is_at_most(levels, guess) {
+        guess += step
+      } else if bounds.is_at_most(levels, guess - 1) {
+        guess -= step
+      } else {
+        break
+      }
     }
   }
 
-  low
+  while bounds.low < bounds.high {
+    _ = bounds.is_at_most(levels, bounds.low + (bounds.high - bounds.low) / 2)
+  }
+
+  bounds.low
+}
+
+const sample_size = 16
+const sample_spacing = 500
+
+// What's known so far about the background of some readings. It's from `low` to `high`.
+pub type Bounds { pub readonly recorded: Size, low: Level, high: Level }
+
+pub fn Bounds.new(recorded: Size) -> Bounds {
+  Bounds { recorded, low: missing, high: if recorded == 0 { missing } else { max_level } }
+}
+
+// Takes one count at most, and none if an earlier answer implies this one.
+pub fn Bounds.is_at_most(edit self, levels: [Level], limit: Int) -> Bool {
+  if limit < @low { return false }
+  if limit >= @high { return true }
+
+  is_at_most = kernels.count_above(levels, i16(limit)) * 10 <= @recorded * 9
+  if is_at_most { @high = i16(limit) } else { @low = i16(limit + 1) }
+  is_at_most
 }

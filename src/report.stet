@@ -110,7 +110,7 @@ pub fn Report.disturbance_list(self) -> Text {
         @cause_text(blamed, entry.windows),
         @length(blamed.disturbance.span.size()),
         level_text(blamed.disturbance.peak),
-        level_text(blamed.disturbance.background),
+        level_text(blamed.disturbance.background else panic("the list asks for backgrounds")),
       ])
     }
   }

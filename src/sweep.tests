@@ -13,7 +13,14 @@ with Fs, Disk, FileInfo, FileControl = FakeDisk.new()
 const rules = Rules {
   limits: [4500],
   quiet: QuietRule { limit: 4000, shortest: 3 },
-  disturbance: DisturbanceRule { quiet_limit: 4000, rise: 600, longest: 10, pause: 1, block: 3 },
+  disturbance: DisturbanceRule {
+    quiet_limit: 4000,
+    rise: 600,
+    longest: 10,
+    pause: 1,
+    block: 3,
+    measures_background: true,
+  },
 }
 
 fn saved(texts: [Text]) -> List<Path> {
