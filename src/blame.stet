@@ -74,22 +74,19 @@ pub fn WhatIf.cost(self, windows: [Window], activity: Size) -> Cost {
   spans = windows.filter(window => window.activity == activity).map(window => window.span)
   if spans.is_empty() { return Cost {} }
 
-  around = WhatIf {
-    quiet: @quiet,
-    blamed: @blamed,
-    reliefs: @reliefs.filter(each => each.removed.is_in(spans)),
-  }
-
-  causes = @blamed.filter_map(each => if each.is_in(spans) { each.cause } else { none })
   Cost {
-    own: causes.count(each => each is not :shared),
-    shared: causes.count(each => each is :shared),
-    restored: around.restored(each => each.cause is not :shared),
-    restored_with_shared: around.restored(_ => true),
+    own: @blamed.count(each => each.cause == :activity(activity)),
+    shared: @blamed.count(each => each.is_shared_in(spans)),
+    restored: @restored(each => each.cause == :activity(activity)),
+    restored_with_shared: @restored(
+      each => each.cause == :activity(activity) or each.is_shared_in(spans)
+    ),
   }
 }
 
-fn Blamed.is_in(self, spans: [Span]) -> Bool { spans.any(span => span.overlaps(@disturbance.span)) }
+fn Blamed.is_shared_in(self, spans: [Span]) -> Bool {
+  @cause is :shared and spans.any(span => span.overlaps(@disturbance.span))
+}
 
 pub data Tally { disturbances: Int, restored: Int }
 

@@ -109,6 +109,8 @@ pub fn Night.instant(self, slot: Size) -> Int { @start + slot * @interval_ms }
 
 // The slots that share some time with the instants from `start` up to `end`, if any do.
 pub fn Night.slots_between(self, start: Int, end: Int) -> Span? {
+  // Most are, and this saves dividing.
+  if end <= @start or start >= @instant(@slots) { return none }
   first = max((start - @start).floor_div(@interval_ms), 0)
   after_last = min((end - @start).ceil_div(@interval_ms), @slots)
   if first < after_last { Span { start: first, end: after_last } } else { none }

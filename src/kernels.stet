@@ -1,6 +1,8 @@
 // The vector loops over a meter's readings. Their plain versions are in kernels.tests.
 import masks
-import ./decibels { Level, missing }
+import cpu/simd
+import cpu/simd512
+import ./decibels { Level, max_level, missing }
 import ./spans { Span }
 
 // A count in a 16-bit lane can't overflow within this many readings.
@@ -9,6 +11,7 @@ const count_block = 32_768
 pub simd fn count_above(levels: [Level], limit: Level) -> Size {
   claim result == levels.count(level => level > limit)
 
+  simd512.enable()
   var total = 0, at: Size = 0
   while at < levels.size {
     end = min(at + count_block, levels.size)
@@ -36,6 +39,7 @@ pub simd fn peak(levels: [Level]) -> Level {
   claim every level in levels { level <= result }
   claim result == missing or levels.has(result)
 
+  simd512.enable()
   var highest = missing
   for level in levels { highest = max(highest, level) }
   highest
@@ -43,19 +47,26 @@ pub simd fn peak(levels: [Level]) -> Level {
 
 // The energy of all the readings that aren't missing, to within a part in 100,000 (0.00005 dB).
 pub simd fn total_energy(levels: [Level]) -> F64 {
+  simd512.enable()
+  simd.enable_gathers()
+  by_level = energies[..=max_level]
   var sums = [0.0; 16], at: Size = 0
   while at + 16 <= levels.size {
-    var energies = [F32(0); 16]
-    for k in 0..16 { energies[k] = lane_energy(levels[at + k]) }
-    for k in 0..16 { sums[k] += F64(energies[k]) }
+    levels.prefetch(at + 1024)
+    var found = [F32(0); 16]
+    for k in 0..16 { found[k] = by_level[levels[at + k]] }
+    for k in 0..16 { sums[k] += F64(found[k]) }
     at += 16
   }
 
   var total = 0.0
   for sum in sums { total += sum }
-  for level in levels[at..] { total += F64(lane_energy(level)) }
+  for level in levels[at..] { total += F64(by_level[level]) }
   total
 }
+
+// Gathering from this is twice as fast as working out each lane.
+const energies: List<F32> = List.filled_by(max_level + 1, level => lane_energy(i16(level)))
 
 // log2(10) / 1000, which turns a level into a power of two, with 24 bits after the point. It's
 // 55,732.705…, and the fraction is kept in 65,536ths so that both products fit in 32 bits.

@@ -106,26 +106,42 @@ pub simd fn Stencil.count_fitting(self, text: [u8], rows: Size) -> Size {
   require rows <= @rows_within(text)
 
   simd512.enable()
-  lowest = @lowest[..]
-  slack = @slack[..lowest.size]
-  var start: Size = 0
-  end = rows * @stride
-  while start < end {
-    pair = text[start..start + lowest.size]
-    var at: Size = 0
-    while at + vector_bytes <= pair.size {
-      misfits = masks.bitmask_x64(k => pair[at + k] -% lowest[at + k] > slack[at + k])
-      if misfits != 0 {
-        return min((start + at + masks.first_set_bit(misfits)) / @stride, rows)
-      }
-
-      at += vector_bytes
-    }
-
-    start += 2 * @stride
+  for row in 0..rows by block_rows {
+    block = text[row * @stride..]
+    if not @fits_block(block) { return min(row + @first_misfit(block), rows) }
   }
 
   rows
+}
+
+// Goes down the block a vector's width at a time, so that the stencil stays in registers.
+inline fn Stencil.fits_block(self, block: [u8]) -> Bool {
+  for at in 0..@lowest.size by vector_bytes {
+    (lowest, slack) = (@lowest[at..at + vector_bytes], @slack[at..at + vector_bytes])
+    var most = [u8(0); vector_bytes], start = at
+    for _ in 0..block_rows / 2 {
+      bytes = block[start..start + vector_bytes]
+      for k in 0..vector_bytes { most[k] = max(most[k], bytes[k] -% lowest[k]) }
+      start += 2 * @stride
+    }
+
+    if masks.bitmask_x64(k => most[k] > slack[k]) != 0 { return false }
+  }
+
+  true
+}
+
+inline fn Stencil.first_misfit(self, block: [u8]) -> Size {
+  for row in 0..block_rows by 2 {
+    for at in 0..@lowest.size by vector_bytes {
+      bytes = block[row * @stride + at..][..vector_bytes]
+      (lowest, slack) = (@lowest[at..at + vector_bytes], @slack[at..at + vector_bytes])
+      misfits = masks.bitmask_x64(k => bytes[k] -% lowest[k] > slack[k])
+      if misfits != 0 { return row + (at + masks.first_set_bit(misfits)) / @stride }
+    }
+  }
+
+  block_rows
 }
 
 // How many of the first `rows` rows, which fit, have a time in each step after `first_ms`. That's
@@ -147,7 +163,7 @@ pub simd fn Stencil.count_in_step(
 
   // Times before a step wrap around, so one comparison tests both of its ends.
   for row in 0..rows by block_rows {
-    block = text[row * @stride + clock_at..]
+    block = text[row * @stride + clock_at..][..block_rows * @stride]
     var words = [u64(0); block_rows], late_by = [u32(0); block_rows]
     for k in 0..block_rows { words[k] = block.load_le64(Int(offsets[k])) }
     for k in 0..block_rows {
@@ -197,27 +213,24 @@ pub simd fn Stencil.read_column(
   var offsets = [i32(0); block_rows]
   for k in 0..block_rows { offsets[k] = i32(k * @stride) }
   for row in 0..rows by block_rows {
-    block = text[row * @stride + cell.at..]
+    block = text[row * @stride + cell.at..][..block_rows * @stride]
     var words = [u32(0); block_rows], found: [Level; block_rows] = [missing; block_rows]
     for k in 0..block_rows { words[k] = block.load_le32(Int(offsets[k])) & cell.mask }
+    for k in 0..block_rows { found[k] = level_of(words[k]) }
     if cell.has_hundredths {
-      // The point's byte is free, so it takes the last digit.
-      for k in 0..block_rows {
-        words[k] |= (block.load_le32(Int(offsets[k]) + 2) & 0x0f_0000)
-      }
+      rest = block[1..]
+      for k in 0..block_rows { words[k] = rest.load_le32(Int(offsets[k])) }
+      for k in 0..block_rows { found[k] += i16((words[k] >> 24) & 15) }
     }
 
-    for k in 0..block_rows { found[k] = level_of(words[k]) }
+    levels.prefetch(levels.size + 256)
     levels.extend(found)
   }
 
   levels.truncate(size)
 }
 
-// The word's bytes are the tens, the ones, the hundredths and the tenths.
 inline fn level_of(word: u32) -> Level {
   (whole, fraction) = (u16.wrap(word), u16(word >> 16))
-  i16(
-    (whole & 15) * 1000 + ((whole >> 8) & 15) * 100 + ((fraction >> 8) & 15) * 10 + (fraction & 15)
-  )
+  i16((whole & 15) * 1000 + ((whole >> 8) & 15) * 100 + ((fraction >> 8) & 15) * 10)
 }
