@@ -45,24 +45,69 @@ pub simd fn peak(levels: [Level]) -> Level {
   highest
 }
 
-// The energy of all the readings that aren't missing, to within a part in 100,000 (0.00005 dB).
-pub simd fn total_energy(levels: [Level]) -> F64 {
+// How many counts one pass makes. They cost little there, since it's waiting for its gathers.
+pub const tally_counts = 4
+
+pub data Tally {
+  energy: F64,  // of the readings that aren't missing, to within a part in 100,000 (0.00005 dB)
+  peak: Level,
+  above: [Size; tally_counts],
+}
+
+// The first pass over a night, which brings it into the cache.
+pub simd fn tally(levels: [Level], limits: [Level; tally_counts]) -> Tally {
+  tested claim every j in 0..tally_counts {
+    result.above[j] == levels.count(level => level > limits[j])
+  }
+
+  tested claim every level in levels { level <= result.peak }
+  tested claim result.peak == missing or levels.has(result.peak)
+
   simd512.enable()
   simd.enable_gathers()
   by_level = energies[..=max_level]
-  var sums = [0.0; 16], at: Size = 0
-  while at + 16 <= levels.size {
-    levels.prefetch(at + 1024)
-    var found = [F32(0); 16]
-    for k in 0..16 { found[k] = by_level[levels[at + k]] }
-    for k in 0..16 { sums[k] += F64(found[k]) }
-    at += 16
+  var sums = [0.0; 16]
+  var peaks: [Level; 32] = [missing; 32]
+  var above: [Size; tally_counts] = [0; tally_counts]
+  var at: Size = 0
+  while at + 32 <= levels.size {
+    var counts = [[u16(0); 32]; tally_counts]
+    end = min(at + count_block, levels.size)
+    while at + 32 <= end {
+      levels.prefetch(at + 1024)
+      for half in 0..2 {
+        var found = [F32(0); 16]
+        for k in 0..16 { found[k] = by_level[levels[at + 16 * half + k]] }
+        for k in 0..16 { sums[k] += F64(found[k]) }
+      }
+
+      for k in 0..32 { peaks[k] = max(peaks[k], levels[at + k]) }
+      for j in 0..tally_counts {
+        for k in 0..32 {
+          counts[j][k] = if levels[at + k] > limits[j] { counts[j][k] +% 1 } else { counts[j][k] }
+        }
+      }
+
+      at += 32
+    }
+
+    for j in 0..tally_counts {
+      var count: u16 = 0
+      for k in 0..32 { count = count +% counts[j][k] }
+      above[j] += count
+    }
   }
 
-  var total = 0.0
-  for sum in sums { total += sum }
-  for level in levels[at..] { total += F64(by_level[level]) }
-  total
+  var energy = 0.0, highest = missing
+  for sum in sums { energy += sum }
+  for level in peaks { highest = max(highest, level) }
+  for level in levels[at..] {
+    energy += F64(by_level[level])
+    highest = max(highest, level)
+    for j in 0..tally_counts { above[j] += Int(level > limits[j]) }
+  }
+
+  Tally { energy, peak: highest, above }
 }
 
 // Gathering from this is twice as fast as working out each lane.
@@ -87,7 +132,12 @@ inline fn lane_energy(level: Level) -> F32 {
 // The levels that are above `above` and at most `up_to`. A missing reading is in no band.
 pub data Band { above: Level, up_to: Level }
 
-pub inline fn Band.has(self, level: Level) -> Bool { (level > @above) & (level <= @up_to) }
+// A level that's too low wraps to a large number, so one comparison tests both ends.
+pub inline fn Band.has(self, level: Level) -> Bool {
+  claim result == (@above < level <= @up_to)
+
+  u16.wrap(level - (@above + 1)) < u16(max(@up_to - @above, 0))
+}
 
 // The first unbroken run of readings in the band that starts at `from` or later.
 pub fn next_run(levels: [Level], from: Size, band: Band) -> Span? {
@@ -108,18 +158,25 @@ pub fn next_run(levels: [Level], from: Size, band: Band) -> Span? {
   Span { start, end: skip(levels, start, band, inside: true) }
 }
 
-// Passes over the readings that are inside the band, or else those outside it, 32 at a time.
+// Passes over the readings that are inside the band, or else those outside it, 64 at a time.
 simd fn skip(levels: [Level], from: Size, band: Band, inside: Bool) -> Size {
   require from <= levels.size
   claim from <= result <= levels.size
   claim every at in from..result { band.has(levels[at]) == inside }
   claim result == levels.size or band.has(levels[result]) != inside
 
+  simd512.enable()
   var at = from
-  while at + 32 <= levels.size {
-    stops = masks.bitmask_x32(k => band.has(levels[at + k]) != inside)
+  while at + 64 <= levels.size {
+    stops = masks.bitmask_x64(k => band.has(levels[at + k]) != inside)
     if stops != 0 { return at + masks.first_set_bit(stops) }
-    at += 32
+    at += 64
+  }
+
+  while at + 16 <= levels.size {
+    stops = masks.bitmask_x16(k => band.has(levels[at + k]) != inside)
+    if stops != 0 { return at + masks.first_set_bit(stops) }
+    at += 16
   }
 
   while at < levels.size and band.has(levels[at]) == inside { at += 1 }

@@ -28,7 +28,12 @@ test "the kernels match their plain versions" (pattern: List<Level>, size: u8, l
   levels = repeated(pattern, size)
   expect count_above(levels, limit) == plain_count_above(levels, limit)
   expect peak(levels) == (levels.max() else missing)
-  expect is_close(total_energy(levels), plain_energy(levels))
+
+  limits: [Level; tally_counts] = [missing, limit, pattern.first() else 1, 19_999]
+  found = tally(levels, limits)
+  expect found.above[..] == limits.map(each => plain_count_above(levels, each))
+  expect found.peak == (levels.max() else missing)
+  expect is_close(found.energy, plain_energy(levels))
 }
 
 test "a reading at the limit isn't above it" {
@@ -38,11 +43,12 @@ test "a reading at the limit isn't above it" {
 test "a count is exact past the range of a 16-bit lane" {
   size = each(32_767, 32_768, 32_769, 65_536, 70_001)
   expect count_above(repeated([5000], size), 4500) == size
+  expect tally(repeated([5000], size), [4500; tally_counts]).above[0] == size
 }
 
 test "every level has the right energy" {
   for level in 0..=decibels.max_level {
     levels: [Level; 1] = [i16(level)]
-    expect is_close(total_energy(levels), plain_energy(levels))
+    expect is_close(tally(levels, [missing; tally_counts]).energy, plain_energy(levels))
   }
 }

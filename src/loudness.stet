@@ -1,6 +1,6 @@
 // How loud a series of readings is: its average, its background, its peak and its counts.
 import ./decibels { Level, max_level, missing }
-import ./kernels
+import ./kernels { tally_counts }
 
 // Totals that can be pooled over several nights.
 pub data Loudness {
@@ -15,16 +15,22 @@ pub data Loudness {
 pub fn measure(levels: [Level], limits: [Level]) -> (Loudness, Level) {
   tested claim result.0.above == limits.map(limit => levels.count(level => level > limit))
 
-  // This comes first, since it's slow enough to hide the wait for the readings to reach the cache.
-  energy = kernels.total_energy(levels)
-  recorded = kernels.count_above(levels, missing)
+  // One pass counts what's recorded, and has room for the first few limits too.
+  var chosen: [Level; tally_counts] = [missing; tally_counts]
+  for at, limit in limits.first_items(tally_counts - 1) { chosen[at + 1] = limit }
+  found = kernels.tally(levels, chosen)
+
+  recorded = found.above[0]
   steady = background(levels, recorded)
   loudness = Loudness {
     recorded,
-    energy,
+    energy: found.energy,
     background_energy: decibels.energy(steady) * F64(recorded),
-    peak: kernels.peak(levels),
-    above: limits.map(limit => kernels.count_above(levels, limit)),
+    peak: found.peak,
+    above: List.filled_by(
+      limits.size,
+      at => found.above.get(at + 1) else kernels.count_above(levels, limits[at]),
+    ),
   }
 
   (loudness, steady)

@@ -17,6 +17,7 @@ test "missing readings don't lower the average or the background" {
 
 test "each chosen level gets its own count" {
   expect measure([3000, 4500, missing, 7000], [2999, 4500, 7000]).0.above == [3, 1, 0]
+  expect measure([3000, 4500, 7000], [7000, 6999, 0, 4499, 4500]).0.above == [0, 1, 3, 2, 1]
 }
 
 fn expect_plain_background(levels: [Level]) {
