@@ -7,7 +7,6 @@ import ./diary { Diary, Window }
 import ./disturbances { DisturbanceRule }
 import ./loudness { Loudness }
 import ./quiet { QuietRule }
-import ./spans { Span }
 import ./survey { Survey }
 
 pub data Rules { limits: List<Level>, quiet: QuietRule, disturbance: DisturbanceRule }
@@ -17,9 +16,11 @@ pub data MeterNight {
   meter: Size,
   loudness: Loudness,
   peak_slot: Size,
-  stretches: List<Span>,
-  disturbances: List<Blamed>,
-  costs: List<Cost>,  // one for each activity
+  stretches: Size,
+  quiet: Int,
+  longest_quiet: Int,
+  disturbances: List<Blamed>,  // Only the list needs these, so they're otherwise left out.
+  costs: List<Cost>,           // one for each activity
   totals: Totals,
   windows: List<Window>,
 }
@@ -61,16 +62,14 @@ pub fn analyze_night(
     meter,
     loudness: measured,
     peak_slot: levels.find(measured.peak) else panic("a surveyed night has at least one slot"),
-    stretches: calm.stretches,
-    disturbances: blamed,
+    stretches: calm.stretches.size,
+    quiet: calm.total(),
+    longest_quiet: calm.stretches.map(stretch => stretch.size()).max() else 0,
+    disturbances: if rules.disturbance.is_listed { blamed } else { [] },
     costs,
     totals,
     windows,
   }
 }
 
-pub fn MeterNight.quiet(self) -> Int { @stretches.sum(stretch => stretch.size()) }
-
-pub fn MeterNight.longest_quiet(self) -> Int {
-  @stretches.map(stretch => stretch.size()).max() else 0
-}
+pub fn MeterNight.disturbance_count(self) -> Int { @totals.all().disturbances }

@@ -9,7 +9,7 @@ const rules = Rules {
     longest: 10,
     pause: 1,
     block: 3,
-    measures_background: true,
+    is_listed: true,
   },
 }
 
@@ -53,7 +53,7 @@ test "the quiet restored matches a plain model, and nothing is counted twice" (
   found = analyze_night(london().night(date("2027-01-04")), 0, levels, schedule, rules)
 
   actual = plain_quiet_without(levels, [])
-  expect found.quiet() == actual
+  expect found.quiet == actual
   expect found.totals.all().restored == plain_quiet_without(levels, found.disturbances) - actual
   expect actual + found.totals.all().restored <= found.loudness.recorded
   expect found.costs.sum(cost => cost.own) == found.totals.own.disturbances

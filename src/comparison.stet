@@ -36,8 +36,8 @@ fn side(report: Report, results: [MeterNight], meter: Size) -> Side {
     if entry.meter != meter { continue }
     pooled.loudness.add(entry.loudness)
     pooled.slots += entry.night.slots
-    pooled.quiet += entry.quiet()
-    pooled.disturbances += entry.disturbances.size
+    pooled.quiet += entry.quiet
+    pooled.disturbances += entry.disturbance_count()
   }
 
   pooled

@@ -14,16 +14,15 @@ pub data DisturbanceRule {
   pause: Size,       // Bursts that are no further apart are one disturbance.
   block: SlotCount,  // The background around a burst is measured in blocks of this length.
 
-  // Finding a disturbance only takes comparisons with its background, which cost far less than the
-  // level.
-  measures_background: Bool,
+  // Only the list needs the level of each background. Comparing with it costs far less.
+  is_listed: Bool,
 }
 
 pub data Disturbance {
   span: Span,
   peak: Level,
   has_quiet_background: Bool,
-  background: Level?,  // if the rule asks for it
+  background: Level?,  // if it's to be listed
 }
 
 // One meter's night, as the search sees it.
@@ -84,7 +83,7 @@ fn Search.add_bursts(edit self, spell: Span, edge: Level) {
         span: run,
         peak,
         has_quiet_background: @is_background_at_most(run, @rule.quiet_limit),
-        background: if @rule.measures_background { @background_around(run) } else { none },
+        background: if @rule.is_listed { @background_around(run) } else { none },
       }
 
       add_or_join(edit @found, burst, @rule.pause)

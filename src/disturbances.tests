@@ -7,7 +7,7 @@ const rule = DisturbanceRule {
   longest: 50,
   pause: 2,
   block: 10,
-  measures_background: true,
+  is_listed: true,
 }
 
 fn search(levels: [Level], by: DisturbanceRule, scheduled: [Span]) -> List<Disturbance> {
@@ -130,6 +130,6 @@ test "disturbances match the plain version's" (runs: [(u8, u8); 30], rise: u8, b
   var expected = List<Disturbance>()
   plain_bursts(levels, by, Span { start: 0, end: levels.size }, edit expected)
   expect search(levels, by, []) == expected
-  expect search(levels, DisturbanceRule { ..by, measures_background: false }, [])
+  expect search(levels, DisturbanceRule { ..by, is_listed: false }, [])
     == expected.map(each => Disturbance { ..each, background: none })
 }

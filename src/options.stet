@@ -74,7 +74,7 @@ pub fn Options.rules(self) -> Rules {
       longest: @brief.ms() / slot_ms,
       pause: longest_pause.ms() / slot_ms,
       block: background_block.ms().ceil_div(slot_ms),
-      measures_background: @list,
+      is_listed: @list,
     },
   }
 }

@@ -85,10 +85,10 @@ pub fn Report.nightly_quiet(self) -> Text {
     rows.push([
       "{entry.night.date}",
       @ward.meters[entry.meter],
-      if entry.loudness.recorded > 0 { "{entry.disturbances.size}" } else { unknown },
-      "{entry.stretches.size}",
-      @length(entry.quiet()),
-      @length(entry.longest_quiet()),
+      if entry.loudness.recorded > 0 { "{entry.disturbance_count()}" } else { unknown },
+      "{entry.stretches}",
+      @length(entry.quiet),
+      @length(entry.longest_quiet),
       @length(entry.night.slots - entry.loudness.recorded),
     ])
   }

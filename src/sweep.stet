@@ -16,9 +16,16 @@ pub const usual_chunk_bytes = 1 << 16
 // A file with more columns gets larger chunks, so that each holds a few blocks of rows.
 const columns_per_chunk = 64
 
-type Waiting { jobs: List<Job> }
+// The jobs are in order of how many meters they have.
+type Waiting { jobs: Deque<Job> }
+type End = widest | narrowest
 
-fn Waiting.next(edit self) -> Job? { @jobs.pop() }
+fn Waiting.next(edit self, end: End) -> Job? {
+  match end {
+    :widest => @jobs.pop_back()
+    :narrowest => @jobs.pop_front()
+  }
+}
 
 locked port Jobs = Waiting { next }
 
@@ -32,12 +39,22 @@ pub fn analyze(
 ) -> List<MeterNight>? {
   require chunk_bytes > 0
 
-  // The longest jobs are taken first, so that the cores finish together.
-  jobs = layout.jobs.reversed().sorted_by(job => job.meters.size)
-  var results = List<MeterNight>()
+  var jobs = Deque<Job>(), results = List<MeterNight>()
+  for job in layout.jobs.reversed().sorted_by(job => job.meters.size) { jobs.push_back(job) }
+
+  // The widest jobs go first, so that the cores finish together. But one core in four starts with
+  // the narrowest, and so may never need a large sheet.
+  ends = List.filled_by(min(cores.count(), jobs.size), core => if core % 4 == 3 {
+    End.narrowest
+  } else {
+    :widest
+  })
+
   with Jobs = Waiting { jobs } {
-    workers = List.filled(min(cores.count(), layout.jobs.size), chunk_bytes)
-    found = cores.map(workers, size => work(layout, schedule, rules, size)) catch _ { return none }
+    found = cores.map(ends, end => work(layout, schedule, rules, chunk_bytes, end)) catch _ {
+      return none
+    }
+
     for each in take found { results.append(each) }
   }
 
@@ -46,9 +63,15 @@ pub fn analyze(
   results
 }
 
-fn work(layout: Plan, schedule: Diary, rules: Rules, chunk_bytes: Size) -> List<MeterNight> {
+fn work(
+  layout: Plan,
+  schedule: Diary,
+  rules: Rules,
+  chunk_bytes: Size,
+  end: End,
+) -> List<MeterNight> {
   var sheet = Sheet(), buffer = List.filled(chunk_bytes, u8(0)), results = List<MeterNight>()
-  while Jobs.next() is some(job) {
+  while Jobs.next(end) is some(job) {
     night = job.day.night
     sheet.clear(job.meters.size, night)
     for part in job.parts {

@@ -19,7 +19,7 @@ const rules = Rules {
     longest: 10,
     pause: 1,
     block: 3,
-    measures_background: true,
+    is_listed: true,
   },
 }
 
