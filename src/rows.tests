@@ -217,3 +217,11 @@ test "a stencil matches the plain version on damaged text" (
     _ = rows_taken(text, 4, 1000)
   }
 }
+
+test "a stencil reads no further than it says, however wide its rows are" {
+  meters = each(1, 20)
+  text = lines_like("", List.filled(meters, "##.##").join(","))
+  size = (1 + block_rows) * (text.size / 40) + vector_bytes
+  expect rows_taken(text[..size], meters, 1000) == block_rows
+  expect rows_taken(text[..size - 1], meters, 1000) == 0
+}

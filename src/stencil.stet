@@ -101,6 +101,10 @@ pub fn Stencil.rows_within(self, text: [u8]) -> Size {
   max(text.size - vector_bytes, 0) / (block_rows * @stride) * block_rows
 }
 
+// What a gather spans, from a block's first row to a word in its last. It's the same for every
+// block, so the offsets are only checked once.
+inline fn Stencil.gathered_bytes(self) -> Size { (block_rows - 1) * @stride + 8 }
+
 // How many of the first `rows` rows fit the stencil, before one that doesn't.
 pub simd fn Stencil.count_fitting(self, text: [u8], rows: Size) -> Size {
   require rows <= @rows_within(text)
@@ -163,7 +167,7 @@ pub simd fn Stencil.count_in_step(
 
   // Times before a step wrap around, so one comparison tests both of its ends.
   for row in 0..rows by block_rows {
-    block = text[row * @stride + clock_at..][..block_rows * @stride]
+    block = text[row * @stride + clock_at..][..@gathered_bytes()]
     var words = [u64(0); block_rows], late_by = [u32(0); block_rows]
     for k in 0..block_rows { words[k] = block.load_le64(Int(offsets[k])) }
     for k in 0..block_rows {
@@ -213,7 +217,7 @@ pub simd fn Stencil.read_column(
   var offsets = [i32(0); block_rows]
   for k in 0..block_rows { offsets[k] = i32(k * @stride) }
   for row in 0..rows by block_rows {
-    block = text[row * @stride + cell.at..][..block_rows * @stride]
+    block = text[row * @stride + cell.at..][..@gathered_bytes()]
     var words = [u32(0); block_rows], found: [Level; block_rows] = [missing; block_rows]
     for k in 0..block_rows { words[k] = block.load_le32(Int(offsets[k])) & cell.mask }
     for k in 0..block_rows { found[k] = level_of(words[k]) }
