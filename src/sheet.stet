@@ -68,7 +68,7 @@ const most_scalar_bytes = 1 << 16
 
 // A streak is taken this much at a time, so that its text stays in the nearest cache for each
 // column.
-const streak_bytes = 1 << 14
+const streak_bytes = 1 << 15
 
 pub fn Filler.new(ward_calendar: read Calendar, day: Day, columns: [Size]) -> Filler {
   Filler { calendar: ward_calendar, day, columns }

@@ -12,6 +12,7 @@ pub const stencil_ms = 600_000
 const clock_at = minutes_at + 1
 
 pub const block_rows = 32
+const clock_rows = 16  // A time is twice the size of a level.
 const vector_bytes = 64
 
 // A longer row is left to the scalar code, which keeps a block's offsets within 32 bits.
@@ -28,7 +29,7 @@ pub type Stencil {
   // meter nearly fill a vector, and are padded to whole vectors with bytes that anything fits.
   lowest: List<u8>,
   slack: List<u8>,
-  fraction_mask: u32,
+  clock_mask: u64,  // keeps the values of the digits that the times have
   cells: List<Cell>,
 }
 
@@ -68,13 +69,12 @@ pub fn Stencil.of(line: [u8], stamp: Stamp) -> Stencil? {
   (lowest, slack) = (lowest.repeat(2), slack.repeat(2))
   lowest.grow_to(padded, 0)
   slack.grow_to(padded, 255)
-  fraction_masks: [u32; 5] = [0, 0, 0x0f00, 0x0f_0f00, 0x0f0f_0f00]
   Stencil {
     stride,
     start: Stamp { ..stamp, ms: stamp.ms - ms % stencil_ms },
     lowest,
     slack,
-    fraction_mask: fraction_masks[min(time_end - time_size, 4)],
+    clock_mask: clock_masks[min(time_end - time_size, 4)],
     cells,
   }
 }
@@ -94,6 +94,11 @@ fn Cell.of(text: [u8], start: Size) -> Cell? {
   }
 }
 
+// By the size of a time's fraction, with its point.
+const clock_masks: [u64; 5] = [
+  0x0f0f_000f, 0x0f0f_000f, 0x0f00_0f0f_000f, 0x0f_0f00_0f0f_000f, 0x0f0f_0f00_0f0f_000f,
+]
+
 const digit_set = ascii_set("0123456789")
 
 // How many of the text's rows are far enough from its end for the vector code to read them.
@@ -103,7 +108,7 @@ pub fn Stencil.rows_within(self, text: [u8]) -> Size {
 
 // What a gather spans, from a block's first row to a word in its last. It's the same for every
 // block, so the offsets are only checked once.
-inline fn Stencil.gathered_bytes(self) -> Size { (block_rows - 1) * @stride + 8 }
+inline fn Stencil.gathered_bytes(self, rows: Size) -> Size { (rows - 1) * @stride + 8 }
 
 // How many of the first `rows` rows fit the stencil, before one that doesn't.
 pub simd fn Stencil.count_fitting(self, text: [u8], rows: Size) -> Size {
@@ -161,43 +166,58 @@ pub simd fn Stencil.count_in_step(
 
   simd512.enable()
   simd.enable_gathers()
-  var offsets = [i32(0); block_rows], earliest = [u32(0); block_rows]
-  for k in 0..block_rows { offsets[k] = i32(k * @stride) }
-  for k in 0..block_rows { earliest[k] = u32.wrap(first_ms + i32(k) * step) }
+  var offsets = [i32(0); clock_rows], earliest = [u32(0); clock_rows]
+  for k in 0..clock_rows { offsets[k] = i32(k * @stride) }
+  for k in 0..clock_rows { earliest[k] = u32.wrap(first_ms + i32(k) * step) }
 
   // Times before a step wrap around, so one comparison tests both of its ends.
-  for row in 0..rows by block_rows {
-    block = text[row * @stride + clock_at..][..@gathered_bytes()]
-    var words = [u64(0); block_rows], late_by = [u32(0); block_rows]
-    for k in 0..block_rows { words[k] = block.load_le64(Int(offsets[k])) }
-    for k in 0..block_rows {
-      late_by[k] = clock_ms(words[k], @fraction_mask) -% earliest[k]
-    }
+  for row in 0..rows by clock_rows {
+    block = text[row * @stride + clock_at..][..@gathered_bytes(clock_rows)]
+    var words = [u64(0); clock_rows], late_by = [u32(0); clock_rows]
+    for k in 0..clock_rows { words[k] = block.load_le64(Int(offsets[k])) }
+    times = clock_times(words, @clock_mask)
+    for k in 0..clock_rows { late_by[k] = times[k] -% earliest[k] }
 
-    strays = masks.bitmask_x32(k => late_by[k] >= u32(step))
+    strays = masks.bitmask_x16(k => late_by[k] >= u32(step))
     if strays != 0 { return min(row + masks.first_set_bit(strays), rows) }
-    for k in 0..block_rows { earliest[k] = earliest[k] +% u32(step) * block_rows }
+    for k in 0..clock_rows { earliest[k] = earliest[k] +% u32(step) * clock_rows }
   }
 
   rows
 }
 
-// The milliseconds in the bytes 0:00.000.
-inline fn clock_ms(word: u64, fraction_mask: u32) -> u32 {
-  (clock, fraction) = (u32.wrap(word), u32(word >> 32) & fraction_mask)
-  seconds = (clock & 15) * 60 + ((clock >> 16) & 15) * 10 + ((clock >> 24) & 15)
-  seconds * 1000
-    + ((fraction >> 8) & 15) * 100
-    + ((fraction >> 16) & 15) * 10
-    + ((fraction >> 24) & 15)
+// The milliseconds in each word of the form 9:59.999. Neighbors are joined three times over: digits
+// into 9, 59, 9 and 99, those into 599 seconds and 999 milliseconds, and those into the time.
+inline fn clock_times(words: [u64; clock_rows], mask: u64) -> [u32; clock_rows] {
+  // Multiplying by 0x0a01 leaves ten times the first digit plus the second in the high byte.
+  joins: [u16; 4] = [0x0100, 0x0a01, 0x0001, 0x0a01]
+  weights: [i16; 4] = [60, 1, 100, 1]
+  var digits = [u64(0); clock_rows], numbers = [i16(0); 4 * clock_rows]
+  var halves = [i32(0); 2 * clock_rows]
+  var narrow = [i16(0); 2 * clock_rows]
+  var times = [u32(0); clock_rows]
+  for k in 0..clock_rows { digits[k] = words[k] & mask }
+  for k in 0..4 * clock_rows {
+    numbers[k] = i16((u16.wrap(digits[k / 4] >> (16 * (k % 4))) *% joins[k % 4]) >> 8)
+  }
+
+  for k in 0..2 * clock_rows {
+    halves[k] = i32(numbers[2 * k]) * i32(weights[2 * k % 4])
+      + i32(numbers[2 * k + 1]) * i32(weights[(2 * k + 1) % 4])
+  }
+
+  for k in 0..2 * clock_rows { narrow[k] = i16(halves[k]) }
+  for k in 0..clock_rows {
+    times[k] = u32(i32(narrow[2 * k]) * 1000 + i32(narrow[2 * k + 1]))
+  }
+
+  times
 }
 
 // The time of a row that fits.
 pub fn Stencil.stamp(self, text: [u8], row: Size) -> Stamp {
-  Stamp {
-    ..@start,
-    ms: @start.ms + clock_ms(text.load_le64(row * @stride + clock_at), @fraction_mask),
-  }
+  (ms, _) = read_past_hour(text, row * @stride) else panic("the row fits")
+  Stamp { ..@start, ms: @start.ms + ms % stencil_ms }
 }
 
 // Appends one column of the first `rows` rows, which fit.
@@ -217,7 +237,7 @@ pub simd fn Stencil.read_column(
   var offsets = [i32(0); block_rows]
   for k in 0..block_rows { offsets[k] = i32(k * @stride) }
   for row in 0..rows by block_rows {
-    block = text[row * @stride + cell.at..][..@gathered_bytes()]
+    block = text[row * @stride + cell.at..][..@gathered_bytes(block_rows)]
     var words = [u32(0); block_rows], found: [Level; block_rows] = [missing; block_rows]
     for k in 0..block_rows { words[k] = block.load_le32(Int(offsets[k])) & cell.mask }
     for k in 0..block_rows { found[k] = level_of(words[k]) }
@@ -227,7 +247,6 @@ pub simd fn Stencil.read_column(
       for k in 0..block_rows { found[k] += i16((words[k] >> 24) & 15) }
     }
 
-    levels.prefetch(levels.size + 256)
     levels.extend(found)
   }
 

@@ -11,10 +11,10 @@ import ./plan { Job, Part, Plan, Source }
 import ./sheet { Filler, NotInOrder, Sheet }
 
 // Small enough that the text is still in the core's cache when it's parsed.
-pub const usual_chunk_bytes = 1 << 16
+pub const usual_chunk_bytes = 1 << 17
 
 // A file with more columns gets larger chunks, so that each holds a few blocks of rows.
-const columns_per_chunk = 64
+const columns_per_chunk = 128
 
 // The jobs are in order of how many meters they have.
 type Waiting { jobs: Deque<Job> }
