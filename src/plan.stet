@@ -89,7 +89,7 @@ fn cut(path: Path, number: Size, ward_calendar: Calendar) -> Cuts {
     // Only a clock change can make a night run into the next, and then a row could be in either.
     if day.night.instant(day.night.slots) > day.end { fail NotInOrder {} }
 
-    next = first_row_after(day, file, row.end, stat.size, ward_calendar)
+    next = first_row_after(day, row, file, stat.size, ward_calendar)
     end = next?.start else stat.size
     days.push((day, Part { file: number, start, end }))
     start = end
@@ -103,26 +103,40 @@ fn cut(path: Path, number: Size, ward_calendar: Calendar) -> Cuts {
 // Where a row is in its file, and the instant in the middle of its interval.
 data Sample { start: Size, end: Size, middle: Int }
 
-// A binary search for the row that begins the next day.
+// Finds the row that begins the day after `first`'s. A few guesses usually do, and then it's a
+// binary search.
 fn first_row_after(
   day: Day,
+  first: Sample,
   file: io.File,
-  from: Size,
   to: Size,
   ward_calendar: Calendar,
 ) -> Sample? {
-  var low = from, high = to, found: Sample? = none
+  var low = first.end, high = to, found: Sample? = none, latest: Sample? = first, guesses = 8
   while low < high {
-    probe = low + (high - low) / 2
-    row = first_row(file, probe, to, ward_calendar)
-    if row is some(earlier) and earlier.middle < day.end {
-      low = earlier.end
+    var probe = low + (high - low) / 2
+    if guesses > 0 and latest?.guess_end_of(day) is some(guess) and low <= guess < high {
+      (probe, guesses) = (Size(guess), guesses - 1)
+    }
+
+    latest = first_row(file, probe, to, ward_calendar)
+    if latest is some(row) and row.middle < day.end {
+      low = row.end
     } else {
-      (high, found) = (probe, row)
+      (high, found) = (probe, latest)
     }
   }
 
   found
+}
+
+// Where the day would end, if every interval from here to there had a row of this size. Looking
+// back, it aims for the day's last row, since that's what would settle the search.
+fn Sample.guess_end_of(self, day: Day) -> i128 {
+  morning = day.night.instant(day.night.slots)
+  end = if @middle < morning { morning } else { day.end }
+  rows = (end - @middle).ceil_div(day.night.interval_ms) - Int(@middle >= day.end)
+  i128(rows) * (@end - @start) + @start
 }
 
 // The first row that starts at `from` or later. There's always a header before that.

@@ -1,5 +1,5 @@
 import system { FakeDisk }
-import ./helpers { london }
+import ./helpers { london, stamp }
 
 with Fs, Disk, FileInfo, FileControl = FakeDisk.new()
 
@@ -29,4 +29,26 @@ test "files that are tied together by their meters share a job" {
 
 test "lines with no time aren't passed over" {
   expect jobs_for(["time,A\nloud\n"]) fails NotInOrder {}
+}
+
+test "a long file is cut at the right rows, whatever its gaps" (
+  gaps: [(u8, u8); 6],
+  has_daytime: Bool,
+) {
+  var days: List<Text> = ["", "", ""], minute = 0
+  for (size, gap) in gaps {
+    for _ in 0..Int(size) * 2 {
+      if minute < 3 * 1440 and (has_daytime or minute % 1440 < 540) {
+        clock = london().clock(stamp("2027-01-04 22:00").ms + minute * 60_000)
+        days[minute / 1440] += "{clock.date} {clock.time},{minute % 12}\n"
+      }
+
+      minute += 1
+    }
+
+    minute += Int(gap) * 3
+  }
+
+  expect jobs_for(["time,A\n{days.join("")}"]).map(job => copy job[15..])
+    == days.filter(day => day != "")
 }
