@@ -6,7 +6,7 @@ import io
 import time
 import ./calendar { Calendar }
 import ./rows
-import ./sheet { Day, NotInOrder }
+import ./sheet { Day, LoadWhole }
 import ./survey { Loader, Survey }
 
 pub data Plan {
@@ -31,7 +31,7 @@ data Cuts { stat: io.Stat, names: List<Text>, days: List<(Day, Part)> }
 pub fn make(paths: [Path], ward_calendar: Calendar) -> Plan {
   // A pipe can't be cut up, and even opening it could lose what's in it.
   for path in paths {
-    if io.stat(path)?.kind != :file { fail NotInOrder {} }
+    if io.stat(path)?.kind != :file { fail LoadWhole {} }
   }
 
   cuts = cores.map(
@@ -80,14 +80,14 @@ fn cut(path: Path, number: Size, ward_calendar: Calendar) -> Cuts {
   var header = file.reader()
   names = rows.parse_header(header.read_line() else [])
   var start: Size = header.position(), days = List<(Day, Part)>()
-  if start > stat.size { fail NotInOrder {} }
+  if start > stat.size { fail LoadWhole {} }
 
   var next = first_row(file, start, stat.size, ward_calendar)
   while next is some(row) {
     day = Day.of(ward_calendar, row.middle)
 
     // Only a clock change can make a night run into the next, and then a row could be in either.
-    if day.night.instant(day.night.slots) > day.end { fail NotInOrder {} }
+    if day.night.instant(day.night.slots) > day.end { fail LoadWhole {} }
 
     next = first_row_after(day, row, file, stat.size, ward_calendar)
     end = next?.start else stat.size
@@ -96,7 +96,7 @@ fn cut(path: Path, number: Size, ward_calendar: Calendar) -> Cuts {
   }
 
   // Even a file with no rows is only taken for blank once its lines have been parsed.
-  if start < stat.size { fail NotInOrder {} }
+  if start < stat.size { fail LoadWhole {} }
   Cuts { stat, names, days }
 }
 

@@ -28,7 +28,7 @@ test "files that are tied together by their meters share a job" {
 }
 
 test "lines with no time aren't passed over" {
-  expect jobs_for(["time,A\nloud\n"]) fails NotInOrder {}
+  expect jobs_for(["time,A\nloud\n"]) fails LoadWhole {}
 }
 
 test "a long file is cut at the right rows, whatever its gaps" (

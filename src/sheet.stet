@@ -5,9 +5,9 @@ import ./decibels { Level, missing }
 import ./rows { Batch, Stencil, StepMs }
 import ./timeline { Timeline }
 
-// The files can't be taken a night at a time, since they're out of order or have a mistake. Loading
-// them whole will tell which, and where.
-pub data NotInOrder {}
+// The files have to be loaded whole, as when they're out of order. If they have a mistake, that
+// will say what it is.
+pub data LoadWhole {}
 
 // A night, and the daytime that follows it until the instant `end`.
 pub data Day { night: Night, end: Int }
@@ -93,9 +93,12 @@ pub fn Filler.add(edit self, edit sheet: Sheet, text: [u8]) -> Size {
   at
 }
 
+// Whether it's been a long while since a stencil was any use.
+pub fn Filler.is_irregular(self) -> Bool { @scalar_bytes == most_scalar_bytes }
+
 // Adds lines with the scalar parser, and begins a streak at the last one if it can.
 fn Filler.add_lines(edit self, edit sheet: Sheet, text: [u8]) {
-  batch = rows.parse(text, @columns.size) catch _ { fail NotInOrder {} }
+  batch = rows.parse(text, @columns.size) catch _ { fail LoadWhole {} }
   @add_batch(edit sheet, batch)
   @scalar_bytes = min(2 * @scalar_bytes + 64, most_scalar_bytes)
   if batch.rows.last() is some(row) and row.line == batch.lines and text.ends_with("\n") {
@@ -163,8 +166,8 @@ fn Sheet.add_column(
 
 fn Filler.add_batch(edit self, edit sheet: Sheet, batch: Batch) {
   night = @day.night
-  middles = @timeline.middles(@calendar, batch.rows) catch _ { fail NotInOrder {} }
-  if middles.any(middle => not (night.start <= middle < @day.end)) { fail NotInOrder {} }
+  middles = @timeline.middles(@calendar, batch.rows) catch _ { fail LoadWhole {} }
+  if middles.any(middle => not (night.start <= middle < @day.end)) { fail LoadWhole {} }
 
   slots = middles.map(middle => (middle - night.start) / night.interval_ms)
   if slots.any(slot => slot < night.slots) { sheet.has_rows = true }
@@ -186,6 +189,6 @@ inline fn put(edit series: List<Level>, slot: Size, level: Level) {
   } else if series[slot] == missing {
     series[slot] = level
   } else if level != missing and level != series[slot] {
-    fail NotInOrder {}
+    fail LoadWhole {}
   }
 }

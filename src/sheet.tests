@@ -47,7 +47,7 @@ test "a sheet gives up at another day's row, a contradiction or a mistake" {
     "2027-01-05 12:00,loud",
   )
 
-  expect readings(["2027-01-04 22:00,31", row]) fails NotInOrder {}
+  expect readings(["2027-01-04 22:00,31", row]) fails LoadWhole {}
 }
 
 // Fills a sheet from the text, with or without streaks, and returns its two series.
@@ -118,4 +118,15 @@ test "ordinary rows are taken as a streak" {
   sheet.clear(1, filler.day.night)
   expect filler.add(edit sheet, text) == (1 + rows.block_rows) * 25
   expect filler.streak?.slot == 3600 + 1 + rows.block_rows
+}
+
+test "a filler notices when no stencil fits for long" {
+  ward_calendar = london()
+  var sheet = Sheet()
+  var filler = Filler(ward_calendar, Day.of(ward_calendar, stamp("2027-01-04 23:00").ms), [0])
+  sheet.clear(1, filler.day.night)
+  _ = filler.add(edit sheet, "2027-01-04 23:00,35.0\n".repeat(10))
+  expect not filler.is_irregular()
+  _ = filler.add(edit sheet, "2027-01-04 23:00,35.0\n".repeat(3000))
+  expect filler.is_irregular()
 }

@@ -8,7 +8,7 @@ import ./calendar { Night }
 import ./decibels { Level, missing }
 import ./diary { Diary }
 import ./plan { Job, Part, Plan, Source }
-import ./sheet { Filler, NotInOrder, Sheet }
+import ./sheet { Filler, LoadWhole, Sheet }
 
 // Small enough that the text is still in the core's cache when it's parsed.
 pub const usual_chunk_bytes = 1 << 17
@@ -50,11 +50,16 @@ pub fn analyze(
     :widest
   })
 
-  with Jobs = Waiting { jobs } {
-    found = cores.map(ends, end => work(layout, schedule, rules, chunk_bytes, end)) catch _ {
-      return none
-    }
+  sweep = Sweep {
+    layout,
+    schedule,
+    rules,
+    chunk_bytes,
+    has_idle_cores: 2 * jobs.size <= cores.count(),
+  }
 
+  with Jobs = Waiting { jobs } {
+    found = cores.map(ends, end => sweep.work(end)) catch _ { return none }
     for each in take found { results.append(each) }
   }
 
@@ -63,34 +68,42 @@ pub fn analyze(
   results
 }
 
-fn work(
-  layout: Plan,
-  schedule: Diary,
-  rules: Rules,
+type Sweep {
+  layout: read Plan,
+  schedule: read Diary,
+  rules: read Rules,
   chunk_bytes: Size,
-  end: End,
-) -> List<MeterNight> {
-  var sheet = Sheet(), buffer = List.filled(chunk_bytes, u8(0)), results = List<MeterNight>()
+  has_idle_cores: Bool,
+}
+
+// One core's share of the jobs.
+fn Sweep.work(self, end: End) -> List<MeterNight> {
+  var sheet = Sheet(), buffer = List.filled(@chunk_bytes, u8(0)), results = List<MeterNight>()
   while Jobs.next(end) is some(job) {
     night = job.day.night
     sheet.clear(job.meters.size, night)
-    for part in job.parts {
-      source = layout.files[part.file]
-      columns: List<Size> =
-        source.meters.map(meter => job.meters.partition_point(each => each < meter))
-      buffer.grow_to(chunk_bytes * columns.size / columns_per_chunk, 0)
-      var filler = Filler(layout.ward.calendar, job.day, columns)
-      read_part(source, part, edit buffer, text => filler.add(edit sheet, text))
-    }
-
+    for part in job.parts { @fill(edit sheet, job, part, edit buffer) }
     if not sheet.has_rows { continue }
+
     sheet.finish(job.meters.size, night)
     for at, meter in job.meters {
-      results.push(analysis.analyze_night(night, meter, sheet.levels(at), schedule, rules))
+      results.push(analysis.analyze_night(night, meter, sheet.levels(at), @schedule, @rules))
     }
   }
 
   results
+}
+
+fn Sweep.fill(self, edit sheet: Sheet, job: Job, part: Part, edit buffer: List<u8>) {
+  source = @layout.files[part.file]
+  columns: List<Size> = source.meters.map(meter => job.meters.partition_point(each => each < meter))
+  buffer.grow_to(@chunk_bytes * columns.size / columns_per_chunk, 0)
+  var filler = Filler(@layout.ward.calendar, job.day, columns)
+  read_part(source, part, edit buffer, text => {
+    // Loading a file whole shares even one night among the cores, which pays if it's slow to parse.
+    if @has_idle_cores and filler.is_irregular() { fail LoadWhole {} }
+    filler.add(edit sheet, text)
+  })
 }
 
 // Passes the part to `add`, some whole lines at a time. It returns how many bytes it has taken.
@@ -98,16 +111,16 @@ fn read_part(
   source: Source,
   part: Part,
   edit buffer: List<u8>,
-  add: fn([u8]) -> Size fails NotInOrder,
+  add: fn([u8]) -> Size fails LoadWhole,
 ) {
   // There may be more files than a program can keep open, so each job opens its own.
   file = io.open(source.path)
-  if not file.stat().is_same_file(source.stat) { fail NotInOrder {} }
+  if not file.stat().is_same_file(source.stat) { fail LoadWhole {} }
 
   var at = part.start
   while at < part.end {
     size = min(buffer.size, part.end - at)
-    if file.read_at(at, edit buffer[..size]) < size { fail NotInOrder {} }
+    if file.read_at(at, edit buffer[..size]) < size { fail LoadWhole {} }
     end = if at + size == part.end { size } else { (buffer[..size].find_last('\n') else -1) + 1 }
     if end == 0 { buffer.grow_by(buffer.size, 0) } else { at += add(buffer[..end]) }
   }
