@@ -95,10 +95,8 @@ pub data Totals { own: Tally, shared: Tally, unexplained: Tally }
 // The three kinds are removed one after another, and each is credited with the quiet that it adds.
 // Adding up the activities' costs wouldn't do, since two of them can restore the same minutes.
 pub fn WhatIf.totals(self) -> Totals {
-  tested claim result.shared.disturbances == @blamed.count(each => each.cause is :shared)
-  tested claim result.own.disturbances
-      + result.shared.disturbances
-      + result.unexplained.disturbances
+  claim result.shared.disturbances == @blamed.count(each => each.cause is :shared)
+  claim result.own.disturbances + result.shared.disturbances + result.unexplained.disturbances
     == @blamed.size
 
   without_own = @restored(each => each.cause is :activity(_))

@@ -56,12 +56,10 @@ pub data Tally {
 
 // The first pass over a night, which brings it into the cache.
 pub simd fn tally(levels: [Level], limits: [Level; tally_counts]) -> Tally {
-  tested claim every j in 0..tally_counts {
-    result.above[j] == levels.count(level => level > limits[j])
-  }
+  claim every j in 0..tally_counts { result.above[j] == levels.count(level => level > limits[j]) }
 
-  tested claim every level in levels { level <= result.peak }
-  tested claim result.peak == missing or levels.has(result.peak)
+  claim every level in levels { level <= result.peak }
+  claim result.peak == missing or levels.has(result.peak)
 
   simd512.enable()
   simd.enable_gathers()
@@ -71,43 +69,86 @@ pub simd fn tally(levels: [Level], limits: [Level; tally_counts]) -> Tally {
   var above: [Size; tally_counts] = [0; tally_counts]
   var at: Size = 0
   while at + 32 <= levels.size {
+    invariant at <= levels.size
+    invariant every j in 0..tally_counts {
+      above[j] == levels[..at].count(level => level > limits[j])
+    }
+
+    invariant every i in 0..at { levels[i] <= peaks[i % 32] }
+    invariant at % 32 == 0
+    invariant every k in 0..32 { peaks[k] == missing or levels.has(peaks[k]) }
+
     var counts = [[u16(0); 32]; tally_counts]
+    spec start = at
     end = min(at + count_block, levels.size)
     while at + 32 <= end {
+      invariant start <= at <= end and at % 32 == 0
+      invariant every j in 0..tally_counts { counts[j].sum() <= at - start }
+      invariant every j in 0..tally_counts {
+        above[j] + counts[j].sum() == levels[..at].count(level => level > limits[j])
+      }
+
+      invariant every i in 0..at { levels[i] <= peaks[i % 32] }
+      invariant every k in 0..32 { peaks[k] == missing or levels.has(peaks[k]) }
+
       levels.prefetch(at + 1024)
+      row = levels[at..at + 32]
       for half in 0..2 {
         var found = [F32(0); 16]
-        for k in 0..16 { found[k] = by_level[levels[at + 16 * half + k]] }
+        for k in 0..16 { found[k] = by_level[row[16 * half + k]] }
         for k in 0..16 { sums[k] += F64(found[k]) }
       }
 
-      for k in 0..32 { peaks[k] = max(peaks[k], levels[at + k]) }
-      for j in 0..tally_counts {
-        for k in 0..32 {
-          counts[j][k] = if levels[at + k] > limits[j] { counts[j][k] +% 1 } else { counts[j][k] }
-        }
-      }
-
+      raise_lanes(edit peaks, row)
+      count_lanes(edit counts[0], row, limits[0])
+      count_lanes(edit counts[1], row, limits[1])
+      count_lanes(edit counts[2], row, limits[2])
+      count_lanes(edit counts[3], row, limits[3])
       at += 32
     }
 
-    for j in 0..tally_counts {
-      var count: u16 = 0
-      for k in 0..32 { count = count +% counts[j][k] }
-      above[j] += count
-    }
+    for j in 0..tally_counts { above[j] += lanes_total(counts[j]) }
   }
 
-  var energy = 0.0, highest = missing
+  var energy = 0.0
+  rest = levels[at..]
   for sum in sums { energy += sum }
-  for level in peaks { highest = max(highest, level) }
-  for level in levels[at..] {
-    energy += F64(by_level[level])
-    highest = max(highest, level)
-    for j in 0..tally_counts { above[j] += Int(level > limits[j]) }
+  for level in rest { energy += F64(by_level[level]) }
+  for j in 0..tally_counts { above[j] += count_in_block(rest, limits[j]) }
+  Tally { energy, peak: max(peak(peaks), peak(rest)), above }
+}
+
+inline fn raise_lanes(edit peaks: [Level; 32], row: [Level]) {
+  require row.size == 32
+  claim every k in 0..32 { peaks[k] == max((old peaks)[k], row[k]) }
+
+  for k in 0..32 { peaks[k] = max(peaks[k], row[k]) }
+}
+
+inline fn count_lanes(edit counts: [u16; 32], row: [Level], limit: Level) {
+  require row.size == 32
+  proved require counts.sum() <= count_block
+  claim counts.sum() == (old counts).sum() + row.count(level => level > limit)
+
+  for k in 0..32 {
+    invariant counts.sum() == (old counts).sum() + row[..k].count(level => level > limit)
+
+    counts[k] = if row[k] > limit { counts[k] +% 1 } else { counts[k] }
+  }
+}
+
+inline fn lanes_total(counts: [u16; 32]) -> u16 {
+  proved require counts.sum() <= count_block
+  claim result == counts.sum()
+
+  var total: u16 = 0
+  for k in 0..32 {
+    invariant total == counts[..k].sum()
+
+    total = total +% counts[k]
   }
 
-  Tally { energy, peak: highest, above }
+  total
 }
 
 // Gathering from this is twice as fast as working out each lane.

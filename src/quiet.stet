@@ -14,16 +14,18 @@ pub data Quiet {
 }
 
 pub fn measure(levels: [Level], rule: QuietRule) -> Quiet {
-  tested claim every stretch in result.stretches { is_quiet_stretch(levels, rule, stretch) }
-  tested claim every i in 1..result.stretches.size {
+  claim every stretch in result.stretches { is_quiet_stretch(levels, rule, stretch) }
+  claim every i in 1..result.stretches.size {
     result.stretches[i - 1].end <= result.stretches[i].start
   }
 
-  tested claim result.total() <= levels.count(level => level != missing)
+  claim every lull in result.lulls { is_recorded(levels, lull) }
+  claim result.total() <= levels.count(level => level != missing)
 
   band = Band { above: missing, up_to: rule.limit }
   var lulls = List<Span>(), found = List<Span>(), at: Size = 0
   while kernels.next_run(levels, at, band) is some(run) {
+    invariant every lull in lulls { is_recorded(levels, lull) }
     invariant every stretch in found { stretch.end <= at }
     invariant every i in 1..found.size { found[i - 1].end <= found[i].start }
     invariant found.sum(stretch => stretch.size()) <= levels[..at].count(level => level != missing)
@@ -42,12 +44,21 @@ spec fn is_quiet_stretch(levels: [Level], rule: QuietRule, span: Span) -> Bool {
     and every at in span.start..span.end { levels[at] != missing and levels[at] <= rule.limit }
 }
 
+spec fn is_recorded(levels: [Level], span: Span) -> Bool {
+  span.end <= levels.size and every at in span.start..span.end { levels[at] != missing }
+}
+
 // The number of readings that are in quiet stretches.
 pub fn Quiet.total(self) -> Int { @stretches.sum(stretch => stretch.size()) }
 
 // The lulls that there would be in and around `noise`, if all of its readings had been quiet.
 pub fn Quiet.lulls_without(self, levels: [Level], noise: Span) -> List<Span> {
   require noise.end <= levels.size
+
+  // Even so, a missing reading isn't quiet.
+  claim if every lull in @lulls { is_recorded(levels, lull) } {
+    every lull in result { is_recorded(levels, lull) }
+  }
 
   var start = noise.start, end = noise.end
   if @lull_at(start - 1) is some(before) { start = before.start }
@@ -56,6 +67,10 @@ pub fn Quiet.lulls_without(self, levels: [Level], noise: Span) -> List<Span> {
   recorded = Band { above: missing, up_to: max_level }
   var found = List<Span>(), at = noise.start
   while kernels.next_run(levels[..noise.end], at, recorded) is some(run) {
+    invariant if every lull in @lulls { is_recorded(levels, lull) } {
+      every lull in found { is_recorded(levels, lull) }
+    }
+
     found.push(Span {
       start: if run.start == noise.start { start } else { run.start },
       end: if run.end == noise.end { end } else { run.end },
@@ -68,8 +83,10 @@ pub fn Quiet.lulls_without(self, levels: [Level], noise: Span) -> List<Span> {
 }
 
 fn Quiet.lull_at(self, slot: Int) -> Span? {
+  claim if result is some(lull) { @lulls.has(lull) and lull.start <= slot < lull.end }
+
   lull = try @lulls.get(@lulls.partition_point(each => each.end <= slot))
-  if lull.start <= slot { lull } else { none }
+  if lull.start <= slot < lull.end { lull } else { none }
 }
 
 // What the total would be with these lulls too. They're in order of their starts, and may overlap.
