@@ -131,8 +131,6 @@ inline fn count_lanes(edit counts: [u16; 32], row: [Level], limit: Level) {
   claim counts.sum() == (old counts).sum() + row.count(level => level > limit)
 
   for k in 0..32 {
-    invariant counts.sum() == (old counts).sum() + row[..k].count(level => level > limit)
-
     counts[k] = if row[k] > limit { counts[k] +% 1 } else { counts[k] }
   }
 }

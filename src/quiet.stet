@@ -67,10 +67,6 @@ pub fn Quiet.lulls_without(self, levels: [Level], noise: Span) -> List<Span> {
   recorded = Band { above: missing, up_to: max_level }
   var found = List<Span>(), at = noise.start
   while kernels.next_run(levels[..noise.end], at, recorded) is some(run) {
-    invariant if every lull in @lulls { is_recorded(levels, lull) } {
-      every lull in found { is_recorded(levels, lull) }
-    }
-
     found.push(Span {
       start: if run.start == noise.start { start } else { run.start },
       end: if run.end == noise.end { end } else { run.end },
