@@ -45,13 +45,29 @@ Times are on the ward's clock. Give `--zone Europe/London`, or your own zone, if
 Don't add up the ranking's rows, since two activities can share a disturbance or restore the same minutes. The totals count each once.
 
 ## Speed
-Energy, peaks, counts and the search for runs are vector loops (src/kernels.stet), and files are parsed on all cores as they're read. On four cores, eight weeks of nights at twelve meters (22 million readings, 516 MB) took 0.3 s and 60 MB. Two weeks at eight meters, read eight times a second (77 million, 674 MB), took 0.6 s.
+On four cores, with the files in the page cache:
+
+| Survey | Readings | Size | Time | Memory |
+|-|-|-|-|-|
+| Eight weeks at 24 meters, read eight times a second | 340 million | 3.4 GB | 0.28 s | 37 MB |
+| The same, with its largest file from a pipe | 340 million | 3.4 GB | 1.9 s | 700 MB |
+| Eight weeks at 12 meters, read once a second | 22 million | 516 MB | 0.05 s | 6 MB |
+
+Just reading the first one's files takes 0.18 s. Without AVX-512, the report takes 0.34 s. To try it:
+
+    sh demo/hospital.sh tmp/hospital    # takes a few minutes
+    tmp/quietward tmp/hospital/wards.csv tmp/hospital/desk*.csv --interval 125ms \
+      --diary tmp/hospital/diary.csv --change 2027-02-01
+
+Files whose nights are in order are cut into nights (src/plan.stet), and each core reads and analyzes one at a time (src/sweep.stet). Rows that have the shape of the one before them are checked and read by vector loops (src/stencil.stet). Energy, peaks, counts and the search for runs are vector loops too (src/kernels.stet).
+
+If any file is a pipe, has its nights out of order or has a mistake, the whole survey is loaded instead (src/survey.stet). That gives the same report, and takes 2 bytes for each interval of each meter's night.
 
 ## What's proved, and what's tested
 Proved, for any one meter's series of readings:
 - The count above each level equals a plain count, and the vector search for the peak finds the highest reading.
 - A quiet stretch is long enough, and holds no missing or loud reading. Stretches don't overlap, and never add up to more than the recorded time.
-- Removing disturbances leaves every missing reading missing.
+- The runs of quiet that removing a disturbance would leave hold no missing reading. Joining those runs and adding them up is only tested.
 - A disturbance is shared exactly when it overlaps the time around two different activities, and is blamed on one exactly when it overlaps that one alone.
 - A night's counts of own, shared and unexplained disturbances add up to the number that were found.
 
@@ -59,8 +75,8 @@ It's also proved that the ranking is in order of the quiet restored.
 
 Only tested:
 - Energy averages. The vector code is within 0.00005 dB of the exact formula at every possible level.
-- That every quiet stretch is found, the background, the amount of quiet restored, and the parser's fast path. Each is compared with a plain version on generated input.
-- Reading files, placing readings and diary entries in a night, clock changes, finding disturbances, adding up over nights, the comparison, and printing.
-- The built program's averages, peaks, counts and quiet, against awk on four weeks of readings (test/weeks.sh).
+- That every quiet stretch is found, the backgrounds, finding disturbances, the amount of quiet restored, the parser's scalar and vector fast paths, and taking a survey a night at a time. Each is compared with a plain version on generated input.
+- Reading files, placing readings and diary entries in a night, clock changes, adding up over nights, the comparison, and printing.
+- The built program's averages, peaks, counts and quiet, against awk on four weeks of readings (test/weeks.sh), and its two ways of reading against each other (test/hospital.sh).
 
 The form and range of the input, and readings that contradict each other, are checked on every run.
