@@ -36,39 +36,60 @@ fn read_survey(options: Options) -> Survey {
   ward
 }
 
-fn read_diary(options: Options, ward: Survey) -> Diary {
-  file = options.diary else return Diary.empty()
-  text = io.read_text(file.path()) catch e { fail Failure.read_failed("{e}") }
-  diary.parse(text, ward, options.margin.ms()) catch e {
-    match e {
-      BadLine(bad) => fail bad_line(file, bad)
-      csv.ParseError(_) | csv.RecordError(_) => fail Failure.bad_input("{file.text()}: {e}")
+// The diary is only read once, since it may be a pipe. A failure waits until the readings have been
+// checked.
+type DiaryFile = absent | contents(cli.File, Text) | unreadable(Text)
+
+fn read_diary(options: Options) -> DiaryFile {
+  file = options.diary else return :absent
+  text = io.read_text(file.path()) catch e { return :unreadable("{e}") }
+  :contents(file, text)
+}
+
+fn parse_diary(source: DiaryFile, ward: Survey, margin_ms: Size) -> Diary {
+  match source {
+    :absent => Diary.empty()
+    :unreadable(reason) => fail Failure.read_failed(reason)
+    :contents(file, text) => diary.parse(text, ward, margin_ms) catch e {
+      match e {
+        BadLine(bad) => fail bad_line(file, bad)
+        csv.ParseError(_) | csv.RecordError(_) => fail Failure.bad_input("{file.text()}: {e}")
+      }
     }
   }
+}
+
+type Findings = (Survey, Diary, List<MeterNight>)
+
+// Takes the survey a night at a time if it can. Otherwise it's loaded whole, which takes rows in
+// any order, and says what's wrong with a file. That uses nothing from the plan, since a file may
+// have changed.
+fn study(options: Options, rules: Rules) -> Findings {
+  var source: DiaryFile? = none
+  if plan_for(options) is some(layout) {
+    first_read = read_diary(options)
+    if study_by_nights(layout, first_read, options, rules) is some(found) { return found }
+    source = first_read
+  }
+
+  ward = read_survey(options)
+  schedule = parse_diary(source else read_diary(options), ward, options.margin.ms())
+  results = analysis.analyze(ward, schedule, rules)
+  (ward, schedule, results)
 }
 
 fn plan_for(options: Options) -> Plan? {
   plan.make(options.readings.map(file => file.path()), options.calendar()) catch _ { none }
 }
 
-// Takes the survey a night at a time if it can. Otherwise it's loaded whole, which takes rows in
-// any order, and says what's wrong with a file.
-fn study(options: Options, rules: Rules) -> (Survey, Diary, List<MeterNight>) {
-  layout = plan_for(options) else {
-    ward = read_survey(options)
-    schedule = read_diary(options, ward)
-    results = analysis.analyze(ward, schedule, rules)
-    return (ward, schedule, results)
-  }
-
-  schedule = read_diary(options, layout.ward) catch failure {
+fn study_by_nights(layout: Plan, source: DiaryFile, options: Options, rules: Rules) -> Findings? {
+  schedule = parse_diary(source, layout.ward, options.margin.ms()) catch failure {
     // A mistake in the readings is reported ahead of one in the diary.
-    if sweep.analyze(layout, Diary.empty(), rules) is none { _ = read_survey(options) }
+    _ = try sweep.analyze(layout, Diary.empty(), rules)
     fail failure
   }
 
-  results = sweep.analyze(layout, schedule, rules)
-    else analysis.analyze(read_survey(options), schedule, rules)
+  results = try sweep.analyze(layout, schedule, rules)
   (layout.ward, schedule, results)
 }
 

@@ -171,6 +171,15 @@ test "a mistake in the readings is reported ahead of one in the diary" with scen
   })
 }
 
+test "a diary that can't be read is reported, unless the readings have a mistake" with scenarios {
+  with_ward(() => {
+    write_file("bad", "time,Bay\n2027-01-04 22:00,loud\n")
+    expect run_command("{two_hours} monday --diary x")
+      == CommandResult { exit_code: 2, stderr: "quietward: \"x\": no such file or folder\n" }
+    expect run_command("bad --diary x") == refusal("bad:2: column 2 isn't a level of up to 200 dB")
+  })
+}
+
 test "nights that are out of order give the same report" with scenarios {
   with_ward(() => {
     lines = ["2027-01-04 22:00,31\n", "2027-01-04 22:01,70\n", "2027-01-05 22:00,33\n"]
