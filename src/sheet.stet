@@ -50,8 +50,8 @@ pub type Filler {
   timeline: Timeline = Timeline {},
   streak: Streak? = none,
 
-  // How much to parse before making another stencil. It grows while they aren't paying for
-  // themselves.
+  // How much has been parsed since a stencil last paid for itself. As much again is parsed before
+  // the next one is made.
   scalar_bytes: Size = 0,
 }
 
@@ -100,7 +100,7 @@ pub fn Filler.is_irregular(self) -> Bool { @scalar_bytes == most_scalar_bytes }
 fn Filler.add_lines(edit self, edit sheet: Sheet, text: [u8]) {
   batch = rows.parse(text, @columns.size) catch _ { fail LoadWhole {} }
   @add_batch(edit sheet, batch)
-  @scalar_bytes = min(2 * @scalar_bytes + 64, most_scalar_bytes)
+  @scalar_bytes = min(@scalar_bytes + text.size, most_scalar_bytes)
   if batch.rows.last() is some(row) and row.line == batch.lines and text.ends_with("\n") {
     line = text[(text[..text.size - 1].find_last('\n') else -1) + 1..]
     @streak = @streak_after(line, row.stamp)

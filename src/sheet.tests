@@ -125,7 +125,7 @@ test "a filler notices when no stencil fits for long" {
   var sheet = Sheet()
   var filler = Filler(ward_calendar, Day.of(ward_calendar, stamp("2027-01-04 23:00").ms), [0])
   sheet.clear(1, filler.day.night)
-  _ = filler.add(edit sheet, "2027-01-04 23:00,35.0\n".repeat(10))
+  for _ in 0..20 { _ = filler.add(edit sheet, "2027-01-04 23:00,35.0\n") }
   expect not filler.is_irregular()
   _ = filler.add(edit sheet, "2027-01-04 23:00,35.0\n".repeat(3000))
   expect filler.is_irregular()
