@@ -1,41 +1,76 @@
 // Unbroken stretches of quiet.
 import ./decibels { Level, max_level, missing }
 import ./kernels { Band }
-import ./spans { Span }
+import ./plain_quiet { is_set, quiet_time, time_before }
+import ./spans { Span, are_apart, covers }
 
 // A quiet stretch is at least `shortest` readings in a row, all at or below `limit`.
 pub data QuietRule { limit: Level, shortest: Size }
 
-// The quiet in one meter's night. Both lists are in order.
-pub data Quiet {
-  rule: QuietRule,
-  lulls: List<Span>,      // every run of quiet readings, however short
-  stretches: List<Span>,  // the lulls that are long enough to count
+// For each slot, whether its reading is quiet.
+pub spec fn quiet_slots(levels: [Level], limit: Level) -> [Bool] {
+  levels.map(level => level != missing and level <= limit)
+}
+
+// The quiet in one meter's night.
+pub type Quiet {
+  pub readonly levels: [Level],
+  pub readonly rule: QuietRule,
+  pub readonly lulls: List<Span>,      // every run of quiet readings, however short
+  pub readonly stretches: List<Span>,  // the lulls that are long enough to count
+}
+  claim are_apart(@lulls) and are_apart(@stretches)
+  claim every lull in @lulls { is_lull(quiet_slots(@levels, @rule.limit), lull) }
+  claim every slot in 0..@levels.size {
+    if is_set(quiet_slots(@levels, @rule.limit), slot) { covers(@lulls, slot) }
+  }
+  claim @stretches == @lulls.filter(lull => lull.size() >= @rule.shortest)
+  claim @stretches.sum(stretch => stretch.size())
+    == quiet_time(quiet_slots(@levels, @rule.limit), @rule.shortest)
+
+spec fn is_lull(is_quiet: [Bool], span: Span) -> Bool {
+  is_whole(is_quiet, span) and every slot in span.start..span.end { is_set(is_quiet, slot) }
+}
+
+// The span is in the night, and no quiet slot next to it has been left out.
+spec fn is_whole(is_quiet: [Bool], span: Span) -> Bool {
+  span.start < span.end <= is_quiet.size
+    and not is_set(is_quiet, span.start - 1)
+    and not is_set(is_quiet, span.end)
 }
 
 pub fn measure(levels: [Level], rule: QuietRule) -> Quiet {
+  claim result.levels == levels and result.rule == rule
   claim every stretch in result.stretches { is_quiet_stretch(levels, rule, stretch) }
-  claim every i in 1..result.stretches.size {
-    result.stretches[i - 1].end <= result.stretches[i].start
-  }
-
   claim every lull in result.lulls { is_recorded(levels, lull) }
   claim result.total() <= levels.count(level => level != missing)
 
+  spec is_quiet = quiet_slots(levels, rule.limit)
   band = Band { above: missing, up_to: rule.limit }
   var lulls = List<Span>(), found = List<Span>(), at: Size = 0
   while kernels.next_run(levels, at, band) is some(run) {
     invariant every lull in lulls { is_recorded(levels, lull) }
     invariant every stretch in found { stretch.end <= at }
-    invariant every i in 1..found.size { found[i - 1].end <= found[i].start }
     invariant found.sum(stretch => stretch.size()) <= levels[..at].count(level => level != missing)
+    invariant at == 0 or not is_set(is_quiet, at)
+    invariant every lull in lulls { lull.end <= at and is_lull(is_quiet, lull) }
+    invariant found == lulls.filter(lull => lull.size() >= rule.shortest)
+    invariant are_apart(lulls) and are_apart(found)
+    invariant every slot in 0..at {
+      if is_set(is_quiet, slot) { covers(lulls, slot) }
+    }
 
+    invariant found.sum(stretch => stretch.size()) == time_before(is_quiet, rule.shortest, at)
+
+    proof plain_quiet.gap_adds_nothing(is_quiet, rule.shortest, at, run.start)
+    proof plain_quiet.run_adds_its_size(is_quiet, rule.shortest, run.start, run.end)
     lulls.push(run)
     if run.size() >= rule.shortest { found.push(run) }
     at = run.end
   }
 
-  Quiet { rule, lulls, stretches: found }
+  proof plain_quiet.gap_adds_nothing(is_quiet, rule.shortest, at, levels.size)
+  Quiet { levels, rule, lulls, stretches: found }
 }
 
 spec fn is_quiet_stretch(levels: [Level], rule: QuietRule, span: Span) -> Bool {

@@ -7,6 +7,19 @@ pub fn Span.size(self) -> Size { @end - @start }
 
 pub fn Span.overlaps(self, other: Span) -> Bool { max(@start, other.start) < min(@end, other.end) }
 
+pub spec fn Span.has(self, slot: Int) -> Bool { @start <= slot < @end }
+
+pub spec fn covers(spans: [Span], slot: Int) -> Bool {
+  any span in spans { span.has(slot) }
+}
+
+// The spans are in order, with at least one slot between any two.
+pub spec fn are_apart(spans: [Span]) -> Bool {
+  every j in 0..spans.size {
+    every i in 0..j { spans[i].end < spans[j].start }
+  }
+}
+
 // How many of this span's slots are in at least one of the others.
 pub fn Span.covered_by(self, others: [Span]) -> Int {
   var covered = 0, at = @start
