@@ -10,6 +10,7 @@ import ./quiet { QuietRule }
 import ./survey { Survey }
 
 pub data Rules { limits: List<Level>, quiet: QuietRule, disturbance: DisturbanceRule }
+  where quiet.limit == disturbance.quiet_limit
 
 pub data MeterNight {
   night: Night,

@@ -2,7 +2,7 @@
 import ./decibels { Level, max_level, missing }
 import ./kernels { Band }
 import ./loudness { Bounds }
-import ./spans { Span }
+import ./spans { Span, are_apart }
 
 pub type SlotCount = Size where it >= 1
 
@@ -34,8 +34,22 @@ type Search {
   found: List<Disturbance> = [],
 }
 
-// Lists a night's disturbances in order. `scheduled` is when the diary has something going on. The
-// `lulls` are quiet, and in order, so they needn't be searched.
+// Each disturbance begins and ends with a reading that breaks the quiet. They're in order, with
+// more than a pause between any two, so no noise is in two of them.
+pub spec fn are_distinct(found: [Disturbance], levels: [Level], rule: DisturbanceRule) -> Bool {
+  (every each in found { is_noise(each.span, levels, rule.quiet_limit) })
+    and every j in 0..found.size {
+      every i in 0..j { found[i].span.end + rule.pause < found[j].span.start }
+    }
+}
+
+spec fn is_noise(span: Span, levels: [Level], quiet_limit: Level) -> Bool {
+  span.start < span.end <= levels.size
+    and levels[span.start] > quiet_limit
+    and levels[span.end - 1] > quiet_limit
+}
+
+// Lists a night's disturbances. `scheduled` is when the diary has something going on.
 pub fn find(
   levels: [Level],
   background: Level,
@@ -43,6 +57,17 @@ pub fn find(
   rule: DisturbanceRule,
   scheduled: [Span],
 ) -> List<Disturbance> {
+  proved require are_apart(lulls)
+  proved require every lull in lulls {
+    lull.end <= levels.size
+      and every slot in lull.start..lull.end { levels[slot] <= rule.quiet_limit }
+  }
+
+  claim are_distinct(result, levels, rule)
+
+  // The lulls are skipped, but every reading that breaks the quiet is searched.
+  claim has_searched(levels, rule.quiet_limit, levels.size)
+
   var search = Search {
     levels,
     rule,
@@ -52,7 +77,11 @@ pub fn find(
 
   var start: Size = 0
   edge = rule.edge(background)
-  for lull in lulls {
+  for at, lull in lulls {
+    invariant search.levels == levels and search.rule == rule
+    invariant start == if at == 0 { 0 } else { lulls[at - 1].end }
+    invariant search.has_reached(start) and has_searched(levels, rule.quiet_limit, start)
+
     search.add_bursts(Span { start, end: lull.start }, edge)
     start = lull.end
   }
@@ -61,13 +90,32 @@ pub fn find(
   search.found
 }
 
+spec fn has_searched(levels: [Level], quiet_limit: Level, end: Int) -> Bool {
+  every slot, level in levels {
+    if slot < end and level > quiet_limit {
+      any Search.add_bursts(_, spell, _) returned _ { spell.has(slot) }
+    }
+  }
+}
+
+spec fn Search.has_reached(self, slot: Size) -> Bool {
+  are_distinct(@found, @levels, @rule) and every each in @found { each.span.end <= slot }
+}
+
 // A spell of steady noise, such as a fan, is searched again with itself as the background. Each
 // such spell leaves out the quietest tenth of the one around it, so the recursion is shallow.
 fn Search.add_bursts(edit self, spell: Span, edge: Level) {
+  proved require @has_reached(spell.start), edge >= @rule.quiet_limit
+  claim @has_reached(spell.end)
+  claim @levels == old @levels and @rule == old @rule
+
   levels = @levels
   var at = spell.start
   while kernels.next_run(levels[..spell.end], at, Band { above: edge, up_to: max_level })
       is some(run) {
+    invariant @levels == levels and @rule == old @rule
+    invariant at <= spell.end and @has_reached(at)
+
     at = run.end
     noise = levels[run.start..run.end]
 
