@@ -55,7 +55,7 @@ pub fn analyze_night(
   )
   blamed =
     found.map(disturbance => Blamed { disturbance, cause: blame.cause(disturbance.span, windows) })
-  what_if = WhatIf(levels, calm, blamed)
+  what_if = WhatIf(calm, blamed)
   costs = List.filled_by(schedule.activities.size, activity => what_if.cost(windows, activity))
   totals = what_if.totals()
   MeterNight {

@@ -1,5 +1,4 @@
 // Matches disturbances to the diary, and works out how much quiet their removal would restore.
-import ./decibels { Level }
 import ./diary { Window }
 import ./disturbances { Disturbance }
 import ./quiet { Quiet }
@@ -38,19 +37,50 @@ pub fn cause(span: Span, windows: [Window]) -> Cause {
 }
 
 // One meter's night, ready to be asked what removing some of its disturbances would do.
-pub type WhatIf { quiet: read Quiet, blamed: [Blamed], reliefs: List<Relief> }
+pub type WhatIf {
+  pub readonly quiet: read Quiet,
+  pub readonly blamed: [Blamed],
+  reliefs: List<Relief>,
+}
+  claim are_in_order(@reliefs)
+  claim every each in @reliefs { each.is_from(@quiet, @blamed) }
 
 // A lull that there would be if one disturbance had stayed at its background.
 type Relief { removed: Blamed, lull: Span }
 
-// `blamed` is in order.
-pub fn WhatIf.new(levels: [Level], quiet: read Quiet, blamed: [Blamed]) -> WhatIf {
-  var reliefs = List<Relief>()
-  for removed in blamed {
-    if not removed.disturbance.has_quiet_background { continue }
-    for lull in quiet.lulls_without(levels, removed.disturbance.span) {
-      reliefs.push(Relief { removed, lull })
+spec fn Relief.is_from(self, quiet: Quiet, blamed: [Blamed]) -> Bool {
+  blamed.has(@removed)
+    and @removed.disturbance.has_quiet_background
+    and quiet.is_lull_without(@removed.disturbance.span, @lull)
+}
+
+spec fn are_in_order(reliefs: [Relief]) -> Bool {
+  every j in 0..reliefs.size {
+    every i in 0..j { reliefs[i].lull.start <= reliefs[j].lull.start }
+  }
+}
+
+pub fn WhatIf.new(quiet: read Quiet, blamed: [Blamed]) -> WhatIf {
+  proved require every j in 0..blamed.size {
+    every i in 0..j {
+      blamed[i].disturbance.span.end <= blamed[j].disturbance.span.start
     }
+  }
+
+  claim identical(result.quiet, quiet) and result.blamed == blamed
+
+  var reliefs = List<Relief>()
+  for at, removed in blamed {
+    invariant are_in_order(reliefs)
+    invariant every each in reliefs { each.is_from(quiet, blamed[..at]) }
+
+    if not removed.disturbance.has_quiet_background { continue }
+    lulls = quiet.lulls_without(removed.disturbance.span)
+    prove every each in reliefs {
+      every lull in lulls { each.lull.start <= lull.start }
+    }
+
+    reliefs.append(lulls.map(lull => Relief { removed, lull }))
   }
 
   WhatIf { quiet, blamed, reliefs }

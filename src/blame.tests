@@ -1,3 +1,4 @@
+import ./decibels { Level }
 import ./helpers { series }
 import ./quiet { QuietRule }
 
@@ -14,11 +15,11 @@ fn cost(
   windows: [Window],
   activity: Size,
 ) -> Cost {
-  WhatIf(levels, quiet.measure(levels, by), blamed).cost(windows, activity)
+  WhatIf(quiet.measure(levels, by), blamed).cost(windows, activity)
 }
 
 fn totals(levels: [Level], by: QuietRule, blamed: [Blamed]) -> Totals {
-  WhatIf(levels, quiet.measure(levels, by), blamed).totals()
+  WhatIf(quiet.measure(levels, by), blamed).totals()
 }
 
 fn bang(span: Span, background: Level) -> Disturbance {
@@ -121,7 +122,7 @@ test "the quiet restored matches a search of the calmed readings" (
   actual = quiet.measure(levels, by)
   for only in [Cause.shared, :unexplained] {
     calmed = without(levels, blamed, each => each.cause == only)
-    expect WhatIf(levels, actual, blamed).restored(each => each.cause == only)
+    expect WhatIf(actual, blamed).restored(each => each.cause == only)
       == quiet.measure(calmed, by).total() - actual.total()
   }
 }

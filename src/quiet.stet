@@ -2,7 +2,7 @@
 import ./decibels { Level, max_level, missing }
 import ./kernels { Band }
 import ./plain_quiet { is_set, quiet_time, time_before }
-import ./spans { Span, are_apart, covers }
+import ./spans { Span, are_apart, covers, covered_slots, start_in_order }
 
 // A quiet stretch is at least `shortest` readings in a row, all at or below `limit`.
 pub data QuietRule { limit: Level, shortest: Size }
@@ -87,13 +87,14 @@ spec fn is_recorded(levels: [Level], span: Span) -> Bool {
 pub fn Quiet.total(self) -> Int { @stretches.sum(stretch => stretch.size()) }
 
 // The lulls that there would be in and around `noise`, if all of its readings had been quiet.
-pub fn Quiet.lulls_without(self, levels: [Level], noise: Span) -> List<Span> {
-  require noise.end <= levels.size
+pub fn Quiet.lulls_without(self, noise: Span) -> List<Span> {
+  require noise.end <= @levels.size
 
   // Even so, a missing reading isn't quiet.
-  claim if every lull in @lulls { is_recorded(levels, lull) } {
-    every lull in result { is_recorded(levels, lull) }
-  }
+  claim every lull in result { is_recorded(@levels, lull) }
+  claim every lull in result { @is_lull_without(noise, lull) }
+  claim every slot in noise.start..noise.end { covers(result, slot) == (@levels[slot] != missing) }
+  claim start_in_order(result)
 
   var start = noise.start, end = noise.end
   if @lull_at(start - 1) is some(before) { start = before.start }
@@ -101,7 +102,13 @@ pub fn Quiet.lulls_without(self, levels: [Level], noise: Span) -> List<Span> {
 
   recorded = Band { above: missing, up_to: max_level }
   var found = List<Span>(), at = noise.start
-  while kernels.next_run(levels[..noise.end], at, recorded) is some(run) {
+  while kernels.next_run(@levels[..noise.end], at, recorded) is some(run) {
+    invariant noise.start <= at <= noise.end
+    invariant at == noise.start or at == noise.end or @levels[at] == missing
+    invariant every lull in found { lull.start < at and @is_lull_without(noise, lull) }
+    invariant every slot in noise.start..at { @levels[slot] == missing or covers(found, slot) }
+    invariant start_in_order(found)
+
     found.push(Span {
       start: if run.start == noise.start { start } else { run.start },
       end: if run.end == noise.end { end } else { run.end },
@@ -113,33 +120,69 @@ pub fn Quiet.lulls_without(self, levels: [Level], noise: Span) -> List<Span> {
   found
 }
 
+pub spec fn Quiet.is_lull_without(self, noise: Span, lull: Span) -> Bool {
+  is_quiet = quiet_slots(@levels, @rule.limit)
+  is_whole(is_quiet, lull)
+    and is_recorded(@levels, lull)
+    and lull.start < noise.end
+    and noise.start < lull.end
+    and every slot in lull.start..lull.end { is_set(is_quiet, slot) or noise.has(slot) }
+}
+
 fn Quiet.lull_at(self, slot: Int) -> Span? {
   claim if result is some(lull) { @lulls.has(lull) and lull.start <= slot < lull.end }
+  claim (result is not none) == is_set(quiet_slots(@levels, @rule.limit), slot)
 
   lull = try @lulls.get(@lulls.partition_point(each => each.end <= slot))
   if lull.start <= slot < lull.end { lull } else { none }
 }
 
-// What the total would be with these lulls too. They're in order of their starts, and may overlap.
+// What the total would be with these lulls too. They may overlap.
 pub fn Quiet.total_with(self, more: [Span]) -> Int {
-  var total = 0, joined = Span { start: 0, end: 0 }, stretches = @stretches[..], others = more
-  loop {
+  proved require start_in_order(more), every lull in more { lull.start < lull.end <= @levels.size }
+  claim result == quiet_time(covered_slots(@stretches + more, @levels.size), @rule.shortest)
+
+  spec is_quiet = covered_slots(@stretches + more, @levels.size)
+  prove every slot in 0..@levels.size {
+    is_set(is_quiet, slot) == (covers(@stretches, slot) or covers(more, slot))
+  }
+
+  var total = 0, joined = Span { start: 0, end: 0 }, at: Size = 0, more_at: Size = 0
+  while at < @stretches.size or more_at < more.size {
+    invariant at <= @stretches.size and more_at <= more.size and joined.end <= @levels.size
+    invariant is_joined_up_to(@stretches, at, joined) and is_joined_up_to(more, more_at, joined)
+    invariant not is_set(is_quiet, joined.start - 1)
+    invariant every slot in joined.start..joined.end { is_set(is_quiet, slot) }
+    invariant total == time_before(is_quiet, @rule.shortest, joined.start)
+
     var next = joined
-    if stretches.first() is some(stretch)
-        and (others.is_empty() or stretch.start < others[0].start) {
-      (next, stretches) = (stretch, stretches[1..])
-    } else if others.first() is some(other) {
-      (next, others) = (other, others[1..])
+    if more_at == more.size
+        or (at < @stretches.size and @stretches[at].start < more[more_at].start) {
+      (next, at) = (@stretches[at], at + 1)
     } else {
-      return total + @rule.quiet_in(joined)
+      (next, more_at) = (more[more_at], more_at + 1)
     }
 
+    prove every slot in next.start..next.end { is_set(is_quiet, slot) }
     if next.start <= joined.end {
       joined = Span { start: joined.start, end: max(joined.end, next.end) }
     } else {
+      proof plain_quiet.run_adds_its_size(is_quiet, @rule.shortest, joined.start, joined.end)
+      proof plain_quiet.gap_adds_nothing(is_quiet, @rule.shortest, joined.end, next.start)
       total += @rule.quiet_in(joined)
       joined = next
     }
+  }
+
+  proof plain_quiet.run_adds_its_size(is_quiet, @rule.shortest, joined.start, joined.end)
+  proof plain_quiet.gap_adds_nothing(is_quiet, @rule.shortest, joined.end, @levels.size)
+  total + @rule.quiet_in(joined)
+}
+
+// The first `count` spans are in `joined` or before it, and the others start no earlier.
+spec fn is_joined_up_to(spans: [Span], count: Int, joined: Span) -> Bool {
+  every at, span in spans {
+    if at < count { span.end <= joined.end } else { joined.start <= span.start }
   }
 }
 

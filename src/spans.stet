@@ -13,6 +13,17 @@ pub spec fn covers(spans: [Span], slot: Int) -> Bool {
   any span in spans { span.has(slot) }
 }
 
+// For each of a night's slots, whether it's in one of the spans.
+pub spec fn covered_slots(spans: [Span], slots: Int) -> [Bool] {
+  range_list(0, slots).map(slot => covers(spans, slot))
+}
+
+pub spec fn start_in_order(spans: [Span]) -> Bool {
+  every j in 0..spans.size {
+    every i in 0..j { spans[i].start <= spans[j].start }
+  }
+}
+
 // The spans are in order, with at least one slot between any two.
 pub spec fn are_apart(spans: [Span]) -> Bool {
   every j in 0..spans.size {
