@@ -1,8 +1,12 @@
 // Matches disturbances to the diary, and works out how much quiet their removal would restore.
+part blame_lemmas
+
+import ./decibels { Level, missing }
 import ./diary { Window }
 import ./disturbances { Disturbance }
-import ./quiet { Quiet }
-import ./spans { Span }
+import ./plain_quiet { is_set, quiet_time }
+import ./quiet { Quiet, QuietRule, quiet_slots, total_with_is_enough }
+import ./spans { Span, covered_slots }
 
 pub type Cause = activity(Size) | shared | unexplained
 
@@ -36,6 +40,23 @@ pub fn cause(span: Span, windows: [Window]) -> Cause {
   if has_other { :shared } else { :activity(first.activity) }
 }
 
+// The plain version of the quiet that's gained by removing these disturbances.
+pub spec fn plain_restored(levels: [Level], rule: QuietRule, removed: [Blamed]) -> Int {
+  quiet_time(calmed_slots(levels, rule.limit, removed), rule.shortest)
+    - quiet_time(quiet_slots(levels, rule.limit), rule.shortest)
+}
+
+// For each slot, whether it would have been quiet. A missing reading never is.
+spec fn calmed_slots(levels: [Level], limit: Level, removed: [Blamed]) -> [Bool] {
+  range_list(0, levels.size).map(slot => {
+    levels[slot] != missing and (levels[slot] <= limit or any each in removed { each.calms(slot) })
+  })
+}
+
+spec fn Blamed.calms(self, slot: Int) -> Bool {
+  @disturbance.has_quiet_background and @disturbance.span.has(slot)
+}
+
 // One meter's night, ready to be asked what removing some of its disturbances would do.
 pub type WhatIf {
   pub readonly quiet: read Quiet,
@@ -44,6 +65,7 @@ pub type WhatIf {
 }
   claim are_in_order(@reliefs)
   claim every each in @reliefs { each.is_from(@quiet, @blamed) }
+  claim every removed in @blamed { is_relieved(removed, @quiet.levels, @reliefs) }
 
 // A lull that there would be if one disturbance had stayed at its background.
 type Relief { removed: Blamed, lull: Span }
@@ -52,6 +74,14 @@ spec fn Relief.is_from(self, quiet: Quiet, blamed: [Blamed]) -> Bool {
   blamed.has(@removed)
     and @removed.disturbance.has_quiet_background
     and quiet.is_lull_without(@removed.disturbance.span, @lull)
+}
+
+spec fn is_relieved(removed: Blamed, levels: [Level], reliefs: [Relief]) -> Bool {
+  every slot, level in levels {
+    if level != missing and removed.calms(slot) {
+      any each in reliefs { each.removed == removed and each.lull.has(slot) }
+    }
+  }
 }
 
 spec fn are_in_order(reliefs: [Relief]) -> Bool {
@@ -73,6 +103,7 @@ pub fn WhatIf.new(quiet: read Quiet, blamed: [Blamed]) -> WhatIf {
   for at, removed in blamed {
     invariant are_in_order(reliefs)
     invariant every each in reliefs { each.is_from(quiet, blamed[..at]) }
+    invariant every each in blamed[..at] { is_relieved(each, quiet.levels, reliefs) }
 
     if not removed.disturbance.has_quiet_background { continue }
     lulls = quiet.lulls_without(removed.disturbance.span)
@@ -86,9 +117,21 @@ pub fn WhatIf.new(quiet: read Quiet, blamed: [Blamed]) -> WhatIf {
   WhatIf { quiet, blamed, reliefs }
 }
 
+spec fn WhatIf.gain(self, removed: [Blamed]) -> Int {
+  plain_restored(@quiet.levels, @quiet.rule, removed)
+}
+
+// The recorded time that wasn't quiet.
+spec fn WhatIf.lost(self) -> Int {
+  @quiet.levels.count(level => level != missing) - @quiet.stretches.sum(stretch => stretch.size())
+}
+
 // The quiet that's gained by removing the chosen disturbances.
 fn WhatIf.restored(self, is_removed: fn(Blamed) -> Bool) -> Int {
+  claim result == @gain(@blamed.filter(is_removed))
+
   lulls = @reliefs.filter_map(each => if is_removed(each.removed) { each.lull } else { none })
+  proof reliefs_are_enough(self, @blamed.filter(is_removed), lulls)
   @quiet.total_with(lulls) - @quiet.total()
 }
 
@@ -128,6 +171,19 @@ pub fn WhatIf.totals(self) -> Totals {
   claim result.shared.disturbances == @blamed.count(each => each.cause is :shared)
   claim result.own.disturbances + result.shared.disturbances + result.unexplained.disturbances
     == @blamed.size
+  claim result.own.restored == @gain(@blamed.filter(each => each.cause is :activity(_)))
+  claim result.own.restored + result.shared.restored
+    == @gain(@blamed.filter(each => each.cause is not :unexplained))
+  claim result.own.restored + result.shared.restored + result.unexplained.restored == @gain(@blamed)
+  claim result.own.restored >= 0
+    and result.shared.restored >= 0
+    and result.unexplained.restored >= 0
+  claim result.own.restored + result.shared.restored + result.unexplained.restored <= @lost()
+
+  spec own = @blamed.filter(each => each.cause is :activity(_))
+  spec in_diary = @blamed.filter(each => each.cause is not :unexplained)
+  proof gains_are_in_order(self, own, in_diary)
+  proof gains_are_in_order(self, in_diary, @blamed)
 
   without_own = @restored(each => each.cause is :activity(_))
   without_diary = @restored(each => each.cause is not :unexplained)

@@ -43,3 +43,74 @@ pub proof fn run_adds_its_size(is_quiet: [Bool], shortest: Size, start: Int, end
 
   if start < end { run_adds_its_size(is_quiet, shortest, start, end - 1) }
 }
+
+pub proof fn time_is_at_most_the_count(is_quiet: [Bool], shortest: Size, end: Int) {
+  require 0 <= end <= is_quiet.size
+  claim time_before(is_quiet, shortest, end) + uncounted(is_quiet, shortest, end)
+    <= is_quiet[..end].count(each => each)
+
+  if end > 0 { time_is_at_most_the_count(is_quiet, shortest, end - 1) }
+}
+
+// The run that ends here, if it's still too short to count.
+spec fn uncounted(is_quiet: [Bool], shortest: Size, end: Int) -> Int {
+  if run_before(is_quiet, end) < shortest { run_before(is_quiet, end) } else { 0 }
+}
+
+pub spec fn is_within(fewer: [Bool], more: [Bool]) -> Bool {
+  fewer.size == more.size and every slot in 0..fewer.size {
+    if is_set(fewer, slot) { is_set(more, slot) }
+  }
+}
+
+pub proof fn more_slots_lose_no_time(fewer: [Bool], more: [Bool], shortest: Size, end: Int) {
+  require is_within(fewer, more), 0 <= end
+  claim run_before(fewer, end) <= run_before(more, end)
+  claim time_before(fewer, shortest, end) <= time_before(more, shortest, end)
+  claim time_before(fewer, shortest, end) + uncounted(fewer, shortest, end)
+    <= time_before(more, shortest, end) + uncounted(more, shortest, end)
+
+  if end > 0 { more_slots_lose_no_time(fewer, more, shortest, end - 1) }
+}
+
+// `kept` has some of the runs of `calmed`, each one whole. The others were in `actual` too, where
+// they were too short to count.
+pub spec fn lacks_only_short_runs(
+  kept: [Bool],
+  calmed: [Bool],
+  actual: [Bool],
+  shortest: Size,
+) -> Bool {
+  is_within(kept, calmed)
+    and (every slot in 0..calmed.size {
+      if is_set(calmed, slot - 1) and is_set(calmed, slot) {
+        is_set(kept, slot - 1) == is_set(kept, slot)
+      }
+    })
+    and every slot in 0..calmed.size {
+      if is_set(calmed, slot) and not is_set(kept, slot) {
+        is_set(actual, slot) and run_before(actual, slot + 1) < shortest
+      }
+    }
+}
+
+pub proof fn short_runs_add_nothing(
+  kept: [Bool],
+  calmed: [Bool],
+  actual: [Bool],
+  shortest: Size,
+  end: Int,
+) {
+  require lacks_only_short_runs(kept, calmed, actual, shortest), 0 <= end
+  claim if is_set(kept, end - 1) {
+    run_before(calmed, end) == run_before(kept, end)
+  } else {
+    run_before(calmed, end) <= run_before(actual, end)
+  }
+
+  claim time_before(kept, shortest, end) == time_before(calmed, shortest, end)
+
+  if end > 0 {
+    short_runs_add_nothing(kept, calmed, actual, shortest, end - 1)
+  }
+}

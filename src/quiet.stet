@@ -43,7 +43,7 @@ pub fn measure(levels: [Level], rule: QuietRule) -> Quiet {
   claim result.levels == levels and result.rule == rule
   claim every stretch in result.stretches { is_quiet_stretch(levels, rule, stretch) }
   claim every lull in result.lulls { is_recorded(levels, lull) }
-  claim result.total() <= levels.count(level => level != missing)
+  claim result.stretches.sum(stretch => stretch.size()) <= levels.count(level => level != missing)
 
   spec is_quiet = quiet_slots(levels, rule.limit)
   band = Band { above: missing, up_to: rule.limit }
@@ -184,6 +184,31 @@ spec fn is_joined_up_to(spans: [Span], count: Int, joined: Span) -> Bool {
   every at, span in spans {
     if at < count { span.end <= joined.end } else { joined.start <= span.start }
   }
+}
+
+// `total_with` passes over the short lulls that no removal touches. This shows that it can.
+pub proof fn total_with_is_enough(calm: Quiet, more: [Span], calmed: [Bool]) {
+  spec actual = quiet_slots(calm.levels, calm.rule.limit)
+  spec kept = covered_slots(calm.stretches + more, calm.levels.size)
+
+  require calmed.size == actual.size, every lull in more { is_whole(actual, lull) }
+  require every slot in 0..calmed.size {
+    is_set(calmed, slot) == (is_set(actual, slot) or covers(more, slot))
+  }
+
+  claim quiet_time(kept, calm.rule.shortest) == quiet_time(calmed, calm.rule.shortest)
+
+  prove every slot in 0..calmed.size {
+    is_set(kept, slot) == (covers(calm.stretches, slot) or covers(more, slot))
+  }
+
+  prove every lull in calm.lulls {
+    every slot in lull.start..lull.end { plain_quiet.run_before(actual, slot + 1) <= lull.size() }
+  } by {
+    plain_quiet.run_adds_its_size(actual, calm.rule.shortest, lull.start, slot + 1)
+  }
+
+  plain_quiet.short_runs_add_nothing(kept, calmed, actual, calm.rule.shortest, calmed.size)
 }
 
 fn QuietRule.quiet_in(self, lull: Span) -> Size {
