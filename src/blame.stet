@@ -17,22 +17,35 @@ spec fn share_a_slot(a: Span, b: Span) -> Bool {
     or (b.start < b.end and a.start <= b.start < a.end)
 }
 
-// Two entries for the same activity don't make a disturbance shared.
-pub fn cause(span: Span, windows: [Window]) -> Cause {
-  claim (result is :unexplained) == every window in windows { not share_a_slot(span, window.span) }
-  claim if result is :activity(only) {
-    every window in windows {
-      if share_a_slot(span, window.span) { window.activity == only }
-    }
+pub spec fn is_near(span: Span, windows: [Window], activity: Int) -> Bool {
+  any window in windows {
+    window.activity == activity and share_a_slot(span, window.span)
   }
+}
 
-  claim if result is :shared {
-    any a in windows {
-      any b in windows {
-        a.activity != b.activity and share_a_slot(span, a.span) and share_a_slot(span, b.span)
-      }
+// Two entries for the same activity don't make a disturbance shared.
+pub spec fn is_near_two(span: Span, windows: [Window]) -> Bool {
+  any a in windows {
+    any b in windows {
+      a.activity != b.activity and share_a_slot(span, a.span) and share_a_slot(span, b.span)
     }
   }
+}
+
+pub spec fn is_near_only(span: Span, windows: [Window], activity: Int) -> Bool {
+  is_near(span, windows, activity) and not is_near_two(span, windows)
+}
+
+pub spec fn Cause.fits(self, span: Span, windows: [Window]) -> Bool {
+  match self {
+    :activity(only) => is_near_only(span, windows, only)
+    :shared => is_near_two(span, windows)
+    :unexplained => every window in windows { not share_a_slot(span, window.span) }
+  }
+}
+
+pub fn cause(span: Span, windows: [Window]) -> Cause {
+  claim result.fits(span, windows)
 
   first = windows.first_where(window => span.overlaps(window.span)) else return :unexplained
   has_other =
@@ -143,8 +156,53 @@ pub data Cost {
   restored_with_shared: Int = 0,
 }
 
+// An activity is charged for the disturbances that are near it, and for no others. Those that are
+// near another one too are shared.
+pub spec fn Cost.is_right(
+  self,
+  levels: [Level],
+  rule: QuietRule,
+  blamed: [Blamed],
+  windows: [Window],
+  activity: Int,
+) -> Bool {
+  near = blamed.filter(each => is_near(each.disturbance.span, windows, activity))
+  own = blamed.filter(each => is_near_only(each.disturbance.span, windows, activity))
+  @own == own.size
+    and @own + @shared == near.size
+    and @restored == plain_restored(levels, rule, own)
+    and @restored_with_shared == plain_restored(levels, rule, near)
+}
+
 pub fn WhatIf.cost(self, windows: [Window], activity: Size) -> Cost {
+  proved require every each in @blamed { each.cause.fits(each.disturbance.span, windows) }
+  claim result.is_right(@quiet.levels, @quiet.rule, @blamed, windows, activity)
+  claim result.own == @blamed.count(each => each.cause == :activity(activity))
+  claim 0 <= result.restored <= result.restored_with_shared <= @lost()
+
+  spec near = @blamed.filter(each => is_near(each.disturbance.span, windows, activity))
+  spec own = @blamed.filter(each => is_near_only(each.disturbance.span, windows, activity))
+  proof gains_are_in_order(self, own, near)
+  proof nothing_restores_nothing(@quiet.levels, @quiet.rule)
+
   spans = windows.filter(window => window.activity == activity).map(window => window.span)
+  prove every each in @blamed {
+    spans.any(span => span.overlaps(each.disturbance.span))
+      == is_near(each.disturbance.span, windows, activity)
+  }
+
+  prove every each in @blamed {
+    is_near_only(each.disturbance.span, windows, activity) == (each.cause == :activity(activity))
+  }
+
+  prove every each in @blamed {
+    is_near(each.disturbance.span, windows, activity)
+      == (each.cause == :activity(activity) or each.is_shared_in(spans))
+  }
+
+  prove own == @blamed.filter(each => each.cause == :activity(activity))
+  prove near
+    == @blamed.filter(each => each.cause == :activity(activity) or each.is_shared_in(spans))
   if spans.is_empty() { return Cost {} }
 
   Cost {

@@ -16,6 +16,12 @@ pub proof fn restored_is_bounded(levels: [Level], rule: QuietRule, removed: [Bla
   }
 }
 
+proof fn nothing_restores_nothing(levels: [Level], rule: QuietRule) {
+  claim plain_restored(levels, rule, []) == 0
+
+  prove calmed_slots(levels, rule.limit, []) == quiet_slots(levels, rule.limit)
+}
+
 proof fn gains_are_in_order(what_if: WhatIf, fewer: [Blamed], more: [Blamed]) {
   require every each in fewer { more.has(each) }
   claim 0 <= what_if.gain(fewer) <= what_if.gain(more) <= what_if.lost()
