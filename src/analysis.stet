@@ -2,28 +2,50 @@
 import parallel
 import ./blame { Blamed, Cost, Totals, WhatIf }
 import ./calendar { Night }
-import ./decibels { Level }
+import ./decibels { Level, missing }
 import ./diary { Diary, Window }
 import ./disturbances { DisturbanceRule }
 import ./loudness { Loudness }
+import ./plain_quiet { quiet_time }
 import ./quiet { QuietRule }
 import ./survey { Survey }
 
 pub data Rules { limits: List<Level>, quiet: QuietRule, disturbance: DisturbanceRule }
   where quiet.limit == disturbance.quiet_limit
 
-pub data MeterNight {
-  night: Night,
-  meter: Size,
-  loudness: Loudness,
-  peak_slot: Size,
-  stretches: Size,
-  quiet: Int,
-  longest_quiet: Int,
-  disturbances: List<Blamed>,  // Only the list needs these, so they're otherwise left out.
-  costs: List<Cost>,           // one for each activity
-  totals: Totals,
-  windows: List<Window>,
+pub type MeterNight {
+  pub readonly night: Night,
+  pub readonly meter: Size,
+  pub readonly loudness: Loudness,
+  pub readonly peak_slot: Size,
+  pub readonly stretches: Size,
+  pub readonly quiet: Int,
+  pub readonly longest_quiet: Int,
+  pub readonly disturbances: List<Blamed>,      // These are left out unless they're to be listed.
+  pub readonly found: ProofOnly<List<Blamed>>,  // the disturbances, listed or not
+  pub readonly costs: List<Cost>,               // one for each activity
+  pub readonly totals: Totals,
+  pub readonly windows: List<Window>,
+}
+  // Each disturbance is counted once, and as shared exactly if it's near two activities.
+  claim every each in @found { each.cause.fits(each.disturbance.span, @windows) }
+  claim @totals.own.disturbances == @found.count(each => each.cause is :activity(_))
+  claim @totals.shared.disturbances == count_near_two(@found, @windows)
+  claim @totals.own.disturbances + @totals.shared.disturbances + @totals.unexplained.disturbances
+    == @found.size
+
+  // No removal costs quiet, or gains more than the recorded time that wasn't quiet.
+  claim every cost in @costs {
+    0 <= cost.restored <= cost.restored_with_shared <= @loudness.recorded - @quiet
+  }
+  claim @totals.own.restored >= 0
+    and @totals.shared.restored >= 0
+    and @totals.unexplained.restored >= 0
+  claim @totals.own.restored + @totals.shared.restored + @totals.unexplained.restored
+    <= @loudness.recorded - @quiet
+
+pub spec fn count_near_two(found: [Blamed], windows: [Window]) -> Int {
+  found.count(each => blame.is_near_two(each.disturbance.span, windows))
 }
 
 // The results are in order of night, and then of meter.
@@ -43,6 +65,24 @@ pub fn analyze_night(
   schedule: Diary,
   rules: Rules,
 ) -> MeterNight {
+  claim result.night == night and result.meter == meter
+  claim result.windows == schedule.windows(night, meter)
+  claim result.loudness.recorded == levels.count(level => level != missing)
+  claim result.loudness.above == rules.limits.map(limit => levels.count(level => level > limit))
+  claim result.quiet
+    == quiet_time(quiet.quiet_slots(levels, rules.quiet.limit), rules.quiet.shortest)
+  claim disturbances.are_distinct(
+    result.found.map(each => each.disturbance),
+    levels,
+    rules.disturbance,
+  )
+  claim if rules.disturbance.is_listed { result.disturbances == result.found }
+  claim result.totals.is_right(levels, rules.quiet, result.found)
+  claim result.costs.size == schedule.activities.size
+  claim every activity, cost in result.costs {
+    cost.is_right(levels, rules.quiet, result.found, result.windows, activity)
+  }
+
   (measured, background) = loudness.measure(levels, rules.limits)
   calm = quiet.measure(levels, rules.quiet)
   windows = schedule.windows(night, meter)
@@ -66,6 +106,7 @@ pub fn analyze_night(
     stretches: calm.stretches.size,
     quiet: calm.total(),
     longest_quiet: calm.stretches.map(stretch => stretch.size()).max() else 0,
+    found: proof_only(blamed),
     disturbances: if rules.disturbance.is_listed { blamed } else { [] },
     costs,
     totals,

@@ -225,14 +225,20 @@ pub data Totals { own: Tally, shared: Tally, unexplained: Tally }
 
 // The three kinds are removed one after another, and each is credited with the quiet that it adds.
 // Adding up the activities' costs wouldn't do, since two of them can restore the same minutes.
+pub spec fn Totals.is_right(self, levels: [Level], rule: QuietRule, blamed: [Blamed]) -> Bool {
+  own = blamed.filter(each => each.cause is :activity(_))
+  in_diary = blamed.filter(each => each.cause is not :unexplained)
+  @own.restored == plain_restored(levels, rule, own)
+    and @own.restored + @shared.restored == plain_restored(levels, rule, in_diary)
+    and @own.restored + @shared.restored + @unexplained.restored
+      == plain_restored(levels, rule, blamed)
+}
+
 pub fn WhatIf.totals(self) -> Totals {
   claim result.shared.disturbances == @blamed.count(each => each.cause is :shared)
   claim result.own.disturbances + result.shared.disturbances + result.unexplained.disturbances
     == @blamed.size
-  claim result.own.restored == @gain(@blamed.filter(each => each.cause is :activity(_)))
-  claim result.own.restored + result.shared.restored
-    == @gain(@blamed.filter(each => each.cause is not :unexplained))
-  claim result.own.restored + result.shared.restored + result.unexplained.restored == @gain(@blamed)
+  claim result.is_right(@quiet.levels, @quiet.rule, @blamed)
   claim result.own.restored >= 0
     and result.shared.restored >= 0
     and result.unexplained.restored >= 0
@@ -263,6 +269,9 @@ pub fn WhatIf.totals(self) -> Totals {
 }
 
 pub fn Totals.all(self) -> Tally {
+  claim result.disturbances == @own.disturbances + @shared.disturbances + @unexplained.disturbances
+  claim result.restored == @own.restored + @shared.restored + @unexplained.restored
+
   Tally {
     disturbances: @own.disturbances + @shared.disturbances + @unexplained.disturbances,
     restored: @own.restored + @shared.restored + @unexplained.restored,

@@ -13,6 +13,7 @@ pub data Loudness {
 
 // Also returns the background.
 pub fn measure(levels: [Level], limits: [Level]) -> (Loudness, Level) {
+  claim result.0.recorded == levels.count(level => level != missing)
   claim result.0.above == limits.map(limit => levels.count(level => level > limit))
 
   // One pass counts what's recorded, and has room for the first few limits too.

@@ -1,10 +1,13 @@
 // Compares the sweep with loading the whole survey, which is the plain version.
 import sim
 import system { FakeDisk }
+import ./blame { Blamed, Cost, Totals }
 import ./calendar { Calendar }
+import ./diary { Window }
 import ./disturbances { DisturbanceRule }
 import ./helpers { london, stamp }
 import ./inputs
+import ./loudness { Loudness }
 import ./quiet { QuietRule }
 import ./survey { Survey }
 
@@ -29,18 +32,48 @@ fn saved(texts: [Text]) -> List<Path> {
   paths
 }
 
-fn swept(paths: [Path], ward_calendar: Calendar, chunk_bytes: Size) -> List<MeterNight>? {
-  layout = plan.make(paths, ward_calendar) catch _ { return none }
-  analyze(layout, Diary.empty(), rules, chunk_bytes)
+// A MeterNight has a part that's only for proofs, and so has no `==`. This is all the rest.
+type Figures = (
+  (Night, Size, Loudness, Size),
+  (Size, Int, Int),
+  (List<Blamed>, List<Cost>, Totals, List<Window>),
+)
+
+fn figures(entry: MeterNight) -> Figures {
+  MeterNight {
+    night,
+    meter,
+    loudness,
+    peak_slot,
+    stretches,
+    quiet: total_quiet,
+    longest_quiet,
+    disturbances: listed,
+    found: _,
+    costs,
+    totals,
+    windows,
+  } = entry
+
+  (
+    (night, meter, loudness, peak_slot),
+    (stretches, total_quiet, longest_quiet),
+    (listed, costs, totals, windows),
+  )
 }
 
-fn loaded_whole(paths: [Path], ward_calendar: Calendar) -> List<MeterNight>? {
+fn swept(paths: [Path], ward_calendar: Calendar, chunk_bytes: Size) -> List<Figures>? {
+  layout = plan.make(paths, ward_calendar) catch _ { return none }
+  analyze(layout, Diary.empty(), rules, chunk_bytes)?.map(figures)
+}
+
+fn loaded_whole(paths: [Path], ward_calendar: Calendar) -> List<Figures>? {
   var ward = Survey(ward_calendar)
   for path in paths {
     ward = inputs.add_readings(ward, path) catch _ { return none }
   }
 
-  analysis.analyze(ward, Diary.empty(), rules)
+  analysis.analyze(ward, Diary.empty(), rules).map(figures)
 }
 
 // A file's lines, in order, with gaps of minutes or days. A meter's level only depends on the time,
