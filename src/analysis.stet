@@ -30,6 +30,7 @@ pub type MeterNight {
   // Each disturbance is counted once, and as shared exactly if it's near two activities.
   claim every each in @found { each.cause.fits(each.disturbance.span, @windows) }
   claim @totals.own.disturbances == @found.count(each => each.cause is :activity(_))
+  claim @totals.own.disturbances == @costs.sum(cost => cost.own)
   claim @totals.shared.disturbances == count_near_two(@found, @windows)
   claim @totals.own.disturbances + @totals.shared.disturbances + @totals.unexplained.disturbances
     == @found.size
@@ -66,7 +67,7 @@ pub fn analyze_night(
   rules: Rules,
 ) -> MeterNight {
   claim result.night == night and result.meter == meter
-  claim result.windows == schedule.windows(night, meter)
+  claim schedule.has_windows(night, meter, result.windows)
   claim result.loudness.recorded == levels.count(level => level != missing)
   claim result.loudness.above == rules.limits.map(limit => levels.count(level => level > limit))
   claim result.quiet
@@ -96,7 +97,7 @@ pub fn analyze_night(
   blamed =
     found.map(disturbance => Blamed { disturbance, cause: blame.cause(disturbance.span, windows) })
   what_if = WhatIf(calm, blamed)
-  costs = List.filled_by(schedule.activities.size, activity => what_if.cost(windows, activity))
+  costs = what_if.costs(windows, schedule.activities.size)
   totals = what_if.totals()
   MeterNight {
     night,

@@ -174,7 +174,32 @@ pub spec fn Cost.is_right(
     and @restored_with_shared == plain_restored(levels, rule, near)
 }
 
-pub fn WhatIf.cost(self, windows: [Window], activity: Size) -> Cost {
+pub fn WhatIf.costs(self, windows: [Window], activities: Size) -> List<Cost> {
+  proved require every each in @blamed { each.cause.fits(each.disturbance.span, windows) }
+  proved require every window in windows { window.activity < activities }
+  claim result.size == activities
+  claim every activity, cost in result {
+    cost.is_right(@quiet.levels, @quiet.rule, @blamed, windows, activity)
+  }
+
+  claim every cost in result { 0 <= cost.restored <= cost.restored_with_shared <= @lost() }
+  claim result.sum(cost => cost.own) == @blamed.count(each => each.cause is :activity(_))
+
+  costs = List.filled_by(activities, activity => @cost(windows, activity))
+  proof own_counts_add_up(@blamed, costs)
+  prove every each in @blamed {
+    if each.cause is :activity(only) { only < costs.size }
+  }
+
+  proof count_same(
+    @blamed,
+    each => each.cause is :activity(_),
+    each => each.cause is :activity(only) and only < costs.size,
+  )
+  costs
+}
+
+fn WhatIf.cost(self, windows: [Window], activity: Size) -> Cost {
   proved require every each in @blamed { each.cause.fits(each.disturbance.span, windows) }
   claim result.is_right(@quiet.levels, @quiet.rule, @blamed, windows, activity)
   claim result.own == @blamed.count(each => each.cause == :activity(activity))

@@ -60,3 +60,15 @@ proof fn reliefs_are_enough(what_if: WhatIf, removed: [Blamed], lulls: [Span]) {
 
   total_with_is_enough(calm, lulls, calmed)
 }
+
+// No disturbance is the own of two activities.
+proof fn own_counts_add_up(blamed: [Blamed], costs: [Cost]) {
+  require every activity, cost in costs {
+    cost.own == blamed.count(each => each.cause is :activity(only) and only == activity)
+  }
+
+  claim costs.sum(cost => cost.own)
+    == blamed.count(each => each.cause is :activity(only) and only < costs.size)
+
+  if costs.size > 0 { own_counts_add_up(blamed, costs[..costs.size - 1]) }
+}

@@ -107,8 +107,18 @@ fn days_after(date: time.Date, days: Int) -> time.Date {
 
 pub fn Night.instant(self, slot: Size) -> Int { @start + slot * @interval_ms }
 
+// Whether the slot shares some time with the instants from `start` up to `end`.
+pub spec fn Night.slot_meets(self, slot: Int, start: Int, end: Int) -> Bool {
+  @start + slot * @interval_ms < end and start < @start + (slot + 1) * @interval_ms
+}
+
 // The slots that share some time with the instants from `start` up to `end`, if any do.
 pub fn Night.slots_between(self, start: Int, end: Int) -> Span? {
+  claim if result is some(span) { span.start < span.end <= @slots }
+  claim every slot in 0..@slots {
+    (result is some(span) and span.has(slot)) == @slot_meets(slot, start, end)
+  }
+
   // Most are, and this saves dividing.
   if end <= @start or start >= @instant(@slots) { return none }
   first = max((start - @start).floor_div(@interval_ms), 0)

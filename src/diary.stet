@@ -11,6 +11,9 @@ pub type Diary {
   pub readonly unknown_meters: List<Text> = [],  // Entries at these are left out.
   entries: List<Entry> = [],
 }
+  claim every entry in @entries {
+    entry.activity < @activities.size and entry.start < entry.end
+  }
 
 // The instants include the margin. An entry with no meter applies to all of them.
 type Entry { activity: Size, meter: Size?, start: Int, end: Int }
@@ -87,7 +90,28 @@ fn instant(text: Str, ward_calendar: Calendar) -> Int {
   instants.earlier
 }
 
+// A slot is in one of an activity's windows exactly if the diary has it going on there and then.
+pub spec fn Diary.has_windows(self, night: Night, meter: Size, windows: [Window]) -> Bool {
+  (every window in windows {
+    window.activity < @activities.size and window.span.end <= night.slots
+  })
+    and every activity in 0..@activities.size {
+      every slot in 0..night.slots {
+        (any window in windows { window.activity == activity and window.span.has(slot) })
+          == any entry in @entries {
+            entry.activity == activity and entry.is_at(night, meter, slot)
+          }
+      }
+    }
+}
+
+spec fn Entry.is_at(self, night: Night, meter: Size, slot: Int) -> Bool {
+  (@meter is none or @meter == meter) and night.slot_meets(slot, @start, @end)
+}
+
 pub fn Diary.windows(self, night: Night, meter: Size) -> List<Window> {
+  claim @has_windows(night, meter, result)
+
   var windows = List<Window>()
   for entry in @entries {
     if entry.meter is some(only) and only != meter { continue }
