@@ -2,6 +2,7 @@
 // each night, so its memory is only allocated once.
 import ./calendar { Calendar, Night, Stamp }
 import ./decibels { Level, missing }
+import ./merging { Column, keeps_readings, put, put_column }
 import ./rows { Batch, Stencil, StepMs }
 import ./timeline { Timeline }
 
@@ -42,6 +43,11 @@ pub fn Sheet.finish(edit self, meters: Size, night: Night) {
 
 pub fn Sheet.levels(self, meter: Size) -> [Level] { @series[meter] }
 
+spec fn Sheet.keeps(self, was: Sheet) -> Bool {
+  @series.size == was.series.size
+    and every meter, levels in was.series { keeps_readings(levels, @series[meter]) }
+}
+
 // Adds one file's rows for one day to a sheet.
 pub type Filler {
   calendar: read Calendar,
@@ -77,6 +83,10 @@ pub fn Filler.new(ward_calendar: read Calendar, day: Day, columns: [Size]) -> Fi
 // Adds whole lines from the front of the text, and returns their size. It takes at least one, but
 // may leave the last few, so that they can be read with those that follow.
 pub fn Filler.add(edit self, edit sheet: Sheet, text: [u8]) -> Size {
+  // No reading is ever replaced, and no mistake or contradiction is passed over.
+  claim sheet.keeps(old sheet)
+  claim if succeeds { put never failed and rows.parse never failed }
+
   var at: Size = 0
   while at < text.size {
     if @streak is some(streak) {
@@ -117,6 +127,8 @@ fn Filler.streak_after(self, line: [u8], stamp: Stamp) -> Streak? {
 
 // Adds the rows that continue the streak, and returns their size. Any other row ends it.
 fn Filler.add_streak(edit self, edit sheet: Sheet, text: [u8]) -> Size {
+  claim sheet.keeps(old sheet)
+
   edit streak = @streak else return 0
   (stencil, night, slot) = (streak.stencil, @day.night, streak.slot)
   available = stencil.rows_within(text.first_items(max(streak_bytes, 128 * stencil.stride)))
@@ -152,6 +164,8 @@ fn Sheet.add_column(
   count: Size,
   column: Size,
 ) {
+  claim @keeps(old self)
+
   @has_rows = true
   edit series = @series[meter]
   if slot >= series.size {
@@ -160,35 +174,41 @@ fn Sheet.add_column(
   } else {
     var levels = List<Level>()
     stencil.read_column(text, count, column, edit levels)
-    for row, level in levels { put(edit series, slot + row, level) }
-  }
-}
-
-fn Filler.add_batch(edit self, edit sheet: Sheet, batch: Batch) {
-  night = @day.night
-  middles = @timeline.middles(@calendar, batch.rows) catch _ { fail LoadWhole {} }
-  if middles.any(middle => not (night.start <= middle < @day.end)) { fail LoadWhole {} }
-
-  slots = middles.map(middle => (middle - night.start) / night.interval_ms)
-  if slots.any(slot => slot < night.slots) { sheet.has_rows = true }
-  for column, meter in @columns {
-    edit series = sheet.series[meter]
-    for row, slot in slots {
-      if slot < night.slots {
-        put(edit series, slot, batch.levels[row * @columns.size + column])
-      }
+    for row, level in levels {
+      put(edit series, slot + row, level, row) catch _ { fail LoadWhole {} }
     }
   }
 }
 
-// Exports often overlap, so a reading may be repeated.
-inline fn put(edit series: List<Level>, slot: Size, level: Level) {
-  if slot >= series.size {
-    if slot > series.size { series.grow_to(slot, missing) }
-    series.push(level)
-  } else if series[slot] == missing {
-    series[slot] = level
-  } else if level != missing and level != series[slot] {
-    fail LoadWhole {}
+fn Filler.add_batch(edit self, edit sheet: Sheet, batch: Batch) {
+  claim sheet.keeps(old sheet)
+
+  night = @day.night
+  middles = @timeline.middles(@calendar, batch.rows) catch _ { fail LoadWhole {} }
+  if middles.any(middle => not (night.start <= middle < @day.end)) { fail LoadWhole {} }
+
+  slots: List<Size> = middles.map(middle => (middle - night.start) / night.interval_ms)
+  sheet.add_rows(@columns, batch.levels, slots, night)
+}
+
+fn Sheet.add_rows(edit self, meters: [Size], levels: [Level], slots: [Size], night: Night) {
+  claim @keeps(old self)
+  claim if succeeds {
+    every at, meter in meters {
+      Column(levels, at, meters.size, slots, night.slots).is_in(@series[meter], slots.size)
+    }
+  }
+
+  if slots.any(slot => slot < night.slots) { @has_rows = true }
+  for at, meter in meters {
+    invariant @keeps(old self)
+    invariant every done in 0..at {
+      meters[done] < @series.size
+        and Column(levels, done, meters.size, slots, night.slots)
+          .is_in(@series[meters[done]], slots.size)
+    }
+
+    column = Column(levels, at, meters.size, slots, night.slots)
+    put_column(edit @series[meter], column) catch _ { fail LoadWhole {} }
   }
 }

@@ -229,6 +229,7 @@ pub simd fn Stencil.read_column(
   edit levels: List<Level>,
 ) {
   require rows <= @rows_within(text)
+  claim levels.size == old levels.size + rows and (old levels).is_prefix_of(levels)
 
   simd512.enable()
   simd.enable_gathers()

@@ -3,6 +3,7 @@ import time
 import unicode
 import ./calendar { Calendar, Night }
 import ./decibels { Level, missing }
+import ./merging { Column, keeps_readings, put_column }
 import ./rows { BadLine, Batch }
 import ./timeline { Timeline }
 
@@ -24,6 +25,14 @@ pub fn Survey.sorted_nights(self) -> List<Night> {
 pub fn Survey.levels(self, night: Night, meter: Size) -> List<Level> {
   if @series.get((night.date, meter)) is some(levels) { return levels }
   List.filled(night.slots, missing)
+}
+
+spec fn Survey.stored(self, date: time.Date, meter: Size) -> [Level] {
+  @series.get((date, meter)) else []
+}
+
+spec fn Survey.keeps(self, was: Survey) -> Bool {
+  every key, levels in was.series { keeps_readings(levels, @stored(key.0, key.1)) }
 }
 
 pub fn Survey.find_meter(self, name: Str) -> Size? {
@@ -57,6 +66,10 @@ pub fn Loader.new(take survey: Survey, names: [Text]) -> Loader {
 pub fn Loader.finish(take self) -> Survey { @survey }
 
 pub fn Loader.add(edit self, batch: Batch) {
+  // No reading is ever replaced, and no contradiction is passed over.
+  claim @survey.keeps(old @survey)
+  claim if succeeds { merging.put never failed }
+
   middles = @timeline.middles(@survey.calendar, batch.rows) catch bad {
     fail BadLine { ..bad, line: @lines + bad.line }
   }
@@ -85,22 +98,32 @@ fn count_leading(instants: [Int], start: Int, end: Int) -> Size {
   instants.find_where(instant => not (start <= instant < end)) else instants.size
 }
 
-// Puts the rows from `first` on in these slots. Exports often overlap, so a reading may be
-// repeated.
+// Puts the rows from `first` on in these slots.
 fn Loader.store(edit self, batch: Batch, first: Size, night: Night, slots: [Size]) {
+  claim @survey.keeps(old @survey)
+  claim if succeeds {
+    every at, meter in @columns {
+      Column(batch.levels[first * @columns.size..], at, @columns.size, slots, night.slots)
+        .is_in(@survey.stored(night.date, meter), slots.size)
+    }
+  }
+
   @survey.nights[night.date] = night
-  for column, meter in @columns {
+  levels = batch.levels[first * @columns.size..]
+  for at, meter in @columns {
+    invariant @survey.keeps(old @survey)
+    invariant every done in 0..at {
+      Column(levels, done, @columns.size, slots, night.slots)
+        .is_in(@survey.stored(night.date, @columns[done]), slots.size)
+    }
+
     edit series =
       @survey.series.get_or_insert_by((night.date, meter), () => List.filled(night.slots, missing))
-    for i, slot in slots {
-      level = batch.levels[(first + i) * @columns.size + column]
-      if series[slot] == missing {
-        series[slot] = level
-      } else if level != missing and level != series[slot] {
-        fail BadLine {
-          line: @lines + batch.rows[first + i].line,
-          message: "{@survey.meters[meter]} already has another reading for that time (check --interval, --zone, and that each meter has its own name)",
-        }
+    column = Column(levels, at, @columns.size, slots, night.slots)
+    put_column(edit series, column) catch contradiction {
+      fail BadLine {
+        line: @lines + batch.rows[first + contradiction.row].line,
+        message: "{@survey.meters[meter]} already has another reading for that time (check --interval, --zone, and that each meter has its own name)",
       }
     }
   }
