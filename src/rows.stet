@@ -1,6 +1,6 @@
 // Parses the lines of a readings file: a header that names the meters, and then rows that each have
 // a time and a level for every meter.
-part regular_rows, stencil
+part regular_rows, stencil, stencil_lemmas
 
 import csv
 import unicode

@@ -32,10 +32,38 @@ pub type Stencil {
   clock_mask: u64,  // keeps the values of the digits that the times have
   cells: List<Cell>,
 }
+  claim @slack.size == @lowest.size >= 2 * @stride and @lowest.size % vector_bytes == 0
+  claim only_digits_vary(@lowest[..@stride], @slack[..@stride])
+  claim every at in @stride..2 * @stride {
+    @lowest[at] == @lowest[at - @stride] and @slack[at] == @slack[at - @stride]
+  }
+
+spec fn only_digits_vary(lowest: [u8], slack: [u8]) -> Bool {
+  slack.size == lowest.size
+    and every at in 0..slack.size { slack[at] == 0 or (lowest[at] == '0' and slack[at] <= 9) }
+}
+
+// Whether `size` bytes of the text, from `start` on, fit the stencil's first `size`.
+spec fn Stencil.fits_bytes(self, text: [u8], start: Int, size: Int) -> Bool {
+  0 <= start
+    and start + size <= text.size
+    and size <= @lowest.size
+    and every at in 0..size { text[start + at] -% @lowest[at] <= @slack[at] }
+}
+
+pub spec fn Stencil.fits_rows(self, text: [u8], rows: Int) -> Bool {
+  every row in 0..rows { @fits_bytes(text, row * @stride, @stride) }
+}
 
 // A level is read from the four bytes at `at`, as in 35.5. The mask keeps the values of the digits
 // that this column has, so a missing reading has none.
 data Cell { at: Size, mask: u32, has_hundredths: Bool }
+
+// The level in the row that begins at `start`, read without vectors.
+spec fn Cell.level(self, text: [u8], start: Int) -> Int {
+  level_of((text.le32(start + @at) else 0) & @mask)
+    + if @has_hundredths { Int(((text.le32(start + @at + 1) else 0) >> 24) & 15) } else { 0 }
+}
 
 // `line` ends with its newline. It has been parsed in full, and `stamp` is its time.
 pub fn Stencil.of(line: [u8], stamp: Stamp) -> Stencil? {
@@ -113,11 +141,16 @@ inline fn Stencil.gathered_bytes(self, rows: Size) -> Size { (rows - 1) * @strid
 // How many of the first `rows` rows fit the stencil, before one that doesn't.
 pub simd fn Stencil.count_fitting(self, text: [u8], rows: Size) -> Size {
   require rows <= @rows_within(text)
+  claim result <= rows and @fits_rows(text, result)
 
   simd512.enable()
   for row in 0..rows by block_rows {
+    invariant @fits_rows(text, row)
+
     block = text[row * @stride..]
-    if not @fits_block(block) { return min(row + @first_misfit(block), rows) }
+    fitting = if @fits_block(block) { block_rows } else { @first_misfit(block) }
+    proof block_adds_its_rows(self, text, row, fitting)
+    if fitting < block_rows { return min(row + fitting, rows) }
   }
 
   rows
@@ -125,29 +158,63 @@ pub simd fn Stencil.count_fitting(self, text: [u8], rows: Size) -> Size {
 
 // Goes down the block a vector's width at a time, so that the stencil stays in registers.
 inline fn Stencil.fits_block(self, block: [u8]) -> Bool {
-  for at in 0..@lowest.size by vector_bytes {
+  claim if result { @fits_rows(block, block_rows) }
+
+  var at: Size = 0
+  while at < @lowest.size {
+    invariant at <= @lowest.size and at % vector_bytes == 0
+    invariant at == 0
+      or every pair in 0..block_rows / 2 { @fits_bytes(block, 2 * pair * @stride, at) }
+
     (lowest, slack) = (@lowest[at..at + vector_bytes], @slack[at..at + vector_bytes])
     var most = [u8(0); vector_bytes], start = at
-    for _ in 0..block_rows / 2 {
+    for pair in 0..block_rows / 2 {
+      invariant start == 2 * pair * @stride + at
+      invariant every done in 0..pair {
+        2 * done * @stride + at + vector_bytes <= block.size and every k in 0..vector_bytes {
+          block[2 * done * @stride + at + k] -% lowest[k] <= most[k]
+        }
+      }
+
       bytes = block[start..start + vector_bytes]
       for k in 0..vector_bytes { most[k] = max(most[k], bytes[k] -% lowest[k]) }
       start += 2 * @stride
     }
 
     if masks.bitmask_x64(k => most[k] > slack[k]) != 0 { return false }
+    prove every k in 0..vector_bytes { most[k] <= slack[k] }
+    at += vector_bytes
+  }
+
+  prove every pairs in 0..=block_rows / 2 { @fits_rows(block, 2 * pairs) } by {
+    if pairs > 0 {
+      pair_adds_its_rows(self, block, 2 * (pairs - 1), @lowest.size)
+    }
   }
 
   true
 }
 
 inline fn Stencil.first_misfit(self, block: [u8]) -> Size {
+  claim @fits_rows(block, result)
+
   for row in 0..block_rows by 2 {
+    invariant @fits_rows(block, row)
+
     for at in 0..@lowest.size by vector_bytes {
+      invariant at == 0 or @fits_bytes(block, row * @stride, at)
+
       bytes = block[row * @stride + at..][..vector_bytes]
       (lowest, slack) = (@lowest[at..at + vector_bytes], @slack[at..at + vector_bytes])
       misfits = masks.bitmask_x64(k => bytes[k] -% lowest[k] > slack[k])
-      if misfits != 0 { return row + (at + masks.first_set_bit(misfits)) / @stride }
+      if misfits != 0 {
+        size = at + masks.first_set_bit(misfits)
+        proof pair_adds_its_rows(self, block, row, size)
+        return row + Int(size >= @stride)
+      }
     }
+
+    proof pair_adds_its_rows(self, block, row, @lowest.size)
   }
 
   block_rows
@@ -230,6 +297,9 @@ pub simd fn Stencil.read_column(
 ) {
   require rows <= @rows_within(text)
   claim levels.size == old levels.size + rows and (old levels).is_prefix_of(levels)
+  claim every row in 0..rows {
+    levels[old levels.size + row] == @cells[column].level(text, row * @stride)
+  }
 
   simd512.enable()
   simd.enable_gathers()
@@ -238,6 +308,11 @@ pub simd fn Stencil.read_column(
   var offsets = [i32(0); block_rows]
   for k in 0..block_rows { offsets[k] = i32(k * @stride) }
   for row in 0..rows by block_rows {
+    invariant levels.size == old levels.size + row and (old levels).is_prefix_of(levels)
+    invariant every done in 0..row {
+      levels[old levels.size + done] == cell.level(text, done * @stride)
+    }
+
     block = text[row * @stride + cell.at..][..@gathered_bytes(block_rows)]
     var words = [u32(0); block_rows], found: [Level; block_rows] = [missing; block_rows]
     for k in 0..block_rows { words[k] = block.load_le32(Int(offsets[k])) & cell.mask }
@@ -248,6 +323,7 @@ pub simd fn Stencil.read_column(
       for k in 0..block_rows { found[k] += i16((words[k] >> 24) & 15) }
     }
 
+    prove every k in 0..block_rows { found[k] == cell.level(text, (row + k) * @stride) }
     levels.extend(found)
   }
 
