@@ -52,7 +52,7 @@ pub fn parse(text: [u8], meters: Size) -> Batch {
 
 fn Batch.add_line(edit self, line: [u8], meters: Size) {
   @lines += 1
-  cells = line.split(',').map(cell => unquoted(cell.trim()))
+  cells = line.split(',').map(cell => bare(cell))
   if cells.all(cell => cell.is_empty()) { return }
   if cells.size != meters + 1 {
     fail BadLine {
@@ -75,9 +75,16 @@ fn Batch.add_line(edit self, line: [u8], meters: Size) {
 }
 
 // The time that a line begins with.
-pub fn stamp_of(line: [u8]) -> Stamp? {
-  calendar.parse_stamp(try unquoted(line.cut(',').0.trim()).utf8())
+pub fn stamp_of(line: [u8]) -> Stamp? { calendar.parse_stamp(try bare(line.cut(',').0).utf8()) }
+
+// What `add_line` takes for one of a line's levels.
+pub spec fn plain_level(line: [u8], column: Int) -> Level? {
+  cell = try line.parts(',').get(column + 1)
+  if cell.size <= max_stride { parse_level(bare(cell)) } else { none }
 }
+
+// A cell without the spaces and the quotes around it.
+fn bare(cell: [u8]) -> [u8] { unquoted(cell.trim()) }
 
 fn unquoted(cell: [u8]) -> [u8] { cell.strip_prefix("\"")?.strip_suffix("\"") else cell }
 

@@ -16,7 +16,9 @@ const clock_rows = 16  // A time is twice the size of a level.
 const vector_bytes = 64
 
 // A longer row is left to the scalar code, which keeps a block's offsets within 32 bits.
-type Stride = Int where time_size < it <= 1 << 20
+const max_stride = 1 << 20
+
+type Stride = Int where time_size < it <= max_stride
 
 // A stencil is no use unless its ten minutes hold several readings.
 pub type StepMs = i32 where 1 <= it <= 60_000
@@ -33,6 +35,7 @@ pub type Stencil {
   cells: List<Cell>,
 }
   claim @slack.size == @lowest.size >= 2 * @stride and @lowest.size % vector_bytes == 0
+  claim are_cells(@cells, @lowest[..@stride - 1], @slack[..@stride - 1])
   claim only_digits_vary(@lowest[..@stride], @slack[..@stride])
   claim every at in @stride..2 * @stride {
     @lowest[at] == @lowest[at - @stride] and @slack[at] == @slack[at - @stride]
@@ -41,6 +44,12 @@ pub type Stencil {
 spec fn only_digits_vary(lowest: [u8], slack: [u8]) -> Bool {
   slack.size == lowest.size
     and every at in 0..slack.size { slack[at] == 0 or (lowest[at] == '0' and slack[at] <= 9) }
+}
+
+// The two differ only in which digits they have.
+spec fn same_shape(a: [u8], b: [u8]) -> Bool {
+  a.size == b.size
+    and every at in 0..a.size { a[at] == b[at] or (a[at].is_digit() and b[at].is_digit()) }
 }
 
 // Whether `size` bytes of the text, from `start` on, fit the stencil's first `size`.
@@ -67,32 +76,27 @@ spec fn Cell.level(self, text: [u8], start: Int) -> Int {
 
 // `line` ends with its newline. It has been parsed in full, and `stamp` is its time.
 pub fn Stencil.of(line: [u8], stamp: Stamp) -> Stencil? {
+  claim if result is some(stencil) { same_shape(stencil.lowest[..stencil.stride], line) }
+
   stride = try Stride.of(line.size)
   _ = try Pattern.of(line, stamp)
   (ms, time_end) = try read_past_hour(line, 0)
 
-  var lowest = copy line, slack = List.filled(stride, u8(0)), cells = List<Cell>()
+  var lowest = copy line, slack = List.filled(stride, u8(0))
   for at in clock_at..time_end {
     if line[at].is_digit() {
       (lowest[at], slack[at]) = ('0', if at == seconds_at { 5 } else { 9 })
     }
   }
 
-  var start = line.find_or_end(',') + 1
-  while start < stride {
-    text = line[start..start + line[start..].find_or_end(',')]
-    if text.has('-') or not text.any(byte => byte.is_digit()) {
-      cells.push(Cell { at: 0, mask: 0, has_hundredths: false })
-    } else {
-      cells.push(try Cell.of(text, start))
-      for at, byte in text {
-        if byte.is_digit() { (lowest[start + at], slack[start + at]) = ('0', 9) }
-      }
-    }
-
-    start += text.size + 1
+  // A negative level is a missing reading, so its digits aren't read, and have to stay as they are.
+  var is_negative = false
+  for at in line.find_or_end(',')..stride {
+    if line[at] is '-' | ',' { is_negative = line[at] == '-' }
+    if line[at].is_digit() and not is_negative { (lowest[at], slack[at]) = ('0', 9) }
   }
 
+  cells = try find_cells(lowest[..stride - 1], slack[..stride - 1])
   padded = (2 * stride).round_up(vector_bytes)
   (lowest, slack) = (lowest.repeat(2), slack.repeat(2))
   lowest.grow_to(padded, 0)
@@ -107,18 +111,61 @@ pub fn Stencil.of(line: [u8], stamp: Stamp) -> Stencil? {
   }
 }
 
-// Takes a level with one or two digits before its point, and up to two after it. Any digits in
-// those places make a valid level. `start` is where the text is in its row.
-fn Cell.of(text: [u8], start: Size) -> Cell? {
-  first = try text.find_where(byte => byte.is_digit())
-  point = text.skip(first, digit_set)
-  decimals = text.count(byte => byte.is_digit()) - (point - first)
-  if point - first > 2 or decimals > 2 { return none }
-  Cell {
-    at: start + point - 2,
-    mask: (if point - first == 2 { u32(0x0f0f) } else { 0x0f00 })
-      | (if decimals > 0 { 0x0f00_0000 } else { 0 }),
-    has_hundredths: decimals == 2,
+fn find_cells(lowest: [u8], slack: [u8]) -> List<Cell>? {
+  require slack.size == lowest.size <= max_stride
+  claim if result is some(cells) { are_cells(cells, lowest, slack) }
+
+  var cells = List<Cell>(), start: Size = lowest.find_or_end(',') + 1
+  while start <= lowest.size {
+    invariant start == field_start(lowest, cells.size + 1)
+    invariant every column, cell in cells { cell.is_field(lowest, slack, column + 1) }
+
+    end = start + lowest[start..].find_or_end(',')
+    cells.push(try Cell.of(lowest[start..end], slack[start..end], start))
+    start = end + 1
+  }
+
+  cells
+}
+
+spec fn are_cells(cells: [Cell], lowest: [u8], slack: [u8]) -> Bool {
+  field_start(lowest, cells.size) <= lowest.size
+    and field_start(lowest, cells.size + 1) > lowest.size
+    and every column, cell in cells { cell.is_field(lowest, slack, column + 1) }
+}
+
+spec fn Cell.is_field(self, lowest: [u8], slack: [u8], field: Int) -> Bool {
+  (start, end) = (field_start(lowest, field), field_start(lowest, field + 1) - 1)
+  start <= end <= slack.size <= max_stride
+    and Cell.of(lowest[start..end], slack[start..end], start) == self
+}
+
+// Where one of the line's fields starts, or one past the line's end if it has too few.
+spec fn field_start(line: [u8], field: Int) -> Int {
+  claim 0 <= result <= line.size + 1
+
+  if field <= 0 { return 0 }
+  start = field_start(line, field - 1)
+  if start > line.size { start } else { start + line[start..].find_or_end(',') + 1 }
+}
+
+// Takes a missing reading, or a level with one or two digits before its point and up to two after
+// it. Any digits in those places make a valid level. `start` is where the field is in its row.
+fn Cell.of(lowest: [u8], slack: [u8], start: Size) -> Cell? {
+  if slack.all(each => each == 0) {
+    if parse_level(bare(lowest)) != missing { return none }
+    return Cell { at: 0, mask: 0, has_hundredths: false }
+  }
+
+  first = start + try lowest.find_where(byte => byte.is_digit())
+  match bare(lowest) {
+    "00.0" => Cell { at: first, mask: 0x0f00_0f0f, has_hundredths: false }
+    "00.00" => Cell { at: first, mask: 0x0f00_0f0f, has_hundredths: true }
+    "00" => Cell { at: first, mask: 0x0f0f, has_hundredths: false }
+    "0.0" => Cell { at: try Size.of(first - 1), mask: 0x0f00_0f00, has_hundredths: false }
+    "0.00" => Cell { at: try Size.of(first - 1), mask: 0x0f00_0f00, has_hundredths: true }
+    "0" => Cell { at: try Size.of(first - 1), mask: 0x0f00, has_hundredths: false }
+    else => none
   }
 }
 
@@ -126,8 +173,6 @@ fn Cell.of(text: [u8], start: Size) -> Cell? {
 const clock_masks: [u64; 5] = [
   0x0f0f_000f, 0x0f0f_000f, 0x0f00_0f0f_000f, 0x0f_0f00_0f0f_000f, 0x0f0f_0f00_0f0f_000f,
 ]
-
-const digit_set = ascii_set("0123456789")
 
 // How many of the text's rows are far enough from its end for the vector code to read them.
 pub fn Stencil.rows_within(self, text: [u8]) -> Size {
@@ -287,6 +332,15 @@ pub fn Stencil.stamp(self, text: [u8], row: Size) -> Stamp {
   Stamp { ..@start, ms: @start.ms + ms % stencil_ms }
 }
 
+pub spec fn Stencil.plain_level(self, text: [u8], row: Int, column: Int) -> Level? {
+  start = row * @stride
+  if 0 <= start and start + @stride <= text.size {
+    plain_level(text[start..start + @stride - 1], column)
+  } else {
+    none
+  }
+}
+
 // Appends one column of the first `rows` rows, which fit.
 pub simd fn Stencil.read_column(
   self,
@@ -297,8 +351,10 @@ pub simd fn Stencil.read_column(
 ) {
   require rows <= @rows_within(text)
   claim levels.size == old levels.size + rows and (old levels).is_prefix_of(levels)
-  claim every row in 0..rows {
-    levels[old levels.size + row] == @cells[column].level(text, row * @stride)
+  claim if @fits_rows(text, rows) {
+    every row in 0..rows {
+      @plain_level(text, row, column) == levels[old levels.size + row]
+    }
   }
 
   simd512.enable()
@@ -328,6 +384,7 @@ pub simd fn Stencil.read_column(
   }
 
   levels.truncate(size)
+  proof column_reads_plainly(self, text, rows, column)
 }
 
 inline fn level_of(word: u32) -> Level {
