@@ -102,11 +102,23 @@ inline fn below_sixty(text: [u8], at: Size) -> Int? {
 // Reads a comma and a level with up to two decimals from eight bytes, and says how many it used. If
 // the cell goes on, the caller won't find the comma or the newline that it needs next.
 inline fn read_level(word: u64) -> (Level, Size)? {
+  claim if result is some((level, size)) {
+    1 <= size <= 7
+      and word.le_bytes()[0] == ','
+      and parse_level(word.le_bytes()[1..size]) == level
+      and every at in 1..size { word.le_bytes()[at] is '0'..='9' | '.' }
+  }
+
   // The usual cell is ",dd.d". The xor leaves each digit's value in its byte, and 0 for the marks.
   // Adding 6 then carries into a digit's high half only if it's over 9.
   values = (word ^ 0x30_2e_30_30_2c) & 0xff_ff_ff_ff_ff
   if ((values | (values + 0x06_00_06_06_00)) & 0xf0_ff_f0_f0_ff) == 0
       and not u8.wrap(word >> 40).is_digit() {
+    prove same_shape(word.le_bytes()[1..5], "00.0")
+    proof level_with_two_digits(word.le_bytes()[1..5])
+    prove (values >> 8) & 15 == digit(word.le_bytes()[1..5], 0)
+    prove (values >> 16) & 15 == digit(word.le_bytes()[1..5], 1)
+    prove (values >> 32) & 15 == digit(word.le_bytes()[1..5], 3)
     return (
       i16(((values >> 8) & 15) * 1000 + ((values >> 16) & 15) * 100 + ((values >> 32) & 15) * 10),
       5,
@@ -117,10 +129,14 @@ inline fn read_level(word: u64) -> (Level, Size)? {
   if bytes[0] != ',' { return none }
   var at: Size = 1, hundredths = 0
   while at < 4 and bytes[at].is_digit() {
+    invariant 1 <= at <= 4 and every done in 1..at { bytes[done].is_digit() }
+    invariant hundredths == value_of_digits(bytes[1..at], 10) * 100
+
     hundredths = hundredths * 10 + digit_value(bytes[at]) * 100
     at += 1
   }
 
+  spec point = at - 1
   if at > 1 and bytes[at] == '.' and bytes[at + 1].is_digit() {
     hundredths += digit_value(bytes[at + 1]) * 10
     at += 2
@@ -130,5 +146,6 @@ inline fn read_level(word: u64) -> (Level, Size)? {
     }
   }
 
+  proof short_level(bytes[1..at], point)
   (try Level.of(hundredths), at)
 }

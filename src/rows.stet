@@ -1,6 +1,6 @@
 // Parses the lines of a readings file: a header that names the meters, and then rows that each have
 // a time and a level for every meter.
-part regular_rows, stencil, stencil_lemmas
+part regular_rows, rows_lemmas, stencil, stencil_lemmas
 
 import csv
 import unicode
@@ -51,6 +51,16 @@ pub fn parse(text: [u8], meters: Size) -> Batch {
 }
 
 fn Batch.add_line(edit self, line: [u8], meters: Size) {
+  // A level that can't be understood is a mistake, and only a blank line is passed over.
+  claim if succeeds { parse_level never returned none }
+  claim if succeeds and @rows.size == old @rows.size {
+    every cell in line.split(',') { bare(cell).is_empty() }
+  }
+
+  claim if succeeds and @rows.size > old @rows.size {
+    are_levels_of(line, @levels[old @levels.size..], meters)
+  }
+
   @lines += 1
   cells = line.split(',').map(cell => bare(cell))
   if cells.all(cell => cell.is_empty()) { return }
@@ -65,11 +75,16 @@ fn Batch.add_line(edit self, line: [u8], meters: Size) {
     else fail BadLine { line: @lines, message: "expected a time such as 2027-01-04 22:00:00" }
   @rows.push(Row { stamp, line: @lines })
   for column in 1..cells.size {
+    invariant @levels.size == old @levels.size + column - 1
+    invariant are_levels_of(line, @levels[old @levels.size..], column - 1)
+
     level = parse_level(cells[column]) else fail BadLine {
       line: @lines,
       message: "column {column + 1} isn't a level of up to 200 dB",
     }
 
+    prove cells[column] == bare(line.parts(',')[column])
+    prove plain_level(line, column - 1) == level
     @levels.push(level)
   }
 }
@@ -77,10 +92,16 @@ fn Batch.add_line(edit self, line: [u8], meters: Size) {
 // The time that a line begins with.
 pub fn stamp_of(line: [u8]) -> Stamp? { calendar.parse_stamp(try bare(line.cut(',').0).utf8()) }
 
-// What `add_line` takes for one of a line's levels.
+spec fn are_levels_of(line: [u8], levels: [Level], meters: Int) -> Bool {
+  levels.size == meters and every column, level in levels { plain_level(line, column) == level }
+}
+
+// The plain way to read one of a line's levels.
 pub spec fn plain_level(line: [u8], column: Int) -> Level? {
+  opaque
+
   cell = try line.parts(',').get(column + 1)
-  if cell.size <= max_stride { parse_level(bare(cell)) } else { none }
+  if cell.size <= 1 << 48 { parse_level(bare(cell)) } else { none }  // No real text is longer.
 }
 
 // A cell without the spaces and the quotes around it.
@@ -90,21 +111,60 @@ fn unquoted(cell: [u8]) -> [u8] { cell.strip_prefix("\"")?.strip_suffix("\"") el
 
 const missing_marks: [Str; 4] = ["", "-", "na", "nan"]
 
+fn is_missing_mark(cell: [u8]) -> Bool {
+  claim if result { not is_number(cell) }
+
+  missing_marks.any(mark => cell.equals_no_case_ascii(mark))
+}
+
+spec fn are_digits(text: [u8]) -> Bool {
+  text.size > 0 and every byte in text { byte.is_digit() }
+}
+
+spec fn is_number(text: [u8]) -> Bool {
+  (whole, after_point) = text.cut('.')
+  are_digits(whole) and are_digits(after_point else "0".bytes)
+}
+
+// Whether a number, exactly as it's written, is above this many hundredths.
+spec fn is_above(number: [u8], hundredths: Int) -> Bool {
+  (whole, after_point) = number.cut('.')
+  fraction = after_point else "0".bytes
+  value_of_digits(fraction, 10) * 100
+    > (hundredths - value_of_digits(whole, 10) * 100) * pow10(fraction.size)
+}
+
 // No ward is at 0 dB or below, and loggers write 0 or -999 when they're off, so those are missing.
 // Digits past the hundredths round up, which keeps a reading on its own side of any chosen level.
 fn parse_level(cell: [u8]) -> Level? {
-  if missing_marks.any(mark => cell.equals_no_case_ascii(mark)) { return missing }
+  claim if is_number(cell) { (result is none) == is_above(cell, max_level) }
+  claim if is_number(cell) and result is some(level) {
+    every limit in 0..=max_level { (level > limit) == is_above(cell, limit) }
+  }
+
+  // Nothing else is taken for a reading.
+  claim if not is_number(cell) and result is some(level) {
+    level == missing and (is_missing_mark(cell) or (cell.starts_with("-") and is_number(cell[1..])))
+  }
+
+  if is_missing_mark(cell) { return missing }
   (whole, after_point) = (cell.strip_prefix("-") else cell).cut('.')
   fraction = after_point else "0".bytes
+  proof rounding_keeps_sides(fraction)
   decibels = try whole.parse_digits(10)
-  if fraction.is_empty() or not fraction.all(digit => digit.is_digit()) { return none }
+  if fraction.is_empty() or not fraction.all(byte => byte.is_digit()) { return none }
   if cell.starts_with("-") { return missing }
   if decibels > max_level / 100 { return none }
 
-  var hundredths = decibels * 100 + Int(fraction[0] - '0') * 10
-  if fraction.size > 1 {
-    hundredths += Int(fraction[1] - '0') + Int(fraction[2..].any(digit => digit != '0'))
-  }
+  Level.of(decibels * 100 + hundredths_in(fraction))
+}
 
-  Level.of(hundredths)
+// Rounds up.
+fn hundredths_in(fraction: [u8]) -> Int {
+  proved require are_digits(fraction)
+  claim result == rounded_up(fraction)
+
+  tenths = Int(fraction[0] - '0')
+  if fraction.size == 1 { return tenths * 10 }
+  tenths * 10 + Int(fraction[1] - '0') + Int(fraction[2..].any(byte => byte != '0'))
 }
