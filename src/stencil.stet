@@ -36,6 +36,7 @@ pub type Stencil {
 }
   claim @slack.size == @lowest.size >= 2 * @stride and @lowest.size % vector_bytes == 0
   claim are_cells(@cells, @lowest[..@stride - 1], @slack[..@stride - 1])
+  claim @clock_mask & clock_digits == @clock_mask
   claim only_digits_vary(@lowest[..@stride], @slack[..@stride])
   claim every at in @stride..2 * @stride {
     @lowest[at] == @lowest[at - @stride] and @slack[at] == @slack[at - @stride]
@@ -275,6 +276,8 @@ pub simd fn Stencil.count_in_step(
   step: StepMs,
 ) -> Size {
   require rows <= @rows_within(text), -stencil_ms <= first_ms <= 2 * stencil_ms
+  claim result <= rows
+  claim every row in 0..result { 0 <= @clock_ms(text, row) - (first_ms + row * step) < step }
 
   simd512.enable()
   simd.enable_gathers()
@@ -284,11 +287,25 @@ pub simd fn Stencil.count_in_step(
 
   // Times before a step wrap around, so one comparison tests both of its ends.
   for row in 0..rows by clock_rows {
+    invariant first_ms + row * step <= 3 * stencil_ms
+    invariant every k in 0..clock_rows {
+      earliest[k] == (first_ms + (row + k) * step).floor_mod(1 << 32)
+    }
+
+    invariant every done in 0..row { 0 <= @clock_ms(text, done) - (first_ms + done * step) < step }
+
     block = text[row * @stride + clock_at..][..@gathered_bytes(clock_rows)]
     var words = [u64(0); clock_rows], late_by = [u32(0); clock_rows]
     for k in 0..clock_rows { words[k] = block.load_le64(Int(offsets[k])) }
     times = clock_times(words, @clock_mask)
+    prove every k in 0..clock_rows { text.le64((row + k) * @stride + clock_at) == words[k] }
+    prove every k in 0..clock_rows { times[k] == @clock_ms(text, row + k) }
     for k in 0..clock_rows { late_by[k] = times[k] -% earliest[k] }
+    prove every k in 0..clock_rows {
+      if late_by[k] < step {
+        0 <= @clock_ms(text, row + k) - (first_ms + (row + k) * step) < step
+      }
+    }
 
     strays = masks.bitmask_x16(k => late_by[k] >= u32(step))
     if strays != 0 { return min(row + masks.first_set_bit(strays), rows) }
@@ -298,9 +315,33 @@ pub simd fn Stencil.count_in_step(
   rows
 }
 
-// The milliseconds in each word of the form 9:59.999. Neighbors are joined three times over: digits
-// into 9, 59, 9 and 99, those into 599 seconds and 999 milliseconds, and those into the time.
+// The time that a row shows, counted from the stencil's start.
+pub spec fn Stencil.clock_ms(self, text: [u8], row: Int) -> Int {
+  plain_clock_ms((text.le64(row * @stride + clock_at) else 0) & @clock_mask)
+}
+
+// The milliseconds in a word of the form 9:59.999.
+spec fn plain_clock_ms(word: u64) -> Int {
+  claim 0 <= result < 2 * stencil_ms
+
+  seconds = digit_in(word, 0) * 60 + digit_in(word, 2) * 10 + digit_in(word, 3)
+  seconds * 1000 + digit_in(word, 5) * 100 + digit_in(word, 6) * 10 + digit_in(word, 7)
+}
+
+spec fn digit_in(word: u64, byte: Int) -> Int {
+  require 0 <= byte < 8
+
+  Int((word >> (8 * byte)) & 15)
+}
+
+const clock_digits: u64 = 0x0f0f_0f00_0f0f_000f
+
+// Neighbors are joined three times over: digits into 9, 59, 9 and 99, those into 599 seconds and
+// 999 milliseconds, and those into the time.
 inline fn clock_times(words: [u64; clock_rows], mask: u64) -> [u32; clock_rows] {
+  proved require mask & clock_digits == mask
+  claim every k in 0..clock_rows { result[k] == plain_clock_ms(words[k] & mask) }
+
   // Multiplying by 0x0a01 leaves ten times the first digit plus the second in the high byte.
   joins: [u16; 4] = [0x0100, 0x0a01, 0x0001, 0x0a01]
   weights: [i16; 4] = [60, 1, 100, 1]
@@ -311,6 +352,20 @@ inline fn clock_times(words: [u64; clock_rows], mask: u64) -> [u32; clock_rows] 
   for k in 0..clock_rows { digits[k] = words[k] & mask }
   for k in 0..4 * clock_rows {
     numbers[k] = i16((u16.wrap(digits[k / 4] >> (16 * (k % 4))) *% joins[k % 4]) >> 8)
+  }
+
+  prove every k in 0..clock_rows {
+    digits[k] == words[k] & mask and digits[k] & clock_digits == digits[k]
+  }
+
+  prove every k in 0..clock_rows { numbers[4 * k] == digit_in(digits[k], 0) }
+  prove every k in 0..clock_rows {
+    numbers[4 * k + 1] == digit_in(digits[k], 2) * 10 + digit_in(digits[k], 3)
+  }
+
+  prove every k in 0..clock_rows { numbers[4 * k + 2] == digit_in(digits[k], 5) }
+  prove every k in 0..clock_rows {
+    numbers[4 * k + 3] == digit_in(digits[k], 6) * 10 + digit_in(digits[k], 7)
   }
 
   for k in 0..2 * clock_rows {
