@@ -2,7 +2,7 @@
 // each night, so its memory is only allocated once.
 import ./calendar { Calendar, Night, Stamp }
 import ./decibels { Level, missing }
-import ./merging { Column, keeps_readings, put, put_column }
+import ./merging { Column, keeps_readings, put, put_column, reading_at }
 import ./rows { Batch, Stencil, StepMs }
 import ./timeline { Timeline }
 
@@ -164,7 +164,15 @@ fn Sheet.add_column(
   count: Size,
   column: Size,
 ) {
+  proved require stencil.fits_rows(text, count)
   claim @keeps(old self)
+  claim if succeeds {
+    every row in 0..count {
+      stencil.plain_level(text, row, column) is some(level)
+        and reading_at(@series[meter], slot + row)
+          == if level == missing { reading_at((old @series)[meter], slot + row) } else { level }
+    }
+  }
 
   @has_rows = true
   edit series = @series[meter]
@@ -174,7 +182,14 @@ fn Sheet.add_column(
   } else {
     var levels = List<Level>()
     stencil.read_column(text, count, column, edit levels)
+    spec was = series
     for row, level in levels {
+      invariant keeps_readings(was, series)
+      invariant every at, each in levels {
+        reading_at(series, slot + at)
+          == if at < row and each != missing { each } else { reading_at(was, slot + at) }
+      }
+
       put(edit series, slot + row, level, row) catch _ { fail LoadWhole {} }
     }
   }
