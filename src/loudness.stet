@@ -40,6 +40,9 @@ pub fn measure(levels: [Level], limits: [Level]) -> (Loudness, Level) {
 // Pools another series with this one. Their energies are added, and never their averages.
 pub fn Loudness.add(edit self, other: Loudness) {
   require @above.size == other.above.size
+  claim @recorded == old @recorded + other.recorded
+    and identical(@energy, old @energy + other.energy)
+  claim every at, count in other.above { @above[at] == (old @above)[at] + count }
 
   @recorded += other.recorded
   @energy += other.energy

@@ -54,3 +54,11 @@ test "pooling two series is the same as measuring them end to end" (
   expect (pooled.recorded, pooled.peak, pooled.above) == (whole.recorded, whole.peak, whole.above)
   expect (pooled.energy - whole.energy).abs() <= whole.energy * 1e-12
 }
+
+test "a whole night's average is exact, even with one bang that outweighs the rest" {
+  size = 9 * 3600 * 8
+  var levels: List<Level> = List.filled(size, 3000)
+  levels[each(0, 17, size - 1)] = 10_500
+  exact = 10.0 * ((F64(size - 1) * 1e3 + F64(10).pow(10.5)) / F64(size)).log10()
+  expect measure(levels, []).0.average() is some(average) and (average - exact).abs() < 0.00005
+}

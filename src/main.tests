@@ -1,4 +1,5 @@
 // These tests run the real main on a simulated machine.
+import sim
 import server/scenarios { CommandResult, run_command, start_command, write_file }
 import ./helpers { series }
 
@@ -256,5 +257,138 @@ test "shared disturbances only break a tie in the ranking" with scenarios {
       "3 Mop 1 0 1 0:00:00 0:02:00",
       "4 Silent 1 0 0 0:00:00 0:00:00",
     ]
+  })
+}
+
+// What follows is a model of the whole report, which shares no code with it. A survey has two
+// meters and three nights of an hour, with a reading in whole decibels each minute.
+data ModelEntry { activity: Int, night: Int, meter: Int?, start: Int, end: Int }
+data ModelBang { start: Int, end: Int, near: List<Int> }
+data ModelNight { night: Int, meter: Int, levels: List<Int>, bangs: List<ModelBang> }
+
+fn any_entry(activity: Int) -> ModelEntry {
+  start = Sim.below(45)
+  meter = sim.one_of<Int?>([none, 0, 1])
+  ModelEntry { activity, night: Sim.below(3), meter, start, end: start + 1 + Sim.below(14) }
+}
+
+// Lulls, with a brief bang or a gap after each.
+fn any_night(night: Int, meter: Int, entries: [ModelEntry]) -> ModelNight {
+  here = entries.filter(entry => entry.night == night and (entry.meter else meter) == meter)
+  var levels = List<Int>(), bangs = List<ModelBang>()
+  while levels.size < 45 {
+    levels.grow_by(1 + Sim.below(12), sim.one_of([30, 40]))
+    (start, level) = (levels.size, sim.one_of([70, 47, 0]))
+    levels.grow_by(1 + Sim.below(3), level)
+    around = here.filter(entry => entry.start - 2 < levels.size and start < entry.end + 2)
+    near = Set.of(around.map(entry => entry.activity)).keys()
+    if level != 0 { bangs.push(ModelBang { start, end: levels.size, near }) }
+  }
+
+  levels.grow_to(60, sim.one_of([35, 0]))
+  ModelNight { night, meter, levels, bangs }
+}
+
+fn ModelNight.quiet_without(self, removed: [ModelBang]) -> Int {
+  var levels = copy @levels
+  for bang in removed {
+    for minute in bang.start..bang.end { levels[minute] = 30 }
+  }
+
+  levels
+    .split_where(level => level == 0 or level > 40)
+    .sum(lull => if lull.size >= 10 { lull.size } else { 0 })
+}
+
+// How many of the bangs are chosen, and the minutes of quiet that removing them restores.
+fn model_tally(nights: [ModelNight], is_chosen: fn([Int]) -> Bool) -> (Int, Int) {
+  var count = 0, restored = 0
+  for each in nights {
+    chosen = each.bangs.filter(bang => is_chosen(bang.near))
+    count += chosen.size
+    restored += each.quiet_without(chosen) - each.quiet_without([])
+  }
+
+  (count, restored)
+}
+
+fn model_length(minutes: Int) -> Text { "{minutes / 60}:{(minutes % 60).zero_pad(2)}:00" }
+
+fn model_time(night: Int, minute: Int) -> Text { "2027-01-0{4 + night} 22:{minute.zero_pad(2)}:00" }
+
+fn model_ranking(nights: [ModelNight], entries: [ModelEntry]) -> List<Text> {
+  ranked = List
+    .filled_by(3, activity => {
+      (own, restored) = model_tally(nights, near => near == [activity])
+      (either, with_shared) = model_tally(nights, near => near.has(activity))
+      dates = Set.of(entries.filter(entry => entry.activity == activity).map(entry => entry.night))
+      lengths = "{model_length(restored)} {model_length(with_shared)}"
+      (-restored, -with_shared, "job{activity} {dates.size} {own} {either - own} {lengths}")
+    })
+    .sorted()
+  List.filled_by(3, place => "{place + 1} {ranked[place].2}")
+}
+
+// The kinds are removed one after another.
+fn model_totals(nights: [ModelNight]) -> List<Text> {
+  own = model_tally(nights, near => near.size == 1)
+  in_diary = model_tally(nights, near => near.size >= 1)
+  all = model_tally(nights, _ => true)
+  [
+    "One activity {own.0} {model_length(own.1)}",
+    "Shared {in_diary.0 - own.0} {model_length(in_diary.1 - own.1)}",
+    "Not in the diary {all.0 - in_diary.0} {model_length(all.1 - in_diary.1)}",
+    "Total {all.0} {model_length(all.1)}",
+  ]
+}
+
+fn model_average(nights: [ModelNight]) -> F64 {
+  recorded = nights.flat_map(each => each.levels.filter(level => level != 0))
+  var energy = 0.0
+  for level in recorded { energy += F64(10).pow(F64(level) / 10.0) }
+  10.0 * (energy / F64(recorded.size)).log10()
+}
+
+// The report rounds to a tenth, and its energies are within 0.00005 dB.
+fn expect_average(line: Str, column: Int, nights: [ModelNight]) {
+  printed = line.words().get(column)?.to_float() else panic("no average")
+  expect (printed - model_average(nights)).abs() <= 0.05005
+}
+
+fn write_model(nights: [ModelNight], entries: [ModelEntry], order: [Int]) {
+  var levels = "time,bay0,bay1\n", schedule = "start,end,activity,meter\n"
+  for night in order {
+    for minute, level in nights[2 * night].levels {
+      levels += "{model_time(night, minute)},{level},{nights[2 * night + 1].levels[minute]}\n"
+    }
+  }
+
+  for entry in entries {
+    schedule += "{model_time(entry.night, entry.start)},{model_time(entry.night, entry.end)},"
+    schedule += "job{entry.activity},{entry.meter.map(meter => "bay{meter}") else ""}\n"
+  }
+
+  write_file("levels", levels)
+  write_file("diary", schedule)
+}
+
+test "the report matches a plain model, swept or loaded whole" (is_in_order: Bool) with scenarios {
+  entries = List.filled_by(8, at => any_entry(at % 3))
+  nights = List.filled_by(6, at => any_night(at / 2, at % 2, entries))
+  with_ward(() => {
+    write_model(nights, entries, if is_in_order { [0, 1, 2] } else { [2, 0, 1] })
+    arguments = "levels --diary diary --change 2027-01-06"
+    expect section(arguments, "Activities")[2..] == model_ranking(nights, entries)
+    expect section(arguments, "Totals")[2..] == model_totals(nights)
+
+    (noise, calm) = (section(arguments, "Noise each")[2..], section(arguments, "Quiet each")[2..])
+    for at, each in nights {
+      counts = [40, 45, 60].map(limit => " {each.levels.count(level => level > limit)}")
+      expect noise[at].ends_with(counts.join(""))
+      expect_average(noise[at], 3, [each])
+      expect calm[at].words().list()[4] == model_length(each.quiet_without([]))
+    }
+
+    expect_average(section(arguments, "The change")[3], 3, [nights[0], nights[2]])
   })
 }
