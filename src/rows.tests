@@ -198,7 +198,7 @@ test "a stencil matches the plain version with any one character changed" {
   stride = original.size / 40
   row = each(1, 32)
   for at in row * stride..(row + 1) * stride {
-    for byte in "059/:.,- \n".bytes {
+    for byte in "0569/:.,- \n".bytes {
       var text = copy original
       text[at] = byte
       expect rows_taken(text, 4, 1000) >= row - 1

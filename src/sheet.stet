@@ -174,6 +174,11 @@ fn Sheet.add_column(
     }
   }
 
+  // A gap before the rows stays missing.
+  claim every other, level in @series[meter] {
+    slot <= other < slot + count or level == reading_at((old @series)[meter], other)
+  }
+
   @has_rows = true
   edit series = @series[meter]
   if slot >= series.size {
@@ -185,6 +190,10 @@ fn Sheet.add_column(
     spec was = series
     for row, level in levels {
       invariant keeps_readings(was, series)
+      invariant every other, each in series {
+        slot <= other < slot + count or each == reading_at(was, other)
+      }
+
       invariant every at, each in levels {
         reading_at(series, slot + at)
           == if at < row and each != missing { each } else { reading_at(was, slot + at) }
