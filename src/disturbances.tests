@@ -44,6 +44,31 @@ test "bursts with a short pause or gap between them are one disturbance" {
   expect found_in([(33, 20), (60, 1), (between, 3), (60, 1), (33, 20)]) == [(20, 21), (24, 25)]
 }
 
+test "joined bursts have the louder of their backgrounds" {
+  var found = List<Disturbance>()
+  for at, background in each<[Level; 2]>([3000, 4800], [4800, 3000]) {
+    span = Span { start: 2 * at, end: 2 * at + 1 }
+    add_or_join(
+      edit found,
+      Disturbance { span, peak: 7000, has_quiet_background: background <= 4000, background },
+      1,
+    )
+  }
+
+  expect found == [
+    Disturbance {
+      span: Span { start: 0, end: 3 },
+      peak: 7000,
+      has_quiet_background: false,
+      background: 4800,
+    },
+  ]
+}
+
+test "a background at the quiet limit is quiet" {
+  expect found_in([(40, 100), (41, 2), (60, 1), (40, 100)]) == [(100, 103)]
+}
+
 test "a fan is background, and a bang while it runs is a disturbance" {
   expect found_in([(33, 100), (48, 50), (33, 100)]) == [(100, 150)]
   expect found_in([(33, 100), (48, 51), (33, 100)]) == []

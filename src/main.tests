@@ -260,6 +260,57 @@ test "shared disturbances only break a tie in the ranking" with scenarios {
   })
 }
 
+test "a shared disturbance names only the activities that are near it" with scenarios {
+  with_ward(() => {
+    write_file("diary", "{ward_diary}\n2027-01-04 23:30,2027-01-04 23:31,Linen,")
+    expect section("monday --diary diary --list", "Every disturbance")[3]
+      == "2027-01-04 Bay 22:40:00 shared: Cleaning + Cart 0:02:00 60.0 30.0"
+  })
+}
+
+test "each option moves its own threshold" with scenarios {
+  with_ward(() => {
+    write_file("diary", "start,end,activity\n2027-01-04 22:40,2027-01-04 22:42,Polisher")
+    for (options, figures) in [
+      ("--stretch 28m", "3 3 1:41:00"),
+      ("--stretch 1681s", "3 2 1:13:00"),
+      ("--quiet 50", "2 2 1:42:00"),
+      ("--rise 19.99", "3 3 1:41:00"),
+      ("--rise 20", "2 3 1:41:00"),
+      ("--brief 2m", "3 3 1:41:00"),
+      ("--brief 119s", "2 3 1:41:00"),
+      ("--brief 119s --diary diary", "3 3 1:41:00"),
+    ] {
+      expect section("monday {options}", "Quiet each night")[2]
+        .starts_with("2027-01-04 Bay {figures} ")
+    }
+  })
+}
+
+// The disturbances in a file with a reading each second from 22:00.
+fn listed_by_second(runs: [(Int, Int)]) -> List<Text> {
+  var text = "time,Bay\n"
+  for second, level in series(runs) {
+    text += "2027-01-04 22:{(second / 60).zero_pad(2)}:{(second % 60).zero_pad(2)},{level / 100}\n"
+  }
+
+  write_file("seconds", text)
+  result = run_command("seconds --to 22:10 --list")
+  result.stdout.lines()
+    .filter_map(line => line.cut_text("(not in the diary)").1)
+    .map(figures => figures.words().list().join(" "))
+}
+
+test "bursts join across ten seconds, and their background is from the minutes around"
+    with scenarios {
+  with_ward(() => {
+    expect listed_by_second([(70, 1), (30, 10), (60, 1), (30, 11), (50, 1)])
+      == ["0:00:12 70.0 30.0", "0:00:01 50.0 30.0"]
+    expect listed_by_second([(25, 60), (30, 30), (35, 80), (70, 1), (35, 69), (25, 60)])
+      == ["0:00:01 70.0 30.0"]
+  })
+}
+
 // What follows is a model of the whole report, which shares no code with it. A survey has two
 // meters and three nights of an hour, with a reading in whole decibels each minute.
 data ModelEntry { activity: Int, night: Int, meter: Int?, start: Int, end: Int }
@@ -389,6 +440,9 @@ test "the report matches a plain model, swept or loaded whole" (is_in_order: Boo
       expect calm[at].words().list()[4] == model_length(each.quiet_without([]))
     }
 
-    expect_average(section(arguments, "The change")[3], 3, [nights[0], nights[2]])
+    averages = section(arguments, "The change").filter(line => line.contains("Average"))
+    for meter in 0..2 {
+      expect_average(averages[meter], 3, [nights[meter], nights[2 + meter]])
+    }
   })
 }
