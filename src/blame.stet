@@ -114,12 +114,13 @@ pub fn WhatIf.new(quiet: read Quiet, blamed: [Blamed]) -> WhatIf {
 
   var reliefs = List<Relief>()
   for at, removed in blamed {
-    invariant are_in_order(reliefs)
     invariant every each in reliefs { each.is_from(quiet, blamed[..at]) }
     invariant every each in blamed[..at] { is_relieved(each, quiet.levels, reliefs) }
 
     if not removed.disturbance.has_quiet_background { continue }
     lulls = quiet.lulls_without(removed.disturbance.span)
+
+    // A new lull reaches back only through quiet, so it can't start before an earlier one.
     prove every each in reliefs {
       every lull in lulls { each.lull.start <= lull.start }
     }
@@ -191,11 +192,6 @@ pub fn WhatIf.costs(self, windows: [Window], activities: Size) -> List<Cost> {
     if each.cause is :activity(only) { only < costs.size }
   }
 
-  proof count_same(
-    @blamed,
-    each => each.cause is :activity(_),
-    each => each.cause is :activity(only) and only < costs.size,
-  )
   costs
 }
 

@@ -11,15 +11,10 @@ pub proof fn restored_is_bounded(levels: [Level], rule: QuietRule, removed: [Bla
   calmed = calmed_slots(levels, rule.limit, removed)
   plain_quiet.more_slots_lose_no_time(actual, calmed, rule.shortest, levels.size)
   plain_quiet.time_is_at_most_the_count(calmed, rule.shortest, levels.size)
-  prove every end in 0..=levels.size {
-    calmed[..end].count(each => each) <= levels[..end].count(level => level != missing)
-  }
 }
 
 proof fn nothing_restores_nothing(levels: [Level], rule: QuietRule) {
   claim plain_restored(levels, rule, []) == 0
-
-  prove calmed_slots(levels, rule.limit, []) == quiet_slots(levels, rule.limit)
 }
 
 proof fn gains_are_in_order(what_if: WhatIf, fewer: [Blamed], more: [Blamed]) {
@@ -28,7 +23,6 @@ proof fn gains_are_in_order(what_if: WhatIf, fewer: [Blamed], more: [Blamed]) {
 
   (levels, rule) = (what_if.quiet.levels, what_if.quiet.rule)
   restored_is_bounded(levels, rule, fewer)
-  restored_is_bounded(levels, rule, more)
   plain_quiet.more_slots_lose_no_time(
     calmed_slots(levels, rule.limit, fewer),
     calmed_slots(levels, rule.limit, more),

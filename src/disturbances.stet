@@ -77,9 +77,7 @@ pub fn find(
 
   var start: Size = 0
   edge = rule.edge(background)
-  for at, lull in lulls {
-    invariant search.levels == levels and search.rule == rule
-    invariant start == if at == 0 { 0 } else { lulls[at - 1].end }
+  for lull in lulls {
     invariant search.has_reached(start) and has_searched(levels, rule.quiet_limit, start)
 
     search.add_bursts(Span { start, end: lull.start }, edge)
@@ -113,7 +111,6 @@ fn Search.add_bursts(edit self, spell: Span, edge: Level) {
   var at = spell.start
   while kernels.next_run(levels[..spell.end], at, Band { above: edge, up_to: max_level })
       is some(run) {
-    invariant @levels == levels and @rule == old @rule
     invariant at <= spell.end and @has_reached(at)
 
     at = run.end

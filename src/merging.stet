@@ -92,7 +92,7 @@ pub fn put_column(edit series: List<Level>, column: Column) {
   }
 
   for row, slot in column.slots {
-    invariant keeps_readings(old series, series) and column.explains(old series, series)
+    // An earlier row's reading stays in its slot, where a later one is compared with it.
     invariant column.is_in(series, row)
 
     if slot >= column.night_slots { continue }

@@ -107,7 +107,6 @@ pub fn Quiet.lulls_without(self, noise: Span) -> List<Span> {
     invariant at == noise.start or at == noise.end or @levels[at] == missing
     invariant every lull in found { lull.start < at and @is_lull_without(noise, lull) }
     invariant every slot in noise.start..at { @levels[slot] == missing or covers(found, slot) }
-    invariant start_in_order(found)
 
     found.push(Span {
       start: if run.start == noise.start { start } else { run.start },
@@ -149,8 +148,9 @@ pub fn Quiet.total_with(self, more: [Span]) -> Int {
 
   var total = 0, joined = Span { start: 0, end: 0 }, at: Size = 0, more_at: Size = 0
   while at < @stretches.size or more_at < more.size {
-    invariant at <= @stretches.size and more_at <= more.size and joined.end <= @levels.size
     invariant is_joined_up_to(@stretches, at, joined) and is_joined_up_to(more, more_at, joined)
+
+    // `joined` is the start of a run of quiet, and `total` has all that came before it.
     invariant not is_set(is_quiet, joined.start - 1)
     invariant every slot in joined.start..joined.end { is_set(is_quiet, slot) }
     invariant total == time_before(is_quiet, @rule.shortest, joined.start)
@@ -163,7 +163,6 @@ pub fn Quiet.total_with(self, more: [Span]) -> Int {
       (next, more_at) = (more[more_at], more_at + 1)
     }
 
-    prove every slot in next.start..next.end { is_set(is_quiet, slot) }
     if next.start <= joined.end {
       joined = Span { start: joined.start, end: max(joined.end, next.end) }
     } else {

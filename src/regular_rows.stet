@@ -114,11 +114,9 @@ inline fn read_level(word: u64) -> (Level, Size)? {
   values = (word ^ 0x30_2e_30_30_2c) & 0xff_ff_ff_ff_ff
   if ((values | (values + 0x06_00_06_06_00)) & 0xf0_ff_f0_f0_ff) == 0
       and not u8.wrap(word >> 40).is_digit() {
-    prove same_shape(word.le_bytes()[1..5], "00.0")
     proof level_with_two_digits(word.le_bytes()[1..5])
     prove (values >> 8) & 15 == digit(word.le_bytes()[1..5], 0)
     prove (values >> 16) & 15 == digit(word.le_bytes()[1..5], 1)
-    prove (values >> 32) & 15 == digit(word.le_bytes()[1..5], 3)
     return (
       i16(((values >> 8) & 15) * 1000 + ((values >> 16) & 15) * 100 + ((values >> 32) & 15) * 10),
       5,
@@ -129,7 +127,6 @@ inline fn read_level(word: u64) -> (Level, Size)? {
   if bytes[0] != ',' { return none }
   var at: Size = 1, hundredths = 0
   while at < 4 and bytes[at].is_digit() {
-    invariant 1 <= at <= 4 and every done in 1..at { bytes[done].is_digit() }
     invariant hundredths == value_of_digits(bytes[1..at], 10) * 100
 
     hundredths = hundredths * 10 + digit_value(bytes[at]) * 100

@@ -84,7 +84,6 @@ fn Batch.add_line(edit self, line: [u8], meters: Size) {
     }
 
     prove cells[column] == bare(line.parts(',')[column])
-    prove plain_level(line, column - 1) == level
     @levels.push(level)
   }
 }

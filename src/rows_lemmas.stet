@@ -19,7 +19,6 @@ proof fn rounding_is_tight(fraction: [u8]) {
   }
 
   if fraction.size > 1 { rounding_is_tight(fraction[..fraction.size - 1]) }
-  prove if fraction.size > 2 { pow10(fraction.size - 1) >= 100 }
 }
 
 proof fn rounding_keeps_sides(fraction: [u8]) {

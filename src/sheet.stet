@@ -189,11 +189,6 @@ fn Sheet.add_column(
     stencil.read_column(text, count, column, edit levels)
     spec was = series
     for row, level in levels {
-      invariant keeps_readings(was, series)
-      invariant every other, each in series {
-        slot <= other < slot + count or each == reading_at(was, other)
-      }
-
       invariant every at, each in levels {
         reading_at(series, slot + at)
           == if at < row and each != missing { each } else { reading_at(was, slot + at) }

@@ -119,7 +119,6 @@ fn find_cells(lowest: [u8], slack: [u8]) -> List<Cell>? {
   var cells = List<Cell>(), start: Size = lowest.find_or_end(',') + 1
   while start <= lowest.size {
     invariant start == field_start(lowest, cells.size + 1)
-    invariant every column, cell in cells { cell.is_field(lowest, slack, column + 1) }
 
     end = start + lowest[start..].find_or_end(',')
     cells.push(try Cell.of(lowest[start..end], slack[start..end], start))
@@ -191,8 +190,6 @@ pub simd fn Stencil.count_fitting(self, text: [u8], rows: Size) -> Size {
 
   simd512.enable()
   for row in 0..rows by block_rows {
-    invariant @fits_rows(text, row)
-
     block = text[row * @stride..]
     fitting = if @fits_block(block) { block_rows } else { @first_misfit(block) }
     proof block_adds_its_rows(self, text, row, fitting)
@@ -228,7 +225,6 @@ inline fn Stencil.fits_block(self, block: [u8]) -> Bool {
     }
 
     if masks.bitmask_x64(k => most[k] > slack[k]) != 0 { return false }
-    prove every k in 0..vector_bytes { most[k] <= slack[k] }
     at += vector_bytes
   }
 
@@ -255,12 +251,9 @@ inline fn Stencil.first_misfit(self, block: [u8]) -> Size {
       misfits = masks.bitmask_x64(k => bytes[k] -% lowest[k] > slack[k])
       if misfits != 0 {
         size = at + masks.first_set_bit(misfits)
-        proof pair_adds_its_rows(self, block, row, size)
         return row + Int(size >= @stride)
       }
     }
-
-    proof pair_adds_its_rows(self, block, row, @lowest.size)
   }
 
   block_rows
@@ -291,8 +284,6 @@ pub simd fn Stencil.count_in_step(
     invariant every k in 0..clock_rows {
       earliest[k] == (first_ms + (row + k) * step).floor_mod(1 << 32)
     }
-
-    invariant every done in 0..row { 0 <= @clock_ms(text, done) - (first_ms + done * step) < step }
 
     block = text[row * @stride + clock_at..][..@gathered_bytes(clock_rows)]
     var words = [u64(0); clock_rows], late_by = [u32(0); clock_rows]

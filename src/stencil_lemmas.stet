@@ -41,16 +41,9 @@ proof fn fields_are_parts(line: [u8], field: Int) {
   if field > 0 { fields_are_parts(line, field - 1) }
 }
 
-proof fn trimmed_alike(a: [u8], b: [u8]) {
-  require same_shape(a, b)
-  claim same_shape(a.trim(), b.trim())
-}
-
 proof fn bare_alike(a: [u8], b: [u8]) {
   require same_shape(a, b), a.size <= max_stride
   claim same_shape(bare(a), bare(b))
-
-  trimmed_alike(a, b)
 }
 
 proof fn number_is_at_first_digit(field: [u8], first: Int) {
@@ -67,7 +60,6 @@ proof fn level_with_two_digits(number: [u8]) {
     and level
       == digit(number, 0) * 1000 + digit(number, 1) * 100 + digit(number, 3) * 10 + digit(number, 4)
 
-  prove number.cut('.').0 == number[..2]
   prove value_of_digits(number[..2], 10) == digit(number, 0) * 10 + digit(number, 1)
 }
 
@@ -76,7 +68,6 @@ proof fn level_with_one_digit(number: [u8]) {
   claim parse_level(number) is some(level)
     and level == digit(number, 0) * 100 + digit(number, 2) * 10 + digit(number, 3)
 
-  prove number.cut('.').0 == number[..1]
   prove value_of_digits(number[..1], 10) == digit(number, 0)
 }
 
@@ -141,9 +132,7 @@ proof fn row_reads_plainly(stencil: Stencil, text: [u8], row_start: Size, column
   (lowest, slack) = (stencil.lowest[..stencil.stride - 1], stencil.slack[..stencil.stride - 1])
   line = text[row_start..row_start + stencil.stride - 1]
   (start, end) = (field_start(lowest, column + 1), field_start(lowest, column + 2) - 1)
-  prove stencil.cells[column].is_field(lowest, slack, column + 1)
   fields_start_alike(lowest, line, column + 1)
-  fields_start_alike(lowest, line, column + 2)
   fields_are_parts(line, column + 1)
   cell_reads_its_field(
     stencil.cells[column],
@@ -153,7 +142,6 @@ proof fn row_reads_plainly(stencil: Stencil, text: [u8], row_start: Size, column
     text,
     row_start,
   )
-  prove line[start..end] == text[row_start + start..row_start + end]
 }
 
 proof fn column_reads_plainly(stencil: Stencil, text: [u8], rows: Size, column: Size) {
@@ -164,7 +152,6 @@ proof fn column_reads_plainly(stencil: Stencil, text: [u8], rows: Size, column: 
         and level == stencil.cells[column].level(text, row * stencil.stride)
     }
   } by {
-    prove (row + 1) * stencil.stride + vector_bytes <= text.size
     row_reads_plainly(stencil, text, row * stencil.stride, column)
   }
 }
