@@ -64,19 +64,39 @@ Files whose nights are in order are cut into nights (src/plan.stet), and each co
 If any file is a pipe, has its nights out of order or has a mistake, the whole survey is loaded instead (src/survey.stet). That gives the same report, and takes 2 bytes for each interval of each meter's night.
 
 ## What's proved, and what's tested
-Proved, for any one meter's series of readings:
-- The count above each level equals a plain count, and the vector search for the peak finds the highest reading.
-- A quiet stretch is long enough, and holds no missing or loud reading. Stretches don't overlap, and never add up to more than the recorded time.
-- The runs of quiet that removing a disturbance would leave hold no missing reading. Joining those runs and adding them up is only tested.
-- A disturbance is shared exactly when it overlaps the time around two different activities, and is blamed on one exactly when it overlaps that one alone.
-- A night's counts of own, shared and unexplained disturbances add up to the number that were found.
+The proofs cover every input. They're about what the code gives when it returns, and don't rule out a crash.
 
-It's also proved that the ranking is in order of the quiet restored.
+**Reading levels.** Proved:
+- A level is taken to be above a limit exactly when the number, as it's written, is above it. A number over 200 dB is refused, and so is anything that isn't a number or a mark for a gap.
+- The plain parser passes over no line but a blank one, and no level that it can't understand.
+- In every row that the vector parser takes, it reads the levels that the plain parser would. The scalar fast path does so for each cell.
+- A repeated reading changes nothing, and one that contradicts another is refused. No reading is ever replaced, whether the survey is swept or loaded whole.
 
-Only tested:
-- Energy averages. The vector code is within 0.00005 dB of the exact formula at every possible level.
-- That every quiet stretch is found, the backgrounds, finding disturbances, the amount of quiet restored, the parser's scalar and vector fast paths, and taking a survey a night at a time. Each is compared with a plain version on generated input.
-- Reading files, placing readings and diary entries in a night, clock changes, adding up over nights, the comparison, and printing.
+Only tested: how the scalar fast path goes from cell to cell, that the fast paths take ordinary rows at all, and which night and slot a row belongs to. Of times, it's only proved that the vector parser's rows have minutes and seconds that keep in step.
+
+**One meter's night.** Proved, from its series of readings:
+- The number recorded and the count above each level equal a plain count. The vector search for the peak finds the highest reading.
+- Every quiet stretch is found. Each is long enough and holds no missing or loud reading, and their total is what counting one slot at a time gives (src/plain_quiet.stet).
+- Disturbances are in order and apart, and each begins and ends above the quiet level. The search for them skips only quiet readings.
+- The time around an activity is exactly what its diary entries cover, at that meter.
+- A disturbance is shared exactly when it's near two different activities. An activity's *Own* and *Shared* count the disturbances that are near it, and no others.
+- Every *Quiet restored* and *With shared* is what you'd gain by calming those disturbances and counting the whole night again. A missing reading is never quiet in that count. The gain is at least 0, and at most the recorded time that wasn't quiet.
+- The counts of own, shared and unexplained disturbances add up to the number found, and the activities' *Own* counts add up to the first of those.
+
+Only tested: the backgrounds, which noises are disturbances, and turning the diary's lines and `--margin` into entries.
+
+**Over all meters and nights.** Proved, from the nights' results:
+- The totals count each disturbance once, and as shared exactly when it's near two activities.
+- The ranking has each activity once, with the sum of its nightly figures. It's in order of *Quiet restored*, then *With shared*, then the diary.
+- The quiet restored stays within the same bounds.
+
+Only tested: that there's one result for each meter and night, the *Nights* column, the comparison, and printing.
+
+**Energy averages** are only tested. The vector code is within 0.00005 dB of the exact formula at every possible level, and is tried on a whole night too.
+
+Reading files, the options and clock changes are only tested as well. The main tests are these:
+- The printed ranking, totals, counts, quiet and averages, against a plain model of the report, on generated surveys (src/main.tests).
+- The backgrounds, finding disturbances, the parser's fast paths, and taking a survey a night at a time, each against a plain version on generated input.
 - The built program's averages, peaks, counts and quiet, against awk on four weeks of readings (test/weeks.sh), and its two ways of reading against each other (test/hospital.sh).
 
-The form and range of the input, and readings that contradict each other, are checked on every run.
+The form and range of the input, and readings that contradict each other, are checked on every run. So is any index or arithmetic that the compiler can't show to be safe.
