@@ -68,16 +68,16 @@ The proofs cover every input. They're about what the code gives when it returns,
 
 **Reading levels.** Proved:
 - A level is taken to be above a limit exactly when the number, as it's written, is above it. A number over 200 dB is refused, and so is anything that isn't a number or a mark for a gap.
-- The plain parser passes over no line but a blank one, and no level that it can't understand.
+- Given a line that isn't blank, the plain parser reads a level for every meter, or refuses the line.
 - In every row that the vector parser takes, it reads the levels that the plain parser would. The scalar fast path does so for each cell.
 - A repeated reading changes nothing, and one that contradicts another is refused. No reading is ever replaced, whether the survey is swept or loaded whole.
 
-Only tested: how the scalar fast path goes from cell to cell, that the fast paths take ordinary rows at all, and which night and slot a row belongs to. Of times, it's only proved that the vector parser's rows have minutes and seconds that keep in step.
+Only tested: that every line is parsed and every row is merged, how the scalar fast path goes from cell to cell, that the fast paths take ordinary rows at all, and which night and slot a row belongs to. Of times, it's only proved that the vector parser's rows have minutes and seconds that keep in step.
 
 **One meter's night.** Proved, from its series of readings:
 - The number recorded and the count above each level equal a plain count. The vector search for the peak finds the highest reading.
 - Every quiet stretch is found. Each is long enough and holds no missing or loud reading, and their total is what counting one slot at a time gives (src/plain_quiet.stet).
-- Disturbances are in order and apart, and each begins and ends above the quiet level. The search for them skips only quiet readings.
+- Disturbances are in order and apart, and each begins and ends above the quiet level. The lulls that the search skips hold only quiet readings.
 - The time around an activity is exactly what its diary entries cover, at that meter.
 - A disturbance is shared exactly when it's near two different activities. An activity's *Own* and *Shared* count the disturbances that are near it, and no others.
 - Every *Quiet restored* and *With shared* is what you'd gain by calming those disturbances and counting the whole night again. A missing reading is never quiet in that count. The gain is at least 0, and at most the recorded time that wasn't quiet.
