@@ -203,12 +203,12 @@ pub simd fn Stencil.count_fitting(self, text: [u8], rows: Size) -> Size {
 inline fn Stencil.fits_block(self, block: [u8]) -> Bool {
   claim if result { @fits_rows(block, block_rows) }
 
-  var at: Size = 0
-  while at < @lowest.size {
-    invariant at <= @lowest.size and at % vector_bytes == 0
-    invariant at == 0
-      or every pair in 0..block_rows / 2 { @fits_bytes(block, 2 * pair * @stride, at) }
+  for vector in 0..@lowest.size / vector_bytes {
+    invariant vector == 0 or every pair in 0..block_rows / 2 {
+      @fits_bytes(block, 2 * pair * @stride, vector * vector_bytes)
+    }
 
+    at = vector * vector_bytes
     (lowest, slack) = (@lowest[at..at + vector_bytes], @slack[at..at + vector_bytes])
     var most = [u8(0); vector_bytes], start = at
     for pair in 0..block_rows / 2 {
@@ -225,7 +225,6 @@ inline fn Stencil.fits_block(self, block: [u8]) -> Bool {
     }
 
     if masks.bitmask_x64(k => most[k] > slack[k]) != 0 { return false }
-    at += vector_bytes
   }
 
   prove every pairs in 0..=block_rows / 2 { @fits_rows(block, 2 * pairs) } by {
