@@ -15,8 +15,9 @@ fn search(levels: [Level], by: DisturbanceRule, scheduled: [Span]) -> List<Distu
   find(levels, loudness.measure(levels, []).1, lulls, by, scheduled)
 }
 
-fn found_in(runs: [(Int, Int)], scheduled: [Span] = []) -> List<(Int, Int)> {
-  search(series(runs), rule, scheduled).map(found => (found.span.start, found.span.end))
+fn found_in(runs: [(Int, Int)], scheduled: [Span] = [], block: SlotCount = 10) -> List<(Int, Int)> {
+  search(series(runs), DisturbanceRule { ..rule, block }, scheduled)
+    .map(found => (found.span.start, found.span.end))
 }
 
 test "a disturbance takes in all the noise around its peak" {
@@ -80,6 +81,16 @@ test "a fan is background, and a bang while it runs is a disturbance" {
       background: 4800,
     },
   ]
+}
+
+test "a fan that runs for most of the night doesn't hide a bang before it starts" {
+  expect found_in([(30, 20), (50, 3), (30, 20), (48, 500)]) == [(20, 23)]
+  expect found_in([(30, 20), (70, 3), (45, 2), (30, 20), (48, 500)]) == [(20, 25)]
+}
+
+test "a bang between two dips in a fan isn't its own background" {
+  expect found_in([(30, 80), (41, 59), (40, 1), (70, 2), (40, 1), (41, 40)], block: 20)
+    == [(140, 142)]
 }
 
 test "missing readings don't cut a fan into disturbances" {
