@@ -1,3 +1,4 @@
+import sim
 import ./helpers { series }
 import ./quiet
 
@@ -118,6 +119,19 @@ test "disturbances are in order, apart, and begin and end with noise" (runs: Lis
     expect found.background is some(background) and missing < background < found.peak
     earliest = found.span.end + 3
   }
+}
+
+// These tests plant a noise, so they know the answer without searching as the code does.
+test "a bang is found whole, whatever happens beyond the lulls around it" (far: [(u8, u8); 2]) {
+  (earlier, later) = (Int(far[0].1) * 10, Int(far[1].1) * 10)
+  steady = 30 + Sim.below(30)
+  dip = (sim.one_of([0, 40]), Sim.below(2))
+  tail = if steady <= 40 { 41 } else { steady + 7 }
+  peak = max(tail, steady + 7) + Sim.below(20)
+  before = [(Int(far[0].0) % 70, earlier), (30, 1), (steady, 90), dip]
+  after = [dip, (steady, 90), (30, 1), (Int(far[1].0) % 70, later)]
+  start = before.sum(run => run.1)
+  expect found_in(before + [(peak, 2), (tail, 1)] + after, block: 30).has((start, start + 3))
 }
 
 // The plain version sorts for every background, and walks a reading at a time.
