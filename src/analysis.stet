@@ -84,16 +84,11 @@ pub fn analyze_night(
     cost.is_right(levels, rules.quiet, result.found, result.windows, activity)
   }
 
-  (measured, background) = loudness.measure(levels, rules.limits)
+  measured = loudness.measure(levels, rules.limits)
   calm = quiet.measure(levels, rules.quiet)
   windows = schedule.windows(night, meter)
-  found = disturbances.find(
-    levels,
-    background,
-    calm.lulls,
-    rules.disturbance,
-    windows.map(window => window.span),
-  )
+  found =
+    disturbances.find(levels, calm.lulls, rules.disturbance, windows.map(window => window.span))
   blamed =
     found.map(disturbance => Blamed { disturbance, cause: blame.cause(disturbance.span, windows) })
   what_if = WhatIf(calm, blamed)

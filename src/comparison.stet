@@ -31,7 +31,7 @@ pub fn sections(report: Report, change: time.Date) -> Text {
 data Side { loudness: Loudness, slots: Int = 0, quiet: Int = 0, disturbances: Int = 0 }
 
 fn side(report: Report, results: [MeterNight], meter: Size) -> Side {
-  var pooled = Side { loudness: loudness.measure([], report.rules.limits).0 }
+  var pooled = Side { loudness: loudness.measure([], report.rules.limits) }
   for entry in results {
     if entry.meter != meter { continue }
     pooled.loudness.add(entry.loudness)

@@ -52,7 +52,6 @@ spec fn is_noise(span: Span, levels: [Level], quiet_limit: Level) -> Bool {
 // Lists a night's disturbances. `scheduled` is when the diary has something going on.
 pub fn find(
   levels: [Level],
-  background: Level,
   lulls: [Span],
   rule: DisturbanceRule,
   scheduled: [Span],
@@ -76,15 +75,14 @@ pub fn find(
   }
 
   var start: Size = 0
-  edge = rule.edge(background)
   for lull in lulls {
     invariant search.has_reached(start) and has_searched(levels, rule.quiet_limit, start)
 
-    search.add_bursts(Span { start, end: lull.start }, edge)
+    search.add_bursts(Span { start, end: lull.start }, rule.quiet_limit)
     start = lull.end
   }
 
-  search.add_bursts(Span { start, end: levels.size }, edge)
+  search.add_bursts(Span { start, end: levels.size }, rule.quiet_limit)
   search.found
 }
 
@@ -100,8 +98,8 @@ spec fn Search.has_reached(self, slot: Size) -> Bool {
   are_distinct(@found, @levels, @rule) and every each in @found { each.span.end <= slot }
 }
 
-// A spell of steady noise, such as a fan, is searched again with itself as the background. Each
-// such spell leaves out the quietest tenth of the one around it, so the recursion is shallow.
+// A spell of steady noise, such as a fan, is searched again with itself as the background. The
+// edge rises each time, past a tenth of the spell or past a block's background, so this ends.
 fn Search.add_bursts(edit self, spell: Span, edge: Level) {
   proved require @has_reached(spell.start), edge >= @rule.quiet_limit
   claim @has_reached(spell.end)
@@ -115,10 +113,15 @@ fn Search.add_bursts(edit self, spell: Span, edge: Level) {
 
     at = run.end
     noise = levels[run.start..run.end]
-
-    // The second test finds a piece of a steady spell that missing readings have cut short.
-    if @is_too_long(run) or not @is_background_at_most(run, edge) {
+    if @is_too_long(run) {
       @add_bursts(run, @rule.edge(loudness.background(noise, noise.size)))
+      continue
+    }
+
+    // This is a piece of steady noise that dips or gaps have cut short. It may be mostly a bang.
+    if not @is_background_at_most(run, edge) {
+      steady = @background_around(run)
+      @add_bursts(run, @rule.edge(steady))
       continue
     }
 

@@ -13,7 +13,7 @@ const rule = DisturbanceRule {
 
 fn search(levels: [Level], by: DisturbanceRule, scheduled: [Span]) -> List<Disturbance> {
   lulls = quiet.measure(levels, quiet.QuietRule { limit: by.quiet_limit, shortest: 1 }).lulls
-  find(levels, loudness.measure(levels, []).1, lulls, by, scheduled)
+  find(levels, lulls, by, scheduled)
 }
 
 fn found_in(runs: [(Int, Int)], scheduled: [Span] = [], block: SlotCount = 10) -> List<(Int, Int)> {
@@ -140,8 +140,13 @@ fn plain_background(levels: [Level]) -> Level? {
   try sorted.get(sorted.size.ceil_div(10) - 1)
 }
 
-fn plain_bursts(levels: [Level], by: DisturbanceRule, spell: Span, edit found: List<Disturbance>) {
-  edge = by.edge(plain_background(levels[spell.start..spell.end]) else missing)
+fn plain_bursts(
+  levels: [Level],
+  by: DisturbanceRule,
+  spell: Span,
+  edge: Level,
+  edit found: List<Disturbance>,
+) {
   var start = spell.start
   for end in spell.start..=spell.end {
     if end < spell.end and levels[end] > edge { continue }
@@ -151,8 +156,11 @@ fn plain_bursts(levels: [Level], by: DisturbanceRule, spell: Span, edit found: L
       around = levels[first..min((end.ceil_div(by.block) + 1) * by.block, levels.size)]
       background = around.chunks(by.block).filter_map(plain_background).min() else max_level
       peak = levels[start..end].max() else missing
-      if background > edge or span.size() > by.longest {
-        plain_bursts(levels, by, span, edit found)
+      if span.size() > by.longest {
+        steady = plain_background(levels[start..end]) else missing
+        plain_bursts(levels, by, span, by.edge(steady), edit found)
+      } else if background > edge {
+        plain_bursts(levels, by, span, by.edge(background), edit found)
       } else if peak - background > by.rise {
         has_quiet_background = background <= by.quiet_limit
         add_or_join(
@@ -178,7 +186,7 @@ test "disturbances match the plain version's" (runs: [(u8, u8); 30], rise: u8, b
   }
 
   var expected = List<Disturbance>()
-  plain_bursts(levels, by, Span { start: 0, end: levels.size }, edit expected)
+  plain_bursts(levels, by, Span { start: 0, end: levels.size }, by.quiet_limit, edit expected)
   expect search(levels, by, []) == expected
   expect search(levels, DisturbanceRule { ..by, is_listed: false }, [])
     == expected.map(each => Disturbance { ..each, background: none })

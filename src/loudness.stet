@@ -11,10 +11,9 @@ pub data Loudness {
   above: List<Int>,  // a count for each of the chosen levels
 }
 
-// Also returns the background.
-pub fn measure(levels: [Level], limits: [Level]) -> (Loudness, Level) {
-  claim result.0.recorded == levels.count(level => level != missing)
-  claim result.0.above == limits.map(limit => levels.count(level => level > limit))
+pub fn measure(levels: [Level], limits: [Level]) -> Loudness {
+  claim result.recorded == levels.count(level => level != missing)
+  claim result.above == limits.map(limit => levels.count(level => level > limit))
 
   // One pass counts what's recorded, and has room for the first few limits too.
   var chosen: [Level; tally_counts] = [missing; tally_counts]
@@ -23,7 +22,7 @@ pub fn measure(levels: [Level], limits: [Level]) -> (Loudness, Level) {
 
   recorded = found.above[0]
   steady = background(levels, recorded)
-  loudness = Loudness {
+  Loudness {
     recorded,
     energy: found.energy,
     background_energy: decibels.energy(steady) * F64(recorded),
@@ -33,8 +32,6 @@ pub fn measure(levels: [Level], limits: [Level]) -> (Loudness, Level) {
       at => found.above.get(at + 1) else kernels.count_above(levels, limits[at]),
     ),
   }
-
-  (loudness, steady)
 }
 
 // Pools another series with this one. Their energies are added, and never their averages.

@@ -1,7 +1,7 @@
 import sim
 
 fn average_text(levels: [Level]) -> Text? {
-  measure(levels, []).0.average().map(average => average.to_fixed(2))
+  measure(levels, []).average().map(average => average.to_fixed(2))
 }
 
 test "decibels are averaged as energy" {
@@ -16,14 +16,14 @@ test "missing readings don't lower the average or the background" {
 }
 
 test "each chosen level gets its own count" {
-  expect measure([3000, 4500, missing, 7000], [2999, 4500, 7000]).0.above == [3, 1, 0]
-  expect measure([3000, 4500, 7000], [7000, 6999, 0, 4499, 4500]).0.above == [0, 1, 3, 2, 1]
+  expect measure([3000, 4500, missing, 7000], [2999, 4500, 7000]).above == [3, 1, 0]
+  expect measure([3000, 4500, 7000], [7000, 6999, 0, 4499, 4500]).above == [0, 1, 3, 2, 1]
 }
 
 fn expect_plain_background(levels: [Level]) {
   sorted = levels.filter(level => level != missing).sorted()
   expected = if sorted.is_empty() { missing } else { sorted[sorted.size.ceil_div(10) - 1] }
-  expect measure(levels, []).1 == expected
+  expect background(levels, sorted.size) == expected
 }
 
 test "the background is a tenth of the way up the sorted readings" (levels: List<Level>) {
@@ -48,9 +48,9 @@ test "pooling two series is the same as measuring them end to end" (
   a: List<Level>,
   b: List<Level>,
 ) {
-  var pooled = measure(a, [4500]).0
-  pooled.add(measure(b, [4500]).0)
-  whole = measure(a + b, [4500]).0
+  var pooled = measure(a, [4500])
+  pooled.add(measure(b, [4500]))
+  whole = measure(a + b, [4500])
   expect (pooled.recorded, pooled.peak, pooled.above) == (whole.recorded, whole.peak, whole.above)
   expect (pooled.energy - whole.energy).abs() <= whole.energy * 1e-12
 }
@@ -60,5 +60,5 @@ test "a whole night's average is exact, even with one bang that outweighs the re
   var levels: List<Level> = List.filled(size, 3000)
   levels[each(0, 17, size - 1)] = 10_500
   exact = 10.0 * ((F64(size - 1) * 1e3 + F64(10).pow(10.5)) / F64(size)).log10()
-  expect measure(levels, []).0.average() is some(average) and (average - exact).abs() < 0.00005
+  expect measure(levels, []).average() is some(average) and (average - exact).abs() < 0.00005
 }
