@@ -287,14 +287,18 @@ test "each option moves its own threshold" with scenarios {
   })
 }
 
-// The disturbances in a file with a reading each second from 22:00.
-fn listed_by_second(runs: [(Int, Int)]) -> List<Text> {
+// A file with a reading each second from 22:00.
+fn by_second(runs: [(Int, Int)]) -> Text {
   var text = "time,Bay\n"
   for second, level in series(runs) {
     text += "2027-01-04 22:{(second / 60).zero_pad(2)}:{(second % 60).zero_pad(2)},{level / 100}\n"
   }
 
-  write_file("seconds", text)
+  text
+}
+
+fn listed_by_second(runs: [(Int, Int)]) -> List<Text> {
+  write_file("seconds", by_second(runs))
   result = run_command("seconds --to 22:10 --list")
   result.stdout.lines()
     .filter_map(line => line.cut_text("(not in the diary)").1)
@@ -308,6 +312,17 @@ test "bursts join across ten seconds, and their background is from the minutes a
       == ["0:00:12 70.0 30.0", "0:00:01 50.0 30.0"]
     expect listed_by_second([(25, 60), (30, 30), (35, 80), (70, 1), (35, 69), (25, 60)])
       == ["0:00:01 70.0 30.0"]
+  })
+}
+
+test "a cart isn't blamed for an hour of beeps because it passed as they began" with scenarios {
+  with_ward(() => {
+    beeps = [(50, 1), (30, 9)].repeat(360)
+    write_file("seconds", by_second(beeps))
+    write_file("diary", "start,end,activity\n2027-01-04 22:00,2027-01-04 22:01,Cart")
+    result = run_command("seconds --to 23:00 --diary diary")
+    ranked = result.stdout.lines().filter(line => line.contains("Cart"))
+    expect ranked.map(line => line.words().list().join(" ")) == ["1 Cart 1 1 0 0:10:00 0:10:00"]
   })
 }
 
