@@ -49,6 +49,14 @@ spec fn is_noise(span: Span, levels: [Level], quiet_limit: Level) -> Bool {
     and levels[span.end - 1] > quiet_limit
 }
 
+// What isn't brief is mostly in the diary, so an activity can't be blamed for hours that it only
+// touched.
+pub spec fn are_brief(found: [Disturbance], rule: DisturbanceRule, scheduled: [Span]) -> Bool {
+  every each in found {
+    each.span.size() <= max(rule.longest, 2 * each.span.slots_in(scheduled))
+  }
+}
+
 // Lists a night's disturbances. `scheduled` is when the diary has something going on.
 pub fn find(
   levels: [Level],
@@ -63,6 +71,7 @@ pub fn find(
   }
 
   claim are_distinct(result, levels, rule)
+  claim are_brief(result, rule, scheduled)
 
   // The lulls are skipped, but every reading that breaks the quiet is searched.
   claim has_searched(levels, rule.quiet_limit, levels.size)

@@ -32,16 +32,34 @@ pub spec fn are_apart(spans: [Span]) -> Bool {
 }
 
 // How many of this span's slots are in at least one of the others.
+pub spec fn Span.slots_in(self, others: [Span]) -> Int {
+  covered_slots(others, @end)[@start..].count(each => each)
+}
+
 pub fn Span.covered_by(self, others: [Span]) -> Int {
+  claim result == @slots_in(others)
+
+  spec slots = covered_slots(others, @end)
+  sorted = others.sorted_by(each => each.start)
   var covered = 0, at = @start
-  for other in others.sorted_by(each => each.start) {
+  for done, other in sorted {
+    invariant @start <= at <= @end and covered == slots[@start..at].count(each => each)
+    invariant every each in sorted[..done] {
+      every slot in at..@end { not each.has(slot) }
+    }
+
     start = max(other.start, at)
     end = min(other.end, @end)
     if start < end {
+      prove every slot in at..start { not slots[slot] }
+      prove every slot in start..end { slots[slot] }
+      prove slots[at..start].count(each => each) == 0
+      prove slots[start..end].count(each => each) == end - start
       covered += end - start
       at = end
     }
   }
 
+  prove every slot in at..@end { not slots[slot] }
   covered
 }
