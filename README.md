@@ -77,7 +77,7 @@ Only tested: that every line is parsed and every row is merged, how the scalar f
 **One meter's night.** Proved, from its series of readings:
 - The number recorded and the count above each level equal a plain count. The vector search for the peak finds the highest reading.
 - Every quiet stretch is found. Each is long enough and holds no missing or loud reading, and their total is what counting one slot at a time gives (src/plain_quiet.stet).
-- Disturbances are in order and apart, and each begins and ends above the quiet level. The lulls that the search skips hold only quiet readings.
+- Disturbances are in order and don't overlap. Each begins and ends above the quiet level, and is either brief or at least half in the time around activities. The lulls that the search skips hold only quiet readings.
 - The time around an activity is exactly what its diary entries cover, at that meter.
 - A disturbance is shared exactly when it's near two different activities. An activity's *Own* and *Shared* count the disturbances that are near it, and no others.
 - Every *Quiet restored* and *With shared* is what you'd gain by calming those disturbances and counting the whole night again. A missing reading is never quiet in that count. The gain is at least 0, and at most the recorded time that wasn't quiet.

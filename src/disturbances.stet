@@ -34,13 +34,18 @@ type Search {
   found: List<Disturbance> = [],
 }
 
-// Each disturbance begins and ends with a reading that breaks the quiet. They're in order, with
-// more than a pause between any two, so no noise is in two of them.
+// Each disturbance begins and ends with a reading that breaks the quiet. They're in order, and no
+// noise is in two of them. Two that are only a pause apart wouldn't be brief together.
 pub spec fn are_distinct(found: [Disturbance], levels: [Level], rule: DisturbanceRule) -> Bool {
   (every each in found { is_noise(each.span, levels, rule.quiet_limit) })
     and every j in 0..found.size {
-      every i in 0..j { found[i].span.end + rule.pause < found[j].span.start }
+      every i in 0..j { are_separate(found[i].span, found[j].span, rule) }
     }
+}
+
+spec fn are_separate(first: Span, second: Span, rule: DisturbanceRule) -> Bool {
+  first.end <= second.start
+    and (second.start - first.end > rule.pause or second.end - first.start > rule.longest)
 }
 
 spec fn is_noise(span: Span, levels: [Level], quiet_limit: Level) -> Bool {
@@ -104,7 +109,9 @@ spec fn has_searched(levels: [Level], quiet_limit: Level, end: Int) -> Bool {
 }
 
 spec fn Search.has_reached(self, slot: Size) -> Bool {
-  are_distinct(@found, @levels, @rule) and every each in @found { each.span.end <= slot }
+  are_distinct(@found, @levels, @rule)
+    and are_brief(@found, @rule, @scheduled)
+    and every each in @found { each.span.end <= slot }
 }
 
 // A spell of steady noise, such as a fan, is searched again with itself as the background. The
@@ -112,7 +119,7 @@ spec fn Search.has_reached(self, slot: Size) -> Bool {
 fn Search.add_bursts(edit self, spell: Span, edge: Level) {
   proved require @has_reached(spell.start), edge >= @rule.quiet_limit
   claim @has_reached(spell.end)
-  claim @levels == old @levels and @rule == old @rule
+  claim @levels == old @levels and @rule == old @rule and @scheduled == old @scheduled
 
   levels = @levels
   var at = spell.start
@@ -143,7 +150,7 @@ fn Search.add_bursts(edit self, spell: Span, edge: Level) {
         background: if @rule.is_listed { @background_around(run) } else { none },
       }
 
-      add_or_join(edit @found, burst, @rule.pause)
+      @add_or_join(burst)
     }
   }
 }
@@ -198,15 +205,24 @@ fn Search.background_around(edit self, run: Span) -> Level {
   low
 }
 
-fn add_or_join(edit found: List<Disturbance>, burst: Disturbance, pause: Size) {
-  if found.last() is some(last) and burst.span.start - last.span.end <= pause {
-    found[found.size - 1] = Disturbance {
-      span: Span { start: last.span.start, end: burst.span.end },
-      peak: max(last.peak, burst.peak),
-      has_quiet_background: last.has_quiet_background and burst.has_quiet_background,
-      background: last.background.map(level => max(level, burst.background else level)),
+// Bursts that go on and on, as snoring does, make one brief disturbance after another.
+fn Search.add_or_join(edit self, burst: Disturbance) {
+  if @found.last() is some(last) and burst.span.start - last.span.end <= @rule.pause {
+    joined = last.joined_with(burst)
+    if not @is_too_long(joined.span) {
+      @found[@found.size - 1] = joined
+      return
     }
-  } else {
-    found.push(burst)
+  }
+
+  @found.push(burst)
+}
+
+fn Disturbance.joined_with(self, later: Disturbance) -> Disturbance {
+  Disturbance {
+    span: Span { start: @span.start, end: later.span.end },
+    peak: max(@peak, later.peak),
+    has_quiet_background: @has_quiet_background and later.has_quiet_background,
+    background: @background.map(level => max(level, later.background else level)),
   }
 }

@@ -50,21 +50,26 @@ test "joined bursts have the louder of their backgrounds" {
   var found = List<Disturbance>()
   for at, background in each<[Level; 2]>([3000, 4800], [4800, 3000]) {
     span = Span { start: 2 * at, end: 2 * at + 1 }
-    add_or_join(
-      edit found,
-      Disturbance { span, peak: 7000, has_quiet_background: background <= 4000, background },
-      1,
-    )
+    found.push(Disturbance {
+      span,
+      peak: 7000,
+      has_quiet_background: background <= 4000,
+      background,
+    })
   }
 
-  expect found == [
-    Disturbance {
-      span: Span { start: 0, end: 3 },
-      peak: 7000,
-      has_quiet_background: false,
-      background: 4800,
-    },
-  ]
+  expect found[0].joined_with(found[1]) == Disturbance {
+    span: Span { start: 0, end: 3 },
+    peak: 7000,
+    has_quiet_background: false,
+    background: 4800,
+  }
+}
+
+test "bursts are only joined while they're brief, or half in the diary" {
+  beeps = [(60, 1), (33, 1)].repeat(60)
+  expect found_in(beeps) == [(0, 49), (50, 99), (100, 119)]
+  expect found_in(beeps, [Span { start: 0, end: 60 }]) == [(0, 119)]
 }
 
 test "a background at the quiet limit is quiet" {
@@ -111,13 +116,17 @@ test "long noise is a disturbance if the diary covers half of it" {
 
 test "disturbances are in order, apart, and begin and end with noise" (runs: List<(u8, u8)>) {
   levels = series(runs.map(((level, size)) => (Int(level) % 201, Int(size) % 70)))
-  var earliest = 0
+  var previous: Span? = none
   for found in search(levels, rule, []) {
-    expect found.span.start >= earliest
+    if previous is some(last) {
+      is_brief_together = found.span.end - last.start <= rule.longest
+      expect found.span.start > last.end + if is_brief_together { rule.pause } else { 0 }
+    }
+
     expect levels[found.span.start] > 4000 and levels[found.span.end - 1] > 4000
     expect levels[found.span.start..found.span.end].max() == found.peak
     expect found.background is some(background) and missing < background < found.peak
-    earliest = found.span.end + 3
+    previous = found.span
   }
 }
 
@@ -163,11 +172,14 @@ fn plain_bursts(
         plain_bursts(levels, by, span, by.edge(background), edit found)
       } else if peak - background > by.rise {
         has_quiet_background = background <= by.quiet_limit
-        add_or_join(
-          edit found,
-          Disturbance { span, peak, has_quiet_background, background },
-          by.pause,
-        )
+        burst = Disturbance { span, peak, has_quiet_background, background }
+        if found.last() is some(last)
+            and start - last.span.end <= by.pause
+            and end - last.span.start <= by.longest {
+          found[found.size - 1] = last.joined_with(burst)
+        } else {
+          found.push(burst)
+        }
       }
     }
 
