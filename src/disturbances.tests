@@ -104,6 +104,15 @@ test "missing readings don't cut a fan into disturbances" {
     == [(170, 171)]
 }
 
+test "a dropped reading doesn't make the start of a fan a disturbance" {
+  expect found_in([(33, 100), (48, 45), (0, 1), (48, 200), (33, 100)]) == []
+}
+
+test "dropped readings don't make the middle of a scheduled noise background" {
+  polisher = [(33, 100), (60, 25), (0, 1), (60, 98), (0, 1), (60, 25), (33, 100)]
+  expect found_in(polisher, [Span { start: 100, end: 250 }]) == [(100, 250)]
+}
+
 test "a fan that hovers at the quiet limit isn't a disturbance" {
   expect found_in([(30, 100), (39, 40), (41, 1), (39, 40), (30, 100)]) == []
 }
