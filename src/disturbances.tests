@@ -152,6 +152,25 @@ test "a bang is found whole, whatever happens beyond the lulls around it" (far: 
   expect found_in(before + [(peak, 2), (tail, 1)] + after, block: 30).has((start, start + 3))
 }
 
+test "brief gaps in a noise don't change whether it's a disturbance" (is_scheduled: Bool) {
+  var runs: List<(Int, Int)> = [(33, 100), (60, 1 + Sim.below(40))]
+  for _ in 0..Sim.below(5) {
+    runs.extend([(0, sim.one_of([1, 2, 3, 20, 50])), (60, 1 + Sim.below(40))])
+  }
+
+  noise = Span { start: 100, end: series(runs).size }
+  levels = series(runs + [(33, 100)])
+  found = search(levels, rule, if is_scheduled { [noise] } else { [] })
+  is_disturbance = is_scheduled or noise.size() <= rule.longest
+  for slot, level in levels {
+    if level == missing { continue }
+    is_found = found.any(each => each.span.start <= slot < each.span.end)
+    expect is_found == (is_disturbance and level == 6000)
+  }
+
+  expect found.all(each => each.has_quiet_background)
+}
+
 // The plain version sorts for every background, and walks a reading at a time.
 fn plain_background(levels: [Level]) -> Level? {
   sorted = levels.filter(level => level != missing).sorted()
