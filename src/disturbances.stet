@@ -123,36 +123,71 @@ fn Search.add_bursts(edit self, spell: Span, edge: Level) {
 
   levels = @levels
   var at = spell.start
-  while kernels.next_run(levels[..spell.end], at, Band { above: edge, up_to: max_level })
-      is some(run) {
+  while next_noise(levels[..spell.end], at, edge, @rule.longest) is some(noise) {
     invariant at <= spell.end and @has_reached(at)
 
-    at = run.end
-    noise = levels[run.start..run.end]
-    if @is_too_long(run) {
-      @add_bursts(run, @rule.edge(loudness.background(noise, noise.size)))
-      continue
+    at = noise.end
+    if @is_too_long(noise) {
+      @add_bursts(noise, @edge_over(noise))
+    } else if not @is_background_at_most(noise, edge) {
+      // This is a piece of steady noise that dips have cut short. It may be mostly a bang.
+      steady = @background_around(noise)
+      @add_bursts(noise, @rule.edge(steady))
+    } else {
+      @add_pieces(noise, edge)
     }
+  }
+}
 
-    // This is a piece of steady noise that dips or gaps have cut short. It may be mostly a bang.
-    if not @is_background_at_most(run, edge) {
-      steady = @background_around(run)
-      @add_bursts(run, @rule.edge(steady))
-      continue
-    }
+// A gap that's longer than a pause cuts a noise into pieces. Each has the background of the whole,
+// since there may be nothing but the noise itself beside it.
+fn Search.add_pieces(edit self, noise: Span, edge: Level) {
+  proved require @has_reached(noise.start), edge >= @rule.quiet_limit
+  claim @has_reached(noise.end)
+  claim @levels == old @levels and @rule == old @rule and @scheduled == old @scheduled
 
-    peak = kernels.peak(noise)
-    if @is_background_at_most(run, peak - @rule.rise - 1) {
+  levels = @levels
+  var at = noise.start
+  while next_noise(levels[..noise.end], at, edge, @rule.pause) is some(piece) {
+    invariant at <= noise.end and @has_reached(at)
+
+    at = piece.end
+    peak = kernels.peak(levels[piece.start..piece.end])
+    if @is_too_long(piece) {
+      @add_bursts(piece, @edge_over(piece))
+    } else if @is_background_at_most(noise, peak - @rule.rise - 1) {
       burst = Disturbance {
-        span: run,
+        span: piece,
         peak,
-        has_quiet_background: @is_background_at_most(run, @rule.quiet_limit),
-        background: if @rule.is_listed { @background_around(run) } else { none },
+        has_quiet_background: @is_background_at_most(noise, @rule.quiet_limit),
+        background: if @rule.is_listed { @background_around(noise) } else { none },
       }
 
       @add_or_join(burst)
     }
   }
+}
+
+// The first run above the edge that starts at `from` or later. It goes on through as many as
+// `longest_gap` missing readings in a row.
+fn next_noise(levels: [Level], from: Size, edge: Level, longest_gap: Size) -> Span? {
+  claim if result is some(noise) { from <= noise.start and is_noise(noise, levels, edge) }
+
+  loud = Band { above: edge, up_to: max_level }
+  var noise = try kernels.next_run(levels, from, loud)
+  while levels.get(noise.end) == missing
+      and kernels.next_run(levels, noise.end, loud) is some(more) {
+    between = levels[noise.end..more.start]
+    if between.size > longest_gap or kernels.peak(between) != missing { break }
+    noise = Span { start: noise.start, end: more.end }
+  }
+
+  noise
+}
+
+fn Search.edge_over(self, steady: Span) -> Level {
+  levels = @levels[steady.start..steady.end]
+  @rule.edge(loudness.background(levels, kernels.count_above(levels, missing)))
 }
 
 // A burst lasts while the level is above this. Over a quiet background it takes in all the noise

@@ -177,6 +177,24 @@ fn plain_background(levels: [Level]) -> Level? {
   try sorted.get(sorted.size.ceil_div(10) - 1)
 }
 
+fn plain_noises(levels: [Level], spell: Span, edge: Level, longest_gap: Size) -> List<Span> {
+  var noises = List<Span>(), was_loud = false
+  for slot in spell.start..spell.end {
+    if levels[slot] == missing { continue }
+    if levels[slot] > edge {
+      if was_loud and noises.last() is some(last) and slot - last.end <= longest_gap {
+        noises[noises.size - 1] = Span { start: last.start, end: slot + 1 }
+      } else {
+        noises.push(Span { start: slot, end: slot + 1 })
+      }
+    }
+
+    was_loud = levels[slot] > edge
+  }
+
+  noises
+}
+
 fn plain_bursts(
   levels: [Level],
   by: DisturbanceRule,
@@ -184,34 +202,33 @@ fn plain_bursts(
   edge: Level,
   edit found: List<Disturbance>,
 ) {
-  var start = spell.start
-  for end in spell.start..=spell.end {
-    if end < spell.end and levels[end] > edge { continue }
-    if start < end {
-      span = Span { start, end }
-      first = max(start / by.block - 1, 0) * by.block
-      around = levels[first..min((end.ceil_div(by.block) + 1) * by.block, levels.size)]
-      background = around.chunks(by.block).filter_map(plain_background).min() else max_level
-      peak = levels[start..end].max() else missing
-      if span.size() > by.longest {
-        steady = plain_background(levels[start..end]) else missing
-        plain_bursts(levels, by, span, by.edge(steady), edit found)
-      } else if background > edge {
-        plain_bursts(levels, by, span, by.edge(background), edit found)
-      } else if peak - background > by.rise {
+  for noise in plain_noises(levels, spell, edge, by.longest) {
+    first = max(noise.start / by.block - 1, 0) * by.block
+    around = levels[first..min((noise.end.ceil_div(by.block) + 1) * by.block, levels.size)]
+    background = around.chunks(by.block).filter_map(plain_background).min() else max_level
+    if noise.size() > by.longest {
+      steady = plain_background(levels[noise.start..noise.end]) else missing
+      plain_bursts(levels, by, noise, by.edge(steady), edit found)
+    } else if background > edge {
+      plain_bursts(levels, by, noise, by.edge(background), edit found)
+    } else {
+      for span in plain_noises(levels, noise, edge, by.pause) {
+        peak = levels[span.start..span.end].max() else missing
+        if peak - background <= by.rise { continue }
         has_quiet_background = background <= by.quiet_limit
-        burst = Disturbance { span, peak, has_quiet_background, background }
-        if found.last() is some(last)
-            and start - last.span.end <= by.pause
-            and end - last.span.start <= by.longest {
-          found[found.size - 1] = last.joined_with(burst)
-        } else {
-          found.push(burst)
-        }
+        plain_add(Disturbance { span, peak, has_quiet_background, background }, by, edit found)
       }
     }
+  }
+}
 
-    start = end + 1
+fn plain_add(burst: Disturbance, by: DisturbanceRule, edit found: List<Disturbance>) {
+  if found.last() is some(last)
+      and burst.span.start - last.span.end <= by.pause
+      and burst.span.end - last.span.start <= by.longest {
+    found[found.size - 1] = last.joined_with(burst)
+  } else {
+    found.push(burst)
   }
 }
 
