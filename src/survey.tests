@@ -1,3 +1,4 @@
+import time
 import ./helpers { date, london }
 
 // Each file is a meter's name and its rows. Every row is a batch, as if the file were very long.
@@ -62,4 +63,35 @@ test "both passes through the repeated hour are kept" {
 
   expect readings(load([("A", text)]), "2027-10-30")
     == [(180, 3100), (239, 3200), (240, 3300), (299, 3400)]
+}
+
+// Nights in London between two times, which are given in minutes after midnight.
+fn nights_between(from: Int, to: Int, interval: Int) -> Calendar {
+  Calendar {
+    ..london(),
+    night_start: time.time_of_day(Moment.from_ms(from * 60_000)),
+    night_end: time.time_of_day(Moment.from_ms(to * 60_000)),
+    interval_ms: interval * 60_000,
+  }
+}
+
+// Each night's readings, in whole decibels.
+fn counted(ward_calendar: Calendar, text: Str) -> List<List<Int>> {
+  var loader = Loader(Survey(ward_calendar), ["A"])
+  loader.add(rows.parse(text, 1))
+  loaded = loader.finish()
+  loaded.sorted_nights().map(night => {
+    loaded.levels(night, 0).filter(level => level != missing).map(level => Int(level) / 100)
+  })
+}
+
+test "a night that begins or ends at a skipped time does so as the clocks change" {
+  text = "2027-03-28 00:59,31\n2027-03-28 02:00,90\n2027-03-28 02:30,32"
+  expect counted(nights_between(90, 7 * 60, 1), text) == [[90, 32]]
+  expect counted(nights_between(22 * 60, 90, 1), text) == [[31]]
+}
+
+test "an interval that a clock change cuts short is still part of the night" {
+  text = "2027-03-28 05:45,31\n2027-03-28 06:30,90"
+  expect counted(nights_between(22 * 60, 7 * 60, 45), text) == [[31, 90]]
 }
