@@ -1,5 +1,5 @@
 import time
-import ./helpers { date, london }
+import ./helpers { date, london, stamp }
 
 // Each file is a meter's name and its rows. Every row is a batch, as if the file were very long.
 fn load(files: [(Text, Text)]) -> Survey {
@@ -94,4 +94,43 @@ test "a night that begins or ends at a skipped time does so as the clocks change
 test "an interval that a clock change cuts short is still part of the night" {
   text = "2027-03-28 05:45,31\n2027-03-28 06:30,90"
   expect counted(nights_between(22 * 60, 7 * 60, 45), text) == [[31, 90]]
+}
+
+// Watches London's clock until it shows this many minutes past the day's midnight, or more.
+fn first_showing(day: Str, minutes: Int) -> Int {
+  wall = stamp("{day} 00:00").ms + minutes * 60_000
+  var instant = wall - 2 * 3_600_000
+  loop {
+    clock = london().clock(instant)
+    if clock.date.at(clock.time).ms() >= wall { return instant }
+    instant += 15 * 60_000
+  }
+}
+
+test "a night has the readings from its start up to its end, by the ward's clock" {
+  day = each("2027-03-28", "2027-10-31")
+  (from, interval) = (each(-120, 45, 60, 75, 105, 120), each(15, 45, 90))
+  to = from + interval * each(1, 2, 5, 14)
+  (start, end) = (first_showing(day, from), first_showing(day, to))
+  var text = "", expected = List<Int>()
+  for step in 0..22 {
+    instant = start + (step - 1) * interval * 60_000
+    if instant > end + 3 * 3_600_000 { break }
+    text += "{Moment.from_ms(instant)},{30 + step}\n"
+    if start <= instant < end { expected.push(30 + step) }
+  }
+
+  expect counted(nights_between(from, to, interval), text).flat_map(night => night) == expected
+}
+
+test "nights that last all day have every reading, whatever the order" {
+  start = stamp(each("2027-03-28 12:00Z", "2027-10-31 12:00Z")).ms + each(0..6) * 900_000
+  interval = each(15, 45, 90)
+  all_day = nights_between(22 * 60, 22 * 60, interval)
+  for step in 0..16 {
+    lines = [step, step + 2].map(at => "{Moment.from_ms(start + at * interval * 60_000)},{30 + at}")
+    nights = counted(all_day, lines.join("\n"))
+    expect nights.flat_map(night => night) == [30 + step, 32 + step]
+    expect counted(all_day, lines.reversed().join("\n")) == nights
+  }
 }
