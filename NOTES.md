@@ -22,6 +22,7 @@ SPEC.md is a brief, so these were decided without the committee.
 - Names of meters and activities match whatever their case.
 - A night is reported, for every meter, if any file has a row in it. Other nights are only counted in a note.
 - In the hour that the clocks repeat, a reading with no offset is in the first pass until its file's times go back. A diary time in that hour needs an offset. A time that the clocks skipped is refused.
+- A night begins and ends when the ward's clock first shows `--from` or `--to`, or jumps past it. If a clock change cuts its last interval short, that still counts as a whole one.
 - Bursts of noise that are at most 10 seconds apart are one disturbance, which has the loudest of their backgrounds. A new one begins where it would grow past `--brief` with less than half of it in the diary.
 - A gap of up to `--brief`, with noise at both ends, doesn't break that noise when it's judged to be brief or steady. The gap itself is never quiet.
 - The background around a disturbance is the lowest L90 of the minutes that it touches, and of the minute on each side.

@@ -82,13 +82,15 @@ pub fn Calendar.night(self, date: time.Date) -> Night {
   start = @boundary(date, @night_start)
   end = @boundary(if @night_end > @night_start { date } else { days_after(date, 1) }, @night_end)
 
-  // The clocks can skip the whole of a very short night.
-  Night { date, start, slots: max(end - start, 0) / @interval_ms, interval_ms: @interval_ms }
+  // A clock change can cut the last interval short, or skip the whole of a very short night.
+  Night { date, start, slots: (end - start).ceil_div(@interval_ms), interval_ms: @interval_ms }
 }
 
+// The first instant at which the ward's clock shows this time, or a later one.
 fn Calendar.boundary(self, date: time.Date, clock: time.TimeOfDay) -> Int {
   match @look_up(date.at(clock)) {
-    :unique(moment) | :ambiguous(moment, _) | :skipped(_, moment) => moment.ms()
+    :unique(moment) | :ambiguous(moment, _) => moment.ms()
+    :skipped(earlier, _) => @zone?.next_change(earlier)?.ms() else panic("the clocks have changed")
   }
 }
 

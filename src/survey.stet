@@ -77,9 +77,10 @@ pub fn Loader.add(edit self, batch: Batch) {
   var first: Size = 0, slots = List<Size>()
   while first < middles.size {
     night = @survey.calendar.latest_night(middles[first])
-    morning = night.instant(night.slots)
+    evening = @survey.calendar.night_after(night).start
+    morning = min(night.instant(night.slots), evening)
     if middles[first] >= morning {
-      first += count_leading(middles[first..], morning, @survey.calendar.night_after(night).start)
+      first += count_leading(middles[first..], morning, evening)
       continue
     }
 

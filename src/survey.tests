@@ -115,7 +115,7 @@ test "a night has the readings from its start up to its end, by the ward's clock
   var text = "", expected = List<Int>()
   for step in 0..22 {
     instant = start + (step - 1) * interval * 60_000
-    if instant > end + 3 * 3_600_000 { break }
+    if instant >= end + 2 * 3_600_000 { break }  // Any later could be in the next night.
     text += "{Moment.from_ms(instant)},{30 + step}\n"
     if start <= instant < end { expected.push(30 + step) }
   }
