@@ -230,6 +230,18 @@ test "several nights are averaged as energy, weighted by their readings" with sc
   })
 }
 
+test "a meter that stops at the change doesn't make an activity look quieter" with scenarios {
+  with_ward(() => {
+    write_file("diary", ward_diary)
+    for day in ["04", "05"] {
+      write_file("desk{day}", readings("2027-01-{day}", [(30, 120)]).replace("Bay", "Desk"))
+    }
+
+    expect section("monday desk04 desk05 --diary diary --change 2027-01-05", "Quiet lost")[2]
+      == "Cart 0.0 0.0 0.0"
+  })
+}
+
 test "a change needs nights on both sides" with scenarios {
   with_ward(() => {
     for change in ["2027-01-04", "2027-01-06"] {
