@@ -473,3 +473,25 @@ test "the report matches a plain model, swept or loaded whole" (is_in_order: Boo
     }
   })
 }
+
+test "if every night is alike, no activity changes, whichever nights the meters miss"
+    with scenarios {
+  routine = List.filled_by(6, at => ModelEntry { ..any_entry(at % 3), night: 0 })
+  entries = [0, 1, 2].flat_map(night => routine.map(entry => ModelEntry { ..entry, night }))
+  usual = List.filled_by(2, meter => any_night(0, meter, routine))
+  nights = List.filled_by(6, at => {
+    is_on = at == 0 or at == 4 or Sim.below(2) == 0  // The first meter has a night on each side.
+    heard = usual[at % 2]
+    ModelNight {
+      ..heard,
+      night: at / 2,
+      levels: if is_on { heard.levels } else { List.filled(60, 0) },
+    }
+  })
+
+  with_ward(() => {
+    write_model(nights, entries, [0, 1, 2])
+    compared = section("levels --diary diary --change 2027-01-06", "Quiet lost")[2..]
+    expect compared.map(line => line.words().list()[3]) == ["0.0", "0.0", "0.0"]
+  })
+}
