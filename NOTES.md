@@ -30,4 +30,5 @@ SPEC.md is a brief, so these were decided without the committee.
 - Diary entries for a meter that's in no file are left out, with a note.
 - Activities that still tie are ranked in the diary's order.
 - The night that begins on the `--change` date is the first one after the change. There has to be a night on each side.
+- When activities are compared, a meter is weighted on both sides by the shorter of its two recorded times. So one with no readings on one side is left out.
 - The nightly *Recorded* share rounds down, so 100% means that nothing is missing. The comparison's figures round to the nearest tenth, and lengths round down to a second.

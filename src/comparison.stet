@@ -19,40 +19,52 @@ pub fn has_both_sides(results: [MeterNight], change: time.Date) -> Bool {
 pub fn sections(report: Report, change: time.Date) -> Text {
   split = count_before(report.results, change)
   (before, after) = (report.results[..split], report.results[split..])
-  text = meters_section(report, change, before, after)
+  meters = report.ward.meters.size
+  by_meter =
+    List.filled_by(meters, meter => (side(report, before, meter), side(report, after, meter)))
+  nights =
+    "{(before.size / meters).with_noun("night", "nights")} before, {after.size / meters} after"
+  title = "The change on {change} ({nights}; rates are over the recorded time)"
+  text = meters_section(report, title, by_meter)
   if report.schedule.activities.is_empty() {
     text
   } else {
-    text + activities_section(report, before, after)
+    text + activities_section(report, by_meter)
   }
 }
 
 // One meter's nights on one side of the change.
-data Side { loudness: Loudness, slots: Int = 0, quiet: Int = 0, disturbances: Int = 0 }
+data Side {
+  loudness: Loudness,
+  slots: Int = 0,
+  quiet: Int = 0,
+  disturbances: Int = 0,
+  lost: List<Int>,  // the quiet lost to each activity's own disturbances
+}
 
 fn side(report: Report, results: [MeterNight], meter: Size) -> Side {
-  var pooled = Side { loudness: loudness.measure([], report.rules.limits) }
+  var pooled = Side {
+    loudness: loudness.measure([], report.rules.limits),
+    lost: List.filled(report.schedule.activities.size, 0),
+  }
+
   for entry in results {
     if entry.meter != meter { continue }
     pooled.loudness.add(entry.loudness)
     pooled.slots += entry.night.slots
     pooled.quiet += entry.quiet
     pooled.disturbances += entry.disturbance_count()
+    for activity, cost in entry.costs { pooled.lost[activity] += cost.restored }
   }
 
   pooled
 }
 
-fn meters_section(
-  report: Report,
-  change: time.Date,
-  before: [MeterNight],
-  after: [MeterNight],
-) -> Text {
+fn meters_section(report: Report, title: Str, by_meter: [(Side, Side)]) -> Text {
   slots_per_hour = 3_600_000.0 / F64(report.ward.calendar.interval_ms)
   var rows: List<List<Text>> = [["Meter", "Measure", "Before", "After", "Change"]]
   for meter, name in report.ward.meters {
-    sides = (side(report, before, meter), side(report, after, meter))
+    sides = by_meter[meter]
     rows.push(row(name, "Recorded (%)", sides, each => rate(each.loudness.recorded, each.slots)))
     rows.push(row(name, "Average (dB)", sides, each => each.loudness.average()))
     rows.push(row(name, "Background (dB)", sides, each => each.loudness.background()))
@@ -68,10 +80,7 @@ fn meters_section(
     }
   }
 
-  meters = report.ward.meters.size
-  nights =
-    "{(before.size / meters).with_noun("night", "nights")} before, {after.size / meters} after"
-  section("The change on {change} ({nights}; rates are over the recorded time)", 2, rows)
+  section(title, 2, rows)
 }
 
 fn row(meter: Str, label: Str, sides: (Side, Side), measure: fn(Side) -> F64?) -> List<Text> {
@@ -79,21 +88,29 @@ fn row(meter: Str, label: Str, sides: (Side, Side), measure: fn(Side) -> F64?) -
   labels + compared(measure(sides.0), measure(sides.1))
 }
 
-fn activities_section(report: Report, before: [MeterNight], after: [MeterNight]) -> Text {
+fn activities_section(report: Report, by_meter: [(Side, Side)]) -> Text {
   var rows: List<List<Text>> = [["Activity", "Before", "After", "Change"]]
   for standing in ranking.rank(report.results, report.schedule.activities.size) {
     label: List<Text> = [report.schedule.activities[standing.activity]]
-    rows.push(label + compared(loss(before, standing.activity), loss(after, standing.activity)))
+    rows.push(label + compared_loss(by_meter, standing.activity))
   }
 
   section("Quiet lost to each activity's own disturbances (% of the recorded time)", 1, rows)
 }
 
-fn loss(results: [MeterNight], activity: Size) -> F64? {
-  rate(
-    results.sum(each => each.costs[activity].restored),
-    results.sum(each => each.loudness.recorded),
-  )
+// A meter has the same weight on both sides, so one that comes or goes can't look like a change.
+fn compared_loss(by_meter: [(Side, Side)], activity: Size) -> List<Text> {
+  var was = 0.0, now = 0.0, weights = 0
+  for (before, after) in by_meter {
+    rate_before = rate(before.lost[activity], before.loudness.recorded) else continue
+    rate_after = rate(after.lost[activity], after.loudness.recorded) else continue
+    weight = min(before.loudness.recorded, after.loudness.recorded)
+    was += rate_before * F64(weight)
+    now += rate_after * F64(weight)
+    weights += weight
+  }
+
+  if weights == 0 { compared(none, none) } else { compared(was / F64(weights), now / F64(weights)) }
 }
 
 fn rate(part: Int, whole: Int, per: F64 = 100.0) -> F64? {
