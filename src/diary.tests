@@ -42,6 +42,12 @@ test "a bad entry is refused, with its line" {
   expect parse("start,end,activity\n{entry}", two_meters(), 0) fails BadLine { line: 2, .. }
 }
 
+test "a cell that holds only a no-break space is blank" {
+  entry = "start,end,activity,meter\n2027-01-04 22:05,2027-01-04 22:06"
+  expect windows_at(parse("{entry},Door,\u{a0}", two_meters(), 0), 1) == [(0, 5, 6)]
+  expect parse("{entry},\u{a0},", two_meters(), 0) fails BadLine { line: 2, .. }
+}
+
 test "a diary needs its header" {
   expect parse(each("", "start,activity"), two_meters(), 0) fails BadLine { line: 1, .. }
 }
