@@ -53,20 +53,22 @@ fn Diary.add(edit self, line: Line, ward: Survey, margin_ms: Size) {
     fail BadEntry { message: "the activity ends before it starts" }
   }
 
-  if line.activity.is_empty() { fail BadEntry { message: "the activity has no name" } }
+  label = unicode.trim(line.activity)
+  if label.is_empty() { fail BadEntry { message: "the activity has no name" } }
 
   var meter: Size? = none
-  if line.meter is some(name) {
-    meter = ward.find_meter(name)
+  meter_name = unicode.trim(line.meter else "")
+  if not meter_name.is_empty() {
+    meter = ward.find_meter(meter_name)
     if meter is none {
-      _ = @unknown_meters.push_unique(name)
+      _ = @unknown_meters.push_unique(meter_name)
       return
     }
   }
 
-  key = unicode.name_key(line.activity)
+  key = unicode.name_key(label)
   activity = @activities.find_where(name => unicode.name_key(name) == key) else @activities.size
-  if activity == @activities.size { @activities.push(line.activity) }
+  if activity == @activities.size { @activities.push(label) }
 
   // An entry with no length still covers the moment at which it happened.
   @entries.push(Entry {
