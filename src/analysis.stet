@@ -70,8 +70,11 @@ pub fn analyze_night(
   claim schedule.has_windows(night, meter, result.windows)
   claim result.loudness.recorded == levels.count(level => level != missing)
   claim result.loudness.above == rules.limits.map(limit => levels.count(level => level > limit))
+  claim levels.get(result.peak_slot) == result.loudness.peak
+    and every level in levels { level <= result.loudness.peak }
   claim result.quiet
     == quiet_time(quiet.quiet_slots(levels, rules.quiet.limit), rules.quiet.shortest)
+  claim result.longest_quiet <= result.quiet
   claim disturbances.are_distinct(
     result.found.map(each => each.disturbance),
     levels,

@@ -14,6 +14,7 @@ pub data Loudness {
 pub fn measure(levels: [Level], limits: [Level]) -> Loudness {
   claim result.recorded == levels.count(level => level != missing)
   claim result.above == limits.map(limit => levels.count(level => level > limit))
+  claim every level in levels { level <= result.peak }
 
   // One pass counts what's recorded, and has room for the first few limits too.
   var chosen: [Level; tally_counts] = [missing; tally_counts]
@@ -52,9 +53,21 @@ pub fn Loudness.average(self) -> F64? { decibels.average(@energy, @recorded) }
 
 pub fn Loudness.background(self) -> F64? { decibels.average(@background_energy, @recorded) }
 
-// The L90 of acoustics: the lowest level that at most nine readings in ten are above. Brief noises
-// don't move it. A few vector counts find it, with no sort.
+// Whether at most nine readings in ten are above this level.
+spec fn is_past_a_tenth(levels: [Level], limit: Int) -> Bool {
+  levels.count(level => level > limit) * 10 <= levels.count(level => level != missing) * 9
+}
+
+// The L90 of acoustics: the lowest level that at most nine readings in ten are above.
+pub spec fn is_background(levels: [Level], steady: Level) -> Bool {
+  is_past_a_tenth(levels, steady) and (steady == missing or not is_past_a_tenth(levels, steady - 1))
+}
+
+// Brief noises don't move the background. A few vector counts find it, with no sort.
 pub fn background(levels: [Level], recorded: Size) -> Level {
+  proved require recorded == levels.count(level => level != missing)
+  claim is_background(levels, result)
+
   var bounds = Bounds(recorded)
   if levels.size >= 8 * sample_spacing {
     var sample = List<Level>()
