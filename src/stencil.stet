@@ -152,6 +152,10 @@ spec fn field_start(line: [u8], field: Int) -> Int {
 // Takes a missing reading, or a level with one or two digits before its point and up to two after
 // it. Any digits in those places make a valid level. `start` is where the field is in its row.
 fn Cell.of(lowest: [u8], slack: [u8], start: Size) -> Cell? {
+  require start + lowest.size <= max_stride
+  claim never panics
+  claim terminates
+
   if slack.all(each => each == 0) {
     if parse_level(bare(lowest)) != missing { return none }
     return Cell { at: 0, mask: 0, has_hundredths: false }
