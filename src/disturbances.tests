@@ -123,6 +123,11 @@ test "long noise is a disturbance if the diary covers half of it" {
   expect found_in(polisher, [Span { start: 90, end: 139 }]) == []
 }
 
+test "a long piece of a scheduled noise is background if the diary doesn't cover it" {
+  runs = [(33, 100), (48, 100), (0, 10), (48, 30), (70, 1), (48, 30), (33, 100)]
+  expect found_in(runs, [Span { start: 100, end: 200 }]) == [(100, 200), (240, 241)]
+}
+
 test "disturbances are in order, apart, and begin and end with noise" (runs: List<(u8, u8)>) {
   levels = series(runs.map(((level, size)) => (Int(level) % 201, Int(size) % 70)))
   var previous: Span? = none

@@ -242,6 +242,19 @@ test "a meter that stops at the change doesn't make an activity look quieter" wi
   })
 }
 
+test "in comparing activities, a meter's weight is its shorter recorded time" with scenarios {
+  with_ward(() => {
+    write_file("diary", ward_diary)
+    write_file("before", readings("2027-01-04", [(30, 58)]).replace("Bay", "Desk"))
+    write_file("after", readings("2027-01-05", [(30, 120)]).replace("Bay", "Desk"))
+    options = "--diary diary --change 2027-01-05"
+
+    // Bay's 116 minutes are two thirds of the weight, and it loses 5.2% and then 5.0%.
+    expect section("monday tuesday before after {options}", "Quiet lost")[2] == "Cart 3.4 3.3 -0.1"
+    expect section("monday after {options}", "Quiet lost")[2] == "Cart - - -"
+  })
+}
+
 test "a change needs nights on both sides" with scenarios {
   with_ward(() => {
     for change in ["2027-01-04", "2027-01-06"] {

@@ -22,6 +22,9 @@ printf 'time,Bay\n2027-01-04 22:00:00,30.0\n2027-01-04 22:00:01,70.0\n' > in
 expect_exit 0 "$PROGRAM" in
 expect_text out ' 67.0 '
 
+expect_exit 3 sh -c '"$0" in > /dev/full' "$PROGRAM"
+expect_text err 'the report is incomplete'
+
 echo '2027-01-04 22:00:01,71.0' >> in
 expect_exit 1 "$PROGRAM" in
 expect_text err 'in:4: Bay already has another reading'
