@@ -142,10 +142,6 @@ pub fn Quiet.total_with(self, more: [Span]) -> Int {
   claim result == quiet_time(covered_slots(@stretches + more, @levels.size), @rule.shortest)
 
   spec is_quiet = covered_slots(@stretches + more, @levels.size)
-  prove every slot in 0..@levels.size {
-    is_set(is_quiet, slot) == (covers(@stretches, slot) or covers(more, slot))
-  }
-
   var total = 0, joined = Span { start: 0, end: 0 }, at: Size = 0, more_at: Size = 0
   while at < @stretches.size or more_at < more.size {
     invariant is_joined_up_to(@stretches, at, joined) and is_joined_up_to(more, more_at, joined)

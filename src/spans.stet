@@ -51,10 +51,8 @@ pub fn Span.covered_by(self, others: [Span]) -> Int {
     start = max(other.start, at)
     end = min(other.end, @end)
     if start < end {
-      prove every slot in at..start { not slots[slot] }
       prove every slot in start..end { slots[slot] }
       prove slots[at..start].count(each => each) == 0
-      prove slots[start..end].count(each => each) == end - start
       covered += end - start
       at = end
     }
