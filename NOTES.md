@@ -6,6 +6,12 @@ SPEC.md is a brief, so these were decided without the committee.
 - **What is quiet?** Assumed: ten unbroken minutes or more at or below 40 dB, between 22:00 and 07:00. Each number is an option.
 - **Does a shared disturbance raise an activity's rank?** Assumed: only to break a tie, since stopping one of the two activities may not remove it.
 - **Is a bang that two meters hear one disturbance?** Assumed: one at each meter, since it costs quiet in both places.
+- **Is a fan that runs during an activity that activity's noise?** Assumed: yes, if diary entries and their margins cover half of it, since it looks just like a floor polisher. A busy diary or a wide `--margin` can then blame activities for a fan. The alternative is for the diary to mark the activities that make a steady noise.
+- **Are hours of snoring or beeping background?** Assumed: no, they're one disturbance after another, each up to `--brief` long, and an activity is charged for those that it touches. The alternative is to charge nobody.
+- **Is a bang in a fan's slow spell a disturbance?** Assumed: only if it stands out from the L90 of the fan's whole run. So 55 dB in a few minutes at 42 dB isn't counted if hours at 52 dB follow without a break. Using the slow spell's level would count it, but would count some of the fan's own flutter too.
+- **Is the background quiet just after a fan starts?** Assumed: yes, for a noise that begins within a minute or two of quiet, or ends that close to it. So a long one is credited with quiet that the fan would have spoiled. The alternative is to credit nothing inside steady noise.
+- **Should a reading with no offset be refused in the hour that the clocks repeat?** Assumed: no, its pass is inferred from the order of the rows. If that hour's rows are repeated, newest first, hourly or split between files, they usually stop the report as contradictions. But where the other pass has a gap, they can go in it, or count twice. The alternative is to require offsets, as the diary does.
+- **Should recurring noise that isn't in the diary be ranked?** Assumed: no, it's one line in the totals. The alternative is to group it by time of night.
 
 ## Rules that must always hold
 1. Decibels are always averaged as energy, never as plain numbers.
@@ -16,7 +22,7 @@ SPEC.md is a brief, so these were decided without the committee.
 6. A reading that can't be understood, or a night's reading that contradicts another, stops the report. It's never guessed at.
 
 ## Other rules
-- A reading goes in the night's nearest interval. Rows can come in any order, and an exact repeat counts once.
+- A reading goes in the night's nearest interval. Rows can come in any order, and two with the same interval and level count once. The hour that the clocks repeat has its own rule, below.
 - Daytime rows have to be well formed, and are otherwise ignored.
 - Levels go up to 200 dB. Digits past the hundredths round up, which keeps the counts exact. A level in an option has at most two decimals.
 - Names of meters and activities match whatever their case.
@@ -30,5 +36,6 @@ SPEC.md is a brief, so these were decided without the committee.
 - Diary entries for a meter that's in no file are left out, with a note.
 - Activities that still tie are ranked in the diary's order.
 - The night that begins on the `--change` date is the first one after the change. There has to be a night on each side.
+- The comparison's *Background* is the energy average of each night's, weighted by its readings.
 - When activities are compared, a meter is weighted on both sides by the shorter of its two recorded times. So one with no readings on one side is left out.
 - The nightly *Recorded* share rounds down, so 100% means that nothing is missing. The comparison's figures round to the nearest tenth, and lengths round down to a second.

@@ -38,7 +38,7 @@ Times are on the ward's clock. Give `--zone Europe/London`, or your own zone, if
 | Background | The level that nine readings in ten are above (L90) | |
 | >45.0 | The number of readings strictly above that level | `--above`, repeated |
 | Quiet | The time in unbroken stretches of 10 minutes or more at or below 40 dB. A missing reading breaks a stretch | `--stretch`, `--quiet` |
-| Disturbance | Noise that's above the quiet level, and peaks more than 6 dB above the background around it. Unbroken noise of over 10 minutes is background instead, unless the diary covers at least half of it | `--rise`, `--brief` |
+| Disturbance | Noise that's above the quiet level, and peaks more than 6 dB above the background around it. Unbroken noise of over 10 minutes is background instead, unless diary entries and their margins cover at least half of it. A bang within it has to be over 6 dB above that whole spell's L90 | `--rise`, `--brief` |
 | Own, Shared | Disturbances within 2 minutes of just this activity, or of another too | `--margin` |
 | Quiet restored | The quiet gained, summed over all meters and nights, if the activity's own disturbances had stayed at the background. *With shared* removes its shared ones too | |
 
@@ -75,15 +75,16 @@ The proofs cover every input. They're about what the code gives when it returns,
 Only tested: that every line is parsed and every row is merged, how the scalar fast path goes from cell to cell, that the fast paths take ordinary rows at all, and which night and slot a row belongs to. Of times, it's only proved that the vector parser's rows have minutes and seconds that keep in step.
 
 **One meter's night.** Proved, from its series of readings:
-- The number recorded and the count above each level equal a plain count. The vector search for the peak finds the highest reading.
+- The number recorded and the count above each level equal a plain count. The peak is the highest reading, and its time is that of such a reading.
+- The search for a night's background finds its exact L90.
 - Every quiet stretch is found. Each is long enough and holds no missing or loud reading, and their total is what counting one slot at a time gives (src/plain_quiet.stet).
 - Disturbances are in order and don't overlap. Each begins and ends above the quiet level, and is either brief or at least half in the time around activities. The lulls that the search skips hold only quiet readings.
 - The time around an activity is exactly what its diary entries cover, at that meter.
 - A disturbance is shared exactly when it's near two different activities. An activity's *Own* and *Shared* count the disturbances that are near it, and no others.
-- Every *Quiet restored* and *With shared* is what you'd gain by calming those disturbances and counting the whole night again. A missing reading is never quiet in that count. The gain is at least 0, and at most the recorded time that wasn't quiet.
+- Every *Quiet restored* and *With shared* is what you'd gain by calming those of its disturbances that have a quiet background, and counting the whole night again. A missing reading is never quiet in that count. The gain is at least 0, and at most the recorded time that wasn't quiet.
 - The counts of own, shared and unexplained disturbances add up to the number found, and the activities' *Own* counts add up to the first of those.
 
-Only tested: the backgrounds, which noises are disturbances, and turning the diary's lines and `--margin` into entries.
+Only tested: which noises are disturbances (the claims would allow finding none), the background around each and whether it's quiet, the *Stretches* and *Longest* columns, and turning the diary's lines and `--margin` into entries.
 
 **Over all meters and nights.** Proved, from the nights' results:
 - The totals count each disturbance once, and as shared exactly when it's near two activities.
@@ -97,6 +98,7 @@ Only tested: that there's one result for each meter and night, the *Nights* colu
 Reading files, the options and clock changes are only tested as well. The main tests are these:
 - The printed ranking, totals, counts, quiet and averages, against a plain model of the report, on generated surveys (src/main.tests).
 - The backgrounds, finding disturbances, the parser's fast paths, and taking a survey a night at a time, each against a plain version on generated input.
+- Finding disturbances, on bangs and gaps that are planted in generated nights (src/disturbances.tests).
 - The built program's averages, peaks, counts and quiet, against awk on four weeks of readings (test/weeks.sh), and its two ways of reading against each other (test/hospital.sh).
 
 The form and range of the input, and readings that contradict each other, are checked on every run. So is any index or arithmetic that the compiler can't show to be safe.
