@@ -35,8 +35,8 @@ fn with_ward(scene: fn()) {
 const two_hours = "--interval 1m --to 00:00"
 
 // The lines of the report's section that has this title, with one space between columns.
-fn section(arguments: Str, title: Str) -> List<Text> {
-  result = run_command("{two_hours} {arguments}")
+fn section(arguments: Str, title: Str, night: Str = two_hours) -> List<Text> {
+  result = run_command("{night} {arguments}")
   expect result.exit_code == 0 and result.stderr == ""
   found = result.stdout.split_text("\n\n").first_where(part => part.starts_with(title)) else ""
   found.lines().map(line => line.words().list().join(" "))
@@ -348,6 +348,40 @@ test "a cart isn't blamed for an hour of beeps because it passed as they began" 
     result = run_command("seconds --to 23:00 --diary diary")
     ranked = result.stdout.lines().filter(line => line.contains("Cart"))
     expect ranked.map(line => line.words().list().join(" ")) == ["1 Cart 1 1 0 0:10:00 0:10:00"]
+  })
+}
+
+// Writes the file "ward", with a reading every so many seconds from 22:00 on 4 January.
+fn write_ward(seconds: Int, meters: [(Str, List<(Int, Int)>)]) {
+  columns = meters.map(meter => series(meter.1))
+  var text = "time,{meters.map(meter => meter.0).join(",")}\n"
+  for slot in 0..columns[0].size {
+    at = slot * seconds
+    text += "2027-01-04 {22 + at / 3600}:{(at / 60 % 60).zero_pad(2)}:{(at % 60).zero_pad(2)},"
+    text += "{columns.map(levels => "{levels[slot] / 100}").join(",")}\n"
+  }
+
+  write_file("ward", text)
+}
+
+// Writes a diary with a steady column. Each entry is a start, an end and the other three cells.
+fn write_marked(entries: [(Str, Str, Str)]) {
+  lines = entries.map(((start, end, cells)) => "2027-01-04 {start},2027-01-04 {end},{cells}\n")
+  write_file("diary", "start,end,activity,meter,steady\n{lines.join("")}")
+}
+
+const listed = "ward --diary diary --list"
+
+// By the minute, a fan from 22:20 to 22:50.
+const fan: List<(Int, Int)> = [(33, 20), (44, 30), (33, 40)]
+
+test "a silent round isn't blamed for a fan" with scenarios {
+  with_ward(() => {
+    write_ward(60, [("Bay", fan)])
+    write_marked([("22:25", "22:37", "Obs round,,no")])
+    expect section(listed, "Activities")[2..] == ["1 Obs round 1 0 0 0:00:00 0:00:00"]
+    expect section(listed, "Totals")[5] == "Total 0 0:00:00"
+    expect section(listed, "Every disturbance")[2..] == []
   })
 }
 
