@@ -1,4 +1,6 @@
+import sim
 import ./helpers { date, london, series }
+import ./spans { Span }
 
 const rules = Rules {
   limits: [],
@@ -63,4 +65,104 @@ test "the quiet restored matches a plain model, and nothing is counted twice" (
     expect cost.restored == plain_quiet_without(levels, own) - actual
     expect cost.restored <= cost.restored_with_shared <= found.totals.all().restored
   }
+}
+
+// An entry that's drawn for a test. Its minutes count from 22:00, and its margin is one more.
+data Drawn { activity: Int, meter: Str, start: Int, end: Int, is_steady: Bool }
+
+fn any_entries() -> List<Drawn> {
+  List.filled_by(Sim.below(7), _ => {
+    start = Sim.below(70)
+    Drawn {
+      activity: Sim.below(2),
+      meter: sim.one_of(["", "Bay", "Desk"]),
+      start,
+      end: start + 1 + Sim.below(25),
+      is_steady: Sim.below(2) == 0,
+    }
+  })
+}
+
+fn Drawn.is_at_bay(self, minute: Int) -> Bool {
+  @meter != "Desk" and @start - 1 <= minute < @end + 1
+}
+
+fn is_half_marked(span: Span, entries: [Drawn]) -> Bool {
+  var marked = 0
+  for minute in span.start..span.end {
+    if entries.any(entry => entry.is_steady and entry.is_at_bay(minute)) { marked += 1 }
+  }
+
+  2 * marked >= span.size()
+}
+
+fn analyze_bay(levels: [Level], entries: [Drawn], has_column: Bool = true) -> MeterNight {
+  var text = "start,end,activity,meter,{if has_column { "steady" } else { "notes" }}\n"
+  for entry in entries {
+    text += "{minute_text(entry.start)},{minute_text(entry.end)},job {entry.activity},"
+    text += "{entry.meter},{if entry.is_steady { "yes" } else { "no" }}\n"
+  }
+
+  ward = survey.Loader(Survey(london()), ["Bay", "Desk"]).finish()
+  analyze_night(
+    london().night(date("2027-01-04")),
+    0,
+    levels,
+    diary.parse(text, ward, 60_000),
+    rules,
+  )
+}
+
+fn any_levels() -> List<Level> {
+  var runs = List<(Int, Int)>()
+  for _ in 0..12 {
+    level = sim.one_of([33, 33, 0, 44, 58, 70])
+    runs.extend(sim.one_of<List<(Int, Int)>>([
+      [(level, 1 + Sim.below(20))],
+      [(level, 1), (33, 1)].repeat(1 + Sim.below(10)),
+    ]))
+  }
+
+  series(runs)
+}
+
+test "a long noise is a disturbance exactly if marked entries cover half of it" (is_loud: Bool) {
+  start = 1 + Sim.below(40)
+  noise = Span { start, end: start + 11 + Sim.below(30) }
+  levels = series([(33, start), (if is_loud { 70 } else { 44 }, noise.size()), (33, 20)])
+  entries = any_entries()
+  found = analyze_bay(levels, entries).disturbances
+  if not is_half_marked(noise, entries) {
+    expect found == []
+    return
+  }
+
+  // Every entry counts in deciding whose it is, marked or not.
+  near = entries.filter(
+    entry => List.filled_by(noise.size(), at => start + at).any(minute => entry.is_at_bay(minute))
+  )
+  is_shared = near.any(entry => entry.activity != near[0].activity)
+  expect found.map(each => (each.disturbance.span, each.cause is :shared)) == [(noise, is_shared)]
+}
+
+test "whatever the noise, a long disturbance is half in the marked entries" (_run: u8) {
+  entries = any_entries()
+  for each in analyze_bay(any_levels(), entries).disturbances {
+    span = each.disturbance.span
+    expect span.size() <= rules.disturbance.longest or is_half_marked(span, entries)
+  }
+}
+
+test "with no steady column, every entry counts as marked" (_run: u8) {
+  (levels, entries) = (any_levels(), any_entries())
+  expect analyze_bay(levels, entries, has_column: false).disturbances
+    == analyze_bay(levels, entries.map(entry => Drawn { ..entry, is_steady: true })).disturbances
+}
+
+test "marking entries changes nothing that's measured" (_run: u8) {
+  (levels, entries) = (any_levels(), any_entries())
+  (marked, plain) = (analyze_bay(levels, entries), analyze_bay(levels, entries, has_column: false))
+  expect marked.loudness == plain.loudness and marked.peak_slot == plain.peak_slot
+  expect (marked.stretches, marked.quiet, marked.longest_quiet)
+    == (plain.stretches, plain.quiet, plain.longest_quiet)
 }
