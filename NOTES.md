@@ -6,7 +6,6 @@ SPEC.md is a brief, so these were decided without the committee.
 - **What is quiet?** Assumed: ten unbroken minutes or more at or below 40 dB, between 22:00 and 07:00. Each number is an option.
 - **Does a shared disturbance raise an activity's rank?** Assumed: only to break a tie, since stopping one of the two activities may not remove it.
 - **Is a bang that two meters hear one disturbance?** Assumed: one at each meter, since it costs quiet in both places.
-- **Is a fan that runs during an activity that activity's noise?** Assumed: yes, if diary entries and their margins cover half of it, since it looks just like a floor polisher. A busy diary or a wide `--margin` can then blame activities for a fan. The alternative is for the diary to mark the activities that make a steady noise.
 - **Are hours of snoring or beeping background?** Assumed: no, they're one disturbance after another, each up to `--brief` long, and an activity is charged for those that it touches. The alternative is to charge nobody.
 - **Is a bang in a fan's slow spell a disturbance?** Assumed: only if it stands out from the L90 of the fan's whole run. So 55 dB in a few minutes at 42 dB isn't counted if hours at 52 dB follow without a break. Using the slow spell's level would count it, but would count some of the fan's own flutter too.
 - **Is the background quiet just after a fan starts?** Assumed: yes, for a noise that begins within a minute or two of quiet, or ends that close to it. So a long one is credited with quiet that the fan would have spoiled. The alternative is to credit nothing inside steady noise.
@@ -20,6 +19,8 @@ SPEC.md is a brief, so these were decided without the committee.
 4. A disturbance that overlaps two activities is marked as shared, and is counted once in totals.
 5. An activity is never blamed for a disturbance that happened away from it.
 6. A reading that can't be understood, or a night's reading that contradicts another, stops the report. It's never guessed at.
+7. When the diary has a `steady` column, every disturbance longer than `--brief` is at least half within the entries marked `yes` and their margins.
+8. Marking entries never changes a night's average, background, peak, counts or measured quiet.
 
 ## Other rules
 - A reading goes in the night's nearest interval. Rows can come in any order, and two with the same interval and level count once. The hour that the clocks repeat has its own rule, below.
@@ -29,9 +30,11 @@ SPEC.md is a brief, so these were decided without the committee.
 - A night is reported, for every meter, if any file has a row in it. Other nights are only counted in a note.
 - In the hour that the clocks repeat, a reading with no offset is in the first pass until its file's times go back. A diary time in that hour needs an offset. A time that the clocks skipped is refused.
 - A night begins and ends when the ward's clock first shows `--from` or `--to`, or jumps past it. If a clock change cuts its last interval short, that still counts as a whole one.
-- Bursts of noise that are at most 10 seconds apart are one disturbance, which has the loudest of their backgrounds. A new one begins where it would grow past `--brief` with less than half of it in the diary.
+- Bursts of noise that are at most 10 seconds apart are one disturbance, which has the loudest of their backgrounds. A new one begins where it would grow past `--brief` with less than half of it in entries marked `yes`.
 - A gap of up to `--brief`, with noise at both ends, doesn't break that noise when it's judged to be brief or steady. The gap itself is never quiet.
 - The background around a disturbance is the lowest L90 of the minutes that it touches, and of the minute on each side.
+- Only entries marked `yes` count toward half of a long noise, with their margins and at their meters, and they count together. Every entry counts in deciding whose a disturbance is, and whether it's shared.
+- Case and surrounding spaces don't matter in a `steady` cell. Anything but `yes`, `no` or nothing stops the report, even in an entry that's left out.
 - Two entries for the same activity don't make a disturbance shared.
 - Diary entries for a meter that's in no file are left out, with a note.
 - Activities that still tie are ranked in the diary's order.

@@ -24,9 +24,11 @@ It exits with 1 for a mistake in the input, 2 for a bad option or a file that ca
 
 **The diary** has a line for each time that an activity happened. `meter` is optional, and limits an entry to that meter.
 
-    start,end,activity,meter
-    2027-01-04 22:40,2027-01-04 22:52,Drug cart,
-    2027-01-05 05:25,2027-01-05 05:50,Floor cleaning,Desk
+    start,end,activity,meter,steady
+    2027-01-04 22:40,2027-01-04 22:52,Drug cart,,no
+    2027-01-05 05:25,2027-01-05 05:50,Floor cleaning,Desk,yes
+
+The readings can't tell a fan from a floor polisher, so the column `steady` says which it is. `yes` marks an entry that makes a steady noise, and `no` or an empty cell one that doesn't. A fan that runs during entries marked `yes` can still be blamed on them. With no such column, every entry counts as `yes`.
 
 Times are on the ward's clock. Give `--zone Europe/London`, or your own zone, if the clocks change during the survey or if times have an offset such as `Z`.
 
@@ -38,7 +40,7 @@ Times are on the ward's clock. Give `--zone Europe/London`, or your own zone, if
 | Background | The level that nine readings in ten are above (L90) | |
 | >45.0 | The number of readings strictly above that level | `--above`, repeated |
 | Quiet | The time in unbroken stretches of 10 minutes or more at or below 40 dB. A missing reading breaks a stretch | `--stretch`, `--quiet` |
-| Disturbance | Noise that's above the quiet level, and peaks more than 6 dB above the background around it. Unbroken noise of over 10 minutes is background instead, unless diary entries and their margins cover at least half of it. A bang within it has to be over 6 dB above that whole spell's L90 | `--rise`, `--brief` |
+| Disturbance | Noise that's above the quiet level, and peaks more than 6 dB above the background around it. Unbroken noise of over 10 minutes is background instead, unless entries marked `yes` and their margins cover at least half of it. A bang within it has to be over 6 dB above that whole spell's L90 | `--rise`, `--brief` |
 | Own, Shared | Disturbances within 2 minutes of just this activity, or of another too | `--margin` |
 | Quiet restored | The quiet gained, summed over all meters and nights, if the activity's own disturbances had stayed at the background. *With shared* removes its shared ones too | |
 

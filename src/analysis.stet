@@ -80,6 +80,11 @@ pub fn analyze_night(
     levels,
     rules.disturbance,
   )
+  claim disturbances.are_brief(
+    result.found.map(each => each.disturbance),
+    rules.disturbance,
+    result.windows.filter(window => window.is_steady).map(window => window.span),
+  )
   claim if rules.disturbance.is_listed { result.disturbances == result.found }
   claim result.totals.is_right(levels, rules.quiet, result.found)
   claim result.costs.size == schedule.activities.size
@@ -90,8 +95,8 @@ pub fn analyze_night(
   measured = loudness.measure(levels, rules.limits)
   calm = quiet.measure(levels, rules.quiet)
   windows = schedule.windows(night, meter)
-  found =
-    disturbances.find(levels, calm.lulls, rules.disturbance, windows.map(window => window.span))
+  scheduled = windows.filter(window => window.is_steady).map(window => window.span)
+  found = disturbances.find(levels, calm.lulls, rules.disturbance, scheduled)
   blamed =
     found.map(disturbance => Blamed { disturbance, cause: blame.cause(disturbance.span, windows) })
   what_if = WhatIf(calm, blamed)

@@ -9,6 +9,7 @@ import ./survey { Survey }
 pub type Diary {
   pub readonly activities: List<Text> = [],
   pub readonly unknown_meters: List<Text> = [],  // Entries at these are left out.
+  pub readonly has_steady_column: Bool = false,  // Without it, every entry counts as steady.
   entries: List<Entry> = [],
 }
   claim every entry in @entries {
@@ -16,26 +17,31 @@ pub type Diary {
   }
 
 // The instants include the margin. An entry with no meter applies to all of them.
-type Entry { activity: Size, meter: Size?, start: Int, end: Int }
+type Entry { activity: Size, meter: Size?, start: Int, end: Int, is_steady: Bool }
 
 // The part of one meter's night that's around one diary entry.
-pub data Window { activity: Size, span: Span }
+pub data Window { activity: Size, span: Span, is_steady: Bool }
 
-data Line { start: Text, end: Text, activity: Text, meter: Text? }
+data Line { start: Text, end: Text, activity: Text, meter: Text?, steady: Text? }
 Line is csv.Csv
 
 pub fn Diary.empty() -> Diary { Diary {} }
 
 pub fn parse(text: Str, ward: Survey, margin_ms: Size) -> Diary {
-  var reader = csv.named_reader(text, ','), diary = Diary {}
+  var reader = csv.named_reader(text, ',')
   reader.rename_columns(name => name.trim().lower_ascii())
   if not ["start", "end", "activity"].all(name => reader.names.has(name)) {
     fail BadLine { line: 1, message: "expected the columns start, end and activity" }
   }
 
+  var diary = Diary { has_steady_column: reader.names.has("steady") }
   while reader.next() {
     if reader.row.all(cell => cell.is_blank()) { continue }
-    line = reader.decode<Line>(csv.RecordOptions { allow_missing: ["meter"], trim_cells: true })
+    line = reader.decode<Line>(csv.RecordOptions {
+      allow_missing: ["meter", "steady"],
+      trim_cells: true,
+    })
+
     diary.add(line, ward, margin_ms) catch e {
       fail BadLine { line: reader.line, message: e.message }
     }
@@ -56,6 +62,7 @@ fn Diary.add(edit self, line: Line, ward: Survey, margin_ms: Size) {
   label = unicode.trim(line.activity)
   if label.is_empty() { fail BadEntry { message: "the activity has no name" } }
 
+  is_steady = not @has_steady_column or is_yes(line.steady else "")
   var meter: Size? = none
   meter_name = unicode.trim(line.meter else "")
   if not meter_name.is_empty() {
@@ -76,7 +83,16 @@ fn Diary.add(edit self, line: Line, ward: Survey, margin_ms: Size) {
     meter,
     start: start - margin_ms,
     end: max(end, start + 1) + margin_ms,
+    is_steady,
   })
+}
+
+fn is_yes(cell: Str) -> Bool {
+  match unicode.trim(cell).lower_ascii() {
+    "yes" => true
+    "no" | "" => false
+    else => fail BadEntry { message: "steady has to be yes, no or empty" }
+  }
 }
 
 fn instant(text: Str, ward_calendar: Calendar) -> Int {
@@ -93,17 +109,22 @@ fn instant(text: Str, ward_calendar: Calendar) -> Int {
 }
 
 // A slot is in one of an activity's windows exactly if the diary has it going on there and then.
+// It's in a steady window exactly if a steady entry is.
 pub spec fn Diary.has_windows(self, night: Night, meter: Size, windows: [Window]) -> Bool {
   (every window in windows {
     window.activity < @activities.size and window.span.end <= night.slots
   })
-    and every activity in 0..@activities.size {
+    and (every activity in 0..@activities.size {
       every slot in 0..night.slots {
         (any window in windows { window.activity == activity and window.span.has(slot) })
           == any entry in @entries {
             entry.activity == activity and entry.is_at(night, meter, slot)
           }
       }
+    })
+    and every slot in 0..night.slots {
+      (any window in windows { window.is_steady and window.span.has(slot) })
+        == any entry in @entries { entry.is_steady and entry.is_at(night, meter, slot) }
     }
 }
 
@@ -118,7 +139,7 @@ pub fn Diary.windows(self, night: Night, meter: Size) -> List<Window> {
   for entry in @entries {
     if entry.meter is some(only) and only != meter { continue }
     if night.slots_between(entry.start, entry.end) is some(span) {
-      windows.push(Window { activity: entry.activity, span })
+      windows.push(Window { activity: entry.activity, span, is_steady: entry.is_steady })
     }
   }
 

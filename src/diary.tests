@@ -48,6 +48,24 @@ test "a cell that holds only a no-break space is blank" {
   expect parse("{entry},\u{a0},", two_meters(), 0) fails BadLine { line: 2, .. }
 }
 
+fn is_steady(cell: Str) -> Bool {
+  text = "start,end,activity, Steady\n2027-01-04 22:05,2027-01-04 22:06,Polisher,{cell}"
+  parse(text, two_meters(), 0).windows(london().night(date("2027-01-04")), 0)[0].is_steady
+}
+
+test "steady is yes, no or empty, whatever its case and the spaces around it" {
+  for cell in ["yes", " YES ", "\u{a0}Yes"] { expect is_steady(cell) }
+  for cell in ["no", "No\t", "", " ", "\u{a0}"] { expect not is_steady(cell) }
+  for cell in ["maybe", "y", "true", "1", "-", "y es"] {
+    expect is_steady(cell) fails BadLine { line: 2, .. }
+  }
+}
+
+test "a bad steady cell is refused even in an entry that's left out" {
+  text = "start,end,activity,meter,steady\n2027-01-04 22:05,2027-01-04 22:06,Bins,Sluice,maybe"
+  expect parse(text, two_meters(), 0) fails BadLine { line: 2, .. }
+}
+
 test "a diary needs its header" {
   expect parse(each("", "start,activity"), two_meters(), 0) fails BadLine { line: 1, .. }
 }

@@ -62,7 +62,7 @@ pub spec fn are_brief(found: [Disturbance], rule: DisturbanceRule, scheduled: [S
   }
 }
 
-// Lists a night's disturbances. `scheduled` is when the diary has something going on.
+// Lists a night's disturbances. `scheduled` is when the diary has a steady noise going on.
 pub fn find(
   levels: [Level],
   lulls: [Span],
@@ -198,7 +198,7 @@ fn DisturbanceRule.edge(self, background: Level) -> Level {
 }
 
 // A floor polisher is as steady as a fan, but the committee can reschedule it. So a long noise is
-// still a disturbance if the diary covers at least half of it.
+// still a disturbance if the diary's steady entries cover at least half of it.
 fn Search.is_too_long(self, run: Span) -> Bool {
   run.size() > @rule.longest and run.covered_by(@scheduled) * 2 < run.size()
 }

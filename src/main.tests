@@ -385,6 +385,65 @@ test "a silent round isn't blamed for a fan" with scenarios {
   })
 }
 
+test "a bang during a fan is still the round's, and restores nothing" with scenarios {
+  with_ward(() => {
+    write_ward(60, [("Bay", [(33, 20), (44, 10), (62, 1), (44, 19), (33, 20), (62, 1), (33, 19)])])
+    write_marked([("22:25", "22:37", "Obs round,,no"), ("23:10", "23:12", "Drug cart,,no")])
+    expect section(listed, "Activities")[2..]
+      == ["1 Drug cart 1 1 0 0:01:00 0:01:00", "2 Obs round 1 1 0 0:00:00 0:00:00"]
+    expect section(listed, "Every disturbance")[2..] == [
+      "2027-01-04 Bay 22:30:00 Obs round 0:01:00 62.0 44.0",
+      "2027-01-04 Bay 23:10:00 Drug cart 0:01:00 62.0 33.0",
+    ]
+  })
+}
+
+test "only marked entries at its meter explain a long noise, but any can share it" with scenarios {
+  with_ward(() => {
+    half_hour: List<(Int, Int)> = [(33, 20), (58, 30), (33, 40)]
+    write_ward(60, [
+      ("Bay", half_hour),
+      ("Desk", [(33, 20), (58, 31), (33, 39)]),
+      ("Hall", half_hour),
+    ])
+    write_marked([
+      ("22:22", "22:33", "Polisher,Bay,Yes"),
+      ("22:22", "22:33", "Polisher,Desk,YES"),
+      ("22:40", "22:48", "Drug cart,,"),
+    ])
+    expect section(listed, "Activities")[2..]
+      == ["1 Polisher 1 0 1 0:00:00 0:30:00", "2 Drug cart 1 0 1 0:00:00 0:30:00"]
+    expect section(listed, "Every disturbance")[2..]
+      == ["2027-01-04 Bay 22:20:00 shared: Polisher + Drug cart 0:30:00 58.0 33.0"]
+  })
+}
+
+test "bursts are only joined past --brief for an entry that's marked" with scenarios {
+  with_ward(() => {
+    write_ward(10, [("Bay", [(33, 90)] + [(52, 1), (33, 1)].repeat(75) + [(33, 90)])])
+    night = "--interval 10s --to 22:55"
+    write_marked([("22:15", "22:40", "Obs round,,no")])
+    expect section(listed, "Activities", night)[2..] == ["1 Obs round 1 3 0 0:24:50 0:24:50"]
+    expect section(listed, "Every disturbance", night)[2..] == [
+      "2027-01-04 Bay 22:15:00 Obs round 0:09:50 52.0 33.0",
+      "2027-01-04 Bay 22:25:00 Obs round 0:09:50 52.0 33.0",
+      "2027-01-04 Bay 22:35:00 Obs round 0:04:50 52.0 33.0",
+    ]
+
+    write_marked([("22:15", "22:40", "Obs round,,yes")])
+    expect section(listed, "Every disturbance", night)[2..]
+      == ["2027-01-04 Bay 22:15:00 Obs round 0:24:50 52.0 33.0"]
+  })
+}
+
+test "a steady cell that isn't yes or no is refused, with its file and line" with scenarios {
+  with_ward(() => {
+    write_marked([("22:05", "22:06", "Drug cart,,no"), ("22:10", "22:20", "Polisher,,maybe")])
+    expect run_command("{two_hours} monday --diary diary")
+      == refusal("diary:3: steady has to be yes, no or empty")
+  })
+}
+
 // What follows is a model of the whole report, which shares no code with it. A survey has two
 // meters and three nights of an hour, with a reading in whole decibels each minute.
 data ModelEntry { activity: Int, night: Int, meter: Int?, start: Int, end: Int }

@@ -11,10 +11,11 @@ import ./quiet { QuietRule }
 // Reports each night's noise, and ranks the activities that cost the most quiet.
 pub data Options {
   readings: Files,  // CSV files, with a time and then a column for each meter
-  diary: cli.File?,  // a CSV file with the columns start, end, activity and, if you like, meter
-  margin: Length = 2m,  // how long before and after a diary entry still counts as around it
-  change: time.Date?,  // compare the nights before this one with the rest
-  list: Bool,  // also list every disturbance, with its cause
+  // a CSV file with the columns start, end, activity and, if you like, meter and steady
+  diary: cli.File?,
+  margin: Length = 2m,      // how long before and after a diary entry still counts as around it
+  change: time.Date?,       // compare the nights before this one with the rest
+  list: Bool,               // also list every disturbance, with its cause
   interval: Interval = 1s,  // how often the meters take a reading
   // when a night begins
   from: time.TimeOfDay = time.TimeOfDay { hour: 22, minute: 0, second: 0, ms: 0 },
