@@ -35,6 +35,7 @@ SPEC.md is a brief, so these were decided without the committee.
 - The background around a disturbance is the lowest L90 of the minutes that it touches, and of the minute on each side.
 - Only entries marked `yes` count toward half of a long noise, with their margins and at their meters, and they count together. Every entry counts in deciding whose a disturbance is, and whether it's shared.
 - Case and surrounding spaces don't matter in a `steady` cell. Anything but `yes`, `no` or nothing stops the report, even in an entry that's left out.
+- The note on long disturbances is the opening's last. It counts them over all meters and nights, and is left out if there are none or the diary has a `steady` column.
 - Two entries for the same activity don't make a disturbance shared.
 - Diary entries for a meter that's in no file are left out, with a note.
 - Activities that still tie are ranked in the diary's order.

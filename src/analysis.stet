@@ -23,6 +23,7 @@ pub type MeterNight {
   pub readonly longest_quiet: Int,
   pub readonly disturbances: List<Blamed>,      // These are left out unless they're to be listed.
   pub readonly found: ProofOnly<List<Blamed>>,  // the disturbances, listed or not
+  pub readonly long_disturbances: Size,         // how many are longer than --brief
   pub readonly costs: List<Cost>,               // one for each activity
   pub readonly totals: Totals,
   pub readonly windows: List<Window>,
@@ -85,6 +86,8 @@ pub fn analyze_night(
     rules.disturbance,
     result.windows.filter(window => window.is_steady).map(window => window.span),
   )
+  claim result.long_disturbances
+    == result.found.count(each => each.disturbance.span.size() > rules.disturbance.longest)
   claim if rules.disturbance.is_listed { result.disturbances == result.found }
   claim result.totals.is_right(levels, rules.quiet, result.found)
   claim result.costs.size == schedule.activities.size
@@ -112,6 +115,9 @@ pub fn analyze_night(
     longest_quiet: calm.stretches.map(stretch => stretch.size()).max() else 0,
     found: proof_only(blamed),
     disturbances: if rules.disturbance.is_listed { blamed } else { [] },
+    long_disturbances: blamed.count(
+      each => each.disturbance.span.size() > rules.disturbance.longest
+    ),
     costs,
     totals,
     windows,

@@ -444,6 +444,48 @@ test "a steady cell that isn't yes or no is refused, with its file and line" wit
   })
 }
 
+const advice = "may be background, such as a fan. Add a steady column to the diary."
+
+test "with no steady column, the last note counts the long disturbances" with scenarios {
+  with_ward(() => {
+    write_ward(60, [("Bay", [(33, 20), (44, 30), (33, 15), (50, 10), (33, 15)]), ("Desk", fan)])
+    round = "start,end,activity,meter\n2027-01-04 22:25,2027-01-04 22:37,Obs round,"
+    write_file("diary", round)
+    for arguments in [listed, "ward --diary diary"] {
+      expect section(arguments, "Quiet ward")[2..] == ["Note: 2 long disturbances {advice}"]
+      expect section(arguments, "Activities")[2..] == ["1 Obs round 1 2 0 1:00:00 1:00:00"]
+    }
+
+    expect section(listed, "Every disturbance")[2..] == [
+      "2027-01-04 Bay 22:20:00 Obs round 0:30:00 44.0 33.0",
+      "2027-01-04 Bay 23:05:00 (not in the diary) 0:10:00 50.0 33.0",
+      "2027-01-04 Desk 22:20:00 Obs round 0:30:00 44.0 33.0",
+    ]
+
+    write_file("diary", "{round}Desk\n2027-01-04 23:05,2027-01-04 23:15,Bins,Sluice")
+    expect section(listed, "Quiet ward")[2..] == [
+      "Note: the diary's meter Sluice is in no file, so its entries are left out.",
+      "Note: 1 long disturbance {advice}",
+    ]
+  })
+}
+
+test "the note counts every night, and needs a long disturbance and no column" with scenarios {
+  with_ward(() => {
+    write_ward(60, [("Bay", fan)])
+    write_file("next", readings("2027-01-05", fan))
+    rounds = ["04", "05"].map(day => "2027-01-{day} 22:25,2027-01-{day} 22:37,Obs round\n")
+    write_file("diary", "start,end,activity\n{rounds.join("")}")
+    expect section("next {listed}", "Quiet ward")[2..] == ["Note: 2 long disturbances {advice}"]
+    expect section("next {listed} --brief 30m", "Quiet ward")[2..] == []
+    expect section("next ward", "Quiet ward")[2..] == []
+
+    write_marked([("22:25", "22:37", "Polisher,,yes")])
+    expect section(listed, "Every disturbance").size == 3
+    expect section(listed, "Quiet ward")[2..] == []
+  })
+}
+
 // What follows is a model of the whole report, which shares no code with it. A survey has two
 // meters and three nights of an hour, with a reading in whole decibels each minute.
 data ModelEntry { activity: Int, night: Int, meter: Int?, start: Int, end: Int }

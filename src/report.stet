@@ -47,6 +47,12 @@ pub fn Report.opening(self) -> Text {
     text += "Note: the diary's meter {printf.replace_control_chars(name)} is in no file, so its entries are left out.\n"
   }
 
+  long = @results.sum(each => each.long_disturbances)
+  if long > 0 and not @schedule.has_steady_column {
+    counted = long.with_noun("long disturbance", "long disturbances")
+    text += "Note: {counted} may be background, such as a fan. Add a steady column to the diary.\n"
+  }
+
   text
 }
 

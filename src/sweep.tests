@@ -36,7 +36,7 @@ fn saved(texts: [Text]) -> List<Path> {
 type Figures = (
   (Night, Size, Loudness, Size),
   (Size, Int, Int),
-  (List<Blamed>, List<Cost>, Totals, List<Window>),
+  (List<Blamed>, Size, List<Cost>, Totals, List<Window>),
 )
 
 fn figures(entry: MeterNight) -> Figures {
@@ -50,6 +50,7 @@ fn figures(entry: MeterNight) -> Figures {
     longest_quiet,
     disturbances: listed,
     found: _,
+    long_disturbances,
     costs,
     totals,
     windows,
@@ -58,7 +59,7 @@ fn figures(entry: MeterNight) -> Figures {
   (
     (night, meter, loudness, peak_slot),
     (stretches, total_quiet, longest_quiet),
-    (listed, costs, totals, windows),
+    (listed, long_disturbances, costs, totals, windows),
   )
 }
 
