@@ -444,6 +444,33 @@ test "a steady cell that isn't yes or no is refused, with its file and line" wit
   })
 }
 
+test "a polisher isn't credited with quiet that a fan would have spoiled" with scenarios {
+  with_ward(() => {
+    night = "--interval 30s --to 23:55"
+    for (start, end, earlier) in [("22:20", "22:40", 1), ("23:19", "23:39", 119)] {
+      write_ward(30, [("Bay", [(33, 40), (44, earlier), (60, 40), (44, 120 - earlier), (33, 30)])])
+      write_marked([(start, end, "Polisher,,yes")])
+      for arguments in [listed, "ward --diary diary"] {
+        expect section(arguments, "Activities", night)[2..] == ["1 Polisher 1 1 0 0:00:00 0:00:00"]
+      }
+
+      expect section(listed, "Every disturbance", night)[2..]
+        == ["2027-01-04 Bay {start}:30 Polisher 0:20:00 60.0 44.0"]
+    }
+  })
+}
+
+test "a bang as a fan starts restores no quiet" with scenarios {
+  with_ward(() => {
+    write_ward(60, [("Bay", [(33, 20), (62, 1), (44, 29), (33, 40)])])
+    write_file("diary", "start,end,activity,meter\n2027-01-04 22:20,2027-01-04 22:21,Drug cart,")
+    expect section(listed, "Quiet ward")[2..] == []
+    expect section(listed, "Activities")[2..] == ["1 Drug cart 1 1 0 0:00:00 0:00:00"]
+    expect section(listed, "Every disturbance")[2..]
+      == ["2027-01-04 Bay 22:20:00 Drug cart 0:01:00 62.0 44.0"]
+  })
+}
+
 const advice = "may be background, such as a fan. Add a steady column to the diary."
 
 test "with no steady column, the last note counts the long disturbances" with scenarios {
