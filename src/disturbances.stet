@@ -62,6 +62,19 @@ pub spec fn are_brief(found: [Disturbance], rule: DisturbanceRule, scheduled: [S
   }
 }
 
+// Only a whole noise can be calmed. If one went on beside a disturbance, it would have gone on
+// without it too.
+pub spec fn calm_whole_noises(found: [Disturbance], levels: [Level], quiet_limit: Level) -> Bool {
+  every each in found {
+    if each.has_quiet_background { is_whole(each.span, levels, quiet_limit) }
+  }
+}
+
+spec fn is_whole(span: Span, levels: [Level], quiet_limit: Level) -> Bool {
+  (levels.get(span.start - 1) else missing) <= quiet_limit
+    and (levels.get(span.end) else missing) <= quiet_limit
+}
+
 // Lists a night's disturbances. `scheduled` is when the diary has a steady noise going on.
 pub fn find(
   levels: [Level],
@@ -71,12 +84,13 @@ pub fn find(
 ) -> List<Disturbance> {
   proved require are_apart(lulls)
   proved require every lull in lulls {
-    lull.end <= levels.size
+    lull.start < lull.end <= levels.size
       and every slot in lull.start..lull.end { levels[slot] <= rule.quiet_limit }
   }
 
   claim are_distinct(result, levels, rule)
   claim are_brief(result, rule, scheduled)
+  claim calm_whole_noises(result, levels, rule.quiet_limit)
 
   // The lulls are skipped, but every reading that breaks the quiet is searched.
   claim has_searched(levels, rule.quiet_limit, levels.size)

@@ -176,6 +176,29 @@ test "brief gaps in a noise don't change whether it's a disturbance" (is_schedul
   expect found.all(each => each.has_quiet_background)
 }
 
+test "a noise anywhere in a fan has the fan as its background" (is_listed: Bool) {
+  (steady, earlier, size) = (41 + Sim.below(20), Sim.below(201), 1 + Sim.below(90))
+  levels = series([(33, 100), (steady, earlier), (70, size), (steady, 200 - earlier), (33, 100)])
+  span = Span { start: 100 + earlier, end: 100 + earlier + size }
+  background: Level? = if is_listed { levels[100..300 + size].min() } else { none }
+  expect search(levels, DisturbanceRule { ..rule, is_listed }, [span])
+    == [Disturbance { span, peak: 7000, has_quiet_background: false, background }]
+}
+
+// This asks only what the steady noises are, and not how disturbances are found in them.
+test "no removal turns steady noise into quiet" (runs: [(u8, u8); 30], entries: [(u8, u8); 3]) {
+  sounds = [33, 44, 33, 70, 0, 52]
+  levels = series(runs.map(((sound, size)) => (sounds[sound % 6], Int(size) % 12 + 1)))
+  scheduled = entries.map(((start, size)) => Span { start, end: Int(start) + size % 40 })
+  by = DisturbanceRule { ..rule, longest: Sim.below(20), pause: sim.one_of([0, 2, 10, 30]) }
+  calmed = search(levels, by, scheduled).filter(each => each.has_quiet_background)
+  for noise in plain_noises(levels, Span { start: 0, end: levels.size }, 4000, by.longest) {
+    if noise.size() > max(by.longest, 2 * noise.covered_by(scheduled)) {
+      expect not calmed.any(each => each.span.overlaps(noise))
+    }
+  }
+}
+
 // The plain version sorts for every background, and walks a reading at a time.
 fn plain_background(levels: [Level]) -> Level? {
   sorted = levels.filter(level => level != missing).sorted()
