@@ -8,7 +8,6 @@ SPEC.md is a brief, so these were decided without the committee.
 - **Is a bang that two meters hear one disturbance?** Assumed: one at each meter, since it costs quiet in both places.
 - **Are hours of snoring or beeping background?** Assumed: no, they're one disturbance after another, each up to `--brief` long, and an activity is charged for those that it touches. The alternative is to charge nobody.
 - **Is a bang in a fan's slow spell a disturbance?** Assumed: only if it stands out from the L90 of the fan's whole run. So 55 dB in a few minutes at 42 dB isn't counted if hours at 52 dB follow without a break. Using the slow spell's level would count it, but would count some of the fan's own flutter too.
-- **Is the background quiet just after a fan starts?** Assumed: yes, for a noise that begins within a minute or two of quiet, or ends that close to it. So a long one is credited with quiet that the fan would have spoiled. The alternative is to credit nothing inside steady noise.
 - **Should a reading with no offset be refused in the hour that the clocks repeat?** Assumed: no, its pass is inferred from the order of the rows. If that hour's rows are repeated, newest first, hourly or split between files, they usually stop the report as contradictions. But where the other pass has a gap, they can go in it, or count twice. The alternative is to require offsets, as the diary does.
 - **Should recurring noise that isn't in the diary be ranked?** Assumed: no, it's one line in the totals. The alternative is to group it by time of night.
 
@@ -21,6 +20,7 @@ SPEC.md is a brief, so these were decided without the committee.
 6. A reading that can't be understood, or a night's reading that contradicts another, stops the report. It's never guessed at.
 7. When the diary has a `steady` column, every disturbance longer than `--brief` is at least half within the entries marked `yes` and their margins.
 8. Marking entries never changes a night's average, background, peak, counts or measured quiet.
+9. Removing a disturbance never turns steady background noise into quiet.
 
 ## Other rules
 - A reading goes in the night's nearest interval. Rows can come in any order, and two with the same interval and level count once. The hour that the clocks repeat has its own rule, below.
@@ -33,6 +33,8 @@ SPEC.md is a brief, so these were decided without the committee.
 - Bursts of noise that are at most 10 seconds apart are one disturbance, which has the loudest of their backgrounds. A new one begins where it would grow past `--brief` with less than half of it in entries marked `yes`.
 - A gap of up to `--brief`, with noise at both ends, doesn't break that noise when it's judged to be brief or steady. The gap itself is never quiet.
 - The background around a disturbance is the lowest L90 of the minutes that it touches, and of the minute on each side.
+- A disturbance that's found within a long noise that was judged to be background restores no quiet, even at that noise's very start or end. Its background is at least that noise's L90 (the innermost's, if one lies within another).
+- With `--brief` under 10 seconds, a background noise can fit between two bursts that are joined. That disturbance restores no quiet either. If its background would have been quiet, it's that noise's L90 instead.
 - Only entries marked `yes` count toward half of a long noise, with their margins and at their meters, and they count together. Every entry counts in deciding whose a disturbance is, and whether it's shared.
 - Case and surrounding spaces don't matter in a `steady` cell. Anything but `yes`, `no` or nothing stops the report, even in an entry that's left out.
 - The note on long disturbances is the opening's last. It counts them over all meters and nights, and is left out if there are none or the diary has a `steady` column.

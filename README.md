@@ -44,6 +44,8 @@ Times are on the ward's clock. Give `--zone Europe/London`, or your own zone, if
 | Own, Shared | Disturbances within 2 minutes of just this activity, or of another too | `--margin` |
 | Quiet restored | The quiet gained, summed over all meters and nights, if the activity's own disturbances had stayed at the background. *With shared* removes its shared ones too | |
 
+A disturbance within a long noise that's background restores no quiet, even at that noise's very start or end, and its listed background is at least that noise's L90. So an activity whose noise runs straight into a fan's may get no credit.
+
 Don't add up the ranking's rows, since two activities can share a disturbance or restore the same minutes. The totals count each once.
 
 ## Speed

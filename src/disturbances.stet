@@ -106,11 +106,11 @@ pub fn find(
   for lull in lulls {
     invariant search.has_reached(start) and has_searched(levels, rule.quiet_limit, start)
 
-    search.add_bursts(Span { start, end: lull.start }, rule.quiet_limit)
+    search.add_bursts(Span { start, end: lull.start }, missing)
     start = lull.end
   }
 
-  search.add_bursts(Span { start, end: levels.size }, rule.quiet_limit)
+  search.add_bursts(Span { start, end: levels.size }, missing)
   search.found
 }
 
@@ -125,56 +125,67 @@ spec fn has_searched(levels: [Level], quiet_limit: Level, end: Int) -> Bool {
 spec fn Search.has_reached(self, slot: Size) -> Bool {
   are_distinct(@found, @levels, @rule)
     and are_brief(@found, @rule, @scheduled)
+    and calm_whole_noises(@found, @levels, @rule.quiet_limit)
     and every each in @found { each.span.end <= slot }
+}
+
+// The search only looks at part of a noise when there's a loud background under it.
+spec fn Search.is_whole_or_steady(self, span: Span, steady: Level) -> Bool {
+  steady > @rule.quiet_limit or is_whole(span, @levels, @rule.quiet_limit)
 }
 
 // A spell of steady noise, such as a fan, is searched again with itself as the background. The
 // edge rises each time, past a tenth of the spell or past a block's background, so this ends.
-fn Search.add_bursts(edit self, spell: Span, edge: Level) {
-  proved require @has_reached(spell.start), edge >= @rule.quiet_limit
+// `steady` is the level of the innermost such spell, or `missing` outside them all.
+fn Search.add_bursts(edit self, spell: Span, steady: Level) {
+  proved require @has_reached(spell.start), @is_whole_or_steady(spell, steady)
   claim @has_reached(spell.end)
   claim @levels == old @levels and @rule == old @rule and @scheduled == old @scheduled
 
   levels = @levels
+  edge = @rule.edge(steady)
   var at = spell.start
   while next_noise(levels[..spell.end], at, edge, @rule.longest) is some(noise) {
     invariant at <= spell.end and @has_reached(at)
+    invariant at == spell.start or at == spell.end or levels[at] <= edge
 
     at = noise.end
     if @is_too_long(noise) {
-      @add_bursts(noise, @edge_over(noise))
+      @add_bursts(noise, @level_of(noise))
     } else if not @is_background_at_most(noise, edge) {
       // This is a piece of steady noise that dips have cut short. It may be mostly a bang.
-      steady = @background_around(noise)
-      @add_bursts(noise, @rule.edge(steady))
+      @add_bursts(noise, @background_around(noise, steady))
     } else {
-      @add_pieces(noise, edge)
+      @add_pieces(noise, steady)
     }
   }
 }
 
 // A gap that's longer than a pause cuts a noise into pieces. Each has the background of the whole,
 // since there may be nothing but the noise itself beside it.
-fn Search.add_pieces(edit self, noise: Span, edge: Level) {
-  proved require @has_reached(noise.start), edge >= @rule.quiet_limit
+fn Search.add_pieces(edit self, noise: Span, steady: Level) {
+  proved require @has_reached(noise.start), @is_whole_or_steady(noise, steady)
   claim @has_reached(noise.end)
   claim @levels == old @levels and @rule == old @rule and @scheduled == old @scheduled
 
   levels = @levels
+  edge = @rule.edge(steady)
   var at = noise.start
   while next_noise(levels[..noise.end], at, edge, @rule.pause) is some(piece) {
     invariant at <= noise.end and @has_reached(at)
+    invariant at == noise.start or at == noise.end or levels[at] <= edge
 
     at = piece.end
     peak = kernels.peak(levels[piece.start..piece.end])
     if @is_too_long(piece) {
-      @add_bursts(piece, @edge_over(piece))
+      @add_bursts(piece, @level_of(piece))
     } else if @is_background_at_most(noise, peak - @rule.rise - 1) {
       burst = Disturbance {
         span: piece,
         peak,
-        has_quiet_background: @is_background_at_most(noise, @rule.quiet_limit),
-        background: if @rule.is_listed { @background_around(noise) } else { none },
+        has_quiet_background: steady <= @rule.quiet_limit
+          and @is_background_at_most(noise, @rule.quiet_limit),
+        background: if @rule.is_listed { @background_around(noise, steady) } else { none },
       }
 
       @add_or_join(burst)
@@ -186,6 +197,11 @@ fn Search.add_pieces(edit self, noise: Span, edge: Level) {
 // `longest_gap` missing readings in a row.
 fn next_noise(levels: [Level], from: Size, edge: Level, longest_gap: Size) -> Span? {
   claim if result is some(noise) { from <= noise.start and is_noise(noise, levels, edge) }
+  claim if result is some(noise) {
+    (noise.start == from or levels[noise.start - 1] <= edge)
+      and (noise.end == levels.size or levels[noise.end] <= edge)
+      and every slot in noise.start..noise.end { levels[slot] == missing or levels[slot] > edge }
+  }
 
   loud = Band { above: edge, up_to: max_level }
   var noise = try kernels.next_run(levels, from, loud)
@@ -199,9 +215,17 @@ fn next_noise(levels: [Level], from: Size, edge: Level, longest_gap: Size) -> Sp
   noise
 }
 
-fn Search.edge_over(self, steady: Span) -> Level {
-  levels = @levels[steady.start..steady.end]
-  @rule.edge(loudness.background(levels, kernels.count_above(levels, missing)))
+// A steady noise's level is its L90.
+fn Search.level_of(self, noise: Span) -> Level {
+  proved require is_noise(noise, @levels, @rule.quiet_limit)
+  proved require every slot in noise.start..noise.end {
+    @levels[slot] == missing or @levels[slot] > @rule.quiet_limit
+  }
+
+  claim result > @rule.quiet_limit
+
+  levels = @levels[noise.start..noise.end]
+  loudness.background(levels, kernels.count_above(levels, missing))
 }
 
 // A burst lasts while the level is above this. Over a quiet background it takes in all the noise
@@ -244,8 +268,11 @@ fn Search.is_background_at_most(edit self, run: Span, limit: Int) -> Bool {
   false
 }
 
-fn Search.background_around(edit self, run: Span) -> Level {
-  var low = missing, high: Level = max_level
+// It's never below the steady noise that the run is in, even if there's a quiet block beside that.
+fn Search.background_around(edit self, run: Span, steady: Level) -> Level {
+  claim result >= steady
+
+  var low = steady, high: Level = max_level
   while low < high {
     middle = low + (high - low) / 2
     if @is_background_at_most(run, middle) { high = middle } else { low = middle + 1 }
@@ -257,14 +284,31 @@ fn Search.background_around(edit self, run: Span) -> Level {
 // Bursts that go on and on, as snoring does, make one brief disturbance after another.
 fn Search.add_or_join(edit self, burst: Disturbance) {
   if @found.last() is some(last) and burst.span.start - last.span.end <= @rule.pause {
-    joined = last.joined_with(burst)
+    var joined = last.joined_with(burst)
     if not @is_too_long(joined.span) {
+      if joined.has_quiet_background and @steady_between(last.span, burst.span) is some(steady) {
+        joined.has_quiet_background = false
+        if @rule.is_listed { joined.background = steady }
+      }
+
       @found[@found.size - 1] = joined
       return
     }
   }
 
   @found.push(burst)
+}
+
+// If `longest` is shorter than a pause, steady noise can fit between two bursts that are joined.
+// Removing them mustn't turn it into quiet. This is the level of the loudest such noise.
+fn Search.steady_between(self, first: Span, second: Span) -> Level? {
+  var at = first.end, loudest: Level? = none
+  while next_noise(@levels[..second.start], at, @rule.quiet_limit, @rule.longest) is some(noise) {
+    at = noise.end
+    if @is_too_long(noise) { loudest = max(loudest else missing, @level_of(noise)) }
+  }
+
+  loudest
 }
 
 fn Disturbance.joined_with(self, later: Disturbance) -> Disturbance {

@@ -89,6 +89,30 @@ test "a fan is background, and a bang while it runs is a disturbance" {
   ]
 }
 
+test "a bang's background is the innermost of the steady noises that it's in" {
+  levels = series([(33, 100), (70, 1), (52, 60), (44, 100), (33, 100)])
+  expect search(levels, rule, []).map(each => (each.span.start, each.background)) == [(100, 5200)]
+}
+
+test "a bang in a fan keeps the background around it, if that's higher" {
+  levels = series([(33, 100), (44, 100), (48, 40), (70, 1), (48, 40), (33, 100)])
+  expect search(levels, rule, []).map(each => (each.span.start, each.background)) == [(240, 4800)]
+}
+
+test "bursts that are joined across a steady noise don't turn it into quiet" {
+  levels = series([(33, 20), (70, 20), (33, 1), (44, 6), (33, 1), (70, 1), (33, 20)])
+  by = DisturbanceRule { ..rule, longest: each(5, 6), pause: 10 }
+  is_brief = by.longest == 6
+  expect search(levels, by, [Span { start: 20, end: 40 }]) == [
+    Disturbance {
+      span: Span { start: 20, end: 49 },
+      peak: 7000,
+      has_quiet_background: is_brief,
+      background: if is_brief { 3300 } else { 4400 },
+    },
+  ]
+}
+
 test "a fan that runs for most of the night doesn't hide a bang before it starts" {
   expect found_in([(30, 20), (50, 3), (30, 20), (48, 500)]) == [(20, 23)]
   expect found_in([(30, 20), (70, 3), (45, 2), (30, 20), (48, 500)]) == [(20, 25)]
@@ -228,6 +252,7 @@ fn plain_bursts(
   by: DisturbanceRule,
   spell: Span,
   edge: Level,
+  within: Level?,  // the L90 of the innermost long noise
   edit found: List<Disturbance>,
 ) {
   for noise in plain_noises(levels, spell, edge, by.longest) {
@@ -236,15 +261,21 @@ fn plain_bursts(
     background = around.chunks(by.block).filter_map(plain_background).min() else max_level
     if noise.size() > by.longest {
       steady = plain_background(levels[noise.start..noise.end]) else missing
-      plain_bursts(levels, by, noise, by.edge(steady), edit found)
+      plain_bursts(levels, by, noise, by.edge(steady), steady, edit found)
     } else if background > edge {
-      plain_bursts(levels, by, noise, by.edge(background), edit found)
+      plain_bursts(levels, by, noise, by.edge(background), within, edit found)
     } else {
       for span in plain_noises(levels, noise, edge, by.pause) {
         peak = levels[span.start..span.end].max() else missing
         if peak - background <= by.rise { continue }
-        has_quiet_background = background <= by.quiet_limit
-        plain_add(Disturbance { span, peak, has_quiet_background, background }, by, edit found)
+        burst = Disturbance {
+          span,
+          peak,
+          has_quiet_background: within is none and background <= by.quiet_limit,
+          background: max(background, within else background),
+        }
+
+        plain_add(burst, by, edit found)
       }
     }
   }
@@ -271,7 +302,7 @@ test "disturbances match the plain version's" (runs: [(u8, u8); 30], rise: u8, b
   }
 
   var expected = List<Disturbance>()
-  plain_bursts(levels, by, Span { start: 0, end: levels.size }, by.quiet_limit, edit expected)
+  plain_bursts(levels, by, Span { start: 0, end: levels.size }, by.quiet_limit, none, edit expected)
   expect search(levels, by, []) == expected
   expect search(levels, DisturbanceRule { ..by, is_listed: false }, [])
     == expected.map(each => Disturbance { ..each, background: none })
