@@ -1,15 +1,7 @@
 # Notes
 
 ## Open questions
-SPEC.md is a brief, so these were decided without the committee.
-- **What do the meters export?** Assumed: CSV, with a time and then a column for each meter.
-- **What is quiet?** Assumed: ten unbroken minutes or more at or below 40 dB, between 22:00 and 07:00. Each number is an option.
-- **Does a shared disturbance raise an activity's rank?** Assumed: only to break a tie, since stopping one of the two activities may not remove it.
-- **Is a bang that two meters hear one disturbance?** Assumed: one at each meter, since it costs quiet in both places.
-- **Are hours of snoring or beeping background?** Assumed: no, they're one disturbance after another, each up to `--brief` long, and an activity is charged for those that it touches. The alternative is to charge nobody.
-- **Is a bang in a fan's slow spell a disturbance?** Assumed: only if it stands out from the L90 of the fan's whole run. So 55 dB in a few minutes at 42 dB isn't counted if hours at 52 dB follow without a break. Using the slow spell's level would count it, but would count some of the fan's own flutter too.
-- **Should a reading with no offset be refused in the hour that the clocks repeat?** Assumed: no, its pass is inferred from the order of the rows. If that hour's rows are repeated, newest first, hourly or split between files, they usually stop the report as contradictions. But where the other pass has a gap, they can go in it, or count twice. The alternative is to require offsets, as the diary does.
-- **Should recurring noise that isn't in the diary be ranked?** Assumed: no, it's one line in the totals. The alternative is to group it by time of night.
+None.
 
 ## Rules that must always hold
 1. Decibels are always averaged as energy, never as plain numbers.
@@ -45,3 +37,13 @@ SPEC.md is a brief, so these were decided without the committee.
 - The comparison's *Background* is the energy average of each night's, weighted by its readings.
 - When activities are compared, a meter is weighted on both sides by the shorter of its two recorded times. So one with no readings on one side is left out.
 - The nightly *Recorded* share rounds down, so 100% means that nothing is missing. The comparison's figures round to the nearest tenth, and lengths round down to a second.
+
+### Settled by the owner
+- The meters export CSV, with a time and then a column for each meter.
+- Quiet is ten unbroken minutes or more at or below 40 dB, between 22:00 and 07:00. Each number is an option.
+- A shared disturbance raises an activity's rank only to break a tie, since stopping one of the two activities may not remove it.
+- A bang that two meters hear is one disturbance at each, since it costs quiet in both places.
+- Hours of snoring or beeping aren't background. They're one disturbance after another, each up to `--brief` long, and an activity is charged for those that it touches.
+- A bang in a fan's slow spell is a disturbance only if it stands out from the L90 of the fan's whole run. So 55 dB in a few minutes at 42 dB isn't counted if hours at 52 dB follow without a break.
+- Recurring noise that isn't in the diary isn't ranked. It's one line in the totals.
+- A reading with no offset is accepted in the hour that the clocks repeat, and its pass is inferred from the order of the rows. Such rows must be in one file, in order and not repeated, or they may be refused, misplaced or counted twice. Hourly ones are usually refused as contradictions.

@@ -30,7 +30,7 @@ It exits with 1 for a mistake in the input, 2 for a bad option or a file that ca
 
 The readings can't tell a fan from a floor polisher, so the column `steady` says which it is. `yes` marks an entry that makes a steady noise, and `no` or an empty cell one that doesn't. A fan that runs during entries marked `yes` can still be blamed on them. With no such column, every entry counts as `yes`, and a note says how many disturbances are longer than `--brief`, since those may be background.
 
-Times are on the ward's clock. Give `--zone Europe/London`, or your own zone, if the clocks change during the survey or if times have an offset such as `Z`.
+Times are on the ward's clock. Give `--zone Europe/London`, or your own zone, if the clocks change during the survey or if times have an offset such as `Z`. In the hour that the clocks repeat, rows with no offset must be in one file, in order and not repeated, or they may be refused, misplaced or counted twice.
 
 ## What the figures mean
 | Figure | Meaning | Options |
