@@ -82,27 +82,29 @@ Only tested: that every line is parsed and every row is merged, how the scalar f
 - The number recorded and the count above each level equal a plain count. The peak is the highest reading, and its time is that of such a reading.
 - The search for a night's background finds its exact L90.
 - Every quiet stretch is found. Each is long enough and holds no missing or loud reading, and their total is what counting one slot at a time gives (src/plain_quiet.stet).
-- Disturbances are in order and don't overlap. Each begins and ends above the quiet level, and is either brief or at least half in the time around activities. The lulls that the search skips hold only quiet readings.
-- The time around an activity is exactly what its diary entries cover, at that meter.
+- Disturbances are in order and don't overlap. Each begins and ends above the quiet level, and is either brief or at least half in the time around entries marked `yes`. The lulls that the search skips hold only quiet readings.
+- A disturbance with a quiet background has no loud reading just before or after it. So no removal calms just a part of an unbroken noise, such as a fan's start or end.
+- The number of long disturbances counts those that are longer than `--brief`.
+- The time around an activity is exactly what its diary entries cover, at that meter. So is the time around entries marked `yes`.
 - A disturbance is shared exactly when it's near two different activities. An activity's *Own* and *Shared* count the disturbances that are near it, and no others.
 - Every *Quiet restored* and *With shared* is what you'd gain by calming those of its disturbances that have a quiet background, and counting the whole night again. A missing reading is never quiet in that count. The gain is at least 0, and at most the recorded time that wasn't quiet.
 - The counts of own, shared and unexplained disturbances add up to the number found, and the activities' *Own* counts add up to the first of those.
 
-Only tested: which noises are disturbances (the claims would allow finding none), the background around each and whether it's quiet, the *Stretches* and *Longest* columns, and turning the diary's lines and `--margin` into entries.
+Only tested: which noises are disturbances (the claims would allow finding none), the background around each and the rest of whether it's quiet, the *Stretches* and *Longest* columns, and turning the diary's lines, marks and `--margin` into entries. So it's only tested that no removal calms a steady noise that has gaps, or one that lies between two joined bursts. The same goes for marks leaving a night's average and background alone.
 
 **Over all meters and nights.** Proved, from the nights' results:
 - The totals count each disturbance once, and as shared exactly when it's near two activities.
 - The ranking has each activity once, with the sum of its nightly figures. It's in order of *Quiet restored*, then *With shared*, then the diary.
 - The quiet restored stays within the same bounds.
 
-Only tested: that there's one result for each meter and night, the *Nights* column, the comparison, and printing.
+Only tested: that there's one result for each meter and night, the *Nights* column, the note's total of long disturbances, the comparison, and printing.
 
 **Energy averages** are only tested. The vector code is within 0.00005 dB of the exact formula at every possible level, and is tried on a whole night too.
 
 Reading files, the options and clock changes are only tested as well. The main tests are these:
 - The printed ranking, totals, counts, quiet and averages, against a plain model of the report, on generated surveys (src/main.tests).
 - The backgrounds, finding disturbances, the parser's fast paths, and taking a survey a night at a time, each against a plain version on generated input.
-- Finding disturbances, on bangs and gaps that are planted in generated nights (src/disturbances.tests).
+- Finding disturbances, on bangs, fans and gaps that are planted in generated nights (src/disturbances.tests), and with generated marks in the diary (src/analysis.tests).
 - The built program's averages, peaks, counts and quiet, against awk on four weeks of readings (test/weeks.sh), and its two ways of reading against each other (test/hospital.sh).
 
 The form and range of the input, and readings that contradict each other, are checked on every run. So is any index or arithmetic that the compiler can't show to be safe.

@@ -86,6 +86,11 @@ pub fn analyze_night(
     rules.disturbance,
     result.windows.filter(window => window.is_steady).map(window => window.span),
   )
+  claim disturbances.calm_whole_noises(
+    result.found.map(each => each.disturbance),
+    levels,
+    rules.disturbance.quiet_limit,
+  )
   claim result.long_disturbances
     == result.found.count(each => each.disturbance.span.size() > rules.disturbance.longest)
   claim if rules.disturbance.is_listed { result.disturbances == result.found }
