@@ -13,6 +13,9 @@ None.
 7. When the diary has a `steady` column, every disturbance longer than `--brief` is at least half within the entries marked `yes` and their margins.
 8. Marking entries never changes a night's average, background, peak, counts or measured quiet.
 9. Removing a disturbance never turns steady background noise into quiet.
+10. *By chance* comes only from disturbances that aren't in the diary, in fully recorded trials.
+11. *Beyond chance* is never below 0 or above *Quiet restored*.
+12. `--beyond-chance` only adds its tables, and changes no other line.
 
 ## Other rules
 - A reading goes in the night's nearest interval. Rows can come in any order, and two with the same interval and level count once. The hour that the clocks repeat has its own rule, below.
@@ -37,6 +40,18 @@ None.
 - The comparison's *Background* is the energy average of each night's, weighted by its readings.
 - When activities are compared, a meter is weighted on both sides by the shorter of its two recorded times. So one with no readings on one side is left out.
 - The nightly *Recorded* share rounds down, so 100% means that nothing is missing. The comparison's figures round to the nearest tenth, and lengths round down to a second.
+
+### With `--beyond-chance`
+- Without `--diary` it exits 2, before any file is read.
+- A visit is an unbroken run of intervals, at one meter on one night, that are around one activity and no other. So entries whose margins touch make one visit, and another activity can cut one in two. A visit with no readings is ignored.
+- A trial is a copy of the visit, moved by a whole multiple of its length. It's wholly within the night, has no missing reading, and overlaps neither the time around any entry at that meter nor any own or shared disturbance.
+- A visit uses the nearest two trials on each side, or as many as that side has. One side never makes up for the other, and different visits may use the same time.
+- A trial's gain is the quiet restored by removing just the disturbances that overlap it, each of them whole, from the night as it was measured.
+- A visit's allowance is the mean of its trials' gains, times the share of it that's recorded, rounded down to a second. With no trial it's unchecked, and its allowance is 0.
+- Only an activity's total *Beyond chance* is raised to 0, so a night below chance counts against the others.
+- *Nights above* counts only nights on which the activity has a visit, even if another night has an own disturbance. *Quiet restored* has to be strictly more than *By chance*, each summed over all the meters.
+- The new ranking goes just before the other, and has the same activities. It compares *Beyond chance* before rounding, and ties keep the other's order.
+- With `--change`, the table of quiet lost beyond chance follows the one of quiet lost, in the new ranking's order, with the same weights and rounding. A side's figure is raised to 0 only after the meters are combined.
 
 ### Settled by the owner
 - The meters export CSV, with a time and then a column for each meter.
