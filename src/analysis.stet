@@ -2,6 +2,7 @@
 import parallel
 import ./blame { Blamed, Cost, Totals, WhatIf }
 import ./calendar { Night }
+import ./chance { Chance }
 import ./decibels { Level, missing }
 import ./diary { Diary, Window }
 import ./disturbances { DisturbanceRule }
@@ -10,8 +11,12 @@ import ./plain_quiet { quiet_time }
 import ./quiet { QuietRule }
 import ./survey { Survey }
 
-pub data Rules { limits: List<Level>, quiet: QuietRule, disturbance: DisturbanceRule }
-  where quiet.limit == disturbance.quiet_limit
+pub data Rules {
+  limits: List<Level>,
+  quiet: QuietRule,
+  disturbance: DisturbanceRule,
+  allows_for_chance: Bool = false,
+} where quiet.limit == disturbance.quiet_limit
 
 pub type MeterNight {
   pub readonly night: Night,
@@ -25,6 +30,7 @@ pub type MeterNight {
   pub readonly found: ProofOnly<List<Blamed>>,  // the disturbances, listed or not
   pub readonly long_disturbances: Size,         // how many are longer than --brief
   pub readonly costs: List<Cost>,               // one for each activity
+  pub readonly chances: List<Chance>,           // the same, or empty unless they're asked for
   pub readonly totals: Totals,
   pub readonly windows: List<Window>,
 }
@@ -124,6 +130,11 @@ pub fn analyze_night(
       each => each.disturbance.span.size() > rules.disturbance.longest
     ),
     costs,
+    chances: if rules.allows_for_chance {
+      chance.estimate(what_if, windows, schedule.activities.size, night.interval_ms)
+    } else {
+      []
+    },
     totals,
     windows,
   }

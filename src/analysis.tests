@@ -96,7 +96,12 @@ fn is_half_marked(span: Span, entries: [Drawn]) -> Bool {
   2 * marked >= span.size()
 }
 
-fn analyze_bay(levels: [Level], entries: [Drawn], has_column: Bool = true) -> MeterNight {
+fn analyze_bay(
+  levels: [Level],
+  entries: [Drawn],
+  has_column: Bool = true,
+  by: Rules = rules,
+) -> MeterNight {
   var text = "start,end,activity,meter,{if has_column { "steady" } else { "notes" }}\n"
   for entry in entries {
     text += "{minute_text(entry.start)},{minute_text(entry.end)},job {entry.activity},"
@@ -104,13 +109,7 @@ fn analyze_bay(levels: [Level], entries: [Drawn], has_column: Bool = true) -> Me
   }
 
   ward = survey.Loader(Survey(london()), ["Bay", "Desk"]).finish()
-  analyze_night(
-    london().night(date("2027-01-04")),
-    0,
-    levels,
-    diary.parse(text, ward, 60_000),
-    rules,
-  )
+  analyze_night(london().night(date("2027-01-04")), 0, levels, diary.parse(text, ward, 60_000), by)
 }
 
 fn any_levels() -> List<Level> {
@@ -165,4 +164,33 @@ test "marking entries changes nothing that's measured" (_run: u8) {
   expect marked.loudness == plain.loudness and marked.peak_slot == plain.peak_slot
   expect (marked.stretches, marked.quiet, marked.longest_quiet)
     == (plain.stretches, plain.quiet, plain.longest_quiet)
+}
+
+// The readings are missing from where they end until the night does.
+fn analyze_with_chance(start: [Level], entries: [Drawn]) -> MeterNight {
+  levels = start + series([(0, 540 - start.size)])
+  analyze_bay(levels, entries, by: Rules { ..rules, allows_for_chance: true })
+}
+
+test "a disturbance that two trials overlap is removed whole in each" {
+  levels = series([(33, 37), (70, 6), (33, 17)])
+  round = Drawn { activity: 0, meter: "", start: 21, end: 29, is_steady: false }
+  expect analyze_with_chance(levels, [round]).chances
+    == [Chance { visits: 1, allowed_ms: 3 * 60_000 }]
+}
+
+test "noise that runs on from an activity is no part of its allowance" {
+  levels = series([(33, 29), (70, 3), (33, 18), (70, 1), (33, 19)])
+  round = Drawn { activity: 0, meter: "", start: 21, end: 29, is_steady: false }
+  expect analyze_with_chance(levels, [round]).chances == [Chance { visits: 1, allowed_ms: 15_000 }]
+}
+
+test "no visit is allowed more than the noise that's not in the diary costs" (_run: u8) {
+  (levels, entries) = (any_levels(), any_entries())
+  found = analyze_with_chance(levels, entries)
+  stray = found.disturbances.filter(each => each.cause is :unexplained)
+  most = (plain_quiet_without(levels, stray) - found.quiet) * 60_000
+  for each in found.chances {
+    expect 0 <= each.allowed_ms <= most * (each.visits - each.unchecked)
+  }
 }

@@ -149,6 +149,11 @@ fn WhatIf.restored(self, is_removed: fn(Blamed) -> Bool) -> Int {
   @quiet.total_with(lulls) - @quiet.total()
 }
 
+// The quiet that's gained by removing the disturbances that overlap the span, each of them whole.
+pub fn WhatIf.restored_during(self, span: Span) -> Int {
+  @restored(each => each.disturbance.span.overlaps(span))
+}
+
 // What one activity costs. Quiet is in slots.
 pub data Cost {
   own: Int = 0,  // disturbances that overlap no other activity

@@ -3,6 +3,7 @@ import sim
 import system { FakeDisk }
 import ./blame { Blamed, Cost, Totals }
 import ./calendar { Calendar }
+import ./chance { Chance }
 import ./diary { Window }
 import ./disturbances { DisturbanceRule }
 import ./helpers { london, stamp }
@@ -36,7 +37,7 @@ fn saved(texts: [Text]) -> List<Path> {
 type Figures = (
   (Night, Size, Loudness, Size),
   (Size, Int, Int),
-  (List<Blamed>, Size, List<Cost>, Totals, List<Window>),
+  (List<Blamed>, Size, List<Cost>, List<Chance>, Totals, List<Window>),
 )
 
 fn figures(entry: MeterNight) -> Figures {
@@ -52,6 +53,7 @@ fn figures(entry: MeterNight) -> Figures {
     found: _,
     long_disturbances,
     costs,
+    chances,
     totals,
     windows,
   } = entry
@@ -59,7 +61,7 @@ fn figures(entry: MeterNight) -> Figures {
   (
     (night, meter, loudness, peak_slot),
     (stretches, total_quiet, longest_quiet),
-    (listed, long_disturbances, costs, totals, windows),
+    (listed, long_disturbances, costs, chances, totals, windows),
   )
 }
 
