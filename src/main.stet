@@ -4,6 +4,7 @@ import csv
 import io
 import system
 import ./analysis { MeterNight, Rules }
+import ./chance_ranking
 import ./comparison
 import ./diary { Diary }
 import ./inputs
@@ -106,6 +107,7 @@ fn run(options: Options) {
 
   report = Report { ward, schedule, rules, results }
   var text = report.opening()
+  if options.beyond_chance { text += chance_ranking.activities_section(report) }
   if options.diary is not none { text += ranking.activities_section(report) }
   text += ranking.totals_section(report)
   if options.change is some(change) { text += comparison.sections(report, change) }

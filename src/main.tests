@@ -357,7 +357,9 @@ fn write_ward(seconds: Int, meters: [(Str, List<(Int, Int)>)]) {
   var text = "time,{meters.map(meter => meter.0).join(",")}\n"
   for slot in 0..columns[0].size {
     at = slot * seconds
-    text += "2027-01-04 {22 + at / 3600}:{(at / 60 % 60).zero_pad(2)}:{(at % 60).zero_pad(2)},"
+    hour = 22 + at / 3600
+    text += "2027-01-0{4 + hour / 24} {(hour % 24).zero_pad(2)}:"
+    text += "{(at / 60 % 60).zero_pad(2)}:{(at % 60).zero_pad(2)},"
     text += "{columns.map(levels => "{levels[slot] / 100}").join(",")}\n"
   }
 
@@ -510,6 +512,135 @@ test "the note counts every night, and needs a long disturbance and no column" w
     write_marked([("22:25", "22:37", "Polisher,,yes")])
     expect section(listed, "Every disturbance").size == 3
     expect section(listed, "Quiet ward")[2..] == []
+  })
+}
+
+// A quiet night by the minute, with a bang of 55 dB at each of these minutes.
+fn bangs_at(minutes: Int, bangs: [Int]) -> List<(Int, Int)> {
+  List.filled_by(minutes, minute => (if bangs.has(minute) { 55 } else { 33 }, 1))
+}
+
+const beyond_title = "Activities, by the quiet that they cost beyond chance"
+
+fn beyond_chance(options: Str) -> List<Text> {
+  section("ward --diary diary --beyond-chance", beyond_title, options)[2..]
+}
+
+test "a silent round on a noisy ward falls below a loud delivery" with scenarios {
+  with_ward(() => {
+    write_ward(60, [("Bay", bangs_at(120, [5, 13, 25, 33, 45, 53, 65, 73]) + [(68, 6), (33, 24)])])
+    write_file(
+      "diary",
+      """
+        start,end,activity,meter,steady
+        2027-01-04 22:42,2027-01-04 22:58,Obs round,,
+        2027-01-05 00:00,2027-01-05 00:06,Linen delivery,,
+        """,
+    )
+    report = run_command("{listed} --interval 1m --to 00:30 --beyond-chance").stdout
+    expect report.lines()[2..9] == [
+      "",
+      beyond_title,
+      "Rank  Activity        Visits  Unchecked  Quiet restored  By chance  Beyond chance  Nights above",
+      "1     Linen delivery       1          0         0:06:00    0:00:00        0:06:00        1 of 1",
+      "2     Obs round            1          0         0:09:00    0:08:00        0:01:00        1 of 1",
+      "",
+      "Activities, by the quiet that removing their own disturbances would restore",
+    ]
+  })
+}
+
+test "trials pass over gaps and other entries, and stop at the night's ends" with scenarios {
+  with_ward(() => {
+    before_gap = bangs_at(24, [14]) + [(62, 3)] + bangs_at(28, [16, 20])
+    write_ward(60, [("Bay", before_gap + [(0, 1)] + bangs_at(64, [19, 38, 48]))])
+    write_marked([("22:22", "22:28", "Drug cart,,"), ("23:04", "23:05", "Obs round,,")])
+    expect beyond_chance(two_hours) == [
+      "1 Drug cart 1 0 0:12:00 0:05:30 0:06:30 1 of 1",
+      "2 Obs round 1 0 0:00:00 0:03:00 0:00:00 0 of 1",
+    ]
+  })
+}
+
+test "a visit is allowed its recorded share, and is ignored with no readings" with scenarios {
+  with_ward(() => {
+    write_ward(60, [
+      ("Bay", bangs_at(38, [12, 31, 36]) + [(0, 3)] + bangs_at(49, [29])),
+      ("Desk", bangs_at(25, [12]) + [(0, 20)] + bangs_at(45, [5])),
+    ])
+    write_marked([("22:32", "22:39", "Drug cart,,")])
+    expect beyond_chance("--interval 1m --to 23:30")
+      == ["1 Drug cart 1 0 0:07:00 0:00:10 0:06:50 1 of 1"]
+  })
+}
+
+test "entries that touch are one visit, which another activity can cut in two" with scenarios {
+  with_ward(() => {
+    heard = bangs_at(110, [12, 42, 55, 66, 90])
+    write_ward(60, [("Bay", heard), ("Desk", heard)])
+    write_marked([
+      ("22:42", "22:53", "Obs round,,"),
+      ("22:57", "23:08", "Obs round,,"),
+      ("22:54", "22:56", "Drug cart,Desk,"),
+    ])
+    expect beyond_chance("--interval 1m --to 23:50") == [
+      "1 Obs round 3 0 0:05:00 0:01:45 0:03:15 1 of 1",
+      "2 Drug cart 0 0 0:00:00 0:00:00 0:00:00 0 of 0",
+    ]
+  })
+}
+
+test "a trial can't overlap an own disturbance, and gains nothing from a fan" with scenarios {
+  with_ward(() => {
+    fan_with_bang = [(33, 10), (44, 20), (62, 1), (44, 5), (33, 24)]
+    write_ward(60, [("Bay", fan_with_bang + [(58, 23), (33, 35), (50, 6), (33, 26)])])
+    write_marked([("23:02", "23:18", "Polisher,,yes")])
+    expect beyond_chance("--interval 1m --to 00:30")
+      == ["1 Polisher 1 0 0:23:00 0:03:00 0:20:00 1 of 1"]
+  })
+}
+
+test "an unchecked visit gets no allowance, and ties keep the other order" with scenarios {
+  with_ward(() => {
+    write_ward(60, [("Bay", bangs_at(90, [4, 9, 22, 33, 38]) + [(60, 3), (33, 27)])])
+    write_marked([
+      ("22:12", "22:18", "Obs round,,"),
+      ("22:22", "22:28", "Drug cart,,"),
+      ("23:02", "23:58", "Stock check,,"),
+    ])
+    expect beyond_chance(two_hours) == [
+      "1 Stock check 1 1 0:03:00 0:00:00 0:03:00 1 of 1",
+      "2 Drug cart 1 0 0:01:00 0:05:20 0:00:00 0 of 1",
+      "3 Obs round 1 0 0:00:00 0:05:20 0:00:00 0 of 1",
+    ]
+  })
+}
+
+test "the quiet beyond chance is compared before it's rounded" with scenarios {
+  with_ward(() => {
+    // Cart loses 2 seconds and is allowed 1. Mop loses 1.5 and is allowed none.
+    levels = series([(33, 2), (70, 4), (33, 26), (70, 4), (33, 164), (70, 3), (33, 37)])
+    var text = "time,Bay\n"
+    for slot, level in levels {
+      second = "{(slot / 2 % 60).zero_pad(2)}.{slot % 2 * 5}"
+      text += "2027-01-04 22:0{slot / 120}:{second},{level / 100}\n"
+    }
+
+    write_file("ward", text)
+    write_marked([("22:00:00", "22:00:15", "Cart,,"), ("22:01:39", "22:01:44", "Mop,,")])
+    expect beyond_chance("--interval 500ms --to 22:02 --margin 0s --stretch 0s")
+      == ["1 Mop 1 0 0:00:01 0:00:00 0:00:01 1 of 1", "2 Cart 1 0 0:00:02 0:00:01 0:00:01 1 of 1"]
+  })
+}
+
+test "--beyond-chance needs a diary, which may be empty" with scenarios {
+  with_ward(() => {
+    refused = run_command("{each("monday", "absent")} --beyond-chance")
+    expect refused.exit_code == 2 and refused.stdout == ""
+    expect refused.stderr.contains("--beyond-chance needs --diary")
+
+    write_marked([])
+    expect section("monday --diary diary --beyond-chance", beyond_title).size == 2
   })
 }
 

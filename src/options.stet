@@ -15,6 +15,7 @@ pub data Options {
   diary: cli.File?,
   margin: Length = 2m,      // how long before and after a diary entry still counts as around it
   change: time.Date?,       // compare the nights before this one with the rest
+  beyond_chance: Bool,      // also rank by the quiet lost beyond what nearby times lost anyway
   list: Bool,               // also list every disturbance, with its cause
   interval: Interval = 1s,  // how often the meters take a reading
   // when a night begins
@@ -29,7 +30,8 @@ pub data Options {
   brief: Length = 10m,    // unexplained noise that lasts longer is background
 }
   where (to.ms_since_midnight() - from.ms_since_midnight()) % interval.ms() == 0,
-    "the night has to be a whole number of intervals"
+    "the night has to be a whole number of intervals",
+    not beyond_chance or diary is not none, "--beyond-chance needs --diary"
 
 pub Options is cli.Cli {
   readings as "READINGS",
@@ -77,6 +79,7 @@ pub fn Options.rules(self) -> Rules {
       block: background_block.ms().ceil_div(slot_ms),
       is_listed: @list,
     },
+    allows_for_chance: @beyond_chance,
   }
 }
 
