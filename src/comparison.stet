@@ -2,6 +2,7 @@
 // the recorded time, so a side with fewer nights or more gaps doesn't look calmer.
 import time
 import ./analysis { MeterNight }
+import ./chance_ranking
 import ./layout { level_text, section, unknown }
 import ./loudness { Loudness }
 import ./ranking
@@ -25,12 +26,12 @@ pub fn sections(report: Report, change: time.Date) -> Text {
   nights =
     "{(before.size / meters).with_noun("night", "nights")} before, {after.size / meters} after"
   title = "The change on {change} ({nights}; rates are over the recorded time)"
-  text = meters_section(report, title, by_meter)
-  if report.schedule.activities.is_empty() {
-    text
-  } else {
-    text + activities_section(report, by_meter)
-  }
+  var text = meters_section(report, title, by_meter)
+  if report.schedule.activities.is_empty() { return text }
+
+  text += activities_section(report, by_meter)
+  if report.rules.allows_for_chance { text += beyond_chance_section(report, by_meter) }
+  text
 }
 
 // One meter's nights on one side of the change.
@@ -39,13 +40,15 @@ data Side {
   slots: Int = 0,
   quiet: Int = 0,
   disturbances: Int = 0,
-  lost: List<Int>,  // the quiet lost to each activity's own disturbances
+  lost: List<Int>,        // the quiet lost to each activity's own disturbances
+  allowed_ms: List<Int>,  // what each activity's visits are allowed for chance
 }
 
 fn side(report: Report, results: [MeterNight], meter: Size) -> Side {
   var pooled = Side {
     loudness: loudness.measure([], report.rules.limits),
     lost: List.filled(report.schedule.activities.size, 0),
+    allowed_ms: List.filled(report.schedule.activities.size, 0),
   }
 
   for entry in results {
@@ -55,6 +58,7 @@ fn side(report: Report, results: [MeterNight], meter: Size) -> Side {
     pooled.quiet += entry.quiet
     pooled.disturbances += entry.disturbance_count()
     for activity, cost in entry.costs { pooled.lost[activity] += cost.restored }
+    for activity, chance in entry.chances { pooled.allowed_ms[activity] += chance.allowed_ms }
   }
 
   pooled
@@ -89,28 +93,56 @@ fn row(meter: Str, label: Str, sides: (Side, Side), measure: fn(Side) -> F64?) -
 }
 
 fn activities_section(report: Report, by_meter: [(Side, Side)]) -> Text {
-  var rows: List<List<Text>> = [["Activity", "Before", "After", "Change"]]
-  for standing in ranking.rank(report.results, report.schedule.activities.size) {
-    label: List<Text> = [report.schedule.activities[standing.activity]]
-    rows.push(label + compared_loss(by_meter, standing.activity))
-  }
+  ranked = ranking.rank(report.results, report.schedule.activities.size)
+  rows = loss_rows(report, ranked.map(each => each.activity), by_meter, (pooled, activity) => {
+    rate(pooled.lost[activity], pooled.loudness.recorded)
+  })
 
   section("Quiet lost to each activity's own disturbances (% of the recorded time)", 1, rows)
 }
 
+fn beyond_chance_section(report: Report, by_meter: [(Side, Side)]) -> Text {
+  slot_ms = report.ward.calendar.interval_ms
+  ranked = chance_ranking.rank(report.results, report.schedule.activities.size, slot_ms)
+  rows = loss_rows(report, ranked.map(each => each.activity), by_meter, (pooled, activity) => {
+    beyond_ms = pooled.lost[activity] * slot_ms - pooled.allowed_ms[activity]
+    rate(beyond_ms, pooled.loudness.recorded * slot_ms)
+  })
+
+  section("Quiet lost to each activity beyond chance (% of the recorded time)", 1, rows)
+}
+
+fn loss_rows(
+  report: Report,
+  activities: [Size],
+  by_meter: [(Side, Side)],
+  loss: fn(Side, Size) -> F64?,
+) -> List<List<Text>> {
+  var rows: List<List<Text>> = [["Activity", "Before", "After", "Change"]]
+  for activity in activities {
+    label: List<Text> = [report.schedule.activities[activity]]
+    rows.push(label + compared_loss(by_meter, pooled => loss(pooled, activity)))
+  }
+
+  rows
+}
+
 // A meter has the same weight on both sides, so one that comes or goes can't look like a change.
-fn compared_loss(by_meter: [(Side, Side)], activity: Size) -> List<Text> {
+fn compared_loss(by_meter: [(Side, Side)], loss: fn(Side) -> F64?) -> List<Text> {
   var was = 0.0, now = 0.0, weights = 0
   for (before, after) in by_meter {
-    rate_before = rate(before.lost[activity], before.loudness.recorded) else continue
-    rate_after = rate(after.lost[activity], after.loudness.recorded) else continue
+    rate_before = loss(before) else continue
+    rate_after = loss(after) else continue
     weight = min(before.loudness.recorded, after.loudness.recorded)
     was += rate_before * F64(weight)
     now += rate_after * F64(weight)
     weights += weight
   }
 
-  if weights == 0 { compared(none, none) } else { compared(was / F64(weights), now / F64(weights)) }
+  if weights == 0 { return compared(none, none) }
+
+  // Only the combined figure is raised to 0, so a meter below chance counts against the others.
+  compared(max(was, 0.0) / F64(weights), max(now, 0.0) / F64(weights))
 }
 
 fn rate(part: Int, whole: Int, per: F64 = 100.0) -> F64? {

@@ -644,6 +644,82 @@ test "--beyond-chance needs a diary, which may be empty" with scenarios {
   })
 }
 
+// Writes a file for each of Bay's and Desk's nights from 4 January, and returns their names.
+fn write_nights(nights: [(List<(Int, Int)>, List<(Int, Int)>)]) -> Text {
+  var names = ""
+  for night, (bay, desk) in nights {
+    date = "2027-01-0{4 + night}"
+    write_file("bay{night}", readings(date, bay))
+    write_file("desk{night}", readings(date, desk).replace("Bay", "Desk"))
+    names += "bay{night} desk{night} "
+  }
+
+  names
+}
+
+// Writes a diary that has these starts, ends and activities on every night.
+fn write_routine(nights: Int, routine: [(Str, Str, Str)]) {
+  var text = "start,end,activity\n"
+  for day in 4..4 + nights {
+    for (start, end, name) in routine {
+      text += "2027-01-0{day} {start},2027-01-0{day} {end},{name}\n"
+    }
+  }
+
+  write_file("diary", text)
+}
+
+const lost_beyond_title = "Quiet lost to each activity beyond chance (% of the recorded time)"
+
+test "a change is compared beyond chance too" with scenarios {
+  with_ward(() => {
+    files = write_nights([
+      (
+        bangs_at(73, [12, 17, 44, 48]) + [(68, 5), (33, 22)],
+        bangs_at(73, [25]) + [(60, 3), (33, 24)],
+      ),
+      (bangs_at(73, [12, 31, 38]) + [(62, 2), (33, 25)], bangs_at(80, [34])),
+      (bangs_at(100, [35, 55]), bangs_at(100, [55, 74])),
+    ])
+    write_routine(3, [("22:32", "22:38", "Obs round"), ("23:12", "23:18", "Linen delivery")])
+    arguments = "{files} --diary diary --change 2027-01-05 --beyond-chance"
+    night = "--interval 1m --to 23:40"
+    expect section(arguments, beyond_title, night)[2..] == [
+      "1 Linen delivery 6 0 0:11:00 0:00:30 0:10:30 3 of 3",
+      "2 Obs round 6 0 0:10:00 0:03:45 0:06:15 2 of 3",
+    ]
+    expect section(arguments, "Quiet lost", night)[2..]
+      == ["Linen delivery 4.0 0.8 -3.2", "Obs round 0.0 2.5 +2.5"]
+    expect section(arguments, lost_beyond_title, night)[1..]
+      == ["Activity Before After Change", "Linen delivery 4.0 0.6 -3.4", "Obs round 0.0 2.3 +2.3"]
+  })
+}
+
+test "a round doesn't seem to improve because the ward got calmer" with scenarios {
+  with_ward(() => {
+    (noisy, calm) = (bangs_at(100, [15, 30, 45, 60, 75]), bangs_at(100, []))
+    files = write_nights([(noisy, noisy), (calm, calm)])
+    write_routine(2, [("22:42", "22:53", "Obs round")])
+    arguments = "{files} --diary diary --change 2027-01-05 --beyond-chance"
+    expect section(arguments, "Quiet lost")[2..] == ["Obs round 1.0 0.0 -1.0"]
+    expect section(arguments, lost_beyond_title)[2..] == ["Obs round 0.0 0.0 0.0"]
+  })
+}
+
+test "a meter below chance counts against the others, and a side is never below 0" with scenarios {
+  with_ward(() => {
+    (loud, beside) = ([(33, 45), (70, 3), (33, 52)], bangs_at(100, [15, 30, 60, 75]))
+    files = write_nights([(loud, beside), (bangs_at(100, []), beside)])
+    write_routine(2, [("22:42", "22:53", "Cart")])
+    arguments = "{files} --diary diary --change 2027-01-05 --beyond-chance"
+    expect section(arguments, beyond_title)[2..] == ["1 Cart 4 0 0:03:00 0:02:00 0:01:00 1 of 2"]
+    expect section(arguments, lost_beyond_title)[2..] == ["Cart 1.0 0.0 -1.0"]
+
+    write_marked([])
+    expect section(arguments, "Quiet lost") == []
+  })
+}
+
 // What follows is a model of the whole report, which shares no code with it. A survey has two
 // meters and three nights of an hour, with a reading in whole decibels each minute.
 data ModelEntry { activity: Int, night: Int, meter: Int?, start: Int, end: Int }
