@@ -877,3 +877,128 @@ test "if every night is alike, no activity changes, whichever nights the meters 
     expect compared.map(line => line.words().list()[3]) == ["0.0", "0.0", "0.0"]
   })
 }
+
+// What follows adds --beyond-chance to the model. An allowance is in seconds, or none if unchecked.
+fn ModelNight.around(self, minute: Int, entries: [ModelEntry]) -> List<Int> {
+  here = entries.filter(entry => entry.night == @night and (entry.meter else @meter) == @meter)
+  around = here.filter(entry => entry.start - 2 <= minute < entry.end + 2)
+  Set.of(around.map(entry => entry.activity)).keys()
+}
+
+// The seconds that a copy of a visit gains, if it's a trial.
+fn ModelNight.trial_gain(self, start: Int, end: Int, entries: [ModelEntry]) -> Int? {
+  for minute in start..end {
+    if (@levels.get(minute) else 0) == 0 or @around(minute, entries) != [] { return none }
+  }
+
+  removed = @bangs.filter(bang => bang.start < end and start < bang.end)
+  if removed.any(bang => bang.near != []) { return none }
+  60 * (@quiet_without(removed) - @quiet_without([]))
+}
+
+fn ModelNight.allowances(self, activity: Int, entries: [ModelEntry]) -> List<Int?> {
+  minutes = List.filled_by(60, minute => minute)
+  var allowances = List<Int?>()
+  for visit in minutes.split_where(minute => @around(minute, entries) != [activity]) {
+    recorded = visit.count(minute => @levels[minute] != 0)
+    if recorded == 0 { continue }
+
+    var gains = List<Int>()
+    for step in [-visit.size, visit.size] {
+      starts = minutes.map(copies => visit[0] + (copies + 1) * step)
+      on_this_side = starts.filter_map(start => @trial_gain(start, start + visit.size, entries))
+      gains.extend(on_this_side.first_items(2))
+    }
+
+    allowances.push(
+      if gains == [] { none } else { gains.sum() * recorded / (gains.size * visit.size) }
+    )
+  }
+
+  allowances
+}
+
+// The seconds of quiet restored, less those allowed.
+fn model_beyond(nights: [ModelNight], activity: Int, entries: [ModelEntry]) -> Int {
+  allowed = nights.flat_map(each => each.allowances(activity, entries)).sum(each => each else 0)
+  60 * model_tally(nights, near => near == [activity]).1 - allowed
+}
+
+fn model_seconds(seconds: Int) -> Text {
+  "{seconds / 3600}:{(seconds / 60 % 60).zero_pad(2)}:{(seconds % 60).zero_pad(2)}"
+}
+
+// Each activity and its row, in order.
+fn model_chance_ranking(nights: [ModelNight], entries: [ModelEntry]) -> List<(Int, Text)> {
+  ranked = List
+    .filled_by(3, activity => {
+      restored = 60 * model_tally(nights, near => near == [activity]).1
+      with_shared = model_tally(nights, near => near.has(activity)).1
+      visits = nights.flat_map(each => each.allowances(activity, entries))
+      allowed = visits.sum(each => each else 0)
+      beyond = max(restored - allowed, 0)
+      visited = nights.chunks(2)
+        .filter(night => { night.any(each => each.allowances(activity, entries) != []) })
+
+      above = visited.count(night => model_beyond(night, activity, entries) > 0)
+      counts = "{visits.size} {visits.count(each => each is none)}"
+      lengths = [restored, allowed, beyond].map(model_seconds).join(" ")
+      row = "job{activity} {counts} {lengths} {above} of {visited.size}"
+      (-beyond, -restored, -with_shared, activity, row)
+    })
+    .sorted()
+  List.filled_by(3, place => (ranked[place].3, "{place + 1} {ranked[place].4}"))
+}
+
+// The percentages before and after a change on the last night.
+fn model_chance_change(nights: [ModelNight], activity: Int, entries: [ModelEntry]) -> List<F64> {
+  var totals = [0.0, 0.0], weights = 0
+  for meter in 0..2 {
+    sides: List<List<ModelNight>> = [[nights[meter], nights[2 + meter]], [nights[4 + meter]]]
+    recorded = sides.map(side => side.sum(each => each.levels.count(level => level != 0)))
+    weight = min(recorded[0], recorded[1])
+    weights += weight
+    for at, side in sides {
+      totals[at] += F64(weight * model_beyond(side, activity, entries)) / F64(60 * recorded[at])
+    }
+  }
+
+  totals.map(total => max(100.0 * total / F64(weights), 0.0))
+}
+
+test "the tables beyond chance match a plain model" (is_in_order: Bool) with scenarios {
+  entries = List.filled_by(3 + Sim.below(7), at => any_entry(at % 3))
+  nights = List.filled_by(6, at => any_night(at / 2, at % 2, entries))
+  with_ward(() => {
+    write_model(nights, entries, if is_in_order { [0, 1, 2] } else { [2, 0, 1] })
+    arguments = "levels --diary diary --change 2027-01-06 --beyond-chance"
+    night = "--interval 1m --to 23:00"
+    ranked = model_chance_ranking(nights, entries)
+    expect section(arguments, beyond_title, night)[2..] == ranked.map(each => each.1)
+
+    compared = section(arguments, lost_beyond_title, night)[2..]
+    expect compared.size == 3
+    for place, (activity, _) in ranked {
+      cells = compared[place].words().list()
+      expect cells[0] == "job{activity}"
+      for at, exact in model_chance_change(nights, activity, entries) {
+        printed = cells[1 + at].to_float() else panic("no percentage")
+        expect (printed - exact).abs() <= 0.050_000_001  // The report rounds to a tenth.
+      }
+    }
+  })
+}
+
+test "--beyond-chance only adds its two tables" (is_listed: Bool) with scenarios {
+  entries = List.filled_by(8, at => any_entry(at % 3))
+  nights = List.filled_by(6, at => any_night(at / 2, at % 2, entries))
+  with_ward(() => {
+    write_model(nights, entries, [0, 1, 2])
+    list = if is_listed { "--list" } else { "" }
+    arguments = "{two_hours} levels --diary diary --change 2027-01-06 {list}"
+    var parts = run_command("{arguments} --beyond-chance").stdout.split_text("\n\n").list()
+    expect parts.remove(6).starts_with(lost_beyond_title)
+    expect parts.remove(1).starts_with(beyond_title)
+    expect parts.join("\n\n") == run_command(arguments).stdout
+  })
+}

@@ -23,6 +23,12 @@ mv swept listed
 compare wards.csv
 head -n "$(wc -l < swept)" listed | cmp - swept
 
+# The allowance for chance is the same either way, and only adds its two tables.
+mv swept plain
+compare wards.csv --beyond-chance
+test "$(grep -c 'beyond chance' swept)" -eq 2
+sed '/beyond chance/,/^$/d' swept | cmp - plain
+
 # Hundredths, CR LF, daytime rows, and a night that's in another file too.
 sed '2,$s/\(,[0-9]*\.[0-9]\)/\17/2; s/$/\r/' wards.csv > hundredths.csv
 compare hundredths.csv --from 23:00 --to 05:00 desk1.csv
