@@ -150,8 +150,13 @@ fn WhatIf.restored(self, is_removed: fn(Blamed) -> Bool) -> Int {
 }
 
 // The quiet that's gained by removing the disturbances that overlap the span, each of them whole.
+// A night may ask for thousands of these, so it only looks at that part of the night.
 pub fn WhatIf.restored_during(self, span: Span) -> Int {
-  @restored(each => each.disturbance.span.overlaps(span))
+  require span.start < span.end
+
+  first = @reliefs.partition_point(each => each.removed.disturbance.span.end <= span.start)
+  end = @reliefs.partition_point(each => each.removed.disturbance.span.start < span.end)
+  @quiet.gain_with(@reliefs[first..end].map(each => each.lull))
 }
 
 // What one activity costs. Quiet is in slots.

@@ -103,6 +103,7 @@ test "the quiet restored matches a search of the calmed readings" (
   runs: [(u8, u8); 16],
   cuts: [(u8, u8, Bool, Bool); 8],
   shortest: u8,
+  during: (u8, u8),
 ) {
   sounds = [30, 70, 30, 0, 40, 41]
   levels = series(runs.map(((sound, size)) => (sounds[sound % 6], Int(size) % 7 + 1)))
@@ -125,4 +126,9 @@ test "the quiet restored matches a search of the calmed readings" (
     expect WhatIf(actual, blamed).restored(each => each.cause == only)
       == quiet.measure(calmed, by).total() - actual.total()
   }
+
+  trial = Span { start: during.0 % 60, end: during.0 % 60 + 1 + during.1 % 20 }
+  calmed = without(levels, blamed, each => each.disturbance.span.overlaps(trial))
+  expect WhatIf(actual, blamed).restored_during(trial)
+    == quiet.measure(calmed, by).total() - actual.total()
 }

@@ -141,10 +141,30 @@ pub fn Quiet.total_with(self, more: [Span]) -> Int {
   proved require start_in_order(more), every lull in more { lull.start < lull.end <= @levels.size }
   claim result == quiet_time(covered_slots(@stretches + more, @levels.size), @rule.shortest)
 
-  spec is_quiet = covered_slots(@stretches + more, @levels.size)
+  @joined_total(@stretches, more)
+}
+
+// What these lulls would add to the total. It only looks at the stretches among them, so it's quick
+// if they're close together.
+pub fn Quiet.gain_with(self, more: [Span]) -> Int {
+  proved require start_in_order(more), every lull in more { lull.start < lull.end <= @levels.size }
+
+  end = more.map(lull => lull.end).max() else return 0
+  first = @stretches.partition_point(stretch => stretch.end < more[0].start)
+  near = @stretches[first..@stretches.partition_point(stretch => stretch.start <= end)]
+  @joined_total(near, more) - @joined_total(near, [])
+}
+
+// The total if only these two sets of lulls were quiet.
+fn Quiet.joined_total(self, stretches: [Span], more: [Span]) -> Int {
+  proved require start_in_order(stretches), start_in_order(more)
+  proved require every lull in stretches + more { lull.start < lull.end <= @levels.size }
+  claim result == quiet_time(covered_slots(stretches + more, @levels.size), @rule.shortest)
+
+  spec is_quiet = covered_slots(stretches + more, @levels.size)
   var total = 0, joined = Span { start: 0, end: 0 }, at: Size = 0, more_at: Size = 0
-  while at < @stretches.size or more_at < more.size {
-    invariant is_joined_up_to(@stretches, at, joined) and is_joined_up_to(more, more_at, joined)
+  while at < stretches.size or more_at < more.size {
+    invariant is_joined_up_to(stretches, at, joined) and is_joined_up_to(more, more_at, joined)
 
     // `joined` is the start of a run of quiet, and `total` has all that came before it.
     invariant not is_set(is_quiet, joined.start - 1)
@@ -152,9 +172,8 @@ pub fn Quiet.total_with(self, more: [Span]) -> Int {
     invariant total == time_before(is_quiet, @rule.shortest, joined.start)
 
     var next = joined
-    if more_at == more.size
-        or (at < @stretches.size and @stretches[at].start < more[more_at].start) {
-      (next, at) = (@stretches[at], at + 1)
+    if more_at == more.size or (at < stretches.size and stretches[at].start < more[more_at].start) {
+      (next, at) = (stretches[at], at + 1)
     } else {
       (next, more_at) = (more[more_at], more_at + 1)
     }
