@@ -76,7 +76,7 @@ pub type WhatIf {
   pub readonly blamed: [Blamed],
   reliefs: List<Relief>,
 }
-  claim are_in_order(@reliefs)
+  claim are_in_order(@reliefs) and follow_their_disturbances(@reliefs)
   claim every each in @reliefs { each.is_from(@quiet, @blamed) }
   claim every removed in @blamed { is_relieved(removed, @quiet.levels, @reliefs) }
 
@@ -86,6 +86,7 @@ type Relief { removed: Blamed, lull: Span }
 spec fn Relief.is_from(self, quiet: Quiet, blamed: [Blamed]) -> Bool {
   blamed.has(@removed)
     and @removed.disturbance.has_quiet_background
+    and @removed.disturbance.span.start < @removed.disturbance.span.end
     and quiet.is_lull_without(@removed.disturbance.span, @lull)
 }
 
@@ -100,6 +101,15 @@ spec fn is_relieved(removed: Blamed, levels: [Level], reliefs: [Relief]) -> Bool
 spec fn are_in_order(reliefs: [Relief]) -> Bool {
   every j in 0..reliefs.size {
     every i in 0..j { reliefs[i].lull.start <= reliefs[j].lull.start }
+  }
+}
+
+spec fn follow_their_disturbances(reliefs: [Relief]) -> Bool {
+  every j in 0..reliefs.size {
+    every i in 0..j {
+      (earlier, later) = (reliefs[i].removed.disturbance.span, reliefs[j].removed.disturbance.span)
+      earlier.start <= later.start and earlier.end <= later.end
+    }
   }
 }
 
@@ -131,7 +141,7 @@ pub fn WhatIf.new(quiet: read Quiet, blamed: [Blamed]) -> WhatIf {
   WhatIf { quiet, blamed, reliefs }
 }
 
-spec fn WhatIf.gain(self, removed: [Blamed]) -> Int {
+pub spec fn WhatIf.gain(self, removed: [Blamed]) -> Int {
   plain_restored(@quiet.levels, @quiet.rule, removed)
 }
 
@@ -153,10 +163,15 @@ fn WhatIf.restored(self, is_removed: fn(Blamed) -> Bool) -> Int {
 // A night may ask for thousands of these, so it only looks at that part of the night.
 pub fn WhatIf.restored_during(self, span: Span) -> Int {
   require span.start < span.end
+  spec removed = @blamed.filter(each => each.disturbance.span.overlaps(span))
+  claim result == @gain(removed)
 
   first = @reliefs.partition_point(each => each.removed.disturbance.span.end <= span.start)
   end = @reliefs.partition_point(each => each.removed.disturbance.span.start < span.end)
-  @quiet.gain_with(@reliefs[first..end].map(each => each.lull))
+  lulls = @reliefs[first..end].map(each => each.lull)
+  prove every at, each in @reliefs { (first <= at < end) == removed.has(each.removed) }
+  proof reliefs_are_enough(self, removed, lulls)
+  @quiet.gain_with(lulls)
 }
 
 // What one activity costs. Quiet is in slots.

@@ -114,3 +114,29 @@ pub proof fn short_runs_add_nothing(
     short_runs_add_nothing(kept, calmed, actual, shortest, end - 1)
   }
 }
+
+// `both` has the runs of `first` and those of `second`, and no two of them touch.
+pub proof fn separate_runs_add_up(
+  both: [Bool],
+  first: [Bool],
+  second: [Bool],
+  shortest: Size,
+  end: Int,
+) {
+  require 0 <= end
+  require every slot in 0..end {
+    is_set(both, slot) == (is_set(first, slot) or is_set(second, slot))
+  }
+
+  require every slot in 0..end {
+    if is_set(first, slot) {
+      not is_set(second, slot - 1) and not is_set(second, slot) and not is_set(second, slot + 1)
+    }
+  }
+
+  claim run_before(both, end) == run_before(first, end) + run_before(second, end)
+  claim time_before(both, shortest, end)
+    == time_before(first, shortest, end) + time_before(second, shortest, end)
+
+  if end > 0 { separate_runs_add_up(both, first, second, shortest, end - 1) }
+}

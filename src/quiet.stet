@@ -95,6 +95,7 @@ pub fn Quiet.lulls_without(self, noise: Span) -> List<Span> {
   claim every lull in result { @is_lull_without(noise, lull) }
   claim every slot in noise.start..noise.end { covers(result, slot) == (@levels[slot] != missing) }
   claim start_in_order(result)
+  claim result.is_empty() or noise.start < noise.end
 
   var start = noise.start, end = noise.end
   if @lull_at(start - 1) is some(before) { start = before.start }
@@ -148,11 +149,39 @@ pub fn Quiet.total_with(self, more: [Span]) -> Int {
 // if they're close together.
 pub fn Quiet.gain_with(self, more: [Span]) -> Int {
   proved require start_in_order(more), every lull in more { lull.start < lull.end <= @levels.size }
+  claim result
+    == quiet_time(covered_slots(@stretches + more, @levels.size), @rule.shortest)
+      - quiet_time(quiet_slots(@levels, @rule.limit), @rule.shortest)
 
+  proof total_with_is_enough(self, [], quiet_slots(@levels, @rule.limit))
   end = more.map(lull => lull.end).max() else return 0
   first = @stretches.partition_point(stretch => stretch.end < more[0].start)
-  near = @stretches[first..@stretches.partition_point(stretch => stretch.start <= end)]
+  after_last = @stretches.partition_point(stretch => stretch.start <= end)
+  near = @stretches[first..after_last]
+  proof far_stretches_add_their_own(self, first, after_last, more)
+  proof far_stretches_add_their_own(self, first, after_last, [])
   @joined_total(near, more) - @joined_total(near, [])
+}
+
+// The stretches outside `first..end` touch none of these lulls, so their time can be counted apart.
+proof fn far_stretches_add_their_own(calm: Quiet, first: Int, end: Int, more: [Span]) {
+  require 0 <= first <= end <= calm.stretches.size
+
+  spec far = calm.stretches[..first] + calm.stretches[end..]
+  spec all_slots = covered_slots(calm.stretches + more, calm.levels.size)
+  spec near_slots = covered_slots(calm.stretches[first..end] + more, calm.levels.size)
+  spec far_slots = covered_slots(far, calm.levels.size)
+
+  require every stretch in far {
+    every lull in more { stretch.end < lull.start or lull.end < stretch.start }
+  }
+
+  claim quiet_time(all_slots, calm.rule.shortest)
+    == quiet_time(near_slots, calm.rule.shortest) + quiet_time(far_slots, calm.rule.shortest)
+
+  plain_quiet.separate_runs_add_up(
+    all_slots, near_slots, far_slots, calm.rule.shortest, calm.levels.size,
+  )
 }
 
 // The total if only these two sets of lulls were quiet.
