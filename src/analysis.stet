@@ -46,6 +46,7 @@ pub type MeterNight {
   claim every cost in @costs {
     0 <= cost.restored <= cost.restored_with_shared <= @loudness.recorded - @quiet
   }
+  claim every each in @chances { each.allowed_ms >= 0 }
   claim @totals.own.restored >= 0
     and @totals.shared.restored >= 0
     and @totals.unexplained.restored >= 0
@@ -104,6 +105,12 @@ pub fn analyze_night(
   claim result.costs.size == schedule.activities.size
   claim every activity, cost in result.costs {
     cost.is_right(levels, rules.quiet, result.found, result.windows, activity)
+  }
+
+  // Chance only allows for what the disturbances that aren't in the diary cost.
+  claim every each in result.chances {
+    unexplained = result.found.filter(one => one.cause is :unexplained)
+    each.is_within(blame.plain_restored(levels, rules.quiet, unexplained) * night.interval_ms)
   }
 
   measured = loudness.measure(levels, rules.limits)

@@ -146,8 +146,13 @@ pub spec fn WhatIf.gain(self, removed: [Blamed]) -> Int {
 }
 
 // The recorded time that wasn't quiet.
-spec fn WhatIf.lost(self) -> Int {
+pub spec fn WhatIf.lost(self) -> Int {
   @quiet.levels.count(level => level != missing) - @quiet.stretches.sum(stretch => stretch.size())
+}
+
+// What removing all of the disturbances that aren't in the diary would gain.
+pub spec fn WhatIf.unexplained_gain(self) -> Int {
+  @gain(@blamed.filter(each => each.cause is :unexplained))
 }
 
 // The quiet that's gained by removing the chosen disturbances.

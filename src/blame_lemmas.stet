@@ -17,7 +17,7 @@ proof fn nothing_restores_nothing(levels: [Level], rule: QuietRule) {
   claim plain_restored(levels, rule, []) == 0
 }
 
-proof fn gains_are_in_order(what_if: WhatIf, fewer: [Blamed], more: [Blamed]) {
+pub proof fn gains_are_in_order(what_if: WhatIf, fewer: [Blamed], more: [Blamed]) {
   require every each in fewer { more.has(each) }
   claim 0 <= what_if.gain(fewer) <= what_if.gain(more) <= what_if.lost()
 

@@ -134,6 +134,7 @@ spec fn Entry.is_at(self, night: Night, meter: Size, slot: Int) -> Bool {
 
 pub fn Diary.windows(self, night: Night, meter: Size) -> List<Window> {
   claim @has_windows(night, meter, result)
+  claim every window in result { window.span.start < window.span.end }
 
   var windows = List<Window>()
   for entry in @entries {
