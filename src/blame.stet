@@ -174,6 +174,8 @@ pub fn WhatIf.restored_during(self, span: Span) -> Int {
   first = @reliefs.partition_point(each => each.removed.disturbance.span.end <= span.start)
   end = @reliefs.partition_point(each => each.removed.disturbance.span.start < span.end)
   lulls = @reliefs[first..end].map(each => each.lull)
+
+  // The reliefs follow their disturbances, so those of the ones that overlap are side by side.
   prove every at, each in @reliefs { (first <= at < end) == removed.has(each.removed) }
   proof reliefs_are_enough(self, removed, lulls)
   @quiet.gain_with(lulls)

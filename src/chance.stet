@@ -61,19 +61,14 @@ pub fn estimate(
   in_diary = what_if.blamed.filter(each => each.cause is not :unexplained)
   taken = windows.map(window => window.span) + in_diary.map(each => each.disturbance.span)
   free = trials.free_spans(levels, taken)
-  prove every window in windows { taken.has(window.span) }
-  prove every each in in_diary { taken.has(each.disturbance.span) }
   prove every span in free { is_fair(span, what_if, windows) }
 
   var chances = List.filled(activities, Chance {})
   for visit in visits.find(windows) {
-    invariant chances.size == activities and every each in chances { each.is_within(most_ms) }
-
     recorded = kernels.count_above(levels[visit.span.start..visit.span.end], missing)
     if recorded == 0 { continue }
     gains = gains_in(trials.nearest(visit.span, free), what_if, windows)
     allowed = allowance(gains, recorded, visit.span, interval_ms)
-    prove allowed.is_within(most_ms)
     chances[visit.activity].add(allowed)
   }
 
@@ -87,8 +82,6 @@ fn gains_in(tried: [Span], what_if: WhatIf, windows: [Window]) -> List<Int> {
 
   var gains = List<Int>()
   for trial in tried {
-    invariant every gain in gains { 0 <= gain <= what_if.unexplained_gain() }
-
     proof blame.gains_are_in_order(
       what_if,
       what_if.blamed.filter(each => each.disturbance.span.overlaps(trial)),

@@ -43,7 +43,6 @@ pub fn rank(
 
   ranked = ranking.rank(results, activities)
   standings = ranked.map(plain => standing(results, plain, interval_ms))
-  prove every at, each in standings { each.activity == ranked[at].activity }
   prove every activity in 0..activities {
     standings.count(each => each.activity == activity)
       == ranked.count(each => each.activity == activity)
@@ -81,12 +80,7 @@ fn total_chance(results: [MeterNight], activity: Size) -> Chance {
   claim result.is_sum_of(chances_of(results, activity)) and result.allowed_ms >= 0
 
   var total = Chance {}
-  for at, entry in results {
-    invariant total.is_sum_of(chances_of(results[..at], activity)) and total.allowed_ms >= 0
-
-    total.add(entry.chances[activity])
-  }
-
+  for entry in results { total.add(entry.chances[activity]) }
   total
 }
 

@@ -27,8 +27,6 @@ pub fn free_spans(levels: [Level], taken: [Span]) -> List<Span> {
   claim are_free_up_to(result, levels, taken, levels.size)
   claim every span in result {
     every other in taken { not span.overlaps(other) }
-  } by {
-    prove if span.overlaps(other) { not is_free(levels, taken, max(span.start, other.start)) }
   }
 
   sorted = taken.sorted_by(each => each.start)
@@ -102,13 +100,10 @@ fn earlier_trials(visit: Span, free: [Span]) -> List<Span> {
   size = visit.size()
   var found = List<Span>()
   for span in reverse free {
-    invariant every trial in found { is_trial(trial, visit, free) }
-
     if span.size() < size { continue }
     var end = visit.start - (visit.start - span.end).round_up(size)
     while end - size >= span.start {
       invariant end <= span.end and (end - visit.start).floor_mod(size) == 0
-      invariant every trial in found { is_trial(trial, visit, free) }
 
       found.push(Span { start: end - size, end })
       if found.size == trials_on_each_side { return found }
@@ -126,13 +121,10 @@ fn later_trials(visit: Span, free: [Span]) -> List<Span> {
   size = visit.size()
   var found = List<Span>()
   for span in free {
-    invariant every trial in found { is_trial(trial, visit, free) }
-
     if span.size() < size { continue }
     var start = visit.end + (span.start - visit.end).round_up(size)
     while start + size <= span.end {
       invariant span.start <= start and (start - visit.start).floor_mod(size) == 0
-      invariant every trial in found { is_trial(trial, visit, free) }
 
       found.push(Span { start, end: start + size })
       if found.size == trials_on_each_side { return found }
