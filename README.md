@@ -13,6 +13,8 @@ The report begins with the ranking, and goes on to the totals, the comparison an
     2     Drug cart            4   97      76         1:39:07      3:01:11
     3     Linen delivery       2   19       0         0:19:07      0:19:07
 
+**We recommend adding `--beyond-chance`,** especially on a noisy ward. Without it, stray noise is blamed on whatever is in the diary at the time ([more below](#beyond-chance)).
+
 It exits with 1 for a mistake in the input, 2 for a bad option or a file that can't be read, and 3 if the report couldn't be written.
 
 ## The files
@@ -48,6 +50,31 @@ A disturbance within a long noise that's background restores no quiet, even at t
 
 Don't add up the ranking's rows, since two activities can share a disturbance or restore the same minutes. The totals count each once.
 
+## Beyond chance
+Coughs, doors and call bells go on all night, so even a silent round can seem to cost hours of quiet. `--beyond-chance`, which needs `--diary`, allows for what nearby times of the same night lost anyway. It adds a ranking before the usual one:
+
+    tmp/quietward tmp/ward/bay*.csv --diary tmp/ward/diary.csv --beyond-chance
+
+    Rank  Activity        Visits  Unchecked  Quiet restored  By chance  Beyond chance  Nights above
+    1     Floor cleaning       8          0         2:11:48    0:03:12        2:08:36        4 of 4
+    2     Drug cart           24          0         1:39:07    0:01:46        1:37:21        3 of 4
+    3     Linen delivery       4          0         0:19:07    0:00:00        0:19:07        2 of 2
+
+| Figure | Meaning |
+|-|-|
+| Visits | Unbroken times, at each meter, that are around this activity and no other, margins included. One with no readings is ignored |
+| Unchecked | The visits that have no *trial*: a nearby time of the same length that's fully recorded, and clear of the diary's entries and their disturbances. A visit has up to two on each side |
+| By chance | The sum of the visits' allowances. Each is the mean quiet restored by removing the disturbances in one of its trials, times the share of the visit that's recorded |
+| Beyond chance | *Quiet restored* less *By chance*, or 0 if that's negative |
+| Nights above | Of the nights with a visit, those on which *Quiet restored* is more than *By chance* |
+
+With `--change`, it also compares the quiet lost to each activity beyond chance, so that a round doesn't seem to improve just because the ward got calmer.
+
+It has limits:
+- It's an estimate, from a few trials for each visit. Trust a figure more if it has many visits and is above chance on most nights.
+- Unchecked visits get no allowance, so a long activity or a crowded diary can still be blamed for stray noise.
+- Other noise that comes only at an activity's time, such as a bell that always rings during the round, is still blamed on it.
+
 ## Speed
 On four cores, with the files in the page cache:
 
@@ -57,7 +84,7 @@ On four cores, with the files in the page cache:
 | The same, with its largest file from a pipe | 340 million | 3.4 GB | 1.9 s | 700 MB |
 | Eight weeks at 12 meters, read once a second | 22 million | 516 MB | 0.05 s | 6 MB |
 
-Just reading the first one's files takes 0.18 s. Without AVX-512, the report takes 0.34 s. To try it:
+Just reading the first one's files takes 0.18 s. Without AVX-512, the report takes 0.34 s. `--beyond-chance` adds about 5% to the time, and 1 MB. To try it:
 
     sh demo/hospital.sh tmp/hospital    # takes a few minutes
     tmp/quietward tmp/hospital/wards.csv tmp/hospital/desk*.csv --interval 125ms \
@@ -99,10 +126,19 @@ Only tested: which noises are disturbances (the claims would allow finding none)
 
 Only tested: that there's one result for each meter and night, the *Nights* column, the note's total of long disturbances, the comparison, and printing.
 
+**Beyond chance.** Proved:
+- The visits are exactly the unbroken times that are around one activity and no other.
+- Every trial is a copy of its visit, moved by a whole multiple of its length. It's within the night and fully recorded, and overlaps no entry and no own or shared disturbance.
+- A trial's gain is what you'd get by calming those of the disturbances that overlap it that have a quiet background, and counting the whole night again.
+- At each meter on each night, an activity's *By chance* is at most its number of checked visits times the gain from removing all the disturbances that aren't in the diary. So with none of those, it's 0.
+- The ranking has each activity once, with the sums of its nightly figures, in order of *Beyond chance*. That's never below 0 or above *Quiet restored*.
+
+Only tested: that a visit gets the nearest two trials on each side (the claims would allow finding none), the allowance's exact amount, counting the visits, *Nights above*, the order of ties, the table for `--change`, and that no other line changes.
+
 **Energy averages** are only tested. The vector code is within 0.00005 dB of the exact formula at every possible level, and is tried on a whole night too.
 
 Reading files, the options and clock changes are only tested as well. The main tests are these:
-- The printed ranking, totals, counts, quiet and averages, against a plain model of the report, on generated surveys (src/main.tests).
+- The printed ranking, totals, counts, quiet, averages and tables beyond chance, against a plain model of the report, on generated surveys (src/main.tests).
 - The backgrounds, finding disturbances, the parser's fast paths, and taking a survey a night at a time, each against a plain version on generated input.
 - Finding disturbances, on bangs, fans and gaps that are planted in generated nights (src/disturbances.tests), and with generated marks in the diary (src/analysis.tests).
 - The built program's averages, peaks, counts and quiet, against awk on four weeks of readings (test/weeks.sh), and its two ways of reading against each other (test/hospital.sh).
