@@ -133,7 +133,7 @@ Only tested: that there's one result for each meter and night, the *Nights* colu
 - At each meter on each night, an activity's *By chance* is at most its number of checked visits times the gain from removing all the disturbances that aren't in the diary. So with none of those, it's 0.
 - The ranking has each activity once, with the sums of its nightly figures, in order of *Beyond chance*. That's never below 0 or above *Quiet restored*.
 
-Only tested: that a visit gets the nearest two trials on each side (the claims would allow finding none), the allowance's exact amount, counting the visits, *Nights above*, the order of ties, the table for `--change`, and that no other line changes.
+Only tested: that a visit gets the nearest two trials on each side (the claims would allow finding none), the exact amounts of an allowance and of *Beyond chance*, counting the visits, *Nights above*, the order of ties, the table for `--change`, and that no other line changes.
 
 **Energy averages** are only tested. The vector code is within 0.00005 dB of the exact formula at every possible level, and is tried on a whole night too.
 
