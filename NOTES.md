@@ -16,6 +16,9 @@ None.
 10. *By chance* comes only from disturbances that aren't in the diary, in fully recorded trials.
 11. *Beyond chance* is never below 0 or above *Quiet restored*.
 12. `--beyond-chance` only adds its tables, and changes no other line.
+13. A corrected meter's figures are those that it would have given had it read true.
+14. Correcting one meter never changes another meter's rows, though a table's columns may get wider or narrower.
+15. Without `--correct`, no level is changed and no correction is noted.
 
 ## Other rules
 - A reading goes in the night's nearest interval. Rows can come in any order, and two with the same interval and level count once. The hour that the clocks repeat has its own rule, below.
@@ -52,6 +55,13 @@ None.
 - *Nights above* counts only nights on which the activity has a visit, even if another night has an own disturbance. *Quiet restored* has to be strictly more than *By chance*, each summed over all the meters.
 - The new ranking goes just before the other, and has the same activities. It compares *Beyond chance* before rounding, and ties keep the other's order.
 - With `--change`, the table of quiet lost beyond chance follows the one of quiet lost, in the new ranking's order, with the same weights and rounding. A side's figure is raised to 0 only after the meters are combined.
+
+### With `--correct`
+- A reading that's written as 0 or below is missing, and stays missing whatever is added to it (rule 3).
+- Files are checked as they're written. So a level over 200 dB is refused even if it would be corrected to less, and two readings contradict each other even if one would be corrected to 0 or below.
+- DB needs a digit on each side of any point, and a third decimal is refused even if it's 0. A name that's only spaces is empty.
+- A meter is in a file if the header names it, even with no readings. A correction of 0 still has to name such a meter, and only once.
+- Mistakes in the readings and the diary are reported first, then a level that's corrected to over 200 dB (the earliest night's), and then a meter that's in no file.
 
 ### Settled by the owner
 - The meters export CSV, with a time and then a column for each meter.
