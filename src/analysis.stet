@@ -1,8 +1,10 @@
 // Works out all that the report says about each meter's night.
 import parallel
+import time
 import ./blame { Blamed, Cost, Totals, WhatIf }
 import ./calendar { Night }
 import ./chance { Chance }
+import ./corrections { Offsets }
 import ./decibels { Level, missing }
 import ./diary { Diary, Window }
 import ./disturbances { DisturbanceRule }
@@ -16,6 +18,7 @@ pub data Rules {
   quiet: QuietRule,
   disturbance: DisturbanceRule,
   allows_for_chance: Bool = false,
+  offsets: Offsets = Offsets([]),
 } where quiet.limit == disturbance.quiet_limit
 
 pub type MeterNight {
@@ -61,10 +64,31 @@ pub spec fn count_near_two(found: [Blamed], windows: [Window]) -> Int {
 pub fn analyze(ward: Survey, schedule: Diary, rules: Rules) -> List<MeterNight> {
   jobs = ward.sorted_nights()
     .flat_map(night => List.filled_by(ward.meters.size, meter => (night, meter)))
-  parallel.map(
-    jobs,
-    ((night, meter)) => analyze_night(night, meter, ward.levels(night, meter), schedule, rules),
-  )
+  parallel.map(jobs, ((night, meter)) => {
+    var levels = ward.levels(night, meter)
+    correct_and_analyze(ward, night, meter, edit levels, schedule, rules)
+  })
+}
+
+// One of that night's levels would be corrected to over 200 dB.
+pub data Overcorrected { meter: Text, night: time.Date }
+
+// The levels are corrected only now that every file's are merged, so that a correction can't hide a
+// contradiction.
+pub fn correct_and_analyze(
+  ward: Survey,
+  night: Night,
+  meter: Size,
+  edit levels: [Level],
+  schedule: Diary,
+  rules: Rules,
+) -> MeterNight {
+  name = ward.meters[meter]
+  corrections.apply(edit levels, rules.offsets.for_meter(name)) catch _ {
+    fail Overcorrected { meter: name, night: night.date }
+  }
+
+  analyze_night(night, meter, levels, schedule, rules)
 }
 
 pub fn analyze_night(

@@ -1,10 +1,59 @@
 // Corrects the meters that read high or low.
+import unicode
 import cpu/simd512
 import ./decibels { Level, max_level, missing }
 import ./kernels
+import ./layout { level_text }
 
 // What's added to a meter's levels, in hundredths of a decibel.
 pub type Offset = i16 where -2000 <= it <= 2000
+
+// As in +1.5 or -0.25.
+pub fn offset_text(offset: Offset) -> Text {
+  if offset < 0 { "-{level_text(-offset)}" } else { "+{level_text(offset)}" }
+}
+
+// A Decimal's own reader would also take forms such as 1e1 and 1.500.
+fn parse_offset(text: Str) -> Offset? {
+  (whole, after_point) = (text.strip_prefix("-") else text.trim_prefix("+")).cut('.')
+  fraction = after_point else "0"
+  if fraction.size > 2 { return none }
+
+  hundredths = i128(try whole.parse_digits(10)) * 100
+    + i128(try fraction.parse_digits(10)) * if fraction.size == 1 { 10 } else { 1 }
+  Offset.of(if text.starts_with("-") { -hundredths } else { hundredths })
+}
+
+// One use of --correct. The meter's name is as it was given.
+pub data Correction { meter: Text, offset: Offset }
+
+pub Correction is Shown {
+  fn text(self) -> Text { "{@meter}={offset_text(@offset)}" }
+}
+
+pub Correction is FromText {
+  misfit = "has to be METER=DB, with DB from -20 to 20 and at most two decimals"
+
+  fn read(text: Str) -> Correction? {
+    (meter, amount) = text.cut_last('=')
+    if unicode.trim(meter).is_empty() { return none }
+    Correction { meter, offset: try parse_offset(try amount) }
+  }
+}
+
+pub type Offsets { by_name_key: Map<Text, Offset> }
+
+pub fn Offsets.new(given: [Correction]) -> Offsets {
+  Offsets { by_name_key: Map.of(given, each => (unicode.name_key(each.meter), each.offset)) }
+}
+
+pub fn Offsets.for_meter(self, name: Str) -> Offset {
+  @by_name_key.get(unicode.name_key(name)) else 0
+}
+
+pub fn names_each_once(given: [Correction]) -> Bool {
+  Offsets(given).by_name_key.size == given.size
+}
 
 // A level would be corrected to over 200 dB.
 pub data TooLoud {}

@@ -75,7 +75,10 @@ fn study(options: Options, rules: Rules) -> Findings {
 
   ward = read_survey(options)
   schedule = parse_diary(source else read_diary(options), ward, options.margin.ms())
-  results = analysis.analyze(ward, schedule, rules)
+  results = analysis.analyze(ward, schedule, rules) catch e {
+    fail Failure.bad_input("{e.meter} is corrected to over 200 dB on the night of {e.night}")
+  }
+
   (ward, schedule, results)
 }
 

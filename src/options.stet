@@ -4,6 +4,7 @@ import time
 import tzdata
 import ./analysis { Rules }
 import ./calendar { Calendar }
+import ./corrections { Correction, Offsets }
 import ./decibels { Level }
 import ./disturbances { DisturbanceRule }
 import ./quiet { QuietRule }
@@ -18,6 +19,8 @@ pub data Options {
   beyond_chance: Bool,      // also rank by the quiet lost beyond what nearby times lost anyway
   list: Bool,               // also list every disturbance, with its cause
   interval: Interval = 1s,  // how often the meters take a reading
+  // add DB, from -20 to 20, to each of that meter's levels, as in Desk=-2.5
+  correct: List<Correction>,
   // when a night begins
   from: time.TimeOfDay = time.TimeOfDay { hour: 22, minute: 0, second: 0, ms: 0 },
   // when a night ends
@@ -31,11 +34,13 @@ pub data Options {
 }
   where (to.ms_since_midnight() - from.ms_since_midnight()) % interval.ms() == 0,
     "the night has to be a whole number of intervals",
-    not beyond_chance or diary is not none, "--beyond-chance needs --diary"
+    not beyond_chance or diary is not none, "--beyond-chance needs --diary",
+    corrections.names_each_once(correct), "--correct names a meter twice"
 
 pub Options is cli.Cli {
   readings as "READINGS",
   change as "--change DATE",
+  correct as "--correct METER=DB",
   from as "--from HH:MM",
   to as "--to HH:MM",
   above as "--above DB",
@@ -80,6 +85,7 @@ pub fn Options.rules(self) -> Rules {
       is_listed: @list,
     },
     allows_for_chance: @beyond_chance,
+    offsets: Offsets(@correct),
   }
 }
 

@@ -41,7 +41,7 @@ pub fn Sheet.finish(edit self, meters: Size, night: Night) {
   for edit levels in @series[..meters] { levels.grow_to(night.slots, missing) }
 }
 
-pub fn Sheet.levels(self, meter: Size) -> [Level] { @series[meter] }
+pub fn Sheet.levels(self, meter: Size) -> edit [Level] { @series[meter] }
 
 spec fn Sheet.keeps(self, was: Sheet) -> Bool {
   @series.size == was.series.size

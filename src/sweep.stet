@@ -87,7 +87,10 @@ fn Sweep.work(self, end: End) -> List<MeterNight> {
 
     sheet.finish(job.meters.size, night)
     for at, meter in job.meters {
-      results.push(analysis.analyze_night(night, meter, sheet.levels(at), @schedule, @rules))
+      edit levels = sheet.levels(at)
+      results.push(
+        analysis.correct_and_analyze(@layout.ward, night, meter, edit levels, @schedule, @rules)
+      )
     }
   }
 
