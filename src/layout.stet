@@ -26,6 +26,9 @@ pub fn percent_text(part: Int, whole: Int) -> Text {
   "{tenths / 10}.{tenths % 10}%"
 }
 
+// Spelled as a table would have it, which makes any control characters safe.
+pub fn cell_text(text: Str) -> Text { unicode.format_table([[text]], []).trim_suffix("\n") }
+
 // The first row is the headings. The first `labels` columns are words, and the rest are figures.
 pub fn section(title: Str, labels: Size, rows: [List<Text>]) -> Text {
   alignments = List.filled_by(rows[0].size, column => if column < labels {
@@ -38,5 +41,6 @@ pub fn section(title: Str, labels: Size, rows: [List<Text>]) -> Text {
 }
 
 expect level_text(4500) == "45.0" and level_text(4505) == "45.05"
+expect cell_text("Bay\tA\u{200f}") == "Bay\u{fffd}A"
 expect length_text(90_061_999) == "25:01:01"
 expect percent_text(32_399, 32_400) == "99.9%" and percent_text(0, 0) == "-"

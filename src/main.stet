@@ -100,6 +100,10 @@ fn study_by_nights(layout: Plan, source: DiaryFile, options: Options, rules: Rul
 fn run(options: Options) {
   rules = options.rules()
   (ward, schedule, results) = study(options, rules)
+  if options.correct.first_where(each => ward.find_meter(each.meter) is none) is some(unknown) {
+    fail Failure.bad_input("--correct names {unknown.meter}, which is in no readings file")
+  }
+
   if results.is_empty() {
     fail Failure.bad_input("there are no readings between {options.from} and {options.to}")
   }

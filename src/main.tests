@@ -816,6 +816,28 @@ test "each meter gets its own correction, in every file and every table" with sc
   })
 }
 
+test "the notes begin with the corrections, in the tables' order and spelling" with scenarios {
+  with_ward(() => {
+    write_file("ward", "time,Door,Bay A,Desk,Bed=4\n2027-01-04 22:00,33,33,55,\n")
+    corrected = "--correct bed=4=-0.5 --correct DESK=-20 --correct Door=0 --correct 'bay a=1.23'"
+    expect section("ward {corrected}", "Quiet ward")[2..] == [
+      "Note: Bay A is corrected by +1.23 dB.",
+      "Note: Desk is corrected by -20.0 dB.",
+      "Note: Bed=4 is corrected by -0.5 dB.",
+      "Note: at least half of the readings are missing. Is --interval 60s right?",
+    ]
+  })
+}
+
+test "a correction for a meter that's in no file is refused" with scenarios {
+  with_ward(() => {
+    for options in ["1", "0", "1 --from 01:00"] {
+      expect run_command("monday --correct Bay=1 --correct Sluice={options}")
+        == refusal("--correct names Sluice, which is in no readings file")
+    }
+  })
+}
+
 test "a bad correction is refused before any file is read" with scenarios {
   with_ward(() => {
     for value in ["Desk=-20.01", "Desk", "=1", "Desk=1 --correct desk=1", "É=0 --correct ' é=0'"] {

@@ -4,6 +4,7 @@ import time
 import ./analysis { MeterNight, Rules }
 import ./blame { Blamed }
 import ./calendar { Night }
+import ./corrections { offset_text }
 import ./diary { Diary, Window }
 import ./layout { decibels_text, level_text, percent_text, section, unknown }
 import ./survey { Survey }
@@ -32,6 +33,13 @@ pub fn Report.opening(self) -> Text {
   text += "{nights.with_noun("night", "nights")} from {first} to {last}, "
   text += "{@ward.calendar.night_start} to {@ward.calendar.night_end}, "
   text += "at {@ward.meters.size.with_noun("meter", "meters")}. Lengths are h:mm:ss.\n"
+
+  for name in @ward.meters {
+    offset = @rules.offsets.for_meter(name)
+    if offset != 0 {
+      text += "Note: {layout.cell_text(name)} is corrected by {offset_text(offset)} dB.\n"
+    }
+  }
 
   absent = time.days_between(first, last) + 1 - nights
   if absent > 0 {
