@@ -1162,3 +1162,41 @@ test "--beyond-chance only adds its two tables" (is_listed: Bool) with scenarios
     expect parts.join("\n\n") == run_command(arguments).stdout
   })
 }
+
+// The nights that the first meter would have recorded, had it read this many decibels higher.
+fn model_corrected(nights: [ModelNight], amount: Int) -> List<ModelNight> {
+  nights.map(each => ModelNight {
+    ..each,
+    levels: each.levels.map(level => if each.meter == 0 and level > 0 {
+      level + amount
+    } else {
+      level
+    }),
+  })
+}
+
+fn rows_naming(meter: Str, report: Str) -> List<Text> {
+  report.lines().filter(line => line.contains(meter)).map(line => line.words().list().join(" "))
+}
+
+test "correcting a meter is like rewriting its levels, and leaves the other's rows alone" (
+  is_in_order: Bool,
+) with scenarios {
+  entries = List.filled_by(8, at => any_entry(at % 3))
+  var nights = List.filled_by(6, at => any_night(at / 2, at % 2, entries))
+  for edit each in nights { each.levels[Sim.below(60)] = Sim.below(25) - 4 }  // These are near 0.
+  amount = Sim.below(41) - 20
+  order = if is_in_order { [0, 1, 2] } else { [2, 0, 1] }
+  with_ward(() => {
+    arguments = "{two_hours} levels --diary diary --change 2027-01-06 --beyond-chance --list"
+    write_model(nights, entries, order)
+    corrected = run_command("{arguments} --correct bay0={amount}")
+    expect corrected.exit_code == 0
+    expect rows_naming("bay1", corrected.stdout)
+      == rows_naming("bay1", run_command(arguments).stdout)
+
+    write_model(model_corrected(nights, amount), entries, order)
+    expect corrected.stdout.lines().filter(line => not line.starts_with("Note: bay0 is corrected"))
+      == run_command(arguments).stdout.lines()
+  })
+}

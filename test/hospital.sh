@@ -29,6 +29,15 @@ compare wards.csv --beyond-chance
 test "$(grep -c 'beyond chance' swept)" -eq 2
 sed '/beyond chance/,/^$/d' swept | cmp - plain
 
+# Correcting two meters gives the report that rewriting their columns does, and two notes.
+compare wards.csv --list --correct 'Bay 2=-2.5' --correct 'bay 19=+1.23'
+awk -F, -v OFS=, '
+  function corrected(cell, amount) { return cell == "" ? "" : sprintf("%.2f", cell + amount) }
+  NR > 1 { $3 = corrected($3, -2.5); $20 = corrected($20, 1.23) }
+  { print }' wards.csv > rewritten.csv
+"$PROGRAM" rewritten.csv desk*.csv $options --list > expected
+sed '3,4d' swept | cmp - expected
+
 # Hundredths, CR LF, daytime rows, and a night that's in another file too.
 sed '2,$s/\(,[0-9]*\.[0-9]\)/\17/2; s/$/\r/' wards.csv > hundredths.csv
 compare hundredths.csv --from 23:00 --to 05:00 desk1.csv
