@@ -83,6 +83,15 @@ pub fn correct_and_analyze(
   schedule: Diary,
   rules: Rules,
 ) -> MeterNight {
+  require meter < ward.meters.size
+
+  spec offset = rules.offsets.for_meter(ward.meters[meter])
+  claim fails == corrections.is_too_loud(old levels, offset)
+  claim if succeeds { corrections.are_corrected(old levels, offset, levels) }
+  claim if succeeds {
+    identical(result, analyze_night(night, meter, levels, schedule, rules))
+  }
+
   name = ward.meters[meter]
   corrections.apply(edit levels, rules.offsets.for_meter(name)) catch _ {
     fail Overcorrected { meter: name, night: night.date }

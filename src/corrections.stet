@@ -44,10 +44,24 @@ pub Correction is FromText {
 pub type Offsets { by_name_key: Map<Text, Offset> }
 
 pub fn Offsets.new(given: [Correction]) -> Offsets {
+  // Every meter that's named has an offset, and it's one that was given for that meter.
+  claim every each in given { result.by_name_key.has(unicode.name_key(each.meter)) }
+  claim every key, offset in result.by_name_key {
+    any each in given {
+      unicode.name_key(each.meter) == key and each.offset == offset
+    }
+  }
+
   Offsets { by_name_key: Map.of(given, each => (unicode.name_key(each.meter), each.offset)) }
 }
 
 pub fn Offsets.for_meter(self, name: Str) -> Offset {
+  claim if @by_name_key.get(unicode.name_key(name)) is some(offset) {
+    result == offset
+  } else {
+    result == 0
+  }
+
   @by_name_key.get(unicode.name_key(name)) else 0
 }
 
@@ -58,8 +72,25 @@ pub fn names_each_once(given: [Correction]) -> Bool {
 // A level would be corrected to over 200 dB.
 pub data TooLoud {}
 
+pub spec fn is_too_loud(levels: [Level], offset: Int) -> Bool {
+  any level in levels { level != missing and level + offset > max_level }
+}
+
+pub spec fn are_corrected(written: [Level], offset: Int, levels: [Level]) -> Bool {
+  levels.size == written.size and every at, level in written {
+    levels[at] == if level != missing and level + offset > 0 { level + offset } else { missing }
+  }
+}
+
 // Adds the offset to each of a night's readings.
 pub simd fn apply(edit levels: [Level], offset: Offset) {
+  claim fails == is_too_loud(old levels, offset)
+  claim if succeeds { are_corrected(old levels, offset, levels) }
+
+  // No reading is made up, and a meter with no correction keeps its levels.
+  claim every at, level in old levels { level != missing or levels[at] == missing }
+  claim if offset == 0 { succeeds and levels == old levels }
+
   simd512.enable()
   if offset == 0 { return }
   if offset > 0 and kernels.peak(levels) + offset > max_level { fail TooLoud {} }
