@@ -34,6 +34,20 @@ The readings can't tell a fan from a floor polisher, so the column `steady` says
 
 Times are on the ward's clock. Give `--zone Europe/London`, or your own zone, if the clocks change during the survey or if times have an offset such as `Z`. In the hour that the clocks repeat, rows with no offset must be in one file, in order and not repeated, or they may be refused, misplaced or counted twice.
 
+## Correcting a meter
+If a calibrator shows that a meter is out, `--correct METER=DB` adds DB to each of its levels, in every file, before any figure is worked out. So a meter that reads 2.5 dB high needs -2.5:
+
+    tmp/quietward tmp/ward/bay*.csv --correct "Bay 1=-2.5" --correct "Bay 2=1.5"
+
+    Note: Bay 1 is corrected by -2.5 dB.
+    Note: Bay 2 is corrected by +1.5 dB.
+
+- METER is all that comes before the last `=`, and its case doesn't matter. DB is from -20 to 20, with at most two decimals, and may begin with `+`. Any other form, or a meter that's named twice, exits with 2.
+- A meter that's in no readings file exits with 1, and so does a night's level that's corrected to over 200 dB.
+- A level that's corrected to 0 dB or below is a missing reading, and a missing reading stays missing.
+- Every table uses the corrected levels. `--quiet`, `--above` and `--rise` stay as you gave them.
+- The report's notes begin with each correction, apart from any of 0.
+
 ## What the figures mean
 | Figure | Meaning | Options |
 |-|-|-|
@@ -84,7 +98,7 @@ On four cores, with the files in the page cache:
 | The same, with its largest file from a pipe | 340 million | 3.4 GB | 1.9 s | 700 MB |
 | Eight weeks at 12 meters, read once a second | 22 million | 516 MB | 0.05 s | 6 MB |
 
-Just reading the first one's files takes 0.18 s. Without AVX-512, the report takes 0.34 s. `--beyond-chance` adds about 5% to the time, and 1 MB. To try it:
+Just reading the first one's files takes 0.18 s. Without AVX-512, the report takes 0.34 s. `--beyond-chance` adds about 5% to the time, and 1 MB. Correcting all 24 meters adds about 5% too, and no memory. To try it:
 
     sh demo/hospital.sh tmp/hospital    # takes a few minutes
     tmp/quietward tmp/hospital/wards.csv tmp/hospital/desk*.csv --interval 125ms \
@@ -92,7 +106,7 @@ Just reading the first one's files takes 0.18 s. Without AVX-512, the report tak
 
 Files whose nights are in order are cut into nights (src/plan.stet), and each core reads and analyzes one at a time (src/sweep.stet). Rows that have the shape of the one before them are checked and read by vector loops (src/stencil.stet). Energy, peaks, counts and the search for runs are vector loops too (src/kernels.stet).
 
-If any file is a pipe, has its nights out of order or has a mistake, the whole survey is loaded instead (src/survey.stet). That gives the same report, and takes 2 bytes for each interval of each meter's night.
+If any file is a pipe, has its nights out of order or has a mistake, or a level is corrected to over 200 dB, the whole survey is loaded instead (src/survey.stet). That gives the same report, and takes 2 bytes for each interval of each meter's night.
 
 ## What's proved, and what's tested
 The proofs cover every input. They're about what the code gives when it returns, and don't rule out a crash.
@@ -104,6 +118,13 @@ The proofs cover every input. They're about what the code gives when it returns,
 - A repeated reading changes nothing, and one that contradicts another is refused. No reading is ever replaced, whether the survey is swept or loaded whole.
 
 Only tested: that every line is parsed and every row is merged, how the scalar fast path goes from cell to cell, that the fast paths take ordinary rows at all, and which night and slot a row belongs to. Of times, it's only proved that the vector parser's rows have minutes and seconds that keep in step.
+
+**Correcting a meter.** Proved, for one meter's night:
+- Each reading is moved by exactly an amount that was given for that meter's name, and is missing if that leaves it at 0 dB or below. A missing reading stays missing.
+- A meter with no correction keeps its levels, whatever is given for the others.
+- The night's figures are those of the corrected levels. It's refused exactly when one of them would be over 200 dB.
+
+Only tested: reading the option, refusing a meter that's unknown or named twice, the notes, and that every night is corrected once. So it's only tested that the whole report is what rewritten files would give, and that other meters' rows don't change.
 
 **One meter's night.** Proved, from its series of readings:
 - The number recorded and the count above each level equal a plain count. The peak is the highest reading, and its time is that of such a reading.
@@ -139,6 +160,7 @@ Only tested: that a visit gets the nearest two trials on each side (the claims w
 
 Reading files, the options and clock changes are only tested as well. The main tests are these:
 - The printed ranking, totals, counts, quiet, averages and tables beyond chance, against a plain model of the report, on generated surveys (src/main.tests).
+- The report with `--correct`, against the report on files with those levels rewritten, on generated surveys (src/main.tests) and in the built program (test/hospital.sh).
 - The backgrounds, finding disturbances, the parser's fast paths, and taking a survey a night at a time, each against a plain version on generated input.
 - Finding disturbances, on bangs, fans and gaps that are planted in generated nights (src/disturbances.tests), and with generated marks in the diary (src/analysis.tests).
 - The built program's averages, peaks, counts and quiet, against awk on four weeks of readings (test/weeks.sh), and its two ways of reading against each other (test/hospital.sh).

@@ -30,7 +30,7 @@ fn Waiting.next(edit self, end: End) -> Job? {
 locked port Jobs = Waiting { next }
 
 // Gives what `analysis.analyze` would for the whole survey, or none if the files have to be loaded
-// whole.
+// whole. That includes a level that's corrected to over 200 dB, since a file's mistake comes first.
 pub fn analyze(
   layout: Plan,
   schedule: Diary,
