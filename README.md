@@ -98,7 +98,7 @@ On four cores, with the files in the page cache:
 | The same, with its largest file from a pipe | 340 million | 3.4 GB | 1.9 s | 700 MB |
 | Eight weeks at 12 meters, read once a second | 22 million | 516 MB | 0.05 s | 6 MB |
 
-Just reading the first one's files takes 0.18 s. Without AVX-512, the report takes 0.34 s. `--beyond-chance` adds about 5% to the time, and 1 MB. Correcting all 24 meters adds about 5% too, and no memory. To try it:
+Just reading the first one's files takes 0.18 s. Without AVX-512, the report takes 0.34 s. `--beyond-chance` adds about 5% to the time, and 1 MB. Correcting all 24 meters adds 4 to 8% to the time, and no memory. To try it:
 
     sh demo/hospital.sh tmp/hospital    # takes a few minutes
     tmp/quietward tmp/hospital/wards.csv tmp/hospital/desk*.csv --interval 125ms \
