@@ -114,43 +114,43 @@ The proofs cover every input. They're about what the code gives when it returns,
 **Reading levels.** Proved:
 - A level is taken to be above a limit exactly when the number, as it's written, is above it. A number over 200 dB is refused, and so is anything that isn't a number or a mark for a gap.
 - Given a line that isn't blank, the plain parser reads a level for every meter, or refuses the line.
-- In every row that the vector parser takes, it reads the levels that the plain parser would. The scalar fast path does so for each cell.
-- A repeated reading changes nothing, and one that contradicts another is refused. No reading is ever replaced, whether the survey is swept or loaded whole.
+- Two faster parsers take the regular rows. The vector one reads the same levels from a row as the plain one would, and the other reads the same level from a cell.
+- A repeated reading changes nothing, and one that contradicts another is refused. No reading is ever replaced.
 
-Only tested: that every line is parsed and every row is merged, how the scalar fast path goes from cell to cell, that the fast paths take ordinary rows at all, and which night and slot a row belongs to. Of times, it's only proved that the vector parser's rows have minutes and seconds that keep in step.
+Only tested: that every line is parsed and every row is merged, that the second fast parser finds the right cells, that either takes ordinary rows at all, and which night and interval a row belongs to.
 
 **Correcting a meter.** Proved, for one meter's night:
 - Each reading is moved by exactly an amount that was given for that meter's name, and is missing if that leaves it at 0 dB or below. A missing reading stays missing.
 - A meter with no correction keeps its levels, whatever is given for the others.
-- The night's figures are those of the corrected levels. It's refused exactly when one of them would be over 200 dB.
+- The night's figures are those of the corrected levels. The night is refused exactly when a level would be over 200 dB.
 
 Only tested: reading the option, refusing a meter that's unknown or named twice, the notes, and that every night is corrected once. So it's only tested that the whole report is what rewritten files would give, and that other meters' rows don't change.
 
 **One meter's night.** Proved, from its series of readings:
 - The number recorded and the count above each level equal a plain count. The peak is the highest reading, and its time is that of such a reading.
-- The search for a night's background finds its exact L90.
-- Every quiet stretch is found. Each is long enough and holds no missing or loud reading, and their total is what counting one slot at a time gives (src/plain_quiet.stet).
-- Disturbances are in order and don't overlap. Each begins and ends above the quiet level, and is either brief or at least half in the time around entries marked `yes`. The lulls that the search skips hold only quiet readings.
-- A disturbance with a quiet background has no loud reading just before or after it. So no removal calms just a part of an unbroken noise, such as a fan's start or end.
+- The search for a night's background finds its exact L90. That the *Background* column shows this is only tested.
+- Every quiet stretch is found. Each is long enough and holds no missing or loud reading, and their total is what counting one reading at a time gives (src/plain_quiet.stet).
+- Disturbances are in order and don't overlap. Each begins and ends above the quiet level, and is either no longer than `--brief` or at least half in the time around entries marked `yes`. The search for them skips no reading that's above the quiet level.
+- No removal calms just a part of a run of readings above the quiet level, such as a fan's start or end. A run ends at the night's start or end, and at even one quiet or missing reading. So this doesn't cover a fan that runs on into the daytime or dips for a moment, and an activity can be credited with some of its minutes (see REVIEWS.md).
 - The number of long disturbances counts those that are longer than `--brief`.
-- The time around an activity is exactly what its diary entries cover, at that meter. So is the time around entries marked `yes`.
-- A disturbance is shared exactly when it's near two different activities. An activity's *Own* and *Shared* count the disturbances that are near it, and no others.
-- Every *Quiet restored* and *With shared* is what you'd gain by calming those of its disturbances that have a quiet background, and counting the whole night again. A missing reading is never quiet in that count. The gain is at least 0, and at most the recorded time that wasn't quiet.
+- The time around an activity is exactly the intervals that its diary entries and their margins touch, at that meter. The same goes for the entries marked `yes`.
+- A disturbance is *near* an activity if it overlaps that time, and is shared exactly when it's near two different activities. An activity's *Own* and *Shared* count the disturbances that are near it, and no others.
+- An activity's *Quiet restored* and *With shared* are what you'd gain by calming its disturbances, and counting the whole night again. Only a disturbance with a quiet background is ever calmed, and a missing reading stays missing. The gain is at least 0, and at most the recorded time that wasn't quiet.
 - The counts of own, shared and unexplained disturbances add up to the number found, and the activities' *Own* counts add up to the first of those.
 
-Only tested: which noises are disturbances (the claims would allow finding none), the background around each and the rest of whether it's quiet, the *Stretches* and *Longest* columns, and turning the diary's lines, marks and `--margin` into entries. So it's only tested that no removal calms a steady noise that has gaps, or one that lies between two joined bursts. The same goes for marks leaving a night's average and background alone.
+Only tested: which noises are disturbances (the claims would allow finding none), the background around each and whether it's quiet, the *Stretches* and *Longest* columns, and turning the diary's lines, marks and `--margin` into entries. So it's only tested that no removal calms a steady noise that has gaps, or one that lies between two joined bursts. The same goes for marks leaving a night's average and background alone.
 
 **Over all meters and nights.** Proved, from the nights' results:
 - The totals count each disturbance once, and as shared exactly when it's near two activities.
 - The ranking has each activity once, with the sum of its nightly figures. It's in order of *Quiet restored*, then *With shared*, then the diary.
-- The quiet restored stays within the same bounds.
+- The quiet restored is at least 0, and at most the recorded time that wasn't quiet.
 
-Only tested: that there's one result for each meter and night, the *Nights* column, the note's total of long disturbances, the comparison, and printing.
+Only tested: that there's one result for each meter and night, the exact *Quiet restored* in the totals, the *Nights* column, the note's total of long disturbances, the comparison, and printing.
 
 **Beyond chance.** Proved:
 - The visits are exactly the unbroken times that are around one activity and no other.
 - Every trial is a copy of its visit, moved by a whole multiple of its length. It's within the night and fully recorded, and overlaps no entry and no own or shared disturbance.
-- A trial's gain is what you'd get by calming those of the disturbances that overlap it that have a quiet background, and counting the whole night again.
+- A trial's gain is what you'd get by calming the disturbances that overlap it, and counting the whole night again.
 - At each meter on each night, an activity's *By chance* is at most its number of checked visits times the gain from removing all the disturbances that aren't in the diary. So with none of those, it's 0.
 - The ranking has each activity once, with the sums of its nightly figures, in order of *Beyond chance*. That's never below 0 or above *Quiet restored*.
 
@@ -161,7 +161,7 @@ Only tested: that a visit gets the nearest two trials on each side (the claims w
 Reading files, the options and clock changes are only tested as well. The main tests are these:
 - The printed ranking, totals, counts, quiet, averages and tables beyond chance, against a plain model of the report, on generated surveys (src/main.tests).
 - The report with `--correct`, against the report on files with those levels rewritten, on generated surveys (src/main.tests) and in the built program (test/hospital.sh).
-- The backgrounds, finding disturbances, the parser's fast paths, and taking a survey a night at a time, each against a plain version on generated input.
+- The backgrounds, finding disturbances, the fast parsers, and taking a survey a night at a time, each against a plain version on generated input.
 - Finding disturbances, on bangs, fans and gaps that are planted in generated nights (src/disturbances.tests), and with generated marks in the diary (src/analysis.tests).
 - The built program's averages, peaks, counts and quiet, against awk on four weeks of readings (test/weeks.sh), and its two ways of reading against each other (test/hospital.sh).
 
