@@ -473,6 +473,61 @@ test "a bang as a fan starts restores no quiet" with scenarios {
   })
 }
 
+// By the second, this many minutes of noise from 23:00, apart from the seconds that are given.
+fn write_noise_at_23(minutes: Int, level: Int, others: [(Int, Int)]) {
+  var noise = List.filled(minutes * 60, (level, 1))
+  for (second, other) in others { noise[second] = (other, 1) }
+  write_ward(1, [("Bay", [(33, 3600)] + noise + [(33, 3600 - noise.size)])])
+}
+
+test "a cart that clatters is one disturbance, and restores all of its time" with scenarios {
+  with_ward(() => {
+    write_noise_at_23(8, 55, [(150, 33), (155, 70), (325, 70), (330, 33)])
+    write_marked([("23:00", "23:08", "Cart,,no")])
+    expect section(listed, "Activities", "")[2..] == ["1 Cart 1 1 0 0:08:00 0:08:00"]
+    expect section(listed, "Every disturbance", "")[2..]
+      == ["2027-01-04 Bay 23:00:00 Cart 0:08:00 70.0 33.0"]
+  })
+}
+
+test "a cart that's made quieter doesn't seem to get worse" with scenarios {
+  with_ward(() => {
+    var nights = ""
+    for (date, level, middle) in [("2027-01-04", 55, 55), ("2027-01-05", 46, 33)] {
+      half = [(33, 204), (level, 30), (33, 1), (level, 2), (level + 15, 1), (level, 12)]
+      write_ward(5, [("Bay", half + [(middle, 4)] + half.reversed())])
+      write_file(date, (scenarios.read_file("ward") else "").replace("2027-01-04", date))
+      nights += "{date} "
+    }
+
+    write_routine(2, [("22:17", "22:25", "Cart")])
+    arguments = "{nights} --diary diary --change 2027-01-05 --beyond-chance"
+    for title in ["Quiet lost", lost_beyond_title] {
+      expect section(arguments, title, "--interval 5s")[2..] == ["Cart 19.0 19.0 0.0"]
+    }
+  })
+}
+
+test "a polisher that pauses is one disturbance, and restores all of its time" with scenarios {
+  with_ward(() => {
+    write_noise_at_23(30, 65, [120, 121, 122, 1680, 1681, 1682].map(second => (second, 33)))
+    write_marked([("23:00", "23:30", "Polisher,,yes")])
+    expect section(listed, "Activities", "")[2..] == ["1 Polisher 1 1 0 0:30:00 0:30:00"]
+  })
+}
+
+test "a fan stays background if it dips, or stops just before a polisher" with scenarios {
+  with_ward(() => {
+    write_ward(5, [
+      ("Bay", [(33, 144), (44, 222), (40, 1), (44, 59), (40, 1), (44, 317), (33, 156)]),
+      ("Desk", [(33, 144), (44, 239), (33, 1), (65, 360), (33, 156)]),
+    ])
+    write_marked([("22:31", "22:35", "Obs round,Bay,no"), ("22:32", "23:02", "Polisher,Desk,yes")])
+    expect section(listed, "Activities", "--interval 5s")[2..]
+      == ["1 Polisher 1 1 0 0:30:05 0:30:05", "2 Obs round 1 0 0 0:00:00 0:00:00"]
+  })
+}
+
 const advice = "may be background, such as a fan. Add a steady column to the diary."
 
 test "with no steady column, the last note counts the long disturbances" with scenarios {
