@@ -200,6 +200,49 @@ test "brief gaps in a noise don't change whether it's a disturbance" (is_schedul
   expect found.all(each => each.has_quiet_background)
 }
 
+// Bursts at these levels, with a dip or a gap of up to a pause between each and the next. The dips
+// are too few to make a block of 60 quiet.
+fn any_clatter(sounds: [Int], bursts: Int) -> List<(Int, Int)> {
+  var runs = List<(Int, Int)>()
+  for burst in 0..bursts {
+    if burst > 0 {
+      runs.extend([(sim.one_of([33, 40, 0]), 1), (33, Sim.below(2))])
+    }
+
+    runs.extend([(sim.one_of(sounds), 1), (sim.one_of(sounds), 30 + Sim.below(100))])
+  }
+
+  runs
+}
+
+const by_second = DisturbanceRule { ..rule, longest: 600, block: 60 }
+
+test "on a quiet ward, a loud noise that's brief or half scheduled is calmed whole, dips and all" (
+  _run: u8,
+) {
+  clatter = any_clatter([46, 55, 70], 1 + Sim.below(25))
+  start = 120 + Sim.below(60)
+  noise = Span { start, end: start + series(clatter).size }
+  levels = series([(33, start)] + clatter + [(33, 120)])
+
+  // The diary leaves out half of a long noise, which may be its start, its middle or its end.
+  left_out = if noise.size() <= by_second.longest { noise.size() } else { noise.size() / 2 }
+  cut = start + Sim.below(noise.size() - left_out + 1)
+  scheduled = [Span { start, end: cut }, Span { start: cut + left_out, end: noise.end }]
+  peak = levels.max() else missing
+  expect search(levels, by_second, scheduled)
+    == [Disturbance { span: noise, peak, has_quiet_background: true, background: 3300 }]
+}
+
+test "dips in a long fan leave its middle as background" (_run: u8) {
+  fan = any_clatter([44, 45], 20 + Sim.below(20))
+  levels = series([(33, 120)] + fan + [(33, 120)])
+  middle = Span { start: 240, end: levels.size - 240 }
+  for each in search(levels, by_second, []) {
+    expect each.span.start < middle.start or each.span.end > middle.end
+  }
+}
+
 test "a noise anywhere in a fan has the fan as its background" (is_listed: Bool) {
   (steady, earlier, size) = (41 + Sim.below(20), Sim.below(201), 1 + Sim.below(90))
   levels = series([(33, 100), (steady, earlier), (70, size), (steady, 200 - earlier), (33, 100)])
