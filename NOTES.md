@@ -1,7 +1,7 @@
 # Notes
 
 ## Open questions
-None.
+- Should a dip be able to cut background out of a disturbance? Take 30 minutes of noise whose last 17 are around an entry marked `yes`. A dip at the twelfth minute leaves an unbroken noise that's itself background, so those 12 minutes are no longer restored. There, rule 9 is kept and rule 16 gives way.
 
 ## Rules that must always hold
 1. Decibels are always averaged as energy, never as plain numbers.
@@ -19,6 +19,7 @@ None.
 13. A corrected meter's figures are those that it would have given had it read true.
 14. Correcting one meter never changes another meter's rows, though a table's columns may get wider or narrower.
 15. Without `--correct`, no level is changed and no correction is noted.
+16. On a quiet ward, a loud disturbance restores the same quiet with or without dips of up to 10 seconds inside it.
 
 ## Other rules
 - A reading goes in the night's nearest interval. Rows can come in any order, and two with the same interval and level count once. The hour that the clocks repeat has its own rule, below.
@@ -29,8 +30,9 @@ None.
 - In the hour that the clocks repeat, a reading with no offset is in the first pass until its file's times go back. A diary time in that hour needs an offset. A time that the clocks skipped is refused.
 - A night begins and ends when the ward's clock first shows `--from` or `--to`, or jumps past it. If a clock change cuts its last interval short, that still counts as a whole one.
 - Bursts of noise that are at most 10 seconds apart are one disturbance, which has the loudest of their backgrounds. A new one begins where it would grow past `--brief` with less than half of it in entries marked `yes`.
-- A gap of up to `--brief`, with noise at both ends, doesn't break that noise when it's judged to be brief or steady. The gap itself is never quiet.
-- The background around a disturbance is the lowest L90 of the minutes that it touches, and of the minute on each side.
+- A run of bursts that has one background is one disturbance, wherever in it the entries marked `yes` are. The line above still cuts it up if bursts that are too soft to count leave a hole of over 10 seconds, or leave it less than half in those entries.
+- A gap of up to `--brief`, with noise at both ends, doesn't break that noise, or its run of bursts, when it's judged to be brief or steady. The gap itself is never quiet.
+- The background around a noise, or a run of bursts, is the lowest L90 of the minutes that it touches, and of the minute on each side.
 - A disturbance that's found within a long noise that was judged to be background restores no quiet, even at that noise's very start or end. Its background is at least that noise's L90 (the innermost's, if one lies within another).
 - With `--brief` under 10 seconds, a background noise can fit between two bursts that are joined. That disturbance restores no quiet either. If its background would have been quiet, it's that noise's L90 instead.
 - Only entries marked `yes` count toward half of a long noise, with their margins and at their meters, and they count together. Every entry counts in deciding whose a disturbance is, and whether it's shared.

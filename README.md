@@ -60,9 +60,16 @@ If a calibrator shows that a meter is out, `--correct METER=DB` adds DB to each 
 | Own, Shared | Disturbances within 2 minutes of just this activity, or of another too | `--margin` |
 | Quiet restored | The quiet gained, summed over all meters and nights, if the activity's own disturbances had stayed at the background. *With shared* removes its shared ones too | |
 
+A cart clatters and a polisher pauses, so bursts above the quiet level that are each within 10 seconds of the next are taken as a *run*. If the run is no longer than `--brief`, or entries marked `yes` and their margins cover at least half of it, every burst has the background around the whole run. Each still has to peak more than `--rise` above that. In other runs, such as hours of snoring or one that includes an unbroken noise that's background, each burst has the background around itself.
+
 A disturbance within a long noise that's background restores no quiet, even at that noise's very start or end, and its listed background is at least that noise's L90. So an activity whose noise runs straight into a fan's may get no credit.
 
 Don't add up the ranking's rows, since two activities can share a disturbance or restore the same minutes. The totals count each once.
+
+The figures have limits:
+- A fan's first or last minutes can still be blamed on an activity if a dip or a long gap cuts them off, since the readings can't tell them from a cart.
+- An activity that's loud for longer than `--brief` has to be marked `yes`, even a cart.
+- `--change` shows an activity as cured if the diary or the readings no longer cover it.
 
 ## Beyond chance
 Coughs, doors and call bells go on all night, so even a silent round can seem to cost hours of quiet. `--beyond-chance`, which needs `--diary`, allows for what nearby times of the same night lost anyway. It adds a ranking before the usual one:
@@ -138,7 +145,7 @@ Only tested: reading the option, refusing a meter that's unknown or named twice,
 - An activity's *Quiet restored* and *With shared* are what you'd gain by calming its disturbances, and counting the whole night again. Only a disturbance with a quiet background is ever calmed, and a missing reading stays missing. The gain is at least 0, and at most the recorded time that wasn't quiet.
 - The counts of own, shared and unexplained disturbances add up to the number found, and the activities' *Own* counts add up to the first of those.
 
-Only tested: which noises are disturbances (the claims would allow finding none), the background around each and whether it's quiet, the *Stretches* and *Longest* columns, and turning the diary's lines, marks and `--margin` into entries. So it's only tested that no removal calms a steady noise that has gaps, or one that lies between two joined bursts. The same goes for marks leaving a night's average and background alone.
+Only tested: which noises are disturbances (the claims would allow finding none), the background around each and whether it's quiet, the *Stretches* and *Longest* columns, and turning the diary's lines, marks and `--margin` into entries. So it's only tested that no removal calms a steady noise that has gaps, or one that lies between two joined bursts. The same goes for marks leaving a night's average and background alone, and for dips leaving the quiet that a loud disturbance restores alone.
 
 **Over all meters and nights.** Proved, from the nights' results:
 - The totals count each disturbance once, and as shared exactly when it's near two activities.
@@ -162,7 +169,7 @@ Reading files, the options and clock changes are only tested as well. The main t
 - The printed ranking, totals, counts, quiet, averages and tables beyond chance, against a plain model of the report, on generated surveys (src/main.tests).
 - The report with `--correct`, against the report on files with those levels rewritten, on generated surveys (src/main.tests) and in the built program (test/hospital.sh).
 - The backgrounds, finding disturbances, the fast parsers, and taking a survey a night at a time, each against a plain version on generated input.
-- Finding disturbances, on bangs, fans and gaps that are planted in generated nights (src/disturbances.tests), and with generated marks in the diary (src/analysis.tests).
+- Finding disturbances, on bangs, fans, dips and gaps that are planted in generated nights (src/disturbances.tests), and with generated marks in the diary (src/analysis.tests).
 - The built program's averages, peaks, counts and quiet, against awk on four weeks of readings (test/weeks.sh), and its two ways of reading against each other (test/hospital.sh).
 
 The form and range of the input, and readings that contradict each other, are checked on every run. So is any index or arithmetic that the compiler can't show to be safe.

@@ -92,7 +92,7 @@ pub fn find(
   claim are_brief(result, rule, scheduled)
   claim calm_whole_noises(result, levels, rule.quiet_limit)
 
-  // The lulls are skipped, but every reading that breaks the quiet is searched.
+  // The lulls between runs are skipped, but every reading that breaks the quiet is searched.
   claim has_searched(levels, rule.quiet_limit, levels.size)
 
   var search = Search {
@@ -106,18 +106,19 @@ pub fn find(
   for lull in lulls {
     invariant search.has_reached(start) and has_searched(levels, rule.quiet_limit, start)
 
-    search.add_bursts(Span { start, end: lull.start }, missing)
+    if lull.size() <= rule.pause { continue }
+    search.add_runs(Span { start, end: lull.start })
     start = lull.end
   }
 
-  search.add_bursts(Span { start, end: levels.size }, missing)
+  search.add_runs(Span { start, end: levels.size })
   search.found
 }
 
 spec fn has_searched(levels: [Level], quiet_limit: Level, end: Int) -> Bool {
   every slot, level in levels {
     if slot < end and level > quiet_limit {
-      any Search.add_bursts(_, spell, _) returned _ { spell.has(slot) }
+      any Search.add_runs(_, spell) returned _ { spell.has(slot) }
     }
   }
 }
@@ -132,6 +133,63 @@ spec fn Search.has_reached(self, slot: Size) -> Bool {
 // The search only looks at part of a noise when there's a loud background under it.
 spec fn Search.is_whole_or_steady(self, span: Span, steady: Level) -> Bool {
   steady > @rule.quiet_limit or is_whole(span, @levels, @rule.quiet_limit)
+}
+
+// A cart that clatters has nothing but itself around its middle. So a run of noises is judged as
+// one if it can be. Otherwise it may be snoring or a fan that dips, and each noise is judged by
+// itself.
+fn Search.add_runs(edit self, spell: Span) {
+  proved require @has_reached(spell.start), is_whole(spell, @levels, @rule.quiet_limit)
+  claim @has_reached(spell.end)
+  claim @levels == old @levels and @rule == old @rule and @scheduled == old @scheduled
+
+  levels = @levels
+  var at = spell.start
+  while next_run(levels[..spell.end], at, @rule) is some(run) {
+    invariant at <= spell.end and @has_reached(at)
+    invariant at == spell.start or at == spell.end or levels[at] <= @rule.quiet_limit
+
+    at = run.end
+    if @is_one_noise(run) {
+      first = @found.size
+      @add_brief(run, missing)
+      @join_from(first)
+    } else {
+      @add_bursts(run, missing)
+    }
+  }
+}
+
+// The first noise that starts at `from` or later, and all that follow it with only a pause between.
+fn next_run(levels: [Level], from: Size, rule: DisturbanceRule) -> Span? {
+  claim if result is some(run) {
+    from <= run.start
+      and is_noise(run, levels, rule.quiet_limit)
+      and (run.start == from or levels[run.start - 1] <= rule.quiet_limit)
+      and (run.end == levels.size or levels[run.end] <= rule.quiet_limit)
+  }
+
+  var run = try next_noise(levels, from, rule.quiet_limit, rule.longest)
+  while next_noise(levels, run.end, rule.quiet_limit, rule.longest) is some(more)
+      and more.start - run.end <= rule.pause {
+    run = Span { start: run.start, end: more.end }
+  }
+
+  run
+}
+
+// Neither the run nor any unbroken part of it is too long.
+fn Search.is_one_noise(self, run: Span) -> Bool {
+  if @is_too_long(run) { return false }
+  for longest_gap in [@rule.longest, @rule.gap_in_piece()] {
+    var at = run.start
+    while next_noise(@levels[..run.end], at, @rule.quiet_limit, longest_gap) is some(noise) {
+      if @is_too_long(noise) { return false }
+      at = noise.end
+    }
+  }
+
+  true
 }
 
 // A spell of steady noise, such as a fan, is searched again with itself as the background. The
@@ -152,17 +210,28 @@ fn Search.add_bursts(edit self, spell: Span, steady: Level) {
     at = noise.end
     if @is_too_long(noise) {
       @add_bursts(noise, @level_of(noise))
-    } else if not @is_background_at_most(noise, edge) {
-      // This is a piece of steady noise that dips have cut short. It may be mostly a bang.
-      @add_bursts(noise, @background_around(noise, steady))
     } else {
-      @add_pieces(noise, steady)
+      @add_brief(noise, steady)
     }
   }
 }
 
-// A gap that's longer than a pause cuts a noise into pieces. Each has the background of the whole,
-// since there may be nothing but the noise itself beside it.
+// Searches a noise that isn't too long to be a disturbance.
+fn Search.add_brief(edit self, noise: Span, steady: Level) {
+  proved require @has_reached(noise.start), @is_whole_or_steady(noise, steady)
+  claim @has_reached(noise.end)
+  claim @levels == old @levels and @rule == old @rule and @scheduled == old @scheduled
+
+  if @is_background_at_most(noise, @rule.edge(steady)) {
+    @add_pieces(noise, steady)
+  } else {
+    // This is a piece of steady noise that dips have cut short. It may be mostly a bang.
+    @add_bursts(noise, @background_around(noise, steady))
+  }
+}
+
+// A dip, or a gap that's longer than a pause, cuts a noise into pieces. Each has the background of
+// the whole, since there may be nothing but the noise itself beside it.
 fn Search.add_pieces(edit self, noise: Span, steady: Level) {
   proved require @has_reached(noise.start), @is_whole_or_steady(noise, steady)
   claim @has_reached(noise.end)
@@ -171,7 +240,7 @@ fn Search.add_pieces(edit self, noise: Span, steady: Level) {
   levels = @levels
   edge = @rule.edge(steady)
   var at = noise.start
-  while next_noise(levels[..noise.end], at, edge, @rule.pause) is some(piece) {
+  while next_noise(levels[..noise.end], at, edge, @rule.gap_in_piece()) is some(piece) {
     invariant at <= noise.end and @has_reached(at)
     invariant at == noise.start or at == noise.end or levels[at] <= edge
 
@@ -193,7 +262,9 @@ fn Search.add_pieces(edit self, noise: Span, steady: Level) {
   }
 }
 
-// The first run above the edge that starts at `from` or later. It goes on through as many as
+fn DisturbanceRule.gap_in_piece(self) -> Size { min(@pause, @longest) }
+
+// The first noise above the edge that starts at `from` or later. It goes on through as many as
 // `longest_gap` missing readings in a row.
 fn next_noise(levels: [Level], from: Size, edge: Level, longest_gap: Size) -> Span? {
   claim if result is some(noise) { from <= noise.start and is_noise(noise, levels, edge) }
@@ -297,6 +368,33 @@ fn Search.add_or_join(edit self, burst: Disturbance) {
   }
 
   @found.push(burst)
+}
+
+// A run may be half in the diary although its first minutes aren't, and then it's been cut up. This
+// joins the disturbances from `first` on, if they're only pauses apart and aren't too long
+// together.
+fn Search.join_from(edit self, first: Size) {
+  spec end = (old @found).last()?.span.end else 0
+  proved require @has_reached(@levels.size)
+  claim @has_reached(end)
+  claim @levels == old @levels and @rule == old @rule and @scheduled == old @scheduled
+
+  if @found.size - first < 2 { return }
+
+  var whole = @found[first]
+  for at in first + 1..@found.size {
+    invariant whole.span.start == @found[first].span.start
+    invariant whole.span.end == @found[at - 1].span.end
+    invariant if whole.has_quiet_background { is_whole(whole.span, @levels, @rule.quiet_limit) }
+
+    later = @found[at]
+    if later.span.start - whole.span.end > @rule.pause { return }
+    whole = whole.joined_with(later)
+  }
+
+  if @is_too_long(whole.span) { return }
+  @found.truncate(first)
+  @found.push(whole)
 }
 
 // If `longest` is shorter than a pause, steady noise can fit between two bursts that are joined.

@@ -137,6 +137,23 @@ test "dropped readings don't make the middle of a scheduled noise background" {
   expect found_in(polisher, [Span { start: 100, end: 250 }]) == [(100, 250)]
 }
 
+test "each burst of a run has to stand out from the background around the run" {
+  middle = each(44, 45)
+  runs = [(38, 100), (60, 5), (38, 1), (middle, 5), (38, 1), (60, 5), (38, 100)]
+  expect found_in(runs) == if middle == 45 { [(100, 117)] } else { [(100, 105), (112, 117)] }
+}
+
+test "a run that includes a background noise is judged a noise at a time" {
+  runs = [(33, 100), (44, 51), (33, 1), (65, 80), (33, 100)]
+  expect found_in(runs, [Span { start: 152, end: 232 }]) == [(152, 232)]
+}
+
+test "gaps with noise at both ends don't cut the middle out of a run" {
+  half = [(33, 100), (55, 45), (0, 3), (55, 45)]
+  expect found_in(half + [(33, 1)] + half.reversed(), [Span { start: 100, end: 287 }], block: 20)
+    == [(100, 145), (148, 239), (242, 287)]
+}
+
 test "a fan that hovers at the quiet limit isn't a disturbance" {
   expect found_in([(30, 100), (39, 40), (41, 1), (39, 40), (30, 100)]) == []
 }
@@ -299,29 +316,58 @@ fn plain_bursts(
   edit found: List<Disturbance>,
 ) {
   for noise in plain_noises(levels, spell, edge, by.longest) {
-    first = max(noise.start / by.block - 1, 0) * by.block
-    around = levels[first..min((noise.end.ceil_div(by.block) + 1) * by.block, levels.size)]
-    background = around.chunks(by.block).filter_map(plain_background).min() else max_level
-    if noise.size() > by.longest {
-      steady = plain_background(levels[noise.start..noise.end]) else missing
-      plain_bursts(levels, by, noise, by.edge(steady), steady, edit found)
-    } else if background > edge {
-      plain_bursts(levels, by, noise, by.edge(background), within, edit found)
-    } else {
-      for span in plain_noises(levels, noise, edge, by.pause) {
-        peak = levels[span.start..span.end].max() else missing
-        if peak - background <= by.rise { continue }
-        burst = Disturbance {
-          span,
-          peak,
-          has_quiet_background: within is none and background <= by.quiet_limit,
-          background: max(background, within else background),
-        }
+    plain_judge(levels, by, noise, edge, within, edit found)
+  }
+}
 
-        plain_add(burst, by, edit found)
+fn plain_judge(
+  levels: [Level],
+  by: DisturbanceRule,
+  noise: Span,
+  edge: Level,
+  within: Level?,
+  edit found: List<Disturbance>,
+) {
+  first = max(noise.start / by.block - 1, 0) * by.block
+  around = levels[first..min((noise.end.ceil_div(by.block) + 1) * by.block, levels.size)]
+  background = around.chunks(by.block).filter_map(plain_background).min() else max_level
+  if noise.size() > by.longest {
+    steady = plain_background(levels[noise.start..noise.end]) else missing
+    plain_bursts(levels, by, noise, by.edge(steady), steady, edit found)
+  } else if background > edge {
+    plain_bursts(levels, by, noise, by.edge(background), within, edit found)
+  } else {
+    for span in plain_noises(levels, noise, edge, by.pause) {
+      peak = levels[span.start..span.end].max() else missing
+      if peak - background <= by.rise { continue }
+      burst = Disturbance {
+        span,
+        peak,
+        has_quiet_background: within is none and background <= by.quiet_limit,
+        background: max(background, within else background),
       }
+
+      plain_add(burst, by, edit found)
     }
   }
+}
+
+fn plain_runs(levels: [Level], by: DisturbanceRule) -> List<Span> {
+  var runs = List<Span>()
+  for noise in plain_noises(
+    levels,
+    Span { start: 0, end: levels.size },
+    by.quiet_limit,
+    by.longest,
+  ) {
+    if runs.last() is some(last) and noise.start - last.end <= by.pause {
+      runs[runs.size - 1] = Span { start: last.start, end: noise.end }
+    } else {
+      runs.push(noise)
+    }
+  }
+
+  runs
 }
 
 fn plain_add(burst: Disturbance, by: DisturbanceRule, edit found: List<Disturbance>) {
@@ -345,7 +391,14 @@ test "disturbances match the plain version's" (runs: [(u8, u8); 30], rise: u8, b
   }
 
   var expected = List<Disturbance>()
-  plain_bursts(levels, by, Span { start: 0, end: levels.size }, by.quiet_limit, none, edit expected)
+  for run in plain_runs(levels, by) {
+    if run.size() <= by.longest {
+      plain_judge(levels, by, run, by.quiet_limit, none, edit expected)
+    } else {
+      plain_bursts(levels, by, run, by.quiet_limit, none, edit expected)
+    }
+  }
+
   expect search(levels, by, []) == expected
   expect search(levels, DisturbanceRule { ..by, is_listed: false }, [])
     == expected.map(each => Disturbance { ..each, background: none })
