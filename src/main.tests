@@ -181,6 +181,25 @@ test "a diary that can't be read is reported, unless the readings have a mistake
   })
 }
 
+test "a second diary is refused before any file is read" with scenarios {
+  with_ward(() => {
+    write_file("cleaning", ward_diary)
+    write_file("nursing", "start,end,activity\n")
+    for files in ["monday --diary cleaning --diary nursing", "x --diary x --diary x"] {
+      refused = run_command(files)
+      expect refused.exit_code == 2 and refused.stdout == ""
+      expect refused.stderr.contains("--diary")
+    }
+  })
+}
+
+test "any other option that's repeated has its last value" with scenarios {
+  with_ward(() => {
+    expect section("monday --quiet 20 --quiet 50", "Quiet each")
+      == section("monday --quiet 50", "Quiet each")
+  })
+}
+
 test "nights that are out of order give the same report" with scenarios {
   with_ward(() => {
     lines = ["2027-01-04 22:00,31\n", "2027-01-04 22:01,70\n", "2027-01-05 22:00,33\n"]
