@@ -193,6 +193,21 @@ test "a second diary is refused before any file is read" with scenarios {
   })
 }
 
+test "no report is printed that passes over a file on the command line" with scenarios {
+  with_ward(() => {
+    write_file("diary", ward_diary)
+    sound = ["", "tuesday", "--diary diary", "--diary=diary"]
+    for absent in ["x", "--diary x", "--diary=x"] {
+      for earlier in sound {
+        for later in sound {
+          refused = run_command("{two_hours} {earlier} {absent} monday {later}")
+          expect refused.exit_code == 2 and refused.stdout == ""
+        }
+      }
+    }
+  })
+}
+
 test "any other option that's repeated has its last value" with scenarios {
   with_ward(() => {
     expect section("monday --quiet 20 --quiet 50", "Quiet each")
