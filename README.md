@@ -24,7 +24,7 @@ It exits with 1 for a mistake in the input, 2 for a bad option or a file that ca
     2027-01-04 22:00:00,34.2,41.0
     2027-01-04 22:00:01,,41.35
 
-**The diary** has a line for each time that an activity happened. `meter` is optional, and limits an entry to that meter.
+**The diary** has a line for each time that an activity happened. `meter` is optional, and limits an entry to that meter. There's one diary, so giving `--diary` twice exits with 2.
 
     start,end,activity,meter,steady
     2027-01-04 22:40,2027-01-04 22:52,Drug cart,,no

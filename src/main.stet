@@ -130,8 +130,24 @@ fn report_error(exit_code: u8, message: Str) -> u8 {
   io.report(exit_code, "quietward: {system.unquoted_line(message)}")
 }
 
+// std/cli keeps a repeated option's last value, and its help says that any List can be repeated. So
+// the diaries are counted here. It has already refused a separate value that looks like an option.
+fn count_diaries() -> Int {
+  var count = 0
+  for argument in Env.args() {
+    if argument == "--" { break }
+    if argument == "--diary" or argument.starts_with("--diary=") { count += 1 }
+  }
+
+  count
+}
+
 fn main() -> u8 {
   options = cli.read<Options>("quietward") catch e { return cli.report(e) }
+  if count_diaries() > 1 {
+    return cli.report(cli.invalid("quietward", "--diary can only be given once"))
+  }
+
   run(options) catch failure {
     return match failure {
       :bad_input(message) => report_error(1, message)

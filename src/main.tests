@@ -208,6 +208,15 @@ test "no report is printed that passes over a file on the command line" with sce
   })
 }
 
+test "a file that's named --diary isn't a second diary" with scenarios {
+  with_ward(() => {
+    write_file("diary", ward_diary)
+    write_file("--diary", readings("2027-01-04", [(30, 1)]))
+    expect run_command("--diary diary -- --diary").exit_code == 0
+    expect run_command("monday --diary --diary").stderr.contains("looks like an option")
+  })
+}
+
 test "any other option that's repeated has its last value" with scenarios {
   with_ward(() => {
     expect section("monday --quiet 20 --quiet 50", "Quiet each")
