@@ -489,6 +489,23 @@ test "a steady cell that isn't yes or no is refused, with its file and line" wit
   })
 }
 
+test "a no-break space beside a diary's heading doesn't drop that column" with scenarios {
+  with_ward(() => {
+    write_ward(60, [("Bay", fan), ("Desk", [(33, 12), (70, 5), (33, 73)])])
+    write_file(
+      "diary",
+      """
+        start,end,activity,meter\u{a0},\u{a0}steady
+        2027-01-04 22:12,2027-01-04 22:17,Drug cart,Bay,no
+        2027-01-04 22:25,2027-01-04 22:37,Obs round,,no
+        """,
+    )
+    expect section(listed, "Quiet ward")[2..] == []
+    expect section(listed, "Activities")[2..]
+      == ["1 Drug cart 1 0 0 0:00:00 0:00:00", "2 Obs round 1 0 0 0:00:00 0:00:00"]
+  })
+}
+
 test "a polisher isn't credited with quiet that a fan would have spoiled" with scenarios {
   with_ward(() => {
     night = "--interval 30s --to 23:55"
