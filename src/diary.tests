@@ -66,6 +66,24 @@ test "a bad steady cell is refused even in an entry that's left out" {
   expect parse(text, two_meters(), 0) fails BadLine { line: 2, .. }
 }
 
+test "whatever is ignored beside a meter's name is ignored beside any heading" {
+  header = "start,end,activity,meter,steady"
+  entry = "2027-01-04 22:05,2027-01-04 22:06,Cart,Desk,no"
+  (ward, plain) = (two_meters(), parse("{header}\n{entry}", two_meters(), 0))
+  for code in 0..=0x3000 {  // Unicode has no later space.
+    space = Char.of(u32(code)) else panic("surrogates come later")
+    if space is '\n' | '\r' or ward.find_meter("Bay{space}") is none { continue }
+    for heading in header.split(',') {
+      for padded in ["{space}{heading}", "{heading}{space}"] {
+        expect parse("{header.replace(heading, padded)}\n{entry}", ward, 0) == plain
+      }
+    }
+
+    // Nor does it make a row of readings pass for their header.
+    expect rows.parse_header("2027-01-04 22:00{space},33") fails BadLine { line: 1, .. }
+  }
+}
+
 test "a diary needs its header" {
   expect parse(each("", "start,activity"), two_meters(), 0) fails BadLine { line: 1, .. }
 }
