@@ -26,6 +26,7 @@
 - Daytime rows have to be well formed, and are otherwise ignored.
 - Levels go up to 200 dB. Digits past the hundredths round up, which keeps the counts exact. A level in an option has at most two decimals.
 - Names of meters and activities match whatever their case.
+- Any space beside a name or a heading is ignored, even a no-break space.
 - A night is reported, for every meter, if any file has a row in it. Other nights are only counted in a note.
 - In the hour that the clocks repeat, a reading with no offset is in the first pass until its file's times go back. A diary time in that hour needs an offset. A time that the clocks skipped is refused.
 - A night begins and ends when the ward's clock first shows `--from` or `--to`, or jumps past it. If a clock change cuts its last interval short, that still counts as a whole one.

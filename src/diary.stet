@@ -29,7 +29,7 @@ pub fn Diary.empty() -> Diary { Diary {} }
 
 pub fn parse(text: Str, ward: Survey, margin_ms: Size) -> Diary {
   var reader = csv.named_reader(text, ',')
-  reader.rename_columns(name => name.trim().lower_ascii())
+  reader.rename_columns(name => unicode.trim(name).lower_ascii())
   if not ["start", "end", "activity"].all(name => reader.names.has(name)) {
     fail BadLine { line: 1, message: "expected the columns start, end and activity" }
   }

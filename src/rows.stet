@@ -27,7 +27,9 @@ pub fn parse_header(line: [u8]) -> List<Text> {
   has_row = reader.next() catch _ { fail expected }
 
   // Without this, a file with no header would have a meter named after its first reading.
-  if not has_row or reader.row.size < 2 or calendar.parse_stamp(reader.row[0].trim()) is not none {
+  if not has_row
+      or reader.row.size < 2
+      or calendar.parse_stamp(unicode.trim(reader.row[0])) is not none {
     fail expected
   }
 
