@@ -394,13 +394,13 @@ test "a cart isn't blamed for an hour of beeps because it passed as they began" 
   })
 }
 
-// Writes the file "ward", with a reading every so many seconds from 22:00 on 4 January.
-fn write_ward(seconds: Int, meters: [(Str, List<(Int, Int)>)]) {
+// Writes the file "ward", with a reading every so many seconds from this hour on 4 January.
+fn write_ward(seconds: Int, meters: [(Str, List<(Int, Int)>)], first_hour: Int = 22) {
   columns = meters.map(meter => series(meter.1))
   var text = "time,{meters.map(meter => meter.0).join(",")}\n"
   for slot in 0..columns[0].size {
     at = slot * seconds
-    hour = 22 + at / 3600
+    hour = first_hour + at / 3600
     text += "2027-01-0{4 + hour / 24} {(hour % 24).zero_pad(2)}:"
     text += "{(at / 60 % 60).zero_pad(2)}:{(at % 60).zero_pad(2)},"
     text += "{columns.map(levels => "{levels[slot] / 100}").join(",")}\n"
@@ -585,6 +585,48 @@ test "a fan stays background if it dips, or stops just before a polisher" with s
     write_marked([("22:31", "22:35", "Obs round,Bay,no"), ("22:32", "23:02", "Polisher,Desk,yes")])
     expect section(listed, "Activities", "--interval 5s")[2..]
       == ["1 Polisher 1 1 0 0:30:05 0:30:05", "2 Obs round 1 0 0 0:00:00 0:00:00"]
+  })
+}
+
+test "a fan that crosses the night's start or end is background" with scenarios {
+  with_ward(() => {
+    write_ward(60, [("Bay", [(33, 60), (44, 128), (33, 524), (44, 128), (33, 60)])], first_hour: 19)
+    write_file(
+      "diary",
+      """
+        start,end,activity,steady
+        2027-01-04 22:00,2027-01-04 22:05,Obs round,no
+        2027-01-05 06:50,2027-01-05 06:55,Tea,no
+        """,
+    )
+    expect section(listed, "Activities", "--interval 1m")[2..]
+      == ["1 Obs round 1 0 0 0:00:00 0:00:00", "2 Tea 1 0 0 0:00:00 0:00:00"]
+  })
+}
+
+const one_hour = "--interval 1m --to 23:00"
+
+test "a bang in a fan that runs on into the daytime restores nothing" with scenarios {
+  with_ward(() => {
+    write_ward(60, [("Bay", [(33, 52), (44, 2), (60, 1), (44, 125), (33, 10)])])
+    write_marked([("22:50", "22:55", "Tea,,no")])
+    expect section(listed, "Activities", one_hour)[2..] == ["1 Tea 1 1 0 0:00:00 0:00:00"]
+    expect section(listed, "Every disturbance", one_hour)[2..]
+      == ["2027-01-04 Bay 22:54:00 Tea 0:01:00 60.0 44.0"]
+  })
+}
+
+test "noise that crosses into the daytime still counts if it's brief or marked" with scenarios {
+  with_ward(() => {
+    bay: List<(Int, Int)> = [(33, 58), (55, 10), (33, 46), (65, 26), (33, 10)]
+    write_ward(60, [("Bay", bay), ("Desk", [(33, 57), (55, 11), (33, 82)])], first_hour: 21)
+    write_marked([("21:58", "22:08", "Drug cart,,no"), ("22:54", "23:20", "Polisher,Bay,yes")])
+    expect section(listed, "Activities", one_hour)[2..]
+      == ["1 Drug cart 1 1 0 0:08:00 0:08:00", "2 Polisher 1 1 0 0:06:00 0:06:00"]
+    expect section(listed, "Every disturbance", one_hour)[2..] == [
+      "2027-01-04 Bay 22:00:00 Drug cart 0:08:00 55.0 33.0",
+      "2027-01-04 Bay 22:54:00 Polisher 0:06:00 65.0 33.0",
+    ]
   })
 }
 
