@@ -630,6 +630,65 @@ test "noise that crosses into the daytime still counts if it's brief or marked" 
   })
 }
 
+// The minutes count from 21:00, so a night of one hour is from 60 to 120.
+fn clock_from_21(minute: Int) -> Text { "{21 + minute / 60}:{(minute % 60).zero_pad(2)}" }
+
+// A last row from an earlier day has the file loaded whole.
+fn disorder_ward() {
+  text = scenarios.read_file("ward") else panic("the ward hasn't been written")
+  write_file("ward", "{text}2027-01-01 12:00,33\n")
+}
+
+test "a noise at either end of the night is calmed only if it's brief or half marked, daytime and all" (
+  is_in_order: Bool,
+) with scenarios {
+  (inside, outside) = (1 + Sim.below(14), Sim.below(15))
+  (start, end) = sim.one_of([(60 - outside, 60 + inside), (120 - inside, 120 + outside)])
+  marked_start = start - 5 + Sim.below(25)
+  marked_end = marked_start + 1 + Sim.below(12)
+  is_steady = [(60, 120), (50, 130)].any(((first, last)) => {
+    (from, to) = (max(start, first), min(end, last))
+    to - from > max(10, 2 * (min(to, marked_end + 2) - max(from, marked_start - 2)))
+  })
+
+  error = sim.one_of([0, -9, 9])
+  heard: List<(Int, Int)> = [(33, start), (44, end - start), (33, 180 - end)]
+  with_ward(() => {
+    write_ward(60, [("Bay", heard.map(((level, size)) => (level + error, size)))], first_hour: 21)
+    if not is_in_order { disorder_ward() }
+    (from, to) = (clock_from_21(marked_start), clock_from_21(marked_end))
+    write_marked([(from, to, "Polisher,,yes")])
+    expect section("{listed} --correct Bay={-error}", "Totals", one_hour)[5]
+      == if is_steady { "Total 0 0:00:00" } else { "Total 1 {model_length(inside)}" }
+  })
+}
+
+fn any_hour() -> List<(Int, Int)> {
+  List.filled_by(15, _ => (sim.one_of([0, 25, 33, 33, 44, 44, 70]), 4))
+}
+
+test "daytime readings change nothing that's measured, and nothing at all unless noise crosses" (
+  is_in_order: Bool,
+  has_quiet_ends: Bool,
+) with scenarios {
+  var night = any_hour()
+  if has_quiet_ends { (night[0], night[14]) = ((38, 4), (38, 4)) }
+  whole = any_hour() + night + any_hour()
+  with_ward(() => {
+    var reports = List<List<Text>>()
+    for (first_hour, runs) in [(22, night), (21, whole)] {
+      write_ward(60, [("Bay", runs)], first_hour)
+      if not is_in_order { disorder_ward() }
+      var figures = section("ward", "Noise each", one_hour)
+      figures.extend(section("ward", "Quiet each", one_hour)[2].words().map(cell => copy cell)[3..])
+      if has_quiet_ends { figures.push(run_command("ward --list {one_hour}").stdout) }
+      reports.push(figures)
+    }
+
+    expect reports[0] == reports[1]
+  })
+}
+
 const advice = "may be background, such as a fan. Add a steady column to the diary."
 
 test "with no steady column, the last note counts the long disturbances" with scenarios {
