@@ -33,6 +33,7 @@ pub data Calendar {
   night_start: time.TimeOfDay,
   night_end: time.TimeOfDay,
   interval_ms: IntervalMs,
+  daytime_slots: Size,  // how many are kept on each side of a night
 }
 
 pub data Night {
@@ -108,6 +109,9 @@ fn days_after(date: time.Date, days: Int) -> time.Date {
 }
 
 pub fn Night.instant(self, slot: Size) -> Int { @start + slot * @interval_ms }
+
+// The slots go on into the daytime, so those before the night are negative.
+pub fn Night.slot_at(self, instant: Int) -> Int { (instant - @start).floor_div(@interval_ms) }
 
 // Whether the slot shares some time with the instants from `start` up to `end`.
 pub spec fn Night.slot_meets(self, slot: Int, start: Int, end: Int) -> Bool {

@@ -22,5 +22,6 @@ pub fn london() -> Calendar {
     night_start: time.TimeOfDay { hour: 22, minute: 0, second: 0, ms: 0 },
     night_end: time.TimeOfDay { hour: 7, minute: 0, second: 0, ms: 0 },
     interval_ms: 60_000,
+    daytime_slots: 10,
   }
 }

@@ -68,6 +68,7 @@ pub fn Options.calendar(self) -> Calendar {
     night_start: @from,
     night_end: @to,
     interval_ms: @interval.ms(),
+    daytime_slots: @brief.ms() / @interval.ms(),
   }
 }
 

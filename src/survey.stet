@@ -2,6 +2,7 @@
 import time
 import unicode
 import ./calendar { Calendar, Night }
+import ./daytime { Daytime }
 import ./decibels { Level, missing }
 import ./merging { Column, keeps_readings, put_column }
 import ./rows { BadLine, Batch }
@@ -12,6 +13,7 @@ pub type Survey {
   pub readonly meters: List<Text> = [],
   nights: Map<time.Date, Night> = Map(),
   series: Map<(time.Date, Size), List<Level>> = Map(),
+  daytimes: Map<(time.Date, Size), Daytime> = Map(),
 }
 
 pub fn Survey.new(take calendar: Calendar) -> Survey { Survey { calendar } }
@@ -25,6 +27,10 @@ pub fn Survey.sorted_nights(self) -> List<Night> {
 pub fn Survey.levels(self, night: Night, meter: Size) -> List<Level> {
   if @series.get((night.date, meter)) is some(levels) { return levels }
   List.filled(night.slots, missing)
+}
+
+pub fn Survey.daytime(self, night: Night, meter: Size) -> Daytime {
+  @daytimes.get((night.date, meter)) else Daytime {}
 }
 
 spec fn Survey.stored(self, date: time.Date, meter: Size) -> [Level] {
@@ -77,10 +83,15 @@ pub fn Loader.add(edit self, batch: Batch) {
   var first: Size = 0, slots = List<Size>()
   while first < middles.size {
     night = @survey.calendar.latest_night(middles[first])
-    evening = @survey.calendar.night_after(night).start
-    morning = min(night.instant(night.slots), evening)
+    next = @survey.calendar.night_after(night)
+    morning = min(night.instant(night.slots), next.start)
     if middles[first] >= morning {
-      first += count_leading(middles[first..], morning, evening)
+      count = count_leading(middles[first..], morning, next.start)
+      for beside in [night, next] {
+        @store_daytime(batch, first, beside, middles[first..][..count])
+      }
+
+      first += count
       continue
     }
 
@@ -97,6 +108,22 @@ pub fn Loader.add(edit self, batch: Batch) {
 // How many instants at the front of the list are from `start` up to `end`.
 fn count_leading(instants: [Int], start: Int, end: Int) -> Size {
   instants.find_where(instant => not (start <= instant < end)) else instants.size
+}
+
+// Of the daytime rows from `first` on, keeps those that are near this night.
+fn Loader.store_daytime(edit self, batch: Batch, first: Size, night: Night, middles: [Int]) {
+  // They add no night, and change no night's readings.
+  claim identical(@survey.nights, old @survey.nights)
+  claim identical(@survey.series, old @survey.series)
+
+  near = daytime.rows_beside(@survey.calendar, night, middles)
+  if near.is_empty() { return }
+  for at, meter in @columns {
+    edit kept = @survey.daytimes.get_or_insert((night.date, meter), Daytime {})
+    for (row, place) in near {
+      kept.put(place, batch.levels[(first + row) * @columns.size + at])
+    }
+  }
 }
 
 // Puts the rows from `first` on in these slots.

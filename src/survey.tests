@@ -1,5 +1,5 @@
 import time
-import ./helpers { date, london, stamp }
+import ./helpers { date, london, series, stamp }
 
 // Each file is a meter's name and its rows. Every row is a batch, as if the file were very long.
 fn load(files: [(Text, Text)]) -> Survey {
@@ -36,8 +36,19 @@ test "files that name the same meter are merged, in any order" {
   expect loaded.levels(london().night(date("2027-01-05")), 1) == List.filled(540, missing)
 }
 
-test "readings from the daytime are left out" {
+test "readings from the daytime add no night" {
   expect load([("A", "2027-01-04 21:59,31\n2027-01-05 07:00,32")]).sorted_nights() == []
+}
+
+test "daytime readings near a night are kept, and of two in one slot the louder" {
+  loaded = load([
+    ("A", "2027-01-04 21:49,31\n2027-01-04 21:50,32\n2027-01-04 21:59,33\n2027-01-05 07:00,34"),
+    ("A", "2027-01-05 07:10,35\n2027-01-05 07:09,36\n2027-01-05 07:00,30\n2027-01-04 21:59,37"),
+  ])
+  expect loaded.daytime(london().night(date("2027-01-04")), 0) == Daytime {
+    evening: series([(37, 1), (0, 8), (32, 1)]),
+    morning: series([(34, 1), (0, 8), (36, 1)]),
+  }
 }
 
 test "a reading goes in the nearest slot" {
@@ -83,6 +94,15 @@ fn counted(ward_calendar: Calendar, text: Str) -> List<List<Int>> {
   loaded.sorted_nights().map(night => {
     loaded.levels(night, 0).filter(level => level != missing).map(level => Int(level) / 100)
   })
+}
+
+test "a short daytime serves both of its nights, and neither night is the other's daytime" {
+  long_nights = nights_between(22 * 60, 22 * 60 - 1, 1)
+  var loader = Loader(Survey(long_nights), ["A"])
+  loader.add(rows.parse("2027-01-05 21:58,31\n2027-01-05 21:59,32\n2027-01-05 22:00,33", 1))
+  loaded = loader.finish()
+  expect loaded.sorted_nights().map(night => loaded.daytime(night, 0))
+    == [Daytime { morning: [3200] }, Daytime { evening: [3200] }]
 }
 
 test "a night that begins or ends at a skipped time does so as the clocks change" {

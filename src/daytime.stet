@@ -1,0 +1,58 @@
+// The readings just outside a night. They only serve to show how long a noise at its start or end
+// really lasted.
+import ./calendar { Calendar, Night }
+import ./decibels { Level, missing }
+import ./merging { reading_at }
+
+// One meter's readings. Each list goes away from the night, and stops at its farthest row.
+pub data Daytime { evening: List<Level> = [], morning: List<Level> = [] }
+
+// A side of the night, and how many slots there are in between.
+pub type Place = evening(Size) | morning(Size)
+
+// It's none if the slot is in the night, or too far from it.
+pub fn Place.of(ward_calendar: Calendar, night: Night, slot: Int) -> Place? {
+  reach = ward_calendar.daytime_slots
+  if -reach <= slot < 0 { return :evening(-1 - slot) }
+  if night.slots <= slot < night.slots + reach { return :morning(slot - night.slots) }
+  none
+}
+
+// The rows that are just outside the night, each with its place.
+pub fn rows_beside(ward_calendar: Calendar, night: Night, middles: [Int]) -> List<(Size, Place)> {
+  var found = List<(Size, Place)>()
+  morning = night.instant(night.slots)
+  for row, middle in middles {
+    if night.start <= middle < morning { continue }  // Most are, and this saves dividing.
+    if Place.of(ward_calendar, night, night.slot_at(middle)) is some(place) {
+      found.push((row, place))
+    }
+  }
+
+  found
+}
+
+spec fn Daytime.reading(self, place: Place) -> Level {
+  match place {
+    :evening(away) => reading_at(@evening, away)
+    :morning(away) => reading_at(@morning, away)
+  }
+}
+
+pub fn Daytime.put(edit self, place: Place, level: Level) {
+  // Of two readings in one slot the louder counts, and no other slot changes.
+  claim @reading(place) == max((old self).reading(place), level)
+  claim every other: Place {
+    other == place or @reading(other) == (old self).reading(other)
+  }
+
+  match place {
+    :evening(away) => raise(edit @evening, away, level)
+    :morning(away) => raise(edit @morning, away, level)
+  }
+}
+
+fn raise(edit levels: List<Level>, at: Size, level: Level) {
+  if at >= levels.size { levels.grow_to(at + 1, missing) }
+  levels[at] = max(levels[at], level)
+}
