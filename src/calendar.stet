@@ -95,6 +95,8 @@ fn Calendar.boundary(self, date: time.Date, clock: time.TimeOfDay) -> Int {
   }
 }
 
+pub fn Calendar.night_before(self, night: Night) -> Night { @night(days_after(night.date, -1)) }
+
 pub fn Calendar.night_after(self, night: Night) -> Night { @night(days_after(night.date, 1)) }
 
 // The last night that had begun by this instant. It may also have ended.
@@ -108,7 +110,7 @@ fn days_after(date: time.Date, days: Int) -> time.Date {
   date.plus_days(days) else panic("parse_stamp leaves a year to spare at each end")
 }
 
-pub fn Night.instant(self, slot: Size) -> Int { @start + slot * @interval_ms }
+pub fn Night.instant(self, slot: Int) -> Int { @start + slot * @interval_ms }
 
 // The slots go on into the daytime, so those before the night are negative.
 pub fn Night.slot_at(self, instant: Int) -> Int { (instant - @start).floor_div(@interval_ms) }

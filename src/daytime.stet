@@ -11,7 +11,7 @@ pub data Daytime { evening: List<Level> = [], morning: List<Level> = [] }
 pub type Place = evening(Size) | morning(Size)
 
 // It's none if the slot is in the night, or too far from it.
-pub fn Place.of(ward_calendar: Calendar, night: Night, slot: Int) -> Place? {
+fn Place.of(ward_calendar: Calendar, night: Night, slot: Int) -> Place? {
   reach = ward_calendar.daytime_slots
   if -reach <= slot < 0 { return :evening(-1 - slot) }
   if night.slots <= slot < night.slots + reach { return :morning(slot - night.slots) }
@@ -32,6 +32,22 @@ pub fn rows_beside(ward_calendar: Calendar, night: Night, middles: [Int]) -> Lis
   found
 }
 
+// The same, for rows that are in one slot after another.
+pub fn slots_beside(
+  ward_calendar: Calendar,
+  night: Night,
+  first: Int,
+  count: Size,
+) -> List<(Size, Place)> {
+  var found = List<(Size, Place)>()
+  reach = ward_calendar.daytime_slots
+  for slot in max(first, -reach)..min(first + count, night.slots + reach) {
+    if Place.of(ward_calendar, night, slot) is some(place) { found.push((slot - first, place)) }
+  }
+
+  found
+}
+
 spec fn Daytime.reading(self, place: Place) -> Level {
   match place {
     :evening(away) => reading_at(@evening, away)
@@ -39,7 +55,7 @@ spec fn Daytime.reading(self, place: Place) -> Level {
   }
 }
 
-pub fn Daytime.put(edit self, place: Place, level: Level) {
+fn Daytime.put(edit self, place: Place, level: Level) {
   // Of two readings in one slot the louder counts, and no other slot changes.
   claim @reading(place) == max((old self).reading(place), level)
   claim every other: Place {
@@ -50,6 +66,11 @@ pub fn Daytime.put(edit self, place: Place, level: Level) {
     :evening(away) => raise(edit @evening, away, level)
     :morning(away) => raise(edit @morning, away, level)
   }
+}
+
+// Each row's reading is `stride` after that of the row before.
+pub fn Daytime.put_column(edit self, rows: [(Size, Place)], levels: [Level], stride: Size) {
+  for (row, place) in rows { @put(place, levels[row * stride]) }
 }
 
 fn raise(edit levels: List<Level>, at: Size, level: Level) {

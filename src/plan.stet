@@ -131,10 +131,18 @@ fn first_row_after(
 }
 
 // Where the day would end, if every interval from here to there had a row of this size. Looking
-// back, it aims for the day's last row, since that's what would settle the search.
+// back, it aims for the day's last row, since that's what would settle the search. Many files have
+// no daytime, so from within a night it aims no further than that night's edge.
 fn Sample.guess_end_of(self, day: Day) -> i128 {
   morning = day.night.instant(day.night.slots)
-  end = if @middle < morning { morning } else { day.end }
+  end = if @middle < morning {
+    morning
+  } else if @middle < day.next_night {
+    day.end
+  } else {
+    day.next_night
+  }
+
   rows = (end - @middle).ceil_div(day.night.interval_ms) - Int(@middle >= day.end)
   i128(rows) * (@end - @start) + @start
 }

@@ -13,9 +13,9 @@ fn jobs_for(texts: [Str]) -> List<Text> {
   })
 }
 
-test "a file is cut where each night begins" {
-  first = "\n2027-01-04 22:00,31\r\n2027-01-05 21:59,32\n,\n"
-  second = "2027-01-05 21:59:30,33\n"
+test "a file is cut at the first row that each night needs" {
+  first = "\n2027-01-04 22:00,31\r\n2027-01-05 21:49,32\n,\n"
+  second = "2027-01-05 21:49:30,33\n"
   third = "\"2027-01-09 01:00\",34"
   expect jobs_for(["\u{feff}time,A\r\n{first}{second}{third}"])
     == ["2027-01-04 [0] {first}", "2027-01-05 [0] {second}", "2027-01-08 [0] {third}"]
@@ -38,9 +38,10 @@ test "a long file is cut at the right rows, whatever its gaps" (
   var days: List<Text> = ["", "", ""], minute = 0
   for (size, gap) in gaps {
     for _ in 0..Int(size) * 2 {
-      if minute < 3 * 1440 and (has_daytime or minute % 1440 < 540) {
+      day = (minute + 10) / 1440
+      if day < 3 and (has_daytime or minute % 1440 < 540) {
         clock = london().clock(stamp("2027-01-04 22:00").ms + minute * 60_000)
-        days[minute / 1440] += "{clock.date} {clock.time},{minute % 12}\n"
+        days[day] += "{clock.date} {clock.time},{minute % 12}\n"
       }
 
       minute += 1

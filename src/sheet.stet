@@ -1,6 +1,7 @@
 // One night's readings at the meters that some files share. A core fills the same sheet again for
 // each night, so its memory is only allocated once.
 import ./calendar { Calendar, Night, Stamp }
+import ./daytime { Daytime, Place }
 import ./decibels { Level, missing }
 import ./merging { Column, keeps_readings, put, put_column, reading_at }
 import ./rows { Batch, Stencil, StepMs }
@@ -10,17 +11,31 @@ import ./timeline { Timeline }
 // will say what it is.
 pub data LoadWhole {}
 
-// A night, and the daytime that follows it until the instant `end`.
-pub data Day { night: Night, end: Int }
+// A night, and the daytime around it that no other night needs. The rest are instants.
+pub data Day { night: Night, start: Int, end: Int, next_night: Int }
 
+// The first day that ends after this instant. If two nights both need the instant, no day has it.
 pub fn Day.of(ward_calendar: Calendar, instant: Int) -> Day {
-  night = ward_calendar.latest_night(instant)
-  Day { night, end: ward_calendar.night_after(night).start }
+  day = Day.around(ward_calendar, ward_calendar.latest_night(instant))
+  if instant < day.end { return day }
+  Day.around(ward_calendar, ward_calendar.night_after(day.night))
+}
+
+fn Day.around(ward_calendar: Calendar, night: Night) -> Day {
+  (previous, next) = (ward_calendar.night_before(night), ward_calendar.night_after(night))
+  reach_ms = ward_calendar.daytime_slots * night.interval_ms
+  Day {
+    night,
+    start: min(previous.instant(previous.slots) + reach_ms, night.start),
+    end: max(next.start - reach_ms, min(night.instant(night.slots), next.start)),
+    next_night: next.start,
+  }
 }
 
 pub type Sheet {
   // Each one stops at its latest reading, so that rows in order are only appended.
   series: List<List<Level>> = [],
+  pub readonly daytimes: List<Daytime> = [],
   pub readonly has_rows: Bool = false,  // in the night, and not just in the daytime
 }
 
@@ -33,6 +48,7 @@ pub fn Sheet.clear(edit self, meters: Size, night: Night) {
     levels.reserve(night.slots + rows.block_rows)  // A column is appended in whole blocks.
   }
 
+  @daytimes = List.filled(meters, Daytime {})
   @has_rows = false
 }
 
@@ -66,7 +82,7 @@ type Streak {
   stencil: Stencil,
   step: StepMs,
   shift: Int,  // turns their times into instants
-  slot: Size,  // for the next row
+  slot: Int,   // for the next row
 }
 
 const worthwhile_rows = 16
@@ -122,26 +138,29 @@ fn Filler.streak_after(self, line: [u8], stamp: Stamp) -> Streak? {
   stencil = try Stencil.of(line, stamp)
   shift = try @calendar.steady_shift(stencil.start, rows.stencil_ms)
   middle = stamp.ms + shift + step / 2
-  Streak { stencil, step, shift, slot: (middle - @day.night.start) / step + 1 }
+  Streak { stencil, step, shift, slot: @day.night.slot_at(middle) + 1 }
 }
 
-// Adds the rows that continue the streak, and returns their size. Any other row ends it.
+// Adds the rows that continue the streak, and returns their size. Any other row ends it, and so
+// does the night's start or end.
 fn Filler.add_streak(edit self, edit sheet: Sheet, text: [u8]) -> Size {
   claim sheet.keeps(old sheet)
 
   edit streak = @streak else return 0
   (stencil, night, slot) = (streak.stencil, @day.night, streak.slot)
   available = stencil.rows_within(text.first_items(max(streak_bytes, 128 * stencil.stride)))
-  slots_left = (@day.end - night.start) / night.interval_ms - slot
+  is_night = 0 <= slot < night.slots
+  end = if slot < 0 { 0 } else if is_night { night.slots } else { Int.max_value() }
+  slots_left = min(end, night.slot_at(@day.end)) - slot
   fitting = stencil.count_fitting(text, max(min(available, slots_left), 0))
   first_ms = night.instant(slot) - streak.step / 2 - streak.shift - stencil.start.ms
   count = stencil.count_in_step(text, fitting, i32(first_ms), streak.step)
 
-  in_night = min(count, night.slots - slot)
-  if in_night > 0 {
-    for column, meter in @columns {
-      sheet.add_column(meter, slot, stencil, text, in_night, column)
-    }
+  if not is_night {
+    near = daytime.slots_beside(@calendar, night, slot, count)
+    sheet.add_daytime(@columns, near, stencil, text, count)
+  } else if count > 0 {
+    for column, meter in @columns { sheet.add_column(meter, slot, stencil, text, count, column) }
   }
 
   size = count * stencil.stride
@@ -199,15 +218,40 @@ fn Sheet.add_column(
   }
 }
 
+fn Sheet.add_daytime(
+  edit self,
+  meters: [Size],
+  near: [(Size, Place)],
+  stencil: Stencil,
+  text: [u8],
+  count: Size,
+) {
+  claim @series == old @series and @has_rows == old @has_rows
+
+  if near.is_empty() { return }
+  for column, meter in meters {
+    var levels = List<Level>()
+    stencil.read_column(text, count, column, edit levels)
+    @daytimes[meter].put_column(near, levels, 1)
+  }
+}
+
 fn Filler.add_batch(edit self, edit sheet: Sheet, batch: Batch) {
   claim sheet.keeps(old sheet)
 
   night = @day.night
   middles = @timeline.middles(@calendar, batch.rows) catch _ { fail LoadWhole {} }
-  if middles.any(middle => not (night.start <= middle < @day.end)) { fail LoadWhole {} }
+  if middles.any(middle => not (@day.start <= middle < @day.end)) { fail LoadWhole {} }
 
-  slots: List<Size> = middles.map(middle => (middle - night.start) / night.interval_ms)
+  // Any slot past the night's last stands for the daytime.
+  slots: List<Size> = middles.map(middle => Size.of(night.slot_at(middle)) else night.slots)
   sheet.add_rows(@columns, batch.levels, slots, night)
+
+  near = daytime.rows_beside(@calendar, night, middles)
+  if near.is_empty() { return }
+  for at, meter in @columns {
+    sheet.daytimes[meter].put_column(near, batch.levels[at..], @columns.size)
+  }
 }
 
 fn Sheet.add_rows(edit self, meters: [Size], levels: [Level], slots: [Size], night: Night) {

@@ -30,8 +30,9 @@ test "a night's rows can come in any order, and from several files" {
     == [(0, 3200), (2, 3300), (539, 3100)]
 }
 
-test "the daytime after the night is left out" {
-  expect readings(["2027-01-05 07:00,31\n2027-01-05 21:59:29,32"]) == []
+test "the daytime on each side is no part of the night" {
+  expect readings(["2027-01-05 07:00,31\n2027-01-05 21:49:29,32"]) == []
+  expect readings(["2027-01-04 07:09:30,31", "2027-01-04 21:59:29,32"]) == []
 }
 
 test "a repeated reading counts once" {
@@ -41,8 +42,8 @@ test "a repeated reading counts once" {
 
 test "a sheet gives up at another day's row, a contradiction or a mistake" {
   row = each(
-    "2027-01-04 21:59:29,31",
-    "2027-01-05 21:59:30,31",
+    "2027-01-04 07:09:29,31",
+    "2027-01-05 21:49:30,31",
     "2027-01-04 22:00,32",
     "2027-01-05 12:00,loud",
   )
@@ -50,8 +51,14 @@ test "a sheet gives up at another day's row, a contradiction or a mistake" {
   expect readings(["2027-01-04 22:00,31", row]) fails LoadWhole {}
 }
 
-// Fills a sheet from the text, with or without streaks, and returns its two series.
-fn filled(ward_calendar: Calendar, day: Day, text: [u8], has_streaks: Bool) -> List<List<Level>>? {
+// Fills a sheet from the text, with or without streaks, and returns its two series and
+// their daytimes.
+fn filled(
+  ward_calendar: Calendar,
+  day: Day,
+  text: [u8],
+  has_streaks: Bool,
+) -> (List<List<Level>>, List<Daytime>)? {
   var sheet = Sheet(), filler = Filler(ward_calendar, day, [1, 0]), at: Size = 0
   sheet.clear(2, day.night)
   if has_streaks {
@@ -63,7 +70,7 @@ fn filled(ward_calendar: Calendar, day: Day, text: [u8], has_streaks: Bool) -> L
   }
 
   sheet.finish(2, day.night)
-  if sheet.has_rows { sheet.series } else { [] }
+  (if sheet.has_rows { sheet.series } else { [] }, sheet.daytimes)
 }
 
 // Rows about an interval apart, which now and then skip, go back, or change their shape or offset.
@@ -90,10 +97,12 @@ fn any_rows(ward_calendar: Calendar, start: Int) -> Text {
   text
 }
 
-// The rows begin a little before the end of a night or of a day, midnight, or a change of the
-// clocks.
+// The rows begin a little before an end of a night or of the daytime that it needs, midnight, or a
+// change of the clocks.
 table Edge | start: Str {
   morning  | "2027-01-05 07:00Z"
+  daytime  | "2027-01-05 07:05Z"
+  day_end  | "2027-01-05 21:55Z"
   evening  | "2027-01-05 22:00Z"
   midnight | "2027-07-04 23:00Z"
   forward  | "2027-03-28 01:00Z"
@@ -103,7 +112,8 @@ table Edge | start: Str {
 }
 
 test "streaks leave the same readings as one row at a time does" (edge: Edge, lead: u8) {
-  ward_calendar = Calendar { ..london(), interval_ms: sim.one_of([625, 1000, 5000]) }
+  interval_ms = sim.one_of([625, 1000, 5000])
+  ward_calendar = Calendar { ..london(), interval_ms, daytime_slots: 300_000 / interval_ms }
   start = stamp(edge.start).ms - (Int(lead) + 1) * ward_calendar.interval_ms
   day = Day.of(ward_calendar, start)
   text = any_rows(ward_calendar, start)

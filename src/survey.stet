@@ -120,9 +120,7 @@ fn Loader.store_daytime(edit self, batch: Batch, first: Size, night: Night, midd
   if near.is_empty() { return }
   for at, meter in @columns {
     edit kept = @survey.daytimes.get_or_insert((night.date, meter), Daytime {})
-    for (row, place) in near {
-      kept.put(place, batch.levels[(first + row) * @columns.size + at])
-    }
+    kept.put_column(near, batch.levels[first * @columns.size + at..], @columns.size)
   }
 }
 
