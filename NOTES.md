@@ -2,6 +2,8 @@
 
 ## Open questions
 - Should a dip be able to cut background out of a disturbance? Take 30 minutes of noise whose last 17 are around an entry marked `yes`. A dip at the twelfth minute leaves an unbroken noise that's itself background, so those 12 minutes are no longer restored. There, rule 9 is kept and rule 16 gives way.
+- Should daytime readings count in the length of a run of bursts, as well as that of an unbroken noise? They do, or a fan that dips on both sides of the night's start would be calmed as a brief run (rule 9).
+- Should daytime entries marked `yes` be able to turn background into a disturbance? They can't. A noise that's too long within the night alone stays background (rule 7).
 
 ## Rules that must always hold
 1. Decibels are always averaged as energy, never as plain numbers.
@@ -20,10 +22,12 @@
 14. Correcting one meter never changes another meter's rows, though a table's columns may get wider or narrower.
 15. Without `--correct`, no level is changed and no correction is noted.
 16. On a quiet ward, a loud disturbance restores the same quiet with or without dips of up to 10 seconds inside it.
+17. Daytime readings never change a night's average, background, peak, counts or measured quiet.
 
 ## Other rules
 - A reading goes in the night's nearest interval. Rows can come in any order, and two with the same interval and level count once. The hour that the clocks repeat has its own rule, below.
-- Daytime rows have to be well formed, and are otherwise ignored.
+- Daytime rows have to be well formed, but may contradict each other or be corrected to over 200 dB. Another night's readings are never daytime ones, however near they are.
+- The L90 of a background noise that crosses the night's start or end is that of its part in the night. A louder noise within it that also crosses is judged with its daytime part too.
 - Levels go up to 200 dB. Digits past the hundredths round up, which keeps the counts exact. A level in an option has at most two decimals.
 - Names of meters and activities match whatever their case.
 - Any space beside a name or a heading is ignored, even a no-break space.

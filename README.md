@@ -62,6 +62,8 @@ If a calibrator shows that a meter is out, `--correct METER=DB` adds DB to each 
 
 A cart clatters and a polisher pauses, so bursts above the quiet level that are each within 10 seconds of the next are taken as a *run*. If the run is no longer than `--brief`, or entries marked `yes` and their margins cover at least half of it, every burst has the background around the whole run. Each still has to peak more than `--rise` above that. In other runs, such as hours of snoring or one that includes an unbroken noise that's background, each burst has the background around itself.
 
+A noise or a run that crosses the night's start or end is also judged with its daytime readings and `yes` entries, so export some time on each side of the night. Only `--brief` beyond the night is looked at. `--correct` applies to those readings, and of two in one interval the louder counts. They affect nothing else, and add no night.
+
 A disturbance within a long noise that's background restores no quiet, even at that noise's very start or end, and its listed background is at least that noise's L90. So an activity whose noise runs straight into a fan's may get no credit.
 
 Don't add up the ranking's rows, since two activities can share a disturbance or restore the same minutes. The totals count each once.
@@ -113,7 +115,7 @@ Just reading the first one's files takes 0.18 s. Without AVX-512, the report tak
 
 Files whose nights are in order are cut into nights (src/plan.stet), and each core reads and analyzes one at a time (src/sweep.stet). Rows that have the shape of the one before them are checked and read by vector loops (src/stencil.stet). Energy, peaks, counts and the search for runs are vector loops too (src/kernels.stet).
 
-If any file is a pipe, has its nights out of order or has a mistake, or a level is corrected to over 200 dB, the whole survey is loaded instead (src/survey.stet). That gives the same report, and takes 2 bytes for each interval of each meter's night.
+If any file is a pipe, has its nights out of order or has a mistake, or a night's level is corrected to over 200 dB, the whole survey is loaded instead (src/survey.stet). That gives the same report, and takes 2 bytes for each interval of each meter's night. It's also loaded if a daytime row is within `--brief` of two nights, which with the usual night takes a `--brief` of over 7.5 hours.
 
 ## What's proved, and what's tested
 The proofs cover every input. They're about what the code gives when it returns, and don't rule out a crash.
@@ -122,7 +124,8 @@ The proofs cover every input. They're about what the code gives when it returns,
 - A level is taken to be above a limit exactly when the number, as it's written, is above it. A number over 200 dB is refused, and so is anything that isn't a number or a mark for a gap.
 - Given a line that isn't blank, the plain parser reads a level for every meter, or refuses the line.
 - Two faster parsers take the regular rows. The vector one reads the same levels from a row as the plain one would, and the other reads the same level from a cell.
-- A repeated reading changes nothing, and one that contradicts another is refused. No reading is ever replaced.
+- In a night, a repeated reading changes nothing, and one that contradicts another is refused. No reading there is ever replaced.
+- Of two daytime readings that are put in one interval, the louder is kept.
 
 Only tested: that every line is parsed and every row is merged, that the second fast parser finds the right cells, that either takes ordinary rows at all, and which night and interval a row belongs to.
 
@@ -131,14 +134,15 @@ Only tested: that every line is parsed and every row is merged, that the second 
 - A meter with no correction keeps its levels, whatever is given for the others.
 - The night's figures are those of the corrected levels. The night is refused exactly when a level would be over 200 dB.
 
-Only tested: reading the option, refusing a meter that's unknown or named twice, the notes, and that every night is corrected once. So it's only tested that the whole report is what rewritten files would give, and that other meters' rows don't change.
+Only tested: reading the option, refusing a meter that's unknown or named twice, the notes, and that every night and its daytime are corrected once. So it's only tested that the whole report is what rewritten files would give, and that other meters' rows don't change.
 
 **One meter's night.** Proved, from its series of readings:
 - The number recorded and the count above each level equal a plain count. The peak is the highest reading, and its time is that of such a reading.
 - The search for a night's background finds its exact L90. That the *Background* column shows this is only tested.
 - Every quiet stretch is found. Each is long enough and holds no missing or loud reading, and their total is what counting one reading at a time gives (src/plain_quiet.stet).
 - Disturbances are in order and don't overlap. Each begins and ends above the quiet level, and is either no longer than `--brief` or at least half in the time around entries marked `yes`. The search for them skips no reading that's above the quiet level.
-- No removal calms just a part of a run of readings above the quiet level, such as a fan's start or end. A run ends at the night's start or end, and at even one quiet or missing reading. So this doesn't cover a fan that runs on into the daytime or dips for a moment, and an activity can be credited with some of its minutes (see REVIEWS.md).
+- No removal calms just a part of a series of readings above the quiet level, such as a fan's start or end. Such a series ends at the night's start or end, and at even one quiet or missing reading. So a fan that runs on into the daytime or dips for a moment is only tested.
+- The daytime readings that are given with a night don't change its energy, background, peak, counts or total quiet.
 - The number of long disturbances counts those that are longer than `--brief`.
 - The time around an activity is exactly the intervals that its diary entries and their margins touch, at that meter. The same goes for the entries marked `yes`.
 - A disturbance is *near* an activity if it overlaps that time, and is shared exactly when it's near two different activities. An activity's *Own* and *Shared* count the disturbances that are near it, and no others.
@@ -170,6 +174,7 @@ Reading files, the options and clock changes are only tested as well. The main t
 - The report with `--correct`, against the report on files with those levels rewritten, on generated surveys (src/main.tests) and in the built program (test/hospital.sh).
 - The backgrounds, finding disturbances, the fast parsers, and taking a survey a night at a time, each against a plain version on generated input.
 - Finding disturbances, on bangs, fans, dips and gaps that are planted in generated nights (src/disturbances.tests), and with generated marks in the diary (src/analysis.tests).
+- Noise that crosses the night's start or end, with generated lengths, marks and corrections, and the same night with and without daytime readings (src/main.tests).
 - The built program's averages, peaks, counts and quiet, against awk on four weeks of readings (test/weeks.sh), and its two ways of reading against each other (test/hospital.sh).
 
 The form and range of the input, and readings that contradict each other, are checked on every run. So is any index or arithmetic that the compiler can't show to be safe.

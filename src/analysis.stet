@@ -5,9 +5,10 @@ import ./blame { Blamed, Cost, Totals, WhatIf }
 import ./calendar { Night }
 import ./chance { Chance }
 import ./corrections { Offsets }
+import ./daytime { Daytime }
 import ./decibels { Level, missing }
 import ./diary { Diary, Window }
-import ./disturbances { DisturbanceRule }
+import ./disturbances { DisturbanceRule, Surroundings }
 import ./loudness { Loudness }
 import ./plain_quiet { quiet_time }
 import ./quiet { QuietRule }
@@ -66,7 +67,15 @@ pub fn analyze(ward: Survey, schedule: Diary, rules: Rules) -> List<MeterNight> 
     .flat_map(night => List.filled_by(ward.meters.size, meter => (night, meter)))
   parallel.map(jobs, ((night, meter)) => {
     var levels = ward.levels(night, meter)
-    correct_and_analyze(ward, night, meter, edit levels, schedule, rules)
+    correct_and_analyze(
+      ward,
+      night,
+      meter,
+      edit levels,
+      ward.daytime(night, meter),
+      schedule,
+      rules,
+    )
   })
 }
 
@@ -80,6 +89,7 @@ pub fn correct_and_analyze(
   night: Night,
   meter: Size,
   edit levels: [Level],
+  outside: Daytime,
   schedule: Diary,
   rules: Rules,
 ) -> MeterNight {
@@ -89,21 +99,26 @@ pub fn correct_and_analyze(
   claim fails == corrections.is_too_loud(old levels, offset)
   claim if succeeds { corrections.are_corrected(old levels, offset, levels) }
   claim if succeeds {
-    identical(result, analyze_night(night, meter, levels, schedule, rules))
+    identical(
+      result,
+      analyze_night(night, meter, levels, outside.corrected(offset), schedule, rules),
+    )
   }
 
   name = ward.meters[meter]
-  corrections.apply(edit levels, rules.offsets.for_meter(name)) catch _ {
+  amount = rules.offsets.for_meter(name)
+  corrections.apply(edit levels, amount) catch _ {
     fail Overcorrected { meter: name, night: night.date }
   }
 
-  analyze_night(night, meter, levels, schedule, rules)
+  analyze_night(night, meter, levels, outside.corrected(amount), schedule, rules)
 }
 
 pub fn analyze_night(
   night: Night,
   meter: Size,
   levels: [Level],
+  outside: Daytime,
   schedule: Diary,
   rules: Rules,
 ) -> MeterNight {
@@ -140,6 +155,9 @@ pub fn analyze_night(
     cost.is_right(levels, rules.quiet, result.found, result.windows, activity)
   }
 
+  // Like the quiet, the average and the background owe nothing to the daytime or the diary.
+  claim identical(result.loudness, loudness.measure(levels, rules.limits))
+
   // Chance only allows for what the disturbances that aren't in the diary cost.
   claim every each in result.chances {
     unexplained = result.found.filter(one => one.cause is :unexplained)
@@ -150,7 +168,14 @@ pub fn analyze_night(
   calm = quiet.measure(levels, rules.quiet)
   windows = schedule.windows(night, meter)
   scheduled = windows.filter(window => window.is_steady).map(window => window.span)
-  found = disturbances.find(levels, calm.lulls, rules.disturbance, scheduled)
+  surroundings = Surroundings {
+    daytime: outside,
+    scheduled: schedule.windows(outside.widened(night), meter)
+      .filter(window => window.is_steady)
+      .map(window => window.span),
+  }
+
+  found = disturbances.find(levels, calm.lulls, rules.disturbance, scheduled, surroundings)
   blamed =
     found.map(disturbance => Blamed { disturbance, cause: blame.cause(disturbance.span, windows) })
   what_if = WhatIf(calm, blamed)

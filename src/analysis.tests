@@ -52,7 +52,7 @@ test "the quiet restored matches a plain model, and nothing is counted twice" (
   }
 
   schedule = diary.parse(text, Survey(london()), 0)
-  found = analyze_night(london().night(date("2027-01-04")), 0, levels, schedule, rules)
+  found = analyze_night(london().night(date("2027-01-04")), 0, levels, Daytime {}, schedule, rules)
 
   actual = plain_quiet_without(levels, [])
   expect found.quiet == actual
@@ -109,7 +109,14 @@ fn analyze_bay(
   }
 
   ward = survey.Loader(Survey(london()), ["Bay", "Desk"]).finish()
-  analyze_night(london().night(date("2027-01-04")), 0, levels, diary.parse(text, ward, 60_000), by)
+  analyze_night(
+    london().night(date("2027-01-04")),
+    0,
+    levels,
+    Daytime {},
+    diary.parse(text, ward, 60_000),
+    by,
+  )
 }
 
 fn any_levels() -> List<Level> {

@@ -83,7 +83,7 @@ pub spec fn are_corrected(written: [Level], offset: Int, levels: [Level]) -> Boo
 }
 
 // Adds the offset to each of a night's readings.
-pub simd fn apply(edit levels: [Level], offset: Offset) {
+pub fn apply(edit levels: [Level], offset: Offset) {
   claim fails == is_too_loud(old levels, offset)
   claim if succeeds { are_corrected(old levels, offset, levels) }
 
@@ -91,12 +91,22 @@ pub simd fn apply(edit levels: [Level], offset: Offset) {
   claim every at, level in old levels { level != missing or levels[at] == missing }
   claim if offset == 0 { succeeds and levels == old levels }
 
-  simd512.enable()
   if offset == 0 { return }
   if offset > 0 and kernels.peak(levels) + offset > max_level { fail TooLoud {} }
+  apply_capped(edit levels, offset)
+}
+
+// A daytime reading can't stop the report by being too loud. It's only compared with limits that a
+// night's reading is above, so 200 dB does as well as any higher level.
+pub simd fn apply_capped(edit levels: [Level], offset: Offset) {
+  claim every at, level in old levels {
+    levels[at] == if level == missing { missing } else { max(min(level + offset, max_level), 0) }
+  }
+
+  simd512.enable()
 
   // A level of 0 dB or below is a missing reading, as it is in a file.
   for edit level in levels {
-    level = if level == missing { missing } else { max(level + offset, missing) }
+    level = if level == missing { missing } else { (level + offset).clamp(missing, max_level) }
   }
 }

@@ -1,6 +1,7 @@
 // The readings just outside a night. They only serve to show how long a noise at its start or end
 // really lasted.
 import ./calendar { Calendar, Night }
+import ./corrections { Offset }
 import ./decibels { Level, missing }
 import ./merging { reading_at }
 
@@ -76,4 +77,19 @@ pub fn Daytime.put_column(edit self, rows: [(Size, Place)], levels: [Level], str
 fn raise(edit levels: List<Level>, at: Size, level: Level) {
   if at >= levels.size { levels.grow_to(at + 1, missing) }
   levels[at] = max(levels[at], level)
+}
+
+pub fn Daytime.corrected(take self, offset: Offset) -> Daytime {
+  corrections.apply_capped(edit @evening, offset)
+  corrections.apply_capped(edit @morning, offset)
+  self
+}
+
+// The night, made long enough to hold these readings too.
+pub fn Daytime.widened(self, night: Night) -> Night {
+  Night {
+    ..night,
+    start: night.instant(-@evening.size),
+    slots: @evening.size + night.slots + @morning.size,
+  }
 }

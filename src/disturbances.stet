@@ -1,4 +1,5 @@
 // Separates brief disturbances from the steady background.
+import ./daytime { Daytime }
 import ./decibels { Level, max_level, missing }
 import ./kernels { Band }
 import ./loudness { Bounds }
@@ -25,11 +26,16 @@ pub data Disturbance {
   background: Level?,  // if it's to be listed
 }
 
+// What's known beyond the night's ends. These spans count from the evening's farthest slot, and go
+// on through the night and the morning.
+pub data Surroundings { daytime: read Daytime, scheduled: List<Span> }
+
 // One meter's night, as the search sees it.
 type Search {
   levels: [Level],
   rule: DisturbanceRule,
   scheduled: [Span],
+  surroundings: read Surroundings,
   blocks: List<Bounds?>,  // Each is none until a burst is near it.
   found: List<Disturbance> = [],
 }
@@ -81,6 +87,7 @@ pub fn find(
   lulls: [Span],
   rule: DisturbanceRule,
   scheduled: [Span],
+  surroundings: Surroundings,
 ) -> List<Disturbance> {
   proved require are_apart(lulls)
   proved require every lull in lulls {
@@ -99,6 +106,7 @@ pub fn find(
     levels,
     rule,
     scheduled,
+    surroundings,
     blocks: List.filled(levels.size.ceil_div(rule.block), none),
   }
 
@@ -180,11 +188,15 @@ fn next_run(levels: [Level], from: Size, rule: DisturbanceRule) -> Span? {
 
 // Neither the run nor any unbroken part of it is too long.
 fn Search.is_one_noise(self, run: Span) -> Bool {
-  if @is_too_long(run) { return false }
-  for longest_gap in [@rule.longest, @rule.gap_in_piece()] {
+  edge = @rule.quiet_limit
+  breaks = Breaks { edge, gap: @rule.longest, dip: @rule.pause }
+  if @with_daytime(run, breaks).size() <= @rule.longest { return true }
+  if @is_steady(run, breaks) { return false }
+
+  for gap in [@rule.longest, @rule.gap_in_piece()] {
     var at = run.start
-    while next_noise(@levels[..run.end], at, @rule.quiet_limit, longest_gap) is some(noise) {
-      if @is_too_long(noise) { return false }
+    while next_noise(@levels[..run.end], at, edge, gap) is some(noise) {
+      if @is_steady(noise, Breaks { edge, gap }) { return false }
       at = noise.end
     }
   }
@@ -208,7 +220,7 @@ fn Search.add_bursts(edit self, spell: Span, steady: Level) {
     invariant at == spell.start or at == spell.end or levels[at] <= edge
 
     at = noise.end
-    if @is_too_long(noise) {
+    if @is_steady(noise, Breaks { edge, gap: @rule.longest }) {
       @add_bursts(noise, @level_of(noise))
     } else {
       @add_brief(noise, steady)
@@ -246,7 +258,7 @@ fn Search.add_pieces(edit self, noise: Span, steady: Level) {
 
     at = piece.end
     peak = kernels.peak(levels[piece.start..piece.end])
-    if @is_too_long(piece) {
+    if @is_steady(piece, Breaks { edge, gap: @rule.gap_in_piece() }) {
       @add_bursts(piece, @level_of(piece))
     } else if @is_background_at_most(noise, peak - @rule.rise - 1) {
       burst = Disturbance {
@@ -308,8 +320,56 @@ fn DisturbanceRule.edge(self, background: Level) -> Level {
 
 // A floor polisher is as steady as a fan, but the committee can reschedule it. So a long noise is
 // still a disturbance if the diary's steady entries cover at least half of it.
-fn Search.is_too_long(self, run: Span) -> Bool {
-  run.size() > @rule.longest and run.covered_by(@scheduled) * 2 < run.size()
+fn DisturbanceRule.is_too_long(self, run: Span, scheduled: [Span]) -> Bool {
+  run.size() > @longest and run.covered_by(scheduled) * 2 < run.size()
+}
+
+fn Search.is_too_long(self, run: Span) -> Bool { @rule.is_too_long(run, @scheduled) }
+
+// Whether a noise is too long, either within the night or with its part in the daytime.
+fn Search.is_steady(self, noise: Span, breaks: Breaks) -> Bool {
+  claim if @is_too_long(noise) { result }
+  claim if @surroundings.daytime == Daytime {} { result == @is_too_long(noise) }
+
+  if @is_too_long(noise) { return true }
+
+  whole = @with_daytime(noise, breaks)
+  whole.size() > noise.size() and @rule.is_too_long(whole, @surroundings.scheduled)
+}
+
+// The whole of a noise, in the slots of the surroundings.
+fn Search.with_daytime(self, noise: Span, breaks: Breaks) -> Span {
+  Daytime { evening, morning } = @surroundings.daytime
+  Span {
+    start: evening.size + noise.start - breaks.reach(@levels[..noise.start], evening),
+    end: evening.size + noise.end + breaks.reach(@levels[noise.end..], morning),
+  }
+}
+
+// A noise is above `edge`. It goes on through `gap` missing readings in a row, or `dip` of any
+// kind.
+data Breaks { edge: Level, gap: Size, dip: Size = 0 }
+
+// How many slots longer a noise is if it goes on into the daytime on one side, or else 0. `between`
+// is the rest of the night on that side.
+fn Breaks.reach(self, between: [Level], outside: [Level]) -> Size {
+  claim result == 0 or (outside.get(result - between.size - 1) else missing) > @edge
+
+  if outside.is_empty() or between.size > max(@gap, @dip) { return 0 }
+
+  var reach: Size = 0, loudest_since = kernels.peak(between)
+  if loudest_since > @edge { return 0 }
+  for at, level in outside {
+    broken_for = between.size + at - reach
+    if broken_for > @dip and (broken_for > @gap or loudest_since != missing) { break }
+    if level > @edge {
+      (reach, loudest_since) = (between.size + at + 1, missing)
+    } else {
+      loudest_since = max(loudest_since, level)
+    }
+  }
+
+  reach
 }
 
 // The background around a run is the lowest of the blocks that it touches, and of the block on each

@@ -11,9 +11,14 @@ const rule = DisturbanceRule {
   is_listed: true,
 }
 
-fn search(levels: [Level], by: DisturbanceRule, scheduled: [Span]) -> List<Disturbance> {
+fn search(
+  levels: [Level],
+  by: DisturbanceRule,
+  scheduled: [Span],
+  outside: Daytime = Daytime {},
+) -> List<Disturbance> {
   lulls = quiet.measure(levels, quiet.QuietRule { limit: by.quiet_limit, shortest: 1 }).lulls
-  find(levels, lulls, by, scheduled)
+  find(levels, lulls, by, scheduled, Surroundings { daytime: outside, scheduled: [] })
 }
 
 fn found_in(runs: [(Int, Int)], scheduled: [Span] = [], block: SlotCount = 10) -> List<(Int, Int)> {
@@ -258,6 +263,43 @@ test "dips in a long fan leave its middle as background" (_run: u8) {
   for each in search(levels, by_second, []) {
     expect each.span.start < middle.start or each.span.end > middle.end
   }
+}
+
+// What's found when the night begins at slot `cut` of the levels, or ends there if they're
+// reversed.
+fn search_from(levels: [Level], cut: Size, is_morning: Bool) -> List<Disturbance> {
+  outside = levels[..cut].reversed().first_items(by_second.longest)
+  if is_morning {
+    search(levels[cut..].reversed(), by_second, [], Daytime { morning: outside })
+  } else {
+    search(levels[cut..], by_second, [], Daytime { evening: outside })
+  }
+}
+
+test "a fan with gaps is background, wherever the night cuts it" (
+  is_morning: Bool,
+  is_inner: Bool,
+) {
+  var fan: List<(Int, Int)> = [(55, 700)]
+  for _ in 0..Sim.below(4) {
+    fan.extend([(0, sim.one_of([1, 3, 100])), (55, 1 + Sim.below(99))])
+  }
+
+  levels = series(fan + [(if is_inner { 44 } else { 33 }, 700)])
+  expect search_from(levels, Sim.below(series(fan).size), is_morning) == []
+}
+
+test "a run that crosses into the daytime has one background only if all of it is brief" (
+  is_morning: Bool,
+  is_brief: Bool,
+) {
+  // The night's last block is long enough that the dip there doesn't make it quiet.
+  in_night = [(55, 150), (33, 1), (55, 150), (33, 329)]
+  before = [(55, if is_brief { 297 } else { 298 }), (sim.one_of([33, 0]), 2)]
+  cut = series(before).size - 5 + Sim.below(10)
+  calmed = search_from(series(before[..] + in_night), cut, is_morning)
+  expect calmed.size == 1 and calmed[0].has_quiet_background
+  expect if is_brief { calmed[0].span.size() >= 297 } else { calmed[0].span.size() == 150 }
 }
 
 test "a noise anywhere in a fan has the fan as its background" (is_listed: Bool) {

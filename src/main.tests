@@ -663,6 +663,17 @@ test "a noise at either end of the night is calmed only if it's brief or half ma
   })
 }
 
+test "a daytime reading is the louder of two, and never too loud to correct" with scenarios {
+  with_ward(() => {
+    write_file("night", readings("2027-01-04", [(55, 10), (30, 50)]))
+    for (first, second, restored) in [(30, 200, 0), (200, 30, 0), (38, 30, 10), (0, 39, 0)] {
+      write_file("day", "time,Bay\n2027-01-04 21:59,{first}\n2027-01-04 21:59,{second}\n")
+      expect section("night day --correct Bay=2", "Totals", one_hour)[5]
+        .ends_with(model_length(restored))
+    }
+  })
+}
+
 fn any_hour() -> List<(Int, Int)> {
   List.filled_by(15, _ => (sim.one_of([0, 25, 33, 33, 44, 44, 70]), 4))
 }

@@ -5,6 +5,7 @@ import io
 import time
 import ./analysis { MeterNight, Rules }
 import ./calendar { Night }
+import ./daytime { Daytime }
 import ./decibels { Level, missing }
 import ./diary { Diary }
 import ./plan { Job, Part, Plan, Source }
@@ -87,9 +88,18 @@ fn Sweep.work(self, end: End) -> List<MeterNight> {
 
     sheet.finish(job.meters.size, night)
     for at, meter in job.meters {
+      outside = copy sheet.daytimes[at]
       edit levels = sheet.levels(at)
       results.push(
-        analysis.correct_and_analyze(@layout.ward, night, meter, edit levels, @schedule, @rules)
+        analysis.correct_and_analyze(
+          @layout.ward,
+          night,
+          meter,
+          edit levels,
+          outside,
+          @schedule,
+          @rules,
+        )
       )
     }
   }
@@ -138,7 +148,9 @@ fn add_absent_meters(edit results: List<MeterNight>, meters: Size, schedule: Dia
     for meter in 0..meters {
       if present.has((date, meter)) { continue }
       silence.grow_to(night.slots, missing)
-      results.push(analysis.analyze_night(night, meter, silence[..night.slots], schedule, rules))
+      results.push(
+        analysis.analyze_night(night, meter, silence[..night.slots], Daytime {}, schedule, rules)
+      )
     }
   }
 }

@@ -129,6 +129,22 @@ test "shuffled or damaged files give the plain version's results, or are left to
   expect found is none or found == loaded_whole(paths, london())
 }
 
+test "noise in a short daytime gives the plain version's results, or is left to it" (chunk: u8) {
+  daytime_minutes = sim.one_of([0, 1, 10, 19, 20, 30])
+  night_end = time.time_of_day(Moment.from_ms((22 * 60 - daytime_minutes) * 60_000))
+  long_nights = Calendar { ..london(), night_end }
+  (first, last) = (-daytime_minutes - Sim.below(12), Sim.below(12))
+  var text = "time,A\n"
+  for minute in -60..60 {
+    clock = london().clock(stamp("2027-01-05 22:00").ms + minute * 60_000)
+    text += "{clock.date} {clock.time},{if first <= minute < last { 55 } else { 33 }}\n"
+  }
+
+  paths = saved([text])
+  expect swept(paths, long_nights, Int(chunk) + 1)
+    == if 0 < daytime_minutes < 20 { none } else { loaded_whole(paths, long_nights) }
+}
+
 test "cores that take jobs at the same time do each one once" {
   nights = List.filled_by(6, day => "2027-01-1{day} 23:00,3{day}\n").join("")
   paths = saved(["time,A\n{nights}", "time,B\n{nights}"])
