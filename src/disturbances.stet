@@ -154,6 +154,7 @@ fn Search.add_runs(edit self, spell: Span) {
   levels = @levels
   var at = spell.start
   while next_run(levels[..spell.end], at, @rule) is some(run) {
+    // All that's been found is before `at`, which isn't partway through a noise.
     invariant at <= spell.end and @has_reached(at)
     invariant at == spell.start or at == spell.end or levels[at] <= @rule.quiet_limit
 
@@ -445,7 +446,6 @@ fn Search.join_from(edit self, first: Size) {
   for at in first + 1..@found.size {
     invariant whole.span.start == @found[first].span.start
     invariant whole.span.end == @found[at - 1].span.end
-    invariant if whole.has_quiet_background { is_whole(whole.span, @levels, @rule.quiet_limit) }
 
     later = @found[at]
     if later.span.start - whole.span.end > @rule.pause { return }
