@@ -1,19 +1,6 @@
 import sim
-import ./helpers { date, london, series }
+import ./helpers { date, london, minute_rules, minute_text, series }
 import ./spans { Span }
-
-const rules = Rules {
-  limits: [],
-  quiet: QuietRule { limit: 4000, shortest: 10 },
-  disturbance: DisturbanceRule {
-    quiet_limit: 4000,
-    rise: 600,
-    longest: 10,
-    pause: 1,
-    block: 3,
-    is_listed: true,
-  },
-}
 
 // Counts a slot at a time.
 fn plain_quiet(is_quiet: [Bool]) -> Int {
@@ -38,8 +25,6 @@ fn plain_quiet_without(levels: [Level], removed: [Blamed]) -> Int {
   }))
 }
 
-fn minute_text(minute: Int) -> Text { "2027-01-04 {22 + minute / 60}:{(minute % 60).zero_pad(2)}" }
-
 test "the quiet restored matches a plain model, and nothing is counted twice" (
   runs: [(u8, u8); 24],
   starts: [u8; 5],
@@ -52,7 +37,8 @@ test "the quiet restored matches a plain model, and nothing is counted twice" (
   }
 
   schedule = diary.parse(text, Survey(london()), 0)
-  found = analyze_night(london().night(date("2027-01-04")), 0, levels, Daytime {}, schedule, rules)
+  found =
+    analyze_night(london().night(date("2027-01-04")), 0, levels, Daytime {}, schedule, minute_rules)
 
   actual = plain_quiet_without(levels, [])
   expect found.quiet == actual
@@ -100,7 +86,7 @@ fn analyze_bay(
   levels: [Level],
   entries: [Drawn],
   has_column: Bool = true,
-  by: Rules = rules,
+  by: Rules = minute_rules,
 ) -> MeterNight {
   var text = "start,end,activity,meter,{if has_column { "steady" } else { "notes" }}\n"
   for entry in entries {
@@ -155,7 +141,7 @@ test "whatever the noise, a long disturbance is half in the marked entries" (_ru
   entries = any_entries()
   for each in analyze_bay(any_levels(), entries).disturbances {
     span = each.disturbance.span
-    expect span.size() <= rules.disturbance.longest or is_half_marked(span, entries)
+    expect span.size() <= minute_rules.disturbance.longest or is_half_marked(span, entries)
   }
 }
 
@@ -176,7 +162,7 @@ test "marking entries changes nothing that's measured" (_run: u8) {
 // The readings are missing from where they end until the night does.
 fn analyze_with_chance(start: [Level], entries: [Drawn]) -> MeterNight {
   levels = start + series([(0, 540 - start.size)])
-  analyze_bay(levels, entries, by: Rules { ..rules, allows_for_chance: true })
+  analyze_bay(levels, entries, by: Rules { ..minute_rules, allows_for_chance: true })
 }
 
 test "a disturbance that two trials overlap is removed whole in each" {

@@ -1,7 +1,7 @@
 // These tests run the real main on a simulated machine.
 import sim
 import server/scenarios { CommandResult, run_command, start_command, write_file }
-import ./helpers { series }
+import ./helpers { minute_text, series }
 
 // A file for the meter Bay, with a reading each minute from 22:00. 0 leaves a row out.
 fn readings(date: Str, runs: [(Int, Int)]) -> Text {
@@ -630,9 +630,6 @@ test "noise that crosses into the daytime still counts if it's brief or marked" 
   })
 }
 
-// The minutes count from 21:00, so a night of one hour is from 60 to 120.
-fn clock_from_21(minute: Int) -> Text { "{21 + minute / 60}:{(minute % 60).zero_pad(2)}" }
-
 // A last row from an earlier day has the file loaded whole.
 fn disorder_ward() {
   text = scenarios.read_file("ward") else panic("the ward hasn't been written")
@@ -642,22 +639,23 @@ fn disorder_ward() {
 test "a noise at either end of the night is calmed only if it's brief or half marked, daytime and all" (
   is_in_order: Bool,
 ) with scenarios {
+  // The minutes count from the start of a night of one hour.
   (inside, outside) = (1 + Sim.below(14), Sim.below(15))
-  (start, end) = sim.one_of([(60 - outside, 60 + inside), (120 - inside, 120 + outside)])
+  (start, end) = sim.one_of([(-outside, inside), (60 - inside, 60 + outside)])
   marked_start = start - 5 + Sim.below(25)
   marked_end = marked_start + 1 + Sim.below(12)
-  is_steady = [(60, 120), (50, 130)].any(((first, last)) => {
+  is_steady = [(0, 60), (-10, 70)].any(((first, last)) => {
     (from, to) = (max(start, first), min(end, last))
     to - from > max(10, 2 * (min(to, marked_end + 2) - max(from, marked_start - 2)))
   })
 
   error = sim.one_of([0, -9, 9])
-  heard: List<(Int, Int)> = [(33, start), (44, end - start), (33, 180 - end)]
+  heard: List<(Int, Int)> = [(33, 60 + start), (44, end - start), (33, 120 - end)]
   with_ward(() => {
     write_ward(60, [("Bay", heard.map(((level, size)) => (level + error, size)))], first_hour: 21)
     if not is_in_order { disorder_ward() }
-    (from, to) = (clock_from_21(marked_start), clock_from_21(marked_end))
-    write_marked([(from, to, "Polisher,,yes")])
+    (from, to) = (minute_text(marked_start), minute_text(marked_end))
+    write_file("diary", "start,end,activity,steady\n{from},{to},Polisher,yes")
     expect section("{listed} --correct Bay={-error}", "Totals", one_hour)[5]
       == if is_steady { "Total 0 0:00:00" } else { "Total 1 {model_length(inside)}" }
   })

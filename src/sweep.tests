@@ -5,8 +5,7 @@ import ./blame { Blamed, Cost, Totals }
 import ./calendar { Calendar }
 import ./chance { Chance }
 import ./diary { Window }
-import ./disturbances { DisturbanceRule }
-import ./helpers { london, stamp }
+import ./helpers { london, minute_rules, stamp }
 import ./inputs
 import ./loudness { Loudness }
 import ./quiet { QuietRule }
@@ -15,16 +14,9 @@ import ./survey { Survey }
 with Fs, Disk, FileInfo, FileControl = FakeDisk.new()
 
 const rules = Rules {
+  ..minute_rules,
   limits: [4500],
   quiet: QuietRule { limit: 4000, shortest: 3 },
-  disturbance: DisturbanceRule {
-    quiet_limit: 4000,
-    rise: 600,
-    longest: 10,
-    pause: 1,
-    block: 3,
-    is_listed: true,
-  },
 }
 
 fn saved(texts: [Text]) -> List<Path> {
