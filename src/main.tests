@@ -1,35 +1,19 @@
 // These tests run the real main on a simulated machine.
 import sim
 import server/scenarios { CommandResult, run_command, start_command, write_file }
-import ./helpers { minute_text, series }
+import ./end_to_end/ward_files { Meter, reading_lines, write_lines, write_readings }
+import ./helpers { minute_text }
 
-// A file for the meter Bay, with a reading each minute from 22:00. 0 leaves a row out.
-fn readings(date: Str, runs: [(Int, Int)]) -> Text {
-  var text = "time,Bay\n"
-  for minute, level in series(runs) {
-    if level != 0 {
-      text += "{date} {22 + minute / 60}:{(minute % 60).zero_pad(2)}:00,{level / 100}.0\n"
-    }
-  }
-
-  text
-}
-
-// Monday has bangs at 22:05, 22:40 and 23:10, and a gap at 23:50. Tuesday has one at 22:05.
+// Monday has bangs at 22:05, 22:40 and 23:10, and four absent rows from 23:50. Tuesday has a bang
+// at 22:05.
 fn with_ward(scene: fn()) {
-  monday = readings("2027-01-04", [
-    (30, 5),
-    (70, 1),
-    (30, 34),
-    (60, 2),
-    (30, 28),
-    (50, 1),
-    (30, 39),
-    (0, 4),
-    (30, 6),
-  ])
-  tuesday = readings("2027-01-05", [(30, 5), (50, 1), (30, 114)])
-  scenarios.run(main, autostart: false, files: [("monday", monday), ("tuesday", tuesday)], scene)
+  scenarios.run(main, autostart: false, () => {
+    bay = Meter("Bay", [(30, 5), (70, 1), (30, 34), (60, 2), (30, 28), (50, 1), (30, 49)])
+    monday = reading_lines([bay])
+    write_lines("monday", monday[..111] + monday[115..])
+    write_readings("tuesday", [Meter("Bay", [(30, 5), (50, 1), (30, 114)])], "2027-01-05 22:00")
+    scene()
+  })
 }
 
 const two_hours = "--interval 1m --to 00:00"
@@ -72,7 +56,7 @@ test "a meter that was off all night has no level and no quiet" with scenarios {
 
 test "the opening points out absent nights and a doubtful interval" with scenarios {
   with_ward(() => {
-    write_file("friday", readings("2027-01-08", [(30, 1)]))
+    write_readings("friday", [Meter("Bay", [(30, 1)])], "2027-01-08 22:00")
     expect section("monday friday", "Quiet ward")[1..] == [
       "2 nights from 2027-01-04 to 2027-01-08, 22:00:00 to 00:00:00, at 1 meter. Lengths are h:mm:ss.",
       "Note: no readings for 3 nights in between.",
@@ -211,7 +195,7 @@ test "no report is printed that passes over a file on the command line" with sce
 test "a file that's named --diary isn't a second diary" with scenarios {
   with_ward(() => {
     write_file("diary", ward_diary)
-    write_file("--diary", readings("2027-01-04", [(30, 1)]))
+    write_readings("--diary", [Meter("Bay", [(30, 1)])])
     expect run_command("--diary diary -- --diary").exit_code == 0
     expect run_command("monday --diary --diary").stderr.contains("looks like an option")
   })
@@ -266,8 +250,8 @@ test "the nights before a change are compared with those from it on" with scenar
 
 test "several nights are averaged as energy, weighted by their readings" with scenarios {
   with_ward(() => {
-    write_file("soft", readings("2027-01-02", [(30, 90)]))
-    write_file("loud", readings("2027-01-03", [(70, 10)]))
+    write_readings("soft", [Meter("Bay", [(30, 90)])], "2027-01-02 22:00")
+    write_readings("loud", [Meter("Bay", [(70, 10)])], "2027-01-03 22:00")
     expect section("soft loud tuesday --change 2027-01-05", "The change")[3..5]
       == ["Bay Average (dB) 60.0 32.6 -27.4", "Bay Background (dB) 60.0 30.0 -30.0"]
   })
@@ -277,7 +261,7 @@ test "a meter that stops at the change doesn't make an activity look quieter" wi
   with_ward(() => {
     write_file("diary", ward_diary)
     for day in ["04", "05"] {
-      write_file("desk{day}", readings("2027-01-{day}", [(30, 120)]).replace("Bay", "Desk"))
+      write_readings("desk{day}", [Meter("Desk", [(30, 120)])], "2027-01-{day} 22:00")
     }
 
     expect section("monday desk04 desk05 --diary diary --change 2027-01-05", "Quiet lost")[2]
@@ -288,8 +272,8 @@ test "a meter that stops at the change doesn't make an activity look quieter" wi
 test "in comparing activities, a meter's weight is its shorter recorded time" with scenarios {
   with_ward(() => {
     write_file("diary", ward_diary)
-    write_file("before", readings("2027-01-04", [(30, 58)]).replace("Bay", "Desk"))
-    write_file("after", readings("2027-01-05", [(30, 120)]).replace("Bay", "Desk"))
+    write_readings("before", [Meter("Desk", [(30, 58)])])
+    write_readings("after", [Meter("Desk", [(30, 120)])], "2027-01-05 22:00")
     options = "--diary diary --change 2027-01-05"
 
     // Bay's 116 minutes are two thirds of the weight, and it loses 5.2% and then 5.0%.
@@ -355,18 +339,8 @@ test "each option moves its own threshold" with scenarios {
   })
 }
 
-// A file with a reading each second from 22:00.
-fn by_second(runs: [(Int, Int)]) -> Text {
-  var text = "time,Bay\n"
-  for second, level in series(runs) {
-    text += "2027-01-04 22:{(second / 60).zero_pad(2)}:{(second % 60).zero_pad(2)},{level / 100}\n"
-  }
-
-  text
-}
-
 fn listed_by_second(runs: [(Int, Int)]) -> List<Text> {
-  write_file("seconds", by_second(runs))
+  write_readings("seconds", [Meter("Bay", runs)], interval: 1s)
   result = run_command("seconds --to 22:10 --list")
   result.stdout.lines()
     .filter_map(line => line.cut_text("(not in the diary)").1)
@@ -386,27 +360,12 @@ test "bursts join across ten seconds, and their background is from the minutes a
 test "a cart isn't blamed for an hour of beeps because it passed as they began" with scenarios {
   with_ward(() => {
     beeps = [(50, 1), (30, 9)].repeat(360)
-    write_file("seconds", by_second(beeps))
+    write_readings("seconds", [Meter("Bay", beeps)], interval: 1s)
     write_file("diary", "start,end,activity\n2027-01-04 22:00,2027-01-04 22:01,Cart")
     result = run_command("seconds --to 23:00 --diary diary")
     ranked = result.stdout.lines().filter(line => line.contains("Cart"))
     expect ranked.map(line => line.words().list().join(" ")) == ["1 Cart 1 1 0 0:10:00 0:10:00"]
   })
-}
-
-// Writes the file "ward", with a reading every so many seconds from this hour on 4 January.
-fn write_ward(seconds: Int, meters: [(Str, List<(Int, Int)>)], first_hour: Int = 22) {
-  columns = meters.map(meter => series(meter.1))
-  var text = "time,{meters.map(meter => meter.0).join(",")}\n"
-  for slot in 0..columns[0].size {
-    at = slot * seconds
-    hour = first_hour + at / 3600
-    text += "2027-01-0{4 + hour / 24} {(hour % 24).zero_pad(2)}:"
-    text += "{(at / 60 % 60).zero_pad(2)}:{(at % 60).zero_pad(2)},"
-    text += "{columns.map(levels => "{levels[slot] / 100}").join(",")}\n"
-  }
-
-  write_file("ward", text)
 }
 
 // Writes a diary with a steady column. Each entry is a start, an end and the other three cells.
@@ -422,7 +381,7 @@ const fan: List<(Int, Int)> = [(33, 20), (44, 30), (33, 40)]
 
 test "a silent round isn't blamed for a fan" with scenarios {
   with_ward(() => {
-    write_ward(60, [("Bay", fan)])
+    write_readings("ward", [Meter("Bay", fan)])
     write_marked([("22:25", "22:37", "Obs round,,no")])
     expect section(listed, "Activities")[2..] == ["1 Obs round 1 0 0 0:00:00 0:00:00"]
     expect section(listed, "Totals")[5] == "Total 0 0:00:00"
@@ -432,7 +391,9 @@ test "a silent round isn't blamed for a fan" with scenarios {
 
 test "a bang during a fan is still the round's, and restores nothing" with scenarios {
   with_ward(() => {
-    write_ward(60, [("Bay", [(33, 20), (44, 10), (62, 1), (44, 19), (33, 20), (62, 1), (33, 19)])])
+    write_readings("ward", [
+      Meter("Bay", [(33, 20), (44, 10), (62, 1), (44, 19), (33, 20), (62, 1), (33, 19)]),
+    ])
     write_marked([("22:25", "22:37", "Obs round,,no"), ("23:10", "23:12", "Drug cart,,no")])
     expect section(listed, "Activities")[2..]
       == ["1 Drug cart 1 1 0 0:01:00 0:01:00", "2 Obs round 1 1 0 0:00:00 0:00:00"]
@@ -446,10 +407,10 @@ test "a bang during a fan is still the round's, and restores nothing" with scena
 test "only marked entries at its meter explain a long noise, but any can share it" with scenarios {
   with_ward(() => {
     half_hour: List<(Int, Int)> = [(33, 20), (58, 30), (33, 40)]
-    write_ward(60, [
-      ("Bay", half_hour),
-      ("Desk", [(33, 20), (58, 31), (33, 39)]),
-      ("Hall", half_hour),
+    write_readings("ward", [
+      Meter("Bay", half_hour),
+      Meter("Desk", [(33, 20), (58, 31), (33, 39)]),
+      Meter("Hall", half_hour),
     ])
     write_marked([
       ("22:22", "22:33", "Polisher,Bay,Yes"),
@@ -465,7 +426,11 @@ test "only marked entries at its meter explain a long noise, but any can share i
 
 test "bursts are only joined past --brief for an entry that's marked" with scenarios {
   with_ward(() => {
-    write_ward(10, [("Bay", [(33, 90)] + [(52, 1), (33, 1)].repeat(75) + [(33, 90)])])
+    write_readings(
+      "ward",
+      [Meter("Bay", [(33, 90)] + [(52, 1), (33, 1)].repeat(75) + [(33, 90)])],
+      interval: 10s,
+    )
     night = "--interval 10s --to 22:55"
     write_marked([("22:15", "22:40", "Obs round,,no")])
     expect section(listed, "Activities", night)[2..] == ["1 Obs round 1 3 0 0:24:50 0:24:50"]
@@ -491,7 +456,7 @@ test "a steady cell that isn't yes or no is refused, with its file and line" wit
 
 test "a no-break space beside a diary's heading doesn't drop that column" with scenarios {
   with_ward(() => {
-    write_ward(60, [("Bay", fan), ("Desk", [(33, 12), (70, 5), (33, 73)])])
+    write_readings("ward", [Meter("Bay", fan), Meter("Desk", [(33, 12), (70, 5), (33, 73)])])
     write_file(
       "diary",
       """
@@ -510,7 +475,11 @@ test "a polisher isn't credited with quiet that a fan would have spoiled" with s
   with_ward(() => {
     night = "--interval 30s --to 23:55"
     for (start, end, earlier) in [("22:20", "22:40", 1), ("23:19", "23:39", 119)] {
-      write_ward(30, [("Bay", [(33, 40), (44, earlier), (60, 40), (44, 120 - earlier), (33, 30)])])
+      write_readings(
+        "ward",
+        [Meter("Bay", [(33, 40), (44, earlier), (60, 40), (44, 120 - earlier), (33, 30)])],
+        interval: 30s,
+      )
       write_marked([(start, end, "Polisher,,yes")])
       for arguments in [listed, "ward --diary diary"] {
         expect section(arguments, "Activities", night)[2..] == ["1 Polisher 1 1 0 0:00:00 0:00:00"]
@@ -524,7 +493,7 @@ test "a polisher isn't credited with quiet that a fan would have spoiled" with s
 
 test "a bang as a fan starts restores no quiet" with scenarios {
   with_ward(() => {
-    write_ward(60, [("Bay", [(33, 20), (62, 1), (44, 29), (33, 40)])])
+    write_readings("ward", [Meter("Bay", [(33, 20), (62, 1), (44, 29), (33, 40)])])
     write_file("diary", "start,end,activity,meter\n2027-01-04 22:20,2027-01-04 22:21,Drug cart,")
     expect section(listed, "Quiet ward")[2..] == []
     expect section(listed, "Activities")[2..] == ["1 Drug cart 1 1 0 0:00:00 0:00:00"]
@@ -537,7 +506,11 @@ test "a bang as a fan starts restores no quiet" with scenarios {
 fn write_noise_at_23(minutes: Int, level: Int, others: [(Int, Int)]) {
   var noise = List.filled(minutes * 60, (level, 1))
   for (second, other) in others { noise[second] = (other, 1) }
-  write_ward(1, [("Bay", [(33, 3600)] + noise + [(33, 3600 - noise.size)])])
+  write_readings(
+    "ward",
+    [Meter("Bay", [(33, 3600)] + noise + [(33, 3600 - noise.size)])],
+    interval: 1s,
+  )
 }
 
 test "a cart that clatters is one disturbance, and restores all of its time" with scenarios {
@@ -555,8 +528,8 @@ test "a cart that's made quieter doesn't seem to get worse" with scenarios {
     var nights = ""
     for (date, level, middle) in [("2027-01-04", 55, 55), ("2027-01-05", 46, 33)] {
       half = [(33, 204), (level, 30), (33, 1), (level, 2), (level + 15, 1), (level, 12)]
-      write_ward(5, [("Bay", half + [(middle, 4)] + half.reversed())])
-      write_file(date, (scenarios.read_file("ward") else "").replace("2027-01-04", date))
+      bay = Meter("Bay", half + [(middle, 4)] + half.reversed())
+      write_readings(date, [bay], "{date} 22:00", 5s)
       nights += "{date} "
     }
 
@@ -578,10 +551,14 @@ test "a polisher that pauses is one disturbance, and restores all of its time" w
 
 test "a fan stays background if it dips, or stops just before a polisher" with scenarios {
   with_ward(() => {
-    write_ward(5, [
-      ("Bay", [(33, 144), (44, 222), (40, 1), (44, 59), (40, 1), (44, 317), (33, 156)]),
-      ("Desk", [(33, 144), (44, 239), (33, 1), (65, 360), (33, 156)]),
-    ])
+    write_readings(
+      "ward",
+      [
+        Meter("Bay", [(33, 144), (44, 222), (40, 1), (44, 59), (40, 1), (44, 317), (33, 156)]),
+        Meter("Desk", [(33, 144), (44, 239), (33, 1), (65, 360), (33, 156)]),
+      ],
+      interval: 5s,
+    )
     write_marked([("22:31", "22:35", "Obs round,Bay,no"), ("22:32", "23:02", "Polisher,Desk,yes")])
     expect section(listed, "Activities", "--interval 5s")[2..]
       == ["1 Polisher 1 1 0 0:30:05 0:30:05", "2 Obs round 1 0 0 0:00:00 0:00:00"]
@@ -590,7 +567,11 @@ test "a fan stays background if it dips, or stops just before a polisher" with s
 
 test "a fan that crosses the night's start or end is background" with scenarios {
   with_ward(() => {
-    write_ward(60, [("Bay", [(33, 60), (44, 128), (33, 524), (44, 128), (33, 60)])], first_hour: 19)
+    write_readings(
+      "ward",
+      [Meter("Bay", [(33, 60), (44, 128), (33, 524), (44, 128), (33, 60)])],
+      "2027-01-04 19:00",
+    )
     write_file(
       "diary",
       """
@@ -608,7 +589,7 @@ const one_hour = "--interval 1m --to 23:00"
 
 test "a bang in a fan that runs on into the daytime restores nothing" with scenarios {
   with_ward(() => {
-    write_ward(60, [("Bay", [(33, 52), (44, 2), (60, 1), (44, 125), (33, 10)])])
+    write_readings("ward", [Meter("Bay", [(33, 52), (44, 2), (60, 1), (44, 125), (33, 10)])])
     write_marked([("22:50", "22:55", "Tea,,no")])
     expect section(listed, "Activities", one_hour)[2..] == ["1 Tea 1 1 0 0:00:00 0:00:00"]
     expect section(listed, "Every disturbance", one_hour)[2..]
@@ -619,7 +600,11 @@ test "a bang in a fan that runs on into the daytime restores nothing" with scena
 test "noise that crosses into the daytime still counts if it's brief or marked" with scenarios {
   with_ward(() => {
     bay: List<(Int, Int)> = [(33, 58), (55, 10), (33, 46), (65, 26), (33, 10)]
-    write_ward(60, [("Bay", bay), ("Desk", [(33, 57), (55, 11), (33, 82)])], first_hour: 21)
+    write_readings(
+      "ward",
+      [Meter("Bay", bay), Meter("Desk", [(33, 57), (55, 11), (33, 82)])],
+      "2027-01-04 21:00",
+    )
     write_marked([("21:58", "22:08", "Drug cart,,no"), ("22:54", "23:20", "Polisher,Bay,yes")])
     expect section(listed, "Activities", one_hour)[2..]
       == ["1 Drug cart 1 1 0 0:08:00 0:08:00", "2 Polisher 1 1 0 0:06:00 0:06:00"]
@@ -652,7 +637,11 @@ test "a noise at either end of the night is calmed only if it's brief or half ma
   error = sim.one_of([0, -9, 9])
   heard: List<(Int, Int)> = [(33, 60 + start), (44, end - start), (33, 120 - end)]
   with_ward(() => {
-    write_ward(60, [("Bay", heard.map(((level, size)) => (level + error, size)))], first_hour: 21)
+    write_readings(
+      "ward",
+      [Meter("Bay", heard.map(((level, size)) => (level + error, size)))],
+      "2027-01-04 21:00",
+    )
     if not is_in_order { disorder_ward() }
     (from, to) = (minute_text(marked_start), minute_text(marked_end))
     write_file("diary", "start,end,activity,steady\n{from},{to},Polisher,yes")
@@ -663,7 +652,7 @@ test "a noise at either end of the night is calmed only if it's brief or half ma
 
 test "a daytime reading is the louder of two, and never too loud to correct" with scenarios {
   with_ward(() => {
-    write_file("night", readings("2027-01-04", [(55, 10), (30, 50)]))
+    write_readings("night", [Meter("Bay", [(55, 10), (30, 50)])])
     for (first, second, restored) in [(30, 200, 0), (200, 30, 0), (38, 30, 10), (0, 39, 0)] {
       write_file("day", "time,Bay\n2027-01-04 21:59,{first}\n2027-01-04 21:59,{second}\n")
       expect section("night day --correct Bay=2", "Totals", one_hour)[5]
@@ -685,8 +674,8 @@ test "daytime readings change nothing that's measured, and nothing at all unless
   whole = any_hour() + night + any_hour()
   with_ward(() => {
     var reports = List<List<Text>>()
-    for (first_hour, runs) in [(22, night), (21, whole)] {
-      write_ward(60, [("Bay", runs)], first_hour)
+    for (start, runs) in [("2027-01-04 22:00", night), ("2027-01-04 21:00", whole)] {
+      write_readings("ward", [Meter("Bay", runs)], start)
       if not is_in_order { disorder_ward() }
       var figures = section("ward", "Noise each", one_hour)
       figures.extend(section("ward", "Quiet each", one_hour)[2].words().map(cell => copy cell)[3..])
@@ -702,7 +691,10 @@ const advice = "may be background, such as a fan. Add a steady column to the dia
 
 test "with no steady column, the last note counts the long disturbances" with scenarios {
   with_ward(() => {
-    write_ward(60, [("Bay", [(33, 20), (44, 30), (33, 15), (50, 10), (33, 15)]), ("Desk", fan)])
+    write_readings("ward", [
+      Meter("Bay", [(33, 20), (44, 30), (33, 15), (50, 10), (33, 15)]),
+      Meter("Desk", fan),
+    ])
     round = "start,end,activity,meter\n2027-01-04 22:25,2027-01-04 22:37,Obs round,"
     write_file("diary", round)
     for arguments in [listed, "ward --diary diary"] {
@@ -726,8 +718,8 @@ test "with no steady column, the last note counts the long disturbances" with sc
 
 test "the note counts every night, and needs a long disturbance and no column" with scenarios {
   with_ward(() => {
-    write_ward(60, [("Bay", fan)])
-    write_file("next", readings("2027-01-05", fan))
+    write_readings("ward", [Meter("Bay", fan)])
+    write_readings("next", [Meter("Bay", fan)], "2027-01-05 22:00")
     rounds = ["04", "05"].map(day => "2027-01-{day} 22:25,2027-01-{day} 22:37,Obs round\n")
     write_file("diary", "start,end,activity\n{rounds.join("")}")
     expect section("next {listed}", "Quiet ward")[2..] == ["Note: 2 long disturbances {advice}"]
@@ -753,7 +745,9 @@ fn beyond_chance(options: Str) -> List<Text> {
 
 test "a silent round on a noisy ward falls below a loud delivery" with scenarios {
   with_ward(() => {
-    write_ward(60, [("Bay", bangs_at(120, [5, 13, 25, 33, 45, 53, 65, 73]) + [(68, 6), (33, 24)])])
+    write_readings("ward", [
+      Meter("Bay", bangs_at(120, [5, 13, 25, 33, 45, 53, 65, 73]) + [(68, 6), (33, 24)]),
+    ])
     write_file(
       "diary",
       """
@@ -778,7 +772,7 @@ test "a silent round on a noisy ward falls below a loud delivery" with scenarios
 test "trials pass over gaps and other entries, and stop at the night's ends" with scenarios {
   with_ward(() => {
     before_gap = bangs_at(24, [14]) + [(62, 3)] + bangs_at(28, [16, 20])
-    write_ward(60, [("Bay", before_gap + [(0, 1)] + bangs_at(64, [19, 38, 48]))])
+    write_readings("ward", [Meter("Bay", before_gap + [(0, 1)] + bangs_at(64, [19, 38, 48]))])
     write_marked([("22:22", "22:28", "Drug cart,,"), ("23:04", "23:05", "Obs round,,")])
     expect beyond_chance(two_hours) == [
       "1 Drug cart 1 0 0:12:00 0:05:30 0:06:30 1 of 1",
@@ -789,9 +783,9 @@ test "trials pass over gaps and other entries, and stop at the night's ends" wit
 
 test "a visit is allowed its recorded share, and is ignored with no readings" with scenarios {
   with_ward(() => {
-    write_ward(60, [
-      ("Bay", bangs_at(38, [12, 31, 36]) + [(0, 3)] + bangs_at(49, [29])),
-      ("Desk", bangs_at(25, [12]) + [(0, 20)] + bangs_at(45, [5])),
+    write_readings("ward", [
+      Meter("Bay", bangs_at(38, [12, 31, 36]) + [(0, 3)] + bangs_at(49, [29])),
+      Meter("Desk", bangs_at(25, [12]) + [(0, 20)] + bangs_at(45, [5])),
     ])
     write_marked([("22:32", "22:39", "Drug cart,,")])
     expect beyond_chance("--interval 1m --to 23:30")
@@ -802,7 +796,7 @@ test "a visit is allowed its recorded share, and is ignored with no readings" wi
 test "entries that touch are one visit, which another activity can cut in two" with scenarios {
   with_ward(() => {
     heard = bangs_at(110, [12, 42, 55, 66, 90])
-    write_ward(60, [("Bay", heard), ("Desk", heard)])
+    write_readings("ward", [Meter("Bay", heard), Meter("Desk", heard)])
     write_marked([
       ("22:42", "22:53", "Obs round,,"),
       ("22:57", "23:08", "Obs round,,"),
@@ -818,7 +812,7 @@ test "entries that touch are one visit, which another activity can cut in two" w
 test "a trial can't overlap an own disturbance, and gains nothing from a fan" with scenarios {
   with_ward(() => {
     fan_with_bang = [(33, 10), (44, 20), (62, 1), (44, 5), (33, 24)]
-    write_ward(60, [("Bay", fan_with_bang + [(58, 23), (33, 35), (50, 6), (33, 26)])])
+    write_readings("ward", [Meter("Bay", fan_with_bang + [(58, 23), (33, 35), (50, 6), (33, 26)])])
     write_marked([("23:02", "23:18", "Polisher,,yes")])
     expect beyond_chance("--interval 1m --to 00:30")
       == ["1 Polisher 1 0 0:23:00 0:03:00 0:20:00 1 of 1"]
@@ -827,7 +821,7 @@ test "a trial can't overlap an own disturbance, and gains nothing from a fan" wi
 
 test "an unchecked visit gets no allowance, and ties keep the other order" with scenarios {
   with_ward(() => {
-    write_ward(60, [("Bay", bangs_at(90, [4, 9, 22, 33, 38]) + [(60, 3), (33, 27)])])
+    write_readings("ward", [Meter("Bay", bangs_at(90, [4, 9, 22, 33, 38]) + [(60, 3), (33, 27)])])
     write_marked([
       ("22:12", "22:18", "Obs round,,"),
       ("22:22", "22:28", "Drug cart,,"),
@@ -844,14 +838,8 @@ test "an unchecked visit gets no allowance, and ties keep the other order" with 
 test "the quiet beyond chance is compared before it's rounded" with scenarios {
   with_ward(() => {
     // Cart loses 2 seconds and is allowed 1. Mop loses 1.5 and is allowed none.
-    levels = series([(33, 2), (70, 4), (33, 26), (70, 4), (33, 164), (70, 3), (33, 37)])
-    var text = "time,Bay\n"
-    for slot, level in levels {
-      second = "{(slot / 2 % 60).zero_pad(2)}.{slot % 2 * 5}"
-      text += "2027-01-04 22:0{slot / 120}:{second},{level / 100}\n"
-    }
-
-    write_file("ward", text)
+    bay = Meter("Bay", [(33, 2), (70, 4), (33, 26), (70, 4), (33, 164), (70, 3), (33, 37)])
+    write_readings("ward", [bay], interval: 500ms)
     write_marked([("22:00:00", "22:00:15", "Cart,,"), ("22:01:39", "22:01:44", "Mop,,")])
     expect beyond_chance("--interval 500ms --to 22:02 --margin 0s --stretch 0s")
       == ["1 Mop 1 0 0:00:01 0:00:00 0:00:01 1 of 1", "2 Cart 1 0 0:00:02 0:00:01 0:00:01 1 of 1"]
@@ -873,9 +861,9 @@ test "--beyond-chance needs a diary, which may be empty" with scenarios {
 fn write_nights(nights: [(List<(Int, Int)>, List<(Int, Int)>)]) -> Text {
   var names = ""
   for night, (bay, desk) in nights {
-    date = "2027-01-0{4 + night}"
-    write_file("bay{night}", readings(date, bay))
-    write_file("desk{night}", readings(date, desk).replace("Bay", "Desk"))
+    start = "2027-01-0{4 + night} 22:00"
+    write_readings("bay{night}", [Meter("Bay", bay)], start)
+    write_readings("desk{night}", [Meter("Desk", desk)], start)
     names += "bay{night} desk{night} "
   }
 
@@ -945,25 +933,11 @@ test "a meter below chance counts against the others, and a side is never below 
   })
 }
 
-// Writes a reading each minute from 22:00. Each meter has a name, its usual cell, and the minutes
-// that have another.
-fn write_cells(file: Str, date: Str, minutes: Int, meters: [(Text, Text, List<(Int, Text)>)]) {
-  var text = "time,{meters.map(meter => meter.0).join(",")}\n"
-  for minute in 0..minutes {
-    text += "{date} {22 + minute / 60}:{(minute % 60).zero_pad(2)}:00"
-    for (_, usual, others) in meters { text += ",{Map.of_pairs(others).get(minute) else usual}" }
-
-    text += "\n"
-  }
-
-  write_file(file, text)
-}
-
 test "a meter that reads high gets its quiet back" with scenarios {
   with_ward(() => {
-    write_cells("ward", "2027-01-04", 40, [
-      ("Bay", "33.0", [(14, "55.0")]),
-      ("Desk", "41.5", [(14, "62.0"), (20, "62.0")]),
+    write_readings("ward", [
+      Meter.mostly("Bay", "33.0", 40, [(14, "55.0")]),
+      Meter.mostly("Desk", "41.5", 40, [(14, "62.0"), (20, "62.0")]),
     ])
     write_marked([("22:14", "22:21", "Drug cart,,")])
     (arguments, night) = ("{listed} --correct Desk=-2.5", "--interval 1m --to 22:40")
@@ -986,8 +960,14 @@ test "a meter that reads high gets its quiet back" with scenarios {
 
 test "corrected levels are compared exactly with the limits as they were given" with scenarios {
   with_ward(() => {
-    write_cells("ward", "2027-01-04", 40, [
-      ("Bay A", "33.0", [(5, "38.5"), (12, "38.51"), (20, "43.5"), (22, "43.51"), (26, "58.6")]),
+    write_readings("ward", [
+      Meter.mostly("Bay A", "33.0", 40, [
+        (5, "38.5"),
+        (12, "38.51"),
+        (20, "43.5"),
+        (22, "43.51"),
+        (26, "58.6"),
+      ]),
     ])
     write_marked([("22:20", "22:27", "Drug cart,,")])
     (arguments, night) = ("{listed} --correct 'bay a=1.5'", "--interval 1m --to 22:40")
@@ -1006,16 +986,20 @@ test "corrected levels are compared exactly with the limits as they were given" 
 
 test "each meter gets its own correction, in every file and every table" with scenarios {
   with_ward(() => {
-    write_cells("ward", "2027-01-04", 60, [
-      ("Bay", "33.0", [(5, "39.5"), (23, "39.5"), (27, "39.5")]),
-      ("Desk", "55.0", [(24, "81.0"), (45, "81.0")]),
-      ("Door", "33.0", [(25, "55.0")]),
+    write_readings("ward", [
+      Meter.mostly("Bay", "33.0", 60, [(5, "39.5"), (23, "39.5"), (27, "39.5")]),
+      Meter.mostly("Desk", "55.0", 60, [(24, "81.0"), (45, "81.0")]),
+      Meter.mostly("Door", "33.0", 60, [(25, "55.0")]),
     ])
-    write_cells("next", "2027-01-05", 60, [
-      ("Door", "33.0", []),
-      ("Desk", "54.0", [(24, "59.0")]),
-      ("Bay", "33.0", [(23, "44.0")]),
-    ])
+    write_readings(
+      "next",
+      [
+        Meter.mostly("Door", "33.0", 60),
+        Meter.mostly("Desk", "54.0", 60, [(24, "59.0")]),
+        Meter.mostly("Bay", "33.0", 60, [(23, "44.0")]),
+      ],
+      "2027-01-05 22:00",
+    )
     write_routine(2, [("22:22", "22:28", "Drug cart")])
     corrected = "--correct Door=0 --correct DESK=-20 --correct Bay=+1.23"
     arguments = "{listed} next --change 2027-01-05 --beyond-chance {corrected}"
@@ -1075,8 +1059,11 @@ test "a bad correction is refused before any file is read" with scenarios {
 
 test "only a night's level is refused for being corrected to over 200 dB" with scenarios {
   with_ward(() => {
-    write_cells("ward", "2027-01-04", 2, [("Bay", "33.0", []), ("Desk", "41.5", [(1, "199.5")])])
-    write_cells("next", "2027-01-05", 1, [("Desk", "200", [])])
+    write_readings("ward", [
+      Meter.mostly("Bay", "33.0", 2),
+      Meter.mostly("Desk", "41.5", 2, [(1, "199.5")]),
+    ])
+    write_readings("next", [Meter.mostly("Desk", "200", 1)], "2027-01-05 22:00")
     expect run_command("next ward --correct desk=+0.51")
       == refusal("Desk is corrected to over 200 dB on the night of 2027-01-04")
     for options in ["Desk=0.5", "Bay=20", "Desk=20 --to 22:01"] {
@@ -1098,7 +1085,7 @@ test "a correction doesn't hide a mistake in a file" with scenarios {
 test "a correction never turns a gap into quiet" with scenarios {
   with_ward(() => {
     for cell in ["", "NA", "0", "-1.5"] {
-      write_cells("ward", "2027-01-04", 120, [("Bay", cell, [])])
+      write_readings("ward", [Meter.mostly("Bay", cell, 120)])
       expect section("ward --correct Bay=20", "Quiet each")[2..]
         == ["2027-01-04 Bay - 0 0:00:00 0:00:00 2:00:00"]
     }
@@ -1159,7 +1146,7 @@ fn model_tally(nights: [ModelNight], is_chosen: fn([Int]) -> Bool) -> (Int, Int)
 
 fn model_length(minutes: Int) -> Text { "{minutes / 60}:{(minutes % 60).zero_pad(2)}:00" }
 
-fn model_time(night: Int, minute: Int) -> Text { "2027-01-0{4 + night} 22:{minute.zero_pad(2)}:00" }
+fn model_time(night: Int, minute: Int) -> Text { minute_text(night * 24 * 60 + minute) }
 
 fn model_ranking(nights: [ModelNight], entries: [ModelEntry]) -> List<Text> {
   ranked = List
@@ -1201,20 +1188,25 @@ fn expect_average(line: Str, column: Int, nights: [ModelNight]) {
 }
 
 fn write_model(nights: [ModelNight], entries: [ModelEntry], order: [Int]) {
-  var levels = "time,bay0,bay1\n", schedule = "start,end,activity,meter\n"
+  var lines = List<Text>()
   for night in order {
-    for minute, level in nights[2 * night].levels {
-      levels += "{model_time(night, minute)},{level},{nights[2 * night + 1].levels[minute]}\n"
-    }
+    meters = nights[2 * night..][..2].map(each => Meter {
+      name: "bay{each.meter}",
+      cells: each.levels.map(level => "{level}"),
+    })
+
+    more = reading_lines(meters, model_time(night, 0))
+    lines.extend(if lines.is_empty() { more } else { more[1..] })
   }
 
+  var text = "start,end,activity,meter\n"
   for entry in entries {
-    schedule += "{model_time(entry.night, entry.start)},{model_time(entry.night, entry.end)},"
-    schedule += "job{entry.activity},{entry.meter.map(meter => "bay{meter}") else ""}\n"
+    text += "{model_time(entry.night, entry.start)},{model_time(entry.night, entry.end)},"
+    text += "job{entry.activity},{entry.meter.map(meter => "bay{meter}") else ""}\n"
   }
 
-  write_file("levels", levels)
-  write_file("diary", schedule)
+  write_lines("levels", lines)
+  write_file("diary", text)
 }
 
 test "the report matches a plain model, swept or loaded whole" (is_in_order: Bool) with scenarios {

@@ -1,0 +1,47 @@
+// Writes the readings and the diaries that these tests give to the program.
+import server/scenarios { write_file }
+import ../helpers { series, stamp, time_text }
+
+// A column of a readings file.
+pub data Meter { name: Text, cells: List<Text> }
+
+// Each run is (whole decibels, how many). 0 is a missing reading.
+pub fn Meter.new(name: Str, runs: [(Int, Int)]) -> Meter {
+  Meter { name, cells: series(runs).map(level => "{level / 100}.0") }
+}
+
+// It has the usual cell, apart from the rows that are given another.
+pub fn Meter.mostly(name: Str, usual: Str, size: Size, others: [(Int, Text)] = []) -> Meter {
+  var cells: List<Text> = List.filled(size, copy usual)
+  for (row, cell) in others { cells[row] = cell }
+  Meter { name, cells }
+}
+
+const first_night = "2027-01-04 22:00"
+
+pub fn write_readings(
+  file: Str,
+  meters: [Meter],
+  start: Str = first_night,
+  interval: Duration = 1m,
+) {
+  write_lines(file, reading_lines(meters, start, interval))
+}
+
+// The header and the rows, for a test that has to rearrange them.
+pub fn reading_lines(
+  meters: [Meter],
+  start: Str = first_night,
+  interval: Duration = 1m,
+) -> List<Text> {
+  first_ms = stamp(start).ms
+  var lines: List<Text> = ["time,{meters.map(meter => meter.name).join(",")}"]
+  for row in 0..meters[0].cells.size {
+    cells = meters.map(meter => meter.cells[row])
+    lines.push("{time_text(first_ms + row * interval.ms())},{cells.join(",")}")
+  }
+
+  lines
+}
+
+pub fn write_lines(file: Str, lines: [Text]) { write_file(file, "{lines.join("\n")}\n") }
