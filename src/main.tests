@@ -1,20 +1,13 @@
 // These tests run the real main on a simulated machine.
 import sim
 import server/scenarios { CommandResult, run_command, start_command, write_file }
-import ./end_to_end/ward_files { Meter, reading_lines, write_lines, write_readings }
+import ./end_to_end/ward_files {
+  Meter, reading_lines, write_lines, write_monday_and_tuesday, write_readings,
+}
 import ./helpers { minute_text }
 
-// Monday has bangs at 22:05, 22:40 and 23:10, and four absent rows from 23:50. Tuesday has a bang
-// at 22:05.
-fn with_ward(scene: fn()) {
-  scenarios.run(main, autostart: false, () => {
-    bay = Meter("Bay", [(30, 5), (70, 1), (30, 34), (60, 2), (30, 28), (50, 1), (30, 49)])
-    monday = reading_lines([bay])
-    write_lines("monday", monday[..111] + monday[115..])
-    write_readings("tuesday", [Meter("Bay", [(30, 5), (50, 1), (30, 114)])], "2027-01-05 22:00")
-    scene()
-  })
-}
+// The machine begins with no files.
+pub fn with_program(scene: fn()) { scenarios.run(main, autostart: false, scene) }
 
 const two_hours = "--interval 1m --to 00:00"
 
@@ -31,7 +24,8 @@ fn refusal(message: Str) -> CommandResult {
 }
 
 test "each night's levels and quiet" with scenarios {
-  with_ward(() => {
+  with_program(() => {
+    write_monday_and_tuesday()
     expect section("tuesday monday --above 50 --above 49.99", "Noise each night")[1..] == [
       "Night Meter Recorded Average Background Peak Peak at >50.0 >49.99",
       "2027-01-04 Bay 96.6% 50.2 30.0 70.0 22:05:00 3 4",
@@ -46,7 +40,8 @@ test "each night's levels and quiet" with scenarios {
 }
 
 test "a meter that was off all night has no level and no quiet" with scenarios {
-  with_ward(() => {
+  with_program(() => {
+    write_monday_and_tuesday()
     write_file("off", "time,Desk\n2027-01-04 22:00,0\n")
     expect section("monday off", "Noise each night")[3] == "2027-01-04 Desk 0.0% - - - - 0 0 0"
     expect section("monday off", "Quiet each night")[3]
@@ -55,7 +50,8 @@ test "a meter that was off all night has no level and no quiet" with scenarios {
 }
 
 test "the opening points out absent nights and a doubtful interval" with scenarios {
-  with_ward(() => {
+  with_program(() => {
+    write_monday_and_tuesday()
     write_readings("friday", [Meter("Bay", [(30, 1)])], "2027-01-08 22:00")
     expect section("monday friday", "Quiet ward")[1..] == [
       "2 nights from 2027-01-04 to 2027-01-08, 22:00:00 to 00:00:00, at 1 meter. Lengths are h:mm:ss.",
@@ -66,7 +62,7 @@ test "the opening points out absent nights and a doubtful interval" with scenari
 }
 
 test "times in UTC are shown on the ward's clock" with scenarios {
-  with_ward(() => {
+  with_program(() => {
     write_file("utc", "\u{feff}time,Bay\r\n2027-07-05T02:30:00Z,55.25\r\n")
     expect section("utc --zone America/New_York", "Noise each night")[2]
       .ends_with("55.25 22:30:00 1 1 0")
@@ -76,7 +72,8 @@ test "times in UTC are shown on the ward's clock" with scenarios {
 }
 
 test "bad input is refused, with its file and line" with scenarios {
-  with_ward(() => {
+  with_program(() => {
+    write_monday_and_tuesday()
     write_file("bad", "time,Bay\n2027-01-04 22:00,30\n\n2027-01-04 22:01,loud\n")
     expect run_command("bad") == refusal("bad:4: column 2 isn't a level of up to 200 dB")
     expect run_command("monday --from 01:00")
@@ -87,7 +84,8 @@ test "bad input is refused, with its file and line" with scenarios {
 }
 
 test "an option that's out of range is refused" with scenarios {
-  with_ward(() => {
+  with_program(() => {
+    write_monday_and_tuesday()
     for option in [
       "--interval 0s", "--interval 7s", "--interval 1500us", "--interval 2h", "--quiet 201",
       "--above -1", "--above 45.001", "--stretch 25h", "--zone Mars",
@@ -98,7 +96,8 @@ test "an option that's out of range is refused" with scenarios {
 }
 
 test "a reader that goes away ends the tool with 141" with scenarios {
-  with_ward(() => {
+  with_program(() => {
+    write_monday_and_tuesday()
     process = start_command("monday")
     process.close_output()
     expect process.wait_for_exit(1m) == 141
@@ -116,7 +115,8 @@ const ward_diary = """
   """
 
 test "activities are ranked, and a shared disturbance is in the totals once" with scenarios {
-  with_ward(() => {
+  with_program(() => {
+    write_monday_and_tuesday()
     write_file("diary", ward_diary)
     expect section("monday tuesday --diary diary", "Activities")[1..] == [
       "Rank Activity Nights Own Shared Quiet restored With shared",
@@ -135,7 +135,8 @@ test "activities are ranked, and a shared disturbance is in the totals once" wit
 }
 
 test "a diary's unknown meter is pointed out, and a bad diary is refused" with scenarios {
-  with_ward(() => {
+  with_program(() => {
+    write_monday_and_tuesday()
     write_file("diary", ward_diary)
     expect section("monday --diary diary", "Quiet ward")[2]
       == "Note: the diary's meter Sluice is in no file, so its entries are left out."
@@ -148,7 +149,7 @@ test "a diary's unknown meter is pointed out, and a bad diary is refused" with s
 }
 
 test "a mistake in the readings is reported ahead of one in the diary" with scenarios {
-  with_ward(() => {
+  with_program(() => {
     write_file("diary", "start,end\n")
     write_file("bad", "time,Bay\n2027-01-04 22:00,loud\n")
     expect run_command("bad --diary diary")
@@ -157,7 +158,8 @@ test "a mistake in the readings is reported ahead of one in the diary" with scen
 }
 
 test "a diary that can't be read is reported, unless the readings have a mistake" with scenarios {
-  with_ward(() => {
+  with_program(() => {
+    write_monday_and_tuesday()
     write_file("bad", "time,Bay\n2027-01-04 22:00,loud\n")
     expect run_command("{two_hours} monday --diary x")
       == CommandResult { exit_code: 2, stderr: "quietward: \"x\": no such file or folder\n" }
@@ -166,7 +168,8 @@ test "a diary that can't be read is reported, unless the readings have a mistake
 }
 
 test "a second diary is refused before any file is read" with scenarios {
-  with_ward(() => {
+  with_program(() => {
+    write_monday_and_tuesday()
     write_file("cleaning", ward_diary)
     write_file("nursing", "start,end,activity\n")
     for files in ["monday --diary cleaning --diary nursing", "x --diary x --diary x"] {
@@ -178,7 +181,8 @@ test "a second diary is refused before any file is read" with scenarios {
 }
 
 test "no report is printed that passes over a file on the command line" with scenarios {
-  with_ward(() => {
+  with_program(() => {
+    write_monday_and_tuesday()
     write_file("diary", ward_diary)
     sound = ["", "tuesday", "--diary diary", "--diary=diary"]
     for absent in ["x", "--diary x", "--diary=x"] {
@@ -193,7 +197,8 @@ test "no report is printed that passes over a file on the command line" with sce
 }
 
 test "a file that's named --diary isn't a second diary" with scenarios {
-  with_ward(() => {
+  with_program(() => {
+    write_monday_and_tuesday()
     write_file("diary", ward_diary)
     write_readings("--diary", [Meter("Bay", [(30, 1)])])
     expect run_command("--diary diary -- --diary").exit_code == 0
@@ -202,14 +207,15 @@ test "a file that's named --diary isn't a second diary" with scenarios {
 }
 
 test "any other option that's repeated has its last value" with scenarios {
-  with_ward(() => {
+  with_program(() => {
+    write_monday_and_tuesday()
     expect section("monday --quiet 20 --quiet 50", "Quiet each")
       == section("monday --quiet 50", "Quiet each")
   })
 }
 
 test "nights that are out of order give the same report" with scenarios {
-  with_ward(() => {
+  with_program(() => {
     lines = ["2027-01-04 22:00,31\n", "2027-01-04 22:01,70\n", "2027-01-05 22:00,33\n"]
     write_file("forward", "time,Bay\n{lines[0]}{lines[1]}{lines[2]}")
     write_file("mixed", "time,Bay\n{lines[1]}{lines[2]}{lines[0]}")
@@ -219,7 +225,8 @@ test "nights that are out of order give the same report" with scenarios {
 }
 
 test "the list marks a shared disturbance, and has it once" with scenarios {
-  with_ward(() => {
+  with_program(() => {
+    write_monday_and_tuesday()
     write_file("diary", ward_diary)
     expect section("monday --diary diary", "Every disturbance") == []
     expect section("monday --diary diary --list", "Every disturbance")[2..] == [
@@ -231,7 +238,8 @@ test "the list marks a shared disturbance, and has it once" with scenarios {
 }
 
 test "the nights before a change are compared with those from it on" with scenarios {
-  with_ward(() => {
+  with_program(() => {
+    write_monday_and_tuesday()
     write_file("diary", ward_diary)
     arguments = "monday tuesday --diary diary --change 2027-01-05 --above 45"
     expect section(arguments, "The change") == [
@@ -249,7 +257,8 @@ test "the nights before a change are compared with those from it on" with scenar
 }
 
 test "several nights are averaged as energy, weighted by their readings" with scenarios {
-  with_ward(() => {
+  with_program(() => {
+    write_monday_and_tuesday()
     write_readings("soft", [Meter("Bay", [(30, 90)])], "2027-01-02 22:00")
     write_readings("loud", [Meter("Bay", [(70, 10)])], "2027-01-03 22:00")
     expect section("soft loud tuesday --change 2027-01-05", "The change")[3..5]
@@ -258,7 +267,8 @@ test "several nights are averaged as energy, weighted by their readings" with sc
 }
 
 test "a meter that stops at the change doesn't make an activity look quieter" with scenarios {
-  with_ward(() => {
+  with_program(() => {
+    write_monday_and_tuesday()
     write_file("diary", ward_diary)
     for day in ["04", "05"] {
       write_readings("desk{day}", [Meter("Desk", [(30, 120)])], "2027-01-{day} 22:00")
@@ -270,7 +280,8 @@ test "a meter that stops at the change doesn't make an activity look quieter" wi
 }
 
 test "in comparing activities, a meter's weight is its shorter recorded time" with scenarios {
-  with_ward(() => {
+  with_program(() => {
+    write_monday_and_tuesday()
     write_file("diary", ward_diary)
     write_readings("before", [Meter("Desk", [(30, 58)])])
     write_readings("after", [Meter("Desk", [(30, 120)])], "2027-01-05 22:00")
@@ -283,7 +294,8 @@ test "in comparing activities, a meter's weight is its shorter recorded time" wi
 }
 
 test "a change needs nights on both sides" with scenarios {
-  with_ward(() => {
+  with_program(() => {
+    write_monday_and_tuesday()
     for change in ["2027-01-04", "2027-01-06"] {
       expect run_command("monday tuesday --change {change}")
         == refusal("--change needs a night before {change}, and one on or after it")
@@ -292,7 +304,8 @@ test "a change needs nights on both sides" with scenarios {
 }
 
 test "shared disturbances only break a tie in the ranking" with scenarios {
-  with_ward(() => {
+  with_program(() => {
+    write_monday_and_tuesday()
     write_file(
       "diary",
       """
@@ -313,7 +326,8 @@ test "shared disturbances only break a tie in the ranking" with scenarios {
 }
 
 test "a shared disturbance names only the activities that are near it" with scenarios {
-  with_ward(() => {
+  with_program(() => {
+    write_monday_and_tuesday()
     write_file("diary", "{ward_diary}\n2027-01-04 23:30,2027-01-04 23:31,Linen,")
     expect section("monday --diary diary --list", "Every disturbance")[3]
       == "2027-01-04 Bay 22:40:00 shared: Cleaning + Cart 0:02:00 60.0 30.0"
@@ -321,7 +335,8 @@ test "a shared disturbance names only the activities that are near it" with scen
 }
 
 test "each option moves its own threshold" with scenarios {
-  with_ward(() => {
+  with_program(() => {
+    write_monday_and_tuesday()
     write_file("diary", "start,end,activity\n2027-01-04 22:40,2027-01-04 22:42,Polisher")
     for (options, figures) in [
       ("--stretch 28m", "3 3 1:41:00"),
@@ -349,7 +364,7 @@ fn listed_by_second(runs: [(Int, Int)]) -> List<Text> {
 
 test "bursts join across ten seconds, and their background is from the minutes around"
     with scenarios {
-  with_ward(() => {
+  with_program(() => {
     expect listed_by_second([(70, 1), (30, 10), (60, 1), (30, 11), (50, 1)])
       == ["0:00:12 70.0 30.0", "0:00:01 50.0 30.0"]
     expect listed_by_second([(25, 60), (30, 30), (35, 80), (70, 1), (35, 69), (25, 60)])
@@ -358,7 +373,7 @@ test "bursts join across ten seconds, and their background is from the minutes a
 }
 
 test "a cart isn't blamed for an hour of beeps because it passed as they began" with scenarios {
-  with_ward(() => {
+  with_program(() => {
     beeps = [(50, 1), (30, 9)].repeat(360)
     write_readings("seconds", [Meter("Bay", beeps)], interval: 1s)
     write_file("diary", "start,end,activity\n2027-01-04 22:00,2027-01-04 22:01,Cart")
@@ -380,7 +395,7 @@ const listed = "ward --diary diary --list"
 const fan: List<(Int, Int)> = [(33, 20), (44, 30), (33, 40)]
 
 test "a silent round isn't blamed for a fan" with scenarios {
-  with_ward(() => {
+  with_program(() => {
     write_readings("ward", [Meter("Bay", fan)])
     write_marked([("22:25", "22:37", "Obs round,,no")])
     expect section(listed, "Activities")[2..] == ["1 Obs round 1 0 0 0:00:00 0:00:00"]
@@ -390,7 +405,7 @@ test "a silent round isn't blamed for a fan" with scenarios {
 }
 
 test "a bang during a fan is still the round's, and restores nothing" with scenarios {
-  with_ward(() => {
+  with_program(() => {
     write_readings("ward", [
       Meter("Bay", [(33, 20), (44, 10), (62, 1), (44, 19), (33, 20), (62, 1), (33, 19)]),
     ])
@@ -405,7 +420,7 @@ test "a bang during a fan is still the round's, and restores nothing" with scena
 }
 
 test "only marked entries at its meter explain a long noise, but any can share it" with scenarios {
-  with_ward(() => {
+  with_program(() => {
     half_hour: List<(Int, Int)> = [(33, 20), (58, 30), (33, 40)]
     write_readings("ward", [
       Meter("Bay", half_hour),
@@ -425,7 +440,7 @@ test "only marked entries at its meter explain a long noise, but any can share i
 }
 
 test "bursts are only joined past --brief for an entry that's marked" with scenarios {
-  with_ward(() => {
+  with_program(() => {
     write_readings(
       "ward",
       [Meter("Bay", [(33, 90)] + [(52, 1), (33, 1)].repeat(75) + [(33, 90)])],
@@ -447,7 +462,8 @@ test "bursts are only joined past --brief for an entry that's marked" with scena
 }
 
 test "a steady cell that isn't yes or no is refused, with its file and line" with scenarios {
-  with_ward(() => {
+  with_program(() => {
+    write_monday_and_tuesday()
     write_marked([("22:05", "22:06", "Drug cart,,no"), ("22:10", "22:20", "Polisher,,maybe")])
     expect run_command("{two_hours} monday --diary diary")
       == refusal("diary:3: steady has to be yes, no or empty")
@@ -455,7 +471,7 @@ test "a steady cell that isn't yes or no is refused, with its file and line" wit
 }
 
 test "a no-break space beside a diary's heading doesn't drop that column" with scenarios {
-  with_ward(() => {
+  with_program(() => {
     write_readings("ward", [Meter("Bay", fan), Meter("Desk", [(33, 12), (70, 5), (33, 73)])])
     write_file(
       "diary",
@@ -472,7 +488,7 @@ test "a no-break space beside a diary's heading doesn't drop that column" with s
 }
 
 test "a polisher isn't credited with quiet that a fan would have spoiled" with scenarios {
-  with_ward(() => {
+  with_program(() => {
     night = "--interval 30s --to 23:55"
     for (start, end, earlier) in [("22:20", "22:40", 1), ("23:19", "23:39", 119)] {
       write_readings(
@@ -492,7 +508,7 @@ test "a polisher isn't credited with quiet that a fan would have spoiled" with s
 }
 
 test "a bang as a fan starts restores no quiet" with scenarios {
-  with_ward(() => {
+  with_program(() => {
     write_readings("ward", [Meter("Bay", [(33, 20), (62, 1), (44, 29), (33, 40)])])
     write_file("diary", "start,end,activity,meter\n2027-01-04 22:20,2027-01-04 22:21,Drug cart,")
     expect section(listed, "Quiet ward")[2..] == []
@@ -514,7 +530,7 @@ fn write_noise_at_23(minutes: Int, level: Int, others: [(Int, Int)]) {
 }
 
 test "a cart that clatters is one disturbance, and restores all of its time" with scenarios {
-  with_ward(() => {
+  with_program(() => {
     write_noise_at_23(8, 55, [(150, 33), (155, 70), (325, 70), (330, 33)])
     write_marked([("23:00", "23:08", "Cart,,no")])
     expect section(listed, "Activities", "")[2..] == ["1 Cart 1 1 0 0:08:00 0:08:00"]
@@ -524,7 +540,7 @@ test "a cart that clatters is one disturbance, and restores all of its time" wit
 }
 
 test "a cart that's made quieter doesn't seem to get worse" with scenarios {
-  with_ward(() => {
+  with_program(() => {
     var nights = ""
     for (date, level, middle) in [("2027-01-04", 55, 55), ("2027-01-05", 46, 33)] {
       half = [(33, 204), (level, 30), (33, 1), (level, 2), (level + 15, 1), (level, 12)]
@@ -542,7 +558,7 @@ test "a cart that's made quieter doesn't seem to get worse" with scenarios {
 }
 
 test "a polisher that pauses is one disturbance, and restores all of its time" with scenarios {
-  with_ward(() => {
+  with_program(() => {
     write_noise_at_23(30, 65, [120, 121, 122, 1680, 1681, 1682].map(second => (second, 33)))
     write_marked([("23:00", "23:30", "Polisher,,yes")])
     expect section(listed, "Activities", "")[2..] == ["1 Polisher 1 1 0 0:30:00 0:30:00"]
@@ -550,7 +566,7 @@ test "a polisher that pauses is one disturbance, and restores all of its time" w
 }
 
 test "a fan stays background if it dips, or stops just before a polisher" with scenarios {
-  with_ward(() => {
+  with_program(() => {
     write_readings(
       "ward",
       [
@@ -566,7 +582,7 @@ test "a fan stays background if it dips, or stops just before a polisher" with s
 }
 
 test "a fan that crosses the night's start or end is background" with scenarios {
-  with_ward(() => {
+  with_program(() => {
     write_readings(
       "ward",
       [Meter("Bay", [(33, 60), (44, 128), (33, 524), (44, 128), (33, 60)])],
@@ -588,7 +604,7 @@ test "a fan that crosses the night's start or end is background" with scenarios 
 const one_hour = "--interval 1m --to 23:00"
 
 test "a bang in a fan that runs on into the daytime restores nothing" with scenarios {
-  with_ward(() => {
+  with_program(() => {
     write_readings("ward", [Meter("Bay", [(33, 52), (44, 2), (60, 1), (44, 125), (33, 10)])])
     write_marked([("22:50", "22:55", "Tea,,no")])
     expect section(listed, "Activities", one_hour)[2..] == ["1 Tea 1 1 0 0:00:00 0:00:00"]
@@ -598,7 +614,7 @@ test "a bang in a fan that runs on into the daytime restores nothing" with scena
 }
 
 test "noise that crosses into the daytime still counts if it's brief or marked" with scenarios {
-  with_ward(() => {
+  with_program(() => {
     bay: List<(Int, Int)> = [(33, 58), (55, 10), (33, 46), (65, 26), (33, 10)]
     write_readings(
       "ward",
@@ -636,7 +652,7 @@ test "a noise at either end of the night is calmed only if it's brief or half ma
 
   error = sim.one_of([0, -9, 9])
   heard: List<(Int, Int)> = [(33, 60 + start), (44, end - start), (33, 120 - end)]
-  with_ward(() => {
+  with_program(() => {
     write_readings(
       "ward",
       [Meter("Bay", heard.map(((level, size)) => (level + error, size)))],
@@ -651,7 +667,7 @@ test "a noise at either end of the night is calmed only if it's brief or half ma
 }
 
 test "a daytime reading is the louder of two, and never too loud to correct" with scenarios {
-  with_ward(() => {
+  with_program(() => {
     write_readings("night", [Meter("Bay", [(55, 10), (30, 50)])])
     for (first, second, restored) in [(30, 200, 0), (200, 30, 0), (38, 30, 10), (0, 39, 0)] {
       write_file("day", "time,Bay\n2027-01-04 21:59,{first}\n2027-01-04 21:59,{second}\n")
@@ -672,7 +688,7 @@ test "daytime readings change nothing that's measured, and nothing at all unless
   var night = any_hour()
   if has_quiet_ends { (night[0], night[14]) = ((38, 4), (38, 4)) }
   whole = any_hour() + night + any_hour()
-  with_ward(() => {
+  with_program(() => {
     var reports = List<List<Text>>()
     for (start, runs) in [("2027-01-04 22:00", night), ("2027-01-04 21:00", whole)] {
       write_readings("ward", [Meter("Bay", runs)], start)
@@ -690,7 +706,7 @@ test "daytime readings change nothing that's measured, and nothing at all unless
 const advice = "may be background, such as a fan. Add a steady column to the diary."
 
 test "with no steady column, the last note counts the long disturbances" with scenarios {
-  with_ward(() => {
+  with_program(() => {
     write_readings("ward", [
       Meter("Bay", [(33, 20), (44, 30), (33, 15), (50, 10), (33, 15)]),
       Meter("Desk", fan),
@@ -717,7 +733,7 @@ test "with no steady column, the last note counts the long disturbances" with sc
 }
 
 test "the note counts every night, and needs a long disturbance and no column" with scenarios {
-  with_ward(() => {
+  with_program(() => {
     write_readings("ward", [Meter("Bay", fan)])
     write_readings("next", [Meter("Bay", fan)], "2027-01-05 22:00")
     rounds = ["04", "05"].map(day => "2027-01-{day} 22:25,2027-01-{day} 22:37,Obs round\n")
@@ -744,7 +760,7 @@ fn beyond_chance(options: Str) -> List<Text> {
 }
 
 test "a silent round on a noisy ward falls below a loud delivery" with scenarios {
-  with_ward(() => {
+  with_program(() => {
     write_readings("ward", [
       Meter("Bay", bangs_at(120, [5, 13, 25, 33, 45, 53, 65, 73]) + [(68, 6), (33, 24)]),
     ])
@@ -770,7 +786,7 @@ test "a silent round on a noisy ward falls below a loud delivery" with scenarios
 }
 
 test "trials pass over gaps and other entries, and stop at the night's ends" with scenarios {
-  with_ward(() => {
+  with_program(() => {
     before_gap = bangs_at(24, [14]) + [(62, 3)] + bangs_at(28, [16, 20])
     write_readings("ward", [Meter("Bay", before_gap + [(0, 1)] + bangs_at(64, [19, 38, 48]))])
     write_marked([("22:22", "22:28", "Drug cart,,"), ("23:04", "23:05", "Obs round,,")])
@@ -782,7 +798,7 @@ test "trials pass over gaps and other entries, and stop at the night's ends" wit
 }
 
 test "a visit is allowed its recorded share, and is ignored with no readings" with scenarios {
-  with_ward(() => {
+  with_program(() => {
     write_readings("ward", [
       Meter("Bay", bangs_at(38, [12, 31, 36]) + [(0, 3)] + bangs_at(49, [29])),
       Meter("Desk", bangs_at(25, [12]) + [(0, 20)] + bangs_at(45, [5])),
@@ -794,7 +810,7 @@ test "a visit is allowed its recorded share, and is ignored with no readings" wi
 }
 
 test "entries that touch are one visit, which another activity can cut in two" with scenarios {
-  with_ward(() => {
+  with_program(() => {
     heard = bangs_at(110, [12, 42, 55, 66, 90])
     write_readings("ward", [Meter("Bay", heard), Meter("Desk", heard)])
     write_marked([
@@ -810,7 +826,7 @@ test "entries that touch are one visit, which another activity can cut in two" w
 }
 
 test "a trial can't overlap an own disturbance, and gains nothing from a fan" with scenarios {
-  with_ward(() => {
+  with_program(() => {
     fan_with_bang = [(33, 10), (44, 20), (62, 1), (44, 5), (33, 24)]
     write_readings("ward", [Meter("Bay", fan_with_bang + [(58, 23), (33, 35), (50, 6), (33, 26)])])
     write_marked([("23:02", "23:18", "Polisher,,yes")])
@@ -820,7 +836,7 @@ test "a trial can't overlap an own disturbance, and gains nothing from a fan" wi
 }
 
 test "an unchecked visit gets no allowance, and ties keep the other order" with scenarios {
-  with_ward(() => {
+  with_program(() => {
     write_readings("ward", [Meter("Bay", bangs_at(90, [4, 9, 22, 33, 38]) + [(60, 3), (33, 27)])])
     write_marked([
       ("22:12", "22:18", "Obs round,,"),
@@ -836,7 +852,7 @@ test "an unchecked visit gets no allowance, and ties keep the other order" with 
 }
 
 test "the quiet beyond chance is compared before it's rounded" with scenarios {
-  with_ward(() => {
+  with_program(() => {
     // Cart loses 2 seconds and is allowed 1. Mop loses 1.5 and is allowed none.
     bay = Meter("Bay", [(33, 2), (70, 4), (33, 26), (70, 4), (33, 164), (70, 3), (33, 37)])
     write_readings("ward", [bay], interval: 500ms)
@@ -847,7 +863,8 @@ test "the quiet beyond chance is compared before it's rounded" with scenarios {
 }
 
 test "--beyond-chance needs a diary, which may be empty" with scenarios {
-  with_ward(() => {
+  with_program(() => {
+    write_monday_and_tuesday()
     refused = run_command("{each("monday", "absent")} --beyond-chance")
     expect refused.exit_code == 2 and refused.stdout == ""
     expect refused.stderr.contains("--beyond-chance needs --diary")
@@ -885,7 +902,7 @@ fn write_routine(nights: Int, routine: [(Str, Str, Str)]) {
 const lost_beyond_title = "Quiet lost to each activity beyond chance (% of the recorded time)"
 
 test "a change is compared beyond chance too" with scenarios {
-  with_ward(() => {
+  with_program(() => {
     files = write_nights([
       (
         bangs_at(73, [12, 17, 44, 48]) + [(68, 5), (33, 22)],
@@ -909,7 +926,7 @@ test "a change is compared beyond chance too" with scenarios {
 }
 
 test "a round doesn't seem to improve because the ward got calmer" with scenarios {
-  with_ward(() => {
+  with_program(() => {
     (noisy, calm) = (bangs_at(100, [15, 30, 45, 60, 75]), bangs_at(100, []))
     files = write_nights([(noisy, noisy), (calm, calm)])
     write_routine(2, [("22:42", "22:53", "Obs round")])
@@ -920,7 +937,7 @@ test "a round doesn't seem to improve because the ward got calmer" with scenario
 }
 
 test "a meter below chance counts against the others, and a side is never below 0" with scenarios {
-  with_ward(() => {
+  with_program(() => {
     (loud, beside) = ([(33, 45), (70, 3), (33, 52)], bangs_at(100, [15, 30, 60, 75]))
     files = write_nights([(loud, beside), (bangs_at(100, []), beside)])
     write_routine(2, [("22:42", "22:53", "Cart")])
@@ -934,7 +951,7 @@ test "a meter below chance counts against the others, and a side is never below 
 }
 
 test "a meter that reads high gets its quiet back" with scenarios {
-  with_ward(() => {
+  with_program(() => {
     write_readings("ward", [
       Meter.mostly("Bay", "33.0", 40, [(14, "55.0")]),
       Meter.mostly("Desk", "41.5", 40, [(14, "62.0"), (20, "62.0")]),
@@ -959,7 +976,7 @@ test "a meter that reads high gets its quiet back" with scenarios {
 }
 
 test "corrected levels are compared exactly with the limits as they were given" with scenarios {
-  with_ward(() => {
+  with_program(() => {
     write_readings("ward", [
       Meter.mostly("Bay A", "33.0", 40, [
         (5, "38.5"),
@@ -985,7 +1002,7 @@ test "corrected levels are compared exactly with the limits as they were given" 
 }
 
 test "each meter gets its own correction, in every file and every table" with scenarios {
-  with_ward(() => {
+  with_program(() => {
     write_readings("ward", [
       Meter.mostly("Bay", "33.0", 60, [(5, "39.5"), (23, "39.5"), (27, "39.5")]),
       Meter.mostly("Desk", "55.0", 60, [(24, "81.0"), (45, "81.0")]),
@@ -1026,7 +1043,7 @@ test "each meter gets its own correction, in every file and every table" with sc
 }
 
 test "the notes begin with the corrections, in the tables' order and spelling" with scenarios {
-  with_ward(() => {
+  with_program(() => {
     write_file("ward", "time,Door,Bay A,Desk,Bed=4\n2027-01-04 22:00,33,33,55,\n")
     corrected = "--correct bed=4=-0.5 --correct DESK=-20 --correct Door=0 --correct 'bay a=1.23'"
     expect section("ward {corrected}", "Quiet ward")[2..] == [
@@ -1039,7 +1056,8 @@ test "the notes begin with the corrections, in the tables' order and spelling" w
 }
 
 test "a correction for a meter that's in no file is refused" with scenarios {
-  with_ward(() => {
+  with_program(() => {
+    write_monday_and_tuesday()
     for options in ["1", "0", "1 --from 01:00"] {
       expect run_command("monday --correct Bay=1 --correct Sluice={options}")
         == refusal("--correct names Sluice, which is in no readings file")
@@ -1048,7 +1066,7 @@ test "a correction for a meter that's in no file is refused" with scenarios {
 }
 
 test "a bad correction is refused before any file is read" with scenarios {
-  with_ward(() => {
+  with_program(() => {
     for value in ["Desk=-20.01", "Desk", "=1", "Desk=1 --correct desk=1", "É=0 --correct ' é=0'"] {
       refused = run_command("absent --correct {value}")
       expect refused.exit_code == 2 and refused.stdout == ""
@@ -1058,7 +1076,7 @@ test "a bad correction is refused before any file is read" with scenarios {
 }
 
 test "only a night's level is refused for being corrected to over 200 dB" with scenarios {
-  with_ward(() => {
+  with_program(() => {
     write_readings("ward", [
       Meter.mostly("Bay", "33.0", 2),
       Meter.mostly("Desk", "41.5", 2, [(1, "199.5")]),
@@ -1073,7 +1091,7 @@ test "only a night's level is refused for being corrected to over 200 dB" with s
 }
 
 test "a correction doesn't hide a mistake in a file" with scenarios {
-  with_ward(() => {
+  with_program(() => {
     for (first, second) in [("", "201"), ("1", "2"), ("1", "35"), ("35", "1")] {
       write_file("bad", "time,Bay\n2027-01-04 22:00,{first}\n2027-01-04 22:00,{second}\n")
       refused = run_command("bad")
@@ -1083,7 +1101,7 @@ test "a correction doesn't hide a mistake in a file" with scenarios {
 }
 
 test "a correction never turns a gap into quiet" with scenarios {
-  with_ward(() => {
+  with_program(() => {
     for cell in ["", "NA", "0", "-1.5"] {
       write_readings("ward", [Meter.mostly("Bay", cell, 120)])
       expect section("ward --correct Bay=20", "Quiet each")[2..]
@@ -1212,7 +1230,7 @@ fn write_model(nights: [ModelNight], entries: [ModelEntry], order: [Int]) {
 test "the report matches a plain model, swept or loaded whole" (is_in_order: Bool) with scenarios {
   entries = List.filled_by(8, at => any_entry(at % 3))
   nights = List.filled_by(6, at => any_night(at / 2, at % 2, entries))
-  with_ward(() => {
+  with_program(() => {
     write_model(nights, entries, if is_in_order { [0, 1, 2] } else { [2, 0, 1] })
     arguments = "levels --diary diary --change 2027-01-06"
     expect section(arguments, "Activities")[2..] == model_ranking(nights, entries)
@@ -1248,7 +1266,7 @@ test "if every night is alike, no activity changes, whichever nights the meters 
     }
   })
 
-  with_ward(() => {
+  with_program(() => {
     write_model(nights, entries, [0, 1, 2])
     compared = section("levels --diary diary --change 2027-01-06", "Quiet lost")[2..]
     expect compared.map(line => line.words().list()[3]) == ["0.0", "0.0", "0.0"]
@@ -1346,7 +1364,7 @@ fn model_chance_change(nights: [ModelNight], activity: Int, entries: [ModelEntry
 test "the tables beyond chance match a plain model" (is_in_order: Bool) with scenarios {
   entries = List.filled_by(3 + Sim.below(7), at => any_entry(at % 3))
   nights = List.filled_by(6, at => any_night(at / 2, at % 2, entries))
-  with_ward(() => {
+  with_program(() => {
     write_model(nights, entries, if is_in_order { [0, 1, 2] } else { [2, 0, 1] })
     arguments = "levels --diary diary --change 2027-01-06 --beyond-chance"
     night = "--interval 1m --to 23:00"
@@ -1369,7 +1387,7 @@ test "the tables beyond chance match a plain model" (is_in_order: Bool) with sce
 test "--beyond-chance only adds its two tables" (is_listed: Bool) with scenarios {
   entries = List.filled_by(8, at => any_entry(at % 3))
   nights = List.filled_by(6, at => any_night(at / 2, at % 2, entries))
-  with_ward(() => {
+  with_program(() => {
     write_model(nights, entries, [0, 1, 2])
     list = if is_listed { "--list" } else { "" }
     arguments = "{two_hours} levels --diary diary --change 2027-01-06 {list}"
@@ -1404,7 +1422,7 @@ test "correcting a meter is like rewriting its levels, and leaves the other's ro
   for edit each in nights { each.levels[Sim.below(60)] = Sim.below(25) - 4 }  // These are near 0.
   amount = Sim.below(41) - 20
   order = if is_in_order { [0, 1, 2] } else { [2, 0, 1] }
-  with_ward(() => {
+  with_program(() => {
     arguments = "{two_hours} levels --diary diary --change 2027-01-06 --beyond-chance --list"
     write_model(nights, entries, order)
     corrected = run_command("{arguments} --correct bay0={amount}")

@@ -45,3 +45,12 @@ pub fn reading_lines(
 }
 
 pub fn write_lines(file: Str, lines: [Text]) { write_file(file, "{lines.join("\n")}\n") }
+
+// Monday has bangs at 22:05, 22:40 and 23:10, and four absent rows from 23:50. Tuesday has a bang
+// at 22:05.
+pub fn write_monday_and_tuesday() {
+  bay = Meter("Bay", [(30, 5), (70, 1), (30, 34), (60, 2), (30, 28), (50, 1), (30, 49)])
+  monday = reading_lines([bay])
+  write_lines("monday", monday[..111] + monday[115..])
+  write_readings("tuesday", [Meter("Bay", [(30, 5), (50, 1), (30, 114)])], "2027-01-05 22:00")
+}
