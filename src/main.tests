@@ -1,18 +1,18 @@
 // These tests run the real main on a simulated machine.
 import sim
-import server/scenarios { CommandResult, run_command, start_command, write_file }
-import ./end_to_end/ward_files {
-  Meter, reading_lines, write_lines, write_monday_and_tuesday, write_readings,
-}
+import server/scenarios { CommandResult, read_file, run_command, start_command, write_file }
 import ./helpers { minute_text }
+import ./end_to_end/model { model_length }
+import ./end_to_end/ward_files { Meter, write_monday_and_tuesday, write_readings }
 
 // The machine begins with no files.
 pub fn with_program(scene: fn()) { scenarios.run(main, autostart: false, scene) }
 
-const two_hours = "--interval 1m --to 00:00"
+pub const one_hour = "--interval 1m --to 23:00"
+pub const two_hours = "--interval 1m --to 00:00"
 
 // The lines of the report's section that has this title, with one space between columns.
-fn section(arguments: Str, title: Str, night: Str = two_hours) -> List<Text> {
+pub fn section(arguments: Str, title: Str, night: Str = two_hours) -> List<Text> {
   result = run_command("{night} {arguments}")
   expect result.exit_code == 0 and result.stderr == ""
   found = result.stdout.split_text("\n\n").first_where(part => part.starts_with(title)) else ""
@@ -105,7 +105,7 @@ test "a reader that goes away ends the tool with 141" with scenarios {
 }
 
 // The cart makes both nights' first bangs, and shares Monday's second with the cleaning.
-const ward_diary = """
+const cart_and_cleaning = """
   start,end,activity,meter
   2027-01-04 22:42,2027-01-04 22:50,Cleaning,Bay
   2027-01-04 22:00,2027-01-04 22:04,Cart,
@@ -117,7 +117,7 @@ const ward_diary = """
 test "activities are ranked, and a shared disturbance is in the totals once" with scenarios {
   with_program(() => {
     write_monday_and_tuesday()
-    write_file("diary", ward_diary)
+    write_file("diary", cart_and_cleaning)
     expect section("monday tuesday --diary diary", "Activities")[1..] == [
       "Rank Activity Nights Own Shared Quiet restored With shared",
       "1 Cart 2 2 1 0:12:00 0:14:00",
@@ -137,13 +137,13 @@ test "activities are ranked, and a shared disturbance is in the totals once" wit
 test "a diary's unknown meter is pointed out, and a bad diary is refused" with scenarios {
   with_program(() => {
     write_monday_and_tuesday()
-    write_file("diary", ward_diary)
+    write_file("diary", cart_and_cleaning)
     expect section("monday --diary diary", "Quiet ward")[2]
       == "Note: the diary's meter Sluice is in no file, so its entries are left out."
-    write_file("diary", "{ward_diary}\nsoon,later,Cart,")
+    write_file("diary", "{cart_and_cleaning}\nsoon,later,Cart,")
     expect run_command("monday --diary diary")
       == refusal("diary:7: expected a time such as 2027-01-04 22:00")
-    write_file("diary", "{ward_diary}\n\"")
+    write_file("diary", "{cart_and_cleaning}\n\"")
     expect run_command("monday --diary diary").exit_code == 1
   })
 }
@@ -170,7 +170,7 @@ test "a diary that can't be read is reported, unless the readings have a mistake
 test "a second diary is refused before any file is read" with scenarios {
   with_program(() => {
     write_monday_and_tuesday()
-    write_file("cleaning", ward_diary)
+    write_file("cleaning", cart_and_cleaning)
     write_file("nursing", "start,end,activity\n")
     for files in ["monday --diary cleaning --diary nursing", "x --diary x --diary x"] {
       refused = run_command(files)
@@ -183,7 +183,7 @@ test "a second diary is refused before any file is read" with scenarios {
 test "no report is printed that passes over a file on the command line" with scenarios {
   with_program(() => {
     write_monday_and_tuesday()
-    write_file("diary", ward_diary)
+    write_file("diary", cart_and_cleaning)
     sound = ["", "tuesday", "--diary diary", "--diary=diary"]
     for absent in ["x", "--diary x", "--diary=x"] {
       for earlier in sound {
@@ -199,7 +199,7 @@ test "no report is printed that passes over a file on the command line" with sce
 test "a file that's named --diary isn't a second diary" with scenarios {
   with_program(() => {
     write_monday_and_tuesday()
-    write_file("diary", ward_diary)
+    write_file("diary", cart_and_cleaning)
     write_readings("--diary", [Meter("Bay", [(30, 1)])])
     expect run_command("--diary diary -- --diary").exit_code == 0
     expect run_command("monday --diary --diary").stderr.contains("looks like an option")
@@ -227,7 +227,7 @@ test "nights that are out of order give the same report" with scenarios {
 test "the list marks a shared disturbance, and has it once" with scenarios {
   with_program(() => {
     write_monday_and_tuesday()
-    write_file("diary", ward_diary)
+    write_file("diary", cart_and_cleaning)
     expect section("monday --diary diary", "Every disturbance") == []
     expect section("monday --diary diary --list", "Every disturbance")[2..] == [
       "2027-01-04 Bay 22:05:00 Cart 0:01:00 70.0 30.0",
@@ -240,7 +240,7 @@ test "the list marks a shared disturbance, and has it once" with scenarios {
 test "the nights before a change are compared with those from it on" with scenarios {
   with_program(() => {
     write_monday_and_tuesday()
-    write_file("diary", ward_diary)
+    write_file("diary", cart_and_cleaning)
     arguments = "monday tuesday --diary diary --change 2027-01-05 --above 45"
     expect section(arguments, "The change") == [
       "The change on 2027-01-05 (1 night before, 1 after; rates are over the recorded time)",
@@ -269,7 +269,7 @@ test "several nights are averaged as energy, weighted by their readings" with sc
 test "a meter that stops at the change doesn't make an activity look quieter" with scenarios {
   with_program(() => {
     write_monday_and_tuesday()
-    write_file("diary", ward_diary)
+    write_file("diary", cart_and_cleaning)
     for day in ["04", "05"] {
       write_readings("desk{day}", [Meter("Desk", [(30, 120)])], "2027-01-{day} 22:00")
     }
@@ -282,7 +282,7 @@ test "a meter that stops at the change doesn't make an activity look quieter" wi
 test "in comparing activities, a meter's weight is its shorter recorded time" with scenarios {
   with_program(() => {
     write_monday_and_tuesday()
-    write_file("diary", ward_diary)
+    write_file("diary", cart_and_cleaning)
     write_readings("before", [Meter("Desk", [(30, 58)])])
     write_readings("after", [Meter("Desk", [(30, 120)])], "2027-01-05 22:00")
     options = "--diary diary --change 2027-01-05"
@@ -328,7 +328,7 @@ test "shared disturbances only break a tie in the ranking" with scenarios {
 test "a shared disturbance names only the activities that are near it" with scenarios {
   with_program(() => {
     write_monday_and_tuesday()
-    write_file("diary", "{ward_diary}\n2027-01-04 23:30,2027-01-04 23:31,Linen,")
+    write_file("diary", "{cart_and_cleaning}\n2027-01-04 23:30,2027-01-04 23:31,Linen,")
     expect section("monday --diary diary --list", "Every disturbance")[3]
       == "2027-01-04 Bay 22:40:00 shared: Cleaning + Cart 0:02:00 60.0 30.0"
   })
@@ -601,8 +601,6 @@ test "a fan that crosses the night's start or end is background" with scenarios 
   })
 }
 
-const one_hour = "--interval 1m --to 23:00"
-
 test "a bang in a fan that runs on into the daytime restores nothing" with scenarios {
   with_program(() => {
     write_readings("ward", [Meter("Bay", [(33, 52), (44, 2), (60, 1), (44, 125), (33, 10)])])
@@ -633,7 +631,7 @@ test "noise that crosses into the daytime still counts if it's brief or marked" 
 
 // A last row from an earlier day has the file loaded whole.
 fn disorder_ward() {
-  text = scenarios.read_file("ward") else panic("the ward hasn't been written")
+  text = read_file("ward") else panic("the ward hasn't been written")
   write_file("ward", "{text}2027-01-01 12:00,33\n")
 }
 
@@ -753,7 +751,7 @@ fn bangs_at(minutes: Int, bangs: [Int]) -> List<(Int, Int)> {
   List.filled_by(minutes, minute => (if bangs.has(minute) { 55 } else { 33 }, 1))
 }
 
-const beyond_title = "Activities, by the quiet that they cost beyond chance"
+pub const beyond_title = "Activities, by the quiet that they cost beyond chance"
 
 fn beyond_chance(options: Str) -> List<Text> {
   section("ward --diary diary --beyond-chance", beyond_title, options)[2..]
@@ -899,7 +897,7 @@ fn write_routine(nights: Int, routine: [(Str, Str, Str)]) {
   write_file("diary", text)
 }
 
-const lost_beyond_title = "Quiet lost to each activity beyond chance (% of the recorded time)"
+pub const lost_beyond_title = "Quiet lost to each activity beyond chance (% of the recorded time)"
 
 test "a change is compared beyond chance too" with scenarios {
   with_program(() => {
@@ -1020,18 +1018,17 @@ test "each meter gets its own correction, in every file and every table" with sc
     write_routine(2, [("22:22", "22:28", "Drug cart")])
     corrected = "--correct Door=0 --correct DESK=-20 --correct Bay=+1.23"
     arguments = "{listed} next --change 2027-01-05 --beyond-chance {corrected}"
-    night = "--interval 1m --to 23:00"
-    expect section(arguments, beyond_title, night)[2..]
+    expect section(arguments, beyond_title, one_hour)[2..]
       == ["1 Drug cart 6 0 0:08:00 0:01:45 0:06:15 2 of 2"]
-    expect section(arguments, "Totals", night)[5] == "Total 7 0:15:00"
-    expect section(arguments, "The change", night).filter(line => line.contains("Average")) == [
+    expect section(arguments, "Totals", one_hour)[5] == "Total 7 0:15:00"
+    expect section(arguments, "The change", one_hour).filter(line => line.contains("Average")) == [
       "Bay Average (dB) 34.9 35.0 +0.1",
       "Desk Average (dB) 46.5 34.2 -12.3",
       "Door Average (dB) 38.6 33.0 -5.6",
     ]
-    expect section(arguments, "Quiet lost", night)[2..] == ["Drug cart 3.9 0.6 -3.3"]
-    expect section(arguments, lost_beyond_title, night)[2..] == ["Drug cart 2.9 0.6 -2.3"]
-    expect section(arguments, "Noise each", night)[2..] == [
+    expect section(arguments, "Quiet lost", one_hour)[2..] == ["Drug cart 3.9 0.6 -3.3"]
+    expect section(arguments, lost_beyond_title, one_hour)[2..] == ["Drug cart 2.9 0.6 -2.3"]
+    expect section(arguments, "Noise each", one_hour)[2..] == [
       "2027-01-04 Bay 100.0% 34.9 34.2 40.73 22:05:00 3 0 0",
       "2027-01-04 Desk 100.0% 46.5 35.0 61.0 22:24:00 2 2 2",
       "2027-01-04 Door 100.0% 38.6 33.0 55.0 22:25:00 1 1 0",
@@ -1107,331 +1104,5 @@ test "a correction never turns a gap into quiet" with scenarios {
       expect section("ward --correct Bay=20", "Quiet each")[2..]
         == ["2027-01-04 Bay - 0 0:00:00 0:00:00 2:00:00"]
     }
-  })
-}
-
-// What follows is a model of the whole report, which shares no code with it. A survey has two
-// meters and three nights of an hour, with a reading in whole decibels each minute.
-data ModelEntry { activity: Int, night: Int, meter: Int?, start: Int, end: Int }
-data ModelBang { start: Int, end: Int, near: List<Int> }
-data ModelNight { night: Int, meter: Int, levels: List<Int>, bangs: List<ModelBang> }
-
-fn any_entry(activity: Int) -> ModelEntry {
-  start = Sim.below(45)
-  meter = sim.one_of<Int?>([none, 0, 1])
-  ModelEntry { activity, night: Sim.below(3), meter, start, end: start + 1 + Sim.below(14) }
-}
-
-// Lulls, with a brief bang or a gap after each.
-fn any_night(night: Int, meter: Int, entries: [ModelEntry]) -> ModelNight {
-  here = entries.filter(entry => entry.night == night and (entry.meter else meter) == meter)
-  var levels = List<Int>(), bangs = List<ModelBang>()
-  while levels.size < 45 {
-    levels.grow_by(1 + Sim.below(12), sim.one_of([30, 40]))
-    (start, level) = (levels.size, sim.one_of([70, 47, 0]))
-    levels.grow_by(1 + Sim.below(3), level)
-    around = here.filter(entry => entry.start - 2 < levels.size and start < entry.end + 2)
-    near = Set.of(around.map(entry => entry.activity)).keys()
-    if level != 0 { bangs.push(ModelBang { start, end: levels.size, near }) }
-  }
-
-  levels.grow_to(60, sim.one_of([35, 0]))
-  ModelNight { night, meter, levels, bangs }
-}
-
-fn ModelNight.quiet_without(self, removed: [ModelBang]) -> Int {
-  var levels = copy @levels
-  for bang in removed {
-    for minute in bang.start..bang.end { levels[minute] = 30 }
-  }
-
-  levels
-    .split_where(level => level == 0 or level > 40)
-    .sum(lull => if lull.size >= 10 { lull.size } else { 0 })
-}
-
-// How many of the bangs are chosen, and the minutes of quiet that removing them restores.
-fn model_tally(nights: [ModelNight], is_chosen: fn([Int]) -> Bool) -> (Int, Int) {
-  var count = 0, restored = 0
-  for each in nights {
-    chosen = each.bangs.filter(bang => is_chosen(bang.near))
-    count += chosen.size
-    restored += each.quiet_without(chosen) - each.quiet_without([])
-  }
-
-  (count, restored)
-}
-
-fn model_length(minutes: Int) -> Text { "{minutes / 60}:{(minutes % 60).zero_pad(2)}:00" }
-
-fn model_time(night: Int, minute: Int) -> Text { minute_text(night * 24 * 60 + minute) }
-
-fn model_ranking(nights: [ModelNight], entries: [ModelEntry]) -> List<Text> {
-  ranked = List
-    .filled_by(3, activity => {
-      (own, restored) = model_tally(nights, near => near == [activity])
-      (either, with_shared) = model_tally(nights, near => near.has(activity))
-      dates = Set.of(entries.filter(entry => entry.activity == activity).map(entry => entry.night))
-      lengths = "{model_length(restored)} {model_length(with_shared)}"
-      (-restored, -with_shared, "job{activity} {dates.size} {own} {either - own} {lengths}")
-    })
-    .sorted()
-  List.filled_by(3, place => "{place + 1} {ranked[place].2}")
-}
-
-// The kinds are removed one after another.
-fn model_totals(nights: [ModelNight]) -> List<Text> {
-  own = model_tally(nights, near => near.size == 1)
-  in_diary = model_tally(nights, near => near.size >= 1)
-  all = model_tally(nights, _ => true)
-  [
-    "One activity {own.0} {model_length(own.1)}",
-    "Shared {in_diary.0 - own.0} {model_length(in_diary.1 - own.1)}",
-    "Not in the diary {all.0 - in_diary.0} {model_length(all.1 - in_diary.1)}",
-    "Total {all.0} {model_length(all.1)}",
-  ]
-}
-
-fn model_average(nights: [ModelNight]) -> F64 {
-  recorded = nights.flat_map(each => each.levels.filter(level => level != 0))
-  var energy = 0.0
-  for level in recorded { energy += F64(10).pow(F64(level) / 10.0) }
-  10.0 * (energy / F64(recorded.size)).log10()
-}
-
-// The report rounds to a tenth, and its energies are within 0.00005 dB.
-fn expect_average(line: Str, column: Int, nights: [ModelNight]) {
-  printed = line.words().get(column)?.to_float() else panic("no average")
-  expect (printed - model_average(nights)).abs() <= 0.05005
-}
-
-fn write_model(nights: [ModelNight], entries: [ModelEntry], order: [Int]) {
-  var lines = List<Text>()
-  for night in order {
-    meters = nights[2 * night..][..2].map(each => Meter {
-      name: "bay{each.meter}",
-      cells: each.levels.map(level => "{level}"),
-    })
-
-    more = reading_lines(meters, model_time(night, 0))
-    lines.extend(if lines.is_empty() { more } else { more[1..] })
-  }
-
-  var text = "start,end,activity,meter\n"
-  for entry in entries {
-    text += "{model_time(entry.night, entry.start)},{model_time(entry.night, entry.end)},"
-    text += "job{entry.activity},{entry.meter.map(meter => "bay{meter}") else ""}\n"
-  }
-
-  write_lines("levels", lines)
-  write_file("diary", text)
-}
-
-test "the report matches a plain model, swept or loaded whole" (is_in_order: Bool) with scenarios {
-  entries = List.filled_by(8, at => any_entry(at % 3))
-  nights = List.filled_by(6, at => any_night(at / 2, at % 2, entries))
-  with_program(() => {
-    write_model(nights, entries, if is_in_order { [0, 1, 2] } else { [2, 0, 1] })
-    arguments = "levels --diary diary --change 2027-01-06"
-    expect section(arguments, "Activities")[2..] == model_ranking(nights, entries)
-    expect section(arguments, "Totals")[2..] == model_totals(nights)
-
-    (noise, calm) = (section(arguments, "Noise each")[2..], section(arguments, "Quiet each")[2..])
-    for at, each in nights {
-      counts = [40, 45, 60].map(limit => " {each.levels.count(level => level > limit)}")
-      expect noise[at].ends_with(counts.join(""))
-      expect_average(noise[at], 3, [each])
-      expect calm[at].words().list()[4] == model_length(each.quiet_without([]))
-    }
-
-    averages = section(arguments, "The change").filter(line => line.contains("Average"))
-    for meter in 0..2 {
-      expect_average(averages[meter], 3, [nights[meter], nights[2 + meter]])
-    }
-  })
-}
-
-test "if every night is alike, no activity changes, whichever nights the meters miss"
-    with scenarios {
-  routine = List.filled_by(6, at => ModelEntry { ..any_entry(at % 3), night: 0 })
-  entries = [0, 1, 2].flat_map(night => routine.map(entry => ModelEntry { ..entry, night }))
-  usual = List.filled_by(2, meter => any_night(0, meter, routine))
-  nights = List.filled_by(6, at => {
-    is_on = at == 0 or at == 4 or Sim.below(2) == 0  // The first meter has a night on each side.
-    heard = usual[at % 2]
-    ModelNight {
-      ..heard,
-      night: at / 2,
-      levels: if is_on { heard.levels } else { List.filled(60, 0) },
-    }
-  })
-
-  with_program(() => {
-    write_model(nights, entries, [0, 1, 2])
-    compared = section("levels --diary diary --change 2027-01-06", "Quiet lost")[2..]
-    expect compared.map(line => line.words().list()[3]) == ["0.0", "0.0", "0.0"]
-  })
-}
-
-// What follows adds --beyond-chance to the model. An allowance is in seconds, or none if unchecked.
-fn ModelNight.around(self, minute: Int, entries: [ModelEntry]) -> List<Int> {
-  here = entries.filter(entry => entry.night == @night and (entry.meter else @meter) == @meter)
-  around = here.filter(entry => entry.start - 2 <= minute < entry.end + 2)
-  Set.of(around.map(entry => entry.activity)).keys()
-}
-
-// The seconds that a copy of a visit gains, if it's a trial.
-fn ModelNight.trial_gain(self, start: Int, end: Int, entries: [ModelEntry]) -> Int? {
-  for minute in start..end {
-    if (@levels.get(minute) else 0) == 0 or @around(minute, entries) != [] { return none }
-  }
-
-  removed = @bangs.filter(bang => bang.start < end and start < bang.end)
-  if removed.any(bang => bang.near != []) { return none }
-  60 * (@quiet_without(removed) - @quiet_without([]))
-}
-
-fn ModelNight.allowances(self, activity: Int, entries: [ModelEntry]) -> List<Int?> {
-  minutes = List.filled_by(60, minute => minute)
-  var allowances = List<Int?>()
-  for visit in minutes.split_where(minute => @around(minute, entries) != [activity]) {
-    recorded = visit.count(minute => @levels[minute] != 0)
-    if recorded == 0 { continue }
-
-    var gains = List<Int>()
-    for step in [-visit.size, visit.size] {
-      starts = minutes.map(copies => visit[0] + (copies + 1) * step)
-      on_this_side = starts.filter_map(start => @trial_gain(start, start + visit.size, entries))
-      gains.extend(on_this_side.first_items(2))
-    }
-
-    allowances.push(
-      if gains == [] { none } else { gains.sum() * recorded / (gains.size * visit.size) }
-    )
-  }
-
-  allowances
-}
-
-// The seconds of quiet restored, less those allowed.
-fn model_beyond(nights: [ModelNight], activity: Int, entries: [ModelEntry]) -> Int {
-  allowed = nights.flat_map(each => each.allowances(activity, entries)).sum(each => each else 0)
-  60 * model_tally(nights, near => near == [activity]).1 - allowed
-}
-
-fn model_seconds(seconds: Int) -> Text {
-  "{seconds / 3600}:{(seconds / 60 % 60).zero_pad(2)}:{(seconds % 60).zero_pad(2)}"
-}
-
-// Each activity and its row, in order.
-fn model_chance_ranking(nights: [ModelNight], entries: [ModelEntry]) -> List<(Int, Text)> {
-  ranked = List
-    .filled_by(3, activity => {
-      restored = 60 * model_tally(nights, near => near == [activity]).1
-      with_shared = model_tally(nights, near => near.has(activity)).1
-      visits = nights.flat_map(each => each.allowances(activity, entries))
-      allowed = visits.sum(each => each else 0)
-      beyond = max(restored - allowed, 0)
-      visited = nights.chunks(2)
-        .filter(night => { night.any(each => each.allowances(activity, entries) != []) })
-
-      above = visited.count(night => model_beyond(night, activity, entries) > 0)
-      counts = "{visits.size} {visits.count(each => each is none)}"
-      lengths = [restored, allowed, beyond].map(model_seconds).join(" ")
-      row = "job{activity} {counts} {lengths} {above} of {visited.size}"
-      (-beyond, -restored, -with_shared, activity, row)
-    })
-    .sorted()
-  List.filled_by(3, place => (ranked[place].3, "{place + 1} {ranked[place].4}"))
-}
-
-// The percentages before and after a change on the last night.
-fn model_chance_change(nights: [ModelNight], activity: Int, entries: [ModelEntry]) -> List<F64> {
-  var totals = [0.0, 0.0], weights = 0
-  for meter in 0..2 {
-    sides: List<List<ModelNight>> = [[nights[meter], nights[2 + meter]], [nights[4 + meter]]]
-    recorded = sides.map(side => side.sum(each => each.levels.count(level => level != 0)))
-    weight = min(recorded[0], recorded[1])
-    weights += weight
-    for at, side in sides {
-      totals[at] += F64(weight * model_beyond(side, activity, entries)) / F64(60 * recorded[at])
-    }
-  }
-
-  totals.map(total => max(100.0 * total / F64(weights), 0.0))
-}
-
-test "the tables beyond chance match a plain model" (is_in_order: Bool) with scenarios {
-  entries = List.filled_by(3 + Sim.below(7), at => any_entry(at % 3))
-  nights = List.filled_by(6, at => any_night(at / 2, at % 2, entries))
-  with_program(() => {
-    write_model(nights, entries, if is_in_order { [0, 1, 2] } else { [2, 0, 1] })
-    arguments = "levels --diary diary --change 2027-01-06 --beyond-chance"
-    night = "--interval 1m --to 23:00"
-    ranked = model_chance_ranking(nights, entries)
-    expect section(arguments, beyond_title, night)[2..] == ranked.map(each => each.1)
-
-    compared = section(arguments, lost_beyond_title, night)[2..]
-    expect compared.size == 3
-    for place, (activity, _) in ranked {
-      cells = compared[place].words().list()
-      expect cells[0] == "job{activity}"
-      for at, exact in model_chance_change(nights, activity, entries) {
-        printed = cells[1 + at].to_float() else panic("no percentage")
-        expect (printed - exact).abs() <= 0.050_000_001  // The report rounds to a tenth.
-      }
-    }
-  })
-}
-
-test "--beyond-chance only adds its two tables" (is_listed: Bool) with scenarios {
-  entries = List.filled_by(8, at => any_entry(at % 3))
-  nights = List.filled_by(6, at => any_night(at / 2, at % 2, entries))
-  with_program(() => {
-    write_model(nights, entries, [0, 1, 2])
-    list = if is_listed { "--list" } else { "" }
-    arguments = "{two_hours} levels --diary diary --change 2027-01-06 {list}"
-    var parts = run_command("{arguments} --beyond-chance").stdout.split_text("\n\n").list()
-    expect parts.remove(6).starts_with(lost_beyond_title)
-    expect parts.remove(1).starts_with(beyond_title)
-    expect parts.join("\n\n") == run_command(arguments).stdout
-  })
-}
-
-// The nights that the first meter would have recorded, had it read this many decibels higher.
-fn model_corrected(nights: [ModelNight], amount: Int) -> List<ModelNight> {
-  nights.map(each => ModelNight {
-    ..each,
-    levels: each.levels.map(level => if each.meter == 0 and level > 0 {
-      level + amount
-    } else {
-      level
-    }),
-  })
-}
-
-fn rows_naming(meter: Str, report: Str) -> List<Text> {
-  report.lines().filter(line => line.contains(meter)).map(line => line.words().list().join(" "))
-}
-
-test "correcting a meter is like rewriting its levels, and leaves the other's rows alone" (
-  is_in_order: Bool,
-) with scenarios {
-  entries = List.filled_by(8, at => any_entry(at % 3))
-  var nights = List.filled_by(6, at => any_night(at / 2, at % 2, entries))
-  for edit each in nights { each.levels[Sim.below(60)] = Sim.below(25) - 4 }  // These are near 0.
-  amount = Sim.below(41) - 20
-  order = if is_in_order { [0, 1, 2] } else { [2, 0, 1] }
-  with_program(() => {
-    arguments = "{two_hours} levels --diary diary --change 2027-01-06 --beyond-chance --list"
-    write_model(nights, entries, order)
-    corrected = run_command("{arguments} --correct bay0={amount}")
-    expect corrected.exit_code == 0
-    expect rows_naming("bay1", corrected.stdout)
-      == rows_naming("bay1", run_command(arguments).stdout)
-
-    write_model(model_corrected(nights, amount), entries, order)
-    expect corrected.stdout.lines().filter(line => not line.starts_with("Note: bay0 is corrected"))
-      == run_command(arguments).stdout.lines()
   })
 }
