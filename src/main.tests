@@ -3,13 +3,18 @@ import sim
 import server/scenarios { CommandResult, read_file, run_command, start_command, write_file }
 import ./helpers { minute_text }
 import ./end_to_end/model { model_length }
-import ./end_to_end/ward_files { Meter, write_monday_and_tuesday, write_readings }
+import ./end_to_end/ward_files {
+  Meter, listed, write_marked, write_monday_and_tuesday, write_readings, write_routine,
+}
 
 // The machine begins with no files.
 pub fn with_program(scene: fn()) { scenarios.run(main, autostart: false, scene) }
 
 pub const one_hour = "--interval 1m --to 23:00"
 pub const two_hours = "--interval 1m --to 00:00"
+
+pub const beyond_title = "Activities, by the quiet that they cost beyond chance"
+pub const lost_beyond_title = "Quiet lost to each activity beyond chance (% of the recorded time)"
 
 // The lines of the report's section that has this title, with one space between columns.
 pub fn section(arguments: Str, title: Str, night: Str = two_hours) -> List<Text> {
@@ -19,7 +24,7 @@ pub fn section(arguments: Str, title: Str, night: Str = two_hours) -> List<Text>
   found.lines().map(line => line.words().list().join(" "))
 }
 
-fn refusal(message: Str) -> CommandResult {
+pub fn refusal(message: Str) -> CommandResult {
   CommandResult { exit_code: 1, stderr: "quietward: {message}\n" }
 }
 
@@ -383,14 +388,6 @@ test "a cart isn't blamed for an hour of beeps because it passed as they began" 
   })
 }
 
-// Writes a diary with a steady column. Each entry is a start, an end and the other three cells.
-fn write_marked(entries: [(Str, Str, Str)]) {
-  lines = entries.map(((start, end, cells)) => "2027-01-04 {start},2027-01-04 {end},{cells}\n")
-  write_file("diary", "start,end,activity,meter,steady\n{lines.join("")}")
-}
-
-const listed = "ward --diary diary --list"
-
 // By the minute, a fan from 22:20 to 22:50.
 const fan: List<(Int, Int)> = [(33, 20), (44, 30), (33, 40)]
 
@@ -743,366 +740,5 @@ test "the note counts every night, and needs a long disturbance and no column" w
     write_marked([("22:25", "22:37", "Polisher,,yes")])
     expect section(listed, "Every disturbance").size == 3
     expect section(listed, "Quiet ward")[2..] == []
-  })
-}
-
-// A quiet night by the minute, with a bang of 55 dB at each of these minutes.
-fn bangs_at(minutes: Int, bangs: [Int]) -> List<(Int, Int)> {
-  List.filled_by(minutes, minute => (if bangs.has(minute) { 55 } else { 33 }, 1))
-}
-
-pub const beyond_title = "Activities, by the quiet that they cost beyond chance"
-
-fn beyond_chance(options: Str) -> List<Text> {
-  section("ward --diary diary --beyond-chance", beyond_title, options)[2..]
-}
-
-test "a silent round on a noisy ward falls below a loud delivery" with scenarios {
-  with_program(() => {
-    write_readings("ward", [
-      Meter("Bay", bangs_at(120, [5, 13, 25, 33, 45, 53, 65, 73]) + [(68, 6), (33, 24)]),
-    ])
-    write_file(
-      "diary",
-      """
-        start,end,activity,meter,steady
-        2027-01-04 22:42,2027-01-04 22:58,Obs round,,
-        2027-01-05 00:00,2027-01-05 00:06,Linen delivery,,
-        """,
-    )
-    report = run_command("{listed} --interval 1m --to 00:30 --beyond-chance").stdout
-    expect report.lines()[2..9] == [
-      "",
-      beyond_title,
-      "Rank  Activity        Visits  Unchecked  Quiet restored  By chance  Beyond chance  Nights above",
-      "1     Linen delivery       1          0         0:06:00    0:00:00        0:06:00        1 of 1",
-      "2     Obs round            1          0         0:09:00    0:08:00        0:01:00        1 of 1",
-      "",
-      "Activities, by the quiet that removing their own disturbances would restore",
-    ]
-  })
-}
-
-test "trials pass over gaps and other entries, and stop at the night's ends" with scenarios {
-  with_program(() => {
-    before_gap = bangs_at(24, [14]) + [(62, 3)] + bangs_at(28, [16, 20])
-    write_readings("ward", [Meter("Bay", before_gap + [(0, 1)] + bangs_at(64, [19, 38, 48]))])
-    write_marked([("22:22", "22:28", "Drug cart,,"), ("23:04", "23:05", "Obs round,,")])
-    expect beyond_chance(two_hours) == [
-      "1 Drug cart 1 0 0:12:00 0:05:30 0:06:30 1 of 1",
-      "2 Obs round 1 0 0:00:00 0:03:00 0:00:00 0 of 1",
-    ]
-  })
-}
-
-test "a visit is allowed its recorded share, and is ignored with no readings" with scenarios {
-  with_program(() => {
-    write_readings("ward", [
-      Meter("Bay", bangs_at(38, [12, 31, 36]) + [(0, 3)] + bangs_at(49, [29])),
-      Meter("Desk", bangs_at(25, [12]) + [(0, 20)] + bangs_at(45, [5])),
-    ])
-    write_marked([("22:32", "22:39", "Drug cart,,")])
-    expect beyond_chance("--interval 1m --to 23:30")
-      == ["1 Drug cart 1 0 0:07:00 0:00:10 0:06:50 1 of 1"]
-  })
-}
-
-test "entries that touch are one visit, which another activity can cut in two" with scenarios {
-  with_program(() => {
-    heard = bangs_at(110, [12, 42, 55, 66, 90])
-    write_readings("ward", [Meter("Bay", heard), Meter("Desk", heard)])
-    write_marked([
-      ("22:42", "22:53", "Obs round,,"),
-      ("22:57", "23:08", "Obs round,,"),
-      ("22:54", "22:56", "Drug cart,Desk,"),
-    ])
-    expect beyond_chance("--interval 1m --to 23:50") == [
-      "1 Obs round 3 0 0:05:00 0:01:45 0:03:15 1 of 1",
-      "2 Drug cart 0 0 0:00:00 0:00:00 0:00:00 0 of 0",
-    ]
-  })
-}
-
-test "a trial can't overlap an own disturbance, and gains nothing from a fan" with scenarios {
-  with_program(() => {
-    fan_with_bang = [(33, 10), (44, 20), (62, 1), (44, 5), (33, 24)]
-    write_readings("ward", [Meter("Bay", fan_with_bang + [(58, 23), (33, 35), (50, 6), (33, 26)])])
-    write_marked([("23:02", "23:18", "Polisher,,yes")])
-    expect beyond_chance("--interval 1m --to 00:30")
-      == ["1 Polisher 1 0 0:23:00 0:03:00 0:20:00 1 of 1"]
-  })
-}
-
-test "an unchecked visit gets no allowance, and ties keep the other order" with scenarios {
-  with_program(() => {
-    write_readings("ward", [Meter("Bay", bangs_at(90, [4, 9, 22, 33, 38]) + [(60, 3), (33, 27)])])
-    write_marked([
-      ("22:12", "22:18", "Obs round,,"),
-      ("22:22", "22:28", "Drug cart,,"),
-      ("23:02", "23:58", "Stock check,,"),
-    ])
-    expect beyond_chance(two_hours) == [
-      "1 Stock check 1 1 0:03:00 0:00:00 0:03:00 1 of 1",
-      "2 Drug cart 1 0 0:01:00 0:05:20 0:00:00 0 of 1",
-      "3 Obs round 1 0 0:00:00 0:05:20 0:00:00 0 of 1",
-    ]
-  })
-}
-
-test "the quiet beyond chance is compared before it's rounded" with scenarios {
-  with_program(() => {
-    // Cart loses 2 seconds and is allowed 1. Mop loses 1.5 and is allowed none.
-    bay = Meter("Bay", [(33, 2), (70, 4), (33, 26), (70, 4), (33, 164), (70, 3), (33, 37)])
-    write_readings("ward", [bay], interval: 500ms)
-    write_marked([("22:00:00", "22:00:15", "Cart,,"), ("22:01:39", "22:01:44", "Mop,,")])
-    expect beyond_chance("--interval 500ms --to 22:02 --margin 0s --stretch 0s")
-      == ["1 Mop 1 0 0:00:01 0:00:00 0:00:01 1 of 1", "2 Cart 1 0 0:00:02 0:00:01 0:00:01 1 of 1"]
-  })
-}
-
-test "--beyond-chance needs a diary, which may be empty" with scenarios {
-  with_program(() => {
-    write_monday_and_tuesday()
-    refused = run_command("{each("monday", "absent")} --beyond-chance")
-    expect refused.exit_code == 2 and refused.stdout == ""
-    expect refused.stderr.contains("--beyond-chance needs --diary")
-
-    write_marked([])
-    expect section("monday --diary diary --beyond-chance", beyond_title).size == 2
-  })
-}
-
-// Writes a file for each of Bay's and Desk's nights from 4 January, and returns their names.
-fn write_nights(nights: [(List<(Int, Int)>, List<(Int, Int)>)]) -> Text {
-  var names = ""
-  for night, (bay, desk) in nights {
-    start = "2027-01-0{4 + night} 22:00"
-    write_readings("bay{night}", [Meter("Bay", bay)], start)
-    write_readings("desk{night}", [Meter("Desk", desk)], start)
-    names += "bay{night} desk{night} "
-  }
-
-  names
-}
-
-// Writes a diary that has these starts, ends and activities on every night.
-fn write_routine(nights: Int, routine: [(Str, Str, Str)]) {
-  var text = "start,end,activity\n"
-  for day in 4..4 + nights {
-    for (start, end, name) in routine {
-      text += "2027-01-0{day} {start},2027-01-0{day} {end},{name}\n"
-    }
-  }
-
-  write_file("diary", text)
-}
-
-pub const lost_beyond_title = "Quiet lost to each activity beyond chance (% of the recorded time)"
-
-test "a change is compared beyond chance too" with scenarios {
-  with_program(() => {
-    files = write_nights([
-      (
-        bangs_at(73, [12, 17, 44, 48]) + [(68, 5), (33, 22)],
-        bangs_at(73, [25]) + [(60, 3), (33, 24)],
-      ),
-      (bangs_at(73, [12, 31, 38]) + [(62, 2), (33, 25)], bangs_at(80, [34])),
-      (bangs_at(100, [35, 55]), bangs_at(100, [55, 74])),
-    ])
-    write_routine(3, [("22:32", "22:38", "Obs round"), ("23:12", "23:18", "Linen delivery")])
-    arguments = "{files} --diary diary --change 2027-01-05 --beyond-chance"
-    night = "--interval 1m --to 23:40"
-    expect section(arguments, beyond_title, night)[2..] == [
-      "1 Linen delivery 6 0 0:11:00 0:00:30 0:10:30 3 of 3",
-      "2 Obs round 6 0 0:10:00 0:03:45 0:06:15 2 of 3",
-    ]
-    expect section(arguments, "Quiet lost", night)[2..]
-      == ["Linen delivery 4.0 0.8 -3.2", "Obs round 0.0 2.5 +2.5"]
-    expect section(arguments, lost_beyond_title, night)[1..]
-      == ["Activity Before After Change", "Linen delivery 4.0 0.6 -3.4", "Obs round 0.0 2.3 +2.3"]
-  })
-}
-
-test "a round doesn't seem to improve because the ward got calmer" with scenarios {
-  with_program(() => {
-    (noisy, calm) = (bangs_at(100, [15, 30, 45, 60, 75]), bangs_at(100, []))
-    files = write_nights([(noisy, noisy), (calm, calm)])
-    write_routine(2, [("22:42", "22:53", "Obs round")])
-    arguments = "{files} --diary diary --change 2027-01-05 --beyond-chance"
-    expect section(arguments, "Quiet lost")[2..] == ["Obs round 1.0 0.0 -1.0"]
-    expect section(arguments, lost_beyond_title)[2..] == ["Obs round 0.0 0.0 0.0"]
-  })
-}
-
-test "a meter below chance counts against the others, and a side is never below 0" with scenarios {
-  with_program(() => {
-    (loud, beside) = ([(33, 45), (70, 3), (33, 52)], bangs_at(100, [15, 30, 60, 75]))
-    files = write_nights([(loud, beside), (bangs_at(100, []), beside)])
-    write_routine(2, [("22:42", "22:53", "Cart")])
-    arguments = "{files} --diary diary --change 2027-01-05 --beyond-chance"
-    expect section(arguments, beyond_title)[2..] == ["1 Cart 4 0 0:03:00 0:02:00 0:01:00 1 of 2"]
-    expect section(arguments, lost_beyond_title)[2..] == ["Cart 1.0 0.0 -1.0"]
-
-    write_marked([])
-    expect section(arguments, "Quiet lost") == []
-  })
-}
-
-test "a meter that reads high gets its quiet back" with scenarios {
-  with_program(() => {
-    write_readings("ward", [
-      Meter.mostly("Bay", "33.0", 40, [(14, "55.0")]),
-      Meter.mostly("Desk", "41.5", 40, [(14, "62.0"), (20, "62.0")]),
-    ])
-    write_marked([("22:14", "22:21", "Drug cart,,")])
-    (arguments, night) = ("{listed} --correct Desk=-2.5", "--interval 1m --to 22:40")
-    expect section(arguments, "Activities", night)[2..] == ["1 Drug cart 1 3 0 0:08:00 0:08:00"]
-    expect section(arguments, "Noise each", night)[2..] == [
-      "2027-01-04 Bay 100.0% 39.9 33.0 55.0 22:14:00 1 1 0",
-      "2027-01-04 Desk 100.0% 47.2 39.0 59.5 22:14:00 2 2 0",
-    ]
-    expect section(arguments, "Quiet each", night)[2..] == [
-      "2027-01-04 Bay 1 2 0:39:00 0:25:00 0:00:00",
-      "2027-01-04 Desk 2 2 0:33:00 0:19:00 0:00:00",
-    ]
-    expect section(arguments, "Every disturbance", night)[2..] == [
-      "2027-01-04 Bay 22:14:00 Drug cart 0:01:00 55.0 33.0",
-      "2027-01-04 Desk 22:14:00 Drug cart 0:01:00 59.5 39.0",
-      "2027-01-04 Desk 22:20:00 Drug cart 0:01:00 59.5 39.0",
-    ]
-  })
-}
-
-test "corrected levels are compared exactly with the limits as they were given" with scenarios {
-  with_program(() => {
-    write_readings("ward", [
-      Meter.mostly("Bay A", "33.0", 40, [
-        (5, "38.5"),
-        (12, "38.51"),
-        (20, "43.5"),
-        (22, "43.51"),
-        (26, "58.6"),
-      ]),
-    ])
-    write_marked([("22:20", "22:27", "Drug cart,,")])
-    (arguments, night) = ("{listed} --correct 'bay a=1.5'", "--interval 1m --to 22:40")
-    expect section(arguments, "Activities", night)[2..] == ["1 Drug cart 1 3 0 0:14:00 0:14:00"]
-    expect section(arguments, "Noise each", night)[2..]
-      == ["2027-01-04 Bay A 100.0% 44.8 34.5 60.1 22:26:00 4 2 1"]
-    expect section(arguments, "Quiet each", night)[2..]
-      == ["2027-01-04 Bay A 3 2 0:25:00 0:13:00 0:00:00"]
-    expect section(arguments, "Every disturbance", night)[2..] == [
-      "2027-01-04 Bay A 22:20:00 Drug cart 0:01:00 45.0 34.5",
-      "2027-01-04 Bay A 22:22:00 Drug cart 0:01:00 45.01 34.5",
-      "2027-01-04 Bay A 22:26:00 Drug cart 0:01:00 60.1 34.5",
-    ]
-  })
-}
-
-test "each meter gets its own correction, in every file and every table" with scenarios {
-  with_program(() => {
-    write_readings("ward", [
-      Meter.mostly("Bay", "33.0", 60, [(5, "39.5"), (23, "39.5"), (27, "39.5")]),
-      Meter.mostly("Desk", "55.0", 60, [(24, "81.0"), (45, "81.0")]),
-      Meter.mostly("Door", "33.0", 60, [(25, "55.0")]),
-    ])
-    write_readings(
-      "next",
-      [
-        Meter.mostly("Door", "33.0", 60),
-        Meter.mostly("Desk", "54.0", 60, [(24, "59.0")]),
-        Meter.mostly("Bay", "33.0", 60, [(23, "44.0")]),
-      ],
-      "2027-01-05 22:00",
-    )
-    write_routine(2, [("22:22", "22:28", "Drug cart")])
-    corrected = "--correct Door=0 --correct DESK=-20 --correct Bay=+1.23"
-    arguments = "{listed} next --change 2027-01-05 --beyond-chance {corrected}"
-    expect section(arguments, beyond_title, one_hour)[2..]
-      == ["1 Drug cart 6 0 0:08:00 0:01:45 0:06:15 2 of 2"]
-    expect section(arguments, "Totals", one_hour)[5] == "Total 7 0:15:00"
-    expect section(arguments, "The change", one_hour).filter(line => line.contains("Average")) == [
-      "Bay Average (dB) 34.9 35.0 +0.1",
-      "Desk Average (dB) 46.5 34.2 -12.3",
-      "Door Average (dB) 38.6 33.0 -5.6",
-    ]
-    expect section(arguments, "Quiet lost", one_hour)[2..] == ["Drug cart 3.9 0.6 -3.3"]
-    expect section(arguments, lost_beyond_title, one_hour)[2..] == ["Drug cart 2.9 0.6 -2.3"]
-    expect section(arguments, "Noise each", one_hour)[2..] == [
-      "2027-01-04 Bay 100.0% 34.9 34.2 40.73 22:05:00 3 0 0",
-      "2027-01-04 Desk 100.0% 46.5 35.0 61.0 22:24:00 2 2 2",
-      "2027-01-04 Door 100.0% 38.6 33.0 55.0 22:25:00 1 1 0",
-      "2027-01-05 Bay 100.0% 35.0 34.2 45.23 22:23:00 1 1 0",
-      "2027-01-05 Desk 100.0% 34.2 34.0 39.0 22:24:00 0 0 0",
-      "2027-01-05 Door 100.0% 33.0 33.0 33.0 22:00:00 0 0 0",
-    ]
-  })
-}
-
-test "the notes begin with the corrections, in the tables' order and spelling" with scenarios {
-  with_program(() => {
-    write_file("ward", "time,Door,Bay A,Desk,Bed=4\n2027-01-04 22:00,33,33,55,\n")
-    corrected = "--correct bed=4=-0.5 --correct DESK=-20 --correct Door=0 --correct 'bay a=1.23'"
-    expect section("ward {corrected}", "Quiet ward")[2..] == [
-      "Note: Bay A is corrected by +1.23 dB.",
-      "Note: Desk is corrected by -20.0 dB.",
-      "Note: Bed=4 is corrected by -0.5 dB.",
-      "Note: at least half of the readings are missing. Is --interval 60s right?",
-    ]
-  })
-}
-
-test "a correction for a meter that's in no file is refused" with scenarios {
-  with_program(() => {
-    write_monday_and_tuesday()
-    for options in ["1", "0", "1 --from 01:00"] {
-      expect run_command("monday --correct Bay=1 --correct Sluice={options}")
-        == refusal("--correct names Sluice, which is in no readings file")
-    }
-  })
-}
-
-test "a bad correction is refused before any file is read" with scenarios {
-  with_program(() => {
-    for value in ["Desk=-20.01", "Desk", "=1", "Desk=1 --correct desk=1", "É=0 --correct ' é=0'"] {
-      refused = run_command("absent --correct {value}")
-      expect refused.exit_code == 2 and refused.stdout == ""
-      expect refused.stderr.contains("--correct")
-    }
-  })
-}
-
-test "only a night's level is refused for being corrected to over 200 dB" with scenarios {
-  with_program(() => {
-    write_readings("ward", [
-      Meter.mostly("Bay", "33.0", 2),
-      Meter.mostly("Desk", "41.5", 2, [(1, "199.5")]),
-    ])
-    write_readings("next", [Meter.mostly("Desk", "200", 1)], "2027-01-05 22:00")
-    expect run_command("next ward --correct desk=+0.51")
-      == refusal("Desk is corrected to over 200 dB on the night of 2027-01-04")
-    for options in ["Desk=0.5", "Bay=20", "Desk=20 --to 22:01"] {
-      expect run_command("ward --correct {options}").exit_code == 0
-    }
-  })
-}
-
-test "a correction doesn't hide a mistake in a file" with scenarios {
-  with_program(() => {
-    for (first, second) in [("", "201"), ("1", "2"), ("1", "35"), ("35", "1")] {
-      write_file("bad", "time,Bay\n2027-01-04 22:00,{first}\n2027-01-04 22:00,{second}\n")
-      refused = run_command("bad")
-      expect refused.exit_code == 1 and run_command("bad --correct Bay=-2.5") == refused
-    }
-  })
-}
-
-test "a correction never turns a gap into quiet" with scenarios {
-  with_program(() => {
-    for cell in ["", "NA", "0", "-1.5"] {
-      write_readings("ward", [Meter.mostly("Bay", cell, 120)])
-      expect section("ward --correct Bay=20", "Quiet each")[2..]
-        == ["2027-01-04 Bay - 0 0:00:00 0:00:00 2:00:00"]
-    }
   })
 }

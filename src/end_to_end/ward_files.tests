@@ -54,3 +54,23 @@ pub fn write_monday_and_tuesday() {
   write_lines("monday", monday[..111] + monday[115..])
   write_readings("tuesday", [Meter("Bay", [(30, 5), (50, 1), (30, 114)])], "2027-01-05 22:00")
 }
+
+// Writes a diary with a steady column. Each entry is a start, an end and the other three cells.
+pub fn write_marked(entries: [(Str, Str, Str)]) {
+  lines = entries.map(((start, end, cells)) => "2027-01-04 {start},2027-01-04 {end},{cells}\n")
+  write_file("diary", "start,end,activity,meter,steady\n{lines.join("")}")
+}
+
+// Writes a diary that has these starts, ends and activities on every night.
+pub fn write_routine(nights: Int, routine: [(Str, Str, Str)]) {
+  var text = "start,end,activity\n"
+  for day in 4..4 + nights {
+    for (start, end, name) in routine {
+      text += "2027-01-0{day} {start},2027-01-0{day} {end},{name}\n"
+    }
+  }
+
+  write_file("diary", text)
+}
+
+pub const listed = "ward --diary diary --list"
