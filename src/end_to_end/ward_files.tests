@@ -55,6 +55,16 @@ pub fn write_monday_and_tuesday() {
   write_readings("tuesday", [Meter("Bay", [(30, 5), (50, 1), (30, 114)])], "2027-01-05 22:00")
 }
 
+// The cart makes both nights' first bangs, and shares Monday's second with the cleaning.
+pub const cart_and_cleaning = """
+  start,end,activity,meter
+  2027-01-04 22:42,2027-01-04 22:50,Cleaning,Bay
+  2027-01-04 22:00,2027-01-04 22:04,Cart,
+  2027-01-04 22:35,2027-01-04 22:40,Cart,
+  2027-01-05 22:00,2027-01-05 22:04,Cart,
+  2027-01-04 23:05,2027-01-04 23:15,Bins,Sluice
+  """
+
 // Writes a diary with a steady column. Each entry is a start, an end and the other three cells.
 pub fn write_marked(entries: [(Str, Str, Str)]) {
   lines = entries.map(((start, end, cells)) => "2027-01-04 {start},2027-01-04 {end},{cells}\n")
