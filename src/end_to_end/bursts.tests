@@ -34,11 +34,8 @@ test "a cart isn't blamed for an hour of beeps because it passed as they began" 
 
 test "bursts are only joined past --brief for an entry that's marked" with scenarios {
   with_program(() => {
-    write_readings(
-      "ward",
-      [Meter("Bay", [(33, 90)] + [(52, 1), (33, 1)].repeat(75) + [(33, 90)])],
-      interval: 10s,
-    )
+    bay = Meter("Bay", [(33, 90)] + [(52, 1), (33, 1)].repeat(75) + [(33, 90)])
+    write_readings("ward", [bay], interval: 10s)
     night = "--interval 10s --to 22:55"
     write_marked([("22:15", "22:40", "Obs round,,no")])
     expect section(listed, "Activities", night)[2..] == ["1 Obs round 1 3 0 0:24:50 0:24:50"]
@@ -58,11 +55,8 @@ test "bursts are only joined past --brief for an entry that's marked" with scena
 fn write_noise_at_23(minutes: Int, level: Int, others: [(Int, Int)]) {
   var noise = List.filled(minutes * 60, (level, 1))
   for (second, other) in others { noise[second] = (other, 1) }
-  write_readings(
-    "ward",
-    [Meter("Bay", [(33, 3600)] + noise + [(33, 3600 - noise.size)])],
-    interval: 1s,
-  )
+  bay = Meter("Bay", [(33, 3600)] + noise + [(33, 3600 - noise.size)])
+  write_readings("ward", [bay], interval: 1s)
 }
 
 test "a cart that clatters is one disturbance, and restores all of its time" with scenarios {
@@ -103,14 +97,9 @@ test "a polisher that pauses is one disturbance, and restores all of its time" w
 
 test "a fan stays background if it dips, or stops just before a polisher" with scenarios {
   with_program(() => {
-    write_readings(
-      "ward",
-      [
-        Meter("Bay", [(33, 144), (44, 222), (40, 1), (44, 59), (40, 1), (44, 317), (33, 156)]),
-        Meter("Desk", [(33, 144), (44, 239), (33, 1), (65, 360), (33, 156)]),
-      ],
-      interval: 5s,
-    )
+    bay = Meter("Bay", [(33, 144), (44, 222), (40, 1), (44, 59), (40, 1), (44, 317), (33, 156)])
+    desk = Meter("Desk", [(33, 144), (44, 239), (33, 1), (65, 360), (33, 156)])
+    write_readings("ward", [bay, desk], interval: 5s)
     write_marked([("22:31", "22:35", "Obs round,Bay,no"), ("22:32", "23:02", "Polisher,Desk,yes")])
     expect section(listed, "Activities", "--interval 5s")[2..]
       == ["1 Polisher 1 1 0 0:30:05 0:30:05", "2 Obs round 1 0 0 0:00:00 0:00:00"]

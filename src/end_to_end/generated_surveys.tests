@@ -2,32 +2,29 @@
 import sim
 import server/scenarios { run_command }
 import ../main { beyond_title, lost_beyond_title, one_hour, section, two_hours, with_program }
-import ./model {
-  ModelEntry, ModelNight, any_entry, any_night, model_average, model_chance_change,
-  model_chance_ranking, model_corrected, model_length, model_ranking, model_totals, write_model,
-}
+import ./model { ModelEntry, ModelNight, any_entry, any_night, write_survey }
 
 // The report rounds to a tenth, and its energies are within 0.00005 dB.
 fn expect_average(line: Str, column: Int, nights: [ModelNight]) {
   printed = line.words().get(column)?.to_float() else panic("no average")
-  expect (printed - model_average(nights)).abs() <= 0.05005
+  expect (printed - model.average(nights)).abs() <= 0.05005
 }
 
 test "the report matches a plain model, swept or loaded whole" (is_in_order: Bool) with scenarios {
   entries = List.filled_by(8, at => any_entry(at % 3))
   nights = List.filled_by(6, at => any_night(at / 2, at % 2, entries))
   with_program(() => {
-    write_model(nights, entries, if is_in_order { [0, 1, 2] } else { [2, 0, 1] })
+    write_survey(nights, entries, if is_in_order { [0, 1, 2] } else { [2, 0, 1] })
     arguments = "levels --diary diary --change 2027-01-06"
-    expect section(arguments, "Activities")[2..] == model_ranking(nights, entries)
-    expect section(arguments, "Totals")[2..] == model_totals(nights)
+    expect section(arguments, "Activities")[2..] == model.ranking(nights, entries)
+    expect section(arguments, "Totals")[2..] == model.totals(nights)
 
     (noise, calm) = (section(arguments, "Noise each")[2..], section(arguments, "Quiet each")[2..])
     for at, each in nights {
       counts = [40, 45, 60].map(limit => " {each.levels.count(level => level > limit)}")
       expect noise[at].ends_with(counts.join(""))
       expect_average(noise[at], 3, [each])
-      expect calm[at].words().list()[4] == model_length(each.quiet_without([]))
+      expect calm[at].words().list()[4] == model.minutes_text(each.quiet_without([]))
     }
 
     averages = section(arguments, "The change").filter(line => line.contains("Average"))
@@ -53,7 +50,7 @@ test "if every night is alike, no activity changes, whichever nights the meters 
   })
 
   with_program(() => {
-    write_model(nights, entries, [0, 1, 2])
+    write_survey(nights, entries, [0, 1, 2])
     compared = section("levels --diary diary --change 2027-01-06", "Quiet lost")[2..]
     expect compared.map(line => line.words().list()[3]) == ["0.0", "0.0", "0.0"]
   })
@@ -63,9 +60,9 @@ test "the tables beyond chance match a plain model" (is_in_order: Bool) with sce
   entries = List.filled_by(3 + Sim.below(7), at => any_entry(at % 3))
   nights = List.filled_by(6, at => any_night(at / 2, at % 2, entries))
   with_program(() => {
-    write_model(nights, entries, if is_in_order { [0, 1, 2] } else { [2, 0, 1] })
+    write_survey(nights, entries, if is_in_order { [0, 1, 2] } else { [2, 0, 1] })
     arguments = "levels --diary diary --change 2027-01-06 --beyond-chance"
-    ranked = model_chance_ranking(nights, entries)
+    ranked = model.chance_ranking(nights, entries)
     expect section(arguments, beyond_title, one_hour)[2..] == ranked.map(each => each.1)
 
     compared = section(arguments, lost_beyond_title, one_hour)[2..]
@@ -73,7 +70,7 @@ test "the tables beyond chance match a plain model" (is_in_order: Bool) with sce
     for place, (activity, _) in ranked {
       cells = compared[place].words().list()
       expect cells[0] == "job{activity}"
-      for at, exact in model_chance_change(nights, activity, entries) {
+      for at, exact in model.chance_change(nights, activity, entries) {
         printed = cells[1 + at].to_float() else panic("no percentage")
         expect (printed - exact).abs() <= 0.050_000_001  // The report rounds to a tenth.
       }
@@ -85,7 +82,7 @@ test "--beyond-chance only adds its two tables" (is_listed: Bool) with scenarios
   entries = List.filled_by(8, at => any_entry(at % 3))
   nights = List.filled_by(6, at => any_night(at / 2, at % 2, entries))
   with_program(() => {
-    write_model(nights, entries, [0, 1, 2])
+    write_survey(nights, entries, [0, 1, 2])
     list = if is_listed { "--list" } else { "" }
     arguments = "{two_hours} levels --diary diary --change 2027-01-06 {list}"
     var parts = run_command("{arguments} --beyond-chance").stdout.split_text("\n\n").list()
@@ -109,13 +106,13 @@ test "correcting a meter is like rewriting its levels, and leaves the other's ro
   order = if is_in_order { [0, 1, 2] } else { [2, 0, 1] }
   with_program(() => {
     arguments = "{two_hours} levels --diary diary --change 2027-01-06 --beyond-chance --list"
-    write_model(nights, entries, order)
+    write_survey(nights, entries, order)
     corrected = run_command("{arguments} --correct bay0={amount}")
     expect corrected.exit_code == 0
     expect rows_naming("bay1", corrected.stdout)
       == rows_naming("bay1", run_command(arguments).stdout)
 
-    write_model(model_corrected(nights, amount), entries, order)
+    write_survey(model.corrected(nights, amount), entries, order)
     expect corrected.stdout.lines().filter(line => not line.starts_with("Note: bay0 is corrected"))
       == run_command(arguments).stdout.lines()
   })

@@ -44,7 +44,7 @@ pub fn ModelNight.quiet_without(self, removed: [ModelBang]) -> Int {
 }
 
 // How many of the bangs are chosen, and the minutes of quiet that removing them restores.
-fn model_tally(nights: [ModelNight], is_chosen: fn([Int]) -> Bool) -> (Int, Int) {
+fn tally(nights: [ModelNight], is_chosen: fn([Int]) -> Bool) -> (Int, Int) {
   var count = 0, restored = 0
   for each in nights {
     chosen = each.bangs.filter(bang => is_chosen(bang.near))
@@ -55,17 +55,17 @@ fn model_tally(nights: [ModelNight], is_chosen: fn([Int]) -> Bool) -> (Int, Int)
   (count, restored)
 }
 
-pub fn model_length(minutes: Int) -> Text { "{minutes / 60}:{(minutes % 60).zero_pad(2)}:00" }
+pub fn minutes_text(minutes: Int) -> Text { "{minutes / 60}:{(minutes % 60).zero_pad(2)}:00" }
 
-fn model_time(night: Int, minute: Int) -> Text { minute_text(night * 24 * 60 + minute) }
+fn time_on(night: Int, minute: Int) -> Text { minute_text(night * 24 * 60 + minute) }
 
-pub fn model_ranking(nights: [ModelNight], entries: [ModelEntry]) -> List<Text> {
+pub fn ranking(nights: [ModelNight], entries: [ModelEntry]) -> List<Text> {
   ranked = List
     .filled_by(3, activity => {
-      (own, restored) = model_tally(nights, near => near == [activity])
-      (either, with_shared) = model_tally(nights, near => near.has(activity))
+      (own, restored) = tally(nights, near => near == [activity])
+      (either, with_shared) = tally(nights, near => near.has(activity))
       dates = Set.of(entries.filter(entry => entry.activity == activity).map(entry => entry.night))
-      lengths = "{model_length(restored)} {model_length(with_shared)}"
+      lengths = "{minutes_text(restored)} {minutes_text(with_shared)}"
       (-restored, -with_shared, "job{activity} {dates.size} {own} {either - own} {lengths}")
     })
     .sorted()
@@ -73,26 +73,26 @@ pub fn model_ranking(nights: [ModelNight], entries: [ModelEntry]) -> List<Text> 
 }
 
 // The kinds are removed one after another.
-pub fn model_totals(nights: [ModelNight]) -> List<Text> {
-  own = model_tally(nights, near => near.size == 1)
-  in_diary = model_tally(nights, near => near.size >= 1)
-  all = model_tally(nights, _ => true)
+pub fn totals(nights: [ModelNight]) -> List<Text> {
+  own = tally(nights, near => near.size == 1)
+  in_diary = tally(nights, near => near.size >= 1)
+  all = tally(nights, _ => true)
   [
-    "One activity {own.0} {model_length(own.1)}",
-    "Shared {in_diary.0 - own.0} {model_length(in_diary.1 - own.1)}",
-    "Not in the diary {all.0 - in_diary.0} {model_length(all.1 - in_diary.1)}",
-    "Total {all.0} {model_length(all.1)}",
+    "One activity {own.0} {minutes_text(own.1)}",
+    "Shared {in_diary.0 - own.0} {minutes_text(in_diary.1 - own.1)}",
+    "Not in the diary {all.0 - in_diary.0} {minutes_text(all.1 - in_diary.1)}",
+    "Total {all.0} {minutes_text(all.1)}",
   ]
 }
 
-pub fn model_average(nights: [ModelNight]) -> F64 {
+pub fn average(nights: [ModelNight]) -> F64 {
   recorded = nights.flat_map(each => each.levels.filter(level => level != 0))
   var energy = 0.0
   for level in recorded { energy += F64(10).pow(F64(level) / 10.0) }
   10.0 * (energy / F64(recorded.size)).log10()
 }
 
-pub fn write_model(nights: [ModelNight], entries: [ModelEntry], order: [Int]) {
+pub fn write_survey(nights: [ModelNight], entries: [ModelEntry], order: [Int]) {
   var lines = List<Text>()
   for night in order {
     meters = nights[2 * night..][..2].map(each => Meter {
@@ -100,13 +100,13 @@ pub fn write_model(nights: [ModelNight], entries: [ModelEntry], order: [Int]) {
       cells: each.levels.map(level => "{level}"),
     })
 
-    more = reading_lines(meters, model_time(night, 0))
+    more = reading_lines(meters, time_on(night, 0))
     lines.extend(if lines.is_empty() { more } else { more[1..] })
   }
 
   var text = "start,end,activity,meter\n"
   for entry in entries {
-    text += "{model_time(entry.night, entry.start)},{model_time(entry.night, entry.end)},"
+    text += "{time_on(entry.night, entry.start)},{time_on(entry.night, entry.end)},"
     text += "job{entry.activity},{entry.meter.map(meter => "bay{meter}") else ""}\n"
   }
 
@@ -155,30 +155,30 @@ fn ModelNight.allowances(self, activity: Int, entries: [ModelEntry]) -> List<Int
 }
 
 // The seconds of quiet restored, less those allowed.
-fn model_beyond(nights: [ModelNight], activity: Int, entries: [ModelEntry]) -> Int {
+fn seconds_beyond(nights: [ModelNight], activity: Int, entries: [ModelEntry]) -> Int {
   allowed = nights.flat_map(each => each.allowances(activity, entries)).sum(each => each else 0)
-  60 * model_tally(nights, near => near == [activity]).1 - allowed
+  60 * tally(nights, near => near == [activity]).1 - allowed
 }
 
-fn model_seconds(seconds: Int) -> Text {
+fn seconds_text(seconds: Int) -> Text {
   "{seconds / 3600}:{(seconds / 60 % 60).zero_pad(2)}:{(seconds % 60).zero_pad(2)}"
 }
 
 // Each activity and its row, in order.
-pub fn model_chance_ranking(nights: [ModelNight], entries: [ModelEntry]) -> List<(Int, Text)> {
+pub fn chance_ranking(nights: [ModelNight], entries: [ModelEntry]) -> List<(Int, Text)> {
   ranked = List
     .filled_by(3, activity => {
-      restored = 60 * model_tally(nights, near => near == [activity]).1
-      with_shared = model_tally(nights, near => near.has(activity)).1
+      restored = 60 * tally(nights, near => near == [activity]).1
+      with_shared = tally(nights, near => near.has(activity)).1
       visits = nights.flat_map(each => each.allowances(activity, entries))
       allowed = visits.sum(each => each else 0)
       beyond = max(restored - allowed, 0)
       visited = nights.chunks(2)
         .filter(night => { night.any(each => each.allowances(activity, entries) != []) })
 
-      above = visited.count(night => model_beyond(night, activity, entries) > 0)
+      above = visited.count(night => seconds_beyond(night, activity, entries) > 0)
       counts = "{visits.size} {visits.count(each => each is none)}"
-      lengths = [restored, allowed, beyond].map(model_seconds).join(" ")
+      lengths = [restored, allowed, beyond].map(seconds_text).join(" ")
       row = "job{activity} {counts} {lengths} {above} of {visited.size}"
       (-beyond, -restored, -with_shared, activity, row)
     })
@@ -187,11 +187,7 @@ pub fn model_chance_ranking(nights: [ModelNight], entries: [ModelEntry]) -> List
 }
 
 // The percentages before and after a change on the last night.
-pub fn model_chance_change(
-  nights: [ModelNight],
-  activity: Int,
-  entries: [ModelEntry],
-) -> List<F64> {
+pub fn chance_change(nights: [ModelNight], activity: Int, entries: [ModelEntry]) -> List<F64> {
   var totals = [0.0, 0.0], weights = 0
   for meter in 0..2 {
     sides: List<List<ModelNight>> = [[nights[meter], nights[2 + meter]], [nights[4 + meter]]]
@@ -199,7 +195,7 @@ pub fn model_chance_change(
     weight = min(recorded[0], recorded[1])
     weights += weight
     for at, side in sides {
-      totals[at] += F64(weight * model_beyond(side, activity, entries)) / F64(60 * recorded[at])
+      totals[at] += F64(weight * seconds_beyond(side, activity, entries)) / F64(60 * recorded[at])
     }
   }
 
@@ -207,7 +203,7 @@ pub fn model_chance_change(
 }
 
 // The nights that the first meter would have recorded, had it read this many decibels higher.
-pub fn model_corrected(nights: [ModelNight], amount: Int) -> List<ModelNight> {
+pub fn corrected(nights: [ModelNight], amount: Int) -> List<ModelNight> {
   nights.map(each => ModelNight {
     ..each,
     levels: each.levels.map(level => if each.meter == 0 and level > 0 {

@@ -3,16 +3,13 @@ import sim
 import server/scenarios { read_file, run_command, write_file }
 import ../helpers { minute_text }
 import ../main { one_hour, section, with_program }
-import ./model { model_length }
+import ./model
 import ./ward_files { Meter, listed, write_marked, write_readings }
 
 test "a fan that crosses the night's start or end is background" with scenarios {
   with_program(() => {
-    write_readings(
-      "ward",
-      [Meter("Bay", [(33, 60), (44, 128), (33, 524), (44, 128), (33, 60)])],
-      "2027-01-04 19:00",
-    )
+    bay = Meter("Bay", [(33, 60), (44, 128), (33, 524), (44, 128), (33, 60)])
+    write_readings("ward", [bay], "2027-01-04 19:00")
     write_file(
       "diary",
       """
@@ -38,12 +35,9 @@ test "a bang in a fan that runs on into the daytime restores nothing" with scena
 
 test "noise that crosses into the daytime still counts if it's brief or marked" with scenarios {
   with_program(() => {
-    bay: List<(Int, Int)> = [(33, 58), (55, 10), (33, 46), (65, 26), (33, 10)]
-    write_readings(
-      "ward",
-      [Meter("Bay", bay), Meter("Desk", [(33, 57), (55, 11), (33, 82)])],
-      "2027-01-04 21:00",
-    )
+    bay = Meter("Bay", [(33, 58), (55, 10), (33, 46), (65, 26), (33, 10)])
+    desk = Meter("Desk", [(33, 57), (55, 11), (33, 82)])
+    write_readings("ward", [bay, desk], "2027-01-04 21:00")
     write_marked([("21:58", "22:08", "Drug cart,,no"), ("22:54", "23:20", "Polisher,Bay,yes")])
     expect section(listed, "Activities", one_hour)[2..]
       == ["1 Drug cart 1 1 0 0:08:00 0:08:00", "2 Polisher 1 1 0 0:06:00 0:06:00"]
@@ -68,7 +62,7 @@ test "a noise at either end of the night is calmed only if it's brief or half ma
   (start, end) = sim.one_of([(-outside, inside), (60 - inside, 60 + outside)])
   marked_start = start - 5 + Sim.below(25)
   marked_end = marked_start + 1 + Sim.below(12)
-  is_steady = [(0, 60), (-10, 70)].any(((first, last)) => {
+  is_background = [(0, 60), (-10, 70)].any(((first, last)) => {
     (from, to) = (max(start, first), min(end, last))
     to - from > max(10, 2 * (min(to, marked_end + 2) - max(from, marked_start - 2)))
   })
@@ -76,16 +70,13 @@ test "a noise at either end of the night is calmed only if it's brief or half ma
   error = sim.one_of([0, -9, 9])
   heard: List<(Int, Int)> = [(33, 60 + start), (44, end - start), (33, 120 - end)]
   with_program(() => {
-    write_readings(
-      "ward",
-      [Meter("Bay", heard.map(((level, size)) => (level + error, size)))],
-      "2027-01-04 21:00",
-    )
+    bay = Meter("Bay", heard.map(((level, size)) => (level + error, size)))
+    write_readings("ward", [bay], "2027-01-04 21:00")
     if not is_in_order { disorder_ward() }
     (from, to) = (minute_text(marked_start), minute_text(marked_end))
     write_file("diary", "start,end,activity,steady\n{from},{to},Polisher,yes")
     expect section("{listed} --correct Bay={-error}", "Totals", one_hour)[5]
-      == if is_steady { "Total 0 0:00:00" } else { "Total 1 {model_length(inside)}" }
+      == if is_background { "Total 0 0:00:00" } else { "Total 1 {model.minutes_text(inside)}" }
   })
 }
 
@@ -95,7 +86,7 @@ test "a daytime reading is the louder of two, and never too loud to correct" wit
     for (first, second, restored) in [(30, 200, 0), (200, 30, 0), (38, 30, 10), (0, 39, 0)] {
       write_file("day", "time,Bay\n2027-01-04 21:59,{first}\n2027-01-04 21:59,{second}\n")
       expect section("night day --correct Bay=2", "Totals", one_hour)[5]
-        .ends_with(model_length(restored))
+        .ends_with(model.minutes_text(restored))
     }
   })
 }
