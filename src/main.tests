@@ -82,6 +82,17 @@ test "a mistake in the readings is reported ahead of one in the diary" with scen
   })
 }
 
+test "a contradiction between files is reported ahead of a mistake in the diary" with scenarios {
+  with_program(() => {
+    write_file("early", "time,Bay\n2027-01-04 22:00:00,33.0\n2027-01-04 22:00:01,34.0\n")
+    write_file("late", "time,bay\n2027-01-04 22:00:00,33\n2027-01-04 22:00:01,34.1\n")
+    write_file("diary", "start,end,activity\nsoon,later,Drug cart\n")
+    refused = run_command("early late --diary diary")
+    expect refused.exit_code == 1 and refused.stdout == ""
+    expect refused.stderr.starts_with("quietward: late:3: Bay already has another reading")
+  })
+}
+
 test "a diary that can't be read is reported, unless the readings have a mistake" with scenarios {
   with_program(() => {
     write_monday_and_tuesday()

@@ -105,3 +105,18 @@ test "a fan stays background if it dips, or stops just before a polisher" with s
       == ["1 Polisher 1 1 0 0:30:05 0:30:05", "2 Obs round 1 0 0 0:00:00 0:00:00"]
   })
 }
+
+test "a dip that cuts off a long, unmarked noise leaves that as background" with scenarios {
+  with_program(() => {
+    bay = Meter("Bay", [(33, 144), (65, 120), (33, 1), (65, 239), (33, 156)])
+    desk = Meter("Desk", [(33, 144), (65, 144), (33, 1), (65, 215), (33, 156)])
+    write_readings("ward", [bay, desk], interval: 5s)
+    write_marked([("22:27", "22:42", "Polisher,,yes")])
+    night = "--interval 5s --to 22:55"
+    expect section(listed, "Activities", night)[2..] == ["1 Polisher 1 2 0 0:48:00 0:48:00"]
+    expect section(listed, "Every disturbance", night)[2..] == [
+      "2027-01-04 Bay 22:12:00 Polisher 0:30:00 65.0 33.0",
+      "2027-01-04 Desk 22:24:05 Polisher 0:17:55 65.0 33.0",
+    ]
+  })
+}

@@ -4,7 +4,7 @@ import server/scenarios { read_file, run_command, write_file }
 import ../helpers { minute_text }
 import ../main { one_hour, section, with_program }
 import ./model
-import ./ward_files { Meter, listed, write_marked, write_readings }
+import ./ward_files { Meter, listed, reading_lines, write_lines, write_marked, write_readings }
 
 test "a fan that crosses the night's start or end is background" with scenarios {
   with_program(() => {
@@ -45,6 +45,35 @@ test "noise that crosses into the daytime still counts if it's brief or marked" 
       "2027-01-04 Bay 22:00:00 Drug cart 0:08:00 55.0 33.0",
       "2027-01-04 Bay 22:54:00 Polisher 0:06:00 65.0 33.0",
     ]
+  })
+}
+
+test "a fan that dips in the daytime stays background, as does one that's only marked there"
+    with scenarios {
+  with_program(() => {
+    bay = Meter("Bay", [(46, 126), (38, 1), (46, 71), (38, 1), (43, 41), (38, 528)])
+    desk = Meter("Desk", [(33, 492), (65, 276)])
+    write_readings("ward", [bay, desk], "2027-01-04 21:48", 5s)
+    write_marked([("22:00", "22:02", "Obs round,Bay,no"), ("22:40", "22:52", "Polisher,Desk,yes")])
+    expect section(listed, "Totals", "--interval 5s --to 22:40")[5] == "Total 0 0:00:00"
+  })
+}
+
+test "a corrected daytime reading can make a noise too long, with the newest rows first"
+    with scenarios {
+  with_program(() => {
+    var entries = "start,end,activity,steady\n"
+    for (date, before) in [("2027-01-04", 39), ("2027-01-05", 38)] {
+      bay = Meter("Bay", [(33, 9), (before, 1), (44, 10), (33, 34)])
+      lines = reading_lines([bay], "{date} 21:48")
+      write_lines(date, lines[..1] + lines[1..].reversed() + ["{date} 21:57:00,30.0"])
+      entries += "{date} 22:00,{date} 22:05,Obs round,no\n"
+    }
+
+    write_file("diary", entries)
+    arguments = "2027-01-05 2027-01-04 --diary diary --correct Bay=2 --list"
+    expect section(arguments, "Every disturbance", "--interval 1m --to 22:30")[2..]
+      == ["2027-01-05 Bay 22:00:00 Obs round 0:08:00 46.0 35.0"]
   })
 }
 

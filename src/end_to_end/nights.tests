@@ -1,7 +1,9 @@
 // The report's opening, and its tables of nights.
 import server/scenarios { run_command, write_file }
-import ../main { refusal, section, two_hours, with_program }
-import ./ward_files { Meter, write_monday_and_tuesday, write_readings }
+import ../main { one_hour, refusal, section, two_hours, with_program }
+import ./ward_files {
+  Meter, listed, reading_lines, write_lines, write_marked, write_monday_and_tuesday, write_readings,
+}
 
 test "each night's levels and quiet" with scenarios {
   with_program(() => {
@@ -78,5 +80,51 @@ test "each option moves its own threshold" with scenarios {
       expect section("monday {options}", "Quiet each night")[2]
         .starts_with("2027-01-04 Bay {figures} ")
     }
+  })
+}
+
+test "files that overlap are one night, measured by the thresholds that are given" with scenarios {
+  with_program(() => {
+    both: List<(Int, Int)> = [(46, 3), (33, 4), (55, 3)]
+    write_readings("early", [Meter("Bay", [(33, 5), (43, 1), (33, 6), (42, 1), (33, 7)] + both)])
+    late = Meter("Bay", both + [(55, 1), (33, 9), (62, 1), (33, 9), (0, 2), (33, 8)])
+    write_readings("late", [late], "2027-01-04 22:20")
+    arguments = "late early --quiet 42 --stretch 5m --rise 10 --brief 3m --above 55 --above 42"
+    expect section(arguments, "Noise each", one_hour)[2..]
+      == ["2027-01-04 Bay 96.6% 47.3 33.0 62.0 22:40:00 1 9"]
+    expect section(arguments, "Quiet each", one_hour)[2..]
+      == ["2027-01-04 Bay 2 5 0:45:00 0:14:00 0:02:00"]
+    expect section(arguments, "Totals", one_hour)[5] == "Total 2 0:08:00"
+  })
+}
+
+test "both passes through the hour that the clocks repeat are reported" with scenarios {
+  with_program(() => {
+    summer = Meter("Bay", [(33, 10), (55, 3), (33, 47), (60, 1), (33, 29)])
+    winter = Meter("Bay", [(33, 30), (65, 1), (33, 59)])
+    first_pass = reading_lines([summer], "2027-10-31 00:30")
+    write_lines("ward", first_pass + reading_lines([winter], "2027-10-31 01:00")[1..])
+    write_file("diary", "start,end,activity\n2027-10-31 00:40,2027-10-31 00:43,Drug cart")
+    night = "--interval 1m --from 00:30 --to 02:30 --zone Europe/London"
+    expect section(listed, "Quiet each", night)[2..]
+      == ["2027-10-31 Bay 3 4 2:55:00 0:59:00 0:00:00"]
+    expect section(listed, "Every disturbance", night)[2..] == [
+      "2027-10-31 Bay 00:40:00 Drug cart 0:03:00 55.0 33.0",
+      "2027-10-31 Bay 01:30:00 (not in the diary) 0:01:00 60.0 33.0",
+      "2027-10-31 Bay 01:30:00 (not in the diary) 0:01:00 65.0 33.0",
+    ]
+  })
+}
+
+test "the notes on the readings come before those on the diary" with scenarios {
+  with_program(() => {
+    write_readings("ward", [Meter("Bay", [(33, 12), (55, 2), (33, 14), (0, 12)])])
+    write_readings("later", [Meter("Bay", [(33, 12), (0, 28)])], "2027-01-06 22:00")
+    write_marked([("22:12", "22:14", "Drug cart,,no"), ("22:11", "22:15", "Bins,Sluice,no")])
+    expect section("later {listed}", "Quiet ward", "--interval 1m --to 22:40")[2..] == [
+      "Note: no readings for 1 night in between.",
+      "Note: at least half of the readings are missing. Is --interval 60s right?",
+      "Note: the diary's meter Sluice is in no file, so its entries are left out.",
+    ]
   })
 }
