@@ -272,9 +272,9 @@ fn Blamed.is_shared_in(self, spans: [Span]) -> Bool {
   @cause is :shared and spans.any(span => span.overlaps(@disturbance.span))
 }
 
-pub data Tally { disturbances: Int, restored: Int }
+pub data Subtotal { disturbances: Int, restored: Int }
 
-pub data Totals { own: Tally, shared: Tally, unexplained: Tally }
+pub data Totals { own: Subtotal, shared: Subtotal, unexplained: Subtotal }
 
 // The three kinds are removed one after another, and each is credited with the quiet that it adds.
 // Adding up the activities' costs wouldn't do, since two of them can restore the same minutes.
@@ -306,26 +306,26 @@ pub fn WhatIf.totals(self) -> Totals {
   without_diary = @restored(each => each.cause is not :unexplained)
   without_any = @restored(_ => true)
   Totals {
-    own: Tally {
+    own: Subtotal {
       disturbances: @blamed.count(each => each.cause is :activity(_)),
       restored: without_own,
     },
-    shared: Tally {
+    shared: Subtotal {
       disturbances: @blamed.count(each => each.cause is :shared),
       restored: without_diary - without_own,
     },
-    unexplained: Tally {
+    unexplained: Subtotal {
       disturbances: @blamed.count(each => each.cause is :unexplained),
       restored: without_any - without_diary,
     },
   }
 }
 
-pub fn Totals.all(self) -> Tally {
+pub fn Totals.all(self) -> Subtotal {
   claim result.disturbances == @own.disturbances + @shared.disturbances + @unexplained.disturbances
   claim result.restored == @own.restored + @shared.restored + @unexplained.restored
 
-  Tally {
+  Subtotal {
     disturbances: @own.disturbances + @shared.disturbances + @unexplained.disturbances,
     restored: @own.restored + @shared.restored + @unexplained.restored,
   }

@@ -69,10 +69,10 @@ test "a shared disturbance is in both activities' costs, and once in the totals"
   blamed = bangs([6], windows)
   expect cost(levels, rule, blamed, windows, each(0, 1))
     == Cost { shared: 1, restored_with_shared: 13 }
-  nothing = Tally { disturbances: 0, restored: 0 }
+  nothing = Subtotal { disturbances: 0, restored: 0 }
   expect totals(levels, rule, blamed) == Totals {
     own: nothing,
-    shared: Tally { disturbances: 1, restored: 13 },
+    shared: Subtotal { disturbances: 1, restored: 13 },
     unexplained: nothing,
   }
 }
@@ -82,7 +82,7 @@ test "a lull that either of two removals would restore is in the totals once" {
   windows = [window(0, 10, 11), window(1, 16, 17)]
   blamed = bangs([10, 16], windows)
   expect cost(levels, rule, blamed, windows, each(0, 1)).restored == 6
-  expect totals(levels, rule, blamed).own == Tally { disturbances: 2, restored: 7 }
+  expect totals(levels, rule, blamed).own == Subtotal { disturbances: 2, restored: 7 }
 }
 
 // The plain version: the readings as they'd have been if the chosen disturbances had stayed at

@@ -127,7 +127,7 @@ pub fn Night.slots_between(self, start: Int, end: Int) -> Span? {
     (result is some(span) and span.has(slot)) == @slot_meets(slot, start, end)
   }
 
-  // Most are, and this saves dividing.
+  // Most of a diary's entries are on other nights, and this saves dividing for them.
   if end <= @start or start >= @instant(@slots) { return none }
   first = max((start - @start).floor_div(@interval_ms), 0)
   after_last = min((end - @start).ceil_div(@interval_ms), @slots)

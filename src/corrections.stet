@@ -96,8 +96,8 @@ pub fn apply(edit levels: [Level], offset: Offset) {
   apply_capped(edit levels, offset)
 }
 
-// A daytime reading can't stop the report by being too loud. It's only compared with limits that a
-// night's reading is above, so 200 dB does as well as any higher level.
+// Adds the offset to each reading, going no higher than 200 dB. A night never needs that cap, since
+// `apply` refuses it first, but its daytime may.
 pub simd fn apply_capped(edit levels: [Level], offset: Offset) {
   claim every at, level in old levels {
     levels[at] == if level == missing { missing } else { max(min(level + offset, max_level), 0) }

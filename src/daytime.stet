@@ -24,7 +24,8 @@ pub fn rows_beside(ward_calendar: Calendar, night: Night, middles: [Int]) -> Lis
   var found = List<(Size, Place)>()
   morning = night.instant(night.slots)
   for row, middle in middles {
-    if night.start <= middle < morning { continue }  // Most are, and this saves dividing.
+    // Most rows are within the night, and this saves dividing for them.
+    if night.start <= middle < morning { continue }
     if Place.of(ward_calendar, night, night.slot_at(middle)) is some(place) {
       found.push((row, place))
     }
@@ -79,6 +80,8 @@ fn raise(edit levels: List<Level>, at: Size, level: Level) {
   levels[at] = max(levels[at], level)
 }
 
+// A daytime reading can't stop the report by being too loud. It's only compared with limits that a
+// night's reading is above, so 200 dB does as well as any higher level.
 pub fn Daytime.corrected(take self, offset: Offset) -> Daytime {
   corrections.apply_capped(edit @evening, offset)
   corrections.apply_capped(edit @morning, offset)

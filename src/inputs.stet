@@ -8,9 +8,9 @@ import ./survey { Loader, Survey }
 
 const batch_bytes = 1 << 18
 
-type Source { file: io.Reader, lines: streams.LineReader }
+type BatchReader { file: io.Reader, lines: streams.LineReader }
 
-fn Source.next(edit self) -> List<u8>? {
+fn BatchReader.next(edit self) -> List<u8>? {
   has_lines = @lines.next(() => @file.next()) catch streams.LineTooLong(_) {
     panic("lines have no limit")
   }
@@ -31,8 +31,8 @@ pub fn add_readings(take ward: Survey, path: Path) -> Survey {
   var file = io.reader(path)
   names = rows.parse_header(file.read_line() else [])
   (loaded, _) = cores.fold_stream(
-    Source { file, lines: streams.LineReader.new_batching(system.no_limit, batch_bytes) },
-    Source.next,
+    BatchReader { file, lines: streams.LineReader.new_batching(system.no_limit, batch_bytes) },
+    BatchReader.next,
     :in_order,
     Loader(ward, names),
     text => parse_batch(text, names.size),

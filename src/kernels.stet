@@ -149,17 +149,17 @@ inline fn lanes_total(counts: [u16; 32]) -> u16 {
   total
 }
 
-// Gathering from this is twice as fast as working out each lane.
-const energies: List<F32> = List.filled_by(max_level + 1, level => lane_energy(i16(level)))
+// Each level's energy. Gathering from this table is twice as fast as working it out in the loop.
+const energies: List<F32> = List.filled_by(max_level + 1, level => approximate_energy(i16(level)))
 
 // log2(10) / 1000, which turns a level into a power of two, with 24 bits after the point. It's
 // 55,732.705…, and the fraction is kept in 65,536ths so that both products fit in 32 bits.
 const doublings_per_level = 55_732
 const doublings_per_level_fraction = 46_215
 
-// Works out 10^(level / 1000) as 2^whole * 2^fraction, with no table and no call. The first factor
-// goes straight into a float's exponent, and the second is a polynomial fitted on 0 to 1.
-inline fn lane_energy(level: Level) -> F32 {
+// An entry of `energies`, which is 10^(level / 1000) worked out as 2^whole * 2^fraction. The first
+// factor goes straight into a float's exponent, and the second is a polynomial fitted on 0 to 1.
+fn approximate_energy(level: Level) -> F32 {
   doublings = i32(level) * doublings_per_level + ((i32(level) * doublings_per_level_fraction) >> 16)
   whole = F32.from_bits(u32((doublings >> 24) + 127) << 23)
   x = F32(doublings & 0xff_ffff) * (1.0 / 16_777_216.0)

@@ -11,11 +11,11 @@ import ./survey { Loader, Survey }
 
 pub data Plan {
   ward: Survey,  // It has the meters, and no readings.
-  files: List<Source>,
+  files: List<ReadingsFile>,
   jobs: List<Job>,
 }
 
-pub data Source {
+pub data ReadingsFile {
   path: Path,
   stat: io.Stat,
   meters: List<Size>,  // the meter that each column is for
@@ -38,10 +38,10 @@ pub fn make(paths: [Path], ward_calendar: Calendar) -> Plan {
     List.filled_by(paths.size, file => file),
     file => cut(paths[file], file, ward_calendar),
   )
-  var ward = Survey(ward_calendar), files = List<Source>()
+  var ward = Survey(ward_calendar), files = List<ReadingsFile>()
   for file, each in cuts {
     loader = Loader(ward, each.names)
-    files.push(Source { path: paths[file], stat: each.stat, meters: loader.columns })
+    files.push(ReadingsFile { path: paths[file], stat: each.stat, meters: loader.columns })
     ward = loader.finish()
   }
 
@@ -62,7 +62,7 @@ pub fn make(paths: [Path], ward_calendar: Calendar) -> Plan {
 }
 
 // Gives each meter a number, which is the same for all the meters that files tie together.
-fn meter_groups(files: [Source], meters: Size) -> List<Size> {
+fn meter_groups(files: [ReadingsFile], meters: Size) -> List<Size> {
   var groups: List<Size> = List.filled_by(meters, meter => meter)
   for file in files {
     joined = Set.of(file.meters.map(meter => groups[meter]))

@@ -1,7 +1,7 @@
 // Ranks the diary's activities by the quiet that they cost, over all meters and nights.
 import time
 import ./analysis { MeterNight, count_near_two }
-import ./blame { Cost, Tally, Totals }
+import ./blame { Cost, Subtotal, Totals }
 import ./layout { section }
 import ./report { Report }
 
@@ -105,10 +105,10 @@ fn grand_totals(results: [MeterNight]) -> Totals {
   }
 }
 
-fn added_up(results: [MeterNight], tally: fn(Totals) -> Tally) -> Tally {
-  Tally {
-    disturbances: results.sum(entry => tally(entry.totals).disturbances),
-    restored: results.sum(entry => tally(entry.totals).restored),
+fn added_up(results: [MeterNight], subtotal: fn(Totals) -> Subtotal) -> Subtotal {
+  Subtotal {
+    disturbances: results.sum(entry => subtotal(entry.totals).disturbances),
+    restored: results.sum(entry => subtotal(entry.totals).restored),
   }
 }
 
@@ -125,6 +125,6 @@ pub fn totals_section(report: Report) -> Text {
   section("Totals (each disturbance once, removed in this order)", 1, rows)
 }
 
-fn totals_row(report: Report, label: Str, tally: Tally) -> List<Text> {
-  [label, "{tally.disturbances}", report.length(tally.restored)]
+fn totals_row(report: Report, label: Str, subtotal: Subtotal) -> List<Text> {
+  [label, "{subtotal.disturbances}", report.length(subtotal.restored)]
 }

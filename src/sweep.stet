@@ -8,7 +8,7 @@ import ./calendar { Night }
 import ./daytime { Daytime }
 import ./decibels { Level, missing }
 import ./diary { Diary }
-import ./plan { Job, Part, Plan, Source }
+import ./plan { Job, Part, Plan, ReadingsFile }
 import ./sheet { Filler, LoadWhole, Sheet }
 
 // Small enough that the text is still in the core's cache when it's parsed.
@@ -108,11 +108,12 @@ fn Sweep.work(self, end: End) -> List<MeterNight> {
 }
 
 fn Sweep.fill(self, edit sheet: Sheet, job: Job, part: Part, edit buffer: List<u8>) {
-  source = @layout.files[part.file]
-  columns: List<Size> = source.meters.map(meter => job.meters.partition_point(each => each < meter))
+  planned = @layout.files[part.file]
+  columns: List<Size> =
+    planned.meters.map(meter => job.meters.partition_point(each => each < meter))
   buffer.grow_to(@chunk_bytes * columns.size / columns_per_chunk, 0)
   var filler = Filler(@layout.ward.calendar, job.day, columns)
-  read_part(source, part, edit buffer, text => {
+  read_part(planned, part, edit buffer, text => {
     // Loading a file whole shares even one night among the cores, which pays if it's slow to parse.
     if @has_idle_cores and filler.is_irregular() { fail LoadWhole {} }
     filler.add(edit sheet, text)
@@ -121,14 +122,14 @@ fn Sweep.fill(self, edit sheet: Sheet, job: Job, part: Part, edit buffer: List<u
 
 // Passes the part to `add`, some whole lines at a time. It returns how many bytes it has taken.
 fn read_part(
-  source: Source,
+  planned: ReadingsFile,
   part: Part,
   edit buffer: List<u8>,
   add: fn([u8]) -> Size fails LoadWhole,
 ) {
   // There may be more files than a program can keep open, so each job opens its own.
-  file = io.open(source.path)
-  if not file.stat().is_same_file(source.stat) { fail LoadWhole {} }
+  file = io.open(planned.path)
+  if not file.stat().is_same_file(planned.stat) { fail LoadWhole {} }
 
   var at = part.start
   while at < part.end {
