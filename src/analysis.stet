@@ -62,7 +62,7 @@ pub spec fn count_near_two(found: [Blamed], windows: [Window]) -> Int {
 }
 
 // The results are in order of night, and then of meter.
-pub fn analyze(ward: Survey, schedule: Diary, rules: Rules) -> List<MeterNight> {
+pub fn analyze(ward: Survey, ward_diary: Diary, rules: Rules) -> List<MeterNight> {
   jobs = ward.sorted_nights()
     .flat_map(night => List.filled_by(ward.meters.size, meter => (night, meter)))
   parallel.map(jobs, ((night, meter)) => {
@@ -73,7 +73,7 @@ pub fn analyze(ward: Survey, schedule: Diary, rules: Rules) -> List<MeterNight> 
       meter,
       edit levels,
       ward.daytime(night, meter),
-      schedule,
+      ward_diary,
       rules,
     )
   })
@@ -90,7 +90,7 @@ pub fn correct_and_analyze(
   meter: Size,
   edit levels: [Level],
   outside: Daytime,
-  schedule: Diary,
+  ward_diary: Diary,
   rules: Rules,
 ) -> MeterNight {
   require meter < ward.meters.size
@@ -101,7 +101,7 @@ pub fn correct_and_analyze(
   claim if succeeds {
     identical(
       result,
-      analyze_night(night, meter, levels, outside.corrected(offset), schedule, rules),
+      analyze_night(night, meter, levels, outside.corrected(offset), ward_diary, rules),
     )
   }
 
@@ -111,7 +111,7 @@ pub fn correct_and_analyze(
     fail Overcorrected { meter: name, night: night.date }
   }
 
-  analyze_night(night, meter, levels, outside.corrected(amount), schedule, rules)
+  analyze_night(night, meter, levels, outside.corrected(amount), ward_diary, rules)
 }
 
 pub fn analyze_night(
@@ -119,11 +119,11 @@ pub fn analyze_night(
   meter: Size,
   levels: [Level],
   outside: Daytime,
-  schedule: Diary,
+  ward_diary: Diary,
   rules: Rules,
 ) -> MeterNight {
   claim result.night == night and result.meter == meter
-  claim schedule.has_windows(night, meter, result.windows)
+  claim ward_diary.has_windows(night, meter, result.windows)
   claim result.loudness.recorded == levels.count(level => level != missing)
   claim result.loudness.above == rules.limits.map(limit => levels.count(level => level > limit))
   claim levels.get(result.peak_slot) == result.loudness.peak
@@ -139,7 +139,7 @@ pub fn analyze_night(
   claim disturbances.are_brief(
     result.found.map(each => each.disturbance),
     rules.disturbance,
-    result.windows.filter(window => window.is_steady).map(window => window.span),
+    result.windows.filter(window => window.is_marked).map(window => window.span),
   )
   claim disturbances.calm_whole_noises(
     result.found.map(each => each.disturbance),
@@ -150,7 +150,7 @@ pub fn analyze_night(
     == result.found.count(each => each.disturbance.span.size() > rules.disturbance.longest)
   claim if rules.disturbance.is_listed { result.disturbances == result.found }
   claim result.totals.is_right(levels, rules.quiet, result.found)
-  claim result.costs.size == schedule.activities.size
+  claim result.costs.size == ward_diary.activities.size
   claim every activity, cost in result.costs {
     cost.is_right(levels, rules.quiet, result.found, result.windows, activity)
   }
@@ -166,20 +166,20 @@ pub fn analyze_night(
 
   measured = loudness.measure(levels, rules.limits)
   calm = quiet.measure(levels, rules.quiet)
-  windows = schedule.windows(night, meter)
-  scheduled = windows.filter(window => window.is_steady).map(window => window.span)
+  windows = ward_diary.windows(night, meter)
+  marked = windows.filter(window => window.is_marked).map(window => window.span)
   surroundings = Surroundings {
     daytime: outside,
-    scheduled: schedule.windows(outside.widened(night), meter)
-      .filter(window => window.is_steady)
+    marked: ward_diary.windows(outside.widened(night), meter)
+      .filter(window => window.is_marked)
       .map(window => window.span),
   }
 
-  found = disturbances.find(levels, calm.lulls, rules.disturbance, scheduled, surroundings)
+  found = disturbances.find(levels, calm.lulls, rules.disturbance, marked, surroundings)
   blamed =
     found.map(disturbance => Blamed { disturbance, cause: blame.cause(disturbance.span, windows) })
   what_if = WhatIf(calm, blamed)
-  costs = what_if.costs(windows, schedule.activities.size)
+  costs = what_if.costs(windows, ward_diary.activities.size)
   totals = what_if.totals()
   MeterNight {
     night,
@@ -196,7 +196,7 @@ pub fn analyze_night(
     ),
     costs,
     chances: if rules.allows_for_chance {
-      chance.estimate(what_if, windows, schedule.activities.size, night.interval_ms)
+      chance.estimate(what_if, windows, ward_diary.activities.size, night.interval_ms)
     } else {
       []
     },

@@ -36,9 +36,15 @@ test "the quiet restored matches a plain model, and nothing is counted twice" (
     text += "{minute_text(start % 110)},{minute_text(start % 110 + 9)},job {at % 3}\n"
   }
 
-  schedule = diary.parse(text, Survey(london()), 0)
-  found =
-    analyze_night(london().night(date("2027-01-04")), 0, levels, Daytime {}, schedule, minute_rules)
+  ward_diary = diary.parse(text, Survey(london()), 0)
+  found = analyze_night(
+    london().night(date("2027-01-04")),
+    0,
+    levels,
+    Daytime {},
+    ward_diary,
+    minute_rules,
+  )
 
   actual = plain_quiet_without(levels, [])
   expect found.quiet == actual
@@ -54,7 +60,7 @@ test "the quiet restored matches a plain model, and nothing is counted twice" (
 }
 
 // An entry that's drawn for a test. Its minutes count from 22:00, and its margin is one more.
-data Drawn { activity: Int, meter: Str, start: Int, end: Int, is_steady: Bool }
+data Drawn { activity: Int, meter: Str, start: Int, end: Int, is_marked: Bool }
 
 fn any_entries() -> List<Drawn> {
   List.filled_by(Sim.below(7), _ => {
@@ -64,7 +70,7 @@ fn any_entries() -> List<Drawn> {
       meter: sim.one_of(["", "Bay", "Desk"]),
       start,
       end: start + 1 + Sim.below(25),
-      is_steady: Sim.below(2) == 0,
+      is_marked: Sim.below(2) == 0,
     }
   })
 }
@@ -76,7 +82,7 @@ fn Drawn.is_at_bay(self, minute: Int) -> Bool {
 fn is_half_marked(span: Span, entries: [Drawn]) -> Bool {
   var marked = 0
   for minute in span.start..span.end {
-    if entries.any(entry => entry.is_steady and entry.is_at_bay(minute)) { marked += 1 }
+    if entries.any(entry => entry.is_marked and entry.is_at_bay(minute)) { marked += 1 }
   }
 
   2 * marked >= span.size()
@@ -91,7 +97,7 @@ fn analyze_bay(
   var text = "start,end,activity,meter,{if has_column { "steady" } else { "notes" }}\n"
   for entry in entries {
     text += "{minute_text(entry.start)},{minute_text(entry.end)},job {entry.activity},"
-    text += "{entry.meter},{if entry.is_steady { "yes" } else { "no" }}\n"
+    text += "{entry.meter},{if entry.is_marked { "yes" } else { "no" }}\n"
   }
 
   ward = survey.Loader(Survey(london()), ["Bay", "Desk"]).finish()
@@ -148,7 +154,7 @@ test "whatever the noise, a long disturbance is half in the marked entries" (_ru
 test "with no steady column, every entry counts as marked" (_run: u8) {
   (levels, entries) = (any_levels(), any_entries())
   expect analyze_bay(levels, entries, has_column: false).disturbances
-    == analyze_bay(levels, entries.map(entry => Drawn { ..entry, is_steady: true })).disturbances
+    == analyze_bay(levels, entries.map(entry => Drawn { ..entry, is_marked: true })).disturbances
 }
 
 test "marking entries changes nothing that's measured" (_run: u8) {
@@ -167,14 +173,14 @@ fn analyze_with_chance(start: [Level], entries: [Drawn]) -> MeterNight {
 
 test "a disturbance that two trials overlap is removed whole in each" {
   levels = series([(33, 37), (70, 6), (33, 17)])
-  round = Drawn { activity: 0, meter: "", start: 21, end: 29, is_steady: false }
+  round = Drawn { activity: 0, meter: "", start: 21, end: 29, is_marked: false }
   expect analyze_with_chance(levels, [round]).chances
     == [Chance { visits: 1, allowed_ms: 3 * 60_000 }]
 }
 
 test "noise that runs on from an activity is no part of its allowance" {
   levels = series([(33, 29), (70, 3), (33, 18), (70, 1), (33, 19)])
-  round = Drawn { activity: 0, meter: "", start: 21, end: 29, is_steady: false }
+  round = Drawn { activity: 0, meter: "", start: 21, end: 29, is_marked: false }
   expect analyze_with_chance(levels, [round]).chances == [Chance { visits: 1, allowed_ms: 15_000 }]
 }
 

@@ -5,7 +5,7 @@ import ./quiet { QuietRule }
 const rule = QuietRule { limit: 4000, shortest: 10 }
 
 fn window(activity: Size, start: Size, end: Size) -> Window {
-  Window { activity, span: Span { start, end }, is_steady: false }
+  Window { activity, span: Span { start, end }, is_marked: false }
 }
 
 fn cost(

@@ -91,7 +91,7 @@ pub fn activities_section(report: Report) -> Text {
       "Nights above",
     ],
   ]
-  activities = report.schedule.activities
+  activities = report.diary.activities
   for place, entry in rank(report.results, activities.size, report.ward.calendar.interval_ms) {
     rows.push([
       "{place + 1}",

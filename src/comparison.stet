@@ -27,7 +27,7 @@ pub fn sections(report: Report, change: time.Date) -> Text {
     "{(before.size / meters).with_noun("night", "nights")} before, {after.size / meters} after"
   title = "The change on {change} ({nights}; rates are over the recorded time)"
   var text = meters_section(report, title, by_meter)
-  if report.schedule.activities.is_empty() { return text }
+  if report.diary.activities.is_empty() { return text }
 
   text += activities_section(report, by_meter)
   if report.rules.allows_for_chance { text += beyond_chance_section(report, by_meter) }
@@ -47,8 +47,8 @@ data Side {
 fn side(report: Report, results: [MeterNight], meter: Size) -> Side {
   var pooled = Side {
     loudness: loudness.measure([], report.rules.limits),
-    lost: List.filled(report.schedule.activities.size, 0),
-    allowed_ms: List.filled(report.schedule.activities.size, 0),
+    lost: List.filled(report.diary.activities.size, 0),
+    allowed_ms: List.filled(report.diary.activities.size, 0),
   }
 
   for entry in results {
@@ -93,7 +93,7 @@ fn row(meter: Str, label: Str, sides: (Side, Side), measure: fn(Side) -> F64?) -
 }
 
 fn activities_section(report: Report, by_meter: [(Side, Side)]) -> Text {
-  ranked = ranking.rank(report.results, report.schedule.activities.size)
+  ranked = ranking.rank(report.results, report.diary.activities.size)
   rows = loss_rows(report, ranked.map(each => each.activity), by_meter, (pooled, activity) => {
     rate(pooled.lost[activity], pooled.loudness.recorded)
   })
@@ -103,7 +103,7 @@ fn activities_section(report: Report, by_meter: [(Side, Side)]) -> Text {
 
 fn beyond_chance_section(report: Report, by_meter: [(Side, Side)]) -> Text {
   slot_ms = report.ward.calendar.interval_ms
-  ranked = chance_ranking.rank(report.results, report.schedule.activities.size, slot_ms)
+  ranked = chance_ranking.rank(report.results, report.diary.activities.size, slot_ms)
   rows = loss_rows(report, ranked.map(each => each.activity), by_meter, (pooled, activity) => {
     beyond_ms = pooled.lost[activity] * slot_ms - pooled.allowed_ms[activity]
     rate(beyond_ms, pooled.loudness.recorded * slot_ms)
@@ -120,7 +120,7 @@ fn loss_rows(
 ) -> List<List<Text>> {
   var rows: List<List<Text>> = [["Activity", "Before", "After", "Change"]]
   for activity in activities {
-    label: List<Text> = [report.schedule.activities[activity]]
+    label: List<Text> = [report.diary.activities[activity]]
     rows.push(label + compared_loss(by_meter, pooled => loss(pooled, activity)))
   }
 

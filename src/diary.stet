@@ -9,18 +9,19 @@ import ./survey { Survey }
 pub type Diary {
   pub readonly activities: List<Text> = [],
   pub readonly unknown_meters: List<Text> = [],  // Entries at these are left out.
-  pub readonly has_steady_column: Bool = false,  // Without it, every entry counts as steady.
+  pub readonly has_steady_column: Bool = false,  // Without it, every entry counts as marked.
   entries: List<Entry> = [],
 }
   claim every entry in @entries {
     entry.activity < @activities.size and entry.start < entry.end
   }
 
-// The instants include the margin. An entry with no meter applies to all of them.
-type Entry { activity: Size, meter: Size?, start: Int, end: Int, is_steady: Bool }
+// The instants include the margin. An entry with no meter applies to all of them. It's marked if
+// its `steady` cell says yes, and then it can make a disturbance of a long noise.
+type Entry { activity: Size, meter: Size?, start: Int, end: Int, is_marked: Bool }
 
 // The part of one meter's night that's around one diary entry.
-pub data Window { activity: Size, span: Span, is_steady: Bool }
+pub data Window { activity: Size, span: Span, is_marked: Bool }
 
 data Line { start: Text, end: Text, activity: Text, meter: Text?, steady: Text? }
 Line is csv.Csv
@@ -62,7 +63,7 @@ fn Diary.add(edit self, line: Line, ward: Survey, margin_ms: Size) {
   label = unicode.trim(line.activity)
   if label.is_empty() { fail BadEntry { message: "the activity has no name" } }
 
-  is_steady = not @has_steady_column or is_yes(line.steady else "")
+  is_marked = not @has_steady_column or is_yes(line.steady else "")
   var meter: Size? = none
   meter_name = unicode.trim(line.meter else "")
   if not meter_name.is_empty() {
@@ -83,7 +84,7 @@ fn Diary.add(edit self, line: Line, ward: Survey, margin_ms: Size) {
     meter,
     start: start - margin_ms,
     end: max(end, start + 1) + margin_ms,
-    is_steady,
+    is_marked,
   })
 }
 
@@ -109,7 +110,7 @@ fn instant(text: Str, ward_calendar: Calendar) -> Int {
 }
 
 // A slot is in one of an activity's windows exactly if the diary has it going on there and then.
-// It's in a steady window exactly if a steady entry is.
+// It's in a marked window exactly if a marked entry is.
 pub spec fn Diary.has_windows(self, night: Night, meter: Size, windows: [Window]) -> Bool {
   (every window in windows {
     window.activity < @activities.size and window.span.end <= night.slots
@@ -123,8 +124,8 @@ pub spec fn Diary.has_windows(self, night: Night, meter: Size, windows: [Window]
       }
     })
     and every slot in 0..night.slots {
-      (any window in windows { window.is_steady and window.span.has(slot) })
-        == any entry in @entries { entry.is_steady and entry.is_at(night, meter, slot) }
+      (any window in windows { window.is_marked and window.span.has(slot) })
+        == any entry in @entries { entry.is_marked and entry.is_at(night, meter, slot) }
     }
 }
 
@@ -140,7 +141,7 @@ pub fn Diary.windows(self, night: Night, meter: Size) -> List<Window> {
   for entry in @entries {
     if entry.meter is some(only) and only != meter { continue }
     if night.slots_between(entry.start, entry.end) is some(span) {
-      windows.push(Window { activity: entry.activity, span, is_steady: entry.is_steady })
+      windows.push(Window { activity: entry.activity, span, is_marked: entry.is_marked })
     }
   }
 

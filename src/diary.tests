@@ -48,16 +48,16 @@ test "a cell that holds only a no-break space is blank" {
   expect parse("{entry},\u{a0},", two_meters(), 0) fails BadLine { line: 2, .. }
 }
 
-fn is_steady(cell: Str) -> Bool {
+fn is_marked(cell: Str) -> Bool {
   text = "start,end,activity, Steady\n2027-01-04 22:05,2027-01-04 22:06,Polisher,{cell}"
-  parse(text, two_meters(), 0).windows(london().night(date("2027-01-04")), 0)[0].is_steady
+  parse(text, two_meters(), 0).windows(london().night(date("2027-01-04")), 0)[0].is_marked
 }
 
 test "steady is yes, no or empty, whatever its case and the spaces around it" {
-  for cell in ["yes", " YES ", "\u{a0}Yes"] { expect is_steady(cell) }
-  for cell in ["no", "No\t", "", " ", "\u{a0}"] { expect not is_steady(cell) }
+  for cell in ["yes", " YES ", "\u{a0}Yes"] { expect is_marked(cell) }
+  for cell in ["no", "No\t", "", " ", "\u{a0}"] { expect not is_marked(cell) }
   for cell in ["maybe", "y", "true", "1", "-", "y es"] {
-    expect is_steady(cell) fails BadLine { line: 2, .. }
+    expect is_marked(cell) fails BadLine { line: 2, .. }
   }
 }
 

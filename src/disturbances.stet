@@ -28,13 +28,13 @@ pub data Disturbance {
 
 // What's known beyond the night's ends. These spans count from the evening's farthest slot, and go
 // on through the night and the morning.
-pub data Surroundings { daytime: read Daytime, scheduled: List<Span> }
+pub data Surroundings { daytime: read Daytime, marked: List<Span> }
 
 // One meter's night, as the search sees it.
 type Search {
   levels: [Level],
   rule: DisturbanceRule,
-  scheduled: [Span],
+  marked: [Span],
   surroundings: read Surroundings,
   blocks: List<Bounds?>,  // Each is none until a burst is near it.
   found: List<Disturbance> = [],
@@ -62,9 +62,9 @@ spec fn is_noise(span: Span, levels: [Level], quiet_limit: Level) -> Bool {
 
 // What isn't brief is mostly in the diary, so an activity can't be blamed for hours that it only
 // touched.
-pub spec fn are_brief(found: [Disturbance], rule: DisturbanceRule, scheduled: [Span]) -> Bool {
+pub spec fn are_brief(found: [Disturbance], rule: DisturbanceRule, marked: [Span]) -> Bool {
   every each in found {
-    each.span.size() <= max(rule.longest, 2 * each.span.slots_in(scheduled))
+    each.span.size() <= max(rule.longest, 2 * each.span.slots_in(marked))
   }
 }
 
@@ -81,12 +81,12 @@ spec fn is_whole(span: Span, levels: [Level], quiet_limit: Level) -> Bool {
     and (levels.get(span.end) else missing) <= quiet_limit
 }
 
-// Lists a night's disturbances. `scheduled` is when the diary has a steady noise going on.
+// Lists a night's disturbances. `marked` is when the diary has a steady noise going on.
 pub fn find(
   levels: [Level],
   lulls: [Span],
   rule: DisturbanceRule,
-  scheduled: [Span],
+  marked: [Span],
   surroundings: Surroundings,
 ) -> List<Disturbance> {
   proved require are_apart(lulls)
@@ -96,7 +96,7 @@ pub fn find(
   }
 
   claim are_distinct(result, levels, rule)
-  claim are_brief(result, rule, scheduled)
+  claim are_brief(result, rule, marked)
   claim calm_whole_noises(result, levels, rule.quiet_limit)
 
   // The lulls between runs are skipped, but every reading that breaks the quiet is searched.
@@ -105,7 +105,7 @@ pub fn find(
   var search = Search {
     levels,
     rule,
-    scheduled,
+    marked,
     surroundings,
     blocks: List.filled(levels.size.ceil_div(rule.block), none),
   }
@@ -133,7 +133,7 @@ spec fn has_searched(levels: [Level], quiet_limit: Level, end: Int) -> Bool {
 
 spec fn Search.has_reached(self, slot: Size) -> Bool {
   are_distinct(@found, @levels, @rule)
-    and are_brief(@found, @rule, @scheduled)
+    and are_brief(@found, @rule, @marked)
     and calm_whole_noises(@found, @levels, @rule.quiet_limit)
     and every each in @found { each.span.end <= slot }
 }
@@ -149,7 +149,7 @@ spec fn Search.is_whole_or_steady(self, span: Span, steady: Level) -> Bool {
 fn Search.add_runs(edit self, spell: Span) {
   proved require @has_reached(spell.start), is_whole(spell, @levels, @rule.quiet_limit)
   claim @has_reached(spell.end)
-  claim @levels == old @levels and @rule == old @rule and @scheduled == old @scheduled
+  claim @levels == old @levels and @rule == old @rule and @marked == old @marked
 
   levels = @levels
   var at = spell.start
@@ -192,12 +192,12 @@ fn Search.is_one_noise(self, run: Span) -> Bool {
   edge = @rule.quiet_limit
   breaks = Breaks { edge, gap: @rule.longest, dip: @rule.pause }
   if @with_daytime(run, breaks).size() <= @rule.longest { return true }
-  if @is_steady(run, breaks) { return false }
+  if @is_background(run, breaks) { return false }
 
   for gap in [@rule.longest, @rule.gap_in_piece()] {
     var at = run.start
     while next_noise(@levels[..run.end], at, edge, gap) is some(noise) {
-      if @is_steady(noise, Breaks { edge, gap }) { return false }
+      if @is_background(noise, Breaks { edge, gap }) { return false }
       at = noise.end
     }
   }
@@ -211,7 +211,7 @@ fn Search.is_one_noise(self, run: Span) -> Bool {
 fn Search.add_bursts(edit self, spell: Span, steady: Level) {
   proved require @has_reached(spell.start), @is_whole_or_steady(spell, steady)
   claim @has_reached(spell.end)
-  claim @levels == old @levels and @rule == old @rule and @scheduled == old @scheduled
+  claim @levels == old @levels and @rule == old @rule and @marked == old @marked
 
   levels = @levels
   edge = @rule.edge(steady)
@@ -221,7 +221,7 @@ fn Search.add_bursts(edit self, spell: Span, steady: Level) {
     invariant at == spell.start or at == spell.end or levels[at] <= edge
 
     at = noise.end
-    if @is_steady(noise, Breaks { edge, gap: @rule.longest }) {
+    if @is_background(noise, Breaks { edge, gap: @rule.longest }) {
       @add_bursts(noise, @level_of(noise))
     } else {
       @add_brief(noise, steady)
@@ -233,7 +233,7 @@ fn Search.add_bursts(edit self, spell: Span, steady: Level) {
 fn Search.add_brief(edit self, noise: Span, steady: Level) {
   proved require @has_reached(noise.start), @is_whole_or_steady(noise, steady)
   claim @has_reached(noise.end)
-  claim @levels == old @levels and @rule == old @rule and @scheduled == old @scheduled
+  claim @levels == old @levels and @rule == old @rule and @marked == old @marked
 
   if @is_background_at_most(noise, @rule.edge(steady)) {
     @add_pieces(noise, steady)
@@ -248,7 +248,7 @@ fn Search.add_brief(edit self, noise: Span, steady: Level) {
 fn Search.add_pieces(edit self, noise: Span, steady: Level) {
   proved require @has_reached(noise.start), @is_whole_or_steady(noise, steady)
   claim @has_reached(noise.end)
-  claim @levels == old @levels and @rule == old @rule and @scheduled == old @scheduled
+  claim @levels == old @levels and @rule == old @rule and @marked == old @marked
 
   levels = @levels
   edge = @rule.edge(steady)
@@ -259,7 +259,7 @@ fn Search.add_pieces(edit self, noise: Span, steady: Level) {
 
     at = piece.end
     peak = kernels.peak(levels[piece.start..piece.end])
-    if @is_steady(piece, Breaks { edge, gap: @rule.gap_in_piece() }) {
+    if @is_background(piece, Breaks { edge, gap: @rule.gap_in_piece() }) {
       @add_bursts(piece, @level_of(piece))
     } else if @is_background_at_most(noise, peak - @rule.rise - 1) {
       burst = Disturbance {
@@ -321,21 +321,21 @@ fn DisturbanceRule.edge(self, background: Level) -> Level {
 
 // A floor polisher is as steady as a fan, but the committee can reschedule it. So a long noise is
 // still a disturbance if the diary's steady entries cover at least half of it.
-fn DisturbanceRule.is_too_long(self, run: Span, scheduled: [Span]) -> Bool {
-  run.size() > @longest and run.covered_by(scheduled) * 2 < run.size()
+fn DisturbanceRule.is_too_long(self, run: Span, marked: [Span]) -> Bool {
+  run.size() > @longest and run.covered_by(marked) * 2 < run.size()
 }
 
-fn Search.is_too_long(self, run: Span) -> Bool { @rule.is_too_long(run, @scheduled) }
+fn Search.is_too_long(self, run: Span) -> Bool { @rule.is_too_long(run, @marked) }
 
 // Whether a noise is too long, either within the night or with its part in the daytime.
-fn Search.is_steady(self, noise: Span, breaks: Breaks) -> Bool {
+fn Search.is_background(self, noise: Span, breaks: Breaks) -> Bool {
   claim if @is_too_long(noise) { result }
   claim if @surroundings.daytime == Daytime {} { result == @is_too_long(noise) }
 
   if @is_too_long(noise) { return true }
 
   whole = @with_daytime(noise, breaks)
-  whole.size() > noise.size() and @rule.is_too_long(whole, @surroundings.scheduled)
+  whole.size() > noise.size() and @rule.is_too_long(whole, @surroundings.marked)
 }
 
 // The whole of a noise, in the slots of the surroundings.
@@ -438,7 +438,7 @@ fn Search.join_from(edit self, first: Size) {
   spec end = (old @found).last()?.span.end else 0
   proved require @has_reached(@levels.size)
   claim @has_reached(end)
-  claim @levels == old @levels and @rule == old @rule and @scheduled == old @scheduled
+  claim @levels == old @levels and @rule == old @rule and @marked == old @marked
 
   if @found.size - first < 2 { return }
 

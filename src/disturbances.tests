@@ -14,15 +14,15 @@ const rule = DisturbanceRule {
 fn search(
   levels: [Level],
   by: DisturbanceRule,
-  scheduled: [Span],
+  marked: [Span],
   outside: Daytime = Daytime {},
 ) -> List<Disturbance> {
   lulls = quiet.measure(levels, quiet.QuietRule { limit: by.quiet_limit, shortest: 1 }).lulls
-  find(levels, lulls, by, scheduled, Surroundings { daytime: outside, scheduled: [] })
+  find(levels, lulls, by, marked, Surroundings { daytime: outside, marked: [] })
 }
 
-fn found_in(runs: [(Int, Int)], scheduled: [Span] = [], block: SlotCount = 10) -> List<(Int, Int)> {
-  search(series(runs), DisturbanceRule { ..rule, block }, scheduled)
+fn found_in(runs: [(Int, Int)], marked: [Span] = [], block: SlotCount = 10) -> List<(Int, Int)> {
+  search(series(runs), DisturbanceRule { ..rule, block }, marked)
     .map(found => (found.span.start, found.span.end))
 }
 
@@ -137,7 +137,7 @@ test "a dropped reading doesn't make the start of a fan a disturbance" {
   expect found_in([(33, 100), (48, 45), (0, 1), (48, 200), (33, 100)]) == []
 }
 
-test "dropped readings don't make the middle of a scheduled noise background" {
+test "dropped readings don't make the middle of a marked noise background" {
   polisher = [(33, 100), (60, 25), (0, 1), (60, 98), (0, 1), (60, 25), (33, 100)]
   expect found_in(polisher, [Span { start: 100, end: 250 }]) == [(100, 250)]
 }
@@ -169,7 +169,7 @@ test "long noise is a disturbance if the diary covers half of it" {
   expect found_in(polisher, [Span { start: 90, end: 139 }]) == []
 }
 
-test "a long piece of a scheduled noise is background if the diary doesn't cover it" {
+test "a long piece of a marked noise is background if the diary doesn't cover it" {
   runs = [(33, 100), (48, 100), (0, 10), (48, 30), (70, 1), (48, 30), (33, 100)]
   expect found_in(runs, [Span { start: 100, end: 200 }]) == [(100, 200), (240, 241)]
 }
@@ -203,7 +203,7 @@ test "a bang is found whole, whatever happens beyond the lulls around it" (far: 
   expect found_in(before + [(peak, 2), (tail, 1)] + after, block: 30).has((start, start + 3))
 }
 
-test "brief gaps in a noise don't change whether it's a disturbance" (is_scheduled: Bool) {
+test "brief gaps in a noise don't change whether it's a disturbance" (is_marked: Bool) {
   var runs: List<(Int, Int)> = [(33, 100), (60, 1 + Sim.below(40))]
   for _ in 0..Sim.below(5) {
     runs.extend([(0, sim.one_of([1, 2, 3, 20, 50])), (60, 1 + Sim.below(40))])
@@ -211,8 +211,8 @@ test "brief gaps in a noise don't change whether it's a disturbance" (is_schedul
 
   noise = Span { start: 100, end: series(runs).size }
   levels = series(runs + [(33, 100)])
-  found = search(levels, rule, if is_scheduled { [noise] } else { [] })
-  is_disturbance = is_scheduled or noise.size() <= rule.longest
+  found = search(levels, rule, if is_marked { [noise] } else { [] })
+  is_disturbance = is_marked or noise.size() <= rule.longest
   for slot, level in levels {
     if level == missing { continue }
     is_found = found.any(each => each.span.start <= slot < each.span.end)
@@ -239,7 +239,7 @@ fn any_clatter(sounds: [Int], bursts: Int) -> List<(Int, Int)> {
 
 const by_second = DisturbanceRule { ..rule, longest: 600, block: 60 }
 
-test "on a quiet ward, a loud noise that's brief or half scheduled is calmed whole, dips and all" (
+test "on a quiet ward, a loud noise that's brief or half marked is calmed whole, dips and all" (
   _run: u8,
 ) {
   clatter = any_clatter([46, 55, 70], 1 + Sim.below(25))
@@ -250,9 +250,9 @@ test "on a quiet ward, a loud noise that's brief or half scheduled is calmed who
   // The diary leaves out half of a long noise, which may be its start, its middle or its end.
   left_out = if noise.size() <= by_second.longest { noise.size() } else { noise.size() / 2 }
   cut = start + Sim.below(noise.size() - left_out + 1)
-  scheduled = [Span { start, end: cut }, Span { start: cut + left_out, end: noise.end }]
+  marked = [Span { start, end: cut }, Span { start: cut + left_out, end: noise.end }]
   peak = levels.max() else missing
-  expect search(levels, by_second, scheduled)
+  expect search(levels, by_second, marked)
     == [Disturbance { span: noise, peak, has_quiet_background: true, background: 3300 }]
 }
 
@@ -315,11 +315,11 @@ test "a noise anywhere in a fan has the fan as its background" (is_listed: Bool)
 test "no removal turns steady noise into quiet" (runs: [(u8, u8); 30], entries: [(u8, u8); 3]) {
   sounds = [33, 44, 33, 70, 0, 52]
   levels = series(runs.map(((sound, size)) => (sounds[sound % 6], Int(size) % 12 + 1)))
-  scheduled = entries.map(((start, size)) => Span { start, end: Int(start) + size % 40 })
+  marked = entries.map(((start, size)) => Span { start, end: Int(start) + size % 40 })
   by = DisturbanceRule { ..rule, longest: Sim.below(20), pause: sim.one_of([0, 2, 10, 30]) }
-  calmed = search(levels, by, scheduled).filter(each => each.has_quiet_background)
+  calmed = search(levels, by, marked).filter(each => each.has_quiet_background)
   for noise in plain_noises(levels, Span { start: 0, end: levels.size }, 4000, by.longest) {
-    if noise.size() > max(by.longest, 2 * noise.covered_by(scheduled)) {
+    if noise.size() > max(by.longest, 2 * noise.covered_by(marked)) {
       expect not calmed.any(each => each.span.overlaps(noise))
     }
   }

@@ -74,12 +74,12 @@ fn study(options: Options, rules: Rules) -> Findings {
   }
 
   ward = read_survey(options)
-  schedule = parse_diary(source else read_diary(options), ward, options.margin.ms())
-  results = analysis.analyze(ward, schedule, rules) catch e {
+  ward_diary = parse_diary(source else read_diary(options), ward, options.margin.ms())
+  results = analysis.analyze(ward, ward_diary, rules) catch e {
     fail Failure.bad_input("{e.meter} is corrected to over 200 dB on the night of {e.night}")
   }
 
-  (ward, schedule, results)
+  (ward, ward_diary, results)
 }
 
 fn plan_for(options: Options) -> Plan? {
@@ -87,19 +87,19 @@ fn plan_for(options: Options) -> Plan? {
 }
 
 fn study_by_nights(layout: Plan, source: DiaryFile, options: Options, rules: Rules) -> Findings? {
-  schedule = parse_diary(source, layout.ward, options.margin.ms()) catch failure {
+  ward_diary = parse_diary(source, layout.ward, options.margin.ms()) catch failure {
     // A mistake in the readings is reported ahead of one in the diary.
     _ = try sweep.analyze(layout, Diary.empty(), rules)
     fail failure
   }
 
-  results = try sweep.analyze(layout, schedule, rules)
-  (layout.ward, schedule, results)
+  results = try sweep.analyze(layout, ward_diary, rules)
+  (layout.ward, ward_diary, results)
 }
 
 fn run(options: Options) {
   rules = options.rules()
-  (ward, schedule, results) = study(options, rules)
+  (ward, ward_diary, results) = study(options, rules)
   if options.correct.first_where(each => ward.find_meter(each.meter) is none) is some(unknown) {
     fail Failure.bad_input("--correct names {unknown.meter}, which is in no readings file")
   }
@@ -112,7 +112,7 @@ fn run(options: Options) {
     fail Failure.bad_input("--change needs a night before {change}, and one on or after it")
   }
 
-  report = Report { ward, schedule, rules, results }
+  report = Report { ward, diary: ward_diary, rules, results }
   var text = report.opening()
   if options.beyond_chance { text += chance_ranking.activities_section(report) }
   if options.diary is not none { text += ranking.activities_section(report) }

@@ -70,10 +70,10 @@ pub fn activities_section(report: Report) -> Text {
   var rows: List<List<Text>> = [
     ["Rank", "Activity", "Nights", "Own", "Shared", "Quiet restored", "With shared"],
   ]
-  for place, entry in rank(report.results, report.schedule.activities.size) {
+  for place, entry in rank(report.results, report.diary.activities.size) {
     rows.push([
       "{place + 1}",
-      report.schedule.activities[entry.activity],
+      report.diary.activities[entry.activity],
       "{entry.nights}",
       "{entry.cost.own}",
       "{entry.cost.shared}",

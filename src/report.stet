@@ -9,12 +9,8 @@ import ./diary { Diary, Window }
 import ./layout { decibels_text, level_text, percent_text, section, unknown }
 import ./survey { Survey }
 
-pub data Report {
-  ward: read Survey,
-  schedule: read Diary,
-  rules: read Rules,
-  results: [MeterNight],
-} where results.size > 0
+pub data Report { ward: read Survey, diary: read Diary, rules: read Rules, results: [MeterNight] }
+  where results.size > 0
 
 pub fn Report.length(self, slots: Int) -> Text {
   layout.length_text(slots * @ward.calendar.interval_ms)
@@ -51,12 +47,12 @@ pub fn Report.opening(self) -> Text {
     text += "Note: at least half of the readings are missing. Is --interval {interval} right?\n"
   }
 
-  for name in @schedule.unknown_meters {
+  for name in @diary.unknown_meters {
     text += "Note: the diary's meter {printf.replace_control_chars(name)} is in no file, so its entries are left out.\n"
   }
 
   long = @results.sum(each => each.long_disturbances)
-  if long > 0 and not @schedule.has_steady_column {
+  if long > 0 and not @diary.has_steady_column {
     counted = long.with_noun("long disturbance", "long disturbances")
     text += "Note: {counted} may be background, such as a fan. Add a steady column to the diary.\n"
   }
@@ -134,13 +130,13 @@ pub fn Report.disturbance_list(self) -> Text {
 
 fn Report.cause_text(self, blamed: Blamed, windows: [Window]) -> Text {
   match blamed.cause {
-    :activity(activity) => @schedule.activities[activity]
+    :activity(activity) => @diary.activities[activity]
     :unexplained => "(not in the diary)"
     :shared => {
       var names = Set<Text>()
       for window in windows {
         if window.span.overlaps(blamed.disturbance.span) {
-          names.add(@schedule.activities[window.activity])
+          names.add(@diary.activities[window.activity])
         }
       }
 

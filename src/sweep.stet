@@ -34,7 +34,7 @@ locked port Jobs = Waiting { next }
 // whole. That includes a level that's corrected to over 200 dB, since a file's mistake comes first.
 pub fn analyze(
   layout: Plan,
-  schedule: Diary,
+  ward_diary: Diary,
   rules: Rules,
   chunk_bytes: Size = usual_chunk_bytes,
 ) -> List<MeterNight>? {
@@ -53,7 +53,7 @@ pub fn analyze(
 
   sweep = Sweep {
     layout,
-    schedule,
+    diary: ward_diary,
     rules,
     chunk_bytes,
     has_idle_cores: 2 * jobs.size <= cores.count(),
@@ -64,14 +64,14 @@ pub fn analyze(
     for each in take found { results.append(each) }
   }
 
-  add_absent_meters(edit results, layout.ward.meters.size, schedule, rules)
+  add_absent_meters(edit results, layout.ward.meters.size, ward_diary, rules)
   results.sort_by(each => (each.night.start, each.meter))
   results
 }
 
 type Sweep {
   layout: read Plan,
-  schedule: read Diary,
+  diary: read Diary,
   rules: read Rules,
   chunk_bytes: Size,
   has_idle_cores: Bool,
@@ -97,7 +97,7 @@ fn Sweep.work(self, end: End) -> List<MeterNight> {
           meter,
           edit levels,
           outside,
-          @schedule,
+          @diary,
           @rules,
         )
       )
@@ -141,7 +141,12 @@ fn read_part(
 }
 
 // A night is reported for every meter, if any file has a row in it.
-fn add_absent_meters(edit results: List<MeterNight>, meters: Size, schedule: Diary, rules: Rules) {
+fn add_absent_meters(
+  edit results: List<MeterNight>,
+  meters: Size,
+  ward_diary: Diary,
+  rules: Rules,
+) {
   nights = Map<time.Date, Night>.of(results, each => (each.night.date, each.night))
   present = Set.of(results.map(each => (each.night.date, each.meter)))
   var silence = List<Level>()
@@ -150,7 +155,7 @@ fn add_absent_meters(edit results: List<MeterNight>, meters: Size, schedule: Dia
       if present.has((date, meter)) { continue }
       silence.grow_to(night.slots, missing)
       results.push(
-        analysis.analyze_night(night, meter, silence[..night.slots], Daytime {}, schedule, rules)
+        analysis.analyze_night(night, meter, silence[..night.slots], Daytime {}, ward_diary, rules)
       )
     }
   }

@@ -1,7 +1,7 @@
 // Windows and visits are both written as (activity, start, end).
 fn visits_in(entries: [(Int, Int, Int)]) -> List<(Int, Int, Int)> {
   windows = entries.map(((activity, start, end)) => {
-    Window { activity, span: Span { start, end }, is_steady: false }
+    Window { activity, span: Span { start, end }, is_marked: false }
   })
 
   find(windows).map(visit => (visit.activity, Int(visit.span.start), Int(visit.span.end)))
