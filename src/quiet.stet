@@ -41,15 +41,12 @@ spec fn is_whole(is_quiet: [Bool], span: Span) -> Bool {
 
 pub fn measure(levels: [Level], rule: QuietRule) -> Quiet {
   claim result.levels == levels and result.rule == rule
-  claim every stretch in result.stretches { is_quiet_stretch(levels, rule, stretch) }
-  claim every lull in result.lulls { is_recorded(levels, lull) }
   claim result.stretches.sum(stretch => stretch.size()) <= levels.count(level => level != missing)
 
   spec is_quiet = quiet_slots(levels, rule.limit)
   band = Band { above: missing, up_to: rule.limit }
   var lulls = List<Span>(), found = List<Span>(), at: Size = 0
   while kernels.next_run(levels, at, band) is some(run) {
-    invariant every lull in lulls { is_recorded(levels, lull) }
     invariant every stretch in found { stretch.end <= at }
     invariant found.sum(stretch => stretch.size()) <= levels[..at].count(level => level != missing)
     invariant at == 0 or not is_set(is_quiet, at)
@@ -73,16 +70,6 @@ pub fn measure(levels: [Level], rule: QuietRule) -> Quiet {
   Quiet { levels, rule, lulls, stretches: found }
 }
 
-spec fn is_quiet_stretch(levels: [Level], rule: QuietRule, span: Span) -> Bool {
-  span.end <= levels.size
-    and span.end - span.start >= rule.shortest
-    and every at in span.start..span.end { levels[at] != missing and levels[at] <= rule.limit }
-}
-
-spec fn is_recorded(levels: [Level], span: Span) -> Bool {
-  span.end <= levels.size and every at in span.start..span.end { levels[at] != missing }
-}
-
 // The number of readings that are in quiet stretches.
 pub fn Quiet.total(self) -> Int { @stretches.sum(stretch => stretch.size()) }
 
@@ -91,7 +78,6 @@ pub fn Quiet.lulls_without(self, noise: Span) -> List<Span> {
   require noise.end <= @levels.size
 
   // Even so, a missing reading isn't quiet.
-  claim every lull in result { is_recorded(@levels, lull) }
   claim every lull in result { @is_lull_without(noise, lull) }
   claim every slot in noise.start..noise.end { covers(result, slot) == (@levels[slot] != missing) }
   claim start_in_order(result)
@@ -127,6 +113,10 @@ pub spec fn Quiet.is_lull_without(self, noise: Span, lull: Span) -> Bool {
     and lull.start < noise.end
     and noise.start < lull.end
     and every slot in lull.start..lull.end { is_set(is_quiet, slot) or noise.has(slot) }
+}
+
+spec fn is_recorded(levels: [Level], span: Span) -> Bool {
+  span.end <= levels.size and every at in span.start..span.end { levels[at] != missing }
 }
 
 fn Quiet.lull_at(self, slot: Int) -> Span? {

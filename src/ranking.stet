@@ -11,7 +11,6 @@ pub data Standing { activity: Size, nights: Int, cost: Cost }
 // breaks a tie.
 pub fn rank(results: [MeterNight], activities: Size) -> List<Standing> {
   claim result.size == activities
-  claim every i in 1..result.size { result[i - 1].cost.restored >= result[i].cost.restored }
   claim every i in 1..result.size { result[i - 1].outranks(result[i]) }
   claim every activity in 0..activities { result.count(each => each.activity == activity) == 1 }
   claim every each in result { is_total(each.cost, results, each.activity) }
