@@ -5,7 +5,7 @@ import ./decibels { Level, missing }
 import ./diary { Window }
 import ./disturbances { Disturbance }
 import ./plain_quiet { is_set, quiet_time }
-import ./quiet { Quiet, QuietRule, quiet_slots, total_with_is_enough }
+import ./quiet { Quiet, QuietRule, quiet_slots, stretches_are_enough }
 import ./spans { Span, covered_slots }
 
 pub type Cause = activity(Size) | shared | unexplained
@@ -161,7 +161,7 @@ fn WhatIf.restored(self, is_removed: fn(Blamed) -> Bool) -> Int {
 
   lulls = @reliefs.filter_map(each => if is_removed(each.removed) { each.lull } else { none })
   proof reliefs_are_enough(self, @blamed.filter(is_removed), lulls)
-  @quiet.total_with(lulls) - @quiet.total()
+  @quiet.gain_with(lulls)
 }
 
 // The quiet that's gained by removing the disturbances that overlap the span, each of them whole.

@@ -52,7 +52,7 @@ proof fn reliefs_are_enough(what_if: WhatIf, removed: [Blamed], lulls: [Span]) {
     every slot in lull.start..lull.end { is_set(calmed, slot) }
   }
 
-  total_with_is_enough(calm, lulls, calmed)
+  stretches_are_enough(calm, lulls, calmed)
 }
 
 // No disturbance is the own of two activities.

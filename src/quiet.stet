@@ -127,23 +127,15 @@ fn Quiet.lull_at(self, slot: Int) -> Span? {
   if lull.start <= slot < lull.end { lull } else { none }
 }
 
-// What the total would be with these lulls too. They may overlap.
-pub fn Quiet.total_with(self, more: [Span]) -> Int {
-  proved require start_in_order(more), every lull in more { lull.start < lull.end <= @levels.size }
-  claim result == quiet_time(covered_slots(@stretches + more, @levels.size), @rule.shortest)
-
-  @joined_total(@stretches, more)
-}
-
-// What these lulls would add to the total. It only looks at the stretches among them, so it's quick
-// if they're close together.
+// What these lulls, which may overlap, would add to the total. It only looks at the stretches among
+// them, so it's quick if they're close together.
 pub fn Quiet.gain_with(self, more: [Span]) -> Int {
   proved require start_in_order(more), every lull in more { lull.start < lull.end <= @levels.size }
   claim result
     == quiet_time(covered_slots(@stretches + more, @levels.size), @rule.shortest)
       - quiet_time(quiet_slots(@levels, @rule.limit), @rule.shortest)
 
-  proof total_with_is_enough(self, [], quiet_slots(@levels, @rule.limit))
+  proof stretches_are_enough(self, [], quiet_slots(@levels, @rule.limit))
   end = more.map(lull => lull.end).max() else return 0
   first = @stretches.partition_point(stretch => stretch.end < more[0].start)
   after_last = @stretches.partition_point(stretch => stretch.start <= end)
@@ -219,8 +211,8 @@ spec fn is_joined_up_to(spans: [Span], count: Int, joined: Span) -> Bool {
   }
 }
 
-// `total_with` passes over the short lulls that no removal touches. This shows that it can.
-pub proof fn total_with_is_enough(calm: Quiet, more: [Span], calmed: [Bool]) {
+// `gain_with` passes over the short lulls that no removal touches. This shows that it can.
+pub proof fn stretches_are_enough(calm: Quiet, more: [Span], calmed: [Bool]) {
   spec actual = quiet_slots(calm.levels, calm.rule.limit)
   spec kept = covered_slots(calm.stretches + more, calm.levels.size)
 
