@@ -112,6 +112,9 @@ fn days_after(date: time.Date, days: Int) -> time.Date {
 
 pub fn Night.instant(self, slot: Int) -> Int { @start + slot * @interval_ms }
 
+// The instant at which the last slot ends.
+pub fn Night.end(self) -> Int { @instant(@slots) }
+
 // The slots go on into the daytime, so those before the night are negative.
 pub fn Night.slot_at(self, instant: Int) -> Int { (instant - @start).floor_div(@interval_ms) }
 
@@ -128,7 +131,7 @@ pub fn Night.slots_between(self, start: Int, end: Int) -> Span? {
   }
 
   // Most of a diary's entries are on other nights, and this saves dividing for them.
-  if end <= @start or start >= @instant(@slots) { return none }
+  if end <= @start or start >= @end() { return none }
   first = max((start - @start).floor_div(@interval_ms), 0)
   after_last = min((end - @start).ceil_div(@interval_ms), @slots)
   if first < after_last { Span { start: first, end: after_last } } else { none }

@@ -22,10 +22,9 @@ fn Place.of(ward_calendar: Calendar, night: Night, slot: Int) -> Place? {
 // The rows that are just outside the night, each with its place.
 pub fn rows_beside(ward_calendar: Calendar, night: Night, middles: [Int]) -> List<(Size, Place)> {
   var found = List<(Size, Place)>()
-  morning = night.instant(night.slots)
   for row, middle in middles {
     // Most rows are within the night, and this saves dividing for them.
-    if night.start <= middle < morning { continue }
+    if night.start <= middle < night.end() { continue }
     if Place.of(ward_calendar, night, night.slot_at(middle)) is some(place) {
       found.push((row, place))
     }

@@ -87,7 +87,7 @@ fn cut(path: Path, number: Size, ward_calendar: Calendar) -> Cuts {
     day = Day.of(ward_calendar, row.middle)
 
     // Only a clock change can make a night run into the next, and then a row could be in either.
-    if day.night.instant(day.night.slots) > day.end { fail LoadWhole {} }
+    if day.night.end() > day.end { fail LoadWhole {} }
 
     next = first_row_after(day, row, file, stat.size, ward_calendar)
     end = next?.start else stat.size
@@ -134,9 +134,8 @@ fn first_row_after(
 // back, it aims for the day's last row, since that's what would settle the search. Many files have
 // no daytime, so from within a night it aims no further than that night's edge.
 fn Sample.guess_end_of(self, day: Day) -> i128 {
-  morning = day.night.instant(day.night.slots)
-  end = if @middle < morning {
-    morning
+  end = if @middle < day.night.end() {
+    day.night.end()
   } else if @middle < day.next_night {
     day.end
   } else {

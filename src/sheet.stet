@@ -26,8 +26,8 @@ fn Day.around(ward_calendar: Calendar, night: Night) -> Day {
   reach_ms = ward_calendar.daytime_slots * night.interval_ms
   Day {
     night,
-    start: min(previous.instant(previous.slots) + reach_ms, night.start),
-    end: max(next.start - reach_ms, min(night.instant(night.slots), next.start)),
+    start: min(previous.end() + reach_ms, night.start),
+    end: max(next.start - reach_ms, min(night.end(), next.start)),
     next_night: next.start,
   }
 }

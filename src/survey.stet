@@ -84,9 +84,9 @@ pub fn Loader.add(edit self, batch: Batch) {
   while first < middles.size {
     night = @survey.calendar.latest_night(middles[first])
     next = @survey.calendar.night_after(night)
-    morning = min(night.instant(night.slots), next.start)
-    if middles[first] >= morning {
-      count = count_leading(middles[first..], morning, next.start)
+    night_end = min(night.end(), next.start)
+    if middles[first] >= night_end {
+      count = count_leading(middles[first..], night_end, next.start)
       for beside in [night, next] {
         @store_daytime(batch, first, beside, middles[first..][..count])
       }
@@ -95,7 +95,7 @@ pub fn Loader.add(edit self, batch: Batch) {
       continue
     }
 
-    end = first + count_leading(middles[first..], night.start, morning)
+    end = first + count_leading(middles[first..], night.start, night_end)
     slots.clear()
     for middle in middles[first..end] { slots.push((middle - night.start) / night.interval_ms) }
     @store(batch, first, night, slots)
