@@ -118,6 +118,9 @@ pub fn Night.end(self) -> Int { @instant(@slots) }
 // The slots go on into the daytime, so those before the night are negative.
 pub fn Night.slot_at(self, instant: Int) -> Int { (instant - @start).floor_div(@interval_ms) }
 
+// Any other slot is in the daytime.
+pub fn Night.has_slot(self, slot: Int) -> Bool { 0 <= slot < @slots }
+
 // Whether the slot shares some time with the instants from `start` up to `end`.
 pub spec fn Night.slot_meets(self, slot: Int, start: Int, end: Int) -> Bool {
   @start + slot * @interval_ms < end and start < @start + (slot + 1) * @interval_ms

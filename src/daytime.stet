@@ -1,5 +1,6 @@
 // The readings just outside a night. They only serve to show how long a noise at its start or end
-// really lasted.
+// really lasted. The night's slots go on into the daytime: the evening's are below 0, and the
+// morning's are from `night.slots` on.
 import ./calendar { Calendar, Night }
 import ./corrections { Offset }
 import ./decibels { Level, missing }
@@ -8,70 +9,77 @@ import ./merging { reading_at }
 // One meter's readings. Each list goes away from the night, and stops at its farthest row.
 pub data Daytime { evening: List<Level> = [], morning: List<Level> = [] }
 
-// A side of the night, and how many slots there are in between.
-pub type Place = evening(Size) | morning(Size)
+// The daytime around one night, at every meter.
+pub type Daytimes { by_meter: List<Daytime> = [] }
 
-// It's none if the slot is in the night, or too far from it.
-fn Place.of(ward_calendar: Calendar, night: Night, slot: Int) -> Place? {
+pub fn Daytimes.new() -> Daytimes { Daytimes {} }
+
+pub fn Daytimes.at_meter(self, meter: Size) -> Daytime { @by_meter.get(meter) else Daytime {} }
+
+// A daytime row that's near enough to the night to be kept.
+pub data NearRow { row: Size, slot: Int }
+
+// Picks them from daytime rows that have these middles.
+pub fn near_rows(ward_calendar: Calendar, night: Night, middles: [Int]) -> List<NearRow> {
+  var near = List<NearRow>()
   reach = ward_calendar.daytime_slots
-  if -reach <= slot < 0 { return :evening(-1 - slot) }
-  if night.slots <= slot < night.slots + reach { return :morning(slot - night.slots) }
-  none
-}
-
-// The rows that are just outside the night, each with its place.
-pub fn rows_beside(ward_calendar: Calendar, night: Night, middles: [Int]) -> List<(Size, Place)> {
-  var found = List<(Size, Place)>()
+  (start, end) = (night.instant(-reach), night.instant(night.slots + reach))
   for row, middle in middles {
-    // Most rows are within the night, and this saves dividing for them.
-    if night.start <= middle < night.end() { continue }
-    if Place.of(ward_calendar, night, night.slot_at(middle)) is some(place) {
-      found.push((row, place))
-    }
+    if start <= middle < end { near.push(NearRow { row, slot: night.slot_at(middle) }) }
   }
 
-  found
+  near
 }
 
-// The same, for rows that are in one slot after another.
-pub fn slots_beside(
+// The same, for daytime rows that are in one slot after another.
+pub fn near_rows_from(
   ward_calendar: Calendar,
   night: Night,
   first: Int,
   count: Size,
-) -> List<(Size, Place)> {
-  var found = List<(Size, Place)>()
+) -> List<NearRow> {
+  var near = List<NearRow>()
   reach = ward_calendar.daytime_slots
   for slot in max(first, -reach)..min(first + count, night.slots + reach) {
-    if Place.of(ward_calendar, night, slot) is some(place) { found.push((slot - first, place)) }
+    near.push(NearRow { row: slot - first, slot })
   }
 
-  found
+  near
 }
 
-spec fn Daytime.reading(self, place: Place) -> Level {
-  match place {
-    :evening(away) => reading_at(@evening, away)
-    :morning(away) => reading_at(@morning, away)
+// `meters` has the meter that each column is for, and `level_at` is given a row and a column.
+pub fn Daytimes.add(
+  edit self,
+  night: Night,
+  near: [NearRow],
+  meters: [Size],
+  level_at: fn(Size, Size) -> Level,
+) {
+  for column, meter in meters {
+    @by_meter.grow_to(meter + 1, Daytime {})
+    edit kept = @by_meter[meter]
+    for each in near { kept.put(night, each.slot, level_at(each.row, column)) }
   }
 }
 
-fn Daytime.put(edit self, place: Place, level: Level) {
+spec fn Daytime.reading(self, night: Night, slot: Int) -> Level {
+  if slot < 0 { reading_at(@evening, -1 - slot) } else { reading_at(@morning, slot - night.slots) }
+}
+
+fn Daytime.put(edit self, night: Night, slot: Int, level: Level) {
+  require not night.has_slot(slot)
+
   // Of two readings in one slot the louder counts, and no other slot changes.
-  claim @reading(place) == max((old self).reading(place), level)
-  claim every other: Place {
-    other == place or @reading(other) == (old self).reading(other)
+  claim @reading(night, slot) == max((old self).reading(night, slot), level)
+  claim every other: Int {
+    other == slot or @reading(night, other) == (old self).reading(night, other)
   }
 
-  match place {
-    :evening(away) => raise(edit @evening, away, level)
-    :morning(away) => raise(edit @morning, away, level)
+  if slot < 0 {
+    raise(edit @evening, -1 - slot, level)
+  } else {
+    raise(edit @morning, slot - night.slots, level)
   }
-}
-
-// Each row's reading is `stride` after that of the row before.
-pub fn Daytime.put_column(edit self, rows: [(Size, Place)], levels: [Level], stride: Size) {
-  for (row, place) in rows { @put(place, levels[row * stride]) }
 }
 
 fn raise(edit levels: List<Level>, at: Size, level: Level) {

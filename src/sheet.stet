@@ -1,7 +1,7 @@
 // One night's readings at the meters that some files share. A core fills the same sheet again for
 // each night, so its memory is only allocated once.
 import ./calendar { Calendar, Night, Stamp }
-import ./daytime { Daytime, Place }
+import ./daytime { Daytimes, NearRow }
 import ./decibels { Level, missing }
 import ./merging { Column, keeps_readings, put, put_column, reading_at }
 import ./rows { Batch, Stencil, StepMs }
@@ -35,7 +35,7 @@ fn Day.around(ward_calendar: Calendar, night: Night) -> Day {
 pub type Sheet {
   // Each one stops at its latest reading, so that rows in order are only appended.
   series: List<List<Level>> = [],
-  pub readonly daytimes: List<Daytime> = [],
+  pub readonly daytimes: Daytimes = Daytimes(),
   pub readonly has_rows: Bool = false,  // in the night, and not just in the daytime
 }
 
@@ -48,7 +48,7 @@ pub fn Sheet.clear(edit self, meters: Size, night: Night) {
     levels.reserve(night.slots + rows.block_rows)  // A column is appended in whole blocks.
   }
 
-  @daytimes = List.filled(meters, Daytime {})
+  @daytimes = Daytimes()
   @has_rows = false
 }
 
@@ -149,7 +149,7 @@ fn Filler.add_streak(edit self, edit sheet: Sheet, text: [u8]) -> Size {
   edit streak = @streak else return 0
   (stencil, night, slot) = (streak.stencil, @day.night, streak.slot)
   available = stencil.rows_within(text.first_items(max(streak_bytes, 128 * stencil.stride)))
-  is_night = 0 <= slot < night.slots
+  is_night = night.has_slot(slot)
   end = if slot < 0 { 0 } else if is_night { night.slots } else { Int.max_value() }
   slots_left = min(end, night.slot_at(@day.end)) - slot
   fitting = stencil.count_fitting(text, max(min(available, slots_left), 0))
@@ -157,8 +157,12 @@ fn Filler.add_streak(edit self, edit sheet: Sheet, text: [u8]) -> Size {
   count = stencil.count_in_step(text, fitting, i32(first_ms), streak.step)
 
   if not is_night {
-    near = daytime.slots_beside(@calendar, night, slot, count)
-    sheet.add_daytime(@columns, near, stencil, text, count)
+    near = daytime.near_rows_from(@calendar, night, slot, count)
+    if not near.is_empty() {
+      var levels = List<Level>()
+      for column in 0..@columns.size { stencil.read_column(text, count, column, edit levels) }
+      sheet.add_daytime(night, near, @columns, (row, column) => levels[column * count + row])
+    }
   } else if count > 0 {
     for column, meter in @columns { sheet.add_column(meter, slot, stencil, text, count, column) }
   }
@@ -220,20 +224,15 @@ fn Sheet.add_column(
 
 fn Sheet.add_daytime(
   edit self,
+  night: Night,
+  near: [NearRow],
   meters: [Size],
-  near: [(Size, Place)],
-  stencil: Stencil,
-  text: [u8],
-  count: Size,
+  level_at: fn(Size, Size) -> Level,
 ) {
+  // They add no night, and change no night's readings.
   claim @series == old @series and @has_rows == old @has_rows
 
-  if near.is_empty() { return }
-  for column, meter in meters {
-    var levels = List<Level>()
-    stencil.read_column(text, count, column, edit levels)
-    @daytimes[meter].put_column(near, levels, 1)
-  }
+  @daytimes.add(night, near, meters, level_at)
 }
 
 fn Filler.add_batch(edit self, edit sheet: Sheet, batch: Batch) {
@@ -247,11 +246,13 @@ fn Filler.add_batch(edit self, edit sheet: Sheet, batch: Batch) {
   slots: List<Size> = middles.map(middle => Size.of(night.slot_at(middle)) else night.slots)
   sheet.add_rows(@columns, batch.levels, slots, night)
 
-  near = daytime.rows_beside(@calendar, night, middles)
-  if near.is_empty() { return }
-  for at, meter in @columns {
-    sheet.daytimes[meter].put_column(near, batch.levels[at..], @columns.size)
-  }
+  near = daytime.near_rows(@calendar, night, middles).filter(each => not night.has_slot(each.slot))
+  sheet.add_daytime(
+    night,
+    near,
+    @columns,
+    (row, column) => batch.levels[row * @columns.size + column],
+  )
 }
 
 fn Sheet.add_rows(edit self, meters: [Size], levels: [Level], slots: [Size], night: Night) {

@@ -1,4 +1,5 @@
 import sim
+import ./daytime { Daytime }
 import ./helpers { date, london, stamp }
 
 // The readings that these files leave on a sheet for the night of 4 January, with their slots.
@@ -70,7 +71,10 @@ fn filled(
   }
 
   sheet.finish(2, day.night)
-  (if sheet.has_rows { sheet.series } else { [] }, sheet.daytimes)
+  (
+    if sheet.has_rows { sheet.series } else { [] },
+    [0, 1].map(meter => sheet.daytimes.at_meter(meter)),
+  )
 }
 
 // Rows about an interval apart, which now and then skip, go back, or change their shape or offset.

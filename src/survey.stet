@@ -2,7 +2,7 @@
 import time
 import unicode
 import ./calendar { Calendar, Night }
-import ./daytime { Daytime }
+import ./daytime { Daytime, Daytimes }
 import ./decibels { Level, missing }
 import ./merging { Column, keeps_readings, put_column }
 import ./rows { BadLine, Batch }
@@ -13,7 +13,7 @@ pub type Survey {
   pub readonly meters: List<Text> = [],
   nights: Map<time.Date, Night> = Map(),
   series: Map<(time.Date, Size), List<Level>> = Map(),
-  daytimes: Map<(time.Date, Size), Daytime> = Map(),
+  daytimes: Map<time.Date, Daytimes> = Map(),
 }
 
 pub fn Survey.new(take calendar: Calendar) -> Survey { Survey { calendar } }
@@ -30,7 +30,7 @@ pub fn Survey.levels(self, night: Night, meter: Size) -> List<Level> {
 }
 
 pub fn Survey.daytime(self, night: Night, meter: Size) -> Daytime {
-  @daytimes.get((night.date, meter)) else Daytime {}
+  @daytimes.get(night.date)?.at_meter(meter) else Daytime {}
 }
 
 spec fn Survey.stored(self, date: time.Date, meter: Size) -> [Level] {
@@ -116,12 +116,12 @@ fn Loader.store_daytime(edit self, batch: Batch, first: Size, night: Night, midd
   claim identical(@survey.nights, old @survey.nights)
   claim identical(@survey.series, old @survey.series)
 
-  near = daytime.rows_beside(@survey.calendar, night, middles)
+  near = daytime.near_rows(@survey.calendar, night, middles)
   if near.is_empty() { return }
-  for at, meter in @columns {
-    edit kept = @survey.daytimes.get_or_insert((night.date, meter), Daytime {})
-    kept.put_column(near, batch.levels[first * @columns.size + at..], @columns.size)
-  }
+
+  width = @columns.size
+  edit kept = @survey.daytimes.get_or_insert(night.date, Daytimes())
+  kept.add(night, near, @columns, (row, column) => batch.levels[(first + row) * width + column])
 }
 
 // Puts the rows from `first` on in these slots.

@@ -88,7 +88,7 @@ fn Sweep.work(self, end: End) -> List<MeterNight> {
 
     sheet.finish(job.meters.size, night)
     for at, meter in job.meters {
-      outside = copy sheet.daytimes[at]
+      outside = sheet.daytimes.at_meter(at)
       edit levels = sheet.levels(at)
       results.push(
         analysis.correct_and_analyze(
