@@ -5,33 +5,20 @@ import ./decibels { Level, missing }
 // The row whose slot already has another reading.
 pub data Contradiction { row: Size }
 
-// One meter's readings in some rows. The first is `levels[first]`, and each row's is `stride`
-// later.
+// One meter's readings in some of a night's rows. The first is `levels[first]`, and each row's is
+// `stride` later.
 pub data Column {
   levels: [Level],
   first: Size,
   stride: Size,
-  slots: [Size],      // one for each row
-  night_slots: Size,  // A row with a later slot is in the daytime, and is left out.
+  slots: [Size],  // one for each row
 }
 
-pub fn Column.new(
-  levels: [Level],
-  first: Size,
-  stride: Size,
-  slots: [Size],
-  night_slots: Size,
-) -> Column {
-  Column { levels, first, stride, slots, night_slots }
+pub fn Column.new(levels: [Level], first: Size, stride: Size, slots: [Size]) -> Column {
+  Column { levels, first, stride, slots }
 }
 
-pub spec fn Column.reading(self, row: Int) -> Level {
-  if @slots.get(row) is some(slot) and slot < @night_slots {
-    reading_at(@levels, @first + row * @stride)
-  } else {
-    missing
-  }
-}
+pub spec fn Column.reading(self, row: Int) -> Level { reading_at(@levels, @first + row * @stride) }
 
 // A series may stop at its latest reading.
 pub spec fn reading_at(series: [Level], slot: Int) -> Level { series.get(slot) else missing }
@@ -84,7 +71,10 @@ pub fn put_column(edit series: List<Level>, column: Column) {
   // No reading is changed, made up or left out. So two that differ can't both be accepted.
   claim keeps_readings(old series, series) and column.explains(old series, series)
   claim if succeeds { column.is_in(series, column.slots.size) }
-  claim old series.size <= series.size <= max(old series.size, column.night_slots)
+
+  // The series only grows as far as one of the rows.
+  claim series.size >= old series.size
+  claim series.size == old series.size or any slot in column.slots { series.size == slot + 1 }
 
   // Only a contradiction is refused.
   claim if fails Contradiction { row } {
@@ -95,7 +85,6 @@ pub fn put_column(edit series: List<Level>, column: Column) {
     // An earlier row's reading stays in its slot, where a later one is compared with it.
     invariant column.is_in(series, row)
 
-    if slot >= column.night_slots { continue }
     put(edit series, slot, column.levels[column.first + row * column.stride], row)
   }
 }

@@ -1,12 +1,11 @@
-// The series after the second meter's readings from three rows, in a night of five slots.
+// The series after the second meter's readings from three rows.
 fn merged(take series: List<Level>, slots: [Size]) -> List<Level> {
-  put_column(edit series, Column([1, 3100, 2, missing, 3, 3200], 1, 2, slots, 5))
+  put_column(edit series, Column([1, 3100, 2, missing, 3, 3200], 1, 2, slots))
   series
 }
 
-test "a series grows to its latest reading, and the daytime is left out" {
+test "a series grows to its latest reading" {
   expect merged([], [3, 0, 1]) == [missing, 3200, missing, 3100]
-  expect merged([], [5, 0, 5]) == [missing]
 }
 
 test "a repeat or a missing reading changes nothing" {

@@ -242,37 +242,41 @@ fn Filler.add_batch(edit self, edit sheet: Sheet, batch: Batch) {
   middles = @timeline.middles(@calendar, batch.rows) catch _ { fail LoadWhole {} }
   if middles.any(middle => not (@day.start <= middle < @day.end)) { fail LoadWhole {} }
 
-  // Any slot past the night's last stands for the daytime.
-  slots: List<Size> = middles.map(middle => Size.of(night.slot_at(middle)) else night.slots)
-  sheet.add_rows(@columns, batch.levels, slots, night)
+  // The rows are taken in groups, each of which is all in the night or all in the daytime.
+  (start, end, width) = (night.start, night.end(), @columns.size)
+  var first: Size = 0, slots = List<Size>()
+  for group in middles.chunks_by(middle => start <= middle < end) {
+    levels = batch.levels[first * width..]
+    if start <= group[0] < end {
+      slots.clear()
+      for middle in group { slots.push(night.slot_at(middle)) }
+      sheet.add_rows(@columns, levels, slots)
+    } else {
+      near = daytime.near_rows(@calendar, night, group)
+      sheet.add_daytime(night, near, @columns, (row, column) => levels[row * width + column])
+    }
 
-  near = daytime.near_rows(@calendar, night, middles).filter(each => not night.has_slot(each.slot))
-  sheet.add_daytime(
-    night,
-    near,
-    @columns,
-    (row, column) => batch.levels[row * @columns.size + column],
-  )
+    first += group.size
+  }
 }
 
-fn Sheet.add_rows(edit self, meters: [Size], levels: [Level], slots: [Size], night: Night) {
+fn Sheet.add_rows(edit self, meters: [Size], levels: [Level], slots: [Size]) {
   claim @keeps(old self)
   claim if succeeds {
     every at, meter in meters {
-      Column(levels, at, meters.size, slots, night.slots).is_in(@series[meter], slots.size)
+      Column(levels, at, meters.size, slots).is_in(@series[meter], slots.size)
     }
   }
 
-  if slots.any(slot => slot < night.slots) { @has_rows = true }
+  @has_rows = true
   for at, meter in meters {
     invariant @keeps(old self)
     invariant every done in 0..at {
       meters[done] < @series.size
-        and Column(levels, done, meters.size, slots, night.slots)
-          .is_in(@series[meters[done]], slots.size)
+        and Column(levels, done, meters.size, slots).is_in(@series[meters[done]], slots.size)
     }
 
-    column = Column(levels, at, meters.size, slots, night.slots)
+    column = Column(levels, at, meters.size, slots)
     put_column(edit @series[meter], column) catch _ { fail LoadWhole {} }
   }
 }

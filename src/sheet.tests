@@ -1,6 +1,6 @@
 import sim
 import ./daytime { Daytime }
-import ./helpers { date, london, stamp }
+import ./helpers { date, london, series, stamp }
 
 // The readings that these files leave on a sheet for the night of 4 January, with their slots.
 fn readings(files: [Str]) -> List<(Int, Int)> {
@@ -75,6 +75,21 @@ fn filled(
     if sheet.has_rows { sheet.series } else { [] },
     [0, 1].map(meter => sheet.daytimes.at_meter(meter)),
   )
+}
+
+test "the daytime rows in a batch are left out of the night, wherever they are" {
+  text = """
+    2027-01-05 07:00,31,41
+    2027-01-04 22:00,,42
+    2027-01-05 07:00,33,40
+    2027-01-04 21:59,34,44
+    2027-01-05 06:59,35,45
+    """
+  day = Day.of(london(), stamp("2027-01-05 03:00").ms)
+  (night, outside) = filled(london(), day, text, false) else panic("every row is in the day")
+  expect night == [series([(42, 1), (0, 538), (45, 1)]), series([(0, 539), (35, 1)])]
+  expect outside
+    == [Daytime { evening: [4400], morning: [4100] }, Daytime { evening: [3400], morning: [3300] }]
 }
 
 // Rows about an interval apart, which now and then skip, go back, or change their shape or offset.

@@ -129,7 +129,7 @@ fn Loader.store(edit self, batch: Batch, first: Size, night: Night, slots: [Size
   claim @survey.keeps(old @survey)
   claim if succeeds {
     every at, meter in @columns {
-      Column(batch.levels[first * @columns.size..], at, @columns.size, slots, night.slots)
+      Column(batch.levels[first * @columns.size..], at, @columns.size, slots)
         .is_in(@survey.stored(night.date, meter), slots.size)
     }
   }
@@ -139,13 +139,13 @@ fn Loader.store(edit self, batch: Batch, first: Size, night: Night, slots: [Size
   for at, meter in @columns {
     invariant @survey.keeps(old @survey)
     invariant every done in 0..at {
-      Column(levels, done, @columns.size, slots, night.slots)
+      Column(levels, done, @columns.size, slots)
         .is_in(@survey.stored(night.date, @columns[done]), slots.size)
     }
 
     edit series =
       @survey.series.get_or_insert_by((night.date, meter), () => List.filled(night.slots, missing))
-    column = Column(levels, at, @columns.size, slots, night.slots)
+    column = Column(levels, at, @columns.size, slots)
     put_column(edit series, column) catch contradiction {
       fail BadLine {
         line: @lines + batch.rows[first + contradiction.row].line,
