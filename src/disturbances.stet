@@ -1,7 +1,8 @@
 // Separates brief disturbances from the steady background.
+import ./breaks { Breaks, is_noise }
 import ./daytime { Daytime }
 import ./decibels { Level, max_level, missing }
-import ./kernels { Band }
+import ./kernels
 import ./loudness { Bounds }
 import ./spans { Span, are_apart }
 
@@ -52,12 +53,6 @@ pub spec fn are_distinct(found: [Disturbance], levels: [Level], rule: Disturbanc
 spec fn are_separate(first: Span, second: Span, rule: DisturbanceRule) -> Bool {
   first.end <= second.start
     and (second.start - first.end > rule.pause or second.end - first.start > rule.longest)
-}
-
-spec fn is_noise(span: Span, levels: [Level], quiet_limit: Level) -> Bool {
-  span.start < span.end <= levels.size
-    and levels[span.start] > quiet_limit
-    and levels[span.end - 1] > quiet_limit
 }
 
 // What isn't brief is mostly in the diary, so an activity can't be blamed for hours that it only
@@ -153,7 +148,7 @@ fn Search.add_runs(edit self, spell: Span) {
 
   levels = @levels
   var at = spell.start
-  while next_run(levels[..spell.end], at, @rule) is some(run) {
+  while @rule.run_breaks().next(levels[..spell.end], at) is some(run) {
     // All that's been found is before `at`, which isn't partway through a noise.
     invariant at <= spell.end and @has_reached(at)
     invariant at == spell.start or at == spell.end or levels[at] <= @rule.quiet_limit
@@ -169,35 +164,15 @@ fn Search.add_runs(edit self, spell: Span) {
   }
 }
 
-// The first noise that starts at `from` or later, and all that follow it with only a pause between.
-fn next_run(levels: [Level], from: Size, rule: DisturbanceRule) -> Span? {
-  claim if result is some(run) {
-    from <= run.start
-      and is_noise(run, levels, rule.quiet_limit)
-      and (run.start == from or levels[run.start - 1] <= rule.quiet_limit)
-      and (run.end == levels.size or levels[run.end] <= rule.quiet_limit)
-  }
-
-  var run = try next_noise(levels, from, rule.quiet_limit, rule.longest)
-  while next_noise(levels, run.end, rule.quiet_limit, rule.longest) is some(more)
-      and more.start - run.end <= rule.pause {
-    run = Span { start: run.start, end: more.end }
-  }
-
-  run
-}
-
 // Neither the run nor any unbroken part of it is too long.
 fn Search.is_one_noise(self, run: Span) -> Bool {
-  edge = @rule.quiet_limit
-  breaks = Breaks { edge, gap: @rule.longest, dip: @rule.pause }
-  if @with_daytime(run, breaks).size() <= @rule.longest { return true }
-  if @is_background(run, breaks) { return false }
+  if @with_daytime(run, @rule.run_breaks()).size() <= @rule.longest { return true }
+  if @is_background(run, @rule.run_breaks()) { return false }
 
-  for gap in [@rule.longest, @rule.gap_in_piece()] {
+  for breaks in [@rule.noise_breaks(missing), @rule.burst_breaks(missing)] {
     var at = run.start
-    while next_noise(@levels[..run.end], at, edge, gap) is some(noise) {
-      if @is_background(noise, Breaks { edge, gap }) { return false }
+    while breaks.next(@levels[..run.end], at) is some(noise) {
+      if @is_background(noise, breaks) { return false }
       at = noise.end
     }
   }
@@ -214,14 +189,14 @@ fn Search.add_bursts(edit self, spell: Span, steady: Level) {
   claim @levels == old @levels and @rule == old @rule and @marked == old @marked
 
   levels = @levels
-  edge = @rule.edge(steady)
+  breaks = @rule.noise_breaks(steady)
   var at = spell.start
-  while next_noise(levels[..spell.end], at, edge, @rule.longest) is some(noise) {
+  while breaks.next(levels[..spell.end], at) is some(noise) {
     invariant at <= spell.end and @has_reached(at)
-    invariant at == spell.start or at == spell.end or levels[at] <= edge
+    invariant at == spell.start or at == spell.end or levels[at] <= breaks.edge
 
     at = noise.end
-    if @is_background(noise, Breaks { edge, gap: @rule.longest }) {
+    if @is_background(noise, breaks) {
       @add_bursts(noise, @level_of(noise))
     } else {
       @add_brief(noise, steady)
@@ -251,15 +226,15 @@ fn Search.add_pieces(edit self, noise: Span, steady: Level) {
   claim @levels == old @levels and @rule == old @rule and @marked == old @marked
 
   levels = @levels
-  edge = @rule.edge(steady)
+  breaks = @rule.burst_breaks(steady)
   var at = noise.start
-  while next_noise(levels[..noise.end], at, edge, @rule.gap_in_piece()) is some(piece) {
+  while breaks.next(levels[..noise.end], at) is some(piece) {
     invariant at <= noise.end and @has_reached(at)
-    invariant at == noise.start or at == noise.end or levels[at] <= edge
+    invariant at == noise.start or at == noise.end or levels[at] <= breaks.edge
 
     at = piece.end
     peak = kernels.peak(levels[piece.start..piece.end])
-    if @is_background(piece, Breaks { edge, gap: @rule.gap_in_piece() }) {
+    if @is_background(piece, breaks) {
       @add_bursts(piece, @level_of(piece))
     } else if @is_background_at_most(noise, peak - @rule.rise - 1) {
       burst = Disturbance {
@@ -275,28 +250,16 @@ fn Search.add_pieces(edit self, noise: Span, steady: Level) {
   }
 }
 
-fn DisturbanceRule.gap_in_piece(self) -> Size { min(@pause, @longest) }
+fn DisturbanceRule.run_breaks(self) -> Breaks {
+  Breaks { edge: @quiet_limit, gap: @longest, dip: @pause }
+}
 
-// The first noise above the edge that starts at `from` or later. It goes on through as many as
-// `longest_gap` missing readings in a row.
-fn next_noise(levels: [Level], from: Size, edge: Level, longest_gap: Size) -> Span? {
-  claim if result is some(noise) { from <= noise.start and is_noise(noise, levels, edge) }
-  claim if result is some(noise) {
-    (noise.start == from or levels[noise.start - 1] <= edge)
-      and (noise.end == levels.size or levels[noise.end] <= edge)
-      and every slot in noise.start..noise.end { levels[slot] == missing or levels[slot] > edge }
-  }
+fn DisturbanceRule.noise_breaks(self, steady: Level) -> Breaks {
+  Breaks { edge: @edge(steady), gap: @longest }
+}
 
-  loud = Band { above: edge, up_to: max_level }
-  var noise = try kernels.next_run(levels, from, loud)
-  while levels.get(noise.end) == missing
-      and kernels.next_run(levels, noise.end, loud) is some(more) {
-    between = levels[noise.end..more.start]
-    if between.size > longest_gap or kernels.peak(between) != missing { break }
-    noise = Span { start: noise.start, end: more.end }
-  }
-
-  noise
+fn DisturbanceRule.burst_breaks(self, steady: Level) -> Breaks {
+  Breaks { edge: @edge(steady), gap: min(@pause, @longest) }
 }
 
 // A steady noise's level is its L90.
@@ -345,32 +308,6 @@ fn Search.with_daytime(self, noise: Span, breaks: Breaks) -> Span {
     start: evening.size + noise.start - breaks.reach(@levels[..noise.start], evening),
     end: evening.size + noise.end + breaks.reach(@levels[noise.end..], morning),
   }
-}
-
-// A noise is above `edge`. It goes on through `gap` missing readings in a row, or `dip` of any
-// kind.
-data Breaks { edge: Level, gap: Size, dip: Size = 0 }
-
-// How many slots longer a noise is if it goes on into the daytime on one side, or else 0. `between`
-// is the rest of the night on that side.
-fn Breaks.reach(self, between: [Level], outside: [Level]) -> Size {
-  claim result == 0 or (outside.get(result - between.size - 1) else missing) > @edge
-
-  if outside.is_empty() or between.size > max(@gap, @dip) { return 0 }
-
-  var reach: Size = 0, loudest_since = kernels.peak(between)
-  if loudest_since > @edge { return 0 }
-  for at, level in outside {
-    broken_for = between.size + at - reach
-    if broken_for > @dip and (broken_for > @gap or loudest_since != missing) { break }
-    if level > @edge {
-      (reach, loudest_since) = (between.size + at + 1, missing)
-    } else {
-      loudest_since = max(loudest_since, level)
-    }
-  }
-
-  reach
 }
 
 // The background around a run is the lowest of the blocks that it touches, and of the block on each
@@ -461,7 +398,7 @@ fn Search.join_from(edit self, first: Size) {
 // Removing them mustn't turn it into quiet. This is the level of the loudest such noise.
 fn Search.steady_between(self, first: Span, second: Span) -> Level? {
   var at = first.end, loudest: Level? = none
-  while next_noise(@levels[..second.start], at, @rule.quiet_limit, @rule.longest) is some(noise) {
+  while @rule.noise_breaks(missing).next(@levels[..second.start], at) is some(noise) {
     at = noise.end
     if @is_too_long(noise) { loudest = max(loudest else missing, @level_of(noise)) }
   }
