@@ -1,12 +1,11 @@
 // Separates brief disturbances from the steady background.
+import ./blocks { Blocks, SlotCount }
 import ./breaks { Breaks, is_noise }
 import ./daytime { Daytime }
 import ./decibels { Level, max_level, missing }
 import ./kernels
-import ./loudness { Bounds }
+import ./loudness
 import ./spans { Span, are_apart }
-
-pub type SlotCount = Size where it >= 1
 
 // The lengths are in slots.
 pub data DisturbanceRule {
@@ -37,7 +36,7 @@ type Search {
   rule: DisturbanceRule,
   marked: [Span],
   surroundings: read Surroundings,
-  blocks: List<Bounds?>,  // Each is none until a burst is near it.
+  blocks: Blocks,
   found: List<Disturbance> = [],
 }
 
@@ -97,13 +96,7 @@ pub fn find(
   // The lulls between runs are skipped, but every reading that breaks the quiet is searched.
   claim has_searched(levels, rule.quiet_limit, levels.size)
 
-  var search = Search {
-    levels,
-    rule,
-    marked,
-    surroundings,
-    blocks: List.filled(levels.size.ceil_div(rule.block), none),
-  }
+  var search = Search { levels, rule, marked, surroundings, blocks: Blocks(levels, rule.block) }
 
   var start: Size = 0
   for lull in lulls {
@@ -210,11 +203,11 @@ fn Search.add_brief(edit self, noise: Span, steady: Level) {
   claim @has_reached(noise.end)
   claim @levels == old @levels and @rule == old @rule and @marked == old @marked
 
-  if @is_background_at_most(noise, @rule.edge(steady)) {
+  if @blocks.is_background_at_most(noise, @rule.edge(steady)) {
     @add_pieces(noise, steady)
   } else {
     // This is a piece of steady noise that dips have cut short. It may be mostly a bang.
-    @add_bursts(noise, @background_around(noise, steady))
+    @add_bursts(noise, @blocks.background_around(noise, steady))
   }
 }
 
@@ -236,13 +229,13 @@ fn Search.add_pieces(edit self, noise: Span, steady: Level) {
     peak = kernels.peak(levels[piece.start..piece.end])
     if @is_background(piece, breaks) {
       @add_bursts(piece, @level_of(piece))
-    } else if @is_background_at_most(noise, peak - @rule.rise - 1) {
+    } else if @blocks.is_background_at_most(noise, peak - @rule.rise - 1) {
       burst = Disturbance {
         span: piece,
         peak,
         has_quiet_background: steady <= @rule.quiet_limit
-          and @is_background_at_most(noise, @rule.quiet_limit),
-        background: if @rule.is_listed { @background_around(noise, steady) } else { none },
+          and @blocks.is_background_at_most(noise, @rule.quiet_limit),
+        background: if @rule.is_listed { @blocks.background_around(noise, steady) } else { none },
       }
 
       @add_or_join(burst)
@@ -308,46 +301,6 @@ fn Search.with_daytime(self, noise: Span, breaks: Breaks) -> Span {
     start: evening.size + noise.start - breaks.reach(@levels[..noise.start], evening),
     end: evening.size + noise.end + breaks.reach(@levels[noise.end..], morning),
   }
-}
-
-// The background around a run is the lowest of the blocks that it touches, and of the block on each
-// side.
-fn Search.blocks_around(self, run: Span) -> Span {
-  Span {
-    start: max(run.start / @rule.block - 1, 0),
-    end: min(run.end.ceil_div(@rule.block) + 1, @blocks.size),
-  }
-}
-
-fn Search.is_background_at_most(edit self, run: Span, limit: Int) -> Bool {
-  around = @blocks_around(run)
-  for number in around.start..around.end {
-    block = @levels.chunk_up_to(number, @rule.block)
-    if @blocks[number] is none {
-      @blocks[number] = Bounds(kernels.count_above(block, missing))
-    }
-
-    if edit @blocks[number] is some(bounds)
-        and bounds.recorded > 0
-        and bounds.is_at_most(block, limit) {
-      return true
-    }
-  }
-
-  false
-}
-
-// It's never below the steady noise that the run is in, even if there's a quiet block beside that.
-fn Search.background_around(edit self, run: Span, steady: Level) -> Level {
-  claim result >= steady
-
-  var low = steady, high: Level = max_level
-  while low < high {
-    middle = low + (high - low) / 2
-    if @is_background_at_most(run, middle) { high = middle } else { low = middle + 1 }
-  }
-
-  low
 }
 
 // Bursts that go on and on, as snoring does, make one brief disturbance after another.
