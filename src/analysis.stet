@@ -122,6 +122,7 @@ pub fn analyze_night(
   ward_diary: Diary,
   rules: Rules,
 ) -> MeterNight {
+  require levels.size <= night.slots
   claim result.night == night and result.meter == meter
   claim ward_diary.has_windows(night, meter, result.windows)
   claim result.loudness.recorded == levels.count(level => level != missing)
@@ -136,11 +137,12 @@ pub fn analyze_night(
     levels,
     rules.disturbance,
   )
-  claim disturbances.are_brief(
-    result.found.map(each => each.disturbance),
-    rules.disturbance,
-    result.windows.filter(window => window.is_marked).map(window => window.span),
-  )
+  claim every each in result.found {
+    span = each.disturbance.span
+    in_night = result.windows.filter(window => window.is_marked).map(window => window.span)
+    span.size() <= max(rules.disturbance.longest, 2 * span.slots_in(in_night))
+  }
+
   claim disturbances.calm_whole_noises(
     result.found.map(each => each.disturbance),
     levels,
@@ -167,15 +169,12 @@ pub fn analyze_night(
   measured = loudness.measure(levels, rules.limits)
   calm = quiet.measure(levels, rules.quiet)
   windows = ward_diary.windows(night, meter)
-  marked = windows.filter(window => window.is_marked).map(window => window.span)
   surroundings = Surroundings {
     daytime: outside,
-    marked: ward_diary.windows(outside.widened(night), meter)
-      .filter(window => window.is_marked)
-      .map(window => window.span),
+    marked: ward_diary.marked_time(outside.widened(night), meter),
   }
 
-  found = disturbances.find(levels, calm.lulls, rules.disturbance, marked, surroundings)
+  found = disturbances.find(levels, calm.lulls, rules.disturbance, surroundings)
   blamed =
     found.map(disturbance => Blamed { disturbance, cause: blame.cause(disturbance.span, windows) })
   what_if = WhatIf(calm, blamed)

@@ -3,7 +3,7 @@ import csv
 import unicode
 import ./calendar { Calendar, Night }
 import ./rows { BadLine }
-import ./spans { Span }
+import ./spans { Span, covers }
 import ./survey { Survey }
 
 pub type Diary {
@@ -125,7 +125,7 @@ pub spec fn Diary.has_windows(self, night: Night, meter: Size, windows: [Window]
     })
     and every slot in 0..night.slots {
       (any window in windows { window.is_marked and window.span.has(slot) })
-        == any entry in @entries { entry.is_marked and entry.is_at(night, meter, slot) }
+        == @is_marked_at(night, meter, slot)
     }
 }
 
@@ -146,4 +146,15 @@ pub fn Diary.windows(self, night: Night, meter: Size) -> List<Window> {
   }
 
   windows
+}
+
+pub spec fn Diary.is_marked_at(self, night: Night, meter: Size, slot: Int) -> Bool {
+  any entry in @entries { entry.is_marked and entry.is_at(night, meter, slot) }
+}
+
+// The time around the entries that are marked `yes`.
+pub fn Diary.marked_time(self, night: Night, meter: Size) -> List<Span> {
+  claim every slot in 0..night.slots { covers(result, slot) == @is_marked_at(night, meter, slot) }
+
+  @windows(night, meter).filter(window => window.is_marked).map(window => window.span)
 }

@@ -5,7 +5,7 @@ import ./daytime { Daytime }
 import ./decibels { Level, max_level, missing }
 import ./kernels
 import ./loudness
-import ./spans { Span, are_apart }
+import ./spans { Span, are_apart, covered_slots }
 
 // The lengths are in slots.
 pub data DisturbanceRule {
@@ -26,15 +26,30 @@ pub data Disturbance {
   background: Level?,  // if it's to be listed
 }
 
-// What's known beyond the night's ends. These spans count from the evening's farthest slot, and go
-// on through the night and the morning.
-pub data Surroundings { daytime: read Daytime, marked: List<Span> }
+// What's known about a night besides its readings.
+pub data Surroundings {
+  daytime: read Daytime,
+
+  // The time around the entries that are marked `yes`. A span can't be negative, so these are in
+  // widened slots, which count from the evening's farthest reading (see `Daytime.widened`).
+  marked: List<Span>,
+}
+
+// A span of the night, in widened slots.
+fn Surroundings.widened(self, span: Span) -> Span {
+  Span { start: @daytime.evening.size + span.start, end: @daytime.evening.size + span.end }
+}
+
+// How many of the slots in a span of the night are marked.
+pub spec fn Surroundings.marked_in(self, span: Span) -> Int {
+  evening = @daytime.evening.size
+  covered_slots(@marked, evening + span.end)[evening + span.start..].count(each => each)
+}
 
 // One meter's night, as the search sees it.
 type Search {
   levels: [Level],
   rule: DisturbanceRule,
-  marked: [Span],
   surroundings: read Surroundings,
   blocks: Blocks,
   found: List<Disturbance> = [],
@@ -56,9 +71,13 @@ spec fn are_separate(first: Span, second: Span, rule: DisturbanceRule) -> Bool {
 
 // What isn't brief is mostly in the diary, so an activity can't be blamed for hours that it only
 // touched.
-pub spec fn are_brief(found: [Disturbance], rule: DisturbanceRule, marked: [Span]) -> Bool {
+pub spec fn are_brief(
+  found: [Disturbance],
+  rule: DisturbanceRule,
+  surroundings: Surroundings,
+) -> Bool {
   every each in found {
-    each.span.size() <= max(rule.longest, 2 * each.span.slots_in(marked))
+    each.span.size() <= max(rule.longest, 2 * surroundings.marked_in(each.span))
   }
 }
 
@@ -75,12 +94,11 @@ spec fn is_whole(span: Span, levels: [Level], quiet_limit: Level) -> Bool {
     and (levels.get(span.end) else missing) <= quiet_limit
 }
 
-// Lists a night's disturbances. `marked` is when the diary has a steady noise going on.
+// Lists a night's disturbances.
 pub fn find(
   levels: [Level],
   lulls: [Span],
   rule: DisturbanceRule,
-  marked: [Span],
   surroundings: Surroundings,
 ) -> List<Disturbance> {
   proved require are_apart(lulls)
@@ -90,13 +108,13 @@ pub fn find(
   }
 
   claim are_distinct(result, levels, rule)
-  claim are_brief(result, rule, marked)
+  claim are_brief(result, rule, surroundings)
   claim calm_whole_noises(result, levels, rule.quiet_limit)
 
   // The lulls between runs are skipped, but every reading that breaks the quiet is searched.
   claim has_searched(levels, rule.quiet_limit, levels.size)
 
-  var search = Search { levels, rule, marked, surroundings, blocks: Blocks(levels, rule.block) }
+  var search = Search { levels, rule, surroundings, blocks: Blocks(levels, rule.block) }
 
   var start: Size = 0
   for lull in lulls {
@@ -121,7 +139,7 @@ spec fn has_searched(levels: [Level], quiet_limit: Level, end: Int) -> Bool {
 
 spec fn Search.has_reached(self, slot: Size) -> Bool {
   are_distinct(@found, @levels, @rule)
-    and are_brief(@found, @rule, @marked)
+    and are_brief(@found, @rule, @surroundings)
     and calm_whole_noises(@found, @levels, @rule.quiet_limit)
     and every each in @found { each.span.end <= slot }
 }
@@ -137,7 +155,9 @@ spec fn Search.is_whole_or_steady(self, span: Span, steady: Level) -> Bool {
 fn Search.add_runs(edit self, spell: Span) {
   proved require @has_reached(spell.start), is_whole(spell, @levels, @rule.quiet_limit)
   claim @has_reached(spell.end)
-  claim @levels == old @levels and @rule == old @rule and @marked == old @marked
+  claim @levels == old @levels
+    and @rule == old @rule
+    and identical(@surroundings, old @surroundings)
 
   levels = @levels
   var at = spell.start
@@ -179,7 +199,9 @@ fn Search.is_one_noise(self, run: Span) -> Bool {
 fn Search.add_bursts(edit self, spell: Span, steady: Level) {
   proved require @has_reached(spell.start), @is_whole_or_steady(spell, steady)
   claim @has_reached(spell.end)
-  claim @levels == old @levels and @rule == old @rule and @marked == old @marked
+  claim @levels == old @levels
+    and @rule == old @rule
+    and identical(@surroundings, old @surroundings)
 
   levels = @levels
   breaks = @rule.noise_breaks(steady)
@@ -201,7 +223,9 @@ fn Search.add_bursts(edit self, spell: Span, steady: Level) {
 fn Search.add_brief(edit self, noise: Span, steady: Level) {
   proved require @has_reached(noise.start), @is_whole_or_steady(noise, steady)
   claim @has_reached(noise.end)
-  claim @levels == old @levels and @rule == old @rule and @marked == old @marked
+  claim @levels == old @levels
+    and @rule == old @rule
+    and identical(@surroundings, old @surroundings)
 
   if @blocks.is_background_at_most(noise, @rule.edge(steady)) {
     @add_pieces(noise, steady)
@@ -216,7 +240,9 @@ fn Search.add_brief(edit self, noise: Span, steady: Level) {
 fn Search.add_pieces(edit self, noise: Span, steady: Level) {
   proved require @has_reached(noise.start), @is_whole_or_steady(noise, steady)
   claim @has_reached(noise.end)
-  claim @levels == old @levels and @rule == old @rule and @marked == old @marked
+  claim @levels == old @levels
+    and @rule == old @rule
+    and identical(@surroundings, old @surroundings)
 
   levels = @levels
   breaks = @rule.burst_breaks(steady)
@@ -281,7 +307,9 @@ fn DisturbanceRule.is_too_long(self, run: Span, marked: [Span]) -> Bool {
   run.size() > @longest and run.covered_by(marked) * 2 < run.size()
 }
 
-fn Search.is_too_long(self, run: Span) -> Bool { @rule.is_too_long(run, @marked) }
+fn Search.is_too_long(self, run: Span) -> Bool {
+  @rule.is_too_long(@surroundings.widened(run), @surroundings.marked)
+}
 
 // Whether a noise is too long, either within the night or with its part in the daytime.
 fn Search.is_background(self, noise: Span, breaks: Breaks) -> Bool {
@@ -294,12 +322,13 @@ fn Search.is_background(self, noise: Span, breaks: Breaks) -> Bool {
   whole.size() > noise.size() and @rule.is_too_long(whole, @surroundings.marked)
 }
 
-// The whole of a noise, in the slots of the surroundings.
+// The whole of a noise, in widened slots.
 fn Search.with_daytime(self, noise: Span, breaks: Breaks) -> Span {
   Daytime { evening, morning } = @surroundings.daytime
+  inside = @surroundings.widened(noise)
   Span {
-    start: evening.size + noise.start - breaks.reach(@levels[..noise.start], evening),
-    end: evening.size + noise.end + breaks.reach(@levels[noise.end..], morning),
+    start: inside.start - breaks.reach(@levels[..noise.start], evening),
+    end: inside.end + breaks.reach(@levels[noise.end..], morning),
   }
 }
 
@@ -328,7 +357,9 @@ fn Search.join_from(edit self, first: Size) {
   spec end = (old @found).last()?.span.end else 0
   proved require @has_reached(@levels.size)
   claim @has_reached(end)
-  claim @levels == old @levels and @rule == old @rule and @marked == old @marked
+  claim @levels == old @levels
+    and @rule == old @rule
+    and identical(@surroundings, old @surroundings)
 
   if @found.size - first < 2 { return }
 

@@ -18,7 +18,7 @@ fn search(
   outside: Daytime = Daytime {},
 ) -> List<Disturbance> {
   lulls = quiet.measure(levels, quiet.QuietRule { limit: by.quiet_limit, shortest: 1 }).lulls
-  find(levels, lulls, by, marked, Surroundings { daytime: outside, marked: [] })
+  find(levels, lulls, by, Surroundings { daytime: outside, marked })
 }
 
 fn found_in(runs: [(Int, Int)], marked: [Span] = [], block: SlotCount = 10) -> List<(Int, Int)> {
