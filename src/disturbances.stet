@@ -1,4 +1,15 @@
-// Separates brief disturbances from the steady background.
+// Separates disturbances from the background. These words each mean one thing here:
+//
+// - The *floor* is the level of the background that the search is inside, or `missing` outside any.
+// - A reading is *loud* if it's above the *edge*, which is the quiet limit or rises with the floor.
+// - A *noise* is a series of loud readings. A dip ends it, but a gap of up to `longest` doesn't.
+// - A *burst* is a noise, or a part of one, with no gap that's longer than a pause.
+// - A *run* is a series of noises above the quiet limit, each within a pause of the next.
+// - Any of these is *too long* if it's over `longest`, and less than half of it is marked `yes`.
+// - A noise or a burst that's too long, with or without its daytime part, is *background*.
+//
+// The search takes one run at a time. It first finds the bursts that stand out from their
+// background, and then joins them into *disturbances*.
 import ./blocks { Blocks, SlotCount }
 import ./breaks { Breaks, is_noise }
 import ./daytime { Daytime }
@@ -11,7 +22,7 @@ import ./spans { Span, are_apart, covered_slots }
 pub data DisturbanceRule {
   quiet_limit: Level,
   rise: Level,       // A disturbance peaks more than this above the background around it.
-  longest: Size,     // Unbroken noise that lasts longer is steady, unless the diary explains it.
+  longest: Size,     // A noise that lasts longer is background, unless half of it is marked.
   pause: Size,       // Bursts that are no further apart are one disturbance.
   block: SlotCount,  // The background around a burst is measured in blocks of this length.
 
@@ -19,6 +30,32 @@ pub data DisturbanceRule {
   is_listed: Bool,
 }
 
+fn DisturbanceRule.run_breaks(self) -> Breaks {
+  Breaks { edge: @quiet_limit, gap: @longest, dip: @pause }
+}
+
+fn DisturbanceRule.noise_breaks(self, floor: Level) -> Breaks {
+  Breaks { edge: @edge(floor), gap: @longest }
+}
+
+fn DisturbanceRule.burst_breaks(self, floor: Level) -> Breaks {
+  Breaks { edge: @edge(floor), gap: min(@pause, @longest) }
+}
+
+// A burst lasts while the level is above this. Over a quiet background it takes in all the noise
+// that breaks the quiet, so that removing the burst leaves none behind.
+fn DisturbanceRule.edge(self, floor: Level) -> Level {
+  if floor <= @quiet_limit { return @quiet_limit }
+  floor + min(@rise, max_level - floor)
+}
+
+// A floor polisher is as steady as a fan, but the committee can reschedule it. So a long noise is
+// still a disturbance if the diary's marked entries cover at least half of it.
+fn DisturbanceRule.is_too_long(self, span: Span, marked: [Span]) -> Bool {
+  span.size() > @longest and span.covered_by(marked) * 2 < span.size()
+}
+
+// One burst, or several that have been joined.
 pub data Disturbance {
   span: Span,
   peak: Level,
@@ -52,7 +89,6 @@ type Search {
   rule: DisturbanceRule,
   surroundings: read Surroundings,
   blocks: Blocks,
-  found: List<Disturbance> = [],
 }
 
 // Each disturbance begins and ends with a reading that breaks the quiet. They're in order, and no
@@ -115,173 +151,180 @@ pub fn find(
   claim has_searched(levels, rule.quiet_limit, levels.size)
 
   var search = Search { levels, rule, surroundings, blocks: Blocks(levels, rule.block) }
-
-  var start: Size = 0
+  var found = List<Disturbance>(), start: Size = 0
   for lull in lulls {
-    invariant search.has_reached(start) and has_searched(levels, rule.quiet_limit, start)
+    invariant search.has_reached(found, start) and has_searched(levels, rule.quiet_limit, start)
 
     if lull.size() <= rule.pause { continue }
-    search.add_runs(Span { start, end: lull.start })
+    search.add_runs(Span { start, end: lull.start }, edit found)
     start = lull.end
   }
 
-  search.add_runs(Span { start, end: levels.size })
-  search.found
+  search.add_runs(Span { start, end: levels.size }, edit found)
+  found
 }
 
 spec fn has_searched(levels: [Level], quiet_limit: Level, end: Int) -> Bool {
   every slot, level in levels {
     if slot < end and level > quiet_limit {
-      any Search.add_runs(_, spell) returned _ { spell.has(slot) }
+      any Search.add_runs(_, within, _) returned _ { within.has(slot) }
     }
   }
 }
 
-spec fn Search.has_reached(self, slot: Size) -> Bool {
-  are_distinct(@found, @levels, @rule)
-    and are_brief(@found, @rule, @surroundings)
-    and calm_whole_noises(@found, @levels, @rule.quiet_limit)
-    and every each in @found { each.span.end <= slot }
+// All that `find` claims is true of these disturbances, and they end by this slot.
+spec fn Search.has_reached(self, found: [Disturbance], slot: Size) -> Bool {
+  are_distinct(found, @levels, @rule)
+    and every each in found { @could_keep(each) and each.span.end <= slot }
 }
 
-// The search only looks at part of a noise when there's a loud background under it.
-spec fn Search.is_whole_or_steady(self, span: Span, steady: Level) -> Bool {
-  steady > @rule.quiet_limit or is_whole(span, @levels, @rule.quiet_limit)
+// What `find` claims of each disturbance by itself.
+spec fn Search.could_keep(self, each: Disturbance) -> Bool {
+  is_noise(each.span, @levels, @rule.quiet_limit)
+    and each.span.size() <= max(@rule.longest, 2 * @surroundings.marked_in(each.span))
+    and (not each.has_quiet_background or is_whole(each.span, @levels, @rule.quiet_limit))
 }
 
-// A cart that clatters has nothing but itself around its middle. So a run of noises is judged as
-// one if it can be. Otherwise it may be snoring or a fan that dips, and each noise is judged by
-// itself.
-fn Search.add_runs(edit self, spell: Span) {
-  proved require @has_reached(spell.start), is_whole(spell, @levels, @rule.quiet_limit)
-  claim @has_reached(spell.end)
-  claim @levels == old @levels
-    and @rule == old @rule
-    and identical(@surroundings, old @surroundings)
+// A search changes nothing but what it knows of the blocks.
+spec fn Search.has_night_of(self, was: Search) -> Bool {
+  @levels == was.levels and @rule == was.rule and identical(@surroundings, was.surroundings)
+}
 
-  levels = @levels
-  var at = spell.start
-  while @rule.run_breaks().next(levels[..spell.end], at) is some(run) {
+// Adds the disturbances of every run in this part of the night.
+fn Search.add_runs(edit self, within: Span, edit found: List<Disturbance>) {
+  proved require @has_reached(found, within.start), is_whole(within, @levels, @rule.quiet_limit)
+  claim @has_reached(found, within.end)
+  claim @has_night_of(old self)
+
+  levels = @levels[..within.end]
+  var at = within.start, bursts = List<Disturbance>()
+  while @rule.run_breaks().next(levels, at) is some(run) {
     // All that's been found is before `at`, which isn't partway through a noise.
-    invariant at <= spell.end and @has_reached(at)
-    invariant at == spell.start or at == spell.end or levels[at] <= @rule.quiet_limit
+    invariant at <= within.end and @has_reached(found, at)
+    invariant at == within.start or at == within.end or levels[at] <= @rule.quiet_limit
 
     at = run.end
-    if @is_one_noise(run) {
-      first = @found.size
-      @add_brief(run, missing)
-      @join_from(first)
+    bursts.clear()
+    is_one_noise = @is_one_noise(run)
+    if is_one_noise {
+      @find_bursts(run, missing, edit bursts)
     } else {
-      @add_bursts(run, missing)
+      @find_bursts_by_noise(run, missing, edit bursts)
+    }
+
+    if is_one_noise and @joined_whole(bursts) is some(whole) {
+      @add_or_join(whole, edit found)
+    } else {
+      for next, burst in bursts {
+        invariant @has_reached(found, bursts.get(next)?.span.start else run.end)
+
+        @add_or_join(burst, edit found)
+      }
     }
   }
 }
 
-// Neither the run nor any unbroken part of it is too long.
+// A cart that clatters has nothing but itself around its middle. So a run is judged as one noise,
+// unless it's too long or has background in it. Then it may be snoring, or a fan that dips.
 fn Search.is_one_noise(self, run: Span) -> Bool {
   if @with_daytime(run, @rule.run_breaks()).size() <= @rule.longest { return true }
   if @is_background(run, @rule.run_breaks()) { return false }
 
   for breaks in [@rule.noise_breaks(missing), @rule.burst_breaks(missing)] {
     var at = run.start
-    while breaks.next(@levels[..run.end], at) is some(noise) {
-      if @is_background(noise, breaks) { return false }
-      at = noise.end
+    while breaks.next(@levels[..run.end], at) is some(span) {
+      if @is_background(span, breaks) { return false }
+      at = span.end
     }
   }
 
   true
 }
 
-// A spell of steady noise, such as a fan, is searched again with itself as the background. The
-// edge rises each time, past a tenth of the spell or past a block's background, so this ends.
-// `steady` is the level of the innermost such spell, or `missing` outside them all.
-fn Search.add_bursts(edit self, spell: Span, steady: Level) {
-  proved require @has_reached(spell.start), @is_whole_or_steady(spell, steady)
-  claim @has_reached(spell.end)
-  claim @levels == old @levels
-    and @rule == old @rule
-    and identical(@surroundings, old @surroundings)
+// The bursts from `first` on are in order and within the span, and each could be a disturbance.
+spec fn Search.are_bursts(self, bursts: [Disturbance], first: Int, within: Span) -> Bool {
+  every at, each in bursts {
+    at < first
+      or (@could_keep(each)
+        and within.start <= each.span.start
+        and each.span.end <= within.end
+        and (at <= max(first, 0) or bursts[at - 1].span.end <= each.span.start))
+  }
+}
 
-  levels = @levels
-  breaks = @rule.noise_breaks(steady)
-  var at = spell.start
-  while breaks.next(levels[..spell.end], at) is some(noise) {
-    invariant at <= spell.end and @has_reached(at)
-    invariant at == spell.start or at == spell.end or levels[at] <= breaks.edge
+// The search only looks at part of a noise when there's a loud background under it.
+spec fn Search.is_whole_or_on_floor(self, span: Span, floor: Level) -> Bool {
+  floor > @rule.quiet_limit or is_whole(span, @levels, @rule.quiet_limit)
+}
+
+// Judges each noise in the span by itself. One that's background, such as a fan, is searched again
+// with its own level as the floor. The edge rises each time, past a tenth of that noise or past a
+// block's background, so this ends.
+fn Search.find_bursts_by_noise(
+  edit self,
+  within: Span,
+  floor: Level,
+  edit bursts: List<Disturbance>,
+) {
+  proved require @is_whole_or_on_floor(within, floor)
+  claim (old bursts).is_prefix_of(bursts) and @are_bursts(bursts, old bursts.size, within)
+  claim @has_night_of(old self)
+
+  levels = @levels[..within.end]
+  breaks = @rule.noise_breaks(floor)
+  var at = within.start
+  while breaks.next(levels, at) is some(noise) {
+    invariant within.start <= at <= within.end and (old bursts).is_prefix_of(bursts)
+    invariant @are_bursts(bursts, old bursts.size, Span { start: within.start, end: at })
+    invariant at == within.start or at == within.end or levels[at] <= breaks.edge
 
     at = noise.end
     if @is_background(noise, breaks) {
-      @add_bursts(noise, @level_of(noise))
+      @find_bursts_by_noise(noise, @level_of(noise), edit bursts)
     } else {
-      @add_brief(noise, steady)
+      @find_bursts(noise, floor, edit bursts)
     }
   }
 }
 
-// Searches a noise that isn't too long to be a disturbance.
-fn Search.add_brief(edit self, noise: Span, steady: Level) {
-  proved require @has_reached(noise.start), @is_whole_or_steady(noise, steady)
-  claim @has_reached(noise.end)
-  claim @levels == old @levels
-    and @rule == old @rule
-    and identical(@surroundings, old @surroundings)
+// Finds the bursts that stand out in a noise that isn't background, or a run that's judged as one.
+// Each has the background around the whole, since there may be nothing but that noise beside it.
+fn Search.find_bursts(edit self, noise: Span, floor: Level, edit bursts: List<Disturbance>) {
+  proved require @is_whole_or_on_floor(noise, floor)
+  claim (old bursts).is_prefix_of(bursts) and @are_bursts(bursts, old bursts.size, noise)
+  claim @has_night_of(old self)
 
-  if @blocks.is_background_at_most(noise, @rule.edge(steady)) {
-    @add_pieces(noise, steady)
-  } else {
-    // This is a piece of steady noise that dips have cut short. It may be mostly a bang.
-    @add_bursts(noise, @blocks.background_around(noise, steady))
+  breaks = @rule.burst_breaks(floor)
+  if not @blocks.is_background_at_most(noise, breaks.edge) {
+    // It's loud all around, as between two dips in a fan. So that's the floor for any bang here.
+    @find_bursts_by_noise(noise, @blocks.background_around(noise, floor), edit bursts)
+    return
   }
-}
 
-// A dip, or a gap that's longer than a pause, cuts a noise into pieces. Each has the background of
-// the whole, since there may be nothing but the noise itself beside it.
-fn Search.add_pieces(edit self, noise: Span, steady: Level) {
-  proved require @has_reached(noise.start), @is_whole_or_steady(noise, steady)
-  claim @has_reached(noise.end)
-  claim @levels == old @levels
-    and @rule == old @rule
-    and identical(@surroundings, old @surroundings)
-
-  levels = @levels
-  breaks = @rule.burst_breaks(steady)
+  levels = @levels[..noise.end]
   var at = noise.start
-  while breaks.next(levels[..noise.end], at) is some(piece) {
-    invariant at <= noise.end and @has_reached(at)
+  while breaks.next(levels, at) is some(burst) {
+    invariant noise.start <= at <= noise.end and (old bursts).is_prefix_of(bursts)
+    invariant @are_bursts(bursts, old bursts.size, Span { start: noise.start, end: at })
     invariant at == noise.start or at == noise.end or levels[at] <= breaks.edge
 
-    at = piece.end
-    peak = kernels.peak(levels[piece.start..piece.end])
-    if @is_background(piece, breaks) {
-      @add_bursts(piece, @level_of(piece))
+    at = burst.end
+    peak = kernels.peak(levels[burst.start..burst.end])
+    if @is_background(burst, breaks) {
+      @find_bursts_by_noise(burst, @level_of(burst), edit bursts)
     } else if @blocks.is_background_at_most(noise, peak - @rule.rise - 1) {
-      burst = Disturbance {
-        span: piece,
+      bursts.push(Disturbance {
+        span: burst,
         peak,
-        has_quiet_background: steady <= @rule.quiet_limit
+        has_quiet_background: floor <= @rule.quiet_limit
           and @blocks.is_background_at_most(noise, @rule.quiet_limit),
-        background: if @rule.is_listed { @blocks.background_around(noise, steady) } else { none },
-      }
-
-      @add_or_join(burst)
+        background: if @rule.is_listed { @blocks.background_around(noise, floor) } else { none },
+      })
     }
   }
 }
 
-fn DisturbanceRule.run_breaks(self) -> Breaks {
-  Breaks { edge: @quiet_limit, gap: @longest, dip: @pause }
-}
-
-fn DisturbanceRule.noise_breaks(self, steady: Level) -> Breaks {
-  Breaks { edge: @edge(steady), gap: @longest }
-}
-
-fn DisturbanceRule.burst_breaks(self, steady: Level) -> Breaks {
-  Breaks { edge: @edge(steady), gap: min(@pause, @longest) }
-}
-
-// A steady noise's level is its L90.
+// A background noise's level is its L90.
 fn Search.level_of(self, noise: Span) -> Level {
   proved require is_noise(noise, @levels, @rule.quiet_limit)
   proved require every slot in noise.start..noise.end {
@@ -294,21 +337,9 @@ fn Search.level_of(self, noise: Span) -> Level {
   loudness.background(levels, kernels.count_above(levels, missing))
 }
 
-// A burst lasts while the level is above this. Over a quiet background it takes in all the noise
-// that breaks the quiet, so that removing the burst leaves none behind.
-fn DisturbanceRule.edge(self, background: Level) -> Level {
-  if background <= @quiet_limit { return @quiet_limit }
-  background + min(@rise, max_level - background)
-}
-
-// A floor polisher is as steady as a fan, but the committee can reschedule it. So a long noise is
-// still a disturbance if the diary's steady entries cover at least half of it.
-fn DisturbanceRule.is_too_long(self, run: Span, marked: [Span]) -> Bool {
-  run.size() > @longest and run.covered_by(marked) * 2 < run.size()
-}
-
-fn Search.is_too_long(self, run: Span) -> Bool {
-  @rule.is_too_long(@surroundings.widened(run), @surroundings.marked)
+// This only looks at the night.
+fn Search.is_too_long(self, span: Span) -> Bool {
+  @rule.is_too_long(@surroundings.widened(span), @surroundings.marked)
 }
 
 // Whether a noise is too long, either within the night or with its part in the daytime.
@@ -332,55 +363,52 @@ fn Search.with_daytime(self, noise: Span, breaks: Breaks) -> Span {
   }
 }
 
+// All the bursts as one, if they're only pauses apart and aren't too long together. Joining them in
+// order wouldn't do, since a run may be half marked although its first minutes aren't.
+fn Search.joined_whole(self, bursts: [Disturbance]) -> Disturbance? {
+  proved require @are_bursts(bursts, 0, Span { start: 0, end: @levels.size })
+  claim if result is some(joined) {
+    bursts.size > 0
+      and @could_keep(joined)
+      and joined.span.start == bursts[0].span.start
+      and joined.span.end == bursts[bursts.size - 1].span.end
+  }
+
+  var whole = try bursts.first()
+  for at, later in bursts[1..] {
+    invariant whole.span.start == bursts[0].span.start and whole.span.end == bursts[at].span.end
+
+    if later.span.start - whole.span.end > @rule.pause { return none }
+    whole = whole.joined_with(later)
+  }
+
+  if @is_too_long(whole.span) { none } else { whole }
+}
+
 // Bursts that go on and on, as snoring does, make one brief disturbance after another.
-fn Search.add_or_join(edit self, burst: Disturbance) {
-  if @found.last() is some(last) and burst.span.start - last.span.end <= @rule.pause {
+fn Search.add_or_join(self, burst: Disturbance, edit found: List<Disturbance>) {
+  proved require @has_reached(found, burst.span.start), @could_keep(burst)
+  claim @has_reached(found, burst.span.end)
+
+  if found.last() is some(last) and burst.span.start - last.span.end <= @rule.pause {
     var joined = last.joined_with(burst)
     if not @is_too_long(joined.span) {
-      if joined.has_quiet_background and @steady_between(last.span, burst.span) is some(steady) {
+      if joined.has_quiet_background and @background_between(last.span, burst.span) is some(level) {
         joined.has_quiet_background = false
-        if @rule.is_listed { joined.background = steady }
+        if @rule.is_listed { joined.background = level }
       }
 
-      @found[@found.size - 1] = joined
+      found[found.size - 1] = joined
       return
     }
   }
 
-  @found.push(burst)
+  found.push(burst)
 }
 
-// A run may be half in the diary although its first minutes aren't, and then it's been cut up. This
-// joins the disturbances from `first` on, if they're only pauses apart and aren't too long
-// together.
-fn Search.join_from(edit self, first: Size) {
-  spec end = (old @found).last()?.span.end else 0
-  proved require @has_reached(@levels.size)
-  claim @has_reached(end)
-  claim @levels == old @levels
-    and @rule == old @rule
-    and identical(@surroundings, old @surroundings)
-
-  if @found.size - first < 2 { return }
-
-  var whole = @found[first]
-  for at in first + 1..@found.size {
-    invariant whole.span.start == @found[first].span.start
-    invariant whole.span.end == @found[at - 1].span.end
-
-    later = @found[at]
-    if later.span.start - whole.span.end > @rule.pause { return }
-    whole = whole.joined_with(later)
-  }
-
-  if @is_too_long(whole.span) { return }
-  @found.truncate(first)
-  @found.push(whole)
-}
-
-// If `longest` is shorter than a pause, steady noise can fit between two bursts that are joined.
-// Removing them mustn't turn it into quiet. This is the level of the loudest such noise.
-fn Search.steady_between(self, first: Span, second: Span) -> Level? {
+// If `longest` is shorter than a pause, a background noise can fit between two bursts that are
+// joined. Removing them mustn't turn it into quiet. This is the level of the loudest such noise.
+fn Search.background_between(self, first: Span, second: Span) -> Level? {
   var at = first.end, loudest: Level? = none
   while @rule.noise_breaks(missing).next(@levels[..second.start], at) is some(noise) {
     at = noise.end

@@ -331,9 +331,9 @@ fn plain_background(levels: [Level]) -> Level? {
   try sorted.get(sorted.size.ceil_div(10) - 1)
 }
 
-fn plain_noises(levels: [Level], spell: Span, edge: Level, longest_gap: Size) -> List<Span> {
+fn plain_noises(levels: [Level], within: Span, edge: Level, longest_gap: Size) -> List<Span> {
   var noises = List<Span>(), was_loud = false
-  for slot in spell.start..spell.end {
+  for slot in within.start..within.end {
     if levels[slot] == missing { continue }
     if levels[slot] > edge {
       if was_loud and noises.last() is some(last) and slot - last.end <= longest_gap {
@@ -352,13 +352,13 @@ fn plain_noises(levels: [Level], spell: Span, edge: Level, longest_gap: Size) ->
 fn plain_bursts(
   levels: [Level],
   by: DisturbanceRule,
-  spell: Span,
+  within: Span,
   edge: Level,
-  within: Level?,  // the L90 of the innermost long noise
+  floor: Level?,  // the L90 of the innermost long noise
   edit found: List<Disturbance>,
 ) {
-  for noise in plain_noises(levels, spell, edge, by.longest) {
-    plain_judge(levels, by, noise, edge, within, edit found)
+  for noise in plain_noises(levels, within, edge, by.longest) {
+    plain_judge(levels, by, noise, edge, floor, edit found)
   }
 }
 
@@ -367,7 +367,7 @@ fn plain_judge(
   by: DisturbanceRule,
   noise: Span,
   edge: Level,
-  within: Level?,
+  floor: Level?,
   edit found: List<Disturbance>,
 ) {
   first = max(noise.start / by.block - 1, 0) * by.block
@@ -377,7 +377,7 @@ fn plain_judge(
     steady = plain_background(levels[noise.start..noise.end]) else missing
     plain_bursts(levels, by, noise, by.edge(steady), steady, edit found)
   } else if background > edge {
-    plain_bursts(levels, by, noise, by.edge(background), within, edit found)
+    plain_bursts(levels, by, noise, by.edge(background), floor, edit found)
   } else {
     for span in plain_noises(levels, noise, edge, by.pause) {
       peak = levels[span.start..span.end].max() else missing
@@ -385,8 +385,8 @@ fn plain_judge(
       burst = Disturbance {
         span,
         peak,
-        has_quiet_background: within is none and background <= by.quiet_limit,
-        background: max(background, within else background),
+        has_quiet_background: floor is none and background <= by.quiet_limit,
+        background: max(background, floor else background),
       }
 
       plain_add(burst, by, edit found)
