@@ -12,6 +12,7 @@ import ./disturbances { DisturbanceRule, Surroundings }
 import ./loudness { Loudness }
 import ./plain_quiet { quiet_time }
 import ./quiet { QuietRule }
+import ./spans { covers }
 import ./survey { Survey }
 
 pub data Rules {
@@ -175,6 +176,21 @@ pub fn analyze_night(
   }
 
   found = disturbances.find(levels, calm.lulls, rules.disturbance, surroundings)
+  spec marked_in_night = windows.filter(window => window.is_marked).map(window => window.span)
+  proof widening_keeps_marks(
+    ward_diary,
+    night,
+    meter,
+    windows,
+    surroundings,
+    outside.widened(night),
+  )
+  prove every each in found {
+    surroundings.marked_in(each.span) == each.span.slots_in(marked_in_night)
+  } by {
+    spans.shift_keeps_count(marked_in_night, surroundings.marked, outside.evening.size, each.span)
+  }
+
   blamed =
     found.map(disturbance => Blamed { disturbance, cause: blame.cause(disturbance.span, windows) })
   what_if = WhatIf(calm, blamed)
@@ -201,6 +217,35 @@ pub fn analyze_night(
     },
     totals,
     windows,
+  }
+}
+
+// The search counts marked time in widened slots, but those are the same times as the night's.
+proof fn widening_keeps_marks(
+  ward_diary: Diary,
+  night: Night,
+  meter: Size,
+  windows: [Window],
+  surroundings: Surroundings,
+  wide: Night,
+) {
+  spec evening = surroundings.daytime.evening.size
+  spec in_night = windows.filter(window => window.is_marked).map(window => window.span)
+
+  require ward_diary.has_windows(night, meter, windows)
+  require wide.start == night.start - evening * night.interval_ms
+  require wide.interval_ms == night.interval_ms, wide.slots >= evening + night.slots
+  require every slot in 0..wide.slots {
+    covers(surroundings.marked, slot) == ward_diary.is_marked_at(wide, meter, slot)
+  }
+
+  claim every slot in 0..night.slots {
+    covers(surroundings.marked, evening + slot) == covers(in_night, slot)
+  }
+
+  prove every slot in 0..night.slots {
+    ward_diary.is_marked_at(wide, meter, evening + slot)
+      == ward_diary.is_marked_at(night, meter, slot)
   }
 }
 

@@ -36,6 +36,17 @@ pub spec fn Span.slots_in(self, others: [Span]) -> Int {
   covered_slots(others, @end)[@start..].count(each => each)
 }
 
+// If `later` is `others` moved on by `shift`, it covers as much of the span, once that's moved too.
+pub proof fn shift_keeps_count(others: [Span], later: [Span], shift: Size, span: Span) {
+  spec moved = covered_slots(later, shift + span.end)[shift + span.start..]
+
+  require every slot in span.start..span.end { covers(later, shift + slot) == covers(others, slot) }
+
+  claim moved.count(each => each) == span.slots_in(others)
+
+  prove moved == covered_slots(others, span.end)[span.start..]
+}
+
 pub fn Span.covered_by(self, others: [Span]) -> Int {
   claim result == @slots_in(others)
 
