@@ -274,7 +274,6 @@ fn Search.find_bursts_by_noise(
   breaks = @rule.noise_breaks(floor)
   var at = within.start
   while breaks.next(levels, at) is some(noise) {
-    invariant within.start <= at <= within.end and (old bursts).is_prefix_of(bursts)
     invariant @are_bursts(bursts, old bursts.size, Span { start: within.start, end: at })
     invariant at == within.start or at == within.end or levels[at] <= breaks.edge
 
@@ -304,7 +303,6 @@ fn Search.find_bursts(edit self, noise: Span, floor: Level, edit bursts: List<Di
   levels = @levels[..noise.end]
   var at = noise.start
   while breaks.next(levels, at) is some(burst) {
-    invariant noise.start <= at <= noise.end and (old bursts).is_prefix_of(bursts)
     invariant @are_bursts(bursts, old bursts.size, Span { start: noise.start, end: at })
     invariant at == noise.start or at == noise.end or levels[at] <= breaks.edge
 

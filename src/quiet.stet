@@ -179,7 +179,7 @@ fn Quiet.joined_total(self, stretches: [Span], more: [Span]) -> Int {
 
     // `joined` is the start of a run of quiet, and `total` has all that came before it.
     invariant not is_set(is_quiet, joined.start - 1)
-    invariant every slot in joined.start..joined.end { is_set(is_quiet, slot) }
+      and every slot in joined.start..joined.end { is_set(is_quiet, slot) }
     invariant total == time_before(is_quiet, @rule.shortest, joined.start)
 
     var next = joined

@@ -270,7 +270,6 @@ fn Sheet.add_rows(edit self, meters: [Size], levels: [Level], slots: [Size]) {
 
   @has_rows = true
   for at, meter in meters {
-    invariant @keeps(old self)
     invariant every done in 0..at {
       meters[done] < @series.size
         and Column(levels, done, meters.size, slots).is_in(@series[meters[done]], slots.size)

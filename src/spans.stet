@@ -43,8 +43,6 @@ pub proof fn shift_keeps_count(others: [Span], later: [Span], shift: Size, span:
   require every slot in span.start..span.end { covers(later, shift + slot) == covers(others, slot) }
 
   claim moved.count(each => each) == span.slots_in(others)
-
-  prove moved == covered_slots(others, span.end)[span.start..]
 }
 
 pub fn Span.covered_by(self, others: [Span]) -> Int {
