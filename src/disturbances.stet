@@ -151,23 +151,23 @@ pub fn find(
   claim has_searched(levels, rule.quiet_limit, levels.size)
 
   var search = Search { levels, rule, surroundings, blocks: Blocks(levels, rule.block) }
-  var found = List<Disturbance>(), start: Size = 0
+  var found = List<Disturbance>(), bursts = List<Disturbance>(), start: Size = 0
   for lull in lulls {
     invariant search.has_reached(found, start) and has_searched(levels, rule.quiet_limit, start)
 
     if lull.size() <= rule.pause { continue }
-    search.add_runs(Span { start, end: lull.start }, edit found)
+    search.add_runs(Span { start, end: lull.start }, edit bursts, edit found)
     start = lull.end
   }
 
-  search.add_runs(Span { start, end: levels.size }, edit found)
+  search.add_runs(Span { start, end: levels.size }, edit bursts, edit found)
   found
 }
 
 spec fn has_searched(levels: [Level], quiet_limit: Level, end: Int) -> Bool {
   every slot, level in levels {
     if slot < end and level > quiet_limit {
-      any Search.add_runs(_, within, _) returned _ { within.has(slot) }
+      any Search.add_runs(_, within, _, _) returned _ { within.has(slot) }
     }
   }
 }
@@ -190,14 +190,20 @@ spec fn Search.has_night_of(self, was: Search) -> Bool {
   @levels == was.levels and @rule == was.rule and identical(@surroundings, was.surroundings)
 }
 
-// Adds the disturbances of every run in this part of the night.
-fn Search.add_runs(edit self, within: Span, edit found: List<Disturbance>) {
+// Adds the disturbances of every run in this part of the night. `bursts` holds one run's at a time,
+// and is only passed in so that a night allocates it once.
+fn Search.add_runs(
+  edit self,
+  within: Span,
+  edit bursts: List<Disturbance>,
+  edit found: List<Disturbance>,
+) {
   proved require @has_reached(found, within.start), is_whole(within, @levels, @rule.quiet_limit)
   claim @has_reached(found, within.end)
   claim @has_night_of(old self)
 
   levels = @levels[..within.end]
-  var at = within.start, bursts = List<Disturbance>()
+  var at = within.start
   while @rule.run_breaks().next(levels, at) is some(run) {
     // All that's been found is before `at`, which isn't partway through a noise.
     invariant at <= within.end and @has_reached(found, at)
