@@ -38,13 +38,10 @@ pub fn near_rows_from(
   first: Int,
   count: Size,
 ) -> List<NearRow> {
-  var near = List<NearRow>()
   reach = ward_calendar.daytime_slots
-  for slot in max(first, -reach)..min(first + count, night.slots + reach) {
-    near.push(NearRow { row: slot - first, slot })
-  }
-
-  near
+  (start, end) = (max(first, -reach), min(first + count, night.slots + reach))
+  if start >= end { return [] }
+  List.filled_by(end - start, at => NearRow { row: start + at - first, slot: start + at })
 }
 
 // `meters` has the meter that each column is for, and `level_at` is given a row and a column.
